@@ -1,0 +1,24 @@
+# Notes
+
+## Open questions about the spec
+- **Must a browser be able to unpack a page by itself?** The spec names no format, so this package
+  has its own, and the receiver calls `unpack`. DEFLATE would have to end a block at each secret and
+  send the template's code again after it.
+- **May public text copy from visitor text?** The spec doesn't say. Here it may not, since a visitor
+  could then change the template's packed size.
+- **Are prefix code statistics kept for each label, or for each span?** Here each visitor span has
+  its own. With one code for all of them, one visitor could probe another's text.
+- **May the report of the space given up depend on a secret?** It has to, since it measures the
+  compression that leaks. So it's a separate call, `measure`, and `pack` never works it out.
+
+## Rules that must always hold
+1. Replacing a secret with any other of the same length never changes the packed length.
+2. No copy reads from or runs into a secret.
+3. Visitor text copies only from public text or its own span, and public text only from public text.
+4. What one visitor span adds to the packed length depends only on that span and the public text.
+5. Every page unpacks exactly.
+6. Damaged input never crashes `unpack`, or gets a page past the caller's size limit.
+
+## Other rules
+- Public spans that touch count as one. Visitor spans that touch stay apart.
+- An empty visitor or secret span still takes its place in the packed page.
