@@ -1,0 +1,55 @@
+// A span that owns its bytes, so that a test can generate it.
+data Piece { label: Label, bytes: List<u8> }
+
+fn spans_of(pieces: [Piece]) -> List<Span> {
+  pieces.map(piece => Span { label: piece.label, bytes: piece.bytes })
+}
+
+fn page_of(pieces: [Piece]) -> List<u8> { pieces.flat_map(piece => copy piece.bytes) }
+
+test "the format, worked by hand" {
+  packed = pack([public("<"), public("p>"), secret("42"), public("!"), visitor("?")])
+  expect packed == [1, 3, 2, '4', '2', 2, 7, 2, 4, '<', 'p', '>', '!', 1, '?']
+  expect unpack(packed) == "<p>42!?".bytes
+  expect pack([]) == [1, 0, 0, 0]
+}
+
+test "every page unpacks exactly" (pieces: List<Piece>) {
+  expect unpack(pack(spans_of(pieces))) == page_of(pieces)
+}
+
+test "a span of any label unpacks at the edges of a block" {
+  size = each(blocks.block_size - 1, blocks.block_size, blocks.block_size + 1)
+  bytes = List.filled_by(size, i => u8(i % 251))
+  expect unpack(pack([Span { label: each(Label.all), bytes }])) == bytes
+}
+
+fn sample() -> List<Span> {
+  [
+    public("<p>Results for "),
+    visitor("rent, rent, rent and more rent"),
+    public("</p><p>Results for account "),
+    secret("12345678"),
+    public("</p>"),
+  ]
+}
+
+test "a page that's cut short anywhere is refused" {
+  packed = pack(sample())
+  for size in 0..packed.size { expect unpack(packed[..size]) fails :truncated }
+}
+
+test "a page is refused exactly when it's over max_size" (pieces: List<Piece>) {
+  packed = pack(spans_of(pieces))
+  page = page_of(pieces)
+  expect unpack(packed, page.size) == page
+  if not page.is_empty() { expect unpack(packed, page.size - 1) fails :too_large }
+}
+
+test "parts that don't fit together are refused" {
+  expect unpack([2, 0, 0, 0]) fails :unknown_version(2)
+  expect unpack([1, 0, 0, 0, 0]) fails :corrupt     // A byte is left over.
+  expect unpack([1, 1, 0, 0, 0]) fails :corrupt     // A secret has no hole.
+  expect unpack([1, 0, 1, 1, 0]) fails :corrupt     // A hole has no secret.
+  expect unpack([1, 1, 0, 1, 3, 0]) fails :corrupt  // A hole is past the template's end.
+}
