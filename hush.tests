@@ -9,7 +9,7 @@ fn page_of(pieces: [Piece]) -> List<u8> { pieces.flat_map(piece => copy piece.by
 
 test "the format, worked by hand" {
   packed = pack([public("<"), public("p>"), secret("42"), public("!"), visitor("?")])
-  expect packed == [1, 3, 2, '4', '2', 2, 7, 2, 4, '<', 'p', '>', '!', 1, '?']
+  expect packed == [1, 3, 2, '4', '2', 4, 7, 2, 8, '<', 'p', '>', '!', 2, '?']
   expect unpack(packed) == "<p>42!?".bytes
   expect pack([]) == [1, 0, 0, 0]
 }
@@ -30,7 +30,8 @@ fn sample() -> List<Span> {
     visitor("rent, rent, rent and more rent"),
     public("</p><p>Results for account "),
     secret("12345678"),
-    public("</p>"),
+    public("</p><table><tr><td>Date</td><td>Amount</td></tr><tr><td></td><td></td></tr>"),
+    public("<tr><td></td><td></td></tr><tr><td></td><td></td></tr></table>"),
   ]
 }
 
@@ -50,6 +51,6 @@ test "parts that don't fit together are refused" {
   expect unpack([2, 0, 0, 0]) fails :unknown_version(2)
   expect unpack([1, 0, 0, 0, 0]) fails :corrupt     // A byte is left over.
   expect unpack([1, 1, 0, 0, 0]) fails :corrupt     // A secret has no hole.
-  expect unpack([1, 0, 1, 1, 0]) fails :corrupt     // A hole has no secret.
-  expect unpack([1, 1, 0, 1, 3, 0]) fails :corrupt  // A hole is past the template's end.
+  expect unpack([1, 0, 2, 1, 0]) fails :corrupt     // A hole has no secret.
+  expect unpack([1, 1, 0, 2, 3, 0]) fails :corrupt  // A hole is past the template's end.
 }

@@ -15,7 +15,7 @@ pub UnpackError is Shown {
   }
 }
 
-pub type Input { rest: [u8] }
+pub type Input { pub readonly rest: [u8] }
 
 pub fn Input.new(bytes: [u8]) -> Input { Input { rest: bytes } }
 

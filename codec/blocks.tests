@@ -1,0 +1,63 @@
+import random
+
+fn written(text: [u8]) -> List<u8> {
+  var output = List<u8>()
+  write_text(text, edit output)
+  output
+}
+
+fn read_all(bytes: [u8]) -> List<u8> {
+  var source = Input(bytes), text = List<u8>()
+  read_text(edit source, edit text, Int.max_value())
+  if not source.is_empty() { panic("bytes are left over") }
+  text
+}
+
+fn noise(size: Size) -> List<u8> {
+  var rng = random.new(1)
+  List.filled_by(size, _ => u8(rng.below(256)))
+}
+
+type Repeats = Int where 0 <= it <= 20
+
+test "a text of repeated pieces reads back" (pieces: List<(List<u8>, Repeats)>) {
+  text = pieces.flat_map(((bytes, count)) => bytes.repeat(count))
+  expect read_all(written(text)) == text
+}
+
+test "a repeat of any short period reads back, and shrinks" {
+  text = noise(each(1..=40)).repeat(1000)
+  expect read_all(written(text)) == text
+  expect written(text).size < 150
+}
+
+test "a copy can read an earlier block" {
+  text = noise(block_size + 100).repeat(2)
+  packed = written(text)
+  expect read_all(packed) == text
+  expect packed.size < block_size + 400
+}
+
+test "noise grows by only its blocks' headers" {
+  expect written(noise(block_size + 10)).size == 3 + block_size + 1 + 10
+}
+
+test "a coded block that's cut short is refused" {
+  packed = written("the cat sat on the mat; ".repeat(20))
+  expect packed.size < 100
+  for size in 0..packed.size { expect read_all(packed[..size]) fails :truncated }
+}
+
+// Forges a block of 20 bytes that has one copy.
+fn block_with(literal_count: u32, length: u32, distance: u32) -> List<u8> {
+  var output: List<u8> = [2 * 20 + 1]
+  block = List.filled(max(20, literal_count + length), u8('a'))
+  encoder.write_block(block, [Match { literal_count, length, distance }], edit output)
+  output
+}
+
+test "a copy from before the start, or past the end of its block, is refused" {
+  expect read_all(block_with(2, 18, 2)) == "a".repeat(20).bytes
+  expect read_all(block_with(2, 18, 3)) fails :corrupt
+  expect read_all(block_with(2, 19, 2)) fails :corrupt
+}

@@ -1,0 +1,103 @@
+// Writes the bits of one coded block.
+
+import ./bits
+import ./matcher { Match, min_length }
+import ./prefix_code { Length, Word }
+import ./symbols { first_distance, first_length }
+
+// Appends a block's code, and then its literals and copies.
+pub fn write_block(block: [u8], matches: [Match], edit output: List<u8>) {
+  lengths = lengths_for(count_symbols(block, matches))
+
+  start = output.size
+  output.grow_by(most_bytes(block, matches), 0)
+  edit buffer = output[start..]
+  var writer = bits.Writer()
+  symbols.describe(lengths, (value, width) => {
+    writer.put(value, width)
+    writer.flush(edit buffer)
+  })
+
+  size = write_symbols(block, matches, words_for(lengths), writer, edit buffer)
+  output.truncate(start + size)
+}
+
+// Room for any code, and for the writer's spare bytes.
+fn most_bytes(block: [u8], matches: [Match]) -> Int {
+  literal_count = block.size - matches.sum(found => Int(found.length))
+  symbols.count + 2 * literal_count + bits.max_bits / 8 * matches.size + 8
+}
+
+type Counts = [u32; symbols.count]
+
+fn count_symbols(block: [u8], matches: [Match]) -> Counts {
+  var counts = [u32(0); symbols.count], at = 0
+  for found in matches {
+    for byte in block[at..at + found.literal_count] { counts[byte] += 1 }
+    counts[first_length + symbols.bucketed(found.length - min_length).bucket] += 1
+    counts[first_distance + symbols.bucketed(found.distance - 1).bucket] += 1
+    at += found.literal_count + found.length
+  }
+
+  for byte in block[at..] { counts[byte] += 1 }
+  counts
+}
+
+fn lengths_for(counts: Counts) -> List<Length> {
+  prefix_code.lengths_for(counts[..first_distance])
+    + prefix_code.lengths_for(counts[first_distance..])
+}
+
+fn words_for(lengths: [Length]) -> List<Word> {
+  prefix_code.words_for(lengths[..first_distance])
+    + prefix_code.words_for(lengths[first_distance..])
+}
+
+// Goes on from where `writer` is, and returns how much of the buffer is then used.
+fn write_symbols(
+  block: [u8],
+  matches: [Match],
+  words: [Word],
+  take writer: bits.Writer,
+  edit buffer: [u8],
+) -> Int {
+  require words.size == symbols.count
+
+  var at = 0
+  for found in matches {
+    write_literals(block[at..at + found.literal_count], words, edit writer, edit buffer)
+    put_number(found.length - min_length, words[first_length..], edit writer)
+    put_number(found.distance - 1, words[first_distance..], edit writer)
+    writer.flush(edit buffer)
+    at += found.literal_count + found.length
+  }
+
+  write_literals(block[at..], words, edit writer, edit buffer)
+  writer.size()
+}
+
+inline fn write_literals(
+  literals: [u8],
+  words: [Word],
+  edit writer: bits.Writer,
+  edit buffer: [u8],
+) {
+  // Four words fit between flushes.
+  var at = 0
+  while at + 4 <= literals.size {
+    for i in 0..4 { put_word(words[literals[at + i]], edit writer) }
+    writer.flush(edit buffer)
+    at += 4
+  }
+
+  for byte in literals[at..] { put_word(words[byte], edit writer) }
+  writer.flush(edit buffer)
+}
+
+inline fn put_number(number: u32, bucket_words: [Word], edit writer: bits.Writer) {
+  parts = symbols.bucketed(number)
+  put_word(bucket_words[parts.bucket], edit writer)
+  writer.put(parts.offset, parts.extra_bits)
+}
+
+inline fn put_word(word: Word, edit writer: bits.Writer) { writer.put(word.bits, word.length) }
