@@ -18,6 +18,8 @@ fn noise(size: Size) -> List<u8> {
   List.filled_by(size, _ => u8(rng.below(256)))
 }
 
+fn dice_rolls(count: Size) -> List<u8> { noise(count).map(byte => '1' + byte % 6) }
+
 type Repeats = Int where 0 <= it <= 20
 
 test "a text of repeated pieces reads back" (pieces: List<(List<u8>, Repeats)>) {
@@ -38,13 +40,23 @@ test "a copy can read an earlier block" {
   expect packed.size < block_size + 400
 }
 
+test "a short text shrinks with the built-in code" {
+  // That's a header, then one bit for the code and 85 for the letters.
+  expect written("rent for the flat").size == 1 + 11
+}
+
+test "a longer text gets a code that suits it" {
+  // The built-in code has seven bits for a digit.
+  expect written(dice_rolls(2000)).size < 2000 * 4 / 8
+}
+
 test "noise grows by only its blocks' headers" {
   expect written(noise(block_size + 10)).size == 3 + block_size + 1 + 10
 }
 
 test "a coded block that's cut short is refused" {
-  packed = written("the cat sat on the mat; ".repeat(20))
-  expect packed.size < 100
+  packed = written(each("the cat sat on the mat; ".repeat(20).bytes, dice_rolls(200)))
+  expect packed.size < 120
   for size in 0..packed.size { expect read_all(packed[..size]) fails :truncated }
 }
 

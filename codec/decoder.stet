@@ -1,6 +1,7 @@
 // Reads the bits of one coded block.
 
 import ./bits { low_bits }
+import ./built_in
 import ./input { Input, UnpackError }
 import ./matcher { min_length }
 import ./prefix_code { Length, Table }
@@ -11,15 +12,22 @@ const copy_step = 16
 
 type Tables { literals_and_lengths: Table, distances: Table }
 
+const built_in_tables: Tables = tables_for(built_in.lengths) else panic("it's a prefix code")
+
 // Appends the block's `size` bytes to `history`, which is all that its copies can read.
 pub fn read_block(edit source: Input, size: Size, edit history: List<u8>) {
-  var reader = bits.Reader(source.rest)
-  lengths = symbols.read_lengths(edit reader) else fail problem(reader)
-  tables = tables_for(lengths) else fail problem(reader)
-
   start = history.size
   history.grow_by(size + copy_step, 0)
-  used = read_symbols(reader, tables, edit history, start)
+
+  var reader = bits.Reader(source.rest)
+  used = if reader.field(1) == 1 {
+    lengths = symbols.read_lengths(edit reader) else fail problem(reader)
+    tables = tables_for(lengths) else fail problem(reader)
+    read_symbols(reader, tables, edit history, start)
+  } else {
+    read_symbols(reader, built_in_tables, edit history, start)
+  }
+
   history.truncate(start + size)
   _ = source.bytes(used)
 }

@@ -1,25 +1,53 @@
 // Writes the bits of one coded block.
 
 import ./bits
+import ./built_in
 import ./matcher { Match, min_length }
 import ./prefix_code { Length, Word }
 import ./symbols { first_distance, first_length }
 
+// A shorter block seldom gains as much from its own code as describing that takes.
+const min_size_for_own_code = 192
+
+const built_in_words: List<Word> = words_for(built_in.lengths)
+
 // Appends a block's code, and then its literals and copies.
 pub fn write_block(block: [u8], matches: [Match], edit output: List<u8>) {
-  lengths = lengths_for(count_symbols(block, matches))
-
   start = output.size
   output.grow_by(most_bytes(block, matches), 0)
   edit buffer = output[start..]
   var writer = bits.Writer()
-  symbols.describe(lengths, (value, width) => {
-    writer.put(value, width)
-    writer.flush(edit buffer)
-  })
+  size = if own_code(block, matches) is some(lengths) {
+    writer.put(1, 1)
+    symbols.describe(lengths, (value, width) => {
+      writer.put(value, width)
+      writer.flush(edit buffer)
+    })
 
-  size = write_symbols(block, matches, words_for(lengths), writer, edit buffer)
+    write_symbols(block, matches, words_for(lengths), writer, edit buffer)
+  } else {
+    writer.put(0, 1)
+    write_symbols(block, matches, built_in_words, writer, edit buffer)
+  }
+
   output.truncate(start + size)
+}
+
+// Returns a code that's made from this block's statistics alone, if it beats the built-in one.
+fn own_code(block: [u8], matches: [Match]) -> List<Length>? {
+  if block.size < min_size_for_own_code { return none }
+
+  counts = count_symbols(block, matches)
+  lengths = lengths_for(counts)
+  var own_bits = word_bits(counts, lengths)
+  symbols.describe(lengths, (_, width) => own_bits += width)
+  if own_bits < word_bits(counts, built_in.lengths) { lengths } else { none }
+}
+
+fn word_bits(counts: Counts, lengths: [Length]) -> Int {
+  var total = 0
+  for symbol, count in counts { total += Int(count) * lengths[symbol] }
+  total
 }
 
 // Room for any code, and for the writer's spare bytes.
