@@ -34,3 +34,6 @@ A code may leave some words unused.
 **A copy** is its length less 4, and then its distance less 1. Each is a bucket's word, and then an
 offset. Bucket b, counted from 0, has e = max(b / 2 - 1, 0) bits of offset, and starts at
 (b - 2e) × 2^e. A copy may overlap itself and read earlier blocks, but ends within its own block.
+
+In a visitor span's text, distances count back through the span and then on into the template, from
+its end. In the layout and the template, they stay within that text.

@@ -127,8 +127,8 @@ fn secret_section(spans: [Span]) -> List<u8> {
 
 fn compress(parts: OpenParts) -> List<u8> {
   var output = List<u8>()
-  blocks.write_text(parts.layout, edit output)
-  blocks.write_text(parts.template, edit output)
-  for text in parts.visitor_texts { blocks.write_text(text, edit output) }
+  _ = blocks.write_text(parts.layout, edit output)
+  template = blocks.write_text(parts.template, edit output)
+  for text in parts.visitor_texts { output.append(blocks.compress_against(template, text)) }
   output
 }

@@ -24,6 +24,15 @@ test "a span of any label unpacks at the edges of a block" {
   expect unpack(pack([Span { label: each(Label.all), bytes }])) == bytes
 }
 
+test "visitor text copies from public text on either side of it" {
+  phrase = "Your monthly statement is ready to download"
+  around = each(0, 1)
+  var spans: List<Span> = [public(phrase)]
+  spans.insert(around, visitor(phrase))
+  expect pack(spans).size <= pack([public(phrase)]).size + 6
+  expect unpack(pack(spans)) == phrase.repeat(2).bytes
+}
+
 fn sample() -> List<Span> {
   [
     public("<p>Results for "),

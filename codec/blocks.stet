@@ -8,13 +8,27 @@ import ./matcher { Chains, Match }
 
 pub const block_size = 1 << 17
 
-pub fn write_text(text: [u8], edit output: List<u8>) {
+// Writes a text that copies only from itself, and returns it as a dictionary for other texts.
+pub fn write_text(text: [u8], edit output: List<u8>) -> Chains {
   var chains = Chains(text)
+  write_blocks(edit chains, Chains(""), edit output)
+  chains.finish()
+  chains
+}
 
+// Returns the blocks of a text that copies from itself and the dictionary.
+pub fn compress_against(dictionary: Chains, text: [u8]) -> List<u8> {
+  var chains = Chains(text), output = List<u8>()
+  write_blocks(edit chains, dictionary, edit output)
+  output
+}
+
+fn write_blocks(edit chains: Chains, dictionary: Chains, edit output: List<u8>) {
   // The range is inclusive so that the last block is always short, even if that makes it empty.
-  for start in 0..=text.size by block_size {
-    end = min(start + block_size, text.size)
-    write_block(text[start..end], chains.find_matches(start, end), edit output)
+  for start in 0..=chains.text.size by block_size {
+    end = min(start + block_size, chains.text.size)
+    matches = chains.find_matches(start, end, dictionary)
+    write_block(chains.text[start..end], matches, edit output)
   }
 }
 
@@ -31,7 +45,8 @@ fn write_block(block: [u8], matches: [Match], edit output: List<u8>) {
   output.extend(block)
 }
 
-// Appends one text to `history`, and fails if it has more than `max_size` bytes.
+// Appends one text to `history`, which serves as its dictionary. Fails if it has more than
+// `max_size` bytes.
 pub fn read_text(edit source: Input, edit history: List<u8>, max_size: Int) {
   var room = max_size
   loop {

@@ -2,7 +2,7 @@ import random
 
 fn written(text: [u8]) -> List<u8> {
   var output = List<u8>()
-  write_text(text, edit output)
+  _ = write_text(text, edit output)
   output
 }
 

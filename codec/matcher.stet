@@ -20,7 +20,7 @@ type Candidate { length: Int = 0, distance: Int = 0, saving: Int = 0 }
 // Positions are kept modulo 2^32, so a text can have any size. An entry that's so old that it has
 // wrapped does no harm, since a copy's bytes are always compared.
 pub type Chains {
-  text: [u8],
+  pub readonly text: [u8],
   heads: List<u32>,
   links: List<u32>,  // A ring, whose size is a power of two.
   hash_shift: Int,
@@ -40,10 +40,13 @@ pub fn Chains.new(text: [u8]) -> Chains {
 }
 
 // Returns the copies to make in `text[start..end]`. Call it on each block of the text in order.
-pub fn Chains.find_matches(edit self, start: Size, end: Size) -> List<Match> {
+//
+// Copies may also read the dictionary's text, as if it came just before this one. The dictionary
+// isn't changed, so one text can't affect what's found in the next, even by lengthening a chain.
+pub fn Chains.find_matches(edit self, start: Size, end: Size, dictionary: Chains) -> List<Match> {
   var matches = List<Match>(), at = start, literal_start = start
   while at + min_length <= end {
-    var best = @best_at(at, end)
+    var best = @best_at(at, end, dictionary)
     if best.length == 0 {
       at += 1
       continue
@@ -51,7 +54,7 @@ pub fn Chains.find_matches(edit self, start: Size, end: Size) -> List<Match> {
 
     // One more literal is worth it if a better copy starts just after it.
     while best.length < long_enough and at + 1 + min_length <= end {
-      later = @best_at(at + 1, end)
+      later = @best_at(at + 1, end, dictionary)
       if later.saving <= best.saving { break }
       best = later
       at += 1
@@ -70,10 +73,18 @@ pub fn Chains.find_matches(edit self, start: Size, end: Size) -> List<Match> {
   matches
 }
 
-inline fn Chains.best_at(edit self, at: Int, end: Int) -> Candidate {
+// Links the rest of the text, so that all of it can serve as a dictionary.
+pub fn Chains.finish(edit self) { @index_before(max(@text.size - min_length + 1, 0)) }
+
+inline fn Chains.best_at(edit self, at: Int, end: Int, dictionary: Chains) -> Candidate {
   @index_before(at)
+  ahead = @text[at..min(at + max_length, end)]
   var best = Candidate {}
-  @search(@text[at..min(at + max_length, end)], at, edit best)
+  @search(ahead, at, edit best)
+  if dictionary.indexed > 0 and best.length < ahead.size {
+    dictionary.search(ahead, dictionary.text.size + at, edit best)
+  }
+
   best
 }
 
@@ -93,12 +104,13 @@ inline fn Chains.search(self, ahead: [u8], from: Int, edit best: Candidate) {
   var entry = @heads[bucket(ahead.load_le32(0), @hash_shift)]
   for _ in 0..max_probes {
     distance = Int(u32.wrap(from) -% entry)
-    if distance > reach or distance == 0 { return }
+    if distance > reach { return }
     source = from - distance
+    if source >= @indexed { return }
 
     // A longer copy has to agree on the byte after the best one, so that rules out most.
     probe = max(best.length - 3, 0)
-    if @text.load_le32(source + probe) == ahead.load_le32(probe) {
+    if @text.le32(source + probe) == ahead.load_le32(probe) {
       length = @text[source..].common_prefix(ahead).size
       saving = saving_of(length, distance)
       if saving > best.saving {

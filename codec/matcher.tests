@@ -1,6 +1,7 @@
-fn matches_in(text: [u8]) -> List<Match> {
-  var chains = Chains(text)
-  chains.find_matches(0, text.size)
+fn matches_in(text: [u8], dictionary_text: [u8] = "") -> List<Match> {
+  var chains = Chains(text), dictionary = Chains(dictionary_text)
+  dictionary.finish()
+  chains.find_matches(0, text.size, dictionary)
 }
 
 fn copy_of(literal_count: u32, length: u32, distance: u32) -> Match {
@@ -18,6 +19,11 @@ test "a longer copy wins, though it's further back or starts a byte later" {
   expect matches_in("abcd-bcdefgh+abcdefgh") == [copy_of(14, 7, 9)]
 }
 
+test "a copy can read the dictionary, up to its end" {
+  expect matches_in("my savings", "savings account") == [copy_of(3, 7, 18)]
+  expect matches_in("rentrent!", "pay rent") == [copy_of(0, 4, 4), copy_of(0, 4, 4)]
+}
+
 test "a long run is cut into the longest copies" {
   lengths = matches_in(List.filled(max_length + 11, u8(0))).map(found => found.length)
   expect lengths == [max_length, 10]
@@ -25,23 +31,41 @@ test "a long run is cut into the longest copies" {
 
 test "a copy reaches back as far as the format allows, and no further" {
   distance = each(max_distance, max_distance + 1)
-  text = concat(["statement", List.filled(distance - 9, u8(0)), "statement"])
-  expect matches_in(text).any(found => found.distance == distance) == (distance == max_distance)
+  before = concat(["statement", List.filled(distance - 9, u8(0))])
+  matches = if each(true, false) {
+    matches_in(concat([before, "statement"]))
+  } else {
+    matches_in("statement", before)
+  }
+
+  expect matches.any(found => found.distance == distance) == (distance == max_distance)
 }
 
-test "each copy repeats earlier bytes, and stays in its block" (bits: List<Bool>, cut: u8) {
-  text = bits.flat_map(bit => copy (if bit { "ab" } else { "aab" }).bytes)
+fn two_letter_text(choices: [Bool]) -> List<u8> {
+  choices.flat_map(choice => copy (if choice { "ab" } else { "aab" }).bytes)
+}
+
+test "each copy repeats earlier bytes, and stays in its block" (
+  earlier: List<Bool>,
+  later: List<Bool>,
+  cut: u8,
+) {
+  dictionary_text = two_letter_text(earlier)
+  text = two_letter_text(later)
+  history = dictionary_text + text
+  var chains = Chains(text), dictionary = Chains(dictionary_text)
+  dictionary.finish()
+
   middle = min(Int(cut), text.size)
-  var chains = Chains(text)
   for (start, end) in [(0, middle), (middle, text.size)] {
-    var at = start
-    for found in chains.find_matches(start, end) {
+    var at = dictionary_text.size + start
+    for found in chains.find_matches(start, end, dictionary) {
       at += found.literal_count
       expect found.length >= min_length and 1 <= found.distance <= at
-      expect text[at - found.distance..].starts_with(text[at..at + found.length])
+      expect history[at - found.distance..].starts_with(history[at..at + found.length])
       at += found.length
     }
 
-    expect at <= end
+    expect at <= dictionary_text.size + end
   }
 }
