@@ -13,6 +13,8 @@ const built_in_words: List<Word> = words_for(built_in.lengths)
 
 // Appends a block's code, and then its literals and copies.
 pub fn write_block(block: [u8], matches: [Match], edit output: List<u8>) {
+  require matches.sum(found => Int(found.literal_count) + found.length) <= block.size
+
   start = output.size
   output.grow_by(most_bytes(block, matches), 0)
   edit buffer = output[start..]

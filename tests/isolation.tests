@@ -1,0 +1,118 @@
+// Checks the rules in NOTES.md from outside the package, on the bytes that it writes.
+
+import hush { Label, Span }
+import ./plain_reader
+
+// Pages are made of a few phrases, so that spans of every label have much in common.
+table Phrase | text: Str {
+  token      | "token=9f3a61c2"
+  near_token | "token=9f3a7777"
+  cell       | "</td><td>"
+  run        | "aaaaaaaaaaaaaaaaaaaaaaaaaaaaaaaaaaaaaaaaaaaaaaaaaaaaaaaaaaaaaaaaaaaaaaaaaaaaaaaaaaaa"
+  letter     | "a"
+  foreign    | "перевод за аренду квартиры, январь"
+}
+
+type Phrases = List<Phrase> where it.size <= 12
+data Piece { label: Label, phrases: Phrases }
+type Pieces = List<Piece> where it.size <= 16
+data OwnedSpan { label: Label, bytes: List<u8> }
+
+fn spelled(pieces: [Piece]) -> List<OwnedSpan> {
+  pieces.map(piece => OwnedSpan {
+    label: piece.label,
+    bytes: concat(piece.phrases.map(phrase => phrase.text.bytes)),
+  })
+}
+
+fn packed(page: [OwnedSpan]) -> List<u8> {
+  hush.pack(page.map(span => Span { label: span.label, bytes: span.bytes }))
+}
+
+test "other secrets of the same lengths change no byte but their own" (pieces: Pieces, key: u8) {
+  page = spelled(pieces)
+  var other = copy page, changed = 0
+  for edit span in other {
+    if span.label != :secret { continue }
+    for i, edit byte in span.bytes {
+      replacement = u8.wrap(i * i) *% key
+      changed += Int(byte != replacement)
+      byte = replacement
+    }
+  }
+
+  before = packed(page)
+  after = packed(other)
+  expect before.size == after.size
+  expect List.filled_by(before.size, i => before[i] != after[i]).count(differs => differs)
+    == changed
+}
+
+test "copies never touch a secret, and read only public text or their own span" (pieces: Pieces) {
+  page = spelled(pieces)
+  cells = plain_reader.read_page(packed(page), 1 << 20) else panic("it should be readable")
+  expect cells.map(cell => cell.byte) == page.flat_map(span => copy span.bytes)
+
+  var span_of = Map<Int, Int>()
+  for number, span in page {
+    for _ in span.bytes { span_of[cells[span_of.size].id] = number }
+  }
+
+  for cell in cells {
+    source = cell.source else continue
+    to = span_of.get(cell.id) else panic("each cell is in a span")
+    from = span_of.get(source) else panic("a copy reads from the page")
+    expect page[to].label != :secret
+    expect page[from].label == :public or (page[to].label == :visitor and from == to)
+  }
+}
+
+test "what a visitor span costs doesn't depend on the secrets or the other visitor spans" (
+  pieces: Pieces,
+  place: u8,
+  guess: Phrases,
+  others: Phrases,
+) {
+  cost = visitor_cost(pieces, Int(place) % (pieces.size + 1), guess)
+  changed = pieces.map(piece => if piece.label == :public {
+    piece
+  } else {
+    Piece { label: piece.label, phrases: others }
+  })
+
+  expect visitor_cost(changed, Int(place) % (pieces.size + 1), guess) == cost
+}
+
+// How much longer the packed page is with these phrases at `place` than with an empty span there.
+fn visitor_cost(pieces: [Piece], place: Int, phrases: Phrases) -> Int {
+  var page = copy pieces
+  page.insert(place, Piece { label: :visitor, phrases: [] })
+  empty_size = packed(spelled(page)).size
+  page[place].phrases = phrases
+  packed(spelled(page)).size - empty_size
+}
+
+test "unpack and the plain reader agree on damaged pages" (pieces: Pieces, place: u16, flip: u8) {
+  var bytes = packed(spelled(pieces))
+  bytes[place % bytes.size] ^= flip
+
+  limit = 20_000
+  cells = plain_reader.read_page(bytes, limit)
+  if cells is some(page) and page.size <= limit {
+    expect hush.unpack(bytes, limit) == page.map(cell => cell.byte)
+  } else {
+    expect hush.unpack(bytes, limit) fails _
+  }
+}
+
+// This is the BREACH attack. The secret's label is the only thing that stops it.
+test "a right guess shortens the page only if the secret is mislabeled" {
+  expect size_with(:public, "token=9f3a61c2") < size_with(:public, "token=2c16a3f9")
+  expect size_with(:secret, "token=9f3a61c2") == size_with(:secret, "token=2c16a3f9")
+  expect size_with(:visitor, "token=9f3a61c2") == size_with(:visitor, "token=2c16a3f9")
+}
+
+fn size_with(token_label: Label, guess: Str) -> Int {
+  token = Span { label: token_label, bytes: "token=9f3a61c2" }
+  hush.pack([hush.public("<a href=?"), token, hush.public(">"), hush.visitor(guess)]).size
+}
