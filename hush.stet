@@ -87,6 +87,26 @@ pub fn unpack(packed: [u8], max_size: Size = system.default_decode_limit) -> Lis
   page
 }
 
+pub data Report { page_size: Size, packed_size: Size, unrestricted_size: Size }
+
+// The bytes that the labels cost. It can be negative, since a template repeats in longer runs once
+// the other spans have been taken out of it.
+pub fn Report.given_up(self) -> Int { @packed_size - @unrestricted_size }
+
+// Packs the page twice: with its labels, and as if all of it were public.
+//
+// The unrestricted size depends on the secrets' contents, and is just what an attacker wants to
+// see. So measure sample pages, or guard a report as you would the page's secrets.
+pub fn measure(spans: [Span]) -> Report {
+  var page = List<u8>()
+  for span in spans { page.extend(span.bytes) }
+  Report {
+    page_size: page.size,
+    packed_size: pack(spans).size,
+    unrestricted_size: pack([public(page)]).size,
+  }
+}
+
 // All that the compressor is told about a page. It doesn't even have the secrets' lengths.
 type OpenParts {
   // The public spans, joined.

@@ -63,3 +63,21 @@ test "parts that don't fit together are refused" {
   expect unpack([1, 0, 2, 1, 0]) fails :corrupt     // A hole has no secret.
   expect unpack([1, 1, 0, 2, 3, 0]) fails :corrupt  // A hole is past the template's end.
 }
+
+test "a report compares the packed page with the same page unlabeled" (pieces: List<Piece>) {
+  report = measure(spans_of(pieces))
+  expect report.page_size == page_of(pieces).size
+  expect report.packed_size == pack(spans_of(pieces)).size
+  expect report.unrestricted_size == pack([public(page_of(pieces))]).size
+}
+
+test "a secret that repeats gives up about its length, and a public page nothing" {
+  token = "7c1e09b44f2a8d63e5b0"
+  expect measure([public(token), public(token)]).given_up() == 0
+  expect 16 <= measure([public(token), secret(token)]).given_up() <= 24
+}
+
+test "a failure says what's wrong" {
+  expect "{UnpackError.truncated}" == "the packed page is cut short"
+  expect "{UnpackError.unknown_version(7)}" == "the packed page has an unknown format version, 7"
+}
