@@ -22,8 +22,8 @@ A block that isn't coded then has its plain bytes.
 A coded block is a series of bit fields, lowest bit first, padded to a whole byte. It gives its code,
 and then literals and copies until it has stood for its size.
 
-There are 324 symbols, in two prefix codes. The first has the literal bytes, 0 to 255, and the length
-buckets, 256 to 287. The second has the distance buckets, 288 to 323.
+There are 320 symbols, in two prefix codes. The first has the literal bytes, 0 to 255, and the length
+buckets, 256 to 287. The second has the distance buckets, 288 to 319.
 
 **The code** starts with one bit. If that's 0, the block uses the lengths in codec/built_in.stet.
 Otherwise it's followed by the length of each symbol's word, in order, in four bits each. A length is at most
@@ -31,7 +31,7 @@ Otherwise it's followed by the length of each symbol's word, in order, in four b
 zeros. Words are assigned as in DEFLATE (RFC 1951, section 3.2.2), and written from their first bit.
 A code may leave some words unused.
 
-**A copy** is its length less 4, and then its distance less 1. Each is a bucket's word, and then an
+**A copy** is its length less 5, and then its distance less 1. Each is a bucket's word, and then an
 offset. Bucket b, counted from 0, has e = max(b / 2 - 1, 0) bits of offset, and starts at
 (b - 2e) × 2^e. A copy may overlap itself and read earlier blocks, but ends within its own block.
 

@@ -4,9 +4,9 @@ import hush { Label, Span }
 import random
 
 pub table Kind | description: Str {
-  statement | "a short memo and three secrets in each row"
-  inbox     | "messages of up to 2 KB"
-  help      | "public prose, with a few holes"
+  statement    | "a short memo and three secrets in each row"
+  inbox        | "messages of up to 2 KB"
+  help         | "public prose, with a few holes"
 }
 
 // Owns the bytes that its spans borrow.
@@ -71,7 +71,10 @@ fn add_message(edit page: Page, edit rng: random.Rng) {
 }
 
 fn add_article(edit page: Page, edit rng: random.Rng) {
-  for _ in 0..10 { page.add(:public, "<p class=\"help-text\">{prose(edit rng, 60)}.</p>\n") }
+  for _ in 0..10 {
+    page.add(:public, "<p class=\"help-text\">{prose(edit rng, 60)}.</p>\n")
+  }
+
   page.add(:public, `<form><input name="token" value="`)
   page.add(:secret, rng.below(1 << 60).hex(16))
   page.add(:public, `"><input name="question" value="`)
@@ -88,7 +91,8 @@ const words: List<Text> = """
   January February March holiday birthday electricity water council school tickets coffee groceries
   security password details customer service application approved pending declined reference annual
   international currency exchange available minimum monthly terms conditions information question
-  """.words().map(word => Text(word))
+  """.words()
+  .map(word => Text(word))
 
 // The earlier words are the commoner ones.
 fn prose(edit rng: random.Rng, word_count: Int) -> Text {

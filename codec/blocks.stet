@@ -10,20 +10,19 @@ pub const block_size = 1 << 17
 
 // Writes a text that copies only from itself, and returns it as a dictionary for other texts.
 pub fn write_text(text: [u8], edit output: List<u8>) -> Chains {
-  var chains = Chains(text)
-  write_blocks(edit chains, Chains(""), edit output)
-  chains.finish()
+  chains = Chains(text)
+  write_blocks(chains, Chains(""), edit output)
   chains
 }
 
 // Returns the blocks of a text that copies from itself and the dictionary.
 pub fn compress_against(dictionary: Chains, text: [u8]) -> List<u8> {
-  var chains = Chains(text), output = List<u8>()
-  write_blocks(edit chains, dictionary, edit output)
+  var output = List<u8>()
+  write_blocks(Chains(text), dictionary, edit output)
   output
 }
 
-fn write_blocks(edit chains: Chains, dictionary: Chains, edit output: List<u8>) {
+fn write_blocks(chains: Chains, dictionary: Chains, edit output: List<u8>) {
   // The range is inclusive so that the last block is always short, even if that makes it empty.
   for start in 0..=chains.text.size by block_size {
     end = min(start + block_size, chains.text.size)
@@ -37,6 +36,8 @@ fn write_block(block: [u8], matches: [Match], edit output: List<u8>) {
   header_at = output.size
   leb128.put(edit output, u64(2 * block.size + 1))
   body_at = output.size
+
+  // allow(slow-guard): writing the block goes through its matches anyway.
   encoder.write_block(block, matches, edit output)
   if output.size - body_at < block.size { return }
 

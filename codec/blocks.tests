@@ -34,10 +34,10 @@ test "a repeat of any short period reads back, and shrinks" {
 }
 
 test "a copy can read an earlier block" {
-  text = noise(block_size + 100).repeat(2)
+  text = noise(block_size / 4 + 100).repeat(8)
   packed = written(text)
   expect read_all(packed) == text
-  expect packed.size < block_size + 400
+  expect packed.size < block_size / 4 + 400
 }
 
 test "a short text shrinks with the built-in code" {

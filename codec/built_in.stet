@@ -12,7 +12,7 @@ fn length_of(symbol: Int) -> Length {
   } else if symbol < first_distance {
     copy_length_length(symbol - first_length)
   } else {
-    distance_length(symbol - first_distance)
+    5  // No distance bucket is favored.
   }
 }
 
@@ -34,10 +34,6 @@ table copy_length_length(bucket: Int) -> Length {
   4..=7  => 7
   8..=15 => 9
   else   => 12
-}
-
-fn distance_length(bucket: Int) -> Length {
-  if bucket < 8 { 6 } else { 5 }
 }
 
 test "the built-in code has a word for every symbol" {

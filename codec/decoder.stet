@@ -49,7 +49,7 @@ fn read_symbols(take reader: bits.Reader, tables: Tables, edit buffer: [u8], sta
   end = buffer.size - copy_step
   var at = start
   while at < end {
-    // One word holds a whole copy, which has at most 54 bits.
+    // One word holds a whole copy, which has at most 52 bits.
     var word = reader.peek()
     entry = tables.literals_and_lengths[low_bits(word, prefix_code.max_length)]
     if entry.length == 0 { fail problem(reader) }

@@ -6,9 +6,6 @@ import ./matcher { Match, min_length }
 import ./prefix_code { Length, Word }
 import ./symbols { first_distance, first_length }
 
-// A shorter block seldom gains as much from its own code as describing that takes.
-const min_size_for_own_code = 192
-
 const built_in_words: List<Word> = words_for(built_in.lengths)
 
 // Appends a block's code, and then its literals and copies.
@@ -37,13 +34,20 @@ pub fn write_block(block: [u8], matches: [Match], edit output: List<u8>) {
 
 // Returns a code that's made from this block's statistics alone, if it beats the built-in one.
 fn own_code(block: [u8], matches: [Match]) -> List<Length>? {
-  if block.size < min_size_for_own_code { return none }
+  if not may_gain_from_own_code(block) { return none }
 
   counts = count_symbols(block, matches)
   lengths = lengths_for(counts)
   var own_bits = word_bits(counts, lengths)
   symbols.describe(lengths, (_, width) => own_bits += width)
   if own_bits < word_bits(counts, built_in.lengths) { lengths } else { none }
+}
+
+// Building a code takes microseconds, and describing it takes some 40 bytes. A short block only
+// wins that back if the built-in code suits it badly, as with digits or another alphabet.
+fn may_gain_from_own_code(block: [u8]) -> Bool {
+  if block.size < 100 { return false }
+  block.size >= 4096 or block.sum(byte => Int(built_in_words[byte].length)) > 6 * block.size
 }
 
 fn word_bits(counts: Counts, lengths: [Length]) -> Int {
@@ -83,17 +87,17 @@ fn words_for(lengths: [Length]) -> List<Word> {
     + prefix_code.words_for(lengths[first_distance..])
 }
 
-// Goes on from where `writer` is, and returns how much of the buffer is then used.
+// Goes on from `start`, and returns how much of the buffer is then used.
 fn write_symbols(
   block: [u8],
   matches: [Match],
   words: [Word],
-  take writer: bits.Writer,
+  start: bits.Writer,
   edit buffer: [u8],
 ) -> Int {
   require words.size == symbols.count
 
-  var at = 0
+  var writer = copy start, at = 0
   for found in matches {
     write_literals(block[at..at + found.literal_count], words, edit writer, edit buffer)
     put_number(found.length - min_length, words[first_length..], edit writer)

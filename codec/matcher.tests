@@ -1,7 +1,5 @@
 fn matches_in(text: [u8], dictionary_text: [u8] = "") -> List<Match> {
-  var chains = Chains(text), dictionary = Chains(dictionary_text)
-  dictionary.finish()
-  chains.find_matches(0, text.size, dictionary)
+  Chains(text).find_matches(0, text.size, Chains(dictionary_text))
 }
 
 fn copy_of(literal_count: u32, length: u32, distance: u32) -> Match {
@@ -14,14 +12,13 @@ test "copies, worked by hand" {
   expect matches_in("aaaaaaaaa") == [copy_of(1, 8, 1)]
 }
 
-test "a longer copy wins, though it's further back or starts a byte later" {
-  expect matches_in("abcdefgh-abcd+abcdefgh") == [copy_of(9, 4, 9), copy_of(1, 8, 14)]
-  expect matches_in("abcd-bcdefgh+abcdefgh") == [copy_of(14, 7, 9)]
+test "a longer copy wins, though it's further back" {
+  expect matches_in("abcdefgh-abcde+abcdefgh") == [copy_of(9, 5, 9), copy_of(1, 8, 15)]
 }
 
 test "a copy can read the dictionary, up to its end" {
   expect matches_in("my savings", "savings account") == [copy_of(3, 7, 18)]
-  expect matches_in("rentrent!", "pay rent") == [copy_of(0, 4, 4), copy_of(0, 4, 4)]
+  expect matches_in("billsbills!", "pay bills") == [copy_of(0, 5, 5), copy_of(0, 5, 5)]
 }
 
 test "a long run is cut into the longest copies" {
@@ -53,8 +50,8 @@ test "each copy repeats earlier bytes, and stays in its block" (
   dictionary_text = two_letter_text(earlier)
   text = two_letter_text(later)
   history = dictionary_text + text
-  var chains = Chains(text), dictionary = Chains(dictionary_text)
-  dictionary.finish()
+  chains = Chains(text)
+  dictionary = Chains(dictionary_text)
 
   middle = min(Int(cut), text.size)
   for (start, end) in [(0, middle), (middle, text.size)] {

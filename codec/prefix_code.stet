@@ -5,7 +5,7 @@
 pub const max_length = 12
 pub const table_size = 1 << max_length
 
-pub type Length = u8 where it <= max_length
+pub type Length = u16 where it <= max_length
 
 // The first bit to be written is the lowest.
 pub data Word { bits: u16, length: Length }
@@ -21,18 +21,19 @@ pub fn lengths_for(counts: [u32]) -> List<Length> {
   tested claim is_prefix_code(result)
   tested claim every symbol, count in counts { (count > 0) == (result[symbol] > 0) }
 
+  // Each key has a count above its symbol, since plain numbers sort fastest.
   var rarest_first = List<Int>()
   for symbol, count in counts {
-    if count > 0 { rarest_first.push(symbol) }
+    if count > 0 { rarest_first.push(Int(count) * table_size + symbol) }
   }
 
-  rarest_first.sort_by(symbol => counts[symbol])
-  word_counts = count_words(huffman_depths(rarest_first.map(symbol => Int(counts[symbol]))))
+  rarest_first.sort()
+  word_counts = count_words(huffman_depths(rarest_first.map(key => key / table_size)))
 
   var lengths = List.filled(counts.size, Length(0)), next = 0
   for length in reverse 1..=max_length {
-    for symbol in rarest_first[next..next + word_counts[length]] {
-      lengths[symbol] = Length(length)
+    for key in rarest_first[next..next + word_counts[length]] {
+      lengths[key % table_size] = Length(length)
     }
 
     next += word_counts[length]

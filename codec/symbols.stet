@@ -7,7 +7,7 @@ import ./prefix_code { Length }
 // are kept in one list, the distances come last.
 pub const first_length = 256
 pub const first_distance = first_length + 32
-pub const count = first_distance + 36
+pub const count = first_distance + 32
 
 // A number is written as the word for its bucket, and then its offset there in `extra_bits` bits.
 // There are two buckets for each power of two.

@@ -108,7 +108,7 @@ fn Stream.coded_block(edit self, edit history: List<Cell>, size: Int) -> Bool? {
       continue
     }
 
-    length = 4 + (try @in_bucket(symbol - 256))
+    length = 5 + (try @in_bucket(symbol - 256))
     bucket = try @symbol(second_code)
     distance = 1 + (try @in_bucket(bucket))
     for _ in 0..length {
@@ -123,12 +123,12 @@ fn Stream.coded_block(edit self, edit history: List<Cell>, size: Int) -> Bool? {
 
 fn Stream.lengths(edit self) -> List<Int>? {
   var lengths = List<Int>()
-  while lengths.size < 324 {
+  while lengths.size < 320 {
     length = try @field(4)
     if length == 15 { lengths.grow_by(3 + (try @field(7)), 0) } else { lengths.push(length) }
   }
 
-  if lengths.size == 324 and lengths.all(length => length <= 12) { lengths } else { none }
+  if lengths.size == 320 and lengths.all(length => length <= 12) { lengths } else { none }
 }
 
 // Maps a word's length and value to its symbol.
