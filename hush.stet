@@ -8,10 +8,13 @@
 
 pub module
 
+part proofs/isolation
+
 import leb128
 import system
 import ./codec/blocks
 import ./codec/input { Input }
+import ./codec/matcher { Chains }
 
 const format_version: u8 = 1
 
@@ -46,8 +49,8 @@ pub fn unpack(packed: [u8], max_size: Size = system.default_decode_limit) -> Lis
   version = source.bytes(1)[0]
   if version != format_version { fail :unknown_version(version) }
 
-  secrets_size = source.number()
-  var secrets = Input(source.bytes(secrets_size))
+  section_size = source.number()
+  var secrets = Input(source.bytes(section_size))
 
   // Each hole is one number in the layout, and at least one more byte of the input.
   var layout = List<u8>()
@@ -117,8 +120,17 @@ type OpenParts {
 }
 
 fn without_secrets(spans: [Span]) -> OpenParts {
+  claim result.template == template_of(spans)
+  claim result.layout == layout_of(spans)
+  claim result.visitor_texts == visitor_texts_of(spans)
+
   var parts = OpenParts {}, last_hole = 0
-  for span in spans {
+  for at, span in spans {
+    invariant parts.template == template_of(spans[..at])
+    invariant parts.layout == layout_of(spans[..at])
+    invariant parts.visitor_texts == visitor_texts_of(spans[..at])
+    invariant parts.template.size - last_hole == trailing_gap(spans[..at])
+
     if span.label == :public {
       parts.template.extend(span.bytes)
       continue
@@ -134,8 +146,12 @@ fn without_secrets(spans: [Span]) -> OpenParts {
 }
 
 fn secret_section(spans: [Span]) -> List<u8> {
+  claim result.size == secrets_size(spans)
+
   var section = List<u8>()
-  for span in spans {
+  for at, span in spans {
+    invariant section.size == secrets_size(spans[..at])
+
     if span.label == :secret {
       leb128.put(edit section, u64(span.bytes.size))
       section.extend(span.bytes)
@@ -146,9 +162,14 @@ fn secret_section(spans: [Span]) -> List<u8> {
 }
 
 fn compress(parts: OpenParts) -> List<u8> {
-  var output = List<u8>()
-  _ = blocks.write_text(parts.layout, edit output)
-  template = blocks.write_text(parts.template, edit output)
-  for text in parts.visitor_texts { output.append(blocks.compress_against(template, text)) }
-  output
+  no_dictionary = Chains("")
+  template = Chains(parts.template)
+  blocks.compress(Chains(parts.layout), no_dictionary)
+    + blocks.compress(template, no_dictionary)
+    + parts.visitor_texts.flat_map(text => compress_visitor_text(text, template))
+}
+
+// This can see nothing of the page but one span and the template, and can't change the template.
+fn compress_visitor_text(text: [u8], template: Chains) -> List<u8> {
+  blocks.compress(Chains(text), template)
 }

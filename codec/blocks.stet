@@ -8,27 +8,18 @@ import ./matcher { Chains, Match }
 
 pub const block_size = 1 << 17
 
-// Writes a text that copies only from itself, and returns it as a dictionary for other texts.
-pub fn write_text(text: [u8], edit output: List<u8>) -> Chains {
-  chains = Chains(text)
-  write_blocks(chains, Chains(""), edit output)
-  chains
-}
-
-// Returns the blocks of a text that copies from itself and the dictionary.
-pub fn compress_against(dictionary: Chains, text: [u8]) -> List<u8> {
+// Returns the blocks of a text, whose copies read only that text and the dictionary's.
+pub fn compress(chains: Chains, dictionary: Chains) -> List<u8> {
   var output = List<u8>()
-  write_blocks(Chains(text), dictionary, edit output)
-  output
-}
 
-fn write_blocks(chains: Chains, dictionary: Chains, edit output: List<u8>) {
   // The range is inclusive so that the last block is always short, even if that makes it empty.
   for start in 0..=chains.text.size by block_size {
     end = min(start + block_size, chains.text.size)
     matches = chains.find_matches(start, end, dictionary)
     write_block(chains.text[start..end], matches, edit output)
   }
+
+  output
 }
 
 // Writes a coded block, or a plain one if that's no longer.

@@ -1,10 +1,6 @@
 import random
 
-fn written(text: [u8]) -> List<u8> {
-  var output = List<u8>()
-  _ = write_text(text, edit output)
-  output
-}
+fn written(text: [u8]) -> List<u8> { compress(Chains(text), Chains("")) }
 
 fn read_all(bytes: [u8]) -> List<u8> {
   var source = Input(bytes), text = List<u8>()
