@@ -162,11 +162,24 @@ fn secret_section(spans: [Span]) -> List<u8> {
 }
 
 fn compress(parts: OpenParts) -> List<u8> {
+  claim result.size
+    == blocks.compress(Chains(parts.layout), Chains("")).size
+      + blocks.compress(Chains(parts.template), Chains("")).size
+      + visitors_size(parts.visitor_texts, parts.template)
+
   no_dictionary = Chains("")
   template = Chains(parts.template)
-  blocks.compress(Chains(parts.layout), no_dictionary)
-    + blocks.compress(template, no_dictionary)
-    + parts.visitor_texts.flat_map(text => compress_visitor_text(text, template))
+  var output = blocks.compress(Chains(parts.layout), no_dictionary)
+  output.extend(blocks.compress(template, no_dictionary))
+
+  spec start = output.size
+  for at, text in parts.visitor_texts {
+    invariant output.size == start + visitors_size(parts.visitor_texts[..at], parts.template)
+
+    output.extend(compress_visitor_text(text, template))
+  }
+
+  output
 }
 
 // This can see nothing of the page but one span and the template, and can't change the template.
