@@ -45,6 +45,8 @@ pub fn pack(spans: [Span]) -> List<u8> {
 // `max_size` if you don't trust the sender.
 pub fn unpack(packed: [u8], max_size: Size = system.default_decode_limit) -> List<u8>
     fails UnpackError {
+  claim if succeeds { result.size <= max_size }
+
   var source = Input(packed)
   version = source.bytes(1)[0]
   if version != format_version { fail :unknown_version(version) }
@@ -66,6 +68,9 @@ pub fn unpack(packed: [u8], max_size: Size = system.default_decode_limit) -> Lis
 
   var page = List<u8>(), holes = Input(layout), template_at = 0, room = max_size - template_size
   while not holes.is_empty() {
+    invariant history.size == template_size, 0 <= template_at <= template_size
+    invariant room >= 0, page.size + (template_size - template_at) + room == max_size
+
     hole = holes.number() catch _ { fail :corrupt }
     gap = hole / 2
     if gap > template_size - template_at { fail :corrupt }

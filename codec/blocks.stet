@@ -40,8 +40,12 @@ fn write_block(block: [u8], matches: [Match], edit output: List<u8>) {
 // Appends one text to `history`, which serves as its dictionary. Fails if it has more than
 // `max_size` bytes.
 pub fn read_text(edit source: Input, edit history: List<u8>, max_size: Int) {
+  claim if succeeds { 0 <= history.size - old history.size <= max_size }
+
   var room = max_size
   loop {
+    invariant history.size >= old history.size, history.size - old history.size + room == max_size
+
     header = source.number()
     size = header / 2
     if size > block_size { fail UnpackError.corrupt }

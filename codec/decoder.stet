@@ -16,6 +16,8 @@ const built_in_tables: Tables = tables_for(built_in.lengths) else panic("it's a 
 
 // Appends the block's `size` bytes to `history`, which is all that its copies can read.
 pub fn read_block(edit source: Input, size: Size, edit history: List<u8>) {
+  claim if succeeds { history.size == old history.size + size }
+
   start = history.size
   history.grow_by(size + copy_step, 0)
 
