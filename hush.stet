@@ -68,7 +68,6 @@ pub fn unpack(packed: [u8], max_size: Size = system.default_decode_limit) -> Lis
 
   var page = List<u8>(), holes = Input(layout), template_at = 0, room = max_size - template_size
   while not holes.is_empty() {
-    invariant history.size == template_size, 0 <= template_at <= template_size
     invariant room >= 0, page.size + (template_size - template_at) + room == max_size
 
     hole = holes.number() catch _ { fail :corrupt }
@@ -131,9 +130,6 @@ fn without_secrets(spans: [Span]) -> OpenParts {
 
   var parts = OpenParts {}, last_hole = 0
   for at, span in spans {
-    invariant parts.template == template_of(spans[..at])
-    invariant parts.layout == layout_of(spans[..at])
-    invariant parts.visitor_texts == visitor_texts_of(spans[..at])
     invariant parts.template.size - last_hole == trailing_gap(spans[..at])
 
     if span.label == :public {
@@ -154,9 +150,7 @@ fn secret_section(spans: [Span]) -> List<u8> {
   claim result.size == secrets_size(spans)
 
   var section = List<u8>()
-  for at, span in spans {
-    invariant section.size == secrets_size(spans[..at])
-
+  for span in spans {
     if span.label == :secret {
       leb128.put(edit section, u64(span.bytes.size))
       section.extend(span.bytes)

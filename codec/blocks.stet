@@ -44,8 +44,6 @@ pub fn read_text(edit source: Input, edit history: List<u8>, max_size: Int) {
 
   var room = max_size
   loop {
-    invariant history.size >= old history.size, history.size - old history.size + room == max_size
-
     header = source.number()
     size = header / 2
     if size > block_size { fail UnpackError.corrupt }

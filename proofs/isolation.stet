@@ -19,7 +19,7 @@ pub proof fn secrets_leave_no_trace(a: [Span], b: [Span]) {
 
   same_template(a, b)
   same_visitors(a, b)
-  same_secrets_size(a, b)
+  same_secrets_size(a, b)  // Only the secrets' lengths count toward their own part.
 }
 
 // Replacing the visitor span at `place` changes the packed length by an amount that's worked out
