@@ -1,3 +1,5 @@
+import codec
+
 // A span that owns its bytes, so that a test can generate it.
 data Piece { label: Label, bytes: List<u8> }
 
@@ -12,6 +14,20 @@ test "the format, worked by hand" {
   expect packed == [1, 3, 2, '4', '2', 4, 7, 2, 8, '<', 'p', '>', '!', 2, '?']
   expect unpack(packed) == "<p>42!?".bytes
   expect pack([]) == [1, 0, 0, 0]
+}
+
+// The template has its own code, and the visitor span has the built-in one. A change to either
+// would still make a round trip, but would garble the pages that were packed before it.
+test "a page that was packed by version 1 still unpacks" {
+  hex = "010504342e383006db0400db049f7544433344330007f7227b86fdff25f79678cbf77d7ef5fdbccf"
+    + "efbf548da1f69c69b682d5c8b90cc65c2c673cb8a860b373bd99644e5d322ac7900aa6cebdac8517"
+    + "e5c40bd7d0d010dd577b319a2eaf7a604cedf22a63722b52c9c0f441a3b0dc30dddd4715cc2e5c75"
+    + "c6427749ca920b848e98a97167014736515a380a0e17c294607162756762f30006bd0ceffc9a"
+  digits = "31415926535897932384626433832795028841971693993751058209749445923078164062862089"
+    + "98628034825342117067982148086513282306647093844609550582231725359408128481117450"
+    + "28410270193852110555964462294895493038196"
+  page = "<td>0</td>".repeat(9) + "0123456789{digits}4.80Rent & bills, JANUARY <td>0</td> é"
+  expect unpack(codec.from_hex(hex) else panic("it's hex")) == page.bytes
 }
 
 test "every page unpacks exactly" (pieces: List<Piece>) {

@@ -38,6 +38,11 @@ test "a copy reaches back as far as the format allows, and no further" {
   expect matches.any(found => found.distance == distance) == (distance == max_distance)
 }
 
+test "a gap is measured across a multiple of 2^32" {
+  expect gap_between(u32.max_value() - 2, (1 << 32) + 5) == 7
+  expect gap_between(5, (1 << 32) + 5) == max_distance
+}
+
 fn two_letter_text(choices: [Bool]) -> List<u8> {
   choices.flat_map(choice => copy (if choice { "ab" } else { "aab" }).bytes)
 }
