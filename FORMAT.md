@@ -26,10 +26,10 @@ There are 320 symbols, in two prefix codes. The first has the literal bytes, 0 t
 buckets, 256 to 287. The second has the distance buckets, 288 to 319.
 
 **The code** starts with one bit. If that's 0, the block uses the lengths in codec/built_in.stet.
-Otherwise it's followed by the length of each symbol's word, in order, in four bits each. A length is at most
-12, and 0 means that there's no word. The value 15 is followed by a seven-bit n, and stands for n + 3
-zeros. Words are assigned as in DEFLATE (RFC 1951, section 3.2.2), and written from their first bit.
-A code may leave some words unused.
+Otherwise it's followed by the length of each symbol's word, in order, in four bits each. A length is
+at most 12, and 0 means that there's no word. The value 15 is followed by a seven-bit n, and stands
+for n + 3 zeros. Words are assigned as in DEFLATE (RFC 1951, section 3.2.2), and written from their
+first bit. A code may leave some words unused.
 
 **A copy** is its length less 5, and then its distance less 1. Each is a bucket's word, and then an
 offset. Bucket b, counted from 0, has e = max(b / 2 - 1, 0) bits of offset, and starts at

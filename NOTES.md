@@ -22,3 +22,5 @@
 ## Other rules
 - Public spans that touch count as one. Visitor spans that touch stay apart.
 - An empty visitor or secret span still takes its place in the packed page.
+- A copy reaches back at most 65,535 bytes. So if a page has more public text than that, its visitor
+  spans copy only from the end of it.
