@@ -1,0 +1,24 @@
+// Compares the package with its plain version, on a bank's pages and on odd ones of up to 600 KB.
+// For a longer search, build this and give it the first and last seeds.
+
+import random
+import ../bench/day { Bank }
+import ../tests/compare
+import ../tests/odd_pages
+
+fn main() {
+  seeds = Env.args().filter_map(arg => arg.to_int())
+  bank = Bank()
+  prose = odd_pages.sample_prose(100_000)
+  for seed in (seeds.first() else 0)..(seeds.last() else 1000) {
+    var rng = random.new(seed)
+    if seed % 4 == 0 and compare.difference(bank.page(seed / 4), 4, edit rng) is some(what) {
+      panic("{what} of the bank's seed {seed} differs")
+    }
+
+    page = odd_pages.make(edit rng, [300, 5000, 70_000, 600_000][seed % 4], prose)
+    if compare.difference(page.spans(), 12, edit rng) is some(what) {
+      panic("{what} of the odd seed {seed} differs")
+    }
+  }
+}
