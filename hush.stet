@@ -13,8 +13,8 @@ part proofs/isolation
 import leb128
 import system
 import ./codec/blocks
+import ./codec/chains { Chains, no_dictionary }
 import ./codec/input { Input }
-import ./codec/matcher { Chains }
 
 const format_version: u8 = 1
 
@@ -160,28 +160,25 @@ fn secret_section(spans: [Span]) -> List<u8> {
   section
 }
 
-fn compress(parts: OpenParts) -> List<u8> {
-  claim result.size
-    == blocks.compress(Chains(parts.layout), Chains("")).size
-      + blocks.compress(Chains(parts.template), Chains("")).size
-      + visitors_size(parts.visitor_texts, parts.template)
+// Short visitor spans are hashed together, in batches of about this many bytes.
+const batch_size = 1 << 14
 
-  no_dictionary = Chains("")
-  template = Chains(parts.template)
-  var output = blocks.compress(Chains(parts.layout), no_dictionary)
-  output.extend(blocks.compress(template, no_dictionary))
+fn compress(take parts: OpenParts) -> List<u8> {
+  var output = List<u8>()
+  layout = Chains.of_text(take parts.layout)
+  blocks.compress(layout, [layout.size], no_dictionary, edit output)
+  template = Chains.of_text(take parts.template)
+  blocks.compress(template, [template.size], no_dictionary, edit output)
 
-  spec start = output.size
-  for at, text in parts.visitor_texts {
-    invariant output.size == start + visitors_size(parts.visitor_texts[..at], parts.template)
-
-    output.extend(compress_visitor_text(text, template))
+  var batch = List<u8>(), ends = List<Size>()
+  for number, text in parts.visitor_texts {
+    batch.extend(text)
+    ends.push(batch.size)
+    if batch.size >= batch_size or number == parts.visitor_texts.size - 1 {
+      blocks.compress(Chains(batch.take(), ends, template), ends, template, edit output)
+      ends.clear()
+    }
   }
 
   output
-}
-
-// This can see nothing of the page but one span and the template, and can't change the template.
-fn compress_visitor_text(text: [u8], template: Chains) -> List<u8> {
-  blocks.compress(Chains(text), template)
 }

@@ -1,25 +1,27 @@
 // Writes and reads one text as a series of blocks, as FORMAT.md describes.
 
 import leb128
+import ./chains { Chains }
 import ./decoder
 import ./encoder
 import ./input { Input, UnpackError }
-import ./matcher { Chains, Match }
+import ./matcher { Match }
 
 pub const block_size = 1 << 17
 
-// Returns the blocks of a text, whose copies read only that text and the dictionary's.
-pub fn compress(chains: Chains, dictionary: Chains) -> List<u8> {
-  var output = List<u8>()
+// Appends the blocks of each text, whose copies read only that text and the dictionary.
+pub fn compress(chains: Chains, ends: [Size], dictionary: Chains, edit output: List<u8>) {
+  var matches = List<Match>(), origin = 0
+  for text_end in ends {
+    // The range is inclusive so that the last block is always short, even if that makes it empty.
+    for start in origin..=text_end by block_size {
+      end = min(start + block_size, text_end)
+      matcher.find_matches(chains, dictionary, origin, start, end, edit matches)
+      write_block(chains.bytes[start..end], matches, edit output)
+    }
 
-  // The range is inclusive so that the last block is always short, even if that makes it empty.
-  for start in 0..=chains.text.size by block_size {
-    end = min(start + block_size, chains.text.size)
-    matches = chains.find_matches(start, end, dictionary)
-    write_block(chains.text[start..end], matches, edit output)
+    origin = text_end
   }
-
-  output
 }
 
 // Writes a coded block, or a plain one if that's no longer.

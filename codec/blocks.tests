@@ -1,6 +1,10 @@
 import random
 
-fn written(text: [u8]) -> List<u8> { compress(Chains(text), Chains("")) }
+fn written(text: [u8]) -> List<u8> {
+  var output = List<u8>()
+  compress(Chains.of_text(text), [text.size], chains.no_dictionary, edit output)
+  output
+}
 
 fn read_all(bytes: [u8]) -> List<u8> {
   var source = Input(bytes), text = List<u8>()

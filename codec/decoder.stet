@@ -3,7 +3,7 @@
 import ./bits { low_bits }
 import ./built_in
 import ./input { Input, UnpackError }
-import ./matcher { min_length }
+import ./chains { min_length }
 import ./prefix_code { Length, Table }
 import ./symbols { first_distance, first_length }
 

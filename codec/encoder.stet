@@ -2,7 +2,8 @@
 
 import ./bits
 import ./built_in
-import ./matcher { Match, min_length }
+import ./chains { min_length }
+import ./matcher { Match }
 import ./prefix_code { Length, Word }
 import ./symbols { first_distance, first_length }
 

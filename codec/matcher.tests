@@ -1,5 +1,12 @@
+fn matches_between(text: [u8], start: Size, end: Size, dictionary_text: [u8]) -> List<Match> {
+  dictionary = Chains.of_text(dictionary_text)
+  var matches = List<Match>()
+  find_matches(Chains(text, [text.size], dictionary), dictionary, 0, start, end, edit matches)
+  matches
+}
+
 fn matches_in(text: [u8], dictionary_text: [u8] = "") -> List<Match> {
-  Chains(text).find_matches(0, text.size, Chains(dictionary_text))
+  matches_between(text, 0, text.size, dictionary_text)
 }
 
 fn copy_of(literal_count: u32, length: u32, distance: u32) -> Match {
@@ -38,9 +45,20 @@ test "a copy reaches back as far as the format allows, and no further" {
   expect matches.any(found => found.distance == distance) == (distance == max_distance)
 }
 
-test "a gap is measured across a multiple of 2^32" {
-  expect gap_between(u32.max_value() - 2, (1 << 32) + 5) == 7
-  expect gap_between(5, (1 << 32) + 5) == max_distance
+test "a position that has wrapped isn't taken for a nearer one" {
+  filler = List.filled(each(1, 2) * (1 << 16) - 9 + each(0, 1, 20), u8(0))
+  matches = matches_in(concat(["statement", filler, "statement"]))
+  expect matches.all(found => found.distance == 1)
+  expect matches.sum(found => Int(found.length)) == filler.size - 1
+}
+
+test "a copy never reads or runs into another text of its batch" {
+  text = Chains("pay rent, pay rent, pay rent", [18, 28], chains.no_dictionary)
+  var matches = List<Match>()
+  find_matches(text, chains.no_dictionary, 0, 0, 18, edit matches)
+  expect matches == [copy_of(10, 8, 10)]
+  find_matches(text, chains.no_dictionary, 18, 18, 28, edit matches)
+  expect matches == []
 }
 
 fn two_letter_text(choices: [Bool]) -> List<u8> {
@@ -55,13 +73,11 @@ test "each copy repeats earlier bytes, and stays in its block" (
   dictionary_text = two_letter_text(earlier)
   text = two_letter_text(later)
   history = dictionary_text + text
-  chains = Chains(text)
-  dictionary = Chains(dictionary_text)
 
   middle = min(Int(cut), text.size)
   for (start, end) in [(0, middle), (middle, text.size)] {
     var at = dictionary_text.size + start
-    for found in chains.find_matches(start, end, dictionary) {
+    for found in matches_between(text, start, end, dictionary_text) {
       at += found.literal_count
       expect found.length >= min_length and 1 <= found.distance <= at
       expect history[at - found.distance..].starts_with(history[at..at + found.length])

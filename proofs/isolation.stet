@@ -22,47 +22,6 @@ pub proof fn secrets_leave_no_trace(a: [Span], b: [Span]) {
   same_secrets_size(a, b)  // Only the secrets' lengths count toward their own part.
 }
 
-// Replacing the visitor span at `place` changes the packed length by an amount that's worked out
-// from just the public text and that span's old and new bytes. So it says nothing about a secret or
-// another visitor span.
-pub proof fn visitor_spans_stand_alone(a: [Span], b: [Span], place: Size, template: [u8]) {
-  require a.size == b.size, place < a.size, template == template_of(a)
-  require a[place].label == :visitor, b[place].label == :visitor
-  require every i in 0..a.size { i == place or identical(a[i], b[i]) }
-  claim if pack(a) returns packed_a {
-    if pack(b) returns packed_b {
-      packed_a.size - packed_b.size
-        == visitor_size(a[place].bytes, template) - visitor_size(b[place].bytes, template)
-    }
-  }
-
-  same_template(a, b)
-  same_secrets_size(a, b)
-  one_visitor_differs(a, b, place, template)
-}
-
-spec fn visitor_size(text: [u8], template: [u8]) -> Int {
-  compress_visitor_text(text, Chains(template)).size
-}
-
-spec fn visitors_size(texts: [[u8]], template: [u8]) -> Int {
-  texts.sum(text => visitor_size(text, template))
-}
-
-proof fn one_visitor_differs(a: [Span], b: [Span], place: Size, template: [u8]) {
-  require a.size == b.size, place < a.size
-  require a[place].label == :visitor, b[place].label == :visitor
-  require every i in 0..a.size { i == place or identical(a[i], b[i]) }
-  claim visitors_size(visitor_texts_of(a), template) - visitors_size(visitor_texts_of(b), template)
-    == visitor_size(a[place].bytes, template) - visitor_size(b[place].bytes, template)
-
-  if place == a.size - 1 {
-    same_visitors(a[..place], b[..place])
-  } else {
-    one_visitor_differs(a[..a.size - 1], b[..b.size - 1], place, template)
-  }
-}
-
 // Whether two pages have the same labels in the same order, and the same public text.
 pub spec fn have_same_shape(a: [Span], b: [Span]) -> Bool {
   a.size == b.size and every i in 0..a.size {

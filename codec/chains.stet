@@ -1,0 +1,184 @@
+// Links each position in a text to the last one whose first `min_length` bytes had the same hash,
+// and notes the positions where a copy may start. All of that is done before any search, in loops
+// that have no branch to mispredict.
+
+import masks
+import cpu/simd
+
+pub const min_length = 5
+
+// This trades size for speed, and isn't part of the format.
+const max_hash_bits = 15
+
+// Positions are hashed this many at a time.
+const strip_size = 256
+
+// The spare bytes after the last text, so that hashing and comparing can read whole vectors.
+pub const padding = strip_size + 64
+
+type Strip = [u32; strip_size]
+type Slot = u16 where it < 1 << max_hash_bits
+type Slots = [Slot; strip_size]
+type HashShift = Int where 0 <= it < max_hash_bits
+
+// The chains of one or more texts that lie end to end. A chain never leaves its own text.
+//
+// Positions are stored modulo 2^16. One that's so old that it has wrapped does no harm: its chain
+// had nothing left within a copy's reach, and a copy's bytes are always compared.
+pub type Chains {
+  // The texts, and then the padding.
+  pub readonly bytes: List<u8>,
+  // How many bytes the texts have.
+  pub readonly size: Size,
+  // The position that each one is linked to, which is itself if it starts a chain.
+  pub readonly links: List<u16>,
+  // Where each position's search of the dictionary starts.
+  pub readonly dictionary_links: List<u16>,
+  // A bit for each position, which is set unless its first bytes are certainly new to its text.
+  pub readonly repeats: List<u8>,
+  // The same, unless they're certainly new to the dictionary too.
+  pub readonly candidates: List<u8>,
+  // For each hash in the last text, its last position, and above that a 16-bit Bloom filter of
+  // the bytes that have had it.
+  heads: List<u32>,
+  hash_shift: HashShift,
+}
+
+pub const no_dictionary = Chains {
+  bytes: [],
+  size: 0,
+  links: [],
+  dictionary_links: [],
+  repeats: [],
+  candidates: [],
+  heads: [],
+  hash_shift: 0,
+}
+
+pub fn Chains.is_searchable(self) -> Bool { @size >= min_length }
+
+pub fn Chains.of_text(take text: List<u8>) -> Chains {
+  size = text.size
+  Chains(text, [size], no_dictionary)
+}
+
+// Each text stops at one of the `ends`. The dictionary has to be one text.
+pub simd fn Chains.new(take bytes: List<u8>, ends: [Size], dictionary: Chains) -> Chains {
+  size = bytes.size
+  bytes.grow_by(padding, 0)
+  room = size.round_up(strip_size)
+  has_dictionary = dictionary.is_searchable()
+  var links = List.filled(room + 1, u16(0)), repeats = List.filled(room / 8 + 16, u8(0))
+  var dictionary_links = List.filled(if has_dictionary { room } else { 0 }, u16(0))
+  var candidates = copy repeats, heads = List<u32>(), hash_shift: HashShift = 0
+
+  var slots: Slots = [0; strip_size], marks = [u32(0); strip_size], found = [u32(0); strip_size]
+  var text_end = 0, next_text = 0
+  for start in 0..room by strip_size {
+    hash_strip(bytes[start..], start, edit slots, edit marks)
+
+    var at = start
+    end = min(start + strip_size, size)
+    while at < end {
+      if at == text_end {
+        text_end = ends[next_text]
+        next_text += 1
+        hash_shift = max(max_hash_bits - 2 - u64(text_end - at).bit_width(), 0)
+        heads.clear()
+        heads.grow_by((1 << max_hash_bits) >> hash_shift, 0)
+      }
+
+      hashed_end = (text_end - min_length + 1).clamp(at, end)
+      insert(slots, marks, at - start, hashed_end - start, hash_shift, edit heads, edit found)
+      at = min(text_end, end)
+
+      // These are too near their text's end to start a copy.
+      for k in hashed_end - start..at - start { (marks[k], found[k]) = (0, 0) }
+    }
+
+    for k in end - start..strip_size { marks[k] = 0 }
+    note_repeats(marks, found, edit repeats[start / 8..])
+    edit strip_links = links[start..start + strip_size]
+    for k in 0..strip_size {
+      strip_links[k] = u16.wrap(if found[k] == 0 { marks[k] } else { found[k] })
+    }
+
+    if has_dictionary {
+      dictionary.look_up(slots, edit found)
+      note_repeats(marks, found, edit candidates[start / 8..])
+      edit first_probes = dictionary_links[start..start + strip_size]
+      for k in 0..strip_size { first_probes[k] = u16.wrap(found[k]) }
+    }
+  }
+
+  for i, edit byte in candidates { byte |= repeats[i] }
+  Chains { bytes, size, links, dictionary_links, repeats, candidates, heads, hash_shift }
+}
+
+// A position's mark is what it adds to a head: the position, and its bit in the filter.
+inline fn hash_strip(bytes: [u8], start: Size, edit slots: Slots, edit marks: Strip) {
+  require bytes.size >= padding
+
+  for k in 0..strip_size {
+    hash = hash_at(bytes, k)
+    slots[k] = u16(hash >> (32 - max_hash_bits))
+    filter_bit = u32(1 << 16) << ((hash >> (28 - max_hash_bits)) & 15)
+    marks[k] = filter_bit | ((u32.wrap(start) +% u32(k)) & 0xffff)
+  }
+}
+
+// The high half of a 64-bit multiplicative hash, worked out in 32-bit parts to suit vectors.
+inline fn hash_at(bytes: [u8], at: Size) -> u32 {
+  require at + min_length <= bytes.size
+
+  low = u32(bytes[at + 4])
+    | (u32(bytes[at]) << 8)
+    | (u32(bytes[at + 1]) << 16)
+    | (u32(bytes[at + 2]) << 24)
+  carry = u32((u64(low) * 0x7f4a_7c15) >> 32)
+  carry +% low *% 0x9e37_79b9 +% u32(bytes[at + 3]) *% 0x7f4a_7c15
+}
+
+// Adds some of a strip's positions to their heads, and keeps what each head was before.
+inline fn insert(
+  slots: Slots,
+  marks: Strip,
+  from: Size,
+  to: Size,
+  shift: HashShift,
+  edit heads: [u32],
+  edit found: Strip,
+) {
+  require to <= strip_size
+
+  if shift == 0 {
+    edit all_heads = heads[..1 << max_hash_bits]
+    for k in from..to { found[k] = add_mark(edit all_heads[slots[k]], marks[k]) }
+  } else {
+    for k in from..to {
+      found[k] = add_mark(edit heads[Int(slots[k]) >> shift], marks[k])
+    }
+  }
+}
+
+inline fn add_mark(edit head: u32, mark: u32) -> u32 {
+  before = head
+  head = (before & 0xffff_0000) | mark
+  before
+}
+
+inline fn Chains.look_up(self, slots: Slots, edit found: Strip) {
+  simd.enable_gathers()
+  heads = @heads[..]
+  shift = @hash_shift
+  for k in 0..strip_size { found[k] = heads[u32(slots[k]) >> shift] }
+}
+
+inline fn note_repeats(marks: Strip, found: Strip, edit bits: [u8]) {
+  require bits.size >= strip_size / 8
+
+  for word in 0..strip_size / 32 {
+    is_repeat = masks.bitmask_x32(k => (found[32 * word + k] & marks[32 * word + k]) > 0xffff)
+    bits.store_le32(4 * word, is_repeat)
+  }
+}
