@@ -5,19 +5,19 @@ import ./chains { Chains }
 import ./decoder
 import ./encoder
 import ./input { Input, UnpackError }
-import ./matcher { Match }
+import ./matcher { Match, Matcher }
 
 pub const block_size = 1 << 17
 
 // Appends the blocks of each text, whose copies read only that text and the dictionary.
 pub fn compress(chains: Chains, ends: [Size], dictionary: Chains, edit output: List<u8>) {
-  var matches = List<Match>(), origin = 0
+  var finder = Matcher(), origin = 0
   for text_end in ends {
     // The range is inclusive so that the last block is always short, even if that makes it empty.
     for start in origin..=text_end by block_size {
       end = min(start + block_size, text_end)
-      matcher.find_matches(chains, dictionary, origin, start, end, edit matches)
-      write_block(chains.bytes[start..end], matches, edit output)
+      finder.search(chains, dictionary, origin, start, end)
+      write_block(chains.bytes[start..end], finder.matches(), edit output)
     }
 
     origin = text_end

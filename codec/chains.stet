@@ -7,8 +7,13 @@ import cpu/simd
 
 pub const min_length = 5
 
-// This trades size for speed, and isn't part of the format.
+// These trade size for speed, and aren't part of the format.
 const max_hash_bits = 15
+pub const max_probes = 4
+pub const max_dictionary_probes = 2
+
+// How many bytes are compared at once.
+pub const vector_size = 32
 
 // Positions are hashed this many at a time.
 const strip_size = 256
@@ -31,9 +36,9 @@ pub type Chains {
   // How many bytes the texts have.
   pub readonly size: Size,
   // The position that each one is linked to, which is itself if it starts a chain.
-  pub readonly links: List<u16>,
+  pub readonly links: List<u8>,
   // Where each position's search of the dictionary starts.
-  pub readonly dictionary_links: List<u16>,
+  pub readonly dictionary_links: List<u8>,
   // A bit for each position, which is set unless its first bytes are certainly new to its text.
   pub readonly repeats: List<u8>,
   // The same, unless they're certainly new to the dictionary too.
@@ -68,8 +73,8 @@ pub simd fn Chains.new(take bytes: List<u8>, ends: [Size], dictionary: Chains) -
   bytes.grow_by(padding, 0)
   room = size.round_up(strip_size)
   has_dictionary = dictionary.is_searchable()
-  var links = List.filled(room + 1, u16(0)), repeats = List.filled(room / 8 + 16, u8(0))
-  var dictionary_links = List.filled(if has_dictionary { room } else { 0 }, u16(0))
+  var links = List.filled(2 * room + 8, u8(0)), repeats = List.filled(room / 8 + 24, u8(0))
+  var dictionary_links = List.filled(if has_dictionary { 2 * room + 8 } else { 0 }, u8(0))
   var candidates = copy repeats, heads = List<u32>(), hash_shift: HashShift = 0
 
   var slots: Slots = [0; strip_size], marks = [u32(0); strip_size], found = [u32(0); strip_size]
@@ -98,16 +103,16 @@ pub simd fn Chains.new(take bytes: List<u8>, ends: [Size], dictionary: Chains) -
 
     for k in end - start..strip_size { marks[k] = 0 }
     note_repeats(marks, found, edit repeats[start / 8..])
-    edit strip_links = links[start..start + strip_size]
+    edit strip_links = links[2 * start..2 * (start + strip_size)]
     for k in 0..strip_size {
-      strip_links[k] = u16.wrap(if found[k] == 0 { marks[k] } else { found[k] })
+      strip_links.store_le16(2 * k, u16.wrap(if found[k] == 0 { marks[k] } else { found[k] }))
     }
 
     if has_dictionary {
       dictionary.look_up(slots, edit found)
       note_repeats(marks, found, edit candidates[start / 8..])
-      edit first_probes = dictionary_links[start..start + strip_size]
-      for k in 0..strip_size { first_probes[k] = u16.wrap(found[k]) }
+      edit first_probes = dictionary_links[2 * start..2 * (start + strip_size)]
+      for k in 0..strip_size { first_probes.store_le16(2 * k, u16.wrap(found[k])) }
     }
   }
 
@@ -181,4 +186,16 @@ inline fn note_repeats(marks: Strip, found: Strip, edit bits: [u8]) {
     is_repeat = masks.bitmask_x32(k => (found[32 * word + k] & marks[32 * word + k]) > 0xffff)
     bits.store_le32(4 * word, is_repeat)
   }
+}
+
+// How far back from `from` a source's link leads, modulo 2^16.
+pub inline fn link_distance(links: [u8], source: Size, from: Size) -> Int {
+  Int(u16.wrap(from) -% links.load_le16(2 * source))
+}
+
+// How many bytes are the same at two places, up to `vector_size`.
+pub inline fn same_bytes(earlier: [u8], source: Int, text: [u8], at: Int) -> Int {
+  require 0 <= source <= earlier.size - vector_size, 0 <= at <= text.size - vector_size
+
+  (~masks.bitmask_x32(k => earlier[source + k] == text[at + k])).trailing_zeros()
 }

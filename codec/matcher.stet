@@ -1,18 +1,15 @@
 // Finds the repeats in a text by searching its hash chains.
 
-import masks
-import ./chains { Chains, min_length }
+import ./chains {
+  Chains, link_distance, max_dictionary_probes, max_probes, min_length, same_bytes, vector_size,
+}
+import ./lookahead { Lookahead, Note, distance_of, is_from_dictionary, length_of, step_of }
 
 pub const max_length = 1 << 16
 pub const max_distance = (1 << 16) - 1
 
-// These trade size for speed, and aren't part of the format.
-const max_probes = 4
-const max_dictionary_probes = 2
+// This trades size for speed, and isn't part of the format.
 const literals_per_skip = 64
-
-// How many bytes are compared at once.
-const vector_size = 32
 
 // Stands for `literal_count` bytes as they are, and then `length` bytes from `distance` back.
 pub data Match { literal_count: u32, length: u32, distance: u32 }
@@ -20,23 +17,49 @@ pub data Match { literal_count: u32, length: u32, distance: u32 }
 // The best copy that's been found for one position. Its distance is 0 if there's none.
 type Candidate { length: Int = min_length - 1, distance: Int = 0 }
 
-// Sets `matches` to the copies to make from `start` to `end`, in the text that begins at `origin`.
+// Goes through the blocks of some chained texts, in order.
+pub type Matcher {
+  ahead: Lookahead = Lookahead(),
+  // The first `count` of these are the block's copies, and the rest are room for more.
+  found: List<Match> = [],
+  count: Size = 0,
+}
+
+pub fn Matcher.new() -> Matcher { Matcher {} }
+
+// The copies to make in the block that was last searched.
+pub fn Matcher.matches(self) -> [Match] { @found[..@count] }
+
+// Searches the block from `start` to `end`, in the text that begins at `origin`.
 //
 // Copies may also read the dictionary's text, as if it came just before this one. The dictionary
 // isn't changed, so one text can't affect what's found in the next, even by lengthening a chain.
-pub simd fn find_matches(
+pub simd fn Matcher.search(
+  edit self,
   text: Chains,
   dictionary: Chains,
   origin: Size,
   start: Size,
   end: Size,
-  edit matches: List<Match>,
 ) {
-  matches.clear()
+  @count = 0
   var at = start, literal_start = start
   loop {
-    next = next_set(text.candidates, at, end)
+    var next = next_set(text.candidates, at, end)
     if next + min_length > end { return }
+
+    if at == literal_start {
+      if next >= @ahead.end { @ahead.move_to(next, text, dictionary) }
+      (next, literal_start) = if dictionary.is_searchable() {
+        @follow_notes(next, literal_start, origin, end)
+      } else {
+        @follow_notes(next, literal_start, none, end)
+      }
+
+      at = literal_start
+      next = next_set(text.candidates, next, end)
+      if next + min_length > end { return }
+    }
 
     // The longer that nothing has matched, the more is skipped, so noise passes quickly.
     at = max(at, min(next, literal_start + literals_per_skip))
@@ -56,15 +79,67 @@ pub simd fn find_matches(
       best.length = min(best.length + 1, max_length)
     }
 
-    matches.push(Match {
+    @make_room(1)
+    @found[@count] = Match {
       literal_count: u32(at - literal_start),
       length: u32(best.length),
       distance: u32(best.distance),
-    })
+    }
 
+    @count += 1
     at += best.length
     literal_start = at
   }
+}
+
+inline fn Matcher.make_room(edit self, more: Int) {
+  if @count + more > @found.size {
+    @found.grow_by(max(@count, 64), Match { literal_count: 0, length: 0, distance: 0 })
+  }
+}
+
+// Takes copies from the notes for as long as they give just what a search would. Returns where it
+// stopped, and where the last copy ended. `origin` is none if there's no dictionary.
+inline fn Matcher.follow_notes(
+  edit self,
+  from: Size,
+  first_literal: Size,
+  origin: Size?,
+  end: Size,
+) -> (Int, Int) {
+  @make_room(1)
+  notes = @ahead.notes[..]
+  base = @ahead.start
+  var at = from - base, literal_start = first_literal - base, count = @count
+  edit found = @found[..]
+  while count < found.size {
+    note = notes[at]
+    literal_count = at - literal_start
+    if step_of(note) == 0 or not (0 <= literal_count <= literals_per_skip) { break }
+
+    length = length_of(note)
+    copy_end = at + length
+    if copy_end > end - base { break }
+
+    var distance = distance_of(note)
+    if origin is some(first) {
+      distance += (at - (first - base)) & -Int(is_from_dictionary(note))
+      if not (0 <= distance <= max_distance) { break }
+    }
+
+    found[count] = Match {
+      literal_count: u32(literal_count),
+      length: u32(length),
+      distance: u32(distance),
+    }
+
+    count += Int(length > 0)
+    literal_start = if length > 0 { copy_end } else { literal_start }
+    at += step_of(note)
+  }
+
+  @count = count
+  (base + at, base + literal_start)
 }
 
 // Returns the first set bit from `from` on, or at least `end` if there's none before that.
@@ -88,35 +163,31 @@ inline fn best_at(
 ) -> Candidate {
   var best = Candidate {}
   if (text.repeats[at >> 3] >> (at & 7)) & 1 == 1 {
-    var link = text.links[at]
+    bytes = text.bytes[..]
+    var source = at
     for _ in 0..max_probes {
-      distance = Int(u16.wrap(at) -% link)
-      length = common_length(
-        text.bytes,
-        at - distance,
-        text.bytes,
-        at,
-        if distance == 0 { 0 } else { limit },
-      )
-      best.keep_longer(length, distance)
-      link = text.links[at - distance]
+      distance = link_distance(text.links, source, at)
+      source = at - distance
+
+      // A longer copy has to get past the end of the best one so far.
+      last = best.length - 3
+      if bytes.load_le32(source + last) == bytes.load_le32(at + last) and distance > 0 {
+        best.keep_longer(common_length(bytes, source, bytes, at, limit), distance)
+      }
     }
   }
 
   if best.distance > 0 or not dictionary.is_searchable() { return best }
 
-  var link = text.dictionary_links[at]
+  var depth = link_distance(text.dictionary_links, at, dictionary.size)
   for _ in 0..max_dictionary_probes {
-    depth = Int(u16.wrap(dictionary.size) -% link)
     distance = depth + at - origin
     if distance > max_distance { break }
 
     source = dictionary.size - depth
-    best.keep_longer(
-      common_length(dictionary.bytes, source, text.bytes, at, min(limit, depth)),
-      distance,
-    )
-    link = dictionary.links[source]
+    length = common_length(dictionary.bytes, source, text.bytes, at, min(limit, depth))
+    best.keep_longer(length, distance)
+    depth = link_distance(dictionary.links, source, dictionary.size)
   }
 
   best
@@ -138,11 +209,4 @@ inline fn common_length(earlier: [u8], source: Int, text: [u8], at: Int, limit: 
   }
 
   min(length, limit)
-}
-
-// How many bytes are the same at two places, up to `vector_size`.
-inline fn same_bytes(earlier: [u8], source: Int, text: [u8], at: Int) -> Int {
-  require 0 <= source <= earlier.size - vector_size, 0 <= at <= text.size - vector_size
-
-  (~masks.bitmask_x32(k => earlier[source + k] == text[at + k])).trailing_zeros()
 }

@@ -1,8 +1,8 @@
 fn matches_between(text: [u8], start: Size, end: Size, dictionary_text: [u8]) -> List<Match> {
   dictionary = Chains.of_text(dictionary_text)
-  var matches = List<Match>()
-  find_matches(Chains(text, [text.size], dictionary), dictionary, 0, start, end, edit matches)
-  matches
+  var finder = Matcher()
+  finder.search(Chains(text, [text.size], dictionary), dictionary, 0, start, end)
+  finder.matches()
 }
 
 fn matches_in(text: [u8], dictionary_text: [u8] = "") -> List<Match> {
@@ -54,11 +54,11 @@ test "a position that has wrapped isn't taken for a nearer one" {
 
 test "a copy never reads or runs into another text of its batch" {
   text = Chains("pay rent, pay rent, pay rent", [18, 28], chains.no_dictionary)
-  var matches = List<Match>()
-  find_matches(text, chains.no_dictionary, 0, 0, 18, edit matches)
-  expect matches == [copy_of(10, 8, 10)]
-  find_matches(text, chains.no_dictionary, 18, 18, 28, edit matches)
-  expect matches == []
+  var finder = Matcher()
+  finder.search(text, chains.no_dictionary, 0, 0, 18)
+  expect finder.matches() == [copy_of(10, 8, 10)]
+  finder.search(text, chains.no_dictionary, 18, 18, 28)
+  expect finder.matches().is_empty()
 }
 
 fn two_letter_text(choices: [Bool]) -> List<u8> {

@@ -1,0 +1,335 @@
+// Searches many positions side by side, before the matcher asks about them.
+//
+// A search is a series of loads that each wait for the last, and the matcher can't start the next
+// search until it knows how long this copy is. But no copy runs across four positions in a row that
+// are all new, so the first candidate after those is where the matcher will search. Each such place
+// starts a thread of searches, and a round takes one step along every thread.
+//
+// A note only saves the matcher some work. Where there's none, it does the search itself.
+
+import masks
+import cpu/simd
+import cpu/simd512
+import ./chains {
+  Chains, link_distance, max_dictionary_probes, max_probes, min_length, same_bytes, vector_size,
+}
+
+// How many positions are covered at a time.
+const reach = 1 << 14
+
+// No step is this long, so one never leads out of the notes.
+const max_step = 128
+
+// It isn't worth a round to follow fewer threads than this.
+const min_threads = 4
+
+const lanes = 16
+type Row = [Int; lanes]
+
+// How many bytes a lane compares.
+const lane_size = 16
+
+// What a search found, if it were allowed to run past the end of its block. It's 0 until then.
+pub type Note = u32
+
+// If the copy is from the dictionary, this counts back from the dictionary's end.
+pub inline fn distance_of(note: Note) -> Int { Int(note & 0xffff) }
+
+pub inline fn length_of(note: Note) -> Int { Int((note >> 16) & 0x3f) }
+
+pub inline fn is_from_dictionary(note: Note) -> Bool { note & dictionary_bit != 0 }
+
+// How far on the next candidate is, or 0 if the matcher has to do this search itself.
+pub inline fn step_of(note: Note) -> Int { Int(note >> 24) }
+
+const taken_bit = 1 << 22
+const dictionary_bit = 1 << 23
+
+pub type Lookahead {
+  // The notes are for the positions from `start` up to `end`, and then some blank ones.
+  pub readonly start: Size = 0,
+  pub readonly end: Size = 0,
+  pub readonly notes: List<Note> = [],
+  // Where each thread has got to, from `start`.
+  threads: List<u32> = [],
+  // The same, sorted by where they have to search.
+  in_text: List<u32> = [],
+  in_dictionary: List<u32> = [],
+  // A round's notes, in the order of its threads.
+  results: List<Note> = [],
+  long_ones: List<u32> = [],
+}
+
+pub fn Lookahead.new() -> Lookahead { Lookahead {} }
+
+// Replaces the notes with those for the positions from `at` on.
+pub simd fn Lookahead.move_to(edit self, at: Size, text: Chains, dictionary: Chains) {
+  @start = at & ~63
+  @end = min(@start + reach, text.size)
+  size = @end - @start
+  @notes.clear()
+  @notes.grow_by(size, 0)
+  @notes.grow_by(max_step, taken_bit)
+
+  // A thread starts at most once in five positions, and the list is written a little past that.
+  @threads.grow_to(size / 4 + 32, 0)
+  @threads[0] = u32(at - @start)
+  count = 1 + find_starts(text.candidates, @start, size, edit @threads[1..])
+  @threads.truncate(count)
+  @results.grow_to(count + 32, 0)
+  for thread in @threads { @notes[thread] = taken_bit }
+
+  while @threads.size >= min_threads {
+    @in_text.clear()
+    @in_dictionary.clear()
+    if dictionary.is_searchable() {
+      sort_threads(@threads, text.repeats[@start / 8..], edit @in_text, edit @in_dictionary)
+    } else {
+      swap(edit @threads, edit @in_text)
+    }
+
+    own = @in_text.size
+    other = @in_dictionary.size
+    @in_text.grow_by(lanes - 1, u32(at - @start))
+    @in_dictionary.grow_by(lanes - 1, u32(at - @start))
+    search_text(text, @start, dictionary.is_searchable(), @in_text, edit @results)
+    @long_ones.clear()
+    find_long_ones(@results, own, edit @long_ones)
+    search_further(text, @start, @long_ones, @in_text, edit @results)
+    search_dictionary(text, @start, dictionary, @in_dictionary, edit @results[own..])
+    @threads.grow_to(own + other, 0)
+    var going_on = advance(@in_text[..own], @results[..own], edit @notes, edit @threads)
+    going_on += advance(
+      @in_dictionary[..other],
+      @results[own..own + other],
+      edit @notes,
+      edit @threads[going_on..],
+    )
+    @threads.truncate(going_on)
+  }
+}
+
+// Lists the places where threads start, and returns how many there are.
+simd fn find_starts(candidates: [u8], start: Size, size: Size, edit threads: [u32]) -> Int {
+  require size <= reach
+
+  var count = 0, earlier = u64(0)
+  for at in 0..size by 64 {
+    bits = candidates.load_le64((start + at) / 8)
+    pairs = bits | (bits <<% 1)
+    covered = (pairs <<% 1) | (pairs <<% 3) | ((u64(1) << (earlier >> 60).bit_width()) - 1)
+    earlier = bits
+
+    // Where nearly everything repeats, a guess keeps the threads short.
+    guesses = bits & ~(bits <<% 1) & ~1
+    var starts = if bits & ~covered != 0 { bits & ~covered } else { guesses & (0 -% guesses) }
+    var next = count
+    count += starts.count_ones()
+    while starts != 0 {
+      edit slots = threads[next..next + 4]
+      for i in 0..4 {
+        slots[i] = u32(at + starts.trailing_zeros())
+        starts &= starts -% 1
+      }
+
+      next += 4
+    }
+  }
+
+  count
+}
+
+simd fn sort_threads(
+  threads: [u32],
+  repeats: [u8],
+  edit in_text: List<u32>,
+  edit in_dictionary: List<u32>,
+) {
+  in_text.grow_by(threads.size, 0)
+  in_dictionary.grow_by(threads.size, 0)
+  var own = 0
+  for i, at in threads {
+    in_text[own] = at
+    in_dictionary[i - own] = at
+    own += (repeats[at >> 3] >> (at & 7)) & 1
+  }
+
+  in_text.truncate(own)
+  in_dictionary.truncate(threads.size - own)
+}
+
+// A key has a copy's length above its nearness, so the largest key is the best copy.
+inline fn key(length: Int, distance: Int) -> Int { (length << 16) | (distance ^ 0xffff) }
+
+inline fn link_distances(links: [u8], sources: Row, from: Row) -> Row {
+  var offsets = [0; lanes], found = [u64(0); lanes], distances = [0; lanes]
+  for k in 0..lanes { offsets[k] = sources[k] +% sources[k] }
+  for k in 0..lanes { found[k] = links.load_le64(offsets[k]) }
+  for k in 0..lanes { distances[k] = (from[k] -% Int.wrap(found[k])) & 0xffff }
+  distances
+}
+
+inline fn common_length(low: u64, high: u64) -> Int {
+  first = low.trailing_zeros()
+  (first + (high.trailing_zeros() & -(first >> 6))) >> 3
+}
+
+inline fn note_for(best: Int, is_settled: Bool, at: Int, candidates: [u8]) -> Note {
+  is_found = best >> 16 >= min_length
+  length = if is_found { (best >> 16) & 0x3f } else { 0 }
+  after = at +% max(length, 1)
+  gap = ((candidates.load_le64(after >> 3) >> (after & 7)) | (1 << 56)).trailing_zeros()
+  step = if is_settled { max(length, 1) + gap } else { 0 }
+  u32.wrap((step << 24) | (length << 16) | (~best & 0xffff) | taken_bit)
+}
+
+// Searches for whole rows of threads, and leaves out the rest.
+simd fn search_text(
+  text: Chains,
+  start: Size,
+  has_dictionary: Bool,
+  threads: [u32],
+  edit results: [Note],
+) {
+  require results.size >= threads.size
+
+  simd.enable_gathers()
+  simd512.enable()
+  bytes = text.bytes[..]
+  links = text.links[..]
+  candidates = text.candidates[..]
+  for first in 0..threads.size - lanes + 1 by lanes {
+    var at = [0; lanes], low = [u64(0); lanes], high = [u64(0); lanes]
+    for k in 0..lanes { at[k] = start + threads[first + k] }
+    for k in 0..lanes { high[k] = bytes.load_le64(at[k] + 8) }
+    for k in 0..lanes { low[k] = bytes.load_le64(at[k]) }
+
+    var source = copy at, distance = [0; lanes], last_distance = [0; lanes], best = [0; lanes]
+    for _ in 0..max_probes {
+      for k in 0..lanes { last_distance[k] = distance[k] }
+      distance = link_distances(links, source, at)
+      for k in 0..lanes { source[k] = at[k] - distance[k] }
+      var low_changes = [u64(0); lanes], high_changes = [u64(0); lanes]
+      for k in 0..lanes { high_changes[k] = bytes.load_le64(source[k] + 8) ^ high[k] }
+      for k in 0..lanes { low_changes[k] = bytes.load_le64(source[k]) ^ low[k] }
+      for k in 0..lanes {
+        best[k] = max(best[k], key(common_length(low_changes[k], high_changes[k]), distance[k]))
+      }
+    }
+
+    // If nothing is found and there are more places to look, the matcher may yet find a copy.
+    for k in 0..lanes {
+      is_settled =
+        (best[k] >> 16 >= min_length) | ((not has_dictionary) & (distance[k] == last_distance[k]))
+      results[first + k] = note_for(best[k], is_settled, at[k], candidates)
+    }
+  }
+}
+
+simd fn find_long_ones(results: [Note], count: Size, edit long_ones: List<u32>) {
+  for first in 0..count by 32 {
+    row = results[first..first + 32]
+    var is_long = masks.bitmask_x32(k => length_of(row[k]) == lane_size)
+    while is_long != 0 and first + is_long.trailing_zeros() < count {
+      long_ones.push(u32(first + is_long.trailing_zeros()))
+      is_long &= is_long - 1
+    }
+  }
+}
+
+// Searches again for the threads whose copies were as long as a lane could tell.
+simd fn search_further(
+  text: Chains,
+  start: Size,
+  long_ones: [u32],
+  threads: [u32],
+  edit results: [Note],
+) {
+  bytes = text.bytes[..]
+  links = text.links[..]
+  for i in long_ones {
+    at = start + threads[i]
+    var source = at, best = 0
+    for _ in 0..max_probes {
+      distance = link_distance(links, source, at)
+      source = at - distance
+      best = max(best, key(same_bytes(bytes, source, bytes, at), distance))
+    }
+
+    results[i] = note_for(best, best >> 16 < vector_size, at, text.candidates)
+  }
+}
+
+simd fn search_dictionary(
+  text: Chains,
+  start: Size,
+  dictionary: Chains,
+  threads: [u32],
+  edit results: [Note],
+) {
+  require results.size >= threads.size
+
+  simd.enable_gathers()
+  simd512.enable()
+  bytes = text.bytes[..]
+  first_links = text.dictionary_links[..]
+  candidates = text.candidates[..]
+  dictionary_bytes = dictionary.bytes[..]
+  links = dictionary.links[..]
+  size = dictionary.size
+  for first in 0..threads.size - lanes + 1 by lanes {
+    var at = [0; lanes], low = [u64(0); lanes], high = [u64(0); lanes]
+    for k in 0..lanes { at[k] = start + threads[first + k] }
+    for k in 0..lanes { high[k] = bytes.load_le64(at[k] + 8) }
+    for k in 0..lanes { low[k] = bytes.load_le64(at[k]) }
+
+    var depth = [0; lanes], best = [0; lanes]
+    depth = link_distances(first_links, at, [size; lanes])
+    for probe in 0..max_dictionary_probes {
+      if probe > 0 {
+        var source = [0; lanes]
+        for k in 0..lanes { source[k] = size - depth[k] }
+        depth = link_distances(links, source, [size; lanes])
+      }
+
+      var low_changes = [u64(0); lanes], high_changes = [u64(0); lanes]
+      for k in 0..lanes {
+        high_changes[k] = dictionary_bytes.load_le64(size - depth[k] + 8) ^ high[k]
+      }
+
+      for k in 0..lanes {
+        low_changes[k] = dictionary_bytes.load_le64(size - depth[k]) ^ low[k]
+      }
+
+      for k in 0..lanes {
+        best[k] =
+          max(best[k], key(min(common_length(low_changes[k], high_changes[k]), depth[k]), depth[k]))
+      }
+    }
+
+    for k in 0..lanes {
+      results[first + k] =
+        note_for(best[k], best[k] >> 16 < lane_size, at[k], candidates) | dictionary_bit
+    }
+  }
+}
+
+// Stores each thread's note, and lists where it gets to, unless another has been there first.
+// Returns how many go on.
+fn advance(threads: [u32], results: [Note], edit notes: [Note], edit going_on: [u32]) -> Int {
+  require threads.size == results.size, threads.size <= going_on.size
+
+  var count = 0
+  for i, at in threads {
+    invariant count <= i
+
+    notes[at] = results[i]
+    next = Int(at) + step_of(results[i])
+    before = notes[next]
+    notes[next] = before | taken_bit
+    going_on[count] = u32.wrap(next)
+    count += Int(before == 0)
+  }
+
+  count
+}
