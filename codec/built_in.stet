@@ -1,10 +1,19 @@
 // The prefix code for blocks that are too short to pay for one of their own. It suits what people
 // type into forms, and is part of the format.
 
-import ./prefix_code { Length }
+import ./prefix_code { Length, Word }
 import ./symbols { first_distance, first_length }
 
 pub const lengths: List<Length> = List.filled_by(symbols.count, symbol => length_of(symbol))
+
+pub const words: List<Word> = numbered_words()
+
+fn numbered_words() -> List<Word> {
+  var all =
+    List.filled_by(symbols.count, symbol => Word { symbol: u16(symbol), length: lengths[symbol] })
+  if not symbols.number_words(edit all) { panic("the built-in code isn't a prefix code") }
+  all
+}
 
 fn length_of(symbol: Int) -> Length {
   if symbol < first_length {
@@ -38,6 +47,7 @@ table copy_length_length(bucket: Int) -> Length {
 
 test "the built-in code has a word for every symbol" {
   expect lengths.all(length => length > 0)
-  expect prefix_code.is_prefix_code(lengths[..first_distance])
-  expect prefix_code.is_prefix_code(lengths[first_distance..])
+  for part in [lengths[..first_distance], lengths[first_distance..]] {
+    expect part.sum(length => prefix_code.table_size >> length) <= prefix_code.table_size
+  }
 }

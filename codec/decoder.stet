@@ -4,7 +4,7 @@ import ./bits { low_bits }
 import ./built_in
 import ./input { Input, UnpackError }
 import ./chains { min_length }
-import ./prefix_code { Length, Table }
+import ./prefix_code { Table, Word }
 import ./symbols { first_distance, first_length }
 
 // A copy moves this many bytes at a time, so it may write that far past its end.
@@ -12,7 +12,7 @@ const copy_step = 16
 
 type Tables { literals_and_lengths: Table, distances: Table }
 
-const built_in_tables: Tables = tables_for(built_in.lengths) else panic("it's a prefix code")
+const built_in_tables: Tables = tables_for(built_in.words)
 
 // Appends the block's `size` bytes to `history`, which is all that its copies can read.
 pub fn read_block(edit source: Input, size: Size, edit history: List<u8>) {
@@ -23,9 +23,9 @@ pub fn read_block(edit source: Input, size: Size, edit history: List<u8>) {
 
   var reader = bits.Reader(source.rest)
   used = if reader.field(1) == 1 {
-    lengths = symbols.read_lengths(edit reader) else fail problem(reader)
-    tables = tables_for(lengths) else fail problem(reader)
-    read_symbols(reader, tables, edit history, start)
+    var words = symbols.read_words(edit reader) else fail problem(reader)
+    if not symbols.number_words(edit words) { fail problem(reader) }
+    read_symbols(reader, tables_for(words), edit history, start)
   } else {
     read_symbols(reader, built_in_tables, edit history, start)
   }
@@ -39,10 +39,11 @@ fn problem(reader: bits.Reader) -> UnpackError {
   if reader.is_past_end() { :truncated } else { :corrupt }
 }
 
-fn tables_for(lengths: [Length]) -> Tables? {
+fn tables_for(words: [Word]) -> Tables {
+  split = symbols.first_code_size(words)
   Tables {
-    literals_and_lengths: try prefix_code.table_for(lengths[..first_distance]),
-    distances: try prefix_code.table_for(lengths[first_distance..]),
+    literals_and_lengths: prefix_code.table_for(words[..split]),
+    distances: prefix_code.table_for(words[split..]),
   }
 }
 
@@ -67,7 +68,8 @@ fn read_symbols(take reader: bits.Reader, tables: Tables, edit buffer: [u8], sta
     distance_entry = tables.distances[low_bits(word, prefix_code.max_length)]
     word >>= distance_entry.length
     reader.skip(distance_entry.length)
-    distance = 1 + read_number(distance_entry.symbol, edit word, edit reader)
+    distance =
+      1 + read_number(max(distance_entry.symbol - first_distance, 0), edit word, edit reader)
     if distance_entry.length == 0 or distance > at or length > end - at { fail problem(reader) }
 
     repeat(edit buffer, at, length, distance)

@@ -1,13 +1,14 @@
 // Writes the bits of one coded block.
 
+import masks
 import ./bits
 import ./built_in
 import ./chains { min_length }
 import ./matcher { Match }
-import ./prefix_code { Length, Word }
+import ./prefix_code { Word }
 import ./symbols { first_distance, first_length }
 
-const built_in_words: List<Word> = words_for(built_in.lengths)
+const built_in_words: List<Word> = by_symbol(built_in.words)
 
 // Appends a block's code, and then its literals and copies.
 pub fn write_block(block: [u8], matches: [Match], edit output: List<u8>) {
@@ -17,14 +18,14 @@ pub fn write_block(block: [u8], matches: [Match], edit output: List<u8>) {
   output.grow_by(most_bytes(block, matches), 0)
   edit buffer = output[start..]
   var writer = bits.Writer()
-  size = if own_code(block, matches) is some(lengths) {
+  size = if own_code(block, matches) is some(words) {
     writer.put(1, 1)
-    symbols.describe(lengths, (value, width) => {
+    symbols.describe(words, (value, width) => {
       writer.put(value, width)
       writer.flush(edit buffer)
     })
 
-    write_symbols(block, matches, words_for(lengths), writer, edit buffer)
+    write_symbols(block, matches, by_symbol(words), writer, edit buffer)
   } else {
     writer.put(0, 1)
     write_symbols(block, matches, built_in_words, writer, edit buffer)
@@ -34,14 +35,37 @@ pub fn write_block(block: [u8], matches: [Match], edit output: List<u8>) {
 }
 
 // Returns a code that's made from this block's statistics alone, if it beats the built-in one.
-fn own_code(block: [u8], matches: [Match]) -> List<Length>? {
+simd fn own_code(block: [u8], matches: [Match]) -> List<Word>? {
   if not may_gain_from_own_code(block) { return none }
 
   counts = count_symbols(block, matches)
-  lengths = lengths_for(counts)
-  var own_bits = word_bits(counts, lengths)
-  symbols.describe(lengths, (_, width) => own_bits += width)
-  if own_bits < word_bits(counts, built_in.lengths) { lengths } else { none }
+  var words = words_in_use(counts)
+  split = symbols.first_code_size(words)
+  prefix_code.choose_lengths(edit words[..split], counts)
+  prefix_code.choose_lengths(edit words[split..], counts)
+
+  var own_bits = words.sum(word => Int(counts[word.symbol]) * word.length), built_in_bits = 0
+  symbols.describe(words, (_, width) => own_bits += width)
+  for symbol, count in counts { built_in_bits += Int(count) * built_in.lengths[symbol] }
+  if own_bits >= built_in_bits { return none }
+
+  if not symbols.number_words(edit words) { panic("the lengths aren't a prefix code's") }
+  words
+}
+
+inline fn words_in_use(counts: Counts) -> List<Word> {
+  var words = List.filled(symbols.count, Word { symbol: 0, length: 0 }), word_count = 0
+  for first in 0..symbols.count by 64 {
+    var in_use = masks.bitmask_x64(k => counts[first + k] > 0)
+    while in_use != 0 {
+      words[word_count].symbol = u16(first + masks.first_set_bit(in_use))
+      word_count += 1
+      in_use = masks.clear_first_set_bit(in_use)
+    }
+  }
+
+  words.truncate(word_count)
+  words
 }
 
 // Building a code takes microseconds, and describing it takes some 40 bytes. A short block only
@@ -49,12 +73,6 @@ fn own_code(block: [u8], matches: [Match]) -> List<Length>? {
 fn may_gain_from_own_code(block: [u8]) -> Bool {
   if block.size < 100 { return false }
   block.size >= 4096 or block.sum(byte => Int(built_in_words[byte].length)) > 6 * block.size
-}
-
-fn word_bits(counts: Counts, lengths: [Length]) -> Int {
-  var total = 0
-  for symbol, count in counts { total += Int(count) * lengths[symbol] }
-  total
 }
 
 // Room for any code, and for the writer's spare bytes.
@@ -78,14 +96,10 @@ fn count_symbols(block: [u8], matches: [Match]) -> Counts {
   counts
 }
 
-fn lengths_for(counts: Counts) -> List<Length> {
-  prefix_code.lengths_for(counts[..first_distance])
-    + prefix_code.lengths_for(counts[first_distance..])
-}
-
-fn words_for(lengths: [Length]) -> List<Word> {
-  prefix_code.words_for(lengths[..first_distance])
-    + prefix_code.words_for(lengths[first_distance..])
+fn by_symbol(words: [Word]) -> List<Word> {
+  var all = List.filled(symbols.count, Word { symbol: 0, length: 0 })
+  for word in words { all[word.symbol] = word }
+  all
 }
 
 // Goes on from `start`, and returns how much of the buffer is then used.

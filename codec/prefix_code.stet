@@ -1,82 +1,97 @@
-// Canonical prefix codes. A code is given by the length of each symbol's word, which is 0 for a
-// symbol that has none.
+// Canonical prefix codes. A code is a list of the words that it has, in the order of their symbols.
+
+import arrays
 
 // Words are short enough to be decoded with one lookup.
 pub const max_length = 12
 pub const table_size = 1 << max_length
 
-pub type Length = u16 where it <= max_length
+pub type Length = u8 where it <= max_length
 
-// The first bit to be written is the lowest.
-pub data Word { bits: u16, length: Length }
+// The first bit to be written is the lowest. The bits are 0 until the words have been numbered.
+pub data Word { symbol: u16, length: Length, bits: u16 = 0 }
 
 // The symbol that some bits begin with. The length is 0 if they don't begin with any.
 pub data Entry { symbol: u16, length: Length }
 pub type Table = [Entry; table_size]
 
-// Returns the lengths of a Huffman code for the counts, or of one near it if that has too long a
-// word.
-pub fn lengths_for(counts: [u32]) -> List<Length> {
-  require counts.size <= table_size
-  tested claim is_prefix_code(result)
-  tested claim every symbol, count in counts { (count > 0) == (result[symbol] > 0) }
+// Keys are compared this many at a time.
+const lanes = 8
 
-  // Each key has a count above its symbol, since plain numbers sort fastest.
-  var rarest_first = List<Int>()
-  for symbol, count in counts {
-    if count > 0 { rarest_first.push(Int(count) * table_size + symbol) }
-  }
+// Gives the words the lengths of a Huffman code for their symbols' counts, or of one near it if
+// that has too long a word.
+pub simd fn choose_lengths(edit words: [Word], counts: [u32]) {
+  require words.size <= table_size
 
-  rarest_first.sort()
-  word_counts = count_words(huffman_depths(rarest_first.map(key => key / table_size)))
+  // Each key has a count above its word's place, so no two are equal.
+  var keys = List.filled(words.size.round_up(lanes), 0)
+  for i, word in words { keys[i] = Int(counts[word.symbol]) * table_size + i }
+  rarest_first = sorted_keys(keys, words.size)
+  word_counts = count_words(rarest_first)
 
-  var lengths = List.filled(counts.size, Length(0)), next = 0
+  var next = 0
   for length in reverse 1..=max_length {
     for key in rarest_first[next..next + word_counts[length]] {
-      lengths[key % table_size] = Length(length)
+      words[key & (table_size - 1)].length = Length(length)
     }
 
     next += word_counts[length]
   }
-
-  lengths
 }
 
-// Returns each leaf's depth in a Huffman tree. The weights have to be in rising order.
-fn huffman_depths(leaves: [Int]) -> List<Int> {
-  if leaves.size < 2 { return List.filled(leaves.size, 1) }
-
-  // Inner nodes are made in rising order too, so the lightest node leads one of two queues.
-  node_count = 2 * leaves.size - 1
-  var weights = copy leaves, parents = List.filled(node_count, 0)
-  var next_leaf = 0, next_inner = leaves.size
-  for node in leaves.size..node_count {
-    var weight = 0
-    for _ in 0..2 {
-      is_leaf = next_leaf < leaves.size
-        and (next_inner == node or weights[next_leaf] <= weights[next_inner])
-      child = if is_leaf { next_leaf } else { next_inner }
-      if is_leaf { next_leaf += 1 } else { next_inner += 1 }
-      parents[child] = node
-      weight += weights[child]
+// Sorts the first `count` keys by counting the ones below each, which needs no branch. The result
+// ends with one more key, which is above any sum of the others.
+inline fn sorted_keys(keys: [Int], count: Size) -> List<Int> {
+  var sorted = List.filled(count + 1, Int.max_value())
+  for first in 0..count by lanes {
+    row = keys[first..first + lanes]
+    var ranks = [0; lanes]
+    for key in keys[..count] {
+      for k in 0..lanes { ranks[k] +%= Int(key < row[k]) }
     }
 
-    weights.push(weight)
+    for k in 0..min(lanes, count - first) { sorted[ranks[k]] = row[k] }
   }
 
-  var depths = List.filled(node_count, 0)
-  for node in reverse 0..node_count - 1 { depths[node] = depths[parents[node]] + 1 }
-  depths.truncate(leaves.size)
-  depths
+  sorted
 }
 
 // Returns how many words have each length, once the leaves that are too deep have been moved up.
-fn count_words(depths: [Int]) -> [Int; max_length + 1] {
-  var word_counts = [0; max_length + 1], slots = 0
-  for depth in depths {
+inline fn count_words(leaves: [Int]) -> [Int; max_length + 1] {
+  var word_counts = [0; max_length + 1]
+  node_count = leaves.size - 2
+  if node_count < 1 {
+    word_counts[1] = leaves.size - 1
+    return word_counts
+  }
+
+  // Inner nodes are made in rising order too, so the lightest node leads one of two queues.
+  var weights = List.filled(node_count, Int.max_value())
+  var inner_used = List.filled(node_count + 1, 0)
+  var next_leaf = 0, next_inner = 0
+  for node in 0..node_count {
+    var weight = 0
+    for _ in 0..2 {
+      leaf = leaves[next_leaf] >> max_length
+      inner = weights[next_inner]
+      weight += min(leaf, inner)
+      next_leaf += Int(leaf <= inner)
+      next_inner += Int(leaf > inner)
+    }
+
+    weights[node] = weight
+    inner_used[node + 1] = next_inner
+  }
+
+  // The inner nodes at each depth are a range, and their other children are leaves.
+  var low = node_count - 1, high = node_count, depth = 0, slots = 0
+  while low < high {
+    depth += 1
+    children = 2 * (high - low)
+    (low, high) = (inner_used[low], inner_used[high])
     length = min(depth, max_length)
-    word_counts[length] += 1
-    slots += table_size >> length
+    word_counts[length] += children - (high - low)
+    slots += (children - (high - low)) * (table_size >> length)
   }
 
   // Each pass frees one slot, by pairing one of the longest words with a shorter one.
@@ -91,42 +106,35 @@ fn count_words(depths: [Int]) -> [Int; max_length + 1] {
   word_counts
 }
 
-// Whether there are words of these lengths of which none begins another (Kraft's inequality).
-pub fn is_prefix_code(lengths: [Length]) -> Bool {
-  var slots = 0
-  for length in lengths {
-    if length > 0 { slots += table_size >> length }
-    if slots > table_size { return false }
+// Numbers the words in order of length, and then of symbol. Returns false if there are too many
+// for none to begin another (Kraft's inequality).
+pub simd fn number_words(edit words: [Word]) -> Bool {
+  var word_counts = [0; max_length + 1], next = [0; max_length + 1], slots = 0
+  for word in words { word_counts[word.length] +%= 1 }
+  for length in 1..=max_length {
+    next[length] = slots
+    slots += word_counts[length] * (table_size >> length)
+  }
+
+  if slots > table_size { return false }
+
+  for edit word in words {
+    word.bits = reversed[next[word.length]]
+    next[word.length] +%= table_size >> word.length
   }
 
   true
 }
 
-// Numbers the words in order of length, and then of symbol.
-pub fn words_for(lengths: [Length]) -> List<Word> {
-  var word_counts = [0; max_length + 1], next = [0; max_length + 1]
-  for length in lengths { word_counts[length] += 1 }
-  for length in 1..max_length { next[length + 1] = 2 * (next[length] + word_counts[length]) }
+const reversed: [u16; table_size] =
+  arrays.filled_by(slot => u16(slot).reverse_bits() >> (16 - max_length))
 
-  var words = List.filled(lengths.size, Word { bits: 0, length: 0 })
-  for symbol, length in lengths {
-    if length == 0 { continue }
-    words[symbol] = Word { bits: u16(next[length]).reverse_bits() >> (16 - length), length }
-    next[length] += 1
-  }
-
-  words
-}
-
-// Returns the table to look up the next `max_length` bits in, or none if there's no such code.
-pub fn table_for(lengths: [Length]) -> Table? {
-  if not is_prefix_code(lengths) { return none }
-
+// Returns the table to look up the next `max_length` bits in. The words have to be numbered.
+pub fn table_for(words: [Word]) -> Table {
   var entries = [Entry { symbol: 0, length: 0 }; table_size]
-  for symbol, word in words_for(lengths) {
-    if word.length == 0 { continue }
+  for word in words {
     for slot in Int(word.bits)..table_size by 1 << word.length {
-      entries[slot] = Entry { symbol: u16(symbol), length: word.length }
+      entries[slot] = Entry { symbol: word.symbol, length: word.length }
     }
   }
 

@@ -1,10 +1,35 @@
+fn code_for(counts: [u32]) -> List<Word> {
+  var words = List<Word>()
+  for symbol, count in counts {
+    if count > 0 { words.push(Word { symbol: u16(symbol), length: 0 }) }
+  }
+
+  choose_lengths(edit words, counts)
+  if words.any(word => word.length == 0) { panic("a symbol has no word") }
+  if not number_words(edit words) { panic("it isn't a prefix code") }
+  words
+}
+
+// Returns the length of each symbol's word, or 0 if it has none.
+fn lengths_for(counts: [u32]) -> List<Length> {
+  var lengths = List.filled(counts.size, Length(0))
+  for word in code_for(counts) { lengths[word.symbol] = word.length }
+  lengths
+}
+
+fn words_for(lengths: [Length]) -> List<Word>? {
+  var words = List.filled_by(lengths.size, i => Word { symbol: u16(i), length: lengths[i] })
+  if number_words(edit words) { words } else { none }
+}
+
 test "codes, worked by hand" {
   expect lengths_for([5, 0, 1, 2, 1]) == [1, 0, 3, 2, 3]
   expect lengths_for([0, 9]) == [0, 1]
   expect lengths_for([0, 0]) == [0, 0]
 
   // The words are 0, 110, 10 and 111, which read backward as numbers.
-  expect words_for([1, 3, 2, 3]).map(word => word.bits) == [0b0, 0b011, 0b01, 0b111]
+  expect words_for([1, 3, 2, 3]) is some(words)
+    and words.map(word => word.bits) == [0b0, 0b011, 0b01, 0b111]
 }
 
 // A Huffman code's cost is the sum of the weights that come from merging the two lightest.
@@ -41,16 +66,15 @@ test "a tree that's too deep is flattened" {
 }
 
 test "the table finds each word, whatever follows it" (counts: List<u32>, following: u16) {
-  lengths = lengths_for(counts)
-  entries = table_for(lengths) else panic("it's a prefix code")
-  for symbol, word in words_for(lengths) {
-    if word.length == 0 { continue }
+  words = code_for(counts)
+  entries = table_for(words)
+  for word in words {
     slot = (word.bits | (following <<% word.length)) % table_size
-    expect entries[slot] == Entry { symbol: u16(symbol), length: word.length }
+    expect entries[slot] == Entry { symbol: word.symbol, length: word.length }
   }
 }
 
 test "lengths that no code has are refused" {
-  expect table_for([1, 1, 12]) is none
-  expect table_for([1, 12]) is some(entries) and entries[table_size - 1].length == 0
+  expect words_for([1, 1, 12]) is none
+  expect words_for([1, 12]) is some(words) and table_for(words)[table_size - 1].length == 0
 }

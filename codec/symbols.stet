@@ -1,7 +1,7 @@
 // The symbols that a coded block is written in, and how a block gives the lengths of their words.
 
 import ./bits
-import ./prefix_code { Length }
+import ./prefix_code { Length, Word }
 
 // Literal bytes and copy lengths share one prefix code, and distances have another. Where the two
 // are kept in one list, the distances come last.
@@ -25,6 +25,17 @@ pub inline fn bucket_start(bucket: Int) -> Int {
   (bucket - 2 * extra_bits(bucket)) << extra_bits(bucket)
 }
 
+// How many of the words are in the first code.
+pub fn first_code_size(words: [Word]) -> Int {
+  words.partition_point(word => word.symbol < first_distance)
+}
+
+// Numbers the words of both codes, or returns false if either isn't a prefix code.
+pub fn number_words(edit words: [Word]) -> Bool {
+  split = first_code_size(words)
+  prefix_code.number_words(edit words[..split]) and prefix_code.number_words(edit words[split..])
+}
+
 // Each word's length takes four bits. This value instead starts a run of symbols that have no word.
 const gap_mark = 15
 const gap_bits = 7
@@ -32,33 +43,46 @@ const min_gap = 3
 const max_gap = min_gap + (1 << gap_bits) - 1
 
 // Calls `put` with the value and width of each field that describes a code.
-pub fn describe(lengths: [Length], put: fn(u64, Int)) {
-  var at = 0
-  while at < lengths.size {
-    ahead = lengths[at..].first_items(max_gap)
-    gap = ahead.find_where(length => length > 0) else ahead.size
-    if gap >= min_gap {
-      put(u64(gap_mark | ((gap - min_gap) << 4)), 4 + gap_bits)
-      at += gap
-    } else {
-      put(u64(lengths[at]), 4)
-      at += 1
-    }
+pub inline fn describe(words: [Word], put: fn(u64, Int)) {
+  var next = 0
+  for word in words {
+    (value, width) = describe_gap(word.symbol - next, put)
+    put(value | (u64(word.length) << width), width + 4)
+    next = word.symbol + 1
   }
+
+  (value, width) = describe_gap(count - next, put)
+  put(value, width)
+}
+
+// Returns a gap's last field, after putting any others.
+inline fn describe_gap(size: Int, put: fn(u64, Int)) -> (u64, Int) {
+  var gap = size
+  while gap > max_gap {
+    put(gap_mark | ((max_gap - min_gap) << 4), 4 + gap_bits)
+    gap -= max_gap
+  }
+
+  is_long = gap >= min_gap
+  value = if is_long { gap_mark | ((gap - min_gap) << 4) } else { 0 }
+  (u64(value), if is_long { 4 + gap_bits } else { 4 * gap })
 }
 
 // Reads what `describe` gave, or returns none if it makes no sense.
-pub fn read_lengths(edit reader: bits.Reader) -> List<Length>? {
-  var lengths = List<Length>()
-  while lengths.size < count {
-    field = reader.field(4)
-    if field == gap_mark {
-      lengths.grow_by(min_gap + reader.field(gap_bits), 0)
-    } else {
-      lengths.push(try Length.of(field))
-    }
+pub simd fn read_words(edit reader: bits.Reader) -> List<Word>? {
+  var words = List.filled(count, Word { symbol: 0, length: 0 }), word_count = 0, symbol = 0
+  while symbol < count {
+    ahead = reader.peek()
+    field = bits.low_bits(ahead, 4)
+    is_gap = field == gap_mark
+    reader.skip(if is_gap { 4 + gap_bits } else { 4 })
+    length = try Length.of(if is_gap { 0 } else { field })
+    words[word_count] = Word { symbol: u16(symbol), length }
+    word_count += Int(length > 0)
+    symbol += if is_gap { min_gap + bits.low_bits(ahead >> 4, gap_bits) } else { 1 }
   }
 
-  if lengths.size > count { return none }
-  lengths
+  if symbol > count { return none }
+  words.truncate(word_count)
+  words
 }

@@ -13,23 +13,26 @@ test "the last buckets hold the longest and furthest copies" {
   expect first_distance + bucketed(matcher.max_distance - 1).bucket == count - 1
 }
 
-test "a code's description reads back" (words: List<(u16, Length)>) {
+test "a code's description reads back" (choices: List<(u16, Length)>) {
   var lengths = List.filled(count, Length(0))
-  for (symbol, length) in words { lengths[symbol % count] = length }
+  for (symbol, length) in choices { lengths[symbol % count] = length }
+  words = List
+    .filled_by(count, i => Word { symbol: u16(i), length: lengths[i] })
+    .filter(word => word.length > 0)
 
   var writer = bits.Writer(), buffer = List.filled(count, u8(0))
-  describe(lengths, (value, width) => {
+  describe(words, (value, width) => {
     writer.put(value, width)
     writer.flush(edit buffer)
   })
 
   var reader = bits.Reader(buffer)
-  expect read_lengths(edit reader) == lengths
+  expect read_words(edit reader) == words
   expect reader.size() == writer.size()
 }
 
 test "a word that's too long, or a gap past the last symbol, is refused" {
   bytes = List.filled(8, each(u8(13), u8(0xff)))
   var reader = bits.Reader(bytes)
-  expect read_lengths(edit reader) is none
+  expect read_words(edit reader) is none
 }
