@@ -21,6 +21,28 @@ pub inline fn Writer.flush(edit self, edit buffer: [u8]) {
   @pending_bits &= 7
 }
 
+// Puts and flushes each of some fields, which have at most `max_bits` each. The buffer needs eight
+// bytes for each, and eight spare.
+pub inline fn Writer.write_all<n>(
+  edit self,
+  values: [u64; n],
+  widths: [u64; n],
+  edit buffer: [u8],
+) {
+  edit room = buffer[@at..@at + 8 * n + 8]
+  var at = 0, pending = @pending, pending_bits = u64(@pending_bits)
+  for k in 0..n {
+    pending |= values[k] <<% (pending_bits & 63)
+    total = (pending_bits +% widths[k]) & 63
+    room.store_le64(at, pending)
+    at += Int(total >> 3)
+    pending >>= total & 56
+    pending_bits = total & 7
+  }
+
+  (@at, @pending, @pending_bits) = (@at + at, pending, Int(pending_bits))
+}
+
 // How many bytes the flushed bits take.
 pub fn Writer.size(self) -> Int { @at + Int(@pending_bits > 0) }
 

@@ -1,42 +1,52 @@
 // Writes and reads one text as a series of blocks, as FORMAT.md describes.
 
-import leb128
 import ./chains { Chains }
 import ./decoder
 import ./encoder
 import ./input { Input, UnpackError }
-import ./matcher { Match, Matcher }
+import ./matcher { Matcher }
+import ./tokens { Tokens }
+import ./varint
 
 pub const block_size = 1 << 17
 
 // Appends the blocks of each text, whose copies read only that text and the dictionary.
-pub fn compress(chains: Chains, ends: [Size], dictionary: Chains, edit output: List<u8>) {
-  var finder = Matcher(), origin = 0
+pub simd fn compress(chains: Chains, ends: [Size], dictionary: Chains, edit output: List<u8>) {
+  // The output is kept longer than what's been written, so that it's zeroed only once.
+  var finder = Matcher(), block = Tokens(), origin = 0, written = output.size
   for text_end in ends {
     // The range is inclusive so that the last block is always short, even if that makes it empty.
     for start in origin..=text_end by block_size {
-      end = min(start + block_size, text_end)
-      finder.search(chains, dictionary, origin, start, end)
-      write_block(chains.bytes[start..end], finder.matches(), edit output)
+      size = min(block_size, text_end - start)
+      finder.search(chains, dictionary, origin, start, start + size)
+      block.set(chains.bytes[start..], size, finder.matches())
+      output.grow_to(written + encoder.most_bytes(block), 0)
+      written = write_block(chains.bytes[start..], size, block, edit output, written)
     }
 
     origin = text_end
   }
+
+  output.truncate(written)
 }
 
-// Writes a coded block, or a plain one if that's no longer.
-fn write_block(block: [u8], matches: [Match], edit output: List<u8>) {
-  header_at = output.size
-  leb128.put(edit output, u64(2 * block.size + 1))
-  body_at = output.size
+// Writes a coded block, or a plain one if that's no longer, and returns where it ends.
+inline fn write_block(
+  bytes: [u8],
+  size: Size,
+  block: Tokens,
+  edit output: List<u8>,
+  at: Size,
+) -> Size {
+  body_at = varint.store(edit output, at, 2 * size + 1)
+  coded_size = encoder.write_block(bytes, size, block, edit output[body_at..])
+  if coded_size < size { return body_at + coded_size }
 
-  // allow(slow-guard): writing the block goes through its matches anyway.
-  encoder.write_block(block, matches, edit output)
-  if output.size - body_at < block.size { return }
-
-  output.truncate(header_at)
-  leb128.put(edit output, u64(2 * block.size))
-  output.extend(block)
+  // The two headers differ only in their lowest bit.
+  output[at] -= 1
+  output.grow_to(body_at + size, 0)
+  output[body_at..body_at + size].copy_from(bytes[..size])
+  body_at + size
 }
 
 // Appends one text to `history`, which serves as its dictionary. Fails if it has more than

@@ -62,10 +62,14 @@ test "a coded block that's cut short is refused" {
 
 // Forges a block of 20 bytes that has one copy.
 fn block_with(literal_count: u32, length: u32, distance: u32) -> List<u8> {
-  var output: List<u8> = [2 * 20 + 1]
-  block = List.filled(max(20, literal_count + length), u8('a'))
-  encoder.write_block(block, [Match { literal_count, length, distance }], edit output)
-  output
+  size = max(20, Int(literal_count + length))
+  bytes = List.filled(size + chains.padding, u8('a'))
+  var block = Tokens()
+  block.set(bytes, size, [matcher.Match { literal_count, length, distance }])
+
+  var body = List.filled(encoder.most_bytes(block), u8(0))
+  body_size = encoder.write_block(bytes, size, block, edit body)
+  concat([[2 * 20 + 1], body[..body_size]])
 }
 
 test "a copy from before the start, or past the end of its block, is refused" {

@@ -43,7 +43,7 @@ pub type Chains {
   pub readonly repeats: List<u8>,
   // The same, unless they're certainly new to the dictionary too.
   pub readonly candidates: List<u8>,
-  // For each hash in the last text, its last position, and above that a 16-bit Bloom filter of
+  // For each hash in the last text, its last position, and below that a 16-bit Bloom filter of
   // the bytes that have had it.
   heads: List<u32>,
   hash_shift: HashShift,
@@ -105,14 +105,14 @@ pub simd fn Chains.new(take bytes: List<u8>, ends: [Size], dictionary: Chains) -
     note_repeats(marks, found, edit repeats[start / 8..])
     edit strip_links = links[2 * start..2 * (start + strip_size)]
     for k in 0..strip_size {
-      strip_links.store_le16(2 * k, u16.wrap(if found[k] == 0 { marks[k] } else { found[k] }))
+      strip_links.store_le16(2 * k, position_of(if found[k] == 0 { marks[k] } else { found[k] }))
     }
 
     if has_dictionary {
       dictionary.look_up(slots, edit found)
       note_repeats(marks, found, edit candidates[start / 8..])
       edit first_probes = dictionary_links[2 * start..2 * (start + strip_size)]
-      for k in 0..strip_size { first_probes.store_le16(2 * k, u16.wrap(found[k])) }
+      for k in 0..strip_size { first_probes.store_le16(2 * k, position_of(found[k])) }
     }
   }
 
@@ -127,8 +127,8 @@ inline fn hash_strip(bytes: [u8], start: Size, edit slots: Slots, edit marks: St
   for k in 0..strip_size {
     hash = hash_at(bytes, k)
     slots[k] = u16(hash >> (32 - max_hash_bits))
-    filter_bit = u32(1 << 16) << ((hash >> (28 - max_hash_bits)) & 15)
-    marks[k] = filter_bit | ((u32.wrap(start) +% u32(k)) & 0xffff)
+    filter_bit = u32(1) << ((hash >> (28 - max_hash_bits)) & 15)
+    marks[k] = ((u32.wrap(start) +% u32(k)) <<% 16) | filter_bit
   }
 }
 
@@ -168,9 +168,13 @@ inline fn insert(
 
 inline fn add_mark(edit head: u32, mark: u32) -> u32 {
   before = head
-  head = (before & 0xffff_0000) | mark
+  head = filter_of(before) | mark
   before
 }
+
+inline fn position_of(mark: u32) -> u16 { u16(mark >> 16) }
+
+inline fn filter_of(mark: u32) -> u32 { mark & 0xffff }
 
 inline fn Chains.look_up(self, slots: Slots, edit found: Strip) {
   simd.enable_gathers()
@@ -183,7 +187,7 @@ inline fn note_repeats(marks: Strip, found: Strip, edit bits: [u8]) {
   require bits.size >= strip_size / 8
 
   for word in 0..strip_size / 32 {
-    is_repeat = masks.bitmask_x32(k => (found[32 * word + k] & marks[32 * word + k]) > 0xffff)
+    is_repeat = masks.bitmask_x32(k => filter_of(found[32 * word + k] & marks[32 * word + k]) != 0)
     bits.store_le32(4 * word, is_repeat)
   }
 }

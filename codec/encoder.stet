@@ -1,52 +1,52 @@
 // Writes the bits of one coded block.
 
+import arrays
 import masks
 import ./bits
 import ./built_in
-import ./chains { min_length }
-import ./matcher { Match }
 import ./prefix_code { Word }
-import ./symbols { first_distance, first_length }
+import ./symbols
+import ./tokens { Counts, Spellings, Tokens }
 
-const built_in_words: List<Word> = by_symbol(built_in.words)
+const built_in_spellings: Spellings = tokens.spellings_of(built_in.words)
 
-// Appends a block's code, and then its literals and copies.
-pub fn write_block(block: [u8], matches: [Match], edit output: List<u8>) {
-  require matches.sum(found => Int(found.literal_count) + found.length) <= block.size
+// Room for any block's code and tokens, and for the writer's spare bytes.
+pub fn most_bytes(block: Tokens) -> Int {
+  symbols.count + 2 * block.count + 2 * block.copy_count + 256
+}
 
-  start = output.size
-  output.grow_by(most_bytes(block, matches), 0)
-  edit buffer = output[start..]
+// Writes a block's code, and then its literals and copies, and returns their size. The block is the
+// first `size` bytes.
+pub simd fn write_block(bytes: [u8], size: Size, block: Tokens, edit buffer: [u8]) -> Int {
   var writer = bits.Writer()
-  size = if own_code(block, matches) is some(words) {
+  if may_gain_from_own_code(bytes, size) and own_code(block.counts()) is some(words) {
     writer.put(1, 1)
     symbols.describe(words, (value, width) => {
       writer.put(value, width)
       writer.flush(edit buffer)
     })
 
-    write_symbols(block, matches, by_symbol(words), writer, edit buffer)
+    block.write(tokens.spellings_of(words), writer, edit buffer)
   } else {
     writer.put(0, 1)
-    write_symbols(block, matches, built_in_words, writer, edit buffer)
+    block.write(built_in_spellings, writer, edit buffer)
   }
-
-  output.truncate(start + size)
 }
 
-// Returns a code that's made from this block's statistics alone, if it beats the built-in one.
-simd fn own_code(block: [u8], matches: [Match]) -> List<Word>? {
-  if not may_gain_from_own_code(block) { return none }
-
-  counts = count_symbols(block, matches)
+// Returns a code that's made from a block's statistics alone, if it beats the built-in one.
+simd fn own_code(counts: Counts) -> List<Word>? {
   var words = words_in_use(counts)
   split = symbols.first_code_size(words)
   prefix_code.choose_lengths(edit words[..split], counts)
   prefix_code.choose_lengths(edit words[split..], counts)
 
-  var own_bits = words.sum(word => Int(counts[word.symbol]) * word.length), built_in_bits = 0
+  var own_bits = 0, built_in_bits = 0
   symbols.describe(words, (_, width) => own_bits += width)
-  for symbol, count in counts { built_in_bits += Int(count) * built_in.lengths[symbol] }
+  for word in words {
+    own_bits += Int(counts[word.symbol]) * word.length
+    built_in_bits += Int(counts[word.symbol]) * built_in.lengths[word.symbol]
+  }
+
   if own_bits >= built_in_bits { return none }
 
   if not symbols.number_words(edit words) { panic("the lengths aren't a prefix code's") }
@@ -68,85 +68,36 @@ inline fn words_in_use(counts: Counts) -> List<Word> {
   words
 }
 
-// Building a code takes microseconds, and describing it takes some 40 bytes. A short block only
+// Building a code takes a microsecond, and describing it takes some 40 bytes. A short block only
 // wins that back if the built-in code suits it badly, as with digits or another alphabet.
-fn may_gain_from_own_code(block: [u8]) -> Bool {
-  if block.size < 100 { return false }
-  block.size >= 4096 or block.sum(byte => Int(built_in_words[byte].length)) > 6 * block.size
+inline fn may_gain_from_own_code(bytes: [u8], size: Size) -> Bool {
+  if size < 100 { return false }
+  size >= 4096 or built_in_bits(bytes, size) > 6 * size
 }
 
-// Room for any code, and for the writer's spare bytes.
-fn most_bytes(block: [u8], matches: [Match]) -> Int {
-  literal_count = block.size - matches.sum(found => Int(found.length))
-  symbols.count + 2 * literal_count + bits.max_bits / 8 * matches.size + 8
-}
+// Tables of this size are read with vector shuffles. Every byte past ASCII has the same length.
+const low_lengths: [u8; 64] = arrays.filled_by(i => built_in.lengths[i])
+const high_lengths: [u8; 64] = arrays.filled_by(i => built_in.lengths[64 + i])
 
-type Counts = [u32; symbols.count]
+// What the first `size` bytes would cost as literals. They're followed by padding.
+inline fn built_in_bits(bytes: [u8], size: Size) -> Int {
+  require size < 4096
 
-fn count_symbols(block: [u8], matches: [Match]) -> Counts {
-  var counts = [u32(0); symbols.count], at = 0
-  for found in matches {
-    for byte in block[at..at + found.literal_count] { counts[byte] += 1 }
-    counts[first_length + symbols.bucketed(found.length - min_length).bucket] += 1
-    counts[first_distance + symbols.bucketed(found.distance - 1).bucket] += 1
-    at += found.literal_count + found.length
+  var totals = [u16(0); 64]
+  for first in 0..size by 64 {
+    row = bytes[first..first + 64]
+    count = u8(min(size - first, 64))
+    var lengths = [u8(0); 64]
+    for k in 0..64 {
+      ascii = if row[k] < 64 { low_lengths[row[k] & 63] } else { high_lengths[row[k] & 63] }
+      length = if row[k] < 128 { ascii } else { built_in.lengths[128] }
+      lengths[k] = if u8(k) < count { length } else { 0 }
+    }
+
+    for k in 0..64 { totals[k] +%= lengths[k] }
   }
 
-  for byte in block[at..] { counts[byte] += 1 }
-  counts
+  var total = u32(0)
+  for k in 0..64 { total +%= totals[k] }
+  total
 }
-
-fn by_symbol(words: [Word]) -> List<Word> {
-  var all = List.filled(symbols.count, Word { symbol: 0, length: 0 })
-  for word in words { all[word.symbol] = word }
-  all
-}
-
-// Goes on from `start`, and returns how much of the buffer is then used.
-fn write_symbols(
-  block: [u8],
-  matches: [Match],
-  words: [Word],
-  start: bits.Writer,
-  edit buffer: [u8],
-) -> Int {
-  require words.size == symbols.count
-
-  var writer = copy start, at = 0
-  for found in matches {
-    write_literals(block[at..at + found.literal_count], words, edit writer, edit buffer)
-    put_number(found.length - min_length, words[first_length..], edit writer)
-    put_number(found.distance - 1, words[first_distance..], edit writer)
-    writer.flush(edit buffer)
-    at += found.literal_count + found.length
-  }
-
-  write_literals(block[at..], words, edit writer, edit buffer)
-  writer.size()
-}
-
-inline fn write_literals(
-  literals: [u8],
-  words: [Word],
-  edit writer: bits.Writer,
-  edit buffer: [u8],
-) {
-  // Four words fit between flushes.
-  var at = 0
-  while at + 4 <= literals.size {
-    for i in 0..4 { put_word(words[literals[at + i]], edit writer) }
-    writer.flush(edit buffer)
-    at += 4
-  }
-
-  for byte in literals[at..] { put_word(words[byte], edit writer) }
-  writer.flush(edit buffer)
-}
-
-inline fn put_number(number: u32, bucket_words: [Word], edit writer: bits.Writer) {
-  parts = symbols.bucketed(number)
-  put_word(bucket_words[parts.bucket], edit writer)
-  writer.put(parts.offset, parts.extra_bits)
-}
-
-inline fn put_word(word: Word, edit writer: bits.Writer) { writer.put(word.bits, word.length) }

@@ -1,0 +1,160 @@
+// A block's literals and copies as one flat list, so that counting and writing them needs no branch
+// on which is next.
+
+import arrays
+import hint
+import cpu/simd
+import ./bits
+import ./chains { min_length }
+import ./matcher { Match }
+import ./prefix_code { Word }
+import ./symbols { first_distance, first_length }
+
+// A symbol, and above a bucket's symbol the number that's in it.
+type Token = u32
+
+// Any symbol is below this, so a table of this size needs no bounds check.
+const symbol_range = 512
+
+// This has no word, and fills out the last row.
+const no_token: Token = symbol_range - 1
+
+// Tokens are written this many at a time.
+const row_size = 32
+
+// Literals are copied this many at a time, so the block needs that many more bytes after it.
+const literal_step = 16
+
+pub type Counts = [u32; symbol_range]
+
+// For each symbol, its word's bits, then their length in the third byte, and then that length with
+// the offset's in the fourth.
+pub type Spellings = [u32; symbol_range]
+
+pub fn spellings_of(words: [Word]) -> Spellings {
+  var spellings = [u32(0); symbol_range]
+  for word in words {
+    width = u32(word.length + offset_widths[word.symbol])
+    spellings[word.symbol] = (width << 24) | (u32(word.length) << 16) | word.bits
+  }
+
+  spellings
+}
+
+const offset_widths: List<u8> = List.filled_by(symbols.count, symbol => {
+  u8(if symbol < first_length { 0 } else { symbols.extra_bits((symbol - first_length) % 32) })
+})
+
+pub type Tokens {
+  all: List<Token> = [],
+  pub readonly count: Size = 0,
+  pub readonly copy_count: Size = 0,
+}
+
+pub fn Tokens.new() -> Tokens { Tokens {} }
+
+// Replaces the tokens with those of the first `size` bytes, which are followed by padding.
+pub inline fn Tokens.set(edit self, bytes: [u8], size: Size, matches: [Match]) {
+  @copy_count = matches.size
+  @count = size - matches.sum(found => Int(found.length) - 2)
+  @all.grow_to(@count + row_size, 0)
+  (at, next) = add_copies(bytes, matches, edit @all)
+  copy_literals(bytes[at..], size - at, edit @all[next..])
+  edit rest = @all[@count..@count + row_size]
+  for k in 0..row_size { rest[k] = no_token }
+}
+
+// Adds each copy and the literals before it. Returns how many bytes and tokens those make.
+simd fn add_copies(bytes: [u8], matches: [Match], edit tokens: [Token]) -> (Size, Size) {
+  hint.no_inline()
+  var at: Size = 0, next: Size = 0
+  for found in matches {
+    var count = Int(found.literal_count)
+    while count > literal_step {
+      copy_row(bytes[at..at + literal_step], edit tokens[next..next + literal_step])
+      (at, next, count) = (at + literal_step, next + literal_step, count - literal_step)
+    }
+
+    edit row = tokens[next..next + literal_step + 2]
+    copy_row(bytes[at..at + literal_step], edit row)
+    row[count] =
+      short_lengths.get(found.length) else number_token(first_length, found.length - min_length)
+    row[count + 1] = number_token(first_distance, found.distance - 1)
+    (at, next) = (at + count + found.length, next + count + 2)
+  }
+
+  (at, next)
+}
+
+// These write past the literals' end, where the next tokens will go.
+inline fn copy_literals(bytes: [u8], count: Int, edit tokens: [Token]) {
+  for at in 0..count by row_size {
+    literals = bytes[at..at + row_size]
+    edit row = tokens[at..at + row_size]
+    for k in 0..row_size { row[k] = literals[k] }
+  }
+}
+
+inline fn copy_row(literals: [u8], edit row: [Token]) {
+  require literals.size >= literal_step, row.size >= literal_step
+
+  for k in 0..literal_step { row[k] = literals[k] }
+}
+
+inline fn number_token(first_symbol: Int, number: u32) -> Token {
+  u32.wrap((Int(number) << 16) + first_symbol + symbols.bucketed(number).bucket)
+}
+
+const short_lengths: [Token; 256] =
+  arrays.filled_by(length => number_token(first_length, u32(max(length - min_length, 0))))
+
+inline fn symbol_of(token: Token) -> u32 { token & (symbol_range - 1) }
+
+pub fn Tokens.counts(self) -> Counts {
+  var counts = [u32(0); symbol_range]
+  for token in @all[..@count] { counts[symbol_of(token)] +%= 1 }
+  counts
+}
+
+// Goes on from `start`, and returns how much of the buffer is then used.
+pub inline fn Tokens.write(
+  self,
+  spellings: Spellings,
+  start: bits.Writer,
+  edit buffer: [u8],
+) -> Int {
+  simd.enable_gathers()
+  var writer = copy start
+  for first in 0..@count by row_size {
+    row = @all[first..first + row_size]
+    var spelled = [u32(0); row_size], values = [u32(0); row_size]
+    for k in 0..row_size { spelled[k] = spellings[symbol_of(row[k])] }
+    for k in 0..row_size {
+      // A number's offset in its bucket is its low bits.
+      whole = (spelled[k] & 0xffff) | ((row[k] >> 16) <<% ((spelled[k] >> 16) & 15))
+      values[k] = whole & ~(u32.max_value() <<% ((spelled[k] >> 24) & 31))
+    }
+
+    // Two tokens always fit between flushes, and four nearly always do.
+    var pairs = [u64(0); row_size / 2], pair_widths = [u64(0); row_size / 2]
+    for k in 0..row_size / 2 {
+      pairs[k] = u64(values[2 * k]) | (u64(values[2 * k + 1]) <<% (u64(spelled[2 * k] >> 24) & 63))
+      pair_widths[k] = u64(spelled[2 * k] >> 24) + u64(spelled[2 * k + 1] >> 24)
+    }
+
+    var fours = [u64(0); row_size / 4], four_widths = [u64(0); row_size / 4], widest = u64(0)
+    for k in 0..row_size / 4 {
+      fours[k] = pairs[2 * k] | (pairs[2 * k + 1] <<% (pair_widths[2 * k] & 63))
+      four_widths[k] = pair_widths[2 * k] +% pair_widths[2 * k + 1]
+      widest = max(widest, four_widths[k])
+    }
+
+    if widest <= bits.max_bits {
+      writer.write_all(fours, four_widths, edit buffer)
+    } else {
+      writer.write_all(pairs, pair_widths, edit buffer)
+    }
+  }
+
+  writer.size()
+}
