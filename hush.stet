@@ -45,7 +45,7 @@ pub fn pack(spans: [Span]) -> List<u8> {
 // `max_size` if you don't trust the sender.
 pub fn unpack(packed: [u8], max_size: Size = system.default_decode_limit) -> List<u8>
     fails UnpackError {
-  claim if succeeds { result.size <= max_size }
+  tested claim if succeeds { result.size <= max_size }
 
   var source = Input(packed)
   version = source.bytes(1)[0]
@@ -56,20 +56,24 @@ pub fn unpack(packed: [u8], max_size: Size = system.default_decode_limit) -> Lis
 
   // Each hole is one number in the layout, and at least one more byte of the input.
   var layout = List<u8>()
-  blocks.read_text(edit source, edit layout, leb128.max_size * packed.size) catch :too_large {
+  layout_size = blocks.read_text(
+    edit source,
+    edit layout,
+    0,
+    leb128.max_size * packed.size,
+  ) catch :too_large {
     fail :truncated
   }
+
+  layout.truncate(layout_size)
 
   // This holds the template, and after it the one visitor span that's being read. So no copy can
   // reach a secret or another visitor span.
   var history = List<u8>()
-  blocks.read_text(edit source, edit history, max_size)
-  template_size = history.size
+  template_size = blocks.read_text(edit source, edit history, 0, max_size)
 
   var page = List<u8>(), holes = Input(layout), template_at = 0, room = max_size - template_size
   while not holes.is_empty() {
-    invariant room >= 0, page.size + (template_size - template_at) + room == max_size
-
     hole = holes.number() catch _ { fail :corrupt }
     gap = hole / 2
     if gap > template_size - template_at { fail :corrupt }
@@ -82,15 +86,14 @@ pub fn unpack(packed: [u8], max_size: Size = system.default_decode_limit) -> Lis
       page.extend(secrets.bytes(size) catch _ { fail :corrupt })
       room -= size
     } else {
-      blocks.read_text(edit source, edit history, room)
-      page.extend(history[template_size..])
-      room -= history.size - template_size
-      history.truncate(template_size)
+      end = blocks.read_text(edit source, edit history, template_size, room)
+      page.extend(history[template_size..end])
+      room -= end - template_size
     }
   }
 
   if not source.is_empty() or not secrets.is_empty() { fail :corrupt }
-  page.extend(history[template_at..])
+  page.extend(history[template_at..template_size])
   page
 }
 

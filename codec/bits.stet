@@ -47,9 +47,9 @@ pub inline fn Writer.write_all<n>(
 pub fn Writer.size(self) -> Int { @at + Int(@pending_bits > 0) }
 
 // Reads zeros past the end of its bytes, so that a loop needn't test for the end at each field.
-pub type Reader { bytes: [u8], position: Size = 0 }
+pub type Reader { bytes: [u8], pub readonly position: Size = 0 }
 
-pub fn Reader.new(bytes: [u8]) -> Reader { Reader { bytes } }
+pub fn Reader.new(bytes: [u8], position: Size = 0) -> Reader { Reader { bytes, position } }
 
 // Returns at least the next `max_bits` bits.
 pub inline fn Reader.peek(self) -> u64 {

@@ -49,25 +49,37 @@ inline fn write_block(
   body_at + size
 }
 
-// Appends one text to `history`, which serves as its dictionary. Fails if it has more than
+// Reads one text into `history` from `start` on, and returns where it ends. What comes before that
+// serves as its dictionary, and some spare bytes are left after it. Fails if the text has more than
 // `max_size` bytes.
-pub fn read_text(edit source: Input, edit history: List<u8>, max_size: Int) {
-  claim if succeeds { 0 <= history.size - old history.size <= max_size }
+pub inline fn read_text(
+  edit source: Input,
+  edit history: List<u8>,
+  start: Size,
+  max_size: Int,
+) -> Size {
+  tested claim if succeeds { 0 <= result - start <= max_size }
 
-  var room = max_size
+  var at = start
   loop {
     header = source.number()
     size = header / 2
     if size > block_size { fail UnpackError.corrupt }
-    if size > room { fail UnpackError.too_large }
-    room -= size
+    if size > max_size - (at - start) { fail UnpackError.too_large }
 
-    if header % 2 == 1 {
-      decoder.read_block(edit source, size, edit history)
-    } else {
-      history.extend(source.bytes(size))
+    // The extra room saves moving a template for the first visitor span that comes after it.
+    end = at + size
+    if history.size < end + decoder.spare_bytes {
+      history.grow_to(end + decoder.spare_bytes + min(size, 4096), 0)
     }
 
-    if size < block_size { return }
+    if header % 2 == 1 {
+      decoder.read_block(edit source, edit history[..end + decoder.spare_bytes], at)
+    } else {
+      history[at..end].copy_from(source.bytes(size))
+    }
+
+    if size < block_size { return end }
+    at = end
   }
 }

@@ -8,7 +8,8 @@ fn written(text: [u8]) -> List<u8> {
 
 fn read_all(bytes: [u8]) -> List<u8> {
   var source = Input(bytes), text = List<u8>()
-  read_text(edit source, edit text, Int.max_value())
+  size = read_text(edit source, edit text, 0, Int.max_value())
+  text.truncate(size)
   if not source.is_empty() { panic("bytes are left over") }
   text
 }

@@ -1,5 +1,6 @@
 // A position in packed bytes that nothing has checked yet, and the ways that reading them fails.
 
+import hint
 import leb128
 
 pub type UnpackError = truncated | corrupt | unknown_version(u8) | too_large
@@ -21,7 +22,7 @@ pub fn Input.new(bytes: [u8]) -> Input { Input { rest: bytes } }
 
 pub fn Input.is_empty(self) -> Bool { @rest.is_empty() }
 
-pub fn Input.bytes(edit self, count: Size) -> [u8] {
+pub inline fn Input.bytes(edit self, count: Size) -> [u8] {
   claim if succeeds { result.size == count }
 
   if count > @rest.size { fail UnpackError.truncated }
@@ -31,12 +32,28 @@ pub fn Input.bytes(edit self, count: Size) -> [u8] {
 }
 
 // Reads a varint.
-pub fn Input.number(edit self) -> Size {
-  var at = 0
-  number = leb128.read(@rest, edit at) else {
-    fail if @rest.size < leb128.max_size { UnpackError.truncated } else { UnpackError.corrupt }
+pub inline fn Input.number(edit self) -> Size {
+  if @rest.size >= 2 {
+    (low, high) = (Int(@rest[0]), Int(@rest[1]))
+    if low & high < 0x80 {
+      is_long = low >> 7
+      @rest = @rest[1 + is_long..]
+      return (low & 0x7f) | ((high << 7) & -is_long)
+    }
   }
 
-  @rest = @rest[at..]
-  Size.of(number) else fail UnpackError.corrupt
+  (number, size) = long_number(@rest)
+  @rest = @rest[size..]
+  number
+}
+
+// Returns a varint and its size.
+fn long_number(bytes: [u8]) -> (Size, Size) {
+  hint.no_inline()
+  var at = 0
+  number = leb128.read(bytes, edit at) else {
+    fail if bytes.size < leb128.max_size { UnpackError.truncated } else { UnpackError.corrupt }
+  }
+
+  (Size.of(number) else fail UnpackError.corrupt, at)
 }

@@ -11,9 +11,12 @@ pub type Length = u8 where it <= max_length
 // The first bit to be written is the lowest. The bits are 0 until the words have been numbered.
 pub data Word { symbol: u16, length: Length, bits: u16 = 0 }
 
-// The symbol that some bits begin with. The length is 0 if they don't begin with any.
-pub data Entry { symbol: u16, length: Length }
-pub type Table = [Entry; table_size]
+// A symbol, and below that its word's length, which is 0 if some bits begin with no word.
+pub type Found = u16
+
+pub inline fn symbol_of(found: Found) -> u16 { found >> 4 }
+
+pub inline fn length_of(found: Found) -> u16 { found & 15 }
 
 // Keys are compared this many at a time.
 const lanes = 8
@@ -129,13 +132,37 @@ pub simd fn number_words(edit words: [Word]) -> Bool {
 const reversed: [u16; table_size] =
   arrays.filled_by(slot => u16(slot).reverse_bits() >> (16 - max_length))
 
-// Returns the table to look up the next `max_length` bits in. The words have to be numbered.
-pub fn table_for(words: [Word]) -> Table {
-  var entries = [Entry { symbol: 0, length: 0 }; table_size]
+// Returns a table that's indexed by the next bits: as many as the longest word has, and at least
+// `min_bits`. The words have to be numbered.
+pub simd fn table_for(words: [Word], min_bits: Int) -> List<Found> {
+  var ends = [0; max_length + 1], index_bits = min_bits
+  for word in words { ends[word.length] +%= 1 }
+  var total = 0
+  for length in 1..=max_length {
+    index_bits = if ends[length] > 0 { max(index_bits, length) } else { index_bits }
+    (ends[length], total) = (total, total + ends[length])
+  }
+
+  var shortest_first = List.filled(words.size, Word { symbol: 0, length: 0 })
   for word in words {
-    for slot in Int(word.bits)..table_size by 1 << word.length {
-      entries[slot] = Entry { symbol: word.symbol, length: word.length }
+    shortest_first[ends[word.length]] = word
+    ends[word.length] +%= 1
+  }
+
+  // Each word is stored once, in a table of its own length, which is then doubled for longer ones.
+  var entries = List.filled(1 << index_bits, u16(0)), size = 1
+  for word in shortest_first {
+    while size < 1 << word.length {
+      entries.copy_items(0, size, size)
+      size *= 2
     }
+
+    entries[word.bits] = (word.symbol << 4) | word.length
+  }
+
+  while size < entries.size {
+    entries.copy_items(0, size, size)
+    size *= 2
   }
 
   entries

@@ -67,14 +67,14 @@ test "a tree that's too deep is flattened" {
 
 test "the table finds each word, whatever follows it" (counts: List<u32>, following: u16) {
   words = code_for(counts)
-  entries = table_for(words)
+  entries = table_for(words, max_length)
   for word in words {
     slot = (word.bits | (following <<% word.length)) % table_size
-    expect entries[slot] == Entry { symbol: word.symbol, length: word.length }
+    expect symbol_of(entries[slot]) == word.symbol and length_of(entries[slot]) == word.length
   }
 }
 
 test "lengths that no code has are refused" {
   expect words_for([1, 1, 12]) is none
-  expect words_for([1, 12]) is some(words) and table_for(words)[table_size - 1].length == 0
+  expect words_for([1, 12]) is some(words) and length_of(table_for(words, 0)[table_size - 1]) == 0
 }
