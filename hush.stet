@@ -10,11 +10,13 @@ pub module
 
 part proofs/isolation
 
+import hint
 import leb128
 import system
 import ./codec/blocks
 import ./codec/chains { Chains, no_dictionary }
 import ./codec/input { Input }
+import ./codec/varint
 
 const format_version: u8 = 1
 
@@ -33,11 +35,15 @@ pub fn secret(bytes: [u8]) -> Span { Span { label: :secret, bytes } }
 
 // Packs the page that the spans make when they're joined in order.
 pub fn pack(spans: [Span]) -> List<u8> {
-  secrets = secret_section(spans)
-  var packed: List<u8> = [format_version]
-  leb128.put(edit packed, u64(secrets.size))
-  packed.extend(secrets)
-  packed.append(compress(without_secrets(spans)))
+  sizes = sizes_of(spans)
+  compressed = compress(without_secrets(spans, sizes))
+
+  var packed = List<u8>()
+  packed.reserve_exact(1 + leb128.max_size + sizes.secrets + compressed.size)
+  packed.push(format_version)
+  leb128.put(edit packed, u64(sizes.secrets))
+  add_secrets(spans, edit packed)
+  packed.extend(compressed)
   packed
 }
 
@@ -47,6 +53,7 @@ pub fn unpack(packed: [u8], max_size: Size = system.default_decode_limit) -> Lis
     fails UnpackError {
   tested claim if succeeds { result.size <= max_size }
 
+  hint.no_inline()
   var source = Input(packed)
   version = source.bytes(1)[0]
   if version != format_version { fail :unknown_version(version) }
@@ -72,29 +79,60 @@ pub fn unpack(packed: [u8], max_size: Size = system.default_decode_limit) -> Lis
   var history = List<u8>()
   template_size = blocks.read_text(edit source, edit history, 0, max_size)
 
-  var page = List<u8>(), holes = Input(layout), template_at = 0, room = max_size - template_size
+  // Visitor text seldom shrinks to under a third, so this is nearly always room enough.
+  var page = List<u8>()
+  page.reserve_exact(
+    min(template_size + section_size + 3 * source.rest.size, max_size) + spare_bytes
+  )
+
+  var holes = Input(layout), template_at = 0, written = 0, room = max_size - template_size
   while not holes.is_empty() {
     hole = holes.number() catch _ { fail :corrupt }
     gap = hole / 2
     if gap > template_size - template_at { fail :corrupt }
-    page.extend(history[template_at..template_at + gap])
+    written = add_piece<64>(history[template_at..], gap, edit page, written)
     template_at += gap
 
     if hole % 2 == 1 {
       size = secrets.number() catch _ { fail :corrupt }
       if size > room { fail :too_large }
-      page.extend(secrets.bytes(size) catch _ { fail :corrupt })
+      rest = secrets.rest
+      _ = secrets.bytes(size) catch _ { fail :corrupt }
+      written = add_piece<32>(rest, size, edit page, written)
       room -= size
     } else {
-      end = blocks.read_text(edit source, edit history, template_size, room)
-      page.extend(history[template_size..end])
-      room -= end - template_size
+      size = blocks.read_text(edit source, edit history, template_size, room) - template_size
+      written = add_piece<160>(history[template_size..], size, edit page, written)
+      room -= size
     }
   }
 
   if not source.is_empty() or not secrets.is_empty() { fail :corrupt }
+  page.truncate(written)
   page.extend(history[template_at..template_size])
   page
+}
+
+// A page that's being put together is kept up to this much longer than what's been written.
+const spare_bytes = 1024
+
+// Writes the first `size` bytes at `at`, and returns where they end. Copying a fixed number is much
+// faster, so a short piece brings up to `n` bytes with it, which the next piece writes over.
+inline fn add_piece<n>(bytes: [u8], size: Size, edit page: List<u8>, at: Size) -> Size {
+  if size <= n and n <= bytes.size and at + n <= page.size {
+    page[at..at + n].copy_from(bytes[..n])
+  } else {
+    add_long_piece(bytes[..size], edit page, at)
+  }
+
+  at + size
+}
+
+fn add_long_piece(bytes: [u8], edit page: List<u8>, at: Size) {
+  hint.no_inline()
+  page.truncate(at)
+  page.extend(bytes)
+  page.grow_by(spare_bytes, 0)
 }
 
 pub data Report { page_size: Size, packed_size: Size, unrestricted_size: Size }
@@ -126,15 +164,36 @@ type OpenParts {
   visitor_texts: List<[u8]> = [],
 }
 
-fn without_secrets(spans: [Span]) -> OpenParts {
-  claim result.template == template_of(spans)
-  claim result.layout == layout_of(spans)
-  claim result.visitor_texts == visitor_texts_of(spans)
+// How much room each part of a page needs.
+data Sizes { template: Size, secrets: Size, holes: Size, visitor_spans: Size }
 
+fn sizes_of(spans: [Span]) -> Sizes {
+  var template = 0, secrets = 0, holes = 0, visitor_spans = 0
+  for span in spans {
+    match span.label {
+      :public => template += span.bytes.size
+      :visitor => visitor_spans += 1
+      :secret => {
+        secrets += varint.size_of(span.bytes.size) + span.bytes.size
+        holes += 1
+      }
+    }
+  }
+
+  Sizes { template, secrets, holes: holes + visitor_spans, visitor_spans }
+}
+
+fn without_secrets(spans: [Span], sizes: Sizes) -> OpenParts {
+  tested claim result.template == template_of(spans)
+  tested claim result.layout == layout_of(spans)
+  tested claim result.visitor_texts == visitor_texts_of(spans)
+
+  hint.no_inline()
   var parts = OpenParts {}, last_hole = 0
-  for at, span in spans {
-    invariant parts.template.size - last_hole == trailing_gap(spans[..at])
-
+  parts.template.reserve_exact(sizes.template + chains.padding)
+  parts.layout.reserve_exact(2 * sizes.holes + chains.padding)
+  parts.visitor_texts.reserve_exact(sizes.visitor_spans)
+  for span in spans {
     if span.label == :public {
       parts.template.extend(span.bytes)
       continue
@@ -149,38 +208,42 @@ fn without_secrets(spans: [Span]) -> OpenParts {
   parts
 }
 
-fn secret_section(spans: [Span]) -> List<u8> {
-  claim result.size == secrets_size(spans)
+fn add_secrets(spans: [Span], edit packed: List<u8>) {
+  tested claim packed.size == old packed.size + secrets_size(spans)
 
-  var section = List<u8>()
+  hint.no_inline()
   for span in spans {
     if span.label == :secret {
-      leb128.put(edit section, u64(span.bytes.size))
-      section.extend(span.bytes)
+      leb128.put(edit packed, u64(span.bytes.size))
+      packed.extend(span.bytes)
     }
   }
-
-  section
 }
 
 // Short visitor spans are hashed together, in batches of about this many bytes.
 const batch_size = 1 << 14
 
 fn compress(take parts: OpenParts) -> List<u8> {
+  hint.no_inline()
   var output = List<u8>()
   layout = Chains.of_text(take parts.layout)
   blocks.compress(layout, [layout.size], no_dictionary, edit output)
   template = Chains.of_text(take parts.template)
   blocks.compress(template, [template.size], no_dictionary, edit output)
 
-  var batch = List<u8>(), ends = List<Size>()
-  for number, text in parts.visitor_texts {
-    batch.extend(text)
-    ends.push(batch.size)
-    if batch.size >= batch_size or number == parts.visitor_texts.size - 1 {
-      blocks.compress(Chains(batch.take(), ends, template), ends, template, edit output)
-      ends.clear()
+  var rest = parts.visitor_texts[..]
+  while not rest.is_empty() {
+    var ends = List<Size>(), size = 0
+    while size < batch_size and ends.size < rest.size {
+      size += rest[ends.size].size
+      ends.push(size)
     }
+
+    var batch = List<u8>()
+    batch.reserve_exact(size + chains.padding)
+    for text in rest[..ends.size] { batch.extend(text) }
+    blocks.compress(Chains(batch, ends, template), ends, template, edit output)
+    rest = rest[ends.size..]
   }
 
   output

@@ -12,3 +12,7 @@ pub inline fn store(edit buffer: [u8], start: Size, number: Size) -> Size {
   buffer[at] = u8(rest)
   at + 1
 }
+
+pub inline fn size_of(number: Size) -> Int {
+  if number < 0x80 { 1 } else { (u64(number).bit_width() + 6) / 7 }
+}
