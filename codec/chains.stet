@@ -78,8 +78,18 @@ pub simd fn Chains.new(take bytes: List<u8>, ends: [Size], dictionary: Chains) -
   var candidates = copy repeats, heads = List<u32>(), hash_shift: HashShift = 0
 
   var slots: Slots = [0; strip_size], marks = [u32(0); strip_size], found = [u32(0); strip_size]
-  var text_end = 0, next_text = 0
-  for start in 0..room by strip_size {
+  var text_end = 0, next_text = 0, run = Run {}
+  for start in 0..if size >= min_length { room } else { 0 } by strip_size {
+    if start >= run.end and ends.size == 1 and not has_dictionary {
+      run = run_from(start, bytes[..size], links, repeats)
+    }
+
+    // Within a run, only its last period can change the heads.
+    if start < run.end {
+      continue_run(start, run.period, edit links, edit repeats)
+      if start + strip_size + run.period <= run.end { continue }
+    }
+
     hash_strip(bytes[start..], start, edit slots, edit marks)
 
     var at = start
@@ -101,7 +111,9 @@ pub simd fn Chains.new(take bytes: List<u8>, ends: [Size], dictionary: Chains) -
       for k in hashed_end - start..at - start { (marks[k], found[k]) = (0, 0) }
     }
 
-    for k in end - start..strip_size { marks[k] = 0 }
+    if start < run.end { continue }
+
+    for k in end - start..strip_size { (marks[k], found[k]) = (0, 0) }
     note_repeats(marks, found, edit repeats[start / 8..])
     edit strip_links = links[2 * start..2 * (start + strip_size)]
     for k in 0..strip_size {
@@ -120,6 +132,47 @@ pub simd fn Chains.new(take bytes: List<u8>, ends: [Size], dictionary: Chains) -
   Chains { bytes, size, links, dictionary_links, repeats, candidates, heads, hash_shift }
 }
 
+// Some whole strips in which each position's first bytes are those of the one a period before it.
+data Run { period: Size = 0, end: Size = 0 }
+
+// A period is at least this long, so that links can be copied a vector at a time.
+const min_period = 32
+
+// Longer periods aren't looked for, so that a wrong guess costs little.
+const max_period = 2048
+
+// Returns the run that starts here, which is empty unless the two periods before are alike too.
+// Then each link in it is the one a period before, moved on by a period.
+inline fn run_from(start: Size, text: [u8], links: [u8], repeats: [u8]) -> Run {
+  if start < 2 * strip_size or repeats.load_le64(start / 8 - 8) != u64.max_value() { return Run {} }
+
+  // The longest link is a good guess at the period, since some bytes are usually once in it.
+  last_links = links[2 * (start - strip_size)..2 * start]
+  var longest = u16(1)
+  for k in 0..strip_size {
+    longest = max(longest, u16.wrap(start - strip_size) +% u16(k) -% last_links.load_le16(2 * k))
+  }
+
+  period = if longest < min_period { min_period.round_up(longest) } else { Int(longest) }
+  if period > min(start / 2, max_period) { return Run {} }
+  if text[start - 2 * period..start - period] != text[start - period..start] { return Run {} }
+
+  ahead = text[start - period..].common_prefix(text[start..]).size - (min_length - 1)
+  if ahead < strip_size { return Run {} }
+  Run { period, end: start + ahead.round_down(strip_size) }
+}
+
+inline fn continue_run(start: Size, period: Size, edit links: [u8], edit repeats: [u8]) {
+  repeats[start / 8..(start + strip_size) / 8].fill(0xff)
+  for at in start..start + strip_size by min_period {
+    var row = [u16(0); min_period]
+    earlier = links[2 * (at - period)..2 * (at - period + min_period)]
+    for k in 0..min_period { row[k] = earlier.load_le16(2 * k) +% u16.wrap(period) }
+    edit later = links[2 * at..2 * (at + min_period)]
+    for k in 0..min_period { later.store_le16(2 * k, row[k]) }
+  }
+}
+
 // A position's mark is what it adds to a head: the position, and its bit in the filter.
 inline fn hash_strip(bytes: [u8], start: Size, edit slots: Slots, edit marks: Strip) {
   require bytes.size >= padding
@@ -128,7 +181,7 @@ inline fn hash_strip(bytes: [u8], start: Size, edit slots: Slots, edit marks: St
     hash = hash_at(bytes, k)
     slots[k] = u16(hash >> (32 - max_hash_bits))
     filter_bit = u32(1) << ((hash >> (28 - max_hash_bits)) & 15)
-    marks[k] = ((u32.wrap(start) +% u32(k)) <<% 16) | filter_bit
+    marks[k] = (u32.wrap(start) <<% 16) | (u32(k) << 16) | filter_bit
   }
 }
 
