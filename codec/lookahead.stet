@@ -74,7 +74,7 @@ pub simd fn Lookahead.move_to(edit self, at: Size, text: Chains, dictionary: Cha
   // A thread starts at most once in five positions, and the list is written a little past that.
   @threads.grow_to(size / 4 + 32, 0)
   @threads[0] = u32(at - @start)
-  count = 1 + find_starts(text.candidates, @start, size, edit @threads[1..])
+  count = 1 + find_starts(text, @start, size, edit @threads[1..])
   @threads.truncate(count)
   @results.grow_to(count + 32, 0)
   for thread in @threads { @notes[thread] = taken_bit }
@@ -110,12 +110,23 @@ pub simd fn Lookahead.move_to(edit self, at: Size, text: Chains, dictionary: Cha
 }
 
 // Lists the places where threads start, and returns how many there are.
-simd fn find_starts(candidates: [u8], start: Size, size: Size, edit threads: [u32]) -> Int {
+simd fn find_starts(text: Chains, start: Size, size: Size, edit threads: [u32]) -> Int {
   require size <= reach
 
+  candidates = text.candidates[..]
   var count = 0, earlier = u64(0)
   for at in 0..size by 64 {
     bits = candidates.load_le64((start + at) / 8)
+    if bits & earlier == u64.max_value() {
+      // Nothing is new here. Unless that's because of long copies, it's worth a guess now and then.
+      if at % 256 == 0 and not has_long_copy(text, start + at) {
+        threads[count] = u32(at)
+        count += 1
+      }
+
+      continue
+    }
+
     pairs = bits | (bits <<% 1)
     covered = (pairs <<% 1) | (pairs <<% 3) | ((u64(1) << (earlier >> 60).bit_width()) - 1)
     earlier = bits
@@ -137,6 +148,10 @@ simd fn find_starts(candidates: [u8], start: Size, size: Size, edit threads: [u3
   }
 
   count
+}
+
+inline fn has_long_copy(text: Chains, at: Size) -> Bool {
+  same_bytes(text.bytes, at - link_distance(text.links, at, at), text.bytes, at) >= lane_size
 }
 
 simd fn sort_threads(

@@ -164,16 +164,29 @@ inline fn best_at(
   var best = Candidate {}
   if (text.repeats[at >> 3] >> (at & 7)) & 1 == 1 {
     bytes = text.bytes[..]
-    var source = at
-    for _ in 0..max_probes {
-      distance = link_distance(text.links, source, at)
-      source = at - distance
+    var source = at, distances = [0; max_probes], lengths = [0; max_probes]
+    for probe in 0..max_probes {
+      distances[probe] = link_distance(text.links, source, at)
+      source = at - distances[probe]
+      lengths[probe] = same_bytes(bytes, source, bytes, at)
+    }
 
-      // A longer copy has to get past the end of the best one so far.
-      last = best.length - 3
-      if bytes.load_le32(source + last) == bytes.load_le32(at + last) and distance > 0 {
-        best.keep_longer(common_length(bytes, source, bytes, at, limit), distance)
+    for probe in 0..max_probes {
+      distance = distances[probe]
+      var length = lengths[probe]
+      if length == vector_size {
+        // A longer copy has to get past the end of the best one so far.
+        last = at + best.length - 3
+        is_worth_measuring =
+          distance > 0 and bytes.load_le32(last - distance) == bytes.load_le32(last)
+        length = if is_worth_measuring {
+          common_length(bytes, at - distance, bytes, at, limit)
+        } else {
+          0
+        }
       }
+
+      best.keep_longer(min(length, limit), distance)
     }
   }
 
