@@ -226,10 +226,9 @@ const batch_size = 1 << 14
 fn compress(take parts: OpenParts) -> List<u8> {
   hint.no_inline()
   var output = List<u8>()
-  layout = Chains.of_text(take parts.layout)
-  blocks.compress(layout, [layout.size], no_dictionary, edit output)
-  template = Chains.of_text(take parts.template)
-  blocks.compress(template, [template.size], no_dictionary, edit output)
+  var layout = Chains.of_text(take parts.layout), template = Chains.of_text(take parts.template)
+  blocks.compress(edit layout, no_dictionary, edit output)
+  blocks.compress(edit template, no_dictionary, edit output)
 
   var rest = parts.visitor_texts[..]
   while not rest.is_empty() {
@@ -242,8 +241,9 @@ fn compress(take parts: OpenParts) -> List<u8> {
     var batch = List<u8>()
     batch.reserve_exact(size + chains.padding)
     for text in rest[..ends.size] { batch.extend(text) }
-    blocks.compress(Chains(batch, ends, template), ends, template, edit output)
     rest = rest[ends.size..]
+    var chained = Chains(batch, ends)
+    blocks.compress(edit chained, template, edit output)
   }
 
   output

@@ -11,14 +11,16 @@ import ./varint
 pub const block_size = 1 << 17
 
 // Appends the blocks of each text, whose copies read only that text and the dictionary.
-pub simd fn compress(chains: Chains, ends: [Size], dictionary: Chains, edit output: List<u8>) {
+pub simd fn compress(edit chains: Chains, dictionary: Chains, edit output: List<u8>) {
   // The output is kept longer than what's been written, so that it's zeroed only once.
   var finder = Matcher(), block = Tokens(), origin = 0, written = output.size
-  for text_end in ends {
+  for text in 0..chains.ends.size {
+    text_end = chains.ends[text]
+
     // The range is inclusive so that the last block is always short, even if that makes it empty.
     for start in origin..=text_end by block_size {
       size = min(block_size, text_end - start)
-      finder.search(chains, dictionary, origin, start, start + size)
+      finder.search(edit chains, dictionary, origin, start, start + size)
       block.set(chains.bytes[start..], size, finder.matches())
       output.grow_to(written + encoder.most_bytes(block), 0)
       written = write_block(chains.bytes[start..], size, block, edit output, written)

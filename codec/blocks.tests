@@ -1,8 +1,8 @@
 import random
 
 fn written(text: [u8]) -> List<u8> {
-  var output = List<u8>()
-  compress(Chains.of_text(text), [text.size], chains.no_dictionary, edit output)
+  var output = List<u8>(), chained = Chains.of_text(text)
+  compress(edit chained, chains.no_dictionary, edit output)
   output
 }
 
@@ -77,4 +77,20 @@ test "a copy from before the start, or past the end of its block, is refused" {
   expect read_all(block_with(2, 18, 2)) == "a".repeat(20).bytes
   expect read_all(block_with(2, 18, 3)) fails :corrupt
   expect read_all(block_with(2, 19, 2)) fails :corrupt
+}
+
+test "a long text that comes after another in its batch reads back" {
+  var dictionary = Chains.of_text(dice_rolls(100)), output = List<u8>()
+  compress(edit dictionary, chains.no_dictionary, edit output)
+
+  // The second text's last block starts within a word of the matcher's bits.
+  text = noise(block_size + 20).map(byte => byte | 0x80) + dice_rolls(100).repeat(9)
+  var batch = Chains(text, [60, text.size])
+  compress(edit batch, dictionary, edit output)
+
+  var source = Input(output), history = List<u8>()
+  start = read_text(edit source, edit history, 0, 100)
+  expect read_text(edit source, edit history, start, 60) == start + 60
+  end = read_text(edit source, edit history, start, text.size)
+  expect history[start..end] == text[60..]
 }

@@ -1,7 +1,13 @@
 import random
 
+fn linked(text: [u8], take ends: List<Size>) -> Chains {
+  var chains = Chains(text, ends)
+  chains.link(0, text.size, no_dictionary)
+  chains
+}
+
 // The same text as the first of two, where runs aren't looked for.
-fn without_runs(text: [u8]) -> Chains { Chains(text, [text.size, text.size], no_dictionary) }
+fn without_runs(text: [u8]) -> Chains { linked(text, [text.size, text.size]) }
 
 test "a run gets the links and heads that hashing all of it would give" {
   var rng = random.new(1)
@@ -10,13 +16,12 @@ test "a run gets the links and heads that hashing all of it would give" {
   run = pattern.repeat(4000 / period)
   text = concat([rng.bytes(each(0, 300)), run, rng.bytes(each(0, 9)), pattern])
 
-  quick = Chains.of_text(text)
+  quick = linked(text, [text.size])
   slow = without_runs(text)
   expect quick.links == slow.links and quick.repeats == slow.repeats and quick.heads == slow.heads
 }
 
 test "a run is found once it has gone on for two periods" {
   text = "<td>0</td><td>1</td><td>2</td><td>3</td>".repeat(100).bytes
-  all = without_runs(text)
-  expect run_from(1024, text, all.links, all.repeats) == Run { period: 40, end: 3840 }
+  expect without_runs(text).run_from(1024) == Run { period: 40, end: 3840 }
 }

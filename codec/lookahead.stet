@@ -10,9 +10,7 @@
 import masks
 import cpu/simd
 import cpu/simd512
-import ./chains {
-  Chains, link_distance, max_dictionary_probes, max_probes, min_length, same_bytes, vector_size,
-}
+import ./chains { Chains, max_dictionary_probes, max_probes, min_length, same_bytes, vector_size }
 
 // How many positions are covered at a time.
 const reach = 1 << 14
@@ -62,10 +60,13 @@ pub type Lookahead {
 
 pub fn Lookahead.new() -> Lookahead { Lookahead {} }
 
+// Drops the notes. Those near the last linked position go stale when more are linked.
+pub fn Lookahead.forget(edit self) { @end = 0 }
+
 // Replaces the notes with those for the positions from `at` on.
 pub simd fn Lookahead.move_to(edit self, at: Size, text: Chains, dictionary: Chains) {
   @start = at & ~63
-  @end = min(@start + reach, text.size)
+  @end = min(@start + reach, min(text.linked, text.size))
   size = @end - @start
   @notes.clear()
   @notes.grow_by(size, 0)
@@ -151,7 +152,7 @@ simd fn find_starts(text: Chains, start: Size, size: Size, edit threads: [u32]) 
 }
 
 inline fn has_long_copy(text: Chains, at: Size) -> Bool {
-  same_bytes(text.bytes, at - link_distance(text.links, at, at), text.bytes, at) >= lane_size
+  same_bytes(text.bytes, at - text.links.distance(at, at), text.bytes, at) >= lane_size
 }
 
 simd fn sort_threads(
@@ -175,14 +176,6 @@ simd fn sort_threads(
 
 // A key has a copy's length above its nearness, so the largest key is the best copy.
 inline fn key(length: Int, distance: Int) -> Int { (length << 16) | (distance ^ 0xffff) }
-
-inline fn link_distances(links: [u8], sources: Row, from: Row) -> Row {
-  var offsets = [0; lanes], found = [u64(0); lanes], distances = [0; lanes]
-  for k in 0..lanes { offsets[k] = sources[k] +% sources[k] }
-  for k in 0..lanes { found[k] = links.load_le64(offsets[k]) }
-  for k in 0..lanes { distances[k] = (from[k] -% Int.wrap(found[k])) & 0xffff }
-  distances
-}
 
 inline fn common_length(low: u64, high: u64) -> Int {
   first = low.trailing_zeros()
@@ -211,7 +204,7 @@ simd fn search_text(
   simd.enable_gathers()
   simd512.enable()
   bytes = text.bytes[..]
-  links = text.links[..]
+  links = text.links
   candidates = text.candidates[..]
   for first in 0..threads.size - lanes + 1 by lanes {
     var at = [0; lanes], low = [u64(0); lanes], high = [u64(0); lanes]
@@ -222,7 +215,7 @@ simd fn search_text(
     var source = copy at, distance = [0; lanes], last_distance = [0; lanes], best = [0; lanes]
     for _ in 0..max_probes {
       for k in 0..lanes { last_distance[k] = distance[k] }
-      distance = link_distances(links, source, at)
+      distance = links.distances(source, at)
       for k in 0..lanes { source[k] = at[k] - distance[k] }
       var low_changes = [u64(0); lanes], high_changes = [u64(0); lanes]
       for k in 0..lanes { high_changes[k] = bytes.load_le64(source[k] + 8) ^ high[k] }
@@ -261,12 +254,12 @@ simd fn search_further(
   edit results: [Note],
 ) {
   bytes = text.bytes[..]
-  links = text.links[..]
+  links = text.links
   for i in long_ones {
     at = start + threads[i]
     var source = at, best = 0
     for _ in 0..max_probes {
-      distance = link_distance(links, source, at)
+      distance = links.distance(source, at)
       source = at - distance
       best = max(best, key(same_bytes(bytes, source, bytes, at), distance))
     }
@@ -287,10 +280,10 @@ simd fn search_dictionary(
   simd.enable_gathers()
   simd512.enable()
   bytes = text.bytes[..]
-  first_links = text.dictionary_links[..]
+  first_links = text.dictionary_links
   candidates = text.candidates[..]
   dictionary_bytes = dictionary.bytes[..]
-  links = dictionary.links[..]
+  links = dictionary.links
   size = dictionary.size
   for first in 0..threads.size - lanes + 1 by lanes {
     var at = [0; lanes], low = [u64(0); lanes], high = [u64(0); lanes]
@@ -299,12 +292,12 @@ simd fn search_dictionary(
     for k in 0..lanes { low[k] = bytes.load_le64(at[k]) }
 
     var depth = [0; lanes], best = [0; lanes]
-    depth = link_distances(first_links, at, [size; lanes])
+    depth = first_links.distances(at, [size; lanes])
     for probe in 0..max_dictionary_probes {
       if probe > 0 {
         var source = [0; lanes]
         for k in 0..lanes { source[k] = size - depth[k] }
-        depth = link_distances(links, source, [size; lanes])
+        depth = links.distances(source, [size; lanes])
       }
 
       var low_changes = [u64(0); lanes], high_changes = [u64(0); lanes]

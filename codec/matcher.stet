@@ -1,12 +1,11 @@
 // Finds the repeats in a text by searching its hash chains.
 
 import ./chains {
-  Chains, link_distance, max_dictionary_probes, max_probes, min_length, same_bytes, vector_size,
+  Chains, max_dictionary_probes, max_distance, max_probes, min_length, same_bytes, vector_size,
 }
 import ./lookahead { Lookahead, Note, distance_of, is_from_dictionary, length_of, step_of }
 
 pub const max_length = 1 << 16
-pub const max_distance = (1 << 16) - 1
 
 // This trades size for speed, and isn't part of the format.
 const literals_per_skip = 64
@@ -36,12 +35,17 @@ pub fn Matcher.matches(self) -> [Match] { @found[..@count] }
 // isn't changed, so one text can't affect what's found in the next, even by lengthening a chain.
 pub simd fn Matcher.search(
   edit self,
-  text: Chains,
+  edit text: Chains,
   dictionary: Chains,
   origin: Size,
   start: Size,
   end: Size,
 ) {
+  if end > text.linked {
+    text.link(start, end, dictionary)
+    @ahead.forget()
+  }
+
   @count = 0
   var at = start, literal_start = start
   loop {
@@ -166,7 +170,7 @@ inline fn best_at(
     bytes = text.bytes[..]
     var source = at, distances = [0; max_probes], lengths = [0; max_probes]
     for probe in 0..max_probes {
-      distances[probe] = link_distance(text.links, source, at)
+      distances[probe] = text.links.distance(source, at)
       source = at - distances[probe]
       lengths[probe] = same_bytes(bytes, source, bytes, at)
     }
@@ -192,7 +196,7 @@ inline fn best_at(
 
   if best.distance > 0 or not dictionary.is_searchable() { return best }
 
-  var depth = link_distance(text.dictionary_links, at, dictionary.size)
+  var depth = text.dictionary_links.distance(at, dictionary.size)
   for _ in 0..max_dictionary_probes {
     distance = depth + at - origin
     if distance > max_distance { break }
@@ -200,7 +204,7 @@ inline fn best_at(
     source = dictionary.size - depth
     length = common_length(dictionary.bytes, source, text.bytes, at, min(limit, depth))
     best.keep_longer(length, distance)
-    depth = link_distance(dictionary.links, source, dictionary.size)
+    depth = dictionary.links.distance(source, dictionary.size)
   }
 
   best

@@ -1,7 +1,10 @@
 fn matches_between(text: [u8], start: Size, end: Size, dictionary_text: [u8]) -> List<Match> {
-  dictionary = Chains.of_text(dictionary_text)
+  var dictionary = Chains.of_text(dictionary_text)
+  var chained = Chains.of_text(text)
   var finder = Matcher()
-  finder.search(Chains(text, [text.size], dictionary), dictionary, 0, start, end)
+  dictionary.link(0, dictionary.size, chains.no_dictionary)
+  chained.link(0, start, dictionary)
+  finder.search(edit chained, dictionary, 0, start, end)
   finder.matches()
 }
 
@@ -53,11 +56,11 @@ test "a position that has wrapped isn't taken for a nearer one" {
 }
 
 test "a copy never reads or runs into another text of its batch" {
-  text = Chains("pay rent, pay rent, pay rent", [18, 28], chains.no_dictionary)
+  var text = Chains("pay rent, pay rent, pay rent", [18, 28])
   var finder = Matcher()
-  finder.search(text, chains.no_dictionary, 0, 0, 18)
+  finder.search(edit text, chains.no_dictionary, 0, 0, 18)
   expect finder.matches() == [copy_of(10, 8, 10)]
-  finder.search(text, chains.no_dictionary, 18, 18, 28)
+  finder.search(edit text, chains.no_dictionary, 18, 18, 28)
   expect finder.matches().is_empty()
 }
 

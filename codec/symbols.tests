@@ -10,7 +10,7 @@ test "a number is its bucket's start plus its offset" (number: u32) {
 test "the last buckets hold the longest and furthest copies" {
   expect first_length + bucketed(matcher.max_length - chains.min_length).bucket
     == first_distance - 1
-  expect first_distance + bucketed(matcher.max_distance - 1).bucket == count - 1
+  expect first_distance + bucketed(chains.max_distance - 1).bucket == count - 1
 }
 
 test "a code's description reads back" (choices: List<(u16, Length)>) {

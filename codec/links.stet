@@ -1,0 +1,50 @@
+// An earlier position for each position in a window of a text.
+//
+// They're stored modulo 2^16. One that's so old that it has wrapped does no harm: its chain had
+// nothing left within a copy's reach, and a copy's bytes are always compared.
+
+// Lanes can't load 16 bits from a list of their own, so these are bytes, with room for a wide load
+// of the last.
+pub type Links { bytes: List<u8> = [], first: Size = 0 }
+
+const spare_bytes = 8
+
+pub fn Links.new() -> Links { Links {} }
+
+// Moves the window forward, so that it covers the positions from `first` up to `end`.
+pub fn Links.slide(edit self, first: Size, end: Size) {
+  require first >= @first
+
+  @bytes.remove_range(0, 2 * (first - @first))
+  @first = first
+
+  size = 2 * (end - first) + spare_bytes
+  @bytes.reserve_exact(size - @bytes.size)
+  @bytes.grow_to(size, 0)
+}
+
+pub inline fn Links.row<n>(self, start: Size) -> [u16; n] {
+  stored = @bytes[2 * (start - @first)..2 * (start - @first + n)]
+  var row = [u16(0); n]
+  for k in 0..n { row[k] = stored.load_le16(2 * k) }
+  row
+}
+
+pub inline fn Links.set_row<n>(edit self, start: Size, link: fn(Int) -> u16) {
+  edit stored = @bytes[2 * (start - @first)..2 * (start - @first + n)]
+  for k in 0..n { stored.store_le16(2 * k, link(k)) }
+}
+
+// How far back from `from` a source's link leads.
+pub inline fn Links.distance(self, source: Size, from: Size) -> Int {
+  Int(u16.wrap(from) -% @bytes.load_le16(2 * (source - @first)))
+}
+
+// The same, for each lane.
+pub inline fn Links.distances<n>(self, sources: [Int; n], from: [Int; n]) -> [Int; n] {
+  var offsets = [0; n], found = [u64(0); n], distances = [0; n]
+  for k in 0..n { offsets[k] = (sources[k] - @first) <<% 1 }
+  for k in 0..n { found[k] = @bytes.load_le64(offsets[k]) }
+  for k in 0..n { distances[k] = (from[k] -% Int.wrap(found[k])) & 0xffff }
+  distances
+}
