@@ -15,7 +15,7 @@ pub const max_probes = 4
 pub const max_dictionary_probes = 2
 
 // How many bytes are compared at once.
-pub const vector_size = 32
+pub const vector_size = 64
 
 // Positions are hashed this many at a time.
 const strip_size = 256
@@ -265,5 +265,5 @@ inline fn note_repeats(marks: Strip, found: Strip, edit bits: [u8]) {
 pub inline fn same_bytes(earlier: [u8], source: Int, text: [u8], at: Int) -> Int {
   require 0 <= source <= earlier.size - vector_size, 0 <= at <= text.size - vector_size
 
-  (~masks.bitmask_x32(k => earlier[source + k] == text[at + k])).trailing_zeros()
+  (~masks.bitmask_x64(k => earlier[source + k] == text[at + k])).trailing_zeros()
 }

@@ -22,7 +22,6 @@ const max_step = 128
 const min_threads = 4
 
 const lanes = 16
-type Row = [Int; lanes]
 
 // How many bytes a lane compares.
 const lane_size = 16

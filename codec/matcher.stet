@@ -1,5 +1,6 @@
 // Finds the repeats in a text by searching its hash chains.
 
+import cpu/simd512
 import ./chains {
   Chains, max_dictionary_probes, max_distance, max_probes, min_length, same_bytes, vector_size,
 }
@@ -41,6 +42,7 @@ pub simd fn Matcher.search(
   start: Size,
   end: Size,
 ) {
+  simd512.enable()
   if end > text.linked {
     text.link(start, end, dictionary)
     @ahead.forget()
