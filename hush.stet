@@ -53,7 +53,6 @@ pub fn unpack(packed: [u8], max_size: Size = system.default_decode_limit) -> Lis
     fails UnpackError {
   tested claim if succeeds { result.size <= max_size }
 
-  hint.no_inline()
   var source = Input(packed)
   version = source.bytes(1)[0]
   if version != format_version { fail :unknown_version(version) }
@@ -188,7 +187,6 @@ fn without_secrets(spans: [Span], sizes: Sizes) -> OpenParts {
   tested claim result.layout == layout_of(spans)
   tested claim result.visitor_texts == visitor_texts_of(spans)
 
-  hint.no_inline()
   var parts = OpenParts {}, last_hole = 0
   parts.template.reserve_exact(sizes.template + chains.padding)
   parts.layout.reserve_exact(2 * sizes.holes + chains.padding)
@@ -211,7 +209,6 @@ fn without_secrets(spans: [Span], sizes: Sizes) -> OpenParts {
 fn add_secrets(spans: [Span], edit packed: List<u8>) {
   tested claim packed.size == old packed.size + secrets_size(spans)
 
-  hint.no_inline()
   for span in spans {
     if span.label == :secret {
       leb128.put(edit packed, u64(span.bytes.size))
@@ -224,7 +221,6 @@ fn add_secrets(spans: [Span], edit packed: List<u8>) {
 const batch_size = 1 << 14
 
 fn compress(take parts: OpenParts) -> List<u8> {
-  hint.no_inline()
   var output = List<u8>()
   var layout = Chains.of_text(take parts.layout), template = Chains.of_text(take parts.template)
   blocks.compress(edit layout, no_dictionary, edit output)

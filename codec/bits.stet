@@ -3,6 +3,8 @@
 // A 64-bit word has room for this many bits after those of a byte that's partly used.
 pub const max_bits = 56
 
+pub type FieldWidth = Int where 0 <= it <= max_bits
+
 // Collects bits for a buffer, which needs eight spare bytes at its end.
 pub type Writer { at: Size = 0, pending: u64 = 0, pending_bits: Int = 0 }
 
@@ -21,26 +23,28 @@ pub inline fn Writer.flush(edit self, edit buffer: [u8]) {
   @pending_bits &= 7
 }
 
-// Puts and flushes each of some fields, which have at most `max_bits` each. The buffer needs eight
+// Puts and flushes each of some fields. The buffer needs eight
 // bytes for each, and eight spare.
 pub inline fn Writer.write_all<n>(
   edit self,
   values: [u64; n],
-  widths: [u64; n],
+  widths: [FieldWidth; n],
   edit buffer: [u8],
 ) {
+  require 0 <= @pending_bits < 8
+
   edit room = buffer[@at..@at + 8 * n + 8]
-  var at = 0, pending = @pending, pending_bits = u64(@pending_bits)
+  var at = 0, pending = @pending, pending_bits = @pending_bits
   for k in 0..n {
-    pending |= values[k] <<% (pending_bits & 63)
-    total = (pending_bits +% widths[k]) & 63
+    pending |= values[k] <<% pending_bits
+    total = pending_bits + widths[k]
     room.store_le64(at, pending)
-    at += Int(total >> 3)
-    pending >>= total & 56
+    at += total >> 3
+    pending >>= total & ~7
     pending_bits = total & 7
   }
 
-  (@at, @pending, @pending_bits) = (@at + at, pending, Int(pending_bits))
+  (@at, @pending, @pending_bits) = (@at + at, pending, pending_bits)
 }
 
 // How many bytes the flushed bits take.

@@ -1,6 +1,4 @@
-type Width = Int where 0 <= it <= max_bits
-
-test "fields are written lowest bit first, and read back" (fields: List<(u64, Width)>) {
+test "fields are written lowest bit first, and read back" (fields: List<(u64, FieldWidth)>) {
   var writer = Writer(), buffer = List.filled(8 * fields.size + 8, u8(0xff)), plain = List<u8>()
   for (value, width) in fields {
     writer.put(u64(low_bits(value, width)), width)

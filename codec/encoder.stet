@@ -94,10 +94,10 @@ inline fn built_in_bits(bytes: [u8], size: Size) -> Int {
       lengths[k] = if u8(k) < count { length } else { 0 }
     }
 
-    for k in 0..64 { totals[k] +%= lengths[k] }
+    for k in 0..64 { totals[k] += lengths[k] }
   }
 
   var total = u32(0)
-  for k in 0..64 { total +%= totals[k] }
+  for k in 0..64 { total += totals[k] }
   total
 }

@@ -43,7 +43,7 @@ pub inline fn Links.distance(self, source: Size, from: Size) -> Int {
 // The same, for each lane.
 pub inline fn Links.distances<n>(self, sources: [Int; n], from: [Int; n]) -> [Int; n] {
   var offsets = [0; n], found = [u64(0); n], distances = [0; n]
-  for k in 0..n { offsets[k] = (sources[k] - @first) <<% 1 }
+  for k in 0..n { offsets[k] = 2 * (sources[k] - @first) }
   for k in 0..n { found[k] = @bytes.load_le64(offsets[k]) }
   for k in 0..n { distances[k] = (from[k] -% Int.wrap(found[k])) & 0xffff }
   distances

@@ -184,10 +184,10 @@ inline fn common_length(low: u64, high: u64) -> Int {
 inline fn note_for(best: Int, is_settled: Bool, at: Int, candidates: [u8]) -> Note {
   is_found = best >> 16 >= min_length
   length = if is_found { (best >> 16) & 0x3f } else { 0 }
-  after = at +% max(length, 1)
+  after = at + max(length, 1)
   gap = ((candidates.load_le64(after >> 3) >> (after & 7)) | (1 << 56)).trailing_zeros()
   step = if is_settled { max(length, 1) + gap } else { 0 }
-  u32.wrap((step << 24) | (length << 16) | (~best & 0xffff) | taken_bit)
+  u32((step << 24) | (length << 16) | (~best & 0xffff) | taken_bit)
 }
 
 // Searches for whole rows of threads, and leaves out the rest.
@@ -334,7 +334,7 @@ fn advance(threads: [u32], results: [Note], edit notes: [Note], edit going_on: [
     next = Int(at) + step_of(results[i])
     before = notes[next]
     notes[next] = before | taken_bit
-    going_on[count] = u32.wrap(next)
+    going_on[count] = u32(next)
     count += Int(before == 0)
   }
 

@@ -75,7 +75,7 @@ pub simd fn Tables.new(
     bucket = u32(symbol_of(short_words[i])) & 31
     length = u32(length_of(short_words[i]))
     extra = extra_bits(bucket)
-    whole = ((1 +% ((bucket -% 2 * extra) <<% extra)) <<% 16) | (length << 8) | (length + extra)
+    whole = ((1 + ((bucket - 2 * extra) << extra)) << 16) | (length << 8) | (length + extra)
     quick_distances[i] = if 1 <= length <= quick_distance_bits { whole } else { 0 }
   }
 
@@ -105,18 +105,17 @@ simd fn entries_for(singles: [Found]) -> List<Entry> {
     pair_width = length + (second & 15)
     is_pair = (second >> 4 < first_length) & (second & 15 > 0) & (pair_width <= index_bits)
     literals = if is_pair {
-      ((second >> 4) <<% 24) | (symbol <<% 16) | (2 << 6) | (pair_width * 0x101)
+      (u32(u8.wrap(second >> 4)) << 24) | (symbol << 16) | (2 << 6) | (pair_width * 0x101)
     } else {
-      (symbol <<% 16) | (1 << 6) | (length * 0x101)
+      (symbol << 16) | (1 << 6) | (length * 0x101)
     }
 
     bucket = symbol & 31
     extra = extra_bits(bucket)
-    copy_length =
-      min_length +% ((bucket -% 2 * extra) <<% extra) +% (rest & ((u32(1) << extra) - 1))
+    copy_length = min_length + ((bucket - 2 * extra) << extra) + (rest & ((u32(1) << extra) - 1))
     is_literal = symbol < first_length
     width = if is_literal { length } else { length + extra }
-    entry = if is_literal { literals } else { (copy_length <<% 16) | copy_bit | (width << 8) }
+    entry = if is_literal { literals } else { (copy_length << 16) | copy_bit | (width << 8) }
     entries[i] = if (length > 0) & (width <= index_bits) { entry } else { unknown }
   }
 

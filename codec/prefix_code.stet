@@ -50,7 +50,7 @@ inline fn sorted_keys(keys: [Int], count: Size) -> List<Int> {
     row = keys[first..first + lanes]
     var ranks = [0; lanes]
     for key in keys[..count] {
-      for k in 0..lanes { ranks[k] +%= Int(key < row[k]) }
+      for k in 0..lanes { ranks[k] += Int(key < row[k]) }
     }
 
     for k in 0..min(lanes, count - first) { sorted[ranks[k]] = row[k] }
@@ -113,7 +113,7 @@ inline fn count_words(leaves: [Int]) -> [Int; max_length + 1] {
 // for none to begin another (Kraft's inequality).
 pub simd fn number_words(edit words: [Word]) -> Bool {
   var word_counts = [0; max_length + 1], next = [0; max_length + 1], slots = 0
-  for word in words { word_counts[word.length] +%= 1 }
+  for word in words { word_counts[word.length] += 1 }
   for length in 1..=max_length {
     next[length] = slots
     slots += word_counts[length] * (table_size >> length)
@@ -123,7 +123,7 @@ pub simd fn number_words(edit words: [Word]) -> Bool {
 
   for edit word in words {
     word.bits = reversed[next[word.length]]
-    next[word.length] +%= table_size >> word.length
+    next[word.length] += table_size >> word.length
   }
 
   true
@@ -136,7 +136,7 @@ const reversed: [u16; table_size] =
 // `min_bits`. The words have to be numbered.
 pub simd fn table_for(words: [Word], min_bits: Int) -> List<Found> {
   var ends = [0; max_length + 1], index_bits = min_bits
-  for word in words { ends[word.length] +%= 1 }
+  for word in words { ends[word.length] += 1 }
   var total = 0
   for length in 1..=max_length {
     index_bits = if ends[length] > 0 { max(index_bits, length) } else { index_bits }
@@ -146,7 +146,7 @@ pub simd fn table_for(words: [Word], min_bits: Int) -> List<Found> {
   var shortest_first = List.filled(words.size, Word { symbol: 0, length: 0 })
   for word in words {
     shortest_first[ends[word.length]] = word
-    ends[word.length] +%= 1
+    ends[word.length] += 1
   }
 
   // Each word is stored once, in a table of its own length, which is then doubled for longer ones.

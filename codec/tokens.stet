@@ -4,7 +4,7 @@
 import arrays
 import hint
 import cpu/simd
-import ./bits
+import ./bits { FieldWidth }
 import ./chains { min_length }
 import ./matcher { Match }
 import ./prefix_code { Word }
@@ -30,6 +30,8 @@ pub type Counts = [u32; symbol_range]
 // For each symbol, its word's bits, then their length in the third byte, and then that length with
 // the offset's in the fourth.
 pub type Spellings = [u32; symbol_range]
+
+inline fn width_of(spelling: u32) -> u32 { (spelling >> 24) & 31 }
 
 pub fn spellings_of(words: [Word]) -> Spellings {
   var spellings = [u32(0); symbol_range]
@@ -102,7 +104,7 @@ inline fn copy_row(literals: [u8], edit row: [Token]) {
 }
 
 inline fn number_token(first_symbol: Int, number: u32) -> Token {
-  u32.wrap((Int(number) << 16) + first_symbol + symbols.bucketed(number).bucket)
+  u32((Int(number) << 16) + first_symbol + symbols.bucketed(number).bucket)
 }
 
 const short_lengths: [Token; 256] =
@@ -112,7 +114,7 @@ inline fn symbol_of(token: Token) -> u32 { token & (symbol_range - 1) }
 
 pub fn Tokens.counts(self) -> Counts {
   var counts = [u32(0); symbol_range]
-  for token in @all[..@count] { counts[symbol_of(token)] +%= 1 }
+  for token in @all[..@count] { counts[symbol_of(token)] += 1 }
   counts
 }
 
@@ -132,24 +134,26 @@ pub inline fn Tokens.write(
     for k in 0..row_size {
       // A number's offset in its bucket is its low bits.
       whole = (spelled[k] & 0xffff) | ((row[k] >> 16) <<% ((spelled[k] >> 16) & 15))
-      values[k] = whole & ~(u32.max_value() <<% ((spelled[k] >> 24) & 31))
+      values[k] = whole & ~(u32.max_value() <<% width_of(spelled[k]))
     }
 
-    // Two tokens always fit between flushes, and four nearly always do.
-    var pairs = [u64(0); row_size / 2], pair_widths = [u64(0); row_size / 2]
+    // Two tokens always fit between flushes. Four nearly always do, and otherwise aren't used.
+    var pairs = [u64(0); row_size / 2], pair_widths: [FieldWidth; row_size / 2] = [0; row_size / 2]
     for k in 0..row_size / 2 {
-      pairs[k] = u64(values[2 * k]) | (u64(values[2 * k + 1]) <<% (u64(spelled[2 * k] >> 24) & 63))
-      pair_widths[k] = u64(spelled[2 * k] >> 24) + u64(spelled[2 * k + 1] >> 24)
+      pairs[k] = u64(values[2 * k]) | (u64(values[2 * k + 1]) << width_of(spelled[2 * k]))
+      pair_widths[k] = Int(width_of(spelled[2 * k])) + width_of(spelled[2 * k + 1])
     }
 
-    var fours = [u64(0); row_size / 4], four_widths = [u64(0); row_size / 4], widest = u64(0)
+    var fours = [u64(0); row_size / 4], totals = [0; row_size / 4], widest = 0
     for k in 0..row_size / 4 {
-      fours[k] = pairs[2 * k] | (pairs[2 * k + 1] <<% (pair_widths[2 * k] & 63))
-      four_widths[k] = pair_widths[2 * k] +% pair_widths[2 * k + 1]
-      widest = max(widest, four_widths[k])
+      fours[k] = pairs[2 * k] | (pairs[2 * k + 1] <<% pair_widths[2 * k])
+      totals[k] = pair_widths[2 * k] + pair_widths[2 * k + 1]
+      widest = max(widest, totals[k])
     }
 
     if widest <= bits.max_bits {
+      var four_widths: [FieldWidth; row_size / 4] = [0; row_size / 4]
+      for k in 0..row_size / 4 { four_widths[k] = totals[k] }
       writer.write_all(fours, four_widths, edit buffer)
     } else {
       writer.write_all(pairs, pair_widths, edit buffer)
