@@ -51,7 +51,7 @@ pub fn pack(spans: [Span]) -> List<u8> {
 // `max_size` if you don't trust the sender.
 pub fn unpack(packed: [u8], max_size: Size = system.default_decode_limit) -> List<u8>
     fails UnpackError {
-  tested claim if succeeds { result.size <= max_size }
+  claim if succeeds { result.size <= max_size }
 
   var source = Input(packed)
   version = source.bytes(1)[0]
@@ -86,6 +86,9 @@ pub fn unpack(packed: [u8], max_size: Size = system.default_decode_limit) -> Lis
 
   var holes = Input(layout), template_at = 0, written = 0, room = max_size - template_size
   while not holes.is_empty() {
+    // Each byte of the limit has been written, is still in the template, or is room for the holes.
+    invariant room >= 0, written + (template_size - template_at) + room == max_size
+
     hole = holes.number() catch _ { fail :corrupt }
     gap = hole / 2
     if gap > template_size - template_at { fail :corrupt }
@@ -183,15 +186,17 @@ fn sizes_of(spans: [Span]) -> Sizes {
 }
 
 fn without_secrets(spans: [Span], sizes: Sizes) -> OpenParts {
-  tested claim result.template == template_of(spans)
-  tested claim result.layout == layout_of(spans)
-  tested claim result.visitor_texts == visitor_texts_of(spans)
+  claim result.template == template_of(spans)
+  claim result.layout == layout_of(spans)
+  claim result.visitor_texts == visitor_texts_of(spans)
 
   var parts = OpenParts {}, last_hole = 0
   parts.template.reserve_exact(sizes.template + chains.padding)
   parts.layout.reserve_exact(2 * sizes.holes + chains.padding)
   parts.visitor_texts.reserve_exact(sizes.visitor_spans)
-  for span in spans {
+  for at, span in spans {
+    invariant parts.template.size - last_hole == trailing_gap(spans[..at])
+
     if span.label == :public {
       parts.template.extend(span.bytes)
       continue
@@ -207,7 +212,7 @@ fn without_secrets(spans: [Span], sizes: Sizes) -> OpenParts {
 }
 
 fn add_secrets(spans: [Span], edit packed: List<u8>) {
-  tested claim packed.size == old packed.size + secrets_size(spans)
+  claim packed.size == old packed.size + secrets_size(spans)
 
   for span in spans {
     if span.label == :secret {

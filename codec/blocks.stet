@@ -60,7 +60,7 @@ pub inline fn read_text(
   start: Size,
   max_size: Int,
 ) -> Size {
-  tested claim if succeeds { 0 <= result - start <= max_size }
+  claim if succeeds { 0 <= result - start <= max_size }
 
   var at = start
   loop {

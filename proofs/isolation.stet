@@ -1,4 +1,4 @@
-// What a page's packed length can and can't depend on.
+// That a page's packed length can't depend on what's in its secrets.
 
 part of hush
 
