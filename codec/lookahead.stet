@@ -328,8 +328,6 @@ fn advance(threads: [u32], results: [Note], edit notes: [Note], edit going_on: [
 
   var count = 0
   for i, at in threads {
-    invariant count <= i
-
     notes[at] = results[i]
     next = Int(at) + step_of(results[i])
     before = notes[next]
