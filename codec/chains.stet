@@ -66,6 +66,8 @@ pub fn Chains.of_text(take text: List<u8>) -> Chains {
 }
 
 pub fn Chains.new(take bytes: List<u8>, take ends: List<Size>) -> Chains {
+  require ends.last() == bytes.size
+
   size = bytes.size
   bytes.grow_by(padding, 0)
 

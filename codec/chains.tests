@@ -1,6 +1,8 @@
 import random
 
 fn linked(text: [u8], take ends: List<Size>) -> Chains {
+  require ends.last() == text.size
+
   var chains = Chains(text, ends)
   chains.link(0, text.size, no_dictionary)
   chains

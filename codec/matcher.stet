@@ -42,6 +42,8 @@ pub simd fn Matcher.search(
   start: Size,
   end: Size,
 ) {
+  require origin <= start <= end <= text.size
+
   simd512.enable()
   if end > text.linked {
     text.link(start, end, dictionary)

@@ -1,4 +1,6 @@
 fn matches_between(text: [u8], start: Size, end: Size, dictionary_text: [u8]) -> List<Match> {
+  require end <= text.size
+
   var dictionary = Chains.of_text(dictionary_text)
   var chained = Chains.of_text(text)
   var finder = Matcher()
