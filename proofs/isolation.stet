@@ -1,4 +1,4 @@
-// That a page's packed length can't depend on what's in its secrets.
+// What a page's packed length can and can't depend on.
 
 part of hush
 
@@ -20,6 +20,21 @@ pub proof fn secrets_leave_no_trace(a: [Span], b: [Span]) {
   same_template(a, b)
   same_visitors(a, b)
   same_secrets_size(a, b)  // Only the secrets' lengths count toward their own part.
+}
+
+// Replacing the visitor span at `place` changes the packed length by an amount that's worked out
+// from just the public text and that span's old and new bytes. So it says nothing about a secret or
+// another visitor span. So far that's proved only of the plain version, in tests/plain.
+pub proof fn visitor_spans_stand_alone(a: [Span], b: [Span], place: Size, template: [u8]) {
+  require a.size == b.size, place < a.size, template == template_of(a)
+  require a[place].label == :visitor, b[place].label == :visitor
+  require every i in 0..a.size { i == place or identical(a[i], b[i]) }
+  tested claim pack(a).size - pack(b).size
+    == size_alone(a[place].bytes, template) - size_alone(b[place].bytes, template)
+}
+
+spec fn size_alone(text: [u8], template: [u8]) -> Int {
+  pack([public(template), visitor(text)]).size
 }
 
 // Whether two pages have the same labels in the same order, and the same public text.
