@@ -10,7 +10,6 @@ pub module
 
 part proofs/isolation
 
-import hint
 import leb128
 import system
 import ./codec/blocks
@@ -131,7 +130,6 @@ inline fn add_piece<n>(bytes: [u8], size: Size, edit page: List<u8>, at: Size) -
 }
 
 fn add_long_piece(bytes: [u8], edit page: List<u8>, at: Size) {
-  hint.no_inline()
   page.truncate(at)
   page.extend(bytes)
   page.grow_by(spare_bytes, 0)

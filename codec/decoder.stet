@@ -1,6 +1,5 @@
 // Reads the bits of one coded block.
 
-import hint
 import ./bits
 import ./built_in
 import ./input { Input, UnpackError }
@@ -32,7 +31,6 @@ pub inline fn read_block(edit source: Input, edit buffer: [u8], start: Size) {
 }
 
 fn read_with_own_code(bytes: [u8], edit buffer: [u8], start: Size) -> Size {
-  hint.no_inline()
   var reader = bits.Reader(bytes, 1)
   var words = symbols.read_words(edit reader) else fail problem(reader)
   if not symbols.number_words(edit words) { fail problem(reader) }
@@ -54,7 +52,6 @@ simd fn read_symbols(
 ) -> Size {
   require start + spare_bytes <= buffer.size
 
-  hint.no_inline()
   end = buffer.size - spare_bytes
   var at = start, position = first_bit
   loop {
@@ -117,7 +114,6 @@ simd fn read_quickly(
 ) -> (Size, Size) {
   require spare_bytes <= buffer.size, tables.quick_entries.size > 0
 
-  hint.no_inline()
   entries = tables.quick_entries[..]
   end = buffer.size - spare_bytes
   last_position = 8 * (bytes.size - 8)

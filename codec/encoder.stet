@@ -1,6 +1,5 @@
 // Writes the bits of one coded block.
 
-import arrays
 import masks
 import ./bits
 import ./built_in
@@ -76,8 +75,14 @@ inline fn may_gain_from_own_code(bytes: [u8], size: Size) -> Bool {
 }
 
 // Tables of this size are read with vector shuffles. Every byte past ASCII has the same length.
-const low_lengths: [u8; 64] = arrays.filled_by(i => built_in.lengths[i])
-const high_lengths: [u8; 64] = arrays.filled_by(i => built_in.lengths[64 + i])
+const low_lengths = built_in_lengths_from(0)
+const high_lengths = built_in_lengths_from(64)
+
+fn built_in_lengths_from(first: Size) -> [u8; 64] {
+  var lengths = [u8(0); 64]
+  for i in 0..64 { lengths[i] = built_in.lengths[first + i] }
+  lengths
+}
 
 // What the first `size` bytes would cost as literals. They're followed by padding.
 inline fn built_in_bits(bytes: [u8], size: Size) -> Int {

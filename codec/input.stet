@@ -1,6 +1,5 @@
 // A position in packed bytes that nothing has checked yet, and the ways that reading them fails.
 
-import hint
 import leb128
 
 pub type UnpackError = truncated | corrupt | unknown_version(u8) | too_large
@@ -49,7 +48,6 @@ pub inline fn Input.number(edit self) -> Size {
 
 // Returns a varint and its size.
 fn long_number(bytes: [u8]) -> (Size, Size) {
-  hint.no_inline()
   var at = 0
   number = leb128.read(bytes, edit at) else {
     fail if bytes.size < leb128.max_size { UnpackError.truncated } else { UnpackError.corrupt }

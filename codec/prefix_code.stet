@@ -1,7 +1,5 @@
 // Canonical prefix codes. A code is a list of the words that it has, in the order of their symbols.
 
-import arrays
-
 // Words are short enough to be decoded with one lookup.
 pub const max_length = 12
 pub const table_size = 1 << max_length
@@ -129,8 +127,8 @@ pub simd fn number_words(edit words: [Word]) -> Bool {
   true
 }
 
-const reversed: [u16; table_size] =
-  arrays.filled_by(slot => u16(slot).reverse_bits() >> (16 - max_length))
+const reversed: List<u16> =
+  List.filled_by(table_size, slot => u16(slot).reverse_bits() >> (16 - max_length))
 
 // Returns a table that's indexed by the next bits: as many as the longest word has, and at least
 // `min_bits`. The words have to be numbered.

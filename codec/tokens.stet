@@ -1,8 +1,6 @@
 // A block's literals and copies as one flat list, so that counting and writing them needs no branch
 // on which is next.
 
-import arrays
-import hint
 import cpu/simd
 import ./bits { FieldWidth }
 import ./chains { min_length }
@@ -68,7 +66,6 @@ pub inline fn Tokens.set(edit self, bytes: [u8], size: Size, matches: [Match]) {
 
 // Adds each copy and the literals before it. Returns how many bytes and tokens those make.
 simd fn add_copies(bytes: [u8], matches: [Match], edit tokens: [Token]) -> (Size, Size) {
-  hint.no_inline()
   var at: Size = 0, next: Size = 0
   for found in matches {
     var count = Int(found.literal_count)
@@ -107,8 +104,8 @@ inline fn number_token(first_symbol: Int, number: u32) -> Token {
   u32((Int(number) << 16) + first_symbol + symbols.bucketed(number).bucket)
 }
 
-const short_lengths: [Token; 256] =
-  arrays.filled_by(length => number_token(first_length, u32(max(length - min_length, 0))))
+const short_lengths: List<Token> =
+  List.filled_by(256, length => number_token(first_length, u32(max(length - min_length, 0))))
 
 inline fn symbol_of(token: Token) -> u32 { token & (symbol_range - 1) }
 
