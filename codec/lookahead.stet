@@ -21,6 +21,9 @@ const max_step = 128
 // It isn't worth a round to follow fewer threads than this.
 const min_threads = 4
 
+// A thread starts at least this often, even if that has to be at a guess.
+const guess_interval = 128
+
 const lanes = 16
 
 // How many bytes a lane compares.
@@ -36,11 +39,16 @@ pub inline fn length_of(note: Note) -> Int { Int((note >> 16) & 0x3f) }
 
 pub inline fn is_from_dictionary(note: Note) -> Bool { note & dictionary_bit != 0 }
 
-// How far on the next candidate is, or 0 if the matcher has to do this search itself.
-pub inline fn step_of(note: Note) -> Int { Int(note >> 24) }
+// How far on the next candidate is.
+pub inline fn step_of(note: Note) -> Int { Int(note >> 25) }
 
+// If it isn't, the matcher has to do this search itself.
+pub inline fn is_settled(note: Note) -> Bool { note & settled_bit != 0 }
+
+// A thread has been here, or is about to be.
 const taken_bit = 1 << 22
 const dictionary_bit = 1 << 23
+const settled_bit = 1 << 24
 
 pub type Lookahead {
   // The notes are for the positions from `start` up to `end`, and then some blank ones.
@@ -114,26 +122,23 @@ simd fn find_starts(text: Chains, start: Size, size: Size, edit threads: [u32]) 
   require size <= reach
 
   candidates = text.candidates[..]
-  var count = 0, earlier = u64(0)
+  var count = 0, earlier = u64(0), last_start = 0
   for at in 0..size by 64 {
     bits = candidates.load_le64((start + at) / 8)
-    if bits & earlier == u64.max_value() {
-      // Nothing is new here. Unless that's because of long copies, it's worth a guess now and then.
-      if at % 256 == 0 and not has_long_copy(text, start + at) {
-        threads[count] = u32(at)
-        count += 1
-      }
-
-      continue
-    }
-
     pairs = bits | (bits <<% 1)
     covered = (pairs <<% 1) | (pairs <<% 3) | ((u64(1) << (earlier >> 60).bit_width()) - 1)
     earlier = bits
+    var starts = bits & ~covered
+    last_start = if starts != 0 { at } else { last_start }
 
-    // Where nearly everything repeats, a guess keeps the threads short.
-    guesses = bits & ~(bits <<% 1) & ~1
-    var starts = if bits & ~covered != 0 { bits & ~covered } else { guesses & (0 -% guesses) }
+    // Where nearly everything repeats, a guess keeps the threads short. It soon falls into step
+    // with the thread before it, but is wasted within a long copy.
+    if at - last_start >= guess_interval and bits != 0 {
+      last_start = at
+      guess = bits.trailing_zeros()
+      starts = u64(not has_long_copy(text, start + at + guess)) << guess
+    }
+
     var next = count
     count += starts.count_ones()
     while starts != 0 {
@@ -181,13 +186,27 @@ inline fn common_length(low: u64, high: u64) -> Int {
   (first + (high.trailing_zeros() & -(first >> 6))) >> 3
 }
 
-inline fn note_for(best: Int, is_settled: Bool, at: Int, candidates: [u8]) -> Note {
+// If the copy may be longer than `longest`, its thread ends there.
+inline fn note_for(
+  best: Int,
+  longest: Int,
+  may_be_missed: Bool,
+  at: Int,
+  candidates: [u8],
+) -> Note {
   is_found = best >> 16 >= min_length
+  is_whole = best >> 16 < longest
   length = if is_found { (best >> 16) & 0x3f } else { 0 }
   after = at + max(length, 1)
   gap = ((candidates.load_le64(after >> 3) >> (after & 7)) | (1 << 56)).trailing_zeros()
-  step = if is_settled { max(length, 1) + gap } else { 0 }
-  u32((step << 24) | (length << 16) | (~best & 0xffff) | taken_bit)
+  step = if is_whole { max(length, 1) + gap } else { 0 }
+  flags = if is_whole & (is_found | (not may_be_missed)) {
+    settled_bit | taken_bit
+  } else {
+    taken_bit
+  }
+
+  u32((step << 25) | flags | (length << 16) | (~best & 0xffff))
 }
 
 // Searches for whole rows of threads, and leaves out the rest.
@@ -226,9 +245,8 @@ simd fn search_text(
 
     // If nothing is found and there are more places to look, the matcher may yet find a copy.
     for k in 0..lanes {
-      is_settled =
-        (best[k] >> 16 >= min_length) | ((not has_dictionary) & (distance[k] == last_distance[k]))
-      results[first + k] = note_for(best[k], is_settled, at[k], candidates)
+      may_be_missed = has_dictionary | (distance[k] != last_distance[k])
+      results[first + k] = note_for(best[k], lane_size, may_be_missed, at[k], candidates)
     }
   }
 }
@@ -263,7 +281,7 @@ simd fn search_further(
       best = max(best, key(same_bytes(bytes, source, bytes, at), distance))
     }
 
-    results[i] = note_for(best, best >> 16 < vector_size, at, text.candidates)
+    results[i] = note_for(best, vector_size, false, at, text.candidates)
   }
 }
 
@@ -315,8 +333,7 @@ simd fn search_dictionary(
     }
 
     for k in 0..lanes {
-      results[first + k] =
-        note_for(best[k], best[k] >> 16 < lane_size, at[k], candidates) | dictionary_bit
+      results[first + k] = note_for(best[k], lane_size, false, at[k], candidates) | dictionary_bit
     }
   }
 }

@@ -4,7 +4,9 @@ import cpu/simd512
 import ./chains {
   Chains, max_dictionary_probes, max_distance, max_probes, min_length, same_bytes, vector_size,
 }
-import ./lookahead { Lookahead, Note, distance_of, is_from_dictionary, length_of, step_of }
+import ./lookahead {
+  Lookahead, Note, distance_of, is_from_dictionary, is_settled, length_of, step_of,
+}
 
 pub const max_length = 1 << 16
 
@@ -123,7 +125,7 @@ inline fn Matcher.follow_notes(
   while count < found.size {
     note = notes[at]
     literal_count = at - literal_start
-    if step_of(note) == 0 or not (0 <= literal_count <= literals_per_skip) { break }
+    if not is_settled(note) or not (0 <= literal_count <= literals_per_skip) { break }
 
     length = length_of(note)
     copy_end = at + length
