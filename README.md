@@ -54,29 +54,37 @@ The format is hush's own (FORMAT.md), so the receiver has to call `unpack`. It h
 no checksum: send it over TLS, and don't compress it again, since the secrets are in it as they were.
 
 ## Speed and size
-These are from bench/main.stet, on one core and made-up pages of 20 KB. "Unrestricted" is the same
-compressor with the whole page labeled public.
+hush runs on one core, and keeps nothing between calls. bench/load.stet packs and unpacks a bank's
+day of made-up pages: 20,000 of them, 1.2 GB in all. That takes about 7.5 s to pack and 2.4 s to
+unpack, and the whole program peaks at 3.3 MB. Without AVX-512, packing takes up to a third longer.
+
+These are from bench/main.stet, on made-up pages of 20 KB. "Unrestricted" is the same compressor
+with the whole page labeled public.
 
 | Page | Packed | Unrestricted | Time to pack | Unrestricted | Time to unpack |
 |-|-:|-:|-:|-:|-:|
-| A statement, with a memo and three secrets in each row | 3,780 B | 2,783 B | 85 µs | 111 µs | 28 µs |
-| An inbox, nearly all visitor text | 7,877 B | 6,119 B | 228 µs | 171 µs | 82 µs |
-| A help page, nearly all public | 6,543 B | 6,534 B | 168 µs | 173 µs | 63 µs |
+| A statement, with a memo and three secrets in each row | 3,780 B | 2,783 B | 57 µs | 67 µs | 15 µs |
+| An inbox, nearly all visitor text | 7,877 B | 6,119 B | 95 µs | 91 µs | 31 µs |
+| A help page, nearly all public | 6,543 B | 6,534 B | 100 µs | 99 µs | 33 µs |
 
-At 500 KB, the inbox takes 1.6 times as long as unrestricted packing, and the other two keep their
-ratios. The statement and the inbox are then 73% and 56% larger than unrestricted. On the same pages
-Stet's gzip is 1.3 to 1.6 times as fast as unrestricted packing, and 4 to 10% smaller.
+At 500 KB, the inbox takes up to 1.3 times as long as unrestricted packing, the statement two thirds
+as long, and the help page the same. The statement and the inbox are then 73% and 56% larger than
+unrestricted. On the same pages Stet's gzip is 1.2 to 1.6 times as fast as unrestricted packing, and
+4 to 10% smaller. bench/unusual.stet times tiny pages, noise, runs and huge spans.
 
 ## What's proved
 These hold for every call that returns.
 - Replacing secrets with any others of the same lengths never changes the packed length.
-- Replacing a visitor span changes the packed length by an amount that depends only on the public
-  text and that span's old and new bytes. So it says nothing about a secret or another visitor span.
-- The text that's compressed as the template is exactly the public spans, and the texts that are
-  compressed against it are exactly the visitor spans.
+- The compressor is given exactly the public spans as its template, and exactly the visitor spans as
+  the texts to compress against it.
 - `unpack` never returns a page that's larger than `max_size`.
 
 ## What's only tested
+- `pack` and `unpack` give the same bytes, pages and failures as the slower version in tests/plain.
+  That's tried on a bank's pages, on generated ones of up to 600 KB, and on damaged copies.
+- Replacing a visitor span changes the packed length by an amount that depends only on the public
+  text and that span's old and new bytes. So it says nothing about a secret or another visitor span.
+  This is proved of the version in tests/plain, but not of the one that you import.
 - Every page unpacks exactly. That's tried on generated pages, and on pages of 8 MB.
 - No copy reads from or runs into a secret, and visitor text copies only from public text or its own
   span. A plain second reader, written from FORMAT.md, traces each copied byte to its source.
