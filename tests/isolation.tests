@@ -2,6 +2,7 @@
 
 import hush { Label, Span }
 import ./plain_reader
+import ./rules
 
 // Pages are made of a few phrases, so that spans of every label have much in common.
 table Phrase | text: Str {
@@ -25,9 +26,11 @@ fn spelled(pieces: [Piece]) -> List<OwnedSpan> {
   })
 }
 
-fn packed(page: [OwnedSpan]) -> List<u8> {
-  hush.pack(page.map(span => Span { label: span.label, bytes: span.bytes }))
+fn spans_of(page: [OwnedSpan]) -> List<Span> {
+  page.map(span => Span { label: span.label, bytes: span.bytes })
 }
+
+fn packed(page: [OwnedSpan]) -> List<u8> { hush.pack(spans_of(page)) }
 
 test "other secrets of the same lengths change no byte but their own" (pieces: Pieces, key: u8) {
   page = spelled(pieces)
@@ -50,21 +53,7 @@ test "other secrets of the same lengths change no byte but their own" (pieces: P
 
 test "copies never touch a secret, and read only public text or their own span" (pieces: Pieces) {
   page = spelled(pieces)
-  cells = plain_reader.read_page(packed(page), 1 << 20) else panic("it should be readable")
-  expect cells.map(cell => cell.byte) == page.flat_map(span => copy span.bytes)
-
-  var span_of = Map<Int, Int>()
-  for number, span in page {
-    for _ in span.bytes { span_of[cells[span_of.size].id] = number }
-  }
-
-  for cell in cells {
-    source = cell.source else continue
-    to = span_of.get(cell.id) else panic("each cell is in a span")
-    from = span_of.get(source) else panic("a copy reads from the page")
-    expect page[to].label != :secret
-    expect page[from].label == :public or (page[to].label == :visitor and from == to)
-  }
+  expect rules.check_copies(spans_of(page)) succeeds
 }
 
 test "what a visitor span costs doesn't depend on the secrets or the other visitor spans" (

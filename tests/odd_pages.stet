@@ -52,6 +52,34 @@ pub fn make(edit rng: Rng, max_size: Size, prose: [List<u8>]) -> OddPage {
   page
 }
 
+// Returns a page with up to 2,000 short spans, and now and then a long one, so that its visitor
+// spans fill several batches.
+pub fn crowded(edit rng: Rng, prose: [List<u8>]) -> OddPage {
+  var page = OddPage {}
+  longest_span = log_uniform(edit rng, 4, 600)
+  styles = [rng.below(6), rng.below(6), 5]
+  for _ in 0..log_uniform(edit rng, 50, 2000) {
+    size = if rng.below(300) == 0 {
+      long_edges[rng.below(long_edges.size)] + rng.between(-6, 6)
+    } else {
+      rng.below(longest_span + 1)
+    }
+
+    end = page.bytes.size + size
+    while page.bytes.size < end {
+      piece_size = min(log_uniform(edit rng, 2, 200), end - page.bytes.size)
+      style = styles[rng.below(3)]
+      add_piece(edit rng, edit page.bytes, style, piece_size, prose)
+    }
+
+    page.ends.push(([Label.public, :visitor, :visitor, :secret][rng.below(4)], end))
+  }
+
+  page
+}
+
+const long_edges: List<Int> = [1 << 13, 1 << 14, 1 << 15, 1 << 16]
+
 fn add_piece(edit rng: Rng, edit bytes: List<u8>, style: Int, size: Size, prose: [List<u8>]) {
   if style == 0 or bytes.is_empty() {
     alphabet = log_uniform(edit rng, 1, 256)

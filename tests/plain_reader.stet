@@ -3,8 +3,9 @@
 
 import ../codec/built_in
 
-// Each byte that's read gets a new id. A copied byte also has its source's.
-pub data Cell { byte: u8, id: Int, source: Int? }
+// Each byte that's read gets a new id. A copied byte also has its source's, and how far back that
+// is.
+pub data Cell { byte: u8, id: Int, source: Int?, distance: Int = 0 }
 
 type Stream { bytes: [u8], bit: Int = 0, next_id: Int = 0 }
 
@@ -113,7 +114,7 @@ fn Stream.coded_block(edit self, edit history: List<Cell>, size: Int) -> Bool? {
     distance = 1 + (try @in_bucket(bucket))
     for _ in 0..length {
       source = try history.get(history.size - distance)
-      history.push(@cell(source.byte, source.id))
+      history.push(Cell { ..@cell(source.byte, source.id), distance })
     }
   }
 
