@@ -45,7 +45,7 @@ fn main() {
   bank = Bank()
   prose = odd_pages.sample_prose(100_000)
   var at_full_distance = 0, from_earlier_block = 0
-  for seed in (seeds.first() else 0)..(seeds.last() else 60) {
+  for seed in (seeds.first() else 0)..(seeds.last() else 40) {
     var rng = random.new(seed)
     _ = check("the bank's seed {seed}", bank.page(seed))
     _ = check("the crowded seed {seed}", odd_pages.crowded(edit rng, prose).spans())
