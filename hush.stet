@@ -220,30 +220,56 @@ fn add_secrets(spans: [Span], edit packed: List<u8>) {
   }
 }
 
-// Short visitor spans are hashed together, in batches of about this many bytes.
+// Visitor spans that are shorter than this are hashed together, in batches of about this many
+// bytes.
 const batch_size = 1 << 14
 
 fn compress(take parts: OpenParts) -> List<u8> {
-  var output = List<u8>()
-  var layout = Chains.of_text(take parts.layout), template = Chains.of_text(take parts.template)
-  blocks.compress(edit layout, no_dictionary, edit output)
-  blocks.compress(edit template, no_dictionary, edit output)
+  var output = compress_alone(take parts.layout, no_dictionary)
+  (template_blocks, template) = compress_template(take parts.template)
+  output.extend(template_blocks)
 
   var rest = parts.visitor_texts[..]
   while not rest.is_empty() {
-    var ends = List<Size>(), size = 0
-    while size < batch_size and ends.size < rest.size {
-      size += rest[ends.size].size
-      ends.push(size)
+    count = batch_count(rest, template)
+    if count > 0 {
+      blocks.compress_batch(rest[..count], template, edit output)
+    } else {
+      output.extend(compress_alone(rest[0], template))
     }
 
-    var batch = List<u8>()
-    batch.reserve_exact(size + chains.padding)
-    for text in rest[..ends.size] { batch.extend(text) }
-    rest = rest[ends.size..]
-    var chained = Chains(batch, ends)
-    blocks.compress(edit chained, template, edit output)
+    rest = rest[max(count, 1)..]
   }
 
   output
+}
+
+// Returns the template's blocks, and the chains that make it a dictionary.
+fn compress_template(take template: List<u8>) -> (List<u8>, Chains) {
+  var chained = Chains.of_text(template)
+  output = blocks.compress(edit chained, no_dictionary)
+  (output, chained)
+}
+
+// This can see nothing of the page but one text and the dictionary, and can't change either.
+fn compress_alone(take text: List<u8>, dictionary: Chains) -> List<u8> {
+  var chained = Chains.of_text(text)
+  blocks.compress(edit chained, dictionary)
+}
+
+// How many of the first texts make the next batch.
+fn batch_count(texts: [[u8]], template: Chains) -> Size {
+  var size = 0
+  for count, text in texts {
+    if size >= batch_size or not is_batched(text, template) { return count }
+    size += text.size
+  }
+
+  texts.size
+}
+
+// A batch is kept simple enough to prove that its texts don't affect each other. Each is one block,
+// no position wraps, and with a dictionary no runs are looked for.
+fn is_batched(text: [u8], template: Chains) -> Bool {
+  text.size < batch_size and template.is_searchable()
 }

@@ -40,6 +40,14 @@ test "a span of any label unpacks at the edges of a block" {
   expect unpack(pack([Span { label: each(Label.all), bytes }])) == bytes
 }
 
+test "a long visitor span unpacks between short ones" {
+  phrase = "Your monthly statement is ready to download"
+  size = each(batch_size - 1, batch_size, blocks.block_size + 20)
+  long = List.filled_by(size, i => u8(i % 251)) + each("", phrase).bytes
+  spans = [public(each("", phrase)), visitor(phrase), visitor(long), visitor(phrase)]
+  expect unpack(pack(spans)) == spans.flat_map(span => copy span.bytes)
+}
+
 test "visitor text copies from public text on either side of it" {
   phrase = "Your monthly statement is ready to download"
   around = each(0, 1)

@@ -4,32 +4,63 @@ import ./chains { Chains }
 import ./decoder
 import ./encoder
 import ./input { Input, UnpackError }
-import ./matcher { Matcher }
+import ./matcher { Match, Matcher }
 import ./tokens { Tokens }
 import ./varint
 
 pub const block_size = 1 << 17
 
-// Appends the blocks of each text, whose copies read only that text and the dictionary.
-pub simd fn compress(edit chains: Chains, dictionary: Chains, edit output: List<u8>) {
-  // The output is kept longer than what's been written, so that it's zeroed only once.
-  var finder = Matcher(), block = Tokens(), origin = 0, written = output.size
-  for text in 0..chains.ends.size {
-    text_end = chains.ends[text]
+// Returns the blocks of one text, whose copies read only that text and the dictionary.
+pub simd fn compress(edit text: Chains, dictionary: Chains) -> List<u8> {
+  var finder = Matcher(), block = Tokens(), output = List<u8>(), written = 0
 
-    // The range is inclusive so that the last block is always short, even if that makes it empty.
-    for start in origin..=text_end by block_size {
-      size = min(block_size, text_end - start)
-      finder.search(edit chains, dictionary, origin, start, start + size)
-      block.set(chains.bytes[start..], size, finder.matches())
-      output.grow_to(written + encoder.most_bytes(block), 0)
-      written = write_block(chains.bytes[start..], size, block, edit output, written)
-    }
-
-    origin = text_end
+  // The range is inclusive so that the last block is always short, even if that makes it empty.
+  for start in 0..=text.size by block_size {
+    end = min(start + block_size, text.size)
+    finder.search(edit text, dictionary, 0, start, end)
+    written = add_block(
+      text.bytes[start..],
+      end - start,
+      finder.matches(),
+      edit block,
+      edit output,
+      written,
+    )
   }
 
   output.truncate(written)
+  output
+}
+
+// Appends a block for each of some short texts. They're hashed and searched together, but each
+// one's copies read only itself and the dictionary.
+pub simd fn compress_batch(texts: [[u8]], dictionary: Chains, edit output: List<u8>) {
+  var batch = Chains.of_batch(texts, dictionary)
+  var finder = Matcher(), block = Tokens(), start = 0, written = output.size
+  for text in texts {
+    end = start + text.size
+    finder.search(edit batch, dictionary, start, start, end)
+    written =
+      add_block(batch.bytes[start..], text.size, finder.matches(), edit block, edit output, written)
+    start = end
+  }
+
+  output.truncate(written)
+}
+
+// Writes the first `size` bytes at `at`, and returns where their block ends. The output is kept
+// longer than that, so that it's zeroed only once.
+inline fn add_block(
+  bytes: [u8],
+  size: Size,
+  matches: [Match],
+  edit block: Tokens,
+  edit output: List<u8>,
+  at: Size,
+) -> Size {
+  block.set(bytes, size, matches)
+  output.grow_to(at + encoder.most_bytes(block), 0)
+  write_block(bytes, size, block, edit output, at)
 }
 
 // Writes a coded block, or a plain one if that's no longer, and returns where it ends.

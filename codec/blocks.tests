@@ -1,9 +1,8 @@
 import random
 
 fn written(text: [u8]) -> List<u8> {
-  var output = List<u8>(), chained = Chains.of_text(text)
-  compress(edit chained, chains.no_dictionary, edit output)
-  output
+  var chained = Chains.of_text(text)
+  compress(edit chained, chains.no_dictionary)
 }
 
 fn read_all(bytes: [u8]) -> List<u8> {
@@ -79,18 +78,17 @@ test "a copy from before the start, or past the end of its block, is refused" {
   expect read_all(block_with(2, 19, 2)) fails :corrupt
 }
 
-test "a long text that comes after another in its batch reads back" {
-  var dictionary = Chains.of_text(dice_rolls(100)), output = List<u8>()
-  compress(edit dictionary, chains.no_dictionary, edit output)
+test "a batch's texts get the blocks that each gets alone" (pieces: List<(List<u8>, Repeats)>) {
+  var dictionary = Chains.of_text(dice_rolls(100))
+  _ = compress(edit dictionary, chains.no_dictionary)
 
-  // The second text's last block starts within a word of the matcher's bits.
-  text = noise(block_size + 20).map(byte => byte | 0x80) + dice_rolls(100).repeat(9)
-  var batch = Chains(text, [60, text.size])
-  compress(edit batch, dictionary, edit output)
+  texts = pieces.first_items(50)
+    .map(((bytes, count)) => { bytes.first_items(20).repeat(count) + dice_rolls(count) })
 
-  var source = Input(output), history = List<u8>()
-  start = read_text(edit source, edit history, 0, 100)
-  expect read_text(edit source, edit history, start, 60) == start + 60
-  end = read_text(edit source, edit history, start, text.size)
-  expect history[start..end] == text[60..]
+  var together = List<u8>()
+  compress_batch(texts.map(text => text[..]), dictionary, edit together)
+  expect together == texts.flat_map(text => {
+    var chained = Chains.of_text(text)
+    compress(edit chained, dictionary)
+  })
 }

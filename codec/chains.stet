@@ -65,8 +65,23 @@ pub fn Chains.of_text(take text: List<u8>) -> Chains {
   Chains(text, [size])
 }
 
+// Joins some short texts, and links all of them.
+pub fn Chains.of_batch(texts: [[u8]], dictionary: Chains) -> Chains {
+  var bytes = List<u8>(), ends = List<Size>()
+  bytes.reserve_exact(texts.sum(text => text.size) + padding)
+  ends.reserve_exact(texts.size)
+  for text in texts {
+    bytes.extend(text)
+    ends.push(bytes.size)
+  }
+
+  var batch = Chains(bytes, ends)
+  batch.link(0, batch.size, dictionary)
+  batch
+}
+
 pub fn Chains.new(take bytes: List<u8>, take ends: List<Size>) -> Chains {
-  require ends.last() == bytes.size
+  require (ends.last() else 0) == bytes.size
 
   size = bytes.size
   bytes.grow_by(padding, 0)
