@@ -2,6 +2,8 @@
 // and notes the positions where a copy may start. All of that is done before any search, in loops
 // that have no branch to mispredict.
 
+part proofs/chains
+
 import masks
 import cpu/simd
 import ./links { Links }
@@ -67,16 +69,37 @@ pub fn Chains.of_text(take text: List<u8>) -> Chains {
 
 // Joins some short texts, and links all of them.
 pub fn Chains.of_batch(texts: [[u8]], dictionary: Chains) -> Chains {
+  claim if joined_size(texts) <= max_batch_size and dictionary.size >= min_length {
+    every number, text in texts { result.holds(text, joined_size(texts[..number]), dictionary) }
+  }
+
   var bytes = List<u8>(), ends = List<Size>()
   bytes.reserve_exact(texts.sum(text => text.size) + padding)
   ends.reserve_exact(texts.size)
-  for text in texts {
+  for count, text in texts {
+    invariant ends.size == count, bytes.size == joined_size(texts[..count])
+    invariant bytes.size == start_of(ends, count),
+      is_rising(ends),
+      every end in ends { end <= bytes.size }
+    invariant every i in 0..count { start_of(ends, i) == joined_size(texts[..i]) }
+    invariant every i in 0..count { bytes[start_of(ends, i)..ends[i]] == texts[i] }
+
     bytes.extend(text)
     ends.push(bytes.size)
   }
 
   var batch = Chains(bytes, ends)
   batch.link(0, batch.size, dictionary)
+  prove if joined_size(texts) <= max_batch_size and dictionary.size >= min_length {
+    every number, text in texts { batch.holds(text, start_of(batch.ends, number), dictionary) }
+  } by {
+    prove every number in 0..texts.size {
+      batch.holds(texts[number], start_of(batch.ends, number), dictionary)
+    } by {
+      batch_holds_text(batch, number, texts[number], dictionary)
+    }
+  }
+
   batch
 }
 
@@ -95,6 +118,10 @@ pub fn Chains.new(take bytes: List<u8>, take ends: List<Size>) -> Chains {
 // reach. The dictionary has to be one text that's wholly linked, and the same at each call.
 pub simd fn Chains.link(edit self, start: Size, end: Size, dictionary: Chains) {
   require start <= @linked
+  spec is_batch = (old self).is_new_batch(dictionary)
+  claim @bytes == old @bytes, @size == old @size, @ends == old @ends
+  claim if is_batch { @size <= @linked }
+  claim if is_batch and @size >= min_length { @is_linked_batch(dictionary) }
 
   from = @linked
   to = min(max(end, from + min_stride), @size).round_up(strip_size)
@@ -111,6 +138,10 @@ pub simd fn Chains.link(edit self, start: Size, end: Size, dictionary: Chains) {
   var slots: Slots = [0; strip_size], marks = [u32(0); strip_size], found = [u32(0); strip_size]
   var run = Run {}
   for strip in from..to by strip_size {
+    invariant @bytes == old @bytes, @size == old @size, @ends == old @ends, @linked == to
+    invariant if is_batch { run.end == 0 and @is_inserted_to(min(strip, @size)) }
+    invariant if is_batch { @is_recorded_to(min(strip, @size), dictionary) }
+
     if strip >= run.end and @ends.size == 1 and not has_dictionary { run = @run_from(strip) }
 
     // Within a run, only its last period can change the heads.
@@ -118,23 +149,94 @@ pub simd fn Chains.link(edit self, start: Size, end: Size, dictionary: Chains) {
     if strip + strip_size + run.period <= run.end { continue }
 
     hash_strip(@bytes[strip..], strip, edit slots, edit marks)
+    prove every k in 0..strip_size { hash_in(@bytes[strip..], k) == hash_in(@bytes, strip + k) }
+    prove if is_batch { strip % strip_size == 0 and strip < @size }
     @insert_strip(strip, slots, edit marks, edit found)
-    if strip < run.end { continue }
+    if strip >= run.end { @record_strip(strip, slots, marks, edit found, dictionary) }
+  }
 
-    note_repeats(marks, found, edit @repeats[strip / 8..])
-    @links.set_row<strip_size>(
-      strip,
-      k => position_of(if found[k] == 0 { marks[k] } else { found[k] }),
-    )
-    if has_dictionary {
-      dictionary.look_up(slots, edit found)
-      note_repeats(marks, found, edit @candidates[strip / 8..])
-      @dictionary_links.set_row<strip_size>(strip, k => position_of(found[k]))
+  spec in_dictionary = @candidates
+  prove if is_batch { @is_recorded_to(@size, dictionary) and from == 0 }
+  add_bits(@repeats[from / 8..to / 8], edit @candidates[from / 8..to / 8])
+  prove if is_batch {
+    every at in 0..to {
+      bit_at(@candidates, at) == (bit_at(in_dictionary, at) or bit_at(@repeats, at))
     }
   }
 
-  repeats = @repeats[from / 8..to / 8]
-  for i, edit byte in @candidates[from / 8..to / 8] { byte |= repeats[i] }
+  prove if is_batch {
+    has_candidates(@candidates, @bytes, @ends, dictionary, @size)
+  } by {
+    unfold has_repeats(@repeats, @bytes, @ends, @size)
+    unfold has_dictionary_repeats(in_dictionary, @bytes, @ends, dictionary, @size)
+  }
+}
+
+// Stores the links and the bits that a strip's positions found, here and in the dictionary.
+inline fn Chains.record_strip(
+  edit self,
+  start: Size,
+  slots: Slots,
+  marks: Strip,
+  edit found: Strip,
+  dictionary: Chains,
+) {
+  spec end = min(start + strip_size, old @size)
+  spec is_ready = start % strip_size == 0
+    and dictionary.size >= min_length
+    and (old self).is_recorded_to(start, dictionary)
+    and every k in 0..end - start {
+      slots[k] == slot_for(hash_in(old @bytes, start + k))
+        and if is_hashed(old @ends, start + k) {
+          marks[k] == mark_for(start + k, hash_in(old @bytes, start + k))
+            and (old found)[k] == found_at(old @bytes, old @ends, start + k)
+        } else {
+          true
+        }
+    }
+
+  claim identical(self, Chains {
+    ..old self,
+    links: @links,
+    dictionary_links: @dictionary_links,
+    repeats: @repeats,
+    candidates: @candidates,
+  })
+
+  claim if is_ready { @is_recorded_to(end, dictionary) }
+
+  note_repeats(marks, found, edit @repeats, start)
+  prove if is_ready { has_repeats(@repeats, @bytes, @ends, end) }
+  @links.set_row<strip_size>(
+    start,
+    k => position_of(if found[k] == 0 { marks[k] } else { found[k] }),
+  )
+  prove if is_ready { has_links(@links, @bytes, @ends, end) }
+  if dictionary.is_searchable() {
+    dictionary.look_up(slots, edit found)
+    prove if is_ready {
+      every k in 0..end - start { found[k] == dictionary.head_for(hash_in(@bytes, start + k)) }
+    }
+
+    note_repeats(marks, found, edit @candidates, start)
+    prove if is_ready {
+      has_dictionary_repeats(@candidates, @bytes, @ends, dictionary, end)
+    }
+
+    @dictionary_links.set_row<strip_size>(start, k => position_of(found[k]))
+    prove if is_ready {
+      has_dictionary_links(@dictionary_links, @bytes, dictionary, end)
+    }
+  }
+}
+
+inline fn add_bits(more: [u8], edit bits: [u8]) {
+  claim bits.size == old bits.size
+  claim every at in 0..8 * bits.size {
+    bit_at(bits, at) == (bit_at(old bits, at) or bit_at(more, at))
+  }
+
+  for i, edit byte in bits { byte |= more[i] }
 }
 
 // Adds a strip's positions to the heads of their own texts, and keeps what each head was before.
@@ -146,9 +248,43 @@ inline fn Chains.insert_strip(
   edit marks: Strip,
   edit found: Strip,
 ) {
+  spec is_ready = start < old @size
+    and is_rising(old @ends)
+    and (old self).is_inserted_to(start)
+    and every k in 0..strip_size { is_hash_of(old @bytes, start + k, slots[k], (old marks)[k]) }
+  claim identical(self, Chains {
+    ..old self,
+    heads: @heads,
+    hash_shift: @hash_shift,
+    text_end: @text_end,
+    next_text: @next_text,
+  })
+
+  claim if is_ready { @is_inserted_to(min(start + strip_size, @size)) }
+  claim if is_ready {
+    every k in 0..min(strip_size, @size - start) {
+      if is_hashed(@ends, start + k) {
+        marks[k] == (old marks)[k] and found[k] == found_at(@bytes, @ends, start + k)
+      }
+    }
+  }
+
   var at = start
   end = min(start + strip_size, @size)
   while at < end {
+    invariant if is_ready { start <= at <= end and @is_inserted_to(at) }
+    invariant if is_ready {
+      every k in at - start..strip_size { marks[k] == (old marks)[k] }
+    }
+
+    invariant if is_ready {
+      every k in 0..at - start {
+        if is_hashed(@ends, start + k) {
+          marks[k] == (old marks)[k] and found[k] == found_at(@bytes, @ends, start + k)
+        }
+      }
+    }
+
     if at == @text_end {
       @text_end = @ends[@next_text]
       @next_text += 1
@@ -158,7 +294,68 @@ inline fn Chains.insert_strip(
     }
 
     hashed_end = (@text_end - min_length + 1).clamp(at, end)
+    spec origin = start_of(@ends, @next_text - 1)
+    spec before = @heads
+    prove if is_ready {
+      origin <= at <= @text_end and @hash_shift == shift_for(@text_end - origin)
+    }
+
+    prove if is_ready and at + min_length <= @text_end {
+      are_heads(before, @bytes, origin, at, @hash_shift)
+    }
+
     insert(slots, marks, at - start, hashed_end - start, @hash_shift, edit @heads, edit found)
+    prove if is_ready and at + min_length <= @text_end {
+      are_heads(@heads, @bytes, origin, hashed_end, @hash_shift)
+    } by {
+      prove every slot in 0..@heads.size {
+        @heads[slot] == head_of(@bytes, origin, hashed_end, @hash_shift, slot)
+      } by {
+        strip_continues_head(
+          @bytes,
+          origin,
+          start,
+          slots,
+          marks,
+          at - start,
+          hashed_end - start,
+          @hash_shift,
+          slot,
+        )
+      }
+    }
+
+    prove if is_ready {
+      every k in at - start..hashed_end - start { found[k] == found_at(@bytes, @ends, start + k) }
+    } by {
+      prove every k in at - start..hashed_end - start {
+        found[k] == found_at(@bytes, @ends, start + k)
+      } by {
+        is_in_text(@bytes, @ends, @next_text - 1, start + k)
+        strip_continues_head(
+          @bytes,
+          origin,
+          start,
+          slots,
+          marks,
+          at - start,
+          k,
+          @hash_shift,
+          shifted(slots[k], @hash_shift),
+        )
+      }
+    }
+
+    prove if is_ready {
+      every k in hashed_end - start..min(@text_end, end) - start { not is_hashed(@ends, start + k) }
+    } by {
+      prove every k in hashed_end - start..min(@text_end, end) - start {
+        not is_hashed(@ends, start + k)
+      } by {
+        is_in_text(@bytes, @ends, @next_text - 1, start + k)
+      }
+    }
+
     at = min(@text_end, end)
     for k in hashed_end - start..at - start { (marks[k], found[k]) = (0, 0) }
   }
@@ -200,6 +397,8 @@ inline fn Chains.run_from(self, start: Size) -> Run {
 }
 
 inline fn Chains.continue_run(edit self, start: Size, period: Size) {
+  claim identical(self, Chains { ..old self, links: @links, repeats: @repeats })
+
   @repeats[start / 8..(start + strip_size) / 8].fill(0xff)
   for at in start..start + strip_size by min_period {
     earlier = @links.row<min_period>(at - period)
@@ -210,12 +409,31 @@ inline fn Chains.continue_run(edit self, start: Size, period: Size) {
 // A position's mark is what it adds to a head: the position, and its bit in the filter.
 inline fn hash_strip(bytes: [u8], start: Size, edit slots: Slots, edit marks: Strip) {
   require bytes.size >= padding
+  claim if start % strip_size == 0 {
+    every k in 0..strip_size {
+      slots[k] == slot_for(hash_in(bytes, k)) and marks[k] == mark_for(start + k, hash_in(bytes, k))
+    }
+  }
 
   for k in 0..strip_size {
+    invariant if start % strip_size == 0 {
+      every j in 0..k {
+        slots[j] == slot_for(hash_in(bytes, j))
+          and marks[j] == mark_for(start + j, hash_in(bytes, j))
+      }
+    }
+
     hash = hash_at(bytes, k)
     slots[k] = u16(hash >> (32 - max_hash_bits))
     filter_bit = u32(1) << ((hash >> (28 - max_hash_bits)) & 15)
     marks[k] = (u32.wrap(start) <<% 16) | (u32(k) << 16) | filter_bit
+    prove hash == hash_in(bytes, k) by {
+      unfold hash_of(bytes[k], bytes[k + 1], bytes[k + 2], bytes[k + 3], bytes[k + 4])
+    }
+
+    prove if start % strip_size == 0 { marks[k] == mark_for(start + k, hash) } by {
+      mark_in_strip(start, k, hash)
+    }
   }
 }
 
@@ -241,6 +459,17 @@ inline fn insert(
   edit found: Strip,
 ) {
   require to <= strip_size
+  claim heads.size == old heads.size
+  claim every slot in 0..heads.size {
+    heads[slot] == head_after((old heads)[slot], slots, marks, from, to, shift, slot)
+  }
+
+  claim every k in 0..min(from, strip_size) { found[k] == (old found)[k] }
+  claim every k in from..to {
+    slot = shifted(slots[k], shift)
+    0 <= slot < heads.size
+      and found[k] == head_after((old heads)[slot], slots, marks, from, k, shift, slot)
+  }
 
   if shift == 0 {
     edit all_heads = heads[..1 << max_hash_bits]
@@ -263,14 +492,44 @@ inline fn position_of(mark: u32) -> u16 { u16(mark >> 16) }
 inline fn filter_of(mark: u32) -> u32 { mark & 0xffff }
 
 inline fn Chains.look_up(self, slots: Slots, edit found: Strip) {
+  claim every k in 0..strip_size {
+    found[k] == (@heads.get(shifted(slots[k], @hash_shift)) else 0)
+  }
+
   simd.enable_gathers()
   heads = @heads[..]
   shift = @hash_shift
   for k in 0..strip_size { found[k] = heads[u32(slots[k]) >> shift] }
 }
 
-inline fn note_repeats(marks: Strip, found: Strip, edit bits: [u8]) {
+inline fn note_repeats(marks: Strip, found: Strip, edit bits: [u8], start: Size) {
+  claim if start % 8 == 0 {
+    every at in 0..start { bit_at(bits, at) == bit_at(old bits, at) }
+  }
+
+  claim if start % 8 == 0 {
+    every at in start..start + strip_size {
+      bit_at(bits, at) == (filter_of(found[at - start] & marks[at - start]) != 0)
+    }
+  }
+
+  spec before = bits
+  set_repeats(marks, found, edit bits[start / 8..start / 8 + strip_size / 8])
+  prove if start % 8 == 0 {
+    every at in 0..start + strip_size {
+      bit_at(bits, at)
+        == if at < start {
+          bit_at(before, at)
+        } else {
+          bit_at(bits[start / 8..start / 8 + strip_size / 8], at - start)
+        }
+    }
+  }
+}
+
+inline fn set_repeats(marks: Strip, found: Strip, edit bits: [u8]) {
   require bits.size >= strip_size / 8
+  claim every k in 0..strip_size { bit_at(bits, k) == (filter_of(found[k] & marks[k]) != 0) }
 
   for word in 0..strip_size / 32 {
     is_repeat = masks.bitmask_x32(k => filter_of(found[32 * word + k] & marks[32 * word + k]) != 0)

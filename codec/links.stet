@@ -11,6 +11,18 @@ const spare_bytes = 8
 
 pub fn Links.new() -> Links { Links {} }
 
+// The link that's stored for a position.
+pub spec fn Links.at(self, position: Int) -> Int {
+  claim 0 <= result <= 0xffff
+
+  offset = 2 * (position - @first)
+  if 0 <= offset <= @bytes.size - 2 {
+    Int(@bytes[offset]) + 256 * Int(@bytes[offset + 1])
+  } else {
+    0
+  }
+}
+
 // Moves the window forward, so that it covers the positions from `first` up to `end`.
 pub fn Links.slide(edit self, first: Size, end: Size) {
   require first >= @first
@@ -31,8 +43,15 @@ pub inline fn Links.row<n>(self, start: Size) -> [u16; n] {
 }
 
 pub inline fn Links.set_row<n>(edit self, start: Size, link: fn(Int) -> u16) {
+  claim every position in 0..start { @at(position) == (old self).at(position) }
+  claim every position in start..start + n { @at(position) == link(position - start) }
+
   edit stored = @bytes[2 * (start - @first)..2 * (start - @first + n)]
-  for k in 0..n { stored.store_le16(2 * k, link(k)) }
+  for k in 0..n {
+    invariant every j in 0..k { Int(stored[2 * j]) + 256 * Int(stored[2 * j + 1]) == link(j) }
+
+    stored.store_le16(2 * k, link(k))
+  }
 }
 
 // How far back from `from` a source's link leads.
