@@ -7,6 +7,7 @@ part proofs/chains
 import masks
 import cpu/simd
 import ./links { Links }
+import ./proofs/search { common, common_is }
 
 pub const min_length = 5
 pub const max_distance = (1 << 16) - 1
@@ -540,6 +541,9 @@ inline fn set_repeats(marks: Strip, found: Strip, edit bits: [u8]) {
 // How many bytes are the same at two places, up to `vector_size`.
 pub inline fn same_bytes(earlier: [u8], source: Int, text: [u8], at: Int) -> Int {
   require 0 <= source <= earlier.size - vector_size, 0 <= at <= text.size - vector_size
+  claim result == common(earlier, source, text, at, vector_size)
 
-  (~masks.bitmask_x64(k => earlier[source + k] == text[at + k])).trailing_zeros()
+  length = (~masks.bitmask_x64(k => earlier[source + k] == text[at + k])).trailing_zeros()
+  proof common_is(earlier, source, text, at, vector_size, length)
+  length
 }

@@ -56,11 +56,15 @@ pub inline fn Links.set_row<n>(edit self, start: Size, link: fn(Int) -> u16) {
 
 // How far back from `from` a source's link leads.
 pub inline fn Links.distance(self, source: Size, from: Size) -> Int {
+  claim result == (from - @at(source)).floor_mod(65_536)
+
   Int(u16.wrap(from) -% @bytes.load_le16(2 * (source - @first)))
 }
 
 // The same, for each lane.
 pub inline fn Links.distances<n>(self, sources: [Int; n], from: [Int; n]) -> [Int; n] {
+  claim every k in 0..n { result[k] == (from[k] - @at(sources[k])).floor_mod(65_536) }
+
   var offsets = [0; n], found = [u64(0); n], distances = [0; n]
   for k in 0..n { offsets[k] = 2 * (sources[k] - @first) }
   for k in 0..n { found[k] = @bytes.load_le64(offsets[k]) }

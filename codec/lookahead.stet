@@ -7,10 +7,15 @@
 //
 // A note only saves the matcher some work. Where there's none, it does the search itself.
 
+part proofs/lookahead
+
 import masks
 import cpu/simd
 import cpu/simd512
-import ./chains { Chains, max_dictionary_probes, max_probes, min_length, same_bytes, vector_size }
+import ./chains {
+  Chains, max_dictionary_probes, max_probes, min_length, same_bytes, vector_size, bit_at,
+}
+import ./proofs/search { common, common_is, common_splits, depth_of, distance_in, length_in, rank }
 
 // How many positions are covered at a time.
 const reach = 1 << 14
@@ -27,7 +32,7 @@ const guess_interval = 128
 const lanes = 16
 
 // How many bytes a lane compares.
-const lane_size = 16
+pub const lane_size = 16
 
 // What a search found, if it were allowed to run past the end of its block. It's 0 until then.
 pub type Note = u32
@@ -72,6 +77,9 @@ pub fn Lookahead.forget(edit self) { @end = 0 }
 
 // Replaces the notes with those for the positions from `at` on.
 pub simd fn Lookahead.move_to(edit self, at: Size, text: Chains, dictionary: Chains) {
+  claim if dictionary.size >= min_length { @is_sound(text, dictionary) }
+
+  proof flags_keep_finding(0)
   @start = at & ~63
   @end = min(@start + reach, min(text.linked, text.size))
   size = @end - @start
@@ -85,13 +93,22 @@ pub simd fn Lookahead.move_to(edit self, at: Size, text: Chains, dictionary: Cha
   count = 1 + find_starts(text, @start, size, edit @threads[1..])
   @threads.truncate(count)
   @results.grow_to(count + 32, 0)
-  for thread in @threads { @notes[thread] = taken_bit }
+  for thread in @threads {
+    invariant every note in @notes { finding_in(note) is none }
+
+    @notes[thread] = taken_bit
+  }
 
   while @threads.size >= min_threads {
+    invariant if dictionary.size >= min_length { @is_sound(text, dictionary) }
+
     @in_text.clear()
     @in_dictionary.clear()
     if dictionary.is_searchable() {
       sort_threads(@threads, text.repeats[@start / 8..], edit @in_text, edit @in_dictionary)
+      prove @start % 8 == 0
+      prove every thread in @in_text { bit_at(text.repeats, @start + thread) }
+      prove every thread in @in_dictionary { not bit_at(text.repeats, @start + thread) }
     } else {
       swap(edit @threads, edit @in_text)
     }
@@ -105,8 +122,21 @@ pub simd fn Lookahead.move_to(edit self, at: Size, text: Chains, dictionary: Cha
     find_long_ones(@results, own, edit @long_ones)
     search_further(text, @start, @long_ones, @in_text, edit @results)
     search_dictionary(text, @start, dictionary, @in_dictionary, edit @results[own..])
+    prove if dictionary.size >= min_length {
+      every i in 0..own {
+        is_sound(finding_in(@results[i]), text, @start + @in_text[i], dictionary)
+      }
+    }
+
+    prove if dictionary.size >= min_length {
+      every i in 0..other {
+        is_sound(finding_in(@results[own + i]), text, @start + @in_dictionary[i], dictionary)
+      }
+    }
+
     @threads.grow_to(own + other, 0)
     var going_on = advance(@in_text[..own], @results[..own], edit @notes, edit @threads)
+    prove if dictionary.size >= min_length { @is_sound(text, dictionary) }
     going_on += advance(
       @in_dictionary[..other],
       @results[own..own + other],
@@ -165,10 +195,17 @@ simd fn sort_threads(
   edit in_text: List<u32>,
   edit in_dictionary: List<u32>,
 ) {
+  claim every at in in_text { bit_at(repeats, at) }
+  claim every at in in_dictionary { not bit_at(repeats, at) }
+
   in_text.grow_by(threads.size, 0)
   in_dictionary.grow_by(threads.size, 0)
   var own = 0
   for i, at in threads {
+    invariant 0 <= own <= i
+    invariant every j in 0..own { bit_at(repeats, in_text[j]) }
+    invariant every j in 0..i - own { not bit_at(repeats, in_dictionary[j]) }
+
     in_text[own] = at
     in_dictionary[i - own] = at
     own += (repeats[at >> 3] >> (at & 7)) & 1
@@ -179,14 +216,58 @@ simd fn sort_threads(
 }
 
 // A key has a copy's length above its nearness, so the largest key is the best copy.
-inline fn key(length: Int, distance: Int) -> Int { (length << 16) | (distance ^ 0xffff) }
+inline fn key(length: Int, distance: Int) -> Int {
+  claim if 0 <= length <= vector_size and 0 <= distance <= 0xffff {
+    result == rank(length, distance)
+  }
+
+  (length << 16) | (distance ^ 0xffff)
+}
+
+// The `lane_size` bytes at each lane's position.
+data LaneBytes { low: [u64; lanes], high: [u64; lanes] }
+
+inline fn bytes_at(bytes: [u8], at: [Int; lanes]) -> LaneBytes {
+  claim every k in 0..lanes {
+    is_word(result.low[k], bytes, at[k]) and is_word(result.high[k], bytes, at[k] + 8)
+  }
+
+  var low = [u64(0); lanes], high = [u64(0); lanes]
+  for k in 0..lanes {
+    invariant every j in 0..k { is_word(high[j], bytes, at[j] + 8) }
+
+    high[k] = bytes.load_le64(at[k] + 8)
+  }
+
+  for k in 0..lanes {
+    invariant every j in 0..k { is_word(low[j], bytes, at[j]) }
+
+    low[k] = bytes.load_le64(at[k])
+  }
+
+  LaneBytes { low, high }
+}
+
+inline fn common_lengths(a: LaneBytes, b: LaneBytes) -> [Int; lanes] {
+  claim every k in 0..lanes {
+    result[k] == common_length(a.low[k] ^ b.low[k], a.high[k] ^ b.high[k])
+  }
+
+  var lengths = [0; lanes]
+  for k in 0..lanes {
+    lengths[k] = common_length(a.low[k] ^ b.low[k], a.high[k] ^ b.high[k])
+  }
+
+  lengths
+}
 
 inline fn common_length(low: u64, high: u64) -> Int {
   first = low.trailing_zeros()
   (first + (high.trailing_zeros() & -(first >> 6))) >> 3
 }
 
-// If the copy may be longer than `longest`, its thread ends there.
+// If the copy may be longer than `longest`, or the next candidate is out of sight, its thread ends
+// there.
 inline fn note_for(
   best: Int,
   longest: Int,
@@ -194,11 +275,20 @@ inline fn note_for(
   at: Int,
   candidates: [u8],
 ) -> Note {
+  claim if 0 <= best <= rank(longest, 0)
+      and longest <= vector_size
+      and finding_in(result) is some(found) {
+    tells_of(found, best, longest, at, candidates)
+      and not found.is_from_dictionary
+      and (found.length >= min_length or not may_be_missed)
+  }
+
   is_found = best >> 16 >= min_length
-  is_whole = best >> 16 < longest
   length = if is_found { (best >> 16) & 0x3f } else { 0 }
   after = at + max(length, 1)
   gap = ((candidates.load_le64(after >> 3) >> (after & 7)) | (1 << 56)).trailing_zeros()
+  proof word_has_bits(candidates, after)
+  is_whole = (best >> 16 < longest) & (gap < 56)
   step = if is_whole { max(length, 1) + gap } else { 0 }
   flags = if is_whole & (is_found | (not may_be_missed)) {
     settled_bit | taken_bit
@@ -206,7 +296,12 @@ inline fn note_for(
     taken_bit
   }
 
-  u32((step << 25) | flags | (length << 16) | (~best & 0xffff))
+  note = u32((step << 25) | flags | (length << 16) | (~best & 0xffff))
+  prove is_settled(note) == (is_whole & (is_found | (not may_be_missed)))
+  prove length_of(note) == length, step_of(note) == step, not is_from_dictionary(note)
+  prove if best >= 0 { distance_of(note) == distance_in(best) }
+  proof unfold finding_in(note)
+  note
 }
 
 // Searches for whole rows of threads, and leaves out the rest.
@@ -218,6 +313,11 @@ simd fn search_text(
   edit results: [Note],
 ) {
   require results.size >= threads.size
+  claim if has_dictionary {
+    every i in 0..threads.size - lanes + 1 {
+      is_found_in_text(finding_in(results[i]), text, start + threads[i])
+    }
+  }
 
   simd.enable_gathers()
   simd512.enable()
@@ -225,28 +325,56 @@ simd fn search_text(
   links = text.links
   candidates = text.candidates[..]
   for first in 0..threads.size - lanes + 1 by lanes {
-    var at = [0; lanes], low = [u64(0); lanes], high = [u64(0); lanes]
+    invariant if has_dictionary {
+      every i in 0..first {
+        is_found_in_text(finding_in(results[i]), text, start + threads[i])
+      }
+    }
+
+    var at = [0; lanes]
     for k in 0..lanes { at[k] = start + threads[first + k] }
-    for k in 0..lanes { high[k] = bytes.load_le64(at[k] + 8) }
-    for k in 0..lanes { low[k] = bytes.load_le64(at[k]) }
+    ahead = bytes_at(bytes, at)
 
     var source = copy at, distance = [0; lanes], last_distance = [0; lanes], best = [0; lanes]
-    for _ in 0..max_probes {
+    for probe in 0..max_probes {
+      invariant every k in 0..lanes { source[k] == source_in_batch(text, at[k], probe) }
+      invariant every k in 0..lanes { best[k] == best_in_batch(text, at[k], probe, lane_size) }
+
       for k in 0..lanes { last_distance[k] = distance[k] }
       distance = links.distances(source, at)
       for k in 0..lanes { source[k] = at[k] - distance[k] }
-      var low_changes = [u64(0); lanes], high_changes = [u64(0); lanes]
-      for k in 0..lanes { high_changes[k] = bytes.load_le64(source[k] + 8) ^ high[k] }
-      for k in 0..lanes { low_changes[k] = bytes.load_le64(source[k]) ^ low[k] }
+      prove every k in 0..lanes { source[k] == source_in_batch(text, at[k], probe + 1) }
+      lengths = common_lengths(bytes_at(bytes, source), ahead)
+      prove every k in 0..lanes {
+        lengths[k] == common(bytes, source[k], bytes, at[k], lane_size)
+      } by {
+        lane_has_common(bytes, source[k], bytes, at[k])
+      }
+
       for k in 0..lanes {
-        best[k] = max(best[k], key(common_length(low_changes[k], high_changes[k]), distance[k]))
+        invariant every j in 0..lanes {
+          best[j] == best_in_batch(text, at[j], probe + Int(j < k), lane_size)
+        }
+
+        best[k] = max(best[k], key(lengths[k], distance[k]))
       }
     }
 
     // If nothing is found and there are more places to look, the matcher may yet find a copy.
     for k in 0..lanes {
+      invariant if has_dictionary {
+        every i in 0..first + k {
+          is_found_in_text(finding_in(results[i]), text, start + threads[i])
+        }
+      }
+
       may_be_missed = has_dictionary | (distance[k] != last_distance[k])
       results[first + k] = note_for(best[k], lane_size, may_be_missed, at[k], candidates)
+      prove if has_dictionary {
+        is_found_in_text(finding_in(results[first + k]), text, at[k])
+      } by {
+        unfold is_found_in_text(finding_in(results[first + k]), text, at[k])
+      }
     }
   }
 }
@@ -270,18 +398,32 @@ simd fn search_further(
   threads: [u32],
   edit results: [Note],
 ) {
+  claim every i in 0..min(threads.size, results.size) {
+    results[i] == (old results)[i]
+      or is_found_in_text(finding_in(results[i]), text, start + threads[i])
+  }
+
   bytes = text.bytes[..]
   links = text.links
   for i in long_ones {
+    invariant every j in 0..min(threads.size, results.size) {
+      results[j] == (old results)[j]
+        or is_found_in_text(finding_in(results[j]), text, start + threads[j])
+    }
+
     at = start + threads[i]
     var source = at, best = 0
-    for _ in 0..max_probes {
+    for probe in 0..max_probes {
+      invariant source == source_in_batch(text, at, probe)
+      invariant best == best_in_batch(text, at, probe, vector_size)
+
       distance = links.distance(source, at)
       source = at - distance
       best = max(best, key(same_bytes(bytes, source, bytes, at), distance))
     }
 
-    results[i] = note_for(best, vector_size, false, at, text.candidates)
+    results[i] = note_for(best, vector_size, true, at, text.candidates)
+    proof unfold is_found_in_text(finding_in(results[i]), text, at)
   }
 }
 
@@ -293,6 +435,9 @@ simd fn search_dictionary(
   edit results: [Note],
 ) {
   require results.size >= threads.size
+  claim every i in 0..threads.size - lanes + 1 {
+    is_found_in_dictionary(finding_in(results[i]), text, start + threads[i], dictionary)
+  }
 
   simd.enable_gathers()
   simd512.enable()
@@ -303,37 +448,65 @@ simd fn search_dictionary(
   links = dictionary.links
   size = dictionary.size
   for first in 0..threads.size - lanes + 1 by lanes {
-    var at = [0; lanes], low = [u64(0); lanes], high = [u64(0); lanes]
-    for k in 0..lanes { at[k] = start + threads[first + k] }
-    for k in 0..lanes { high[k] = bytes.load_le64(at[k] + 8) }
-    for k in 0..lanes { low[k] = bytes.load_le64(at[k]) }
+    invariant every i in 0..first {
+      is_found_in_dictionary(finding_in(results[i]), text, start + threads[i], dictionary)
+    }
 
-    var depth = [0; lanes], best = [0; lanes]
+    var at = [0; lanes]
+    for k in 0..lanes { at[k] = start + threads[first + k] }
+    ahead = bytes_at(bytes, at)
+
+    var depth = [0; lanes], source = [0; lanes], best = [0; lanes]
     depth = first_links.distances(at, [size; lanes])
     for probe in 0..max_dictionary_probes {
+      invariant if probe > 0 {
+        every k in 0..lanes { source[k] == size - depth[k] }
+      }
+
+      invariant every k in 0..lanes {
+        depth[k] == depth_of(dictionary, first_links.at(at[k]), probe - 1)
+      }
+
+      invariant every k in 0..lanes { best[k] == best_beside_batch(text, at[k], dictionary, probe) }
+
       if probe > 0 {
-        var source = [0; lanes]
-        for k in 0..lanes { source[k] = size - depth[k] }
-        depth = links.distances(source, [size; lanes])
+        prove every k in 0..lanes { source[k] == size - depth[k] }
+        further = links.distances(source, [size; lanes])
+        for k in 0..lanes { depth[k] = max(depth[k], further[k]) }
       }
 
-      var low_changes = [u64(0); lanes], high_changes = [u64(0); lanes]
-      for k in 0..lanes {
-        high_changes[k] = dictionary_bytes.load_le64(size - depth[k] + 8) ^ high[k]
+      prove every k in 0..lanes {
+        depth[k] == depth_of(dictionary, first_links.at(at[k]), probe)
+      }
+
+      for k in 0..lanes { source[k] = size - depth[k] }
+      lengths = common_lengths(bytes_at(dictionary_bytes, source), ahead)
+      prove every k in 0..lanes {
+        lengths[k] == common(dictionary_bytes, source[k], bytes, at[k], lane_size)
+      } by {
+        lane_has_common(dictionary_bytes, source[k], bytes, at[k])
       }
 
       for k in 0..lanes {
-        low_changes[k] = dictionary_bytes.load_le64(size - depth[k]) ^ low[k]
-      }
+        invariant every j in 0..lanes {
+          best[j] == best_beside_batch(text, at[j], dictionary, probe + Int(j < k))
+        }
 
-      for k in 0..lanes {
-        best[k] =
-          max(best[k], key(min(common_length(low_changes[k], high_changes[k]), depth[k]), depth[k]))
+        best[k] = max(best[k], key(min(lengths[k], depth[k]), depth[k]))
       }
     }
 
     for k in 0..lanes {
-      results[first + k] = note_for(best[k], lane_size, false, at[k], candidates) | dictionary_bit
+      invariant every i in 0..first + k {
+        is_found_in_dictionary(finding_in(results[i]), text, start + threads[i], dictionary)
+      }
+
+      note = note_for(best[k], lane_size, false, at[k], candidates)
+      results[first + k] = note | dictionary_bit
+      prove is_found_in_dictionary(finding_in(note | dictionary_bit), text, at[k], dictionary) by {
+        flags_keep_finding(note)
+        unfold is_found_in_dictionary(finding_in(note | dictionary_bit), text, at[k], dictionary)
+      }
     }
   }
 }
@@ -342,13 +515,23 @@ simd fn search_dictionary(
 // Returns how many go on.
 fn advance(threads: [u32], results: [Note], edit notes: [Note], edit going_on: [u32]) -> Int {
   require threads.size == results.size, threads.size <= going_on.size
+  claim every at in 0..notes.size {
+    finding_in(notes[at]) == finding_in((old notes)[at])
+      or is_noted(finding_in(notes[at]), at, threads, results)
+  }
 
   var count = 0
   for i, at in threads {
+    invariant every other in 0..notes.size {
+      finding_in(notes[other]) == finding_in((old notes)[other])
+        or is_noted(finding_in(notes[other]), other, threads, results)
+    }
+
     notes[at] = results[i]
     next = Int(at) + step_of(results[i])
     before = notes[next]
     notes[next] = before | taken_bit
+    proof flags_keep_finding(before)
     going_on[count] = u32(next)
     count += Int(before == 0)
   }

@@ -210,7 +210,9 @@ inline fn best_at(
     source = dictionary.size - depth
     length = common_length(dictionary.bytes, source, text.bytes, at, min(limit, depth))
     best.keep_longer(length, distance)
-    depth = dictionary.links.distance(source, dictionary.size)
+
+    // Only a link that has wrapped leads nearer, and there's no copy there.
+    depth = max(depth, dictionary.links.distance(source, dictionary.size))
   }
 
   best
