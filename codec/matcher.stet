@@ -1,11 +1,19 @@
 // Finds the repeats in a text by searching its hash chains.
 
+part proofs/matcher
+
 import cpu/simd512
 import ./chains {
   Chains, max_dictionary_probes, max_distance, max_probes, min_length, same_bytes, vector_size,
+  bit_at, dictionary_link_of, is_candidate, is_repeat, max_batch_size,
 }
 import ./lookahead {
-  Lookahead, Note, distance_of, is_from_dictionary, is_settled, length_of, step_of,
+  Lookahead, Note, distance_of, is_from_dictionary, is_settled, length_of, step_of, Finding,
+  best_beside_batch, best_in_batch, finding_in, is_sound, lane_size, source_in_batch,
+}
+import ./proofs/search {
+  about_common, best_in_dictionary, best_in_text, best_of, common, common_in_part, common_splits,
+  depth_of, distance_in, is_same, length_in, rank, source_of,
 }
 
 pub const max_length = 1 << 16
@@ -26,8 +34,14 @@ pub type Matcher {
   found: List<Match> = [],
   count: Size = 0,
 }
+  claim @count <= @found.size
 
 pub fn Matcher.new() -> Matcher { Matcher {} }
+
+// Whether its notes, if it has any, are about these chains.
+pub spec fn Matcher.is_for(self, text: Chains, dictionary: Chains) -> Bool {
+  @ahead.is_sound(text, dictionary)
+}
 
 // The copies to make in the block that was last searched.
 pub fn Matcher.matches(self) -> [Match] { @found[..@count] }
@@ -45,6 +59,14 @@ pub simd fn Matcher.search(
   end: Size,
 ) {
   require origin <= start <= end <= text.size
+  spec own = part_of(old text, origin, end)
+  spec is_batch = start == origin
+    and is_in_batch(old text, origin, end, dictionary)
+    and (old self).is_for(old text, dictionary)
+
+  // A text in a batch gets the copies that it would get with nothing beside it.
+  claim if is_batch { @matches() == copies_in(own, dictionary) }
+  claim if is_batch { identical(text, old text) and @is_for(text, dictionary) }
 
   simd512.enable()
   if end > text.linked {
@@ -55,28 +77,69 @@ pub simd fn Matcher.search(
   @count = 0
   var at = start, literal_start = start
   loop {
+    invariant if is_batch { origin <= literal_start <= at and @is_for(text, dictionary) }
+    invariant if is_batch {
+      @found[..@count] + copies_from(own, at - origin, literal_start - origin, dictionary)
+        == copies_in(own, dictionary)
+    }
+
     var next = next_set(text.candidates, at, end)
+    proof if is_batch {
+      unset_bits_are_new(text, own, origin, at, next, dictionary)
+      if next + min_length > end {
+        new_bytes_end_text(own, at - origin, next - origin, literal_start - origin, dictionary)
+      }
+    }
+
     if next + min_length > end { return }
 
     if at == literal_start {
       if next >= @ahead.end { @ahead.move_to(next, text, dictionary) }
       (next, literal_start) = if dictionary.is_searchable() {
-        @follow_notes(next, literal_start, origin, end)
+        @follow_notes(next, literal_start, origin, end, proof_only(text), proof_only(dictionary))
       } else {
-        @follow_notes(next, literal_start, none, end)
+        @follow_notes(next, literal_start, none, end, proof_only(text), proof_only(dictionary))
       }
 
       at = literal_start
+      spec noted = next
       next = next_set(text.candidates, next, end)
+      proof if is_batch {
+        unset_bits_are_new(text, own, origin, noted, next, dictionary)
+        prove are_new(own, at - origin, next - origin, dictionary)
+        if next + min_length > end {
+          new_bytes_end_text(own, at - origin, next - origin, literal_start - origin, dictionary)
+        }
+      }
+
       if next + min_length > end { return }
     }
 
-    // The longer that nothing has matched, the more is skipped, so noise passes quickly.
-    at = max(at, min(next, literal_start + literals_per_skip))
-    while at < next { at += 1 + (at - literal_start) / literals_per_skip }
+    prove if is_batch {
+      origin <= literal_start <= at <= next
+        and @is_for(text, dictionary)
+        and bit_at(text.candidates, next)
+    }
+
+    prove if is_batch { are_new(own, at - origin, next - origin, dictionary) }
+    prove if is_batch {
+      @found[..@count] + copies_from(own, at - origin, literal_start - origin, dictionary)
+        == copies_in(own, dictionary)
+    }
+
+    at = skip_to(
+      next,
+      at,
+      literal_start,
+      proof_only(own),
+      proof_only(origin),
+      proof_only(dictionary),
+    )
     if at > next { continue }
 
     var best = best_at(text, dictionary, origin, at, min(max_length, end - at))
+    proof unfold copies_from(own, at - origin, literal_start - origin, dictionary)
+    prove if is_batch { best.is_rank(best_of(own, at - origin, dictionary)) }
     if best.distance == 0 {
       at += 1 + (at - literal_start) / literals_per_skip
       continue
@@ -84,9 +147,24 @@ pub simd fn Matcher.search(
 
     // A repeat may have started in bytes that were skipped, or that found no match of their own.
     lowest = max(literal_start, origin + best.distance)
+    spec first = best
     while at > lowest and text.bytes[at - 1] == text.bytes[at - 1 - best.distance] {
+      invariant best.distance == first.distance
+      invariant if is_batch {
+        literal_start <= at <= next and at + best.length == next + first.length
+      }
+
+      invariant if is_batch {
+        copy_start(own, at - origin, literal_start - origin, best.distance)
+          == copy_start(own, next - origin, literal_start - origin, best.distance)
+      }
+
       at -= 1
       best.length = min(best.length + 1, max_length)
+    }
+
+    prove if is_batch {
+      at - origin == copy_start(own, next - origin, literal_start - origin, best.distance)
     }
 
     @make_room(1)
@@ -96,13 +174,60 @@ pub simd fn Matcher.search(
       distance: u32(best.distance),
     }
 
+    prove if is_batch {
+      copies_from(own, next - origin, literal_start - origin, dictionary)
+        == [@found[@count]]
+          + copies_from(own, at + best.length - origin, at + best.length - origin, dictionary)
+    }
+
     @count += 1
     at += best.length
     literal_start = at
   }
 }
 
+// Goes on to `next`, or steps over it. The longer that nothing has matched, the more is skipped, so
+// noise passes quickly.
+inline fn skip_to(
+  next: Int,
+  from: Int,
+  literal_start: Int,
+  text: ProofOnly<List<u8>>,
+  origin: ProofOnly<Int>,
+  dictionary: ProofOnly<Chains>,
+) -> Int {
+  spec is_new = origin <= literal_start <= from <= next
+    and are_new(text, from - origin, next - origin, dictionary)
+  claim result >= next
+  claim if is_new {
+    copies_from(text, result - origin, literal_start - origin, dictionary)
+      == copies_from(text, from - origin, literal_start - origin, dictionary)
+  }
+
+  var at = max(from, min(next, literal_start + literals_per_skip))
+  proof if is_new and at > from {
+    new_bytes_are_passed(text, from - origin, at - origin, literal_start - origin, dictionary)
+  }
+
+  while at < next {
+    invariant if is_new {
+      from <= at
+        and copies_from(text, at - origin, literal_start - origin, dictionary)
+          == copies_from(text, from - origin, literal_start - origin, dictionary)
+    }
+
+    proof unfold copies_from(text, at - origin, literal_start - origin, dictionary)
+    at += 1 + (at - literal_start) / literals_per_skip
+  }
+
+  at
+}
+
 inline fn Matcher.make_room(edit self, more: Int) {
+  claim @count == old @count,
+    @found[..@count] == (old @found)[..@count],
+    identical(@ahead, old @ahead)
+
   if @count + more > @found.size {
     @found.grow_by(max(@count, 64), Match { literal_count: 0, length: 0, distance: 0 })
   }
@@ -116,13 +241,50 @@ inline fn Matcher.follow_notes(
   first_literal: Size,
   origin: Size?,
   end: Size,
+  text: ProofOnly<Chains>,
+  dictionary: ProofOnly<Chains>,
 ) -> (Int, Int) {
+  spec start = origin else 0
+  spec own = part_of(text, start, end)
+  spec is_batch = origin is not none
+    and is_in_batch(text, start, end, dictionary)
+    and (old self).is_for(text, dictionary)
+    and start <= first_literal <= from
+    and bit_at(text.candidates, from)
+    and are_new(own, first_literal - start, from - start, dictionary)
+  spec all = (old @found)[..old @count]
+    + copies_from(own, first_literal - start, first_literal - start, dictionary)
+  claim identical(@ahead, old @ahead)
+  claim if is_batch {
+    start <= result.1 <= result.0 and are_new(own, result.1 - start, result.0 - start, dictionary)
+  }
+
+  claim if is_batch {
+    @found[..@count] + copies_from(own, result.1 - start, result.1 - start, dictionary) == all
+  }
+
   @make_room(1)
   notes = @ahead.notes[..]
   base = @ahead.start
   var at = from - base, literal_start = first_literal - base, count = @count
   edit found = @found[..]
   while count < found.size {
+    spec offset = base - start
+
+    invariant 0 <= count <= found.size
+    invariant if is_batch {
+      start <= base + literal_start <= base + at and bit_at(text.candidates, base + at)
+    }
+
+    invariant if is_batch {
+      are_new(own, offset + literal_start, offset + at, dictionary)
+    }
+
+    invariant if is_batch {
+      found[..count] + copies_from(own, offset + literal_start, offset + literal_start, dictionary)
+        == all
+    }
+
     note = notes[at]
     literal_count = at - literal_start
     if not is_settled(note) or not (0 <= literal_count <= literals_per_skip) { break }
@@ -137,12 +299,26 @@ inline fn Matcher.follow_notes(
       if not (0 <= distance <= max_distance) { break }
     }
 
+    proof if is_batch {
+      spec finding = Finding {
+        length,
+        distance: distance_of(note),
+        step: step_of(note),
+        is_from_dictionary: is_from_dictionary(note),
+      }
+
+      prove finding_in(note) == finding by { unfold finding_in(note) }
+      prove distance == finding.distance + if finding.is_from_dictionary { offset + at } else { 0 }
+      note_is_search(text, own, start, offset + at, offset + literal_start, finding, dictionary)
+    }
+
     found[count] = Match {
       literal_count: u32(literal_count),
       length: u32(length),
       distance: u32(distance),
     }
 
+    prove found[count] == match_of(literal_count, length, distance)
     count += Int(length > 0)
     literal_start = if length > 0 { copy_end } else { literal_start }
     at += step_of(note)
@@ -154,9 +330,15 @@ inline fn Matcher.follow_notes(
 
 // Returns the first set bit from `from` on, or at least `end` if there's none before that.
 inline fn next_set(bits: [u8], from: Size, end: Size) -> Int {
+  claim from <= result, result >= end or bit_at(bits, result)
+  claim every at in from..min(result, end) { not bit_at(bits, at) }
+
   var at = from
   while at < end {
+    invariant from <= at, every other in from..at { not bit_at(bits, other) }
+
     word = bits.load_le64(at >> 3) >> (at & 7)
+    proof lookahead.word_has_bits(bits, at)
     if word != 0 { return at + word.trailing_zeros() }
     at += 56
   }
@@ -171,44 +353,185 @@ inline fn best_at(
   at: Size,
   limit: Int,
 ) -> Candidate {
+  spec own = part_of(text, origin, at + limit)
+  spec is_batch = is_in_batch(text, origin, at + limit, dictionary)
+    and origin <= at
+    and limit >= min_length
+    and bit_at(text.candidates, at)
+  claim if is_batch { result.is_rank(best_of(own, at - origin, dictionary)) }
+
+  prove if is_batch { text.holds_at(own, origin, at - origin, dictionary) } by {
+    unfold text.holds(own, origin, dictionary)
+  }
+
+  proof unfold best_of(own, at - origin, dictionary)
+  prove if at >> 3 < text.repeats.size {
+    bit_at(text.repeats, at) == ((text.repeats[at >> 3] >> (at & 7)) & 1 == 1)
+  }
+
   var best = Candidate {}
   if (text.repeats[at >> 3] >> (at & 7)) & 1 == 1 {
-    bytes = text.bytes[..]
-    var source = at, distances = [0; max_probes], lengths = [0; max_probes]
-    for probe in 0..max_probes {
-      distances[probe] = text.links.distance(source, at)
-      source = at - distances[probe]
-      lengths[probe] = same_bytes(bytes, source, bytes, at)
-    }
-
-    for probe in 0..max_probes {
-      distance = distances[probe]
-      var length = lengths[probe]
-      if length == vector_size {
-        // A longer copy has to get past the end of the best one so far.
-        last = at + best.length - 3
-        is_worth_measuring =
-          distance > 0 and bytes.load_le32(last - distance) == bytes.load_le32(last)
-        length = if is_worth_measuring {
-          common_length(bytes, at - distance, bytes, at, limit)
-        } else {
-          0
-        }
-      }
-
-      best.keep_longer(min(length, limit), distance)
-    }
+    best = search_text(text, proof_only(dictionary), proof_only(origin), at, limit)
   }
 
   if best.distance > 0 or not dictionary.is_searchable() { return best }
 
-  var depth = text.dictionary_links.distance(at, dictionary.size)
-  for _ in 0..max_dictionary_probes {
+  search_dictionary(text, dictionary, origin, at, limit)
+}
+
+inline fn search_text(
+  text: Chains,
+  dictionary: ProofOnly<Chains>,
+  origin: ProofOnly<Int>,
+  at: Size,
+  limit: Int,
+) -> Candidate {
+  spec own = part_of(text, origin, at + limit)
+  spec is_batch = is_in_batch(text, origin, at + limit, dictionary)
+    and origin <= at
+    and limit >= min_length
+    and is_repeat(own, at - origin)
+  claim if is_batch { result.is_rank(best_in_text(own, at - origin, max_probes)) }
+
+  bytes = text.bytes[..]
+  var source = at, distances = [0; max_probes], lengths = [0; max_probes]
+  for probe in 0..max_probes {
+    invariant source == source_in_batch(text, at, probe)
+    invariant every i in 0..probe {
+      distances[i] == at - source_in_batch(text, at, i + 1)
+        and lengths[i] == common(bytes, at - distances[i], bytes, at, vector_size)
+    }
+
+    distances[probe] = text.links.distance(source, at)
+    source = at - distances[probe]
+    lengths[probe] = same_bytes(bytes, source, bytes, at)
+  }
+
+  var best = Candidate {}
+  for probe in 0..max_probes {
+    invariant if is_batch { best.is_rank(best_in_text(own, at - origin, probe)) }
+    invariant if is_batch {
+      best.distance <= at - origin - source_of(own, at - origin, probe)
+    }
+
+    distance = distances[probe]
+    spec whole = common(own, at - origin - distance, own, at - origin, limit)
+    proof if is_batch {
+      chain_stays_in_text(text, own, origin, at - origin, probe + 1, dictionary)
+      chains.repeat_has_link(own, at - origin)
+      prove 0 < distance == at - origin - source_of(own, at - origin, probe + 1),
+        best.distance <= distance
+      comparison_stays_in_text(
+        bytes,
+        origin,
+        own,
+        at - origin - distance,
+        bytes,
+        origin,
+        own,
+        at - origin,
+        vector_size,
+      )
+      common_in_part(
+        bytes,
+        origin,
+        own,
+        at - origin - distance,
+        bytes,
+        origin,
+        own,
+        at - origin,
+        limit,
+      )
+    }
+
+    var length = lengths[probe]
+    if length == vector_size {
+      // A longer copy has to get past the end of the best one so far.
+      last = at + best.length - 3
+      is_worth_measuring =
+        distance > 0 and bytes.load_le32(last - distance) == bytes.load_le32(last)
+      proof if is_batch and whole > best.length {
+        about_common(bytes, at - distance, bytes, at, limit)
+        prove every i in 0..4 { bytes[last - distance + i] == bytes[last + i] } by {
+          prove is_same(
+            bytes,
+            last - distance + i,
+            bytes,
+            (last - distance + i) - (at - distance) + at,
+          )
+        }
+
+        prove is_worth_measuring
+      }
+
+      length = if is_worth_measuring {
+        common_length(bytes, at - distance, bytes, at, limit)
+      } else {
+        0
+      }
+    }
+
+    prove if is_batch {
+      max(min(length, limit), best.length) == max(whole, best.length)
+    }
+
+    best.keep_longer(min(length, limit), distance)
+  }
+
+  best
+}
+
+inline fn search_dictionary(
+  text: Chains,
+  dictionary: Chains,
+  origin: Size,
+  at: Size,
+  limit: Int,
+) -> Candidate {
+  spec own = part_of(text, origin, at + limit)
+  spec link = dictionary_link_of(own, at - origin, dictionary)
+  spec is_batch = is_in_batch(text, origin, at + limit, dictionary)
+    and origin <= at
+    and limit >= min_length
+    and text.dictionary_links.at(at) == link
+  spec in_all = best_in_dictionary(own, at - origin, dictionary, max_dictionary_probes)
+  claim if is_batch {
+    result.is_rank(if length_in(in_all) < min_length { 0 } else { in_all - (at - origin) })
+  }
+
+  var best = Candidate {}, depth = text.dictionary_links.distance(at, dictionary.size)
+  for probe in 0..max_dictionary_probes {
+    spec so_far = best_in_dictionary(own, at - origin, dictionary, probe)
+
+    invariant if is_batch {
+      depth == depth_of(dictionary, link, probe) and best.distance <= depth + at - origin
+    }
+
+    invariant if is_batch {
+      best.is_rank(if length_in(so_far) < min_length { 0 } else { so_far - (at - origin) })
+    }
+
     distance = depth + at - origin
     if distance > max_distance { break }
 
     source = dictionary.size - depth
     length = common_length(dictionary.bytes, source, text.bytes, at, min(limit, depth))
+    proof if is_batch {
+      comparison_stays_in_text(
+        dictionary.bytes,
+        0,
+        dictionary.bytes,
+        source,
+        text.bytes,
+        origin,
+        own,
+        at - origin,
+        min(limit, depth),
+      )
+      prove length == min(common(dictionary.bytes, source, own, at - origin, limit), depth)
+    }
+
     best.keep_longer(length, distance)
 
     // Only a link that has wrapped leads nearer, and there's no copy there.
@@ -224,14 +547,28 @@ inline fn Candidate.keep_longer(edit self, length: Int, distance: Int) {
 }
 
 inline fn common_length(earlier: [u8], source: Int, text: [u8], at: Int, limit: Int) -> Int {
+  claim if limit >= 0 { result == common(earlier, source, text, at, limit) }
+
+  // Comparing may go a little past the limit.
+  spec far = max(limit, 0) + 2 * vector_size
+  spec whole = common(earlier, source, text, at, far)
   var length = same_bytes(earlier, source, text, at)
+  proof common_splits(earlier, source, text, at, vector_size, far)
   if length == vector_size {
     while length < limit {
+      invariant 0 <= length <= whole
+
       more = same_bytes(earlier, source + length, text, at + length)
+      proof {
+        common_splits(earlier, source, text, at, length, far)
+        common_splits(earlier, source + length, text, at + length, vector_size, far - length)
+      }
+
       length += more
       if more < vector_size { break }
     }
   }
 
+  proof common_splits(earlier, source, text, at, max(limit, 0), far)
   min(length, limit)
 }

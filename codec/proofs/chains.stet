@@ -389,3 +389,39 @@ proof fn mark_in_strip(start: Size, k: Size, hash: u32) {
   unfold mark_for(start + k, hash)
   unfold bit_for(hash)
 }
+
+// A filter never misses bytes that have come before.
+pub proof fn filter_has_repeats(text: [u8], earlier: Int, at: Int) {
+  require 0 <= earlier < at <= text.size - min_length
+  require every i in 0..min_length { text[earlier + i] == text[at + i] }
+  claim is_repeat(text, at)
+
+  prove hash_in(text, earlier) == hash_in(text, at)
+
+  filter_keeps_bit(text, earlier, at)
+  unfold is_repeat(text, at)
+}
+
+proof fn filter_keeps_bit(text: [u8], earlier: Int, end: Int) {
+  require 0 <= earlier < end
+  claim filter_in(text, end, slot_at(text, earlier, shift_for(text.size)))
+      & bit_for(hash_in(text, earlier))
+    != 0
+
+  if earlier < end - 1 { filter_keeps_bit(text, earlier, end - 1) }
+}
+
+pub proof fn repeat_has_link(text: [u8], at: Int) {
+  require is_repeat(text, at), at >= 0
+  claim link_of(text, at) < at
+
+  unused_slot_is_empty(text, at, slot_at(text, at, shift_for(text.size)))
+  unfold is_repeat(text, at)
+  unfold link_of(text, at)
+}
+
+proof fn unused_slot_is_empty(text: [u8], end: Int, slot: Int) {
+  claim if last_in(text, end, slot) < 0 { filter_in(text, end, slot) == 0 }
+
+  if end > 0 { unused_slot_is_empty(text, end - 1, slot) }
+}

@@ -116,7 +116,7 @@ pub proof fn word_has_bits(bits: [u8], at: Int) {
 
   spec word = bits.load_le64(at >> 3) >> (at & 7)
   claim every other in at..at + min(word.trailing_zeros(), 56) { not bit_at(bits, other) }
-  claim if word != 0 { bit_at(bits, at + word.trailing_zeros()) }
+  claim if word != 0 { is_next_set(bits, at, at + word.trailing_zeros()) }
   claim (word | (1 << 56)).trailing_zeros() == min(word.trailing_zeros(), 56)
 
   prove every k in 0..64 {
