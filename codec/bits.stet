@@ -10,6 +10,9 @@ pub type Writer { at: Size = 0, pending: u64 = 0, pending_bits: Int = 0 }
 
 pub fn Writer.new() -> Writer { Writer {} }
 
+// How many bits have been put.
+pub spec fn Writer.position(self) -> Int { 8 * @at + @pending_bits }
+
 // At most `max_bits` may be put between flushes.
 pub inline fn Writer.put(edit self, value: u64, width: Int) {
   @pending |= value << @pending_bits
@@ -32,10 +35,13 @@ pub inline fn Writer.write_all<n>(
   edit buffer: [u8],
 ) {
   require 0 <= @pending_bits < 8
+  claim @position() == (old self).position() + widths.sum()
 
   edit room = buffer[@at..@at + 8 * n + 8]
   var at = 0, pending = @pending, pending_bits = @pending_bits
   for k in 0..n {
+    invariant 0 <= pending_bits < 8, 8 * at + pending_bits == @pending_bits + widths[..k].sum()
+
     pending |= values[k] <<% pending_bits
     total = pending_bits + widths[k]
     room.store_le64(at, pending)
@@ -48,7 +54,7 @@ pub inline fn Writer.write_all<n>(
 }
 
 // How many bytes the flushed bits take.
-pub fn Writer.size(self) -> Int { @at + Int(@pending_bits > 0) }
+pub fn Writer.size(self) -> Int { @at + ((@pending_bits + 7) >> 3) }
 
 // Reads zeros past the end of its bytes, so that a loop needn't test for the end at each field.
 pub type Reader { bytes: [u8], pub readonly position: Size = 0 }

@@ -1,5 +1,7 @@
 // Writes the bits of one coded block.
 
+part proofs/encoder
+
 import masks
 import ./bits
 import ./built_in
@@ -17,19 +19,33 @@ pub fn most_bytes(block: Tokens) -> Int {
 // Writes a block's code, and then its literals and copies, and returns their size. The block is the
 // first `size` bytes.
 pub simd fn write_block(bytes: [u8], size: Size, block: Tokens, edit buffer: [u8]) -> Int {
-  var writer = bits.Writer()
-  if may_gain_from_own_code(bytes, size) and own_code(block.counts()) is some(words) {
-    writer.put(1, 1)
-    symbols.describe(words, (value, width) => {
-      writer.put(value, width)
-      writer.flush(edit buffer)
-    })
+  claim if size <= bytes.size { result == coded_size(bytes[..size], block.list()) }
 
-    block.write(tokens.spellings_of(words), writer, edit buffer)
+  proof if size <= bytes.size { unfold coded_size(bytes[..size], block.list()) }
+  if may_gain_from_own_code(bytes, size)
+      and own_code(tokens.counts_of(block.list())) is some(words) {
+    description = description_of(words)
+    buffer[..symbols.count].copy_from(description.bytes)
+    block.write(tokens.spellings_of(words), description.writer, edit buffer)
   } else {
+    var writer = bits.Writer()
     writer.put(0, 1)
     block.write(built_in_spellings, writer, edit buffer)
   }
+}
+
+// The start of a block that has its own code, and a writer that goes on from there.
+data Description { bytes: [u8; symbols.count], writer: bits.Writer }
+
+simd fn description_of(words: [Word]) -> Description {
+  var bytes = [u8(0); symbols.count], writer = bits.Writer()
+  writer.put(1, 1)
+  symbols.describe(words, (value, width) => {
+    writer.put(value, width)
+    writer.flush(edit bytes)
+  })
+
+  Description { bytes, writer }
 }
 
 // Returns a code that's made from a block's statistics alone, if it beats the built-in one.
@@ -70,6 +86,8 @@ inline fn words_in_use(counts: Counts) -> List<Word> {
 // Building a code takes a microsecond, and describing it takes some 40 bytes. A short block only
 // wins that back if the built-in code suits it badly, as with digits or another alphabet.
 inline fn may_gain_from_own_code(bytes: [u8], size: Size) -> Bool {
+  claim if size <= bytes.size { result == may_gain(bytes[..size]) }
+
   if size < 100 { return false }
   size >= 4096 or built_in_bits(bytes, size) > 6 * size
 }
@@ -84,25 +102,41 @@ fn built_in_lengths_from(first: Size) -> [u8; 64] {
   lengths
 }
 
+inline fn built_in_length(byte: u8) -> u8 {
+  ascii = if byte < 64 { low_lengths[byte & 63] } else { high_lengths[byte & 63] }
+  if byte < 128 { ascii } else { built_in.lengths[128] }
+}
+
 // What the first `size` bytes would cost as literals. They're followed by padding.
 inline fn built_in_bits(bytes: [u8], size: Size) -> Int {
   require size < 4096
+  spec text = bytes.first_items(size)
+  claim if size <= bytes.size { result == literal_bits(text, 64) }
 
   var totals = [u16(0); 64]
   for first in 0..size by 64 {
+    invariant every k in 0..64 { totals[k] == column_bits(text, k, first / 64) }
+
     row = bytes[first..first + 64]
     count = u8(min(size - first, 64))
     var lengths = [u8(0); 64]
     for k in 0..64 {
-      ascii = if row[k] < 64 { low_lengths[row[k] & 63] } else { high_lengths[row[k] & 63] }
-      length = if row[k] < 128 { ascii } else { built_in.lengths[128] }
+      invariant every j in 0..k { lengths[j] == bits_at(text, first + j) }
+
+      length = built_in_length(row[k])
       lengths[k] = if u8(k) < count { length } else { 0 }
+      proof unfold bits_at(text, first + k)
     }
 
     for k in 0..64 { totals[k] += lengths[k] }
   }
 
   var total = u32(0)
-  for k in 0..64 { total += totals[k] }
+  for k in 0..64 {
+    invariant if size <= bytes.size { total == literal_bits(text, k) }
+
+    total += totals[k]
+  }
+
   total
 }

@@ -24,6 +24,13 @@ const literals_per_skip = 64
 // Stands for `literal_count` bytes as they are, and then `length` bytes from `distance` back.
 pub data Match { literal_count: u32, length: u32, distance: u32 }
 
+// How many bytes some copies and the literals before them stand for.
+pub spec fn covered(matches: [Match]) -> Int {
+  claim result >= 0
+
+  matches.sum(found => Int(found.literal_count) + found.length)
+}
+
 // The best copy that's been found for one position. Its distance is 0 if there's none.
 type Candidate { length: Int = min_length - 1, distance: Int = 0 }
 

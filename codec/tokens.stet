@@ -1,10 +1,12 @@
 // A block's literals and copies as one flat list, so that counting and writing them needs no branch
 // on which is next.
 
+part proofs/tokens
+
 import cpu/simd
 import ./bits { FieldWidth }
 import ./chains { min_length }
-import ./matcher { Match }
+import ./matcher { Match, covered }
 import ./prefix_code { Word }
 import ./symbols { first_distance, first_length }
 
@@ -50,35 +52,83 @@ pub type Tokens {
   pub readonly count: Size = 0,
   pub readonly copy_count: Size = 0,
 }
+  claim @count <= @all.size
+  claim every at in @count..min(@count + row_size, @all.size) { @all[at] == no_token }
 
 pub fn Tokens.new() -> Tokens { Tokens {} }
 
+pub inline fn Tokens.list(self) -> [Token] { @all[..@count] }
+
 // Replaces the tokens with those of the first `size` bytes, which are followed by padding.
 pub inline fn Tokens.set(edit self, bytes: [u8], size: Size, matches: [Match]) {
+  claim if covered(matches) <= size <= bytes.size { @list() == tokens_of(bytes[..size], matches) }
+
   @copy_count = matches.size
   @count = size - matches.sum(found => Int(found.length) - 2)
   @all.grow_to(@count + row_size, 0)
-  (at, next) = add_copies(bytes, matches, edit @all)
+  (at, next) = add_copies(bytes, proof_only(size), matches, edit @all)
+  prove @count == next + size - at
   copy_literals(bytes[at..], size - at, edit @all[next..])
+  prove if covered(matches) <= size <= bytes.size {
+    @all[next..@count] == literals(bytes[..size], at, size)
+  }
+
+  prove if covered(matches) <= size <= bytes.size {
+    @all[..@count] == tokens_of(bytes[..size], matches)
+  }
+
   edit rest = @all[@count..@count + row_size]
   for k in 0..row_size { rest[k] = no_token }
 }
 
 // Adds each copy and the literals before it. Returns how many bytes and tokens those make.
-simd fn add_copies(bytes: [u8], matches: [Match], edit tokens: [Token]) -> (Size, Size) {
+simd fn add_copies(
+  bytes: [u8],
+  size: ProofOnly<Size>,
+  matches: [Match],
+  edit tokens: [Token],
+) -> (Size, Size) {
+  spec fits = covered(matches) <= size <= bytes.size
+  claim result.0 == covered(matches), result.1 <= tokens.size
+  claim result.0 - result.1 == matches.sum(found => Int(found.length) - 2)
+  claim if fits { tokens[..result.1] == copy_tokens(bytes[..size], matches) }
+
   var at: Size = 0, next: Size = 0
-  for found in matches {
+  for i, found in matches {
+    invariant at == covered(matches[..i]), next <= tokens.size
+    invariant at - next == matches[..i].sum(other => Int(other.length) - 2)
+    invariant if fits { tokens[..next] == copy_tokens(bytes[..size], matches[..i]) }
+
+    spec (first_at, first_next, before) = (at, next, tokens[..next])
+    prove at + found.literal_count + found.length == covered(matches[..i + 1]) <= covered(matches)
     var count = Int(found.literal_count)
     while count > literal_step {
+      invariant count >= 0,
+        at + count == first_at + found.literal_count,
+        at - next == first_at - first_next
+      invariant first_next <= next <= tokens.size, tokens[..first_next] == before
+      invariant every k in first_next..next { tokens[k] == bytes.get(k - first_next + first_at) }
+
       copy_row(bytes[at..at + literal_step], edit tokens[next..next + literal_step])
       (at, next, count) = (at + literal_step, next + literal_step, count - literal_step)
     }
 
     edit row = tokens[next..next + literal_step + 2]
     copy_row(bytes[at..at + literal_step], edit row)
-    row[count] =
-      short_lengths.get(found.length) else number_token(first_length, found.length - min_length)
-    row[count + 1] = number_token(first_distance, found.distance - 1)
+    row[count] = length_token(found)
+    row[count + 1] = distance_token(found)
+    prove tokens[..first_next] == before
+    prove tokens[next + count..next + count + 2] == pair_for(found) by { unfold pair_for(found) }
+    prove if fits {
+      tokens[first_next..next + count] == literals(bytes[..size], first_at, at + count)
+    }
+
+    prove if fits {
+      tokens[..next + count + 2]
+        == before + literals(bytes[..size], first_at, at + count) + pair_for(found)
+    }
+
+    prove matches[..i + 1][..i] == matches[..i]
     (at, next) = (at + count + found.length, next + count + 2)
   }
 
@@ -87,18 +137,31 @@ simd fn add_copies(bytes: [u8], matches: [Match], edit tokens: [Token]) -> (Size
 
 // These write past the literals' end, where the next tokens will go.
 inline fn copy_literals(bytes: [u8], count: Int, edit tokens: [Token]) {
+  claim every at in 0..count {
+    at < min(bytes.size, tokens.size) and tokens[at] == bytes[at]
+  }
+
   for at in 0..count by row_size {
-    literals = bytes[at..at + row_size]
+    invariant at <= min(bytes.size, tokens.size), every k in 0..at { tokens[k] == bytes[k] }
+
+    from = bytes[at..at + row_size]
     edit row = tokens[at..at + row_size]
-    for k in 0..row_size { row[k] = literals[k] }
+    for k in 0..row_size { row[k] = from[k] }
   }
 }
 
-inline fn copy_row(literals: [u8], edit row: [Token]) {
-  require literals.size >= literal_step, row.size >= literal_step
+inline fn copy_row(from: [u8], edit row: [Token]) {
+  require from.size >= literal_step, row.size >= literal_step
+  claim every k in 0..literal_step { row[k] == from[k] }
 
-  for k in 0..literal_step { row[k] = literals[k] }
+  for k in 0..literal_step { row[k] = from[k] }
 }
+
+inline fn length_token(found: Match) -> Token {
+  short_lengths.get(found.length) else number_token(first_length, found.length - min_length)
+}
+
+inline fn distance_token(found: Match) -> Token { number_token(first_distance, found.distance - 1) }
 
 inline fn number_token(first_symbol: Int, number: u32) -> Token {
   u32((Int(number) << 16) + first_symbol + symbols.bucketed(number).bucket)
@@ -109,9 +172,9 @@ const short_lengths: List<Token> =
 
 inline fn symbol_of(token: Token) -> u32 { token & (symbol_range - 1) }
 
-pub fn Tokens.counts(self) -> Counts {
+pub fn counts_of(tokens: [Token]) -> Counts {
   var counts = [u32(0); symbol_range]
-  for token in @all[..@count] { counts[symbol_of(token)] += 1 }
+  for token in tokens { counts[symbol_of(token)] += 1 }
   counts
 }
 
@@ -122,12 +185,22 @@ pub inline fn Tokens.write(
   start: bits.Writer,
   edit buffer: [u8],
 ) -> Int {
+  claim result == (start.position() + width_in_rows(@list(), spellings) + 7).floor_div(8)
+
   simd.enable_gathers()
   var writer = copy start
   for first in 0..@count by row_size {
+    invariant writer.position() == start.position() + width_to(@list(), spellings, first)
+
     row = @all[first..first + row_size]
     var spelled = [u32(0); row_size], values = [u32(0); row_size]
     for k in 0..row_size { spelled[k] = spellings[symbol_of(row[k])] }
+    prove every k in 0..row_size {
+      width_of(spelled[k]) == width_at(@list(), spellings, first + k)
+    } by {
+      unfold width_at(@list(), spellings, first + k)
+    }
+
     for k in 0..row_size {
       // A number's offset in its bucket is its low bits.
       whole = (spelled[k] & 0xffff) | ((row[k] >> 16) <<% ((spelled[k] >> 16) & 15))
@@ -141,6 +214,12 @@ pub inline fn Tokens.write(
       pair_widths[k] = Int(width_of(spelled[2 * k])) + width_of(spelled[2 * k + 1])
     }
 
+    prove every k in 0..row_size / 2 {
+      pair_widths[k]
+        == width_to(@list(), spellings, first + 2 * (k + 1))
+          - width_to(@list(), spellings, first + 2 * k)
+    }
+
     var fours = [u64(0); row_size / 4], totals = [0; row_size / 4], widest = 0
     for k in 0..row_size / 4 {
       fours[k] = pairs[2 * k] | (pairs[2 * k + 1] <<% pair_widths[2 * k])
@@ -151,11 +230,19 @@ pub inline fn Tokens.write(
     if widest <= bits.max_bits {
       var four_widths: [FieldWidth; row_size / 4] = [0; row_size / 4]
       for k in 0..row_size / 4 { four_widths[k] = totals[k] }
+      proof fields_add_up(@list(), spellings, first, four_widths, 4, row_size / 4)
       writer.write_all(fours, four_widths, edit buffer)
     } else {
+      proof fields_add_up(@list(), spellings, first, pair_widths, 2, row_size / 2)
       writer.write_all(pairs, pair_widths, edit buffer)
+    }
+
+    prove writer.position() == start.position() + width_to(@list(), spellings, first + row_size)
+    prove if first + row_size >= @count {
+      first + row_size == (@count + row_size - 1) / row_size * row_size
     }
   }
 
+  prove writer.position() == start.position() + width_in_rows(@list(), spellings)
   writer.size()
 }

@@ -1,0 +1,71 @@
+// A block's tokens and their width, in terms of just its own bytes and copies.
+
+part of tokens
+
+pub spec fn tokens_of(text: [u8], matches: [Match]) -> [Token] {
+  copy_tokens(text, matches) + literals(text, covered(matches), text.size)
+}
+
+// The tokens up to the end of the last copy.
+spec fn copy_tokens(text: [u8], matches: [Match]) -> [Token] {
+  last = matches.last() else return []
+  before = matches[..matches.size - 1]
+  start = covered(before)
+  copy_tokens(text, before) + literals(text, start, start + last.literal_count) + pair_for(last)
+}
+
+spec fn literals(text: [u8], from: Int, to: Int) -> [Token] {
+  opaque
+
+  claim result.size == max(to - from, 0)
+  claim every i in 0..result.size { result[i] == (text.get(from + i) else 0) }
+
+  range_list(from, to).map(at => u32(text.get(at) else 0))
+}
+
+// Any function of the copy would do, so these are the code's own.
+spec fn pair_for(found: Match) -> [Token] {
+  opaque
+
+  claim result.size == 2
+
+  [length_token(found), distance_token(found)]
+}
+
+// How many bits the first `count` tokens take.
+pub spec fn width_to(tokens: [Token], spellings: Spellings, count: Int) -> Int {
+  if count <= 0 { return 0 }
+  width_to(tokens, spellings, count - 1) + width_at(tokens, spellings, count - 1)
+}
+
+spec fn width_at(tokens: [Token], spellings: Spellings, at: Int) -> Int {
+  opaque
+  width_of(spellings[symbol_of(tokens.get(at) else no_token)])
+}
+
+pub spec fn width_in_rows(tokens: [Token], spellings: Spellings) -> Int {
+  width_to(tokens, spellings, (tokens.size + row_size - 1) / row_size * row_size)
+}
+
+proof fn fields_add_up(
+  tokens: [Token],
+  spellings: Spellings,
+  first: Int,
+  widths: [Int],
+  each_has: Int,
+  count: Int,
+) {
+  require first >= 0, 0 <= count <= widths.size, each_has >= 0
+  require every k in 0..widths.size {
+    widths[k]
+      == width_to(tokens, spellings, first + each_has * (k + 1))
+        - width_to(tokens, spellings, first + each_has * k)
+  }
+
+  claim widths[..count].sum()
+    == width_to(tokens, spellings, first + each_has * count) - width_to(tokens, spellings, first)
+
+  if count > 0 {
+    fields_add_up(tokens, spellings, first, widths, each_has, count - 1)
+  }
+}
