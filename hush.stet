@@ -34,6 +34,8 @@ pub fn secret(bytes: [u8]) -> Span { Span { label: :secret, bytes } }
 
 // Packs the page that the spans make when they're joined in order.
 pub fn pack(spans: [Span]) -> List<u8> {
+  claim result.size == packed_size(spans)
+
   sizes = sizes_of(spans)
   compressed = compress(without_secrets(spans, sizes))
 
@@ -168,8 +170,12 @@ type OpenParts {
 data Sizes { template: Size, secrets: Size, holes: Size, visitor_spans: Size }
 
 fn sizes_of(spans: [Span]) -> Sizes {
+  claim result.secrets == secrets_size(spans)
+
   var template = 0, secrets = 0, holes = 0, visitor_spans = 0
-  for span in spans {
+  for at, span in spans {
+    invariant secrets == secrets_size(spans[..at])
+
     match span.label {
       :public => template += span.bytes.size
       :visitor => visitor_spans += 1
@@ -225,15 +231,23 @@ fn add_secrets(spans: [Span], edit packed: List<u8>) {
 const batch_size = 1 << 14
 
 fn compress(take parts: OpenParts) -> List<u8> {
+  claim result.size
+    == compressed_size((old parts).layout, (old parts).template, (old parts).visitor_texts)
+
   var output = compress_alone(take parts.layout, no_dictionary)
   (template_blocks, template) = compress_template(take parts.template)
   output.extend(template_blocks)
 
   var rest = parts.visitor_texts[..]
+  spec total = output.size + visitors_size(rest, template)
   while not rest.is_empty() {
+    invariant output.size + visitors_size(rest, template) == total
+
     count = batch_count(rest, template)
     if count > 0 {
       blocks.compress_batch(rest[..count], template, edit output)
+      prove visitors_size(rest[..count], template)
+        == rest[..count].sum(text => blocks.size_in_batch(text, template))
     } else {
       output.extend(compress_alone(rest[0], template))
     }
@@ -259,8 +273,14 @@ fn compress_alone(take text: List<u8>, dictionary: Chains) -> List<u8> {
 
 // How many of the first texts make the next batch.
 fn batch_count(texts: [[u8]], template: Chains) -> Size {
+  claim result <= texts.size, every text in texts[..result] { is_batched(text, template) }
+  claim chains.joined_size(texts[..result]) <= chains.max_batch_size
+  claim if result == 0 and texts.size > 0 { not is_batched(texts[0], template) }
+
   var size = 0
   for count, text in texts {
+    invariant size == chains.joined_size(texts[..count]), size <= chains.max_batch_size
+
     if size >= batch_size or not is_batched(text, template) { return count }
     size += text.size
   }

@@ -1,6 +1,7 @@
 // Writes and reads one text as a series of blocks, as FORMAT.md describes.
 
-import ./chains { Chains }
+import leb128
+import ./chains { Chains, joined_size, max_batch_size, min_length }
 import ./decoder
 import ./encoder
 import ./input { Input, UnpackError }
@@ -35,17 +36,46 @@ pub simd fn compress(edit text: Chains, dictionary: Chains) -> List<u8> {
 // Appends a block for each of some short texts. They're hashed and searched together, but each
 // one's copies read only itself and the dictionary.
 pub simd fn compress_batch(texts: [[u8]], dictionary: Chains, edit output: List<u8>) {
+  spec is_batch = joined_size(texts) <= max_batch_size and dictionary.size >= min_length
+  claim if is_batch {
+    output.size == old output.size + texts.sum(text => size_in_batch(text, dictionary))
+  }
+
   var batch = Chains.of_batch(texts, dictionary)
+  spec linked = batch
   var finder = Matcher(), block = Tokens(), start = 0, written = output.size
-  for text in texts {
+  for i, text in texts {
+    invariant start == joined_size(texts[..i])
+    invariant if is_batch {
+      identical(batch, linked) and finder.is_for(batch, dictionary)
+    }
+
+    invariant if is_batch {
+      written == old output.size + texts[..i].sum(other => size_in_batch(other, dictionary))
+    }
+
     end = start + text.size
+    prove if is_batch { batch.holds(text, start, dictionary) }
+    proof unfold batch.holds(text, start, dictionary)
+    proof matcher.copies_fit(text, dictionary)
     finder.search(edit batch, dictionary, start, start, end)
     written =
       add_block(batch.bytes[start..], text.size, finder.matches(), edit block, edit output, written)
+    proof unfold size_in_batch(text, dictionary)
     start = end
   }
 
-  output.truncate(written)
+  output.remove_range(written, output.size)
+}
+
+// What a text adds to a batch's blocks. This is told of no other text, or of where this one is.
+pub spec fn size_in_batch(text: [u8], dictionary: Chains) -> Int {
+  opaque
+  written_size(text, tokens.tokens_of(text, matcher.copies_in(text, dictionary)))
+}
+
+spec fn written_size(text: [u8], all: [u32]) -> Int {
+  leb128.encoding(2 * text.size + 1).size + min(encoder.coded_size(text, all), text.size)
 }
 
 // Writes the first `size` bytes at `at`, and returns where their block ends. The output is kept
@@ -58,6 +88,10 @@ inline fn add_block(
   edit output: List<u8>,
   at: Size,
 ) -> Size {
+  claim if matcher.covered(matches) <= size <= bytes.size {
+    result == at + written_size(bytes[..size], tokens.tokens_of(bytes[..size], matches))
+  }
+
   block.set(bytes, size, matches)
   output.grow_to(at + encoder.most_bytes(block), 0)
   write_block(bytes, size, block, edit output, at)
@@ -71,6 +105,8 @@ inline fn write_block(
   edit output: List<u8>,
   at: Size,
 ) -> Size {
+  claim if size <= bytes.size { result == at + written_size(bytes[..size], block.list()) }
+
   body_at = varint.store(edit output, at, 2 * size + 1)
   coded_size = encoder.write_block(bytes, size, block, edit output[body_at..])
   if coded_size < size { return body_at + coded_size }

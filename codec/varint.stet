@@ -1,9 +1,15 @@
 // Writes LEB128 numbers into a buffer that already has room for them.
 
+import leb128
+
 // Returns where the number ends.
 pub inline fn store(edit buffer: [u8], start: Size, number: Size) -> Size {
+  claim result == start + leb128.encoding(number).size
+
   var at = start, rest = number
   while rest >= 0x80 {
+    invariant at + leb128.encoding(rest).size == start + leb128.encoding(number).size
+
     buffer[at] = u8(rest & 0x7f) | 0x80
     at += 1
     rest >>= 7
@@ -14,5 +20,7 @@ pub inline fn store(edit buffer: [u8], start: Size, number: Size) -> Size {
 }
 
 pub inline fn size_of(number: Size) -> Int {
+  claim result == leb128.encoding(number).size
+
   if number < 0x80 { 1 } else { (u64(number).bit_width() + 6) / 7 }
 }

@@ -24,17 +24,93 @@ pub proof fn secrets_leave_no_trace(a: [Span], b: [Span]) {
 
 // Replacing the visitor span at `place` changes the packed length by an amount that's worked out
 // from just the public text and that span's old and new bytes. So it says nothing about a secret or
-// another visitor span. So far that's proved only of the plain version, in tests/plain.
+// another visitor span.
 pub proof fn visitor_spans_stand_alone(a: [Span], b: [Span], place: Size, template: [u8]) {
   require a.size == b.size, place < a.size, template == template_of(a)
   require a[place].label == :visitor, b[place].label == :visitor
   require every i in 0..a.size { i == place or identical(a[i], b[i]) }
-  tested claim pack(a).size - pack(b).size
-    == size_alone(a[place].bytes, template) - size_alone(b[place].bytes, template)
+
+  spec a_alone = [public(template), visitor(a[place].bytes)][..]
+  spec b_alone = [public(template), visitor(b[place].bytes)][..]
+  claim if pack(a) returns packed_a
+      and pack(b) returns packed_b
+      and pack(a_alone) returns packed_a_alone
+      and pack(b_alone) returns packed_b_alone {
+    packed_a.size - packed_b.size == packed_a_alone.size - packed_b_alone.size
+  }
+
+  same_template(a, b)
+  same_secrets_size(a, b)
+  one_visitor_differs(a, b, place, dictionary_of(template))
+  prove packed_size(a) - packed_size(b)
+    == visitor_size(a[place].bytes, dictionary_of(template))
+      - visitor_size(b[place].bytes, dictionary_of(template))
+  size_of_pair(template, a[place].bytes)
+  size_of_pair(template, b[place].bytes)
 }
 
-spec fn size_alone(text: [u8], template: [u8]) -> Int {
-  pack([public(template), visitor(text)]).size
+// The version, the secrets' part with its size, and the rest.
+spec fn packed_size(spans: [Span]) -> Int {
+  opaque
+  1
+    + leb128.encoding(secrets_size(spans)).size
+    + secrets_size(spans)
+    + compressed_size(layout_of(spans), template_of(spans), visitor_texts_of(spans))
+}
+
+spec fn compressed_size(layout: [u8], template: [u8], visitor_texts: [[u8]]) -> Int {
+  public_size(layout, template) + visitors_size(visitor_texts, dictionary_of(template))
+}
+
+// No list is longer than 2^48, but a proof's sequences may be.
+spec fn public_size(layout: [u8], template: [u8]) -> Int {
+  opaque
+  if max(layout.size, template.size) > 1 << 48 { return 0 }
+  compress_alone(layout, no_dictionary).size + compress_template(template).0.size
+}
+
+spec fn dictionary_of(template: [u8]) -> Chains {
+  opaque
+  if template.size > 1 << 48 { no_dictionary } else { compress_template(template).1 }
+}
+
+// What a visitor span adds to the packed length. The dictionary is made from the template alone.
+spec fn visitor_size(text: [u8], dictionary: Chains) -> Int {
+  if is_batched(text, dictionary) {
+    blocks.size_in_batch(text, dictionary)
+  } else {
+    compress_alone(text, dictionary).size
+  }
+}
+
+spec fn visitors_size(texts: [[u8]], dictionary: Chains) -> Int {
+  texts.sum(text => visitor_size(text, dictionary))
+}
+
+proof fn one_visitor_differs(a: [Span], b: [Span], place: Size, dictionary: Chains) {
+  require a.size == b.size, place < a.size
+  require a[place].label == :visitor, b[place].label == :visitor
+  require every i in 0..a.size { i == place or identical(a[i], b[i]) }
+  claim visitors_size(visitor_texts_of(a), dictionary)
+      - visitors_size(visitor_texts_of(b), dictionary)
+    == visitor_size(a[place].bytes, dictionary) - visitor_size(b[place].bytes, dictionary)
+
+  if place == a.size - 1 {
+    same_visitors(a[..place], b[..place])
+  } else {
+    one_visitor_differs(a[..a.size - 1], b[..b.size - 1], place, dictionary)
+  }
+}
+
+proof fn size_of_pair(template: [u8], text: [u8]) {
+  spec spans = [public(template), visitor(text)][..]
+  claim packed_size(spans)
+    == 2
+      + public_size(leb128.encoding(2 * template.size), template)
+      + visitor_size(text, dictionary_of(template))
+
+  prove template_of(spans) == template, visitor_texts_of(spans) == [text], secrets_size(spans) == 0
+  prove layout_of(spans) == leb128.encoding(2 * template.size)
 }
 
 // Whether two pages have the same labels in the same order, and the same public text.
