@@ -50,10 +50,28 @@ simd fn description_of(words: [Word]) -> Description {
 
 // Returns a code that's made from a block's statistics alone, if it beats the built-in one.
 simd fn own_code(counts: Counts) -> List<Word>? {
+  claim never panics
+  claim terminates
+  claim if result is some(words) {
+    prefix_code.are_numbered(words) and symbols.are_in_order(words)
+  }
+
+  // Every symbol that's in use has a word.
+  claim if result is some(words) {
+    every symbol in 0..symbols.count {
+      counts[symbol] == 0 or any word in words { word.symbol == symbol }
+    }
+  }
+
   var words = words_in_use(counts)
+  spec in_use = words
   split = symbols.first_code_size(words)
   prefix_code.choose_lengths(edit words[..split], counts)
   prefix_code.choose_lengths(edit words[split..], counts)
+
+  prove words.size == in_use.size, every i, word in words { word.symbol == in_use[i].symbol }
+  prove symbols.are_in_order(words), prefix_code.have_lengths(words)
+  prove symbols.first_code_size(words) == split by { symbols.split_is_unique(words, split) }
 
   var own_bits = 0, built_in_bits = 0
   symbols.describe(words, (_, width) => own_bits += width)
@@ -69,10 +87,28 @@ simd fn own_code(counts: Counts) -> List<Word>? {
 }
 
 inline fn words_in_use(counts: Counts) -> List<Word> {
+  claim never panics
+  claim terminates
+  claim symbols.are_in_order(result),
+    every word in result { word.length == 0 },
+    result.size <= symbols.count
+  claim are_listed(counts, symbols.count, result)
+
   var words = List.filled(symbols.count, Word { symbol: 0, length: 0 }), word_count = 0
   for first in 0..symbols.count by 64 {
+    invariant words.size == symbols.count, every word in words { word.length == 0 }
+    invariant 0 <= word_count <= first, are_listed(counts, first, words[..word_count])
+
     var in_use = masks.bitmask_x64(k => counts[first + k] > 0)
     while in_use != 0 {
+      spec next = first + in_use.trailing_zeros()
+
+      invariant words.size == symbols.count, every word in words { word.length == 0 }
+      invariant 0 <= word_count <= next, are_listed(counts, next, words[..word_count])
+      invariant every k in 0..64 {
+        has_bit(in_use, k) == (first + k >= next and counts[first + k] > 0)
+      }
+
       words[word_count].symbol = u16(first + masks.first_set_bit(in_use))
       word_count += 1
       in_use = masks.clear_first_set_bit(in_use)

@@ -1,5 +1,7 @@
 // The tables in which a block's next bits are looked up.
 
+part proofs/lookup
+
 import cpu/simd
 import cpu/simd512
 import ./bits
@@ -57,6 +59,8 @@ pub type Tables {
   pub readonly quick_distances: [Bucket; 1 << quick_distance_bits],
   pub readonly literal_widths: [u8; first_length],
 }
+  claim @first_code.size > 0, @second_code.size > 0, @quick_entries.size > 0
+  claim every entry in @quick_entries { is_entry(entry, @literal_widths) }
 
 // The words have to be numbered. A larger block gets a larger table, with more pairs in it.
 pub simd fn Tables.new(
@@ -64,6 +68,12 @@ pub simd fn Tables.new(
   block_size: Size,
   most_quick_bits: Int = quick_bits,
 ) -> Tables {
+  proved require prefix_code.are_numbered(words),
+    symbols.are_in_order(words),
+    0 <= most_quick_bits <= max_length
+  claim never panics
+  claim terminates
+
   split = symbols.first_code_size(words)
   least_bits = min(u64(block_size).bit_width() - 2, most_quick_bits).clamp(4, max_length)
   first_code = prefix_code.table_for(words[..split], least_bits)
@@ -79,19 +89,28 @@ pub simd fn Tables.new(
     quick_distances[i] = if 1 <= length <= quick_distance_bits { whole } else { 0 }
   }
 
-  for word in words[..split] {
+  for i, word in words[..split] {
+    invariant every j in 0..i {
+      words[j].symbol >= first_length or literal_widths[words[j].symbol] == words[j].length
+    }
+
     if word.symbol < first_length { literal_widths[word.symbol] = word.length }
   }
 
-  quick_entries = entries_for(first_code.first_items(1 << most_quick_bits))
+  prove every found in first_code { has_width(found, literal_widths) }
+  quick_entries =
+    entries_for(first_code.first_items(1 << most_quick_bits), proof_only(literal_widths))
   Tables { first_code, second_code, quick_entries, quick_distances, literal_widths }
 }
 
 inline fn extra_bits(bucket: u32) -> u32 { max((bucket >> 1) & 15, 1) - 1 }
 
 // Reads as much from each index as it has room for.
-simd fn entries_for(singles: [Found]) -> List<Entry> {
+simd fn entries_for(singles: [Found], widths: ProofOnly<[u8; first_length]>) -> List<Entry> {
   require singles.size <= prefix_code.table_size
+  proved require every found in singles { has_width(found, widths) }
+  claim never panics
+  claim result.size == singles.size, every entry in result { is_entry(entry, widths) }
 
   simd.enable_gathers()
   simd512.enable()
@@ -99,6 +118,8 @@ simd fn entries_for(singles: [Found]) -> List<Entry> {
   wide = singles.map(found => u32(found))
   var entries = List.filled(singles.size, u32(0))
   for i, first in wide {
+    invariant entries.size == singles.size, every j in 0..i { is_entry(entries[j], widths) }
+
     (symbol, length) = (first >> 4, first & 15)
     rest = u32(i) >> length
     second = wide[rest]
@@ -117,6 +138,21 @@ simd fn entries_for(singles: [Found]) -> List<Entry> {
     width = if is_literal { length } else { length + extra }
     entry = if is_literal { literals } else { (copy_length << 16) | copy_bit | (width << 8) }
     entries[i] = if (length > 0) & (width <= index_bits) { entry } else { unknown }
+    prove has_width(singles[i], widths),
+      has_width(singles[rest], widths),
+      first == singles[i],
+      second == singles[rest]
+    proof if length > 0 and width <= index_bits {
+      if not is_literal {
+        copy_is_entry(u16(copy_length), u8(width), widths)
+      } else if is_pair {
+        pair_is_entry(u8(symbol), u8(second >> 4), pair_width, widths)
+      } else {
+        literal_is_entry(u8(symbol), length, widths)
+      }
+    }
+
+    proof unfold is_entry(unknown, widths)
   }
 
   entries

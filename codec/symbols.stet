@@ -1,7 +1,7 @@
 // The symbols that a coded block is written in, and how a block gives the lengths of their words.
 
 import ./bits
-import ./prefix_code { Length, Word }
+import ./prefix_code { Length, Word, are_numbered, have_lengths, is_prefix_code }
 
 // Literal bytes and copy lengths share one prefix code, and distances have another. Where the two
 // are kept in one list, the distances come last.
@@ -25,13 +25,41 @@ pub inline fn bucket_start(bucket: Int) -> Int {
   (bucket - 2 * extra_bits(bucket)) << extra_bits(bucket)
 }
 
+pub spec fn are_in_order(words: [Word]) -> Bool {
+  every j, word in words {
+    word.symbol < count and every i in 0..j { words[i].symbol < word.symbol }
+  }
+}
+
 // How many of the words are in the first code.
 pub fn first_code_size(words: [Word]) -> Int {
+  claim 0 <= result <= words.size
+  claim if are_in_order(words) { is_split(words, result) }
+
   words.partition_point(word => word.symbol < first_distance)
+}
+
+pub spec fn is_split(words: [Word], split: Int) -> Bool {
+  0 <= split <= words.size
+    and every i, word in words { (i < split) == (word.symbol < first_distance) }
+}
+
+pub proof fn split_is_unique(words: [Word], split: Int) {
+  require are_in_order(words), is_split(words, split)
+  claim first_code_size(words) == split
+
+  spec first = min(first_code_size(words), split)
+  prove first == words.size or (words[first].symbol < first_distance) == (first < split)
 }
 
 // Numbers the words of both codes, or returns false if either isn't a prefix code.
 pub fn number_words(edit words: [Word]) -> Bool {
+  proved require have_lengths(words), are_in_order(words)
+  spec size = first_code_size(old words)
+  claim result == (is_prefix_code((old words)[..size]) and is_prefix_code((old words)[size..]))
+  claim every i, word in words { word.symbol == (old words)[i].symbol }
+  claim are_in_order(words), if result { are_numbered(words) }
+
   split = first_code_size(words)
   prefix_code.number_words(edit words[..split]) and prefix_code.number_words(edit words[split..])
 }
@@ -70,8 +98,14 @@ inline fn describe_gap(size: Int, put: fn(u64, Int)) -> (u64, Int) {
 
 // Reads what `describe` gave, or returns none if it makes no sense.
 pub simd fn read_words(edit reader: bits.Reader) -> List<Word>? {
+  claim if result is some(words) { have_lengths(words) and are_in_order(words) }
+
   var words = List.filled(count, Word { symbol: 0, length: 0 }), word_count = 0, symbol = 0
   while symbol < count {
+    invariant words.size == count, 0 <= word_count <= min(symbol, count)
+    invariant have_lengths(words[..word_count]), are_in_order(words[..word_count])
+    invariant every i in 0..word_count { words[i].symbol < symbol }
+
     ahead = reader.peek()
     field = bits.low_bits(ahead, 4)
     is_gap = field == gap_mark

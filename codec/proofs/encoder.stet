@@ -34,3 +34,12 @@ spec fn bits_at(text: [u8], at: Int) -> Int {
   opaque
   if 0 <= at < text.size { built_in_length(text[at]) } else { 0 }
 }
+
+// Whether these are words for the symbols in use that are below `end`, in order.
+spec fn are_listed(counts: Counts, end: Int, words: [Word]) -> Bool {
+  symbols.are_in_order(words)
+    and (every word in words { word.symbol < end })
+    and every symbol in 0..min(end, symbols.count) {
+      counts[symbol] == 0 or any word in words { word.symbol == symbol }
+    }
+}
