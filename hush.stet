@@ -52,6 +52,8 @@ pub fn pack(spans: [Span]) -> List<u8> {
 // `max_size` if you don't trust the sender.
 pub fn unpack(packed: [u8], max_size: Size = system.default_decode_limit) -> List<u8>
     fails UnpackError {
+  claim never panics
+  claim terminates
   claim if succeeds { result.size <= max_size }
 
   var source = Input(packed)
@@ -89,6 +91,8 @@ pub fn unpack(packed: [u8], max_size: Size = system.default_decode_limit) -> Lis
   while not holes.is_empty() {
     // Each byte of the limit has been written, is still in the template, or is room for the holes.
     invariant room >= 0, written + (template_size - template_at) + room == max_size
+    invariant 0 <= template_at <= template_size <= history.size, 0 <= written <= page.size
+    decreases holes.rest.size
 
     hole = holes.number() catch _ { fail :corrupt }
     gap = hole / 2

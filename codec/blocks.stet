@@ -127,10 +127,19 @@ pub inline fn read_text(
   start: Size,
   max_size: Int,
 ) -> Size {
-  claim if succeeds { 0 <= result - start <= max_size }
+  proved require start <= history.size
+  claim never panics
+  claim terminates
+  claim if succeeds { 0 <= result - start <= max_size and result <= history.size }
+
+  // No text can change the template that comes before it.
+  claim start <= history.size, history[..start] == (old history)[..start]
 
   var at = start
   loop {
+    invariant start <= at <= history.size, history[..start] == (old history)[..start]
+    decreases source.rest.size
+
     header = source.number()
     size = header / 2
     if size > block_size { fail UnpackError.corrupt }
@@ -143,12 +152,12 @@ pub inline fn read_text(
     }
 
     if header % 2 == 1 {
-      decoder.read_block(edit source, edit history[..end + decoder.spare_bytes], at)
+      at = decoder.read_block(edit source, size, edit history, at)
     } else {
       history[at..end].copy_from(source.bytes(size))
+      at = end
     }
 
-    if size < block_size { return end }
-    at = end
+    if size < block_size { return at }
   }
 }

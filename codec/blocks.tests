@@ -78,6 +78,16 @@ test "a copy from before the start, or past the end of its block, is refused" {
   expect read_all(block_with(2, 19, 2)) fails :corrupt
 }
 
+test "a text leaves nothing of the one that was read before it" (
+  pieces: List<(List<u8>, Repeats)>,
+) {
+  text = pieces.flat_map(((bytes, count)) => bytes.repeat(count))
+  packed = written(text)
+  var source = Input(packed), history = text.map(byte => ~byte) + noise(200)
+  expect read_text(edit source, edit history, 0, text.size) == text.size
+  expect history[..text.size] == text
+}
+
 test "a batch's texts get the blocks that each gets alone" (pieces: List<(List<u8>, Repeats)>) {
   var dictionary = Chains.of_text(dice_rolls(100))
   _ = compress(edit dictionary, chains.no_dictionary)

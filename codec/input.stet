@@ -32,6 +32,8 @@ pub inline fn Input.bytes(edit self, count: Size) -> [u8] {
 
 // Reads a varint.
 pub inline fn Input.number(edit self) -> Size {
+  claim if succeeds { @rest.size < old @rest.size }
+
   if @rest.size >= 2 {
     (low, high) = (Int(@rest[0]), Int(@rest[1]))
     if low & high < 0x80 {

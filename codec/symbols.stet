@@ -98,6 +98,10 @@ inline fn describe_gap(size: Int, put: fn(u64, Int)) -> (u64, Int) {
 
 // Reads what `describe` gave, or returns none if it makes no sense.
 pub simd fn read_words(edit reader: bits.Reader) -> List<Word>? {
+  proved require reader.position <= 1 << 32
+  claim never panics
+  claim terminates
+  claim reader.position <= (old reader).position + 11 * count
   claim if result is some(words) { have_lengths(words) and are_in_order(words) }
 
   var words = List.filled(count, Word { symbol: 0, length: 0 }), word_count = 0, symbol = 0
@@ -105,6 +109,7 @@ pub simd fn read_words(edit reader: bits.Reader) -> List<Word>? {
     invariant words.size == count, 0 <= word_count <= min(symbol, count)
     invariant have_lengths(words[..word_count]), are_in_order(words[..word_count])
     invariant every i in 0..word_count { words[i].symbol < symbol }
+    invariant reader.position <= (old reader).position + 11 * min(symbol, count)
 
     ahead = reader.peek()
     field = bits.low_bits(ahead, 4)
