@@ -2,7 +2,7 @@
 // and notes the positions where a copy may start. All of that is done before any search, in loops
 // that have no branch to mispredict.
 
-part proofs/chains
+part proofs/chains, proofs/chain_ranges
 
 import masks
 import cpu/simd
@@ -64,15 +64,25 @@ pub const no_dictionary = Chains {}
 pub fn Chains.is_searchable(self) -> Bool { @size >= min_length }
 
 pub fn Chains.of_text(take text: List<u8>) -> Chains {
+  claim never panics
+  claim result.size == old text.size, result.bytes[..result.size] == old text, result.linked == 0
+  claim every dictionary: Chains {
+    if dictionary.is_dictionary() { result.is_valid(0, dictionary) }
+  }
+
   size = text.size
   Chains(text, [size])
 }
 
 // Joins some short texts, and links all of them.
 pub fn Chains.of_batch(texts: [[u8]], dictionary: Chains) -> Chains {
-  claim if joined_size(texts) <= max_batch_size and dictionary.size >= min_length {
-    every number, text in texts { result.holds(text, joined_size(texts[..number]), dictionary) }
-  }
+  proved require joined_size(texts) <= max_batch_size,
+    dictionary.size >= min_length,
+    dictionary.is_dictionary()
+  claim never panics
+  claim terminates
+  claim result.is_valid(0, dictionary), result.size == joined_size(texts)
+  claim every number, text in texts { result.holds(text, joined_size(texts[..number]), dictionary) }
 
   var bytes = List<u8>(), ends = List<Size>()
   bytes.reserve_exact(texts.sum(text => text.size) + padding)
@@ -91,14 +101,10 @@ pub fn Chains.of_batch(texts: [[u8]], dictionary: Chains) -> Chains {
 
   var batch = Chains(bytes, ends)
   batch.link(0, batch.size, dictionary)
-  prove if joined_size(texts) <= max_batch_size and dictionary.size >= min_length {
-    every number, text in texts { batch.holds(text, start_of(batch.ends, number), dictionary) }
+  prove every number in 0..texts.size {
+    batch.holds(texts[number], start_of(batch.ends, number), dictionary)
   } by {
-    prove every number in 0..texts.size {
-      batch.holds(texts[number], start_of(batch.ends, number), dictionary)
-    } by {
-      batch_holds_text(batch, number, texts[number], dictionary)
-    }
+    batch_holds_text(batch, number, texts[number], dictionary)
   }
 
   batch
@@ -119,7 +125,11 @@ pub fn Chains.new(take bytes: List<u8>, take ends: List<Size>) -> Chains {
 // reach. The dictionary has to be one text that's wholly linked, and the same at each call.
 pub simd fn Chains.link(edit self, start: Size, end: Size, dictionary: Chains) {
   require start <= @linked
+  proved require @is_valid(start, dictionary)
   spec is_batch = (old self).is_new_batch(dictionary)
+  claim never panics
+  claim terminates
+  claim @is_valid(start, dictionary), min(end, @size) <= @linked
   claim @bytes == old @bytes, @size == old @size, @ends == old @ends
   claim if is_batch { @size <= @linked }
   claim if is_batch and @size >= min_length { @is_linked_batch(dictionary) }
@@ -140,6 +150,8 @@ pub simd fn Chains.link(edit self, start: Size, end: Size, dictionary: Chains) {
   var run = Run {}
   for strip in from..to by strip_size {
     invariant @bytes == old @bytes, @size == old @size, @ends == old @ends, @linked == to
+    invariant @has_room(), @has_window(start, dictionary), @can_insert_at(min(strip, @size))
+    invariant strip % strip_size == 0, run.is_valid(strip, self), run.period <= max_period
     invariant if is_batch { run.end == 0 and @is_inserted_to(min(strip, @size)) }
     invariant if is_batch { @is_recorded_to(min(strip, @size), dictionary) }
 
@@ -151,7 +163,11 @@ pub simd fn Chains.link(edit self, start: Size, end: Size, dictionary: Chains) {
 
     hash_strip(@bytes[strip..], strip, edit slots, edit marks)
     prove every k in 0..strip_size { hash_in(@bytes[strip..], k) == hash_in(@bytes, strip + k) }
-    prove if is_batch { strip % strip_size == 0 and strip < @size }
+    prove strip < @size
+    prove every k in 0..strip_size { position_of(marks[k]) <= strip + k } by {
+      mark_points_back(strip + k, hash_in(@bytes, strip + k))
+    }
+
     @insert_strip(strip, slots, edit marks, edit found)
     if strip >= run.end { @record_strip(strip, slots, marks, edit found, dictionary) }
   }
@@ -182,9 +198,10 @@ inline fn Chains.record_strip(
   edit found: Strip,
   dictionary: Chains,
 ) {
+  proved require @can_search(start, dictionary), start % strip_size == 0, start < @linked
+  proved require point_back(marks, start, 0, strip_size), point_back(found, start, 0, strip_size)
   spec end = min(start + strip_size, old @size)
-  spec is_ready = start % strip_size == 0
-    and dictionary.size >= min_length
+  spec is_ready = dictionary.size >= min_length
     and (old self).is_recorded_to(start, dictionary)
     and every k in 0..end - start {
       slots[k] == slot_for(hash_in(old @bytes, start + k))
@@ -204,6 +221,9 @@ inline fn Chains.record_strip(
     candidates: @candidates,
   })
 
+  claim never panics
+  claim @has_room(), @has_window(start, dictionary)
+  claim @links.has_same_window(old @links), @dictionary_links.has_same_window(old @dictionary_links)
   claim if is_ready { @is_recorded_to(end, dictionary) }
 
   note_repeats(marks, found, edit @repeats, start)
@@ -249,9 +269,11 @@ inline fn Chains.insert_strip(
   edit marks: Strip,
   edit found: Strip,
 ) {
-  spec is_ready = start < old @size
-    and is_rising(old @ends)
-    and (old self).is_inserted_to(start)
+  proved require @has_room(),
+    @can_insert_at(start),
+    start < @size,
+    point_back(marks, start, 0, strip_size)
+  spec is_ready = (old self).is_inserted_to(start)
     and every k in 0..strip_size { is_hash_of(old @bytes, start + k, slots[k], (old marks)[k]) }
   claim identical(self, Chains {
     ..old self,
@@ -261,6 +283,10 @@ inline fn Chains.insert_strip(
     next_text: @next_text,
   })
 
+  claim never panics
+  claim terminates
+  claim @can_insert_at(min(start + strip_size, @size))
+  claim point_back(marks, start, 0, strip_size), point_back(found, start, 0, strip_size)
   claim if is_ready { @is_inserted_to(min(start + strip_size, @size)) }
   claim if is_ready {
     every k in 0..min(strip_size, @size - start) {
@@ -273,7 +299,10 @@ inline fn Chains.insert_strip(
   var at = start
   end = min(start + strip_size, @size)
   while at < end {
-    invariant if is_ready { start <= at <= end and @is_inserted_to(at) }
+    invariant start <= at <= end, @can_insert_at(at)
+    invariant point_back(marks, start, 0, strip_size), point_back(found, start, 0, at - start)
+    decreases (@ends.size - @next_text, end - at)
+    invariant if is_ready { @is_inserted_to(at) }
     invariant if is_ready {
       every k in at - start..strip_size { marks[k] == (old marks)[k] }
     }
@@ -305,7 +334,26 @@ inline fn Chains.insert_strip(
       are_heads(before, @bytes, origin, at, @hash_shift)
     }
 
+    prove are_in_range(before, @hash_shift, at) by { unfold table_size(@hash_shift) }
     insert(slots, marks, at - start, hashed_end - start, @hash_shift, edit @heads, edit found)
+    prove every slot in 0..@heads.size { position_of(@heads[slot]) <= hashed_end } by {
+      head_points_back(
+        before[slot],
+        slots,
+        marks,
+        start,
+        at - start,
+        hashed_end - start,
+        @hash_shift,
+        slot,
+      )
+    }
+
+    prove every k in at - start..hashed_end - start { position_of(found[k]) <= start + k } by {
+      spec slot = shifted(slots[k], @hash_shift)
+      head_points_back(before[slot], slots, marks, start, at - start, k, @hash_shift, slot)
+    }
+
     prove if is_ready and at + min_length <= @text_end {
       are_heads(@heads, @bytes, origin, hashed_end, @hash_shift)
     } by {
@@ -376,6 +424,18 @@ const max_period = 2048
 // Returns the run that starts here, which is empty unless the two periods before are alike too.
 // Then each link in it is the one a period before, moved on by a period.
 inline fn Chains.run_from(self, start: Size) -> Run {
+  proved require @has_room(),
+    @links.has(max(start - strip_size, 0), @linked),
+    start < min(@linked, @size),
+    start % strip_size == 0
+  claim never panics
+  claim result.period <= max_period
+  claim result.end == 0
+    or start >= strip_size
+      and min_period <= result.period <= start
+      and result.end % strip_size == 0
+      and result.end <= min(@linked, @size)
+
   if start < 2 * strip_size or @repeats.load_le64(start / 8 - 8) != u64.max_value() {
     return Run {}
   }
@@ -398,10 +458,19 @@ inline fn Chains.run_from(self, start: Size) -> Run {
 }
 
 inline fn Chains.continue_run(edit self, start: Size, period: Size) {
+  proved require @has_room(),
+    start % strip_size == 0,
+    start < @linked,
+    min_period <= period <= start
+  proved require @links.has(start - period, @linked), leads_back(@links)
+  claim never panics
   claim identical(self, Chains { ..old self, links: @links, repeats: @repeats })
+  claim @has_room(), leads_back(@links), @links.has_same_window(old @links)
 
   @repeats[start / 8..(start + strip_size) / 8].fill(0xff)
   for at in start..start + strip_size by min_period {
+    invariant leads_back(@links), @links.has_same_window(old @links)
+
     earlier = @links.row<min_period>(at - period)
     @links.set_row<min_period>(at, k => earlier[k] +% u16.wrap(period))
   }
@@ -460,6 +529,8 @@ inline fn insert(
   edit found: Strip,
 ) {
   require to <= strip_size
+  proved require heads.size == table_size(shift)
+  claim never panics
   claim heads.size == old heads.size
   claim every slot in 0..heads.size {
     heads[slot] == head_after((old heads)[slot], slots, marks, from, to, shift, slot)
@@ -472,6 +543,7 @@ inline fn insert(
       and found[k] == head_after((old heads)[slot], slots, marks, from, k, shift, slot)
   }
 
+  proof slots_are_in_table(slots, shift)
   if shift == 0 {
     edit all_heads = heads[..1 << max_hash_bits]
     for k in from..to { found[k] = add_mark(edit all_heads[slots[k]], marks[k]) }
@@ -493,11 +565,14 @@ inline fn position_of(mark: u32) -> u16 { u16(mark >> 16) }
 inline fn filter_of(mark: u32) -> u32 { mark & 0xffff }
 
 inline fn Chains.look_up(self, slots: Slots, edit found: Strip) {
+  proved require @heads.size == table_size(@hash_shift)
+  claim never panics
   claim every k in 0..strip_size {
     found[k] == (@heads.get(shifted(slots[k], @hash_shift)) else 0)
   }
 
   simd.enable_gathers()
+  proof slots_are_in_table(slots, @hash_shift)
   heads = @heads[..]
   shift = @hash_shift
   for k in 0..strip_size { found[k] = heads[u32(slots[k]) >> shift] }

@@ -23,9 +23,26 @@ pub spec fn Links.at(self, position: Int) -> Int {
   }
 }
 
+// Whether the window has the positions from `first` through `last`. A new one counts as having 0.
+pub spec fn Links.has(self, first: Int, last: Int) -> Bool {
+  @first <= first
+    and @bytes.size % 2 == 0
+    and (last <= 0 or 2 * (last - @first) + spare_bytes <= @bytes.size)
+}
+
+pub spec fn Links.has_same_window(self, other: Links) -> Bool {
+  @first == other.first and @bytes.size == other.bytes.size
+}
+
 // Moves the window forward, so that it covers the positions from `first` up to `end`.
 pub fn Links.slide(edit self, first: Size, end: Size) {
   require first >= @first
+  proved require @has(first, first), first <= end <= 1 << 49
+  claim never panics
+  claim @has(first, end)
+  claim every position in 0..1 << 56 {
+    @at(position) == 0 or @at(position) == (old self).at(position)
+  }
 
   @bytes.remove_range(0, 2 * (first - @first))
   @first = first
@@ -36,6 +53,8 @@ pub fn Links.slide(edit self, first: Size, end: Size) {
 }
 
 pub inline fn Links.row<n>(self, start: Size) -> [u16; n] {
+  claim every k in 0..n { result[k] == @at(start + k) }
+
   stored = @bytes[2 * (start - @first)..2 * (start - @first + n)]
   var row = [u16(0); n]
   for k in 0..n { row[k] = stored.load_le16(2 * k) }
@@ -43,7 +62,11 @@ pub inline fn Links.row<n>(self, start: Size) -> [u16; n] {
 }
 
 pub inline fn Links.set_row<n>(edit self, start: Size, link: fn(Int) -> u16) {
-  claim every position in 0..start { @at(position) == (old self).at(position) }
+  claim @has_same_window(old self)
+  claim every position in 0..1 << 56 {
+    start <= position < start + n or @at(position) == (old self).at(position)
+  }
+
   claim every position in start..start + n { @at(position) == link(position - start) }
 
   edit stored = @bytes[2 * (start - @first)..2 * (start - @first + n)]
