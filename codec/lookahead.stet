@@ -14,6 +14,7 @@ import cpu/simd
 import cpu/simd512
 import ./chains {
   Chains, max_dictionary_probes, max_probes, min_length, same_bytes, vector_size, bit_at,
+  can_search_at, can_search_from, is_in_window,
 }
 import ./proofs/search { common, common_is, common_splits, depth_of, distance_in, length_in, rank }
 
@@ -77,12 +78,16 @@ pub fn Lookahead.forget(edit self) { @end = 0 }
 
 // Replaces the notes with those for the positions from `at` on.
 pub simd fn Lookahead.move_to(edit self, at: Size, text: Chains, dictionary: Chains) {
-  claim if dictionary.size >= min_length { @is_sound(text, dictionary) }
+  proved require text.can_search(at, dictionary), at < min(text.linked, text.size)
+  claim never panics
+  claim terminates
+  claim @is_sound(text, dictionary), @has_margin(), @start <= at < @end
 
   proof flags_keep_finding(0)
   @start = at & ~63
   @end = min(@start + reach, min(text.linked, text.size))
-  size = @end - @start
+  size = (@end - @start).round_up(64)
+  prove text.can_search(@start, dictionary), @start + size <= text.linked, @start % 64 == 0
   @notes.clear()
   @notes.grow_by(size, 0)
   @notes.grow_by(max_step, taken_bit)
@@ -95,18 +100,20 @@ pub simd fn Lookahead.move_to(edit self, at: Size, text: Chains, dictionary: Cha
   @results.grow_to(count + 32, 0)
   for thread in @threads {
     invariant every note in @notes { finding_in(note) is none }
+    invariant @notes.size == size + max_step, has_margin(@notes)
 
     @notes[thread] = taken_bit
   }
 
   while @threads.size >= min_threads {
-    invariant if dictionary.size >= min_length { @is_sound(text, dictionary) }
+    invariant @is_sound(text, dictionary), @notes.size == size + max_step, has_margin(@notes)
+    invariant are_below(@threads, size), @threads.size + 32 <= @results.size, @threads.size <= reach
+    decreases blank_count(@notes) + @threads.size
 
     @in_text.clear()
     @in_dictionary.clear()
     if dictionary.is_searchable() {
       sort_threads(@threads, text.repeats[@start / 8..], edit @in_text, edit @in_dictionary)
-      prove @start % 8 == 0
       prove every thread in @in_text { bit_at(text.repeats, @start + thread) }
       prove every thread in @in_dictionary { not bit_at(text.repeats, @start + thread) }
     } else {
@@ -117,26 +124,30 @@ pub simd fn Lookahead.move_to(edit self, at: Size, text: Chains, dictionary: Cha
     other = @in_dictionary.size
     @in_text.grow_by(lanes - 1, u32(at - @start))
     @in_dictionary.grow_by(lanes - 1, u32(at - @start))
+    prove are_below(@in_text, size), are_below(@in_dictionary, size)
     search_text(text, @start, dictionary.is_searchable(), @in_text, edit @results)
     @long_ones.clear()
     find_long_ones(@results, own, edit @long_ones)
-    search_further(text, @start, @long_ones, @in_text, edit @results)
+    search_further(
+      text,
+      @start,
+      proof_only(dictionary.is_searchable()),
+      @long_ones,
+      @in_text,
+      edit @results,
+    )
     search_dictionary(text, @start, dictionary, @in_dictionary, edit @results[own..])
-    prove if dictionary.size >= min_length {
-      every i in 0..own {
-        is_sound(finding_in(@results[i]), text, @start + @in_text[i], dictionary)
-      }
+    prove every i in 0..own {
+      is_sound(finding_in(@results[i]), text, @start + @in_text[i], dictionary)
     }
 
-    prove if dictionary.size >= min_length {
-      every i in 0..other {
-        is_sound(finding_in(@results[own + i]), text, @start + @in_dictionary[i], dictionary)
-      }
+    prove every i in 0..other {
+      is_sound(finding_in(@results[own + i]), text, @start + @in_dictionary[i], dictionary)
     }
 
     @threads.grow_to(own + other, 0)
     var going_on = advance(@in_text[..own], @results[..own], edit @notes, edit @threads)
-    prove if dictionary.size >= min_length { @is_sound(text, dictionary) }
+    prove @is_sound(text, dictionary)
     going_on += advance(
       @in_dictionary[..other],
       @results[own..own + other],
@@ -150,15 +161,27 @@ pub simd fn Lookahead.move_to(edit self, at: Size, text: Chains, dictionary: Cha
 // Lists the places where threads start, and returns how many there are.
 simd fn find_starts(text: Chains, start: Size, size: Size, edit threads: [u32]) -> Int {
   require size <= reach
+  proved require size % 64 == 0,
+    can_search_from(text, start),
+    start + size <= text.linked,
+    threads.size >= size / 4 + 4
+  claim never panics
+  claim terminates
+  claim 0 <= result <= size / 4, are_below(threads[..result], size)
 
   candidates = text.candidates[..]
   var count = 0, earlier = u64(0), last_start = 0
   for at in 0..size by 64 {
+    invariant 0 <= count <= at / 4, are_below(threads[..count], size), 0 <= last_start <= at
+    invariant at % 64 == 0
+
+    prove at + 64 <= size
     bits = candidates.load_le64((start + at) / 8)
     pairs = bits | (bits <<% 1)
     covered = (pairs <<% 1) | (pairs <<% 3) | ((u64(1) << (earlier >> 60).bit_width()) - 1)
     earlier = bits
     var starts = bits & ~covered
+    proof starts_are_apart(bits, covered)
     last_start = if starts != 0 { at } else { last_start }
 
     // Where nearly everything repeats, a guess keeps the threads short. It soon falls into step
@@ -166,26 +189,43 @@ simd fn find_starts(text: Chains, start: Size, size: Size, edit threads: [u32]) 
     if at - last_start >= guess_interval and bits != 0 {
       last_start = at
       guess = bits.trailing_zeros()
+      proof lowest_bit_is_cleared(bits)
       starts = u64(not has_long_copy(text, start + at + guess)) << guess
     }
 
     var next = count
+    prove starts.count_ones() <= 16
     count += starts.count_ones()
     while starts != 0 {
+      invariant next >= 0,
+        starts.count_ones() == max(count - next, 0),
+        are_below(threads[..min(next, count)], size)
+      decreases count - next
+
+      proof lowest_bit_is_cleared(starts)
       edit slots = threads[next..next + 4]
       for i in 0..4 {
+        invariant starts.count_ones() == max(count - next - i, 0)
+        invariant every j in 0..min(i, count - next) { slots[j] < size }
+
+        proof lowest_bit_is_cleared(starts)
         slots[i] = u32(at + starts.trailing_zeros())
         starts &= starts -% 1
       }
 
       next += 4
     }
+
+    prove count <= (at + 64) / 4, are_below(threads[..count], size)
   }
 
   count
 }
 
 inline fn has_long_copy(text: Chains, at: Size) -> Bool {
+  proved require can_search_at(text, at)
+
+  proof source_is_in_window(text, at, 1)
   same_bytes(text.bytes, at - text.links.distance(at, at), text.bytes, at) >= lane_size
 }
 
@@ -195,6 +235,10 @@ simd fn sort_threads(
   edit in_text: List<u32>,
   edit in_dictionary: List<u32>,
 ) {
+  proved require in_text.is_empty(), in_dictionary.is_empty(), are_below(threads, 8 * repeats.size)
+  claim never panics
+  claim in_text.size + in_dictionary.size == threads.size
+  claim every at in in_text { threads.has(at) }, every at in in_dictionary { threads.has(at) }
   claim every at in in_text { bit_at(repeats, at) }
   claim every at in in_dictionary { not bit_at(repeats, at) }
 
@@ -202,9 +246,11 @@ simd fn sort_threads(
   in_dictionary.grow_by(threads.size, 0)
   var own = 0
   for i, at in threads {
-    invariant 0 <= own <= i
-    invariant every j in 0..own { bit_at(repeats, in_text[j]) }
-    invariant every j in 0..i - own { not bit_at(repeats, in_dictionary[j]) }
+    invariant 0 <= own <= i, in_text.size == threads.size, in_dictionary.size == threads.size
+    invariant every j in 0..own { bit_at(repeats, in_text[j]) and threads.has(in_text[j]) }
+    invariant every j in 0..i - own {
+      not bit_at(repeats, in_dictionary[j]) and threads.has(in_dictionary[j])
+    }
 
     in_text[own] = at
     in_dictionary[i - own] = at
@@ -228,6 +274,8 @@ inline fn key(length: Int, distance: Int) -> Int {
 data LaneBytes { low: [u64; lanes], high: [u64; lanes] }
 
 inline fn bytes_at(bytes: [u8], at: [Int; lanes]) -> LaneBytes {
+  proved require every k in 0..lanes { 0 <= at[k] <= bytes.size - lane_size }
+  claim never panics
   claim every k in 0..lanes {
     is_word(result.low[k], bytes, at[k]) and is_word(result.high[k], bytes, at[k] + 8)
   }
@@ -313,10 +361,10 @@ simd fn search_text(
   edit results: [Note],
 ) {
   require results.size >= threads.size
-  claim if has_dictionary {
-    every i in 0..threads.size - lanes + 1 {
-      is_found_in_text(finding_in(results[i]), text, start + threads[i])
-    }
+  proved require can_search_from(text, start), are_below(threads, text.linked - start)
+  claim never panics
+  claim every i in 0..threads.size - lanes + 1 {
+    is_found_in_text(finding_in(results[i]), text, start + threads[i], has_dictionary)
   }
 
   simd.enable_gathers()
@@ -325,25 +373,32 @@ simd fn search_text(
   links = text.links
   candidates = text.candidates[..]
   for first in 0..threads.size - lanes + 1 by lanes {
-    invariant if has_dictionary {
-      every i in 0..first {
-        is_found_in_text(finding_in(results[i]), text, start + threads[i])
-      }
+    invariant every i in 0..first {
+      is_found_in_text(finding_in(results[i]), text, start + threads[i], has_dictionary)
     }
 
     var at = [0; lanes]
     for k in 0..lanes { at[k] = start + threads[first + k] }
     ahead = bytes_at(bytes, at)
 
+    prove every k in 0..lanes { can_search_at(text, at[k]) }
     var source = copy at, distance = [0; lanes], last_distance = [0; lanes], best = [0; lanes]
     for probe in 0..max_probes {
       invariant every k in 0..lanes { source[k] == source_in_batch(text, at[k], probe) }
       invariant every k in 0..lanes { best[k] == best_in_batch(text, at[k], probe, lane_size) }
 
       for k in 0..lanes { last_distance[k] = distance[k] }
+      prove every k in 0..lanes { is_in_window(text, source[k]) } by {
+        source_is_in_window(text, at[k], probe)
+      }
+
       distance = links.distances(source, at)
       for k in 0..lanes { source[k] = at[k] - distance[k] }
       prove every k in 0..lanes { source[k] == source_in_batch(text, at[k], probe + 1) }
+      prove every k in 0..lanes { is_in_window(text, source[k]) } by {
+        source_is_in_window(text, at[k], probe + 1)
+      }
+
       lengths = common_lengths(bytes_at(bytes, source), ahead)
       prove every k in 0..lanes {
         lengths[k] == common(bytes, source[k], bytes, at[k], lane_size)
@@ -362,28 +417,33 @@ simd fn search_text(
 
     // If nothing is found and there are more places to look, the matcher may yet find a copy.
     for k in 0..lanes {
-      invariant if has_dictionary {
-        every i in 0..first + k {
-          is_found_in_text(finding_in(results[i]), text, start + threads[i])
-        }
+      invariant every i in 0..first + k {
+        is_found_in_text(finding_in(results[i]), text, start + threads[i], has_dictionary)
       }
 
       may_be_missed = has_dictionary | (distance[k] != last_distance[k])
       results[first + k] = note_for(best[k], lane_size, may_be_missed, at[k], candidates)
-      prove if has_dictionary {
-        is_found_in_text(finding_in(results[first + k]), text, at[k])
-      } by {
-        unfold is_found_in_text(finding_in(results[first + k]), text, at[k])
+      prove is_found_in_text(finding_in(results[first + k]), text, at[k], has_dictionary) by {
+        unfold is_found_in_text(finding_in(results[first + k]), text, at[k], has_dictionary)
       }
     }
   }
 }
 
 simd fn find_long_ones(results: [Note], count: Size, edit long_ones: List<u32>) {
+  proved require count + 32 <= results.size, count <= reach, are_below(long_ones, count)
+  claim never panics
+  claim terminates
+  claim are_below(long_ones, count)
+
   for first in 0..count by 32 {
+    invariant are_below(long_ones, count)
+
     row = results[first..first + 32]
     var is_long = masks.bitmask_x32(k => length_of(row[k]) == lane_size)
     while is_long != 0 and first + is_long.trailing_zeros() < count {
+      invariant are_below(long_ones, count)
+
       long_ones.push(u32(first + is_long.trailing_zeros()))
       is_long &= is_long - 1
     }
@@ -394,13 +454,17 @@ simd fn find_long_ones(results: [Note], count: Size, edit long_ones: List<u32>) 
 simd fn search_further(
   text: Chains,
   start: Size,
+  has_dictionary: ProofOnly<Bool>,
   long_ones: [u32],
   threads: [u32],
   edit results: [Note],
 ) {
+  proved require can_search_from(text, start), are_below(threads, text.linked - start)
+  proved require are_below(long_ones, min(threads.size, results.size))
+  claim never panics
   claim every i in 0..min(threads.size, results.size) {
     results[i] == (old results)[i]
-      or is_found_in_text(finding_in(results[i]), text, start + threads[i])
+      or is_found_in_text(finding_in(results[i]), text, start + threads[i], has_dictionary)
   }
 
   bytes = text.bytes[..]
@@ -408,7 +472,7 @@ simd fn search_further(
   for i in long_ones {
     invariant every j in 0..min(threads.size, results.size) {
       results[j] == (old results)[j]
-        or is_found_in_text(finding_in(results[j]), text, start + threads[j])
+        or is_found_in_text(finding_in(results[j]), text, start + threads[j], has_dictionary)
     }
 
     at = start + threads[i]
@@ -417,13 +481,15 @@ simd fn search_further(
       invariant source == source_in_batch(text, at, probe)
       invariant best == best_in_batch(text, at, probe, vector_size)
 
+      proof source_is_in_window(text, at, probe)
+      proof source_is_in_window(text, at, probe + 1)
       distance = links.distance(source, at)
       source = at - distance
       best = max(best, key(same_bytes(bytes, source, bytes, at), distance))
     }
 
     results[i] = note_for(best, vector_size, true, at, text.candidates)
-    proof unfold is_found_in_text(finding_in(results[i]), text, at)
+    proof unfold is_found_in_text(finding_in(results[i]), text, at, has_dictionary)
   }
 }
 
@@ -435,6 +501,9 @@ simd fn search_dictionary(
   edit results: [Note],
 ) {
   require results.size >= threads.size
+  proved require text.can_search(start, dictionary), are_below(threads, text.linked - start)
+  proved require dictionary.size >= min_length or threads.size < lanes
+  claim never panics
   claim every i in 0..threads.size - lanes + 1 {
     is_found_in_dictionary(finding_in(results[i]), text, start + threads[i], dictionary)
   }
@@ -468,6 +537,7 @@ simd fn search_dictionary(
       }
 
       invariant every k in 0..lanes { best[k] == best_beside_batch(text, at[k], dictionary, probe) }
+      invariant every k in 0..lanes { depth[k] <= size }
 
       if probe > 0 {
         prove every k in 0..lanes { source[k] == size - depth[k] }
@@ -477,6 +547,10 @@ simd fn search_dictionary(
 
       prove every k in 0..lanes {
         depth[k] == depth_of(dictionary, first_links.at(at[k]), probe)
+      }
+
+      prove every k in 0..lanes { depth[k] <= size } by {
+        depth_is_in_dictionary(dictionary, first_links.at(at[k]), probe)
       }
 
       for k in 0..lanes { source[k] = size - depth[k] }
@@ -515,6 +589,12 @@ simd fn search_dictionary(
 // Returns how many go on.
 fn advance(threads: [u32], results: [Note], edit notes: [Note], edit going_on: [u32]) -> Int {
   require threads.size == results.size, threads.size <= going_on.size
+  proved require has_margin(notes),
+    notes.size <= reach + max_step,
+    are_below(threads, notes.size - max_step)
+  claim never panics
+  claim 0 <= result <= threads.size, are_below(going_on[..result], notes.size - max_step)
+  claim has_margin(notes), blank_count(notes) + result <= blank_count(old notes)
   claim every at in 0..notes.size {
     finding_in(notes[at]) == finding_in((old notes)[at])
       or is_noted(finding_in(notes[at]), at, threads, results)
@@ -522,12 +602,15 @@ fn advance(threads: [u32], results: [Note], edit notes: [Note], edit going_on: [
 
   var count = 0
   for i, at in threads {
+    invariant 0 <= count <= i, are_below(going_on[..count], notes.size - max_step)
+    invariant has_margin(notes), blank_count(notes) + count <= blank_count(old notes)
     invariant every other in 0..notes.size {
       finding_in(notes[other]) == finding_in((old notes)[other])
         or is_noted(finding_in(notes[other]), other, threads, results)
     }
 
-    notes[at] = results[i]
+    notes[at] = results[i] | taken_bit
+    proof flags_keep_finding(results[i])
     next = Int(at) + step_of(results[i])
     before = notes[next]
     notes[next] = before | taken_bit

@@ -20,6 +20,23 @@ pub spec fn Chains.can_search(self, from: Int, dictionary: Chains) -> Bool {
     and @has_window(from, dictionary)
 }
 
+// The same, leaving out the dictionary.
+pub spec fn can_search_from(text: Chains, from: Int) -> Bool {
+  text.has_room()
+    and from >= 0
+    and text.linked > 0
+    and text.links.has(max(from - max_distance, 0), text.linked)
+    and leads_back(text.links)
+}
+
+pub spec fn can_search_at(text: Chains, at: Int) -> Bool {
+  can_search_from(text, at) and at < text.linked
+}
+
+pub spec fn is_in_window(text: Chains, at: Int) -> Bool {
+  0 <= at < text.linked and text.links.has(at, text.linked)
+}
+
 pub spec fn Chains.is_dictionary(self) -> Bool {
   @size < min_length
     or @bytes.size == @size + padding

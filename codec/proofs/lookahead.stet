@@ -26,21 +26,27 @@ pub spec fn are_sound(notes: [Note], start: Int, text: Chains, dictionary: Chain
 }
 
 pub spec fn is_sound(finding: Finding?, text: Chains, at: Int, dictionary: Chains) -> Bool {
-  if bit_at(text.repeats, at) {
-    is_found_in_text(finding, text, at)
+  has_dictionary = dictionary.size >= min_length
+  if bit_at(text.repeats, at) or not has_dictionary {
+    is_found_in_text(finding, text, at, has_dictionary)
   } else {
     is_found_in_dictionary(finding, text, at, dictionary)
   }
 }
 
-pub spec fn is_found_in_text(finding: Finding?, text: Chains, at: Int) -> Bool {
+pub spec fn is_found_in_text(
+  finding: Finding?,
+  text: Chains,
+  at: Int,
+  has_dictionary: Bool,
+) -> Bool {
   opaque
 
   claim if finding is none { result }
 
   found = finding else return true
   not found.is_from_dictionary
-    and found.length >= min_length
+    and (found.length >= min_length or not has_dictionary)
     and (tells_of(
       found,
       best_in_batch(text, at, max_probes, lane_size),
@@ -177,4 +183,51 @@ spec fn is_noted(finding: Finding?, at: Int, threads: [u32], results: [Note]) ->
   any i in 0..min(threads.size, results.size) {
     threads[i] == at and finding_in(results[i]) == finding
   }
+}
+
+// The rest is why every index is in range.
+
+// Whether the notes end with some taken ones, which no step leads past.
+pub spec fn Lookahead.has_margin(self) -> Bool {
+  has_margin(@notes) and @end <= @start + @notes.size - max_step
+}
+
+pub spec fn has_margin(notes: [Note]) -> Bool {
+  notes.size >= max_step and every i in notes.size - max_step..notes.size { notes[i] == taken_bit }
+}
+
+spec fn are_below(numbers: [u32], limit: Int) -> Bool {
+  every number in numbers { number < limit }
+}
+
+spec fn blank_count(notes: [Note]) -> Int { notes.count(note => note == 0) }
+
+pub proof fn source_is_in_window(text: Chains, at: Int, links: Int) {
+  require can_search_at(text, at)
+  claim is_in_window(text, source_in_batch(text, at, links))
+
+  if links > 0 { source_is_in_window(text, at, links - 1) }
+}
+
+pub proof fn depth_is_in_dictionary(dictionary: Chains, first_link: Int, links: Int) {
+  require dictionary.is_dictionary(),
+    dictionary.size >= min_length,
+    0 <= first_link <= dictionary.size
+  claim depth_of(dictionary, first_link, links) <= dictionary.size
+
+  if links > 0 { depth_is_in_dictionary(dictionary, first_link, links - 1) }
+}
+
+proof fn starts_are_apart(bits: u64, covered: u64) {
+  spec pairs = bits | (bits <<% 1)
+  spec near = (pairs <<% 1) | (pairs <<% 3)
+
+  require covered & near == near
+
+  claim (bits & ~covered).count_ones() <= 16 by bits
+}
+
+proof fn lowest_bit_is_cleared(word: u64) {
+  claim (word & (word -% 1)).count_ones() == max(word.count_ones() - 1, 0) by bits
+  claim (word == 0) == (word.count_ones() == 0), word == 0 or word.trailing_zeros() < 64
 }

@@ -334,7 +334,9 @@ proof fn note_is_search(
   spec distance = found.distance + if found.is_from_dictionary { at } else { 0 }
   spec end = at + found.length
 
-  require batch.holds(text, origin, dictionary), is_sound(found, batch, origin + at, dictionary)
+  require batch.holds(text, origin, dictionary),
+    is_sound(found, batch, origin + at, dictionary),
+    dictionary.size >= min_length
   require bit_at(batch.candidates, origin + at), are_new(text, literal_start, at, dictionary)
   require 0 <= literal_start <= at <= literal_start + literals_per_skip,
     end <= text.size,
@@ -354,7 +356,7 @@ proof fn note_is_search(
   }
 
   unfold batch.holds(text, origin, dictionary)
-  unfold lookahead.is_found_in_text(found, batch, origin + at)
+  unfold lookahead.is_found_in_text(found, batch, origin + at, true)
   unfold lookahead.is_found_in_dictionary(found, batch, origin + at, dictionary)
   unset_bits_are_new(
     batch,
