@@ -63,6 +63,8 @@ pub const no_dictionary = Chains {}
 
 pub fn Chains.is_searchable(self) -> Bool { @size >= min_length }
 
+pub spec fn Chains.text(self) -> [u8] { @bytes[..min(@size, @bytes.size)] }
+
 pub fn Chains.of_text(take text: List<u8>) -> Chains {
   claim never panics
   claim result.size == old text.size, result.bytes[..result.size] == old text, result.linked == 0

@@ -1,19 +1,19 @@
 // Finds the repeats in a text by searching its hash chains.
 
-part proofs/matcher
+part proofs/matcher, proofs/copies
 
 import cpu/simd512
 import ./chains {
   Chains, max_dictionary_probes, max_distance, max_probes, min_length, same_bytes, vector_size,
-  bit_at, dictionary_link_of, is_candidate, is_repeat, max_batch_size,
+  bit_at, can_search_at, is_in_window, dictionary_link_of, is_candidate, is_repeat, max_batch_size,
 }
 import ./lookahead {
   Lookahead, Note, distance_of, is_from_dictionary, is_settled, length_of, step_of, Finding,
   best_beside_batch, best_in_batch, finding_in, is_sound, lane_size, source_in_batch,
 }
 import ./proofs/search {
-  about_common, best_in_dictionary, best_in_text, best_of, common, common_in_part, common_splits,
-  depth_of, distance_in, is_same, length_in, rank, source_of,
+  about_common, best_in_dictionary, best_in_text, best_of, common, common_in_part, common_is,
+  common_splits, depth_of, distance_in, is_same, length_in, rank, source_of,
 }
 
 pub const max_length = 1 << 16
@@ -47,7 +47,7 @@ pub fn Matcher.new() -> Matcher { Matcher {} }
 
 // Whether its notes, if it has any, are about these chains.
 pub spec fn Matcher.is_for(self, text: Chains, dictionary: Chains) -> Bool {
-  @ahead.is_sound(text, dictionary)
+  @ahead.end == 0 or @ahead.is_sound(text, dictionary) and @ahead.has_margin()
 }
 
 // The copies to make in the block that was last searched.
@@ -66,14 +66,21 @@ pub simd fn Matcher.search(
   end: Size,
 ) {
   require origin <= start <= end <= text.size
+  proved require text.is_valid(start, dictionary), @is_for(text, dictionary), end - start < 1 << 32
+  proved require origin == 0 or is_in_batch(text, origin, end, dictionary)
   spec own = part_of(old text, origin, end)
-  spec is_batch = start == origin
-    and is_in_batch(old text, origin, end, dictionary)
-    and (old self).is_for(old text, dictionary)
+  spec is_batch = start == origin and is_in_batch(old text, origin, end, dictionary)
+  claim never panics
+  claim terminates
+  claim text.is_valid(end, dictionary), @is_for(text, dictionary), end <= text.linked
+  claim text.bytes == old text.bytes, text.size == old text.size
+  claim are_copies(@matches(), text.bytes, origin, start, dictionary.text()),
+    covered(@matches()) <= end - start
 
   // A text in a batch gets the copies that it would get with nothing beside it.
-  claim if is_batch { @matches() == copies_in(own, dictionary) }
-  claim if is_batch { identical(text, old text) and @is_for(text, dictionary) }
+  claim if is_batch {
+    @matches() == copies_in(own, dictionary) and identical(text, old text)
+  }
 
   simd512.enable()
   if end > text.linked {
@@ -81,10 +88,15 @@ pub simd fn Matcher.search(
     @ahead.forget()
   }
 
+  prove is_linked_text(text, origin, end, dictionary), text.is_valid(end, dictionary)
   @count = 0
   var at = start, literal_start = start
   loop {
-    invariant if is_batch { origin <= literal_start <= at and @is_for(text, dictionary) }
+    invariant start <= literal_start <= end,
+      literal_start <= at <= 1 << 52,
+      @is_for(text, dictionary)
+    invariant reach_to(@found[..@count], text, origin, start, literal_start, dictionary)
+    decreases (end - literal_start, max(end - at, 0))
     invariant if is_batch {
       @found[..@count] + copies_from(own, at - origin, literal_start - origin, dictionary)
         == copies_in(own, dictionary)
@@ -100,12 +112,29 @@ pub simd fn Matcher.search(
 
     if next + min_length > end { return }
 
+    prove text.can_search(start, dictionary)
     if at == literal_start {
-      if next >= @ahead.end { @ahead.move_to(next, text, dictionary) }
+      if not (@ahead.start <= next < @ahead.end) { @ahead.move_to(next, text, dictionary) }
       (next, literal_start) = if dictionary.is_searchable() {
-        @follow_notes(next, literal_start, origin, end, proof_only(text), proof_only(dictionary))
+        @follow_notes(
+          next,
+          literal_start,
+          origin,
+          end,
+          proof_only(start),
+          proof_only(text),
+          proof_only(dictionary),
+        )
       } else {
-        @follow_notes(next, literal_start, none, end, proof_only(text), proof_only(dictionary))
+        @follow_notes(
+          next,
+          literal_start,
+          none,
+          end,
+          proof_only(start),
+          proof_only(text),
+          proof_only(dictionary),
+        )
       }
 
       at = literal_start
@@ -122,12 +151,10 @@ pub simd fn Matcher.search(
       if next + min_length > end { return }
     }
 
-    prove if is_batch {
-      origin <= literal_start <= at <= next
-        and @is_for(text, dictionary)
-        and bit_at(text.candidates, next)
-    }
-
+    prove start <= literal_start <= at <= next,
+      @is_for(text, dictionary),
+      bit_at(text.candidates, next)
+    prove reach_to(@found[..@count], text, origin, start, literal_start, dictionary)
     prove if is_batch { are_new(own, at - origin, next - origin, dictionary) }
     prove if is_batch {
       @found[..@count] + copies_from(own, at - origin, literal_start - origin, dictionary)
@@ -144,7 +171,7 @@ pub simd fn Matcher.search(
     )
     if at > next { continue }
 
-    var best = best_at(text, dictionary, origin, at, min(max_length, end - at))
+    var best = best_at(text, dictionary, origin, at, end)
     proof unfold copies_from(own, at - origin, literal_start - origin, dictionary)
     prove if is_batch { best.is_rank(best_of(own, at - origin, dictionary)) }
     if best.distance == 0 {
@@ -156,7 +183,8 @@ pub simd fn Matcher.search(
     lowest = max(literal_start, origin + best.distance)
     spec first = best
     while at > lowest and text.bytes[at - 1] == text.bytes[at - 1 - best.distance] {
-      invariant best.distance == first.distance
+      invariant best.distance == first.distance, literal_start <= at <= end - best.length
+      invariant is_copy(text.bytes, origin, dictionary.text(), at, best.length, best.distance)
       invariant if is_batch {
         literal_start <= at <= next and at + best.length == next + first.length
       }
@@ -166,6 +194,14 @@ pub simd fn Matcher.search(
           == copy_start(own, next - origin, literal_start - origin, best.distance)
       }
 
+      proof copy_stretches_back(
+        text.bytes,
+        origin,
+        dictionary.text(),
+        at,
+        best.length,
+        best.distance,
+      )
       at -= 1
       best.length = min(best.length + 1, max_length)
     }
@@ -187,6 +223,16 @@ pub simd fn Matcher.search(
           + copies_from(own, at + best.length - origin, at + best.length - origin, dictionary)
     }
 
+    proof one_more_copy(
+      @found[..@count],
+      @found[@count],
+      text,
+      origin,
+      start,
+      literal_start,
+      dictionary,
+    )
+    prove @found[..@count + 1] == @found[..@count] + [@found[@count]]
     @count += 1
     at += best.length
     literal_start = at
@@ -205,7 +251,10 @@ inline fn skip_to(
 ) -> Int {
   spec is_new = origin <= literal_start <= from <= next
     and are_new(text, from - origin, next - origin, dictionary)
-  claim result >= next
+  proved require 0 <= literal_start <= from <= next <= 1 << 48
+  claim never panics
+  claim terminates
+  claim next <= result <= 1 << 49
   claim if is_new {
     copies_from(text, result - origin, literal_start - origin, dictionary)
       == copies_from(text, from - origin, literal_start - origin, dictionary)
@@ -217,6 +266,7 @@ inline fn skip_to(
   }
 
   while at < next {
+    invariant from <= at <= 1 << 49
     invariant if is_new {
       from <= at
         and copies_from(text, at - origin, literal_start - origin, dictionary)
@@ -231,6 +281,7 @@ inline fn skip_to(
 }
 
 inline fn Matcher.make_room(edit self, more: Int) {
+  claim @count < @found.size or more != 1
   claim @count == old @count,
     @found[..@count] == (old @found)[..@count],
     identical(@ahead, old @ahead)
@@ -248,24 +299,29 @@ inline fn Matcher.follow_notes(
   first_literal: Size,
   origin: Size?,
   end: Size,
+  block_start: ProofOnly<Size>,
   text: ProofOnly<Chains>,
   dictionary: ProofOnly<Chains>,
 ) -> (Int, Int) {
   spec start = origin else 0
+  proved require (origin is not none) == (dictionary.size >= min_length),
+    is_linked_text(text, start, end, dictionary)
+  proved require start <= block_start <= first_literal <= from <= end,
+    text.can_search(block_start, dictionary)
+  proved require @ahead.start <= from < @ahead.end, @is_for(text, dictionary)
+  proved require reach_to(@found[..@count], text, start, block_start, first_literal, dictionary)
   spec own = part_of(text, start, end)
-  spec is_batch = origin is not none
-    and is_in_batch(text, start, end, dictionary)
-    and (old self).is_for(text, dictionary)
-    and start <= first_literal <= from
+  spec is_batch = is_in_batch(text, start, end, dictionary)
     and bit_at(text.candidates, from)
     and are_new(own, first_literal - start, from - start, dictionary)
   spec all = (old @found)[..old @count]
     + copies_from(own, first_literal - start, first_literal - start, dictionary)
   claim identical(@ahead, old @ahead)
-  claim if is_batch {
-    start <= result.1 <= result.0 and are_new(own, result.1 - start, result.0 - start, dictionary)
-  }
-
+  claim never panics
+  claim terminates
+  claim first_literal <= result.1 <= end, max(result.1, from) <= result.0 <= 1 << 50
+  claim reach_to(@found[..@count], text, start, block_start, result.1, dictionary)
+  claim if is_batch { are_new(own, result.1 - start, result.0 - start, dictionary) }
   claim if is_batch {
     @found[..@count] + copies_from(own, result.1 - start, result.1 - start, dictionary) == all
   }
@@ -278,11 +334,11 @@ inline fn Matcher.follow_notes(
   while count < found.size {
     spec offset = base - start
 
-    invariant 0 <= count <= found.size
-    invariant if is_batch {
-      start <= base + literal_start <= base + at and bit_at(text.candidates, base + at)
-    }
-
+    invariant 0 <= count <= found.size, from - base <= at < notes.size
+    invariant first_literal <= base + literal_start <= min(base + at, end)
+    invariant reach_to(found[..count], text, start, block_start, base + literal_start, dictionary)
+    invariant if is_batch { bit_at(text.candidates, base + at) }
+    decreases notes.size - at
     invariant if is_batch {
       are_new(own, offset + literal_start, offset + at, dictionary)
     }
@@ -306,7 +362,7 @@ inline fn Matcher.follow_notes(
       if not (0 <= distance <= max_distance) { break }
     }
 
-    proof if is_batch {
+    proof {
       spec finding = Finding {
         length,
         distance: distance_of(note),
@@ -315,10 +371,19 @@ inline fn Matcher.follow_notes(
       }
 
       prove finding_in(note) == finding by { unfold finding_in(note) }
+      prove is_sound(finding, text, base + at, dictionary)
+      prove origin is not none or not finding.is_from_dictionary by {
+        unfold lookahead.is_found_in_text(finding, text, base + at, false)
+      }
+
       prove distance == finding.distance + if finding.is_from_dictionary { offset + at } else { 0 }
-      note_is_search(text, own, start, offset + at, offset + literal_start, finding, dictionary)
+      note_is_copy(text, start, end, base + at, finding, dictionary)
+      if is_batch {
+        note_is_search(text, own, start, offset + at, offset + literal_start, finding, dictionary)
+      }
     }
 
+    spec before = found[..count]
     found[count] = Match {
       literal_count: u32(literal_count),
       length: u32(length),
@@ -326,6 +391,19 @@ inline fn Matcher.follow_notes(
     }
 
     prove found[count] == match_of(literal_count, length, distance)
+    prove found[..count] == before, found[..count + 1] == before + [found[count]]
+    proof if length > 0 {
+      one_more_copy(
+        before,
+        found[count],
+        text,
+        start,
+        block_start,
+        base + literal_start,
+        dictionary,
+      )
+    }
+
     count += Int(length > 0)
     literal_start = if length > 0 { copy_end } else { literal_start }
     at += step_of(note)
@@ -337,12 +415,15 @@ inline fn Matcher.follow_notes(
 
 // Returns the first set bit from `from` on, or at least `end` if there's none before that.
 inline fn next_set(bits: [u8], from: Size, end: Size) -> Int {
-  claim from <= result, result >= end or bit_at(bits, result)
+  proved require end / 8 + 8 <= bits.size
+  claim never panics
+  claim terminates
+  claim from <= result <= max(from, end + 64), result >= end or bit_at(bits, result)
   claim every at in from..min(result, end) { not bit_at(bits, at) }
 
   var at = from
   while at < end {
-    invariant from <= at, every other in from..at { not bit_at(bits, other) }
+    invariant from <= at <= max(from, end + 64), every other in from..at { not bit_at(bits, other) }
 
     word = bits.load_le64(at >> 3) >> (at & 7)
     proof lookahead.word_has_bits(bits, at)
@@ -358,13 +439,14 @@ inline fn best_at(
   dictionary: Chains,
   origin: Size,
   at: Size,
-  limit: Int,
+  end: Size,
 ) -> Candidate {
-  spec own = part_of(text, origin, at + limit)
-  spec is_batch = is_in_batch(text, origin, at + limit, dictionary)
-    and origin <= at
-    and limit >= min_length
-    and bit_at(text.candidates, at)
+  proved require can_search(text, origin, at, end, dictionary)
+  spec own = part_of(text, origin, end)
+  spec is_batch = is_in_batch(text, origin, end, dictionary) and bit_at(text.candidates, at)
+  claim never panics
+  claim terminates
+  claim result.is_none_or_copy(text, origin, at, end - at, dictionary)
   claim if is_batch { result.is_rank(best_of(own, at - origin, dictionary)) }
 
   prove if is_batch { text.holds_at(own, origin, at - origin, dictionary) } by {
@@ -378,12 +460,12 @@ inline fn best_at(
 
   var best = Candidate {}
   if (text.repeats[at >> 3] >> (at & 7)) & 1 == 1 {
-    best = search_text(text, proof_only(dictionary), proof_only(origin), at, limit)
+    best = search_text(text, proof_only(dictionary), proof_only(origin), at, end)
   }
 
   if best.distance > 0 or not dictionary.is_searchable() { return best }
 
-  search_dictionary(text, dictionary, origin, at, limit)
+  search_dictionary(text, dictionary, origin, at, end)
 }
 
 inline fn search_text(
@@ -391,16 +473,18 @@ inline fn search_text(
   dictionary: ProofOnly<Chains>,
   origin: ProofOnly<Int>,
   at: Size,
-  limit: Int,
+  end: Size,
 ) -> Candidate {
-  spec own = part_of(text, origin, at + limit)
-  spec is_batch = is_in_batch(text, origin, at + limit, dictionary)
-    and origin <= at
-    and limit >= min_length
-    and is_repeat(own, at - origin)
+  proved require can_search(text, origin, at, end, dictionary)
+  spec own = part_of(text, origin, end)
+  spec is_batch = is_in_batch(text, origin, end, dictionary) and is_repeat(own, at - origin)
+  claim never panics
+  claim terminates
+  claim result.is_none_or_copy(text, origin, at, end - at, dictionary)
   claim if is_batch { result.is_rank(best_in_text(own, at - origin, max_probes)) }
 
   bytes = text.bytes[..]
+  limit = min(max_length, end - at)
   var source = at, distances = [0; max_probes], lengths = [0; max_probes]
   for probe in 0..max_probes {
     invariant source == source_in_batch(text, at, probe)
@@ -409,6 +493,8 @@ inline fn search_text(
         and lengths[i] == common(bytes, at - distances[i], bytes, at, vector_size)
     }
 
+    proof lookahead.source_is_in_window(text, at, probe)
+    proof lookahead.source_is_in_window(text, at, probe + 1)
     distances[probe] = text.links.distance(source, at)
     source = at - distances[probe]
     lengths[probe] = same_bytes(bytes, source, bytes, at)
@@ -416,12 +502,15 @@ inline fn search_text(
 
   var best = Candidate {}
   for probe in 0..max_probes {
+    invariant best.is_none_or_copy(text, origin, at, limit, dictionary)
     invariant if is_batch { best.is_rank(best_in_text(own, at - origin, probe)) }
     invariant if is_batch {
       best.distance <= at - origin - source_of(own, at - origin, probe)
     }
 
     distance = distances[probe]
+    proof source_is_in_text(text, origin, end, at, probe + 1, dictionary)
+    proof common_is(bytes, at, bytes, at, vector_size, vector_size)
     spec whole = common(own, at - origin - distance, own, at - origin, limit)
     proof if is_batch {
       chain_stays_in_text(text, own, origin, at - origin, probe + 1, dictionary)
@@ -483,6 +572,18 @@ inline fn search_text(
       max(min(length, limit), best.length) == max(whole, best.length)
     }
 
+    proof if length >= min_length {
+      repeat_is_copy(
+        bytes,
+        origin,
+        dictionary.text(),
+        at,
+        min(length, limit),
+        distance,
+        if lengths[probe] == vector_size { limit } else { vector_size },
+      )
+    }
+
     best.keep_longer(min(length, limit), distance)
   }
 
@@ -494,23 +595,28 @@ inline fn search_dictionary(
   dictionary: Chains,
   origin: Size,
   at: Size,
-  limit: Int,
+  end: Size,
 ) -> Candidate {
-  spec own = part_of(text, origin, at + limit)
+  proved require can_search(text, origin, at, end, dictionary), dictionary.size >= min_length
+  spec own = part_of(text, origin, end)
   spec link = dictionary_link_of(own, at - origin, dictionary)
-  spec is_batch = is_in_batch(text, origin, at + limit, dictionary)
-    and origin <= at
-    and limit >= min_length
-    and text.dictionary_links.at(at) == link
+  spec is_batch =
+    is_in_batch(text, origin, end, dictionary) and text.dictionary_links.at(at) == link
   spec in_all = best_in_dictionary(own, at - origin, dictionary, max_dictionary_probes)
+  claim never panics
+  claim terminates
+  claim result.is_none_or_copy(text, origin, at, end - at, dictionary)
   claim if is_batch {
     result.is_rank(if length_in(in_all) < min_length { 0 } else { in_all - (at - origin) })
   }
 
+  limit = min(max_length, end - at)
   var best = Candidate {}, depth = text.dictionary_links.distance(at, dictionary.size)
   for probe in 0..max_dictionary_probes {
     spec so_far = best_in_dictionary(own, at - origin, dictionary, probe)
 
+    invariant 0 <= depth <= min(dictionary.size, max_distance),
+      best.is_none_or_copy(text, origin, at, limit, dictionary)
     invariant if is_batch {
       depth == depth_of(dictionary, link, probe) and best.distance <= depth + at - origin
     }
@@ -539,6 +645,10 @@ inline fn search_dictionary(
       prove length == min(common(dictionary.bytes, source, own, at - origin, limit), depth)
     }
 
+    proof if length >= min_length {
+      quote_is_copy(text.bytes, origin, dictionary, at, length, depth, min(limit, depth))
+    }
+
     best.keep_longer(length, distance)
 
     // Only a link that has wrapped leads nearer, and there's no copy there.
@@ -554,10 +664,15 @@ inline fn Candidate.keep_longer(edit self, length: Int, distance: Int) {
 }
 
 inline fn common_length(earlier: [u8], source: Int, text: [u8], at: Int, limit: Int) -> Int {
-  claim if limit >= 0 { result == common(earlier, source, text, at, limit) }
+  proved require limit >= 0,
+    0 <= source <= earlier.size - limit - vector_size,
+    0 <= at <= text.size - limit - vector_size
+  claim never panics
+  claim terminates
+  claim result == common(earlier, source, text, at, limit)
 
   // Comparing may go a little past the limit.
-  spec far = max(limit, 0) + 2 * vector_size
+  spec far = limit + 2 * vector_size
   spec whole = common(earlier, source, text, at, far)
   var length = same_bytes(earlier, source, text, at)
   proof common_splits(earlier, source, text, at, vector_size, far)
@@ -576,6 +691,6 @@ inline fn common_length(earlier: [u8], source: Int, text: [u8], at: Int, limit: 
     }
   }
 
-  proof common_splits(earlier, source, text, at, max(limit, 0), far)
+  proof common_splits(earlier, source, text, at, limit, far)
   min(length, limit)
 }

@@ -77,7 +77,7 @@ spec fn copy_start(text: [u8], at: Int, literal_start: Int, distance: Int) -> In
 }
 
 // The part of a batch that's being searched, and what's known of it.
-spec fn is_in_batch(batch: Chains, origin: Int, end: Int, dictionary: Chains) -> Bool {
+pub spec fn is_in_batch(batch: Chains, origin: Int, end: Int, dictionary: Chains) -> Bool {
   0 <= origin <= end <= batch.size <= min(batch.bytes.size, batch.linked)
     and batch.size <= max_batch_size
     and dictionary.size >= min_length
@@ -375,19 +375,7 @@ proof fn note_is_search(
         == if found.length > 0 { rank(found.length, distance) } else { 0 }
       prove copy_start(text, at, literal_start, distance) == at
     } else {
-      spec in_lane = best_in_batch(batch, origin + at, max_probes, lane_size)
-      spec longest = if lookahead.tells_of(
-        found,
-        in_lane,
-        lane_size,
-        origin + at,
-        batch.candidates,
-      ) {
-        lane_size
-      } else {
-        vector_size
-      }
-
+      spec longest = compared_for(found, batch, origin + at)
       note_from_text(batch, text, origin, at, max_probes, longest, dictionary)
       prove best_of(text, at, dictionary) == rank(found.length, distance)
       copy_starts_here(text, at, literal_start, distance, max_probes)
