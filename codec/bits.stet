@@ -11,7 +11,9 @@ pub type Writer { at: Size = 0, pending: u64 = 0, pending_bits: Int = 0 }
 pub fn Writer.new() -> Writer { Writer {} }
 
 // How many bits have been put.
-pub spec fn Writer.position(self) -> Int { 8 * @at + @pending_bits }
+pub inline fn Writer.position(self) -> Int { 8 * @at + @pending_bits }
+
+pub spec fn Writer.is_flushed(self) -> Bool { 0 <= @pending_bits < 8 }
 
 // At most `max_bits` may be put between flushes.
 pub inline fn Writer.put(edit self, value: u64, width: Int) {
@@ -26,8 +28,19 @@ pub inline fn Writer.flush(edit self, edit buffer: [u8]) {
   @pending_bits &= 7
 }
 
-// Puts and flushes each of some fields. The buffer needs eight
-// bytes for each, and eight spare.
+pub inline fn Writer.write(edit self, value: u64, width: Int, edit buffer: [u8]) {
+  proved require @is_flushed(),
+    value < 1 << max_bits,
+    0 <= width <= max_bits,
+    @position() / 8 + 8 <= buffer.size
+  claim never panics
+  claim @is_flushed(), @position() == (old self).position() + width
+
+  @put(value, width)
+  @flush(edit buffer)
+}
+
+// Puts and flushes each of some fields. The buffer needs eight bytes for each, and eight spare.
 pub inline fn Writer.write_all<n>(
   edit self,
   values: [u64; n],
@@ -35,12 +48,16 @@ pub inline fn Writer.write_all<n>(
   edit buffer: [u8],
 ) {
   require 0 <= @pending_bits < 8
-  claim @position() == (old self).position() + widths.sum()
+  proved require @position() / 8 + 8 * n + 8 <= buffer.size
+  claim never panics
+  claim @is_flushed(), @position() == (old self).position() + widths.sum()
 
   edit room = buffer[@at..@at + 8 * n + 8]
   var at = 0, pending = @pending, pending_bits = @pending_bits
   for k in 0..n {
-    invariant 0 <= pending_bits < 8, 8 * at + pending_bits == @pending_bits + widths[..k].sum()
+    invariant 0 <= at <= 7 * k,
+      0 <= pending_bits < 8,
+      8 * at + pending_bits == @pending_bits + widths[..k].sum()
 
     pending |= values[k] <<% pending_bits
     total = pending_bits + widths[k]

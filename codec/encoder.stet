@@ -2,6 +2,7 @@
 
 part proofs/encoder
 
+import leb128
 import masks
 import ./bits
 import ./built_in
@@ -12,21 +13,22 @@ import ./tokens { Counts, Spellings, Tokens }
 const built_in_spellings: Spellings = tokens.spellings_of(built_in.words)
 
 // Room for any block's code and tokens, and for the writer's spare bytes.
-pub fn most_bytes(block: Tokens) -> Int {
-  symbols.count + 2 * block.count + 2 * block.copy_count + 256
-}
+pub fn most_bytes(block: Tokens) -> Int { symbols.count + block.count * tokens.max_width / 8 + 256 }
 
 // Writes a block's code, and then its literals and copies, and returns their size. The block is the
 // first `size` bytes.
 pub simd fn write_block(bytes: [u8], size: Size, block: Tokens, edit buffer: [u8]) -> Int {
-  claim if size <= bytes.size { result == coded_size(bytes[..size], block.list()) }
+  proved require size + 64 <= bytes.size, block.count < 1 << 32, block.has_last_row()
+  proved require buffer.size >= most_bytes(block) - leb128.max_size
+  claim never panics
+  claim terminates
+  claim result == coded_size(bytes[..size], block.list()), result >= 0
 
-  proof if size <= bytes.size { unfold coded_size(bytes[..size], block.list()) }
+  proof unfold coded_size(bytes[..size], block.list())
   if may_gain_from_own_code(bytes, size)
-      and own_code(tokens.counts_of(block.list())) is some(words) {
-    description = description_of(words)
-    buffer[..symbols.count].copy_from(description.bytes)
-    block.write(tokens.spellings_of(words), description.writer, edit buffer)
+      and own_code(tokens.counts_of(block.list())) is some(code) {
+    buffer[..symbols.count].copy_from(code.description)
+    block.write(tokens.spellings_of(code.words), code.writer, edit buffer)
   } else {
     var writer = bits.Writer()
     writer.put(0, 1)
@@ -34,32 +36,24 @@ pub simd fn write_block(bytes: [u8], size: Size, block: Tokens, edit buffer: [u8
   }
 }
 
-// The start of a block that has its own code, and a writer that goes on from there.
-data Description { bytes: [u8; symbols.count], writer: bits.Writer }
-
-simd fn description_of(words: [Word]) -> Description {
-  var bytes = [u8(0); symbols.count], writer = bits.Writer()
-  writer.put(1, 1)
-  symbols.describe(words, (value, width) => {
-    writer.put(value, width)
-    writer.flush(edit bytes)
-  })
-
-  Description { bytes, writer }
-}
+// A block with this code begins with its description, and the writer goes on from there.
+data OwnCode { words: List<Word>, description: [u8; symbols.count], writer: bits.Writer }
 
 // Returns a code that's made from a block's statistics alone, if it beats the built-in one.
-simd fn own_code(counts: Counts) -> List<Word>? {
+simd fn own_code(counts: Counts) -> OwnCode? {
   claim never panics
   claim terminates
-  claim if result is some(words) {
-    prefix_code.are_numbered(words) and symbols.are_in_order(words)
+  claim if result is some(code) {
+    prefix_code.are_numbered(code.words)
+      and symbols.are_in_order(code.words)
+      and code.writer.is_flushed()
+      and code.writer.position() <= 1 + 4 * symbols.count
   }
 
   // Every symbol that's in use has a word.
-  claim if result is some(words) {
+  claim if result is some(code) {
     every symbol in 0..symbols.count {
-      counts[symbol] == 0 or any word in words { word.symbol == symbol }
+      counts[symbol] == 0 or any word in code.words { word.symbol == symbol }
     }
   }
 
@@ -73,8 +67,12 @@ simd fn own_code(counts: Counts) -> List<Word>? {
   prove symbols.are_in_order(words), prefix_code.have_lengths(words)
   prove symbols.first_code_size(words) == split by { symbols.split_is_unique(words, split) }
 
-  var own_bits = 0, built_in_bits = 0
-  symbols.describe(words, (_, width) => own_bits += width)
+  var description = [u8(0); symbols.count], writer = bits.Writer()
+  writer.put(1, 1)
+  symbols.describe(words, edit writer, edit description)
+
+  // Either code has that first bit.
+  var own_bits = writer.position(), built_in_bits = 1
   for word in words {
     own_bits += Int(counts[word.symbol]) * word.length
     built_in_bits += Int(counts[word.symbol]) * built_in.lengths[word.symbol]
@@ -83,7 +81,7 @@ simd fn own_code(counts: Counts) -> List<Word>? {
   if own_bits >= built_in_bits { return none }
 
   if not symbols.number_words(edit words) { panic("the lengths aren't a prefix code's") }
-  words
+  OwnCode { words, description, writer }
 }
 
 inline fn words_in_use(counts: Counts) -> List<Word> {
@@ -122,7 +120,8 @@ inline fn words_in_use(counts: Counts) -> List<Word> {
 // Building a code takes a microsecond, and describing it takes some 40 bytes. A short block only
 // wins that back if the built-in code suits it badly, as with digits or another alphabet.
 inline fn may_gain_from_own_code(bytes: [u8], size: Size) -> Bool {
-  claim if size <= bytes.size { result == may_gain(bytes[..size]) }
+  proved require size + 64 <= bytes.size
+  claim result == may_gain(bytes[..size])
 
   if size < 100 { return false }
   size >= 4096 or built_in_bits(bytes, size) > 6 * size
@@ -146,12 +145,16 @@ inline fn built_in_length(byte: u8) -> u8 {
 // What the first `size` bytes would cost as literals. They're followed by padding.
 inline fn built_in_bits(bytes: [u8], size: Size) -> Int {
   require size < 4096
+  proved require size + 64 <= bytes.size
+  claim never panics
   spec text = bytes.first_items(size)
-  claim if size <= bytes.size { result == literal_bits(text, 64) }
+  claim result == literal_bits(text, 64)
 
   var totals = [u16(0); 64]
   for first in 0..size by 64 {
-    invariant every k in 0..64 { totals[k] == column_bits(text, k, first / 64) }
+    invariant every k in 0..64 {
+      totals[k] == column_bits(text, k, first / 64) and totals[k] <= 4 * first
+    }
 
     row = bytes[first..first + 64]
     count = u8(min(size - first, 64))
@@ -169,7 +172,7 @@ inline fn built_in_bits(bytes: [u8], size: Size) -> Int {
 
   var total = u32(0)
   for k in 0..64 {
-    invariant if size <= bytes.size { total == literal_bits(text, k) }
+    invariant total == literal_bits(text, k), total <= k << 16
 
     total += totals[k]
   }

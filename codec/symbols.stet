@@ -70,24 +70,46 @@ const gap_bits = 7
 const min_gap = 3
 const max_gap = min_gap + (1 << gap_bits) - 1
 
-// Calls `put` with the value and width of each field that describes a code.
-pub inline fn describe(words: [Word], put: fn(u64, Int)) {
+// Writes the fields that describe a code, which take at most four bits for each symbol.
+pub inline fn describe(words: [Word], edit writer: bits.Writer, edit buffer: [u8]) {
+  proved require are_in_order(words),
+    writer.is_flushed(),
+    writer.position() / 8 + count / 2 + 8 <= buffer.size
+  claim never panics
+  claim terminates
+  claim writer.is_flushed(), writer.position() <= (old writer).position() + 4 * count
+
   var next = 0
-  for word in words {
-    (value, width) = describe_gap(word.symbol - next, put)
-    put(value | (u64(word.length) << width), width + 4)
+  for i, word in words {
+    invariant next == if i == 0 { 0 } else { words[i - 1].symbol + 1 }
+    invariant writer.is_flushed(), writer.position() <= (old writer).position() + 4 * next
+
+    (value, width) = describe_gap(word.symbol - next, edit writer, edit buffer)
+    writer.write(value | (u64(word.length) << width), width + 4, edit buffer)
     next = word.symbol + 1
   }
 
-  (value, width) = describe_gap(count - next, put)
-  put(value, width)
+  (value, width) = describe_gap(count - next, edit writer, edit buffer)
+  writer.write(value, width, edit buffer)
 }
 
-// Returns a gap's last field, after putting any others.
-inline fn describe_gap(size: Int, put: fn(u64, Int)) -> (u64, Int) {
+// Returns a gap's last field, after writing any others.
+inline fn describe_gap(size: Int, edit writer: bits.Writer, edit buffer: [u8]) -> (u64, Int) {
+  proved require size >= 0,
+    writer.is_flushed(),
+    (writer.position() + 4 * size) / 8 + 8 <= buffer.size
+  claim never panics
+  claim terminates
+  claim result.0 < 1 << (4 + gap_bits), 0 <= result.1 <= 4 + gap_bits
+  claim writer.is_flushed(), writer.position() + result.1 <= (old writer).position() + 4 * size
+
   var gap = size
   while gap > max_gap {
-    put(gap_mark | ((max_gap - min_gap) << 4), 4 + gap_bits)
+    invariant 0 <= gap,
+      writer.is_flushed(),
+      writer.position() + 4 * gap <= (old writer).position() + 4 * size
+
+    writer.write(gap_mark | ((max_gap - min_gap) << 4), 4 + gap_bits, edit buffer)
     gap -= max_gap
   }
 

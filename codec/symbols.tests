@@ -21,10 +21,7 @@ test "a code's description reads back" (choices: List<(u16, Length)>) {
     .filter(word => word.length > 0)
 
   var writer = bits.Writer(), buffer = List.filled(count, u8(0))
-  describe(words, (value, width) => {
-    writer.put(value, width)
-    writer.flush(edit buffer)
-  })
+  describe(words, edit writer, edit buffer)
 
   var reader = bits.Reader(buffer)
   expect read_words(edit reader) == words

@@ -6,7 +6,7 @@ part proofs/tokens
 import cpu/simd
 import ./bits { FieldWidth }
 import ./chains { min_length }
-import ./matcher { Match, covered }
+import ./matcher { Match, covered, is_in_range }
 import ./prefix_code { Word }
 import ./symbols { first_distance, first_length }
 
@@ -25,6 +25,9 @@ const row_size = 32
 // Literals are copied this many at a time, so the block needs that many more bytes after it.
 const literal_step = 16
 
+// The longest word, and the longest offset after it.
+pub const max_width = prefix_code.max_length + symbols.extra_bits(31)
+
 pub type Counts = [u32; symbol_range]
 
 // For each symbol, its word's bits, then their length in the third byte, and then that length with
@@ -34,8 +37,14 @@ pub type Spellings = [u32; symbol_range]
 inline fn width_of(spelling: u32) -> u32 { (spelling >> 24) & 31 }
 
 pub fn spellings_of(words: [Word]) -> Spellings {
+  proved require symbols.are_in_order(words)
+  claim never panics
+  claim are_narrow(result)
+
   var spellings = [u32(0); symbol_range]
   for word in words {
+    invariant are_narrow(spellings)
+
     width = u32(word.length + offset_widths[word.symbol])
     spellings[word.symbol] = (width << 24) | (u32(word.length) << 16) | word.bits
   }
@@ -47,11 +56,7 @@ const offset_widths: List<u8> = List.filled_by(symbols.count, symbol => {
   u8(if symbol < first_length { 0 } else { symbols.extra_bits((symbol - first_length) % 32) })
 })
 
-pub type Tokens {
-  all: List<Token> = [],
-  pub readonly count: Size = 0,
-  pub readonly copy_count: Size = 0,
-}
+pub type Tokens { all: List<Token> = [], pub readonly count: Size = 0 }
   claim @count <= @all.size
   claim every at in @count..min(@count + row_size, @all.size) { @all[at] == no_token }
 
@@ -61,21 +66,30 @@ pub inline fn Tokens.list(self) -> [Token] { @all[..@count] }
 
 // Replaces the tokens with those of the first `size` bytes, which are followed by padding.
 pub inline fn Tokens.set(edit self, bytes: [u8], size: Size, matches: [Match]) {
-  claim if covered(matches) <= size <= bytes.size { @list() == tokens_of(bytes[..size], matches) }
+  proved require can_be_tokens(bytes, size, matches)
+  claim never panics
+  claim terminates
+  claim @count <= size, @has_last_row()
+  claim @list() == tokens_of(bytes[..size], matches)
 
-  @copy_count = matches.size
-  @count = size - matches.sum(found => Int(found.length) - 2)
+  proof copies_save_tokens(matches)
+  var count = Int(size)
+  for i, found in matches {
+    invariant count == size - saved(matches[..i])
+
+    proof copies_save_tokens(matches[..i + 1])
+    prove covered(matches[..i + 1]) <= covered(matches)
+    count -= found.length - 2
+  }
+
+  @count = count
   @all.grow_to(@count + row_size, 0)
   (at, next) = add_copies(bytes, proof_only(size), matches, edit @all)
   prove @count == next + size - at
   copy_literals(bytes[at..], size - at, edit @all[next..])
-  prove if covered(matches) <= size <= bytes.size {
-    @all[next..@count] == literals(bytes[..size], at, size)
-  }
+  prove @all[next..@count] == literals(bytes[..size], at, size)
 
-  prove if covered(matches) <= size <= bytes.size {
-    @all[..@count] == tokens_of(bytes[..size], matches)
-  }
+  prove @all[..@count] == tokens_of(bytes[..size], matches)
 
   edit rest = @all[@count..@count + row_size]
   for k in 0..row_size { rest[k] = no_token }
@@ -88,19 +102,26 @@ simd fn add_copies(
   matches: [Match],
   edit tokens: [Token],
 ) -> (Size, Size) {
-  spec fits = covered(matches) <= size <= bytes.size
+  proved require can_be_tokens(bytes, size, matches),
+    size - saved(matches) + row_size <= tokens.size
+  claim never panics
+  claim terminates
   claim result.0 == covered(matches), result.1 <= tokens.size
-  claim result.0 - result.1 == matches.sum(found => Int(found.length) - 2)
-  claim if fits { tokens[..result.1] == copy_tokens(bytes[..size], matches) }
+  claim result.0 - result.1 == saved(matches)
+  claim tokens[..result.1] == copy_tokens(bytes[..size], matches)
 
   var at: Size = 0, next: Size = 0
   for i, found in matches {
     invariant at == covered(matches[..i]), next <= tokens.size
-    invariant at - next == matches[..i].sum(other => Int(other.length) - 2)
-    invariant if fits { tokens[..next] == copy_tokens(bytes[..size], matches[..i]) }
+    invariant at - next == saved(matches[..i])
+    invariant tokens[..next] == copy_tokens(bytes[..size], matches[..i])
 
     spec (first_at, first_next, before) = (at, next, tokens[..next])
     prove at + found.literal_count + found.length == covered(matches[..i + 1]) <= covered(matches)
+    proof copies_save_tokens(matches[i + 1..])
+    prove saved(matches) == saved(matches[..i]) + found.length - 2 + saved(matches[i + 1..])
+    prove covered(matches) == covered(matches[..i + 1]) + covered(matches[i + 1..])
+    prove next + found.literal_count + row_size <= tokens.size
     var count = Int(found.literal_count)
     while count > literal_step {
       invariant count >= 0,
@@ -119,14 +140,10 @@ simd fn add_copies(
     row[count + 1] = distance_token(found)
     prove tokens[..first_next] == before
     prove tokens[next + count..next + count + 2] == pair_for(found) by { unfold pair_for(found) }
-    prove if fits {
-      tokens[first_next..next + count] == literals(bytes[..size], first_at, at + count)
-    }
+    prove tokens[first_next..next + count] == literals(bytes[..size], first_at, at + count)
 
-    prove if fits {
-      tokens[..next + count + 2]
-        == before + literals(bytes[..size], first_at, at + count) + pair_for(found)
-    }
+    prove tokens[..next + count + 2]
+      == before + literals(bytes[..size], first_at, at + count) + pair_for(found)
 
     prove matches[..i + 1][..i] == matches[..i]
     (at, next) = (at + count + found.length, next + count + 2)
@@ -137,6 +154,8 @@ simd fn add_copies(
 
 // These write past the literals' end, where the next tokens will go.
 inline fn copy_literals(bytes: [u8], count: Int, edit tokens: [Token]) {
+  proved require count + row_size <= min(bytes.size, tokens.size)
+  claim never panics
   claim every at in 0..count {
     at < min(bytes.size, tokens.size) and tokens[at] == bytes[at]
   }
@@ -173,8 +192,16 @@ const short_lengths: List<Token> =
 inline fn symbol_of(token: Token) -> u32 { token & (symbol_range - 1) }
 
 pub fn counts_of(tokens: [Token]) -> Counts {
+  proved require tokens.size < 1 << 32
+  claim never panics
+
   var counts = [u32(0); symbol_range]
-  for token in tokens { counts[symbol_of(token)] += 1 }
+  for i, token in tokens {
+    invariant every count in counts { count <= i }
+
+    counts[symbol_of(token)] += 1
+  }
+
   counts
 }
 
@@ -185,11 +212,16 @@ pub inline fn Tokens.write(
   start: bits.Writer,
   edit buffer: [u8],
 ) -> Int {
+  proved require @has_last_row(), are_narrow(spellings), start.is_flushed()
+  proved require (start.position() + @count * max_width) / 8 + 4 * row_size + 8 <= buffer.size
+  claim never panics
+  claim result >= 0
   claim result == (start.position() + width_in_rows(@list(), spellings) + 7).floor_div(8)
 
   simd.enable_gathers()
   var writer = copy start
   for first in 0..@count by row_size {
+    invariant writer.is_flushed(), writer.position() <= start.position() + first * max_width
     invariant writer.position() == start.position() + width_to(@list(), spellings, first)
 
     row = @all[first..first + row_size]
@@ -238,6 +270,7 @@ pub inline fn Tokens.write(
     }
 
     prove writer.position() == start.position() + width_to(@list(), spellings, first + row_size)
+    proof width_is_bounded(@list(), spellings, first + row_size)
     prove if first + row_size >= @count {
       first + row_size == (@count + row_size - 1) / row_size * row_size
     }

@@ -4,12 +4,9 @@ part of encoder
 
 pub spec fn coded_size(text: [u8], all: [u32]) -> Int {
   opaque
-  if all.size > 1 << 48 { return 0 }
-  if may_gain(text) and own_code(tokens.counts_of(all)) is some(words) {
-    (
-      description_of(words).writer.position()
-        + tokens.width_in_rows(all, tokens.spellings_of(words)) + 7
-    ) / 8
+  if all.size >= 1 << 32 { return 0 }
+  if may_gain(text) and own_code(tokens.counts_of(all)) is some(code) {
+    (code.writer.position() + tokens.width_in_rows(all, tokens.spellings_of(code.words)) + 7) / 8
   } else {
     (1 + tokens.width_in_rows(all, built_in_spellings) + 7) / 8
   }

@@ -69,3 +69,34 @@ proof fn fields_add_up(
     fields_add_up(tokens, spellings, first, widths, each_has, count - 1)
   }
 }
+
+// The rest is why every index is in range.
+
+pub spec fn can_be_tokens(bytes: [u8], size: Int, matches: [Match]) -> Bool {
+  covered(matches) <= size <= bytes.size - row_size
+    and every found in matches { is_in_range(found.length, found.distance) }
+}
+
+pub spec fn Tokens.has_last_row(self) -> Bool { @count + row_size <= @all.size }
+
+pub spec fn are_narrow(spellings: Spellings) -> Bool {
+  every spelling in spellings { width_of(spelling) <= max_width }
+}
+
+// How many fewer tokens there are than bytes.
+spec fn saved(matches: [Match]) -> Int { matches.sum(found => Int(found.length) - 2) }
+
+proof fn copies_save_tokens(matches: [Match]) {
+  require every found in matches { is_in_range(found.length, found.distance) }
+  claim 0 <= saved(matches) <= covered(matches)
+}
+
+proof fn width_is_bounded(tokens: [Token], spellings: Spellings, count: Int) {
+  require are_narrow(spellings), count >= 0
+  claim 0 <= width_to(tokens, spellings, count) <= count * max_width
+
+  if count > 0 {
+    width_is_bounded(tokens, spellings, count - 1)
+    unfold width_at(tokens, spellings, count - 1)
+  }
+}
