@@ -34,6 +34,8 @@ pub fn secret(bytes: [u8]) -> Span { Span { label: :secret, bytes } }
 
 // Packs the page that the spans make when they're joined in order.
 pub fn pack(spans: [Span]) -> List<u8> {
+  claim never panics except [sizes_of]
+  claim terminates
   claim result.size == packed_size(spans)
 
   sizes = sizes_of(spans)
@@ -235,6 +237,8 @@ fn add_secrets(spans: [Span], edit packed: List<u8>) {
 const batch_size = 1 << 14
 
 fn compress(take parts: OpenParts) -> List<u8> {
+  claim never panics
+  claim terminates
   claim result.size
     == compressed_size((old parts).layout, (old parts).template, (old parts).visitor_texts)
 
@@ -246,6 +250,7 @@ fn compress(take parts: OpenParts) -> List<u8> {
   spec total = output.size + visitors_size(rest, template)
   while not rest.is_empty() {
     invariant output.size + visitors_size(rest, template) == total
+    decreases rest.size
 
     count = batch_count(rest, template)
     if count > 0 {
@@ -264,6 +269,10 @@ fn compress(take parts: OpenParts) -> List<u8> {
 
 // Returns the template's blocks, and the chains that make it a dictionary.
 fn compress_template(take template: List<u8>) -> (List<u8>, Chains) {
+  claim never panics
+  claim terminates
+  claim result.1.is_dictionary(), result.1.text() == old template
+
   var chained = Chains.of_text(template)
   output = blocks.compress(edit chained, no_dictionary)
   (output, chained)
@@ -271,6 +280,10 @@ fn compress_template(take template: List<u8>) -> (List<u8>, Chains) {
 
 // This can see nothing of the page but one text and the dictionary, and can't change either.
 fn compress_alone(take text: List<u8>, dictionary: Chains) -> List<u8> {
+  proved require dictionary.is_dictionary()
+  claim never panics
+  claim terminates
+
   var chained = Chains.of_text(text)
   blocks.compress(edit chained, dictionary)
 }

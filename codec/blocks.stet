@@ -13,20 +13,36 @@ pub const block_size = 1 << 17
 
 // Returns the blocks of one text, whose copies read only that text and the dictionary.
 pub simd fn compress(edit text: Chains, dictionary: Chains) -> List<u8> {
-  var finder = Matcher(), block = Tokens(), output = List<u8>(), written = 0
+  proved require text.is_valid(0, dictionary)
+  claim never panics
+  claim terminates
+  claim text.is_dictionary(), text.text() == (old text).text()
 
-  // The range is inclusive so that the last block is always short, even if that makes it empty.
-  for start in 0..=text.size by block_size {
+  var finder = Matcher(), block = Tokens(), output = List<u8>(), start = 0, written = 0
+  loop {
+    invariant text.is_valid(start, dictionary),
+      finder.is_for(text, dictionary),
+      0 <= written <= output.size
+    invariant text.bytes == old text.bytes, text.size == old text.size
+    decreases text.size - start
+
     end = min(start + block_size, text.size)
     finder.search(edit text, dictionary, 0, start, end)
     written = add_block(
-      text.bytes[start..],
-      end - start,
+      text,
+      proof_only(0),
+      start,
+      end,
+      proof_only(dictionary),
       finder.matches(),
       edit block,
       edit output,
       written,
     )
+
+    // The last block is always short, even if that makes it empty.
+    if end - start < block_size { break }
+    start = end
   }
 
   output.truncate(written)
@@ -36,36 +52,43 @@ pub simd fn compress(edit text: Chains, dictionary: Chains) -> List<u8> {
 // Appends a block for each of some short texts. They're hashed and searched together, but each
 // one's copies read only itself and the dictionary.
 pub simd fn compress_batch(texts: [[u8]], dictionary: Chains, edit output: List<u8>) {
-  spec is_batch = joined_size(texts) <= max_batch_size and dictionary.size >= min_length
-  claim if is_batch {
-    output.size == old output.size + texts.sum(text => size_in_batch(text, dictionary))
-  }
+  proved require joined_size(texts) <= max_batch_size,
+    dictionary.size >= min_length,
+    dictionary.is_dictionary()
+  claim never panics
+  claim terminates
+  claim output.size == old output.size + texts.sum(text => size_in_batch(text, dictionary))
 
   var batch = Chains.of_batch(texts, dictionary)
   spec linked = batch
   var finder = Matcher(), block = Tokens(), start = 0, written = output.size
   for i, text in texts {
-    invariant start == joined_size(texts[..i])
-    invariant if is_batch {
-      identical(batch, linked) and finder.is_for(batch, dictionary)
-    }
+    invariant start == joined_size(texts[..i]), 0 <= written <= output.size
+    invariant identical(batch, linked),
+      batch.is_valid(start, dictionary),
+      finder.is_for(batch, dictionary)
+    invariant written == old output.size + texts[..i].sum(other => size_in_batch(other, dictionary))
 
-    invariant if is_batch {
-      written == old output.size + texts[..i].sum(other => size_in_batch(other, dictionary))
-    }
-
-    end = start + text.size
-    prove if is_batch { batch.holds(text, start, dictionary) }
+    prove batch.holds(text, start, dictionary)
     proof unfold batch.holds(text, start, dictionary)
-    proof matcher.copies_fit(text, dictionary)
+    end = start + text.size
     finder.search(edit batch, dictionary, start, start, end)
-    written =
-      add_block(batch.bytes[start..], text.size, finder.matches(), edit block, edit output, written)
+    written = add_block(
+      batch,
+      proof_only(start),
+      start,
+      end,
+      proof_only(dictionary),
+      finder.matches(),
+      edit block,
+      edit output,
+      written,
+    )
     proof unfold size_in_batch(text, dictionary)
     start = end
   }
 
-  output.remove_range(written, output.size)
+  output.truncate(written)
 }
 
 // What a text adds to a batch's blocks. This is told of no other text, or of where this one is.
@@ -78,23 +101,33 @@ spec fn written_size(text: [u8], all: [u32]) -> Int {
   leb128.encoding(2 * text.size + 1).size + min(encoder.coded_size(text, all), text.size)
 }
 
-// Writes the first `size` bytes at `at`, and returns where their block ends. The output is kept
-// longer than that, so that it's zeroed only once.
+// Writes the block from `start` to `end` at `at`, and returns where that ends. The output is kept
+// longer, so that it's zeroed only once.
 inline fn add_block(
-  bytes: [u8],
-  size: Size,
+  text: Chains,
+  origin: ProofOnly<Size>,
+  start: Size,
+  end: Size,
+  dictionary: ProofOnly<Chains>,
   matches: [Match],
   edit block: Tokens,
   edit output: List<u8>,
   at: Size,
 ) -> Size {
-  claim if matcher.covered(matches) <= size <= bytes.size {
-    result == at + written_size(bytes[..size], tokens.tokens_of(bytes[..size], matches))
-  }
+  // Every copy that's written stays in its block, and repeats its own text or the dictionary.
+  proved require matcher.are_copies(matches, text.bytes, origin, start, dictionary.text())
+  proved require matcher.covered(matches) <= end - start <= block_size
+  proved require end + chains.padding <= text.bytes.size, at <= output.size
+  spec own = text.bytes[start..end]
+  claim never panics
+  claim terminates
+  claim result == at + written_size(own, tokens.tokens_of(own, matches)), result <= output.size
 
-  block.set(bytes, size, matches)
+  bytes = text.bytes[start..]
+  prove bytes[..end - start] == own
+  block.set(bytes, end - start, matches)
   output.grow_to(at + encoder.most_bytes(block), 0)
-  write_block(bytes, size, block, edit output, at)
+  write_block(bytes, end - start, block, edit output, at)
 }
 
 // Writes a coded block, or a plain one if that's no longer, and returns where it ends.
@@ -105,7 +138,13 @@ inline fn write_block(
   edit output: List<u8>,
   at: Size,
 ) -> Size {
-  claim if size <= bytes.size { result == at + written_size(bytes[..size], block.list()) }
+  proved require size + chains.padding <= bytes.size,
+    block.count <= size <= block_size,
+    block.has_last_row()
+  proved require at + encoder.most_bytes(block) <= output.size
+  claim never panics
+  claim terminates
+  claim result == at + written_size(bytes[..size], block.list()), result <= output.size
 
   body_at = varint.store(edit output, at, 2 * size + 1)
   coded_size = encoder.write_block(bytes, size, block, edit output[body_at..])

@@ -22,7 +22,7 @@ pub simd fn write_block(bytes: [u8], size: Size, block: Tokens, edit buffer: [u8
   proved require buffer.size >= most_bytes(block) - leb128.max_size
   claim never panics
   claim terminates
-  claim result == coded_size(bytes[..size], block.list()), result >= 0
+  claim result == coded_size(bytes[..size], block.list()), 0 <= result <= buffer.size
 
   proof unfold coded_size(bytes[..size], block.list())
   if may_gain_from_own_code(bytes, size)

@@ -215,7 +215,7 @@ pub inline fn Tokens.write(
   proved require @has_last_row(), are_narrow(spellings), start.is_flushed()
   proved require (start.position() + @count * max_width) / 8 + 4 * row_size + 8 <= buffer.size
   claim never panics
-  claim result >= 0
+  claim 0 <= result <= buffer.size
   claim result == (start.position() + width_in_rows(@list(), spellings) + 7).floor_div(8)
 
   simd.enable_gathers()

@@ -4,10 +4,18 @@ import leb128
 
 // Returns where the number ends.
 pub inline fn store(edit buffer: [u8], start: Size, number: Size) -> Size {
-  claim result == start + leb128.encoding(number).size
+  proved require start + leb128.max_size <= buffer.size
+  claim never panics
+  claim terminates
+  claim result == start + leb128.encoding(number).size, start < result <= start + leb128.max_size
+  claim buffer[start] % 2 == number % 2
 
+  prove leb128.encoding(number).size <= leb128.max_size
   var at = start, rest = number
   while rest >= 0x80 {
+    invariant start <= at,
+      0 <= rest,
+      (if at == start { rest } else { buffer[start] }) % 2 == number % 2
     invariant at + leb128.encoding(rest).size == start + leb128.encoding(number).size
 
     buffer[at] = u8(rest & 0x7f) | 0x80

@@ -45,6 +45,10 @@ pub proof fn visitor_spans_stand_alone(a: [Span], b: [Span], place: Size, templa
   prove packed_size(a) - packed_size(b)
     == visitor_size(a[place].bytes, dictionary_of(template))
       - visitor_size(b[place].bytes, dictionary_of(template))
+  prove if pack(a) returns packed { packed.size == packed_size(a) }
+  prove if pack(b) returns packed { packed.size == packed_size(b) }
+  prove if pack(a_alone) returns packed { packed.size == packed_size(a_alone) }
+  prove if pack(b_alone) returns packed { packed.size == packed_size(b_alone) }
   size_of_pair(template, a[place].bytes)
   size_of_pair(template, b[place].bytes)
 }
@@ -76,10 +80,11 @@ spec fn dictionary_of(template: [u8]) -> Chains {
 
 // What a visitor span adds to the packed length. The dictionary is made from the template alone.
 spec fn visitor_size(text: [u8], dictionary: Chains) -> Int {
+  opaque
   if is_batched(text, dictionary) {
     blocks.size_in_batch(text, dictionary)
   } else {
-    compress_alone(text, dictionary).size
+    if dictionary.is_dictionary() { compress_alone(text, dictionary).size } else { 0 }
   }
 }
 

@@ -32,33 +32,6 @@ spec fn copies_from(text: [u8], at: Int, literal_start: Int, dictionary: Chains)
     + copies_from(text, end, end, dictionary)
 }
 
-pub proof fn copies_fit(text: [u8], dictionary: Chains) {
-  claim covered(copies_in(text, dictionary)) <= text.size
-
-  later_copies_fit(text, 0, 0, dictionary)
-}
-
-proof fn later_copies_fit(text: [u8], at: Int, literal_start: Int, dictionary: Chains) {
-  require literal_start <= text.size
-  decreases text.size - at
-  claim covered(copies_from(text, at, literal_start, dictionary)) <= text.size - literal_start
-
-  unfold copies_from(text, at, literal_start, dictionary)
-  if 0 <= literal_start <= at <= text.size - min_length and text.size <= max_batch_size {
-    spec best = best_of(text, at, dictionary)
-    if best == 0 {
-      later_copies_fit(
-        text,
-        at + 1 + (at - literal_start) / literals_per_skip,
-        literal_start,
-        dictionary,
-      )
-    } else {
-      later_copies_fit(text, at + length_in(best), at + length_in(best), dictionary)
-    }
-  }
-}
-
 spec fn match_of(literal_count: Int, length: Int, distance: Int) -> Match {
   Match {
     literal_count: u32.wrap(literal_count),
