@@ -37,6 +37,7 @@ pub fn pack(spans: [Span]) -> List<u8> {
   claim never panics except [sizes_of]
   claim terminates
   claim result.size == packed_size(spans)
+  claim head_of(spans).is_prefix_of(result)
 
   sizes = sizes_of(spans)
   compressed = compress(without_secrets(spans, sizes))
@@ -222,9 +223,11 @@ fn without_secrets(spans: [Span], sizes: Sizes) -> OpenParts {
 }
 
 fn add_secrets(spans: [Span], edit packed: List<u8>) {
-  claim packed.size == old packed.size + secrets_size(spans)
+  claim packed == old packed + secrets_of(spans)
 
-  for span in spans {
+  for at, span in spans {
+    invariant packed == old packed + secrets_of(spans[..at])
+
     if span.label == :secret {
       leb128.put(edit packed, u64(span.bytes.size))
       packed.extend(span.bytes)

@@ -2,7 +2,9 @@
 
 part of hush
 
-// Replacing secrets with any others of the same lengths never changes the packed length.
+// Replacing secrets with any others of the same lengths never changes the packed length, or any
+// byte after the head, where they're written as they are. So nothing is copied from a secret, or
+// into one.
 pub proof fn secrets_leave_no_trace(a: [Span], b: [Span]) {
   require have_same_shape(a, b)
   require every i in 0..a.size {
@@ -14,7 +16,9 @@ pub proof fn secrets_leave_no_trace(a: [Span], b: [Span]) {
   }
 
   claim if pack(a) returns packed_a {
-    if pack(b) returns packed_b { packed_a.size == packed_b.size }
+    if pack(b) returns packed_b {
+      packed_a.size == packed_b.size and packed_a[head_of(a).size..] == packed_b[head_of(b).size..]
+    }
   }
 
   same_template(a, b)
@@ -166,6 +170,23 @@ spec fn secrets_size(spans: [Span]) -> Int {
   }
 
   secrets_size(spans[..spans.size - 1]) + own
+}
+
+// The version, and then the secrets' part with its size.
+spec fn head_of(spans: [Span]) -> [u8] {
+  [format_version] + leb128.encoding(secrets_size(spans)) + secrets_of(spans)
+}
+
+spec fn secrets_of(spans: [Span]) -> [u8] {
+  claim result.size == secrets_size(spans)
+
+  last = spans.last() else return []
+  before = secrets_of(spans[..spans.size - 1])
+  if last.label == :secret {
+    before + leb128.encoding(last.bytes.size) + last.bytes
+  } else {
+    before
+  }
 }
 
 proof fn same_template(a: [Span], b: [Span]) {
