@@ -1,5 +1,7 @@
 // Writes and reads fields that cross bytes, lowest bit first.
 
+import cursor/low_bits as stream { word_matches }
+
 // A 64-bit word has room for this many bits after those of a byte that's partly used.
 pub const max_bits = 56
 
@@ -74,14 +76,25 @@ pub inline fn Writer.write_all<n>(
 pub fn Writer.size(self) -> Int { @at + ((@pending_bits + 7) >> 3) }
 
 // Reads zeros past the end of its bytes, so that a loop needn't test for the end at each field.
-pub type Reader { bytes: [u8], pub readonly position: Size = 0 }
+pub type Reader { pub readonly bytes: [u8], pub readonly position: Size = 0 }
 
 pub fn Reader.new(bytes: [u8], position: Size = 0) -> Reader { Reader { bytes, position } }
 
 // Returns at least the next `max_bits` bits.
 pub inline fn Reader.peek(self) -> u64 {
+  claim word_matches(result, @bytes, @position, 0, max_bits)
+
   at = @position >> 3
   word = @bytes.le64(at) else @bytes[min(at, @bytes.size)..].load_le64_padded()
+  prove word_matches(word, @bytes, 8 * at, 0, 64) by {
+    if at + 8 <= @bytes.size {
+      stream.shifted_load_matches(@bytes, 8 * at)
+    } else {
+      stream.padded_load_matches(word, @bytes, at)
+    }
+  }
+
+  proof stream.right_shift_matches(word, @bytes, 8 * at, 64, @position & 7)
   word >> (@position & 7)
 }
 

@@ -6,13 +6,17 @@ import ./symbols { first_distance, first_length }
 
 pub const lengths: List<Length> = List.filled_by(symbols.count, symbol => length_of(symbol))
 
-pub const words: List<Word> = numbered_words()
+pub type FullCode { pub readonly words: List<Word> }
+  claim symbols.is_code(@words), @words.size == symbols.count
+  claim every symbol, word in @words { word.symbol == symbol }
 
-fn numbered_words() -> List<Word> {
-  var all =
+pub const code: FullCode = numbered_words()
+
+fn numbered_words() -> FullCode {
+  var words =
     List.filled_by(symbols.count, symbol => Word { symbol: u16(symbol), length: lengths[symbol] })
-  if not symbols.number_words(edit all) { panic("the built-in code isn't a prefix code") }
-  all
+  if not symbols.number_words(edit words) { panic("the built-in code isn't a prefix code") }
+  FullCode { words }
 }
 
 fn length_of(symbol: Int) -> Length {

@@ -10,7 +10,7 @@ import ./prefix_code { Word }
 import ./symbols
 import ./tokens { Counts, Spellings, Tokens }
 
-const built_in_spellings: Spellings = tokens.spellings_of(built_in.words)
+const built_in_spellings: Spellings = tokens.spellings_of(built_in.code.words)
 
 // Room for any block's code and tokens, and for the writer's spare bytes.
 pub fn most_bytes(block: Tokens) -> Int { symbols.count + block.count * tokens.max_width / 8 + 256 }

@@ -1,6 +1,6 @@
 // Canonical prefix codes. A code is a list of the words that it has, in the order of their symbols.
 
-part proofs/prefix_code
+part proofs/prefix_code, proofs/prefix_words
 
 // Words are short enough to be decoded with one lookup.
 pub const max_length = 12
@@ -32,11 +32,6 @@ spec fn used_slots(words: [Word]) -> Int { words.sum(word => slots_for(word.leng
 
 pub spec fn are_numbered(words: [Word]) -> Bool {
   every word in words { word.length > 0 and word.bits < 1 << word.length }
-}
-
-// Whether a table's entry is blank, or is for one of the words.
-pub spec fn is_found_in(found: Found, words: [Word]) -> Bool {
-  found == 0 or any word in words { found == 16 * word.symbol + word.length }
 }
 
 // Keys are compared this many at a time.
@@ -255,7 +250,10 @@ pub simd fn number_words(edit words: [Word]) -> Bool {
   claim never panics
   claim terminates
   claim result == is_prefix_code(old words)
-  claim if result { are_numbered(words) }
+  claim if result {
+    are_numbered(words) and words == numbered(old words) and is_prefix_free(words)
+  }
+
   claim every i, word in words {
     word.symbol == (old words)[i].symbol and word.length == (old words)[i].length
   }
@@ -291,6 +289,7 @@ pub simd fn number_words(edit words: [Word]) -> Bool {
   }
 
   if slots > table_size { return false }
+  prove word_counts[..] == counts_by_length(words)
 
   for i, edit word in words {
     invariant every j in 0..words.size {
@@ -298,6 +297,10 @@ pub simd fn number_words(edit words: [Word]) -> Bool {
     }
 
     invariant are_numbered(words[..i])
+    invariant every j in 0..i {
+      has_slots(old words, j) and words[j].bits == bits_for(first_slot(old words, j))
+    }
+
     invariant every length in 1..max_length + 1 {
       is_aligned(next[length], length)
         and next[length] + slots_of_many(count_of_length((old words)[i..], length), length)
@@ -312,6 +315,12 @@ pub simd fn number_words(edit words: [Word]) -> Bool {
       }
 
       prove next[word.length] + slots_for(word.length) <= table_size
+      prove count_of_length(old words, word.length)
+        == count_of_length((old words)[..i], word.length)
+          + count_of_length((old words)[i..], word.length)
+      prove next[word.length] == first_slot(old words, i) by { cases word.length }
+      prove has_slots(old words, i)
+      slot_is_reversed(next[word.length])
       aligned_word_fits(next[word.length], word.length)
       stays_aligned(next[word.length], 1, word.length)
     }
@@ -320,6 +329,8 @@ pub simd fn number_words(edit words: [Word]) -> Bool {
     next[word.length] += table_size >> word.length
   }
 
+  proof numbering_is_prefix_free(old words)
+  proof unfold numbered(old words)
   true
 }
 
@@ -331,46 +342,55 @@ const reversed: List<u16> =
 pub simd fn table_for(words: [Word], min_bits: Int) -> List<Found> {
   proved require 0 <= min_bits <= max_length,
     are_numbered(words),
+    is_prefix_free(words),
     every word in words { word.symbol < table_size }
   claim never panics
   claim terminates
-  claim 1 << min_bits <= result.size <= table_size
-  claim every found in result { is_found_in(found, words) }
+  claim is_table_for(result, words), index_width(result.size) >= min_bits
 
   (shortest_first, longest) = sorted_by_length(words)
 
   // Each word is stored once, in a table of its own length, which is then doubled for longer ones.
   index_bits = max(min_bits, longest)
-  var entries = List.filled(1 << index_bits, u16(0)), size = 1
-  spec var size_bits = 0
-  for word in shortest_first {
-    invariant entries.size == 1 << index_bits, 0 <= size_bits <= index_bits, size == 1 << size_bits
-    invariant every found in entries { is_found_in(found, words) }
+  var entries = List.filled(1 << index_bits, u16(0)), width = 0
+  for i, word in shortest_first {
+    invariant entries.size == 1 << index_bits,
+      width == if i == 0 { 0 } else { shortest_first[i - 1].length }
+    invariant is_table_so_far(entries, 1 << width, words, shortest_first[..i])
 
-    while size < 1 << word.length {
-      invariant entries.size == 1 << index_bits,
-        0 <= size_bits <= index_bits,
-        size == 1 << size_bits
-      invariant every found in entries { is_found_in(found, words) }
-
-      entries.copy_items(0, size, size)
-      size *= 2
-      spec size_bits += 1
-    }
-
+    widen(edit entries, width, word.length, proof_only(words), proof_only(shortest_first[..i]))
+    width = word.length
     entries[word.bits] = (word.symbol << 4) | word.length
+    proof table_gains_word(words, shortest_first[..i], word)
+    prove shortest_first[..i + 1] == shortest_first[..i] + [word]
   }
 
-  while size < entries.size {
-    invariant entries.size == 1 << index_bits, 0 <= size_bits <= index_bits, size == 1 << size_bits
-    invariant every found in entries { is_found_in(found, words) }
-
-    entries.copy_items(0, size, size)
-    size *= 2
-    spec size_bits += 1
-  }
-
+  widen(edit entries, width, index_bits, proof_only(words), proof_only(shortest_first))
+  prove index_width(entries.size) == index_bits by { cases index_bits }
   entries
+}
+
+// Repeats a table that's indexed by `from` bits until it's indexed by `to`.
+inline fn widen(
+  edit entries: [Found],
+  from: Int,
+  to: Int,
+  words: ProofOnly<List<Word>>,
+  done: ProofOnly<List<Word>>,
+) {
+  proved require 0 <= from <= to <= max_length, 1 << to <= entries.size, is_prefix_free(words)
+  proved require is_table_so_far(entries, 1 << from, words, done),
+    every word in done { word.length <= from }
+  claim never panics
+  claim is_table_so_far(entries, 1 << to, words, done)
+
+  for width in from..to {
+    invariant is_table_so_far(entries, 1 << width, words, done)
+
+    proof table_doubles(words, done, width)
+    prove 2 << width == 2 * (1 << width) == 1 << (width + 1), 2 << width <= 1 << to
+    entries.copy_items(0, 1 << width, 1 << width)
+  }
 }
 
 // Returns the words in order of length, and the longest length.
@@ -378,7 +398,7 @@ inline fn sorted_by_length(words: [Word]) -> (List<Word>, Int) {
   proved require have_lengths(words)
   claim never panics
   claim 0 <= result.1 <= max_length, every word in words { word.length <= result.1 }
-  claim every word in result.0 { word == Word { symbol: 0, length: 0 } or words.has(word) }
+  claim is_sorted_from(result.0, words)
 
   var ends = [0; max_length + 1], longest = 0
   for i, word in words {
@@ -395,10 +415,8 @@ inline fn sorted_by_length(words: [Word]) -> (List<Word>, Int) {
       ends[longer] == count_of_length(words, longer)
     }
 
-    invariant total == words.count(word => word.length < length)
-    invariant every shorter in 1..length {
-      0 <= ends[shorter] <= total - count_of_length(words, shorter)
-    }
+    invariant total == count_shorter(words, length)
+    invariant every shorter in 1..length { ends[shorter] == count_shorter(words, shorter) }
 
     invariant 0 <= longest <= max_length,
       every word in words { word.length >= length or word.length <= longest }
@@ -410,21 +428,16 @@ inline fn sorted_by_length(words: [Word]) -> (List<Word>, Int) {
 
   var sorted = List.filled(words.size, Word { symbol: 0, length: 0 })
   for i, word in words {
-    invariant sorted.size == words.size
+    invariant are_sorted_to(sorted, words, i)
     invariant every length in 1..max_length + 1 {
-      0 <= ends[length] <= words.size - count_of_length(words[i..], length)
+      ends[length] == count_shorter(words, length) + count_of_length(words[..i], length)
     }
 
-    invariant every other in sorted { other == Word { symbol: 0, length: 0 } or words.has(other) }
-
-    prove every length in 1..max_length + 1 {
-      count_of_length(words[i..], length)
-        == count_of_length(words[i + 1..], length) + Int(length == word.length)
-    }
-
+    proof word_gets_place(sorted, words, i)
     sorted[ends[word.length]] = word
     ends[word.length] += 1
   }
 
+  proof all_are_sorted(sorted, words)
   (sorted, longest)
 }

@@ -1,7 +1,11 @@
 // The symbols that a coded block is written in, and how a block gives the lengths of their words.
 
+import cursor/low_bits as stream
 import ./bits
-import ./prefix_code { Length, Word, are_numbered, have_lengths, is_prefix_code }
+import ./prefix_code {
+  Length, Word, are_numbered, have_lengths, is_prefix_code, is_prefix_free, numbered,
+}
+import ./proofs/format { code_of }
 
 // Literal bytes and copy lengths share one prefix code, and distances have another. Where the two
 // are kept in one list, the distances come last.
@@ -52,16 +56,39 @@ pub proof fn split_is_unique(words: [Word], split: Int) {
   prove first == words.size or (words[first].symbol < first_distance) == (first < split)
 }
 
+pub proof fn split_gives_code(words: [Word], split: Int) {
+  require is_split(words, split)
+  claim code_of(words).first == words[..split], code_of(words).second == words[split..]
+
+  unfold code_of(words)
+}
+
+// Whether the words are those of two numbered prefix codes.
+pub spec fn is_code(words: [Word]) -> Bool {
+  are_in_order(words)
+    and are_numbered(words)
+    and is_prefix_free(code_of(words).first)
+    and is_prefix_free(code_of(words).second)
+}
+
 // Numbers the words of both codes, or returns false if either isn't a prefix code.
 pub fn number_words(edit words: [Word]) -> Bool {
   proved require have_lengths(words), are_in_order(words)
-  spec size = first_code_size(old words)
-  claim result == (is_prefix_code((old words)[..size]) and is_prefix_code((old words)[size..]))
+  spec given = code_of(old words)
+  claim result == (is_prefix_code(given.first) and is_prefix_code(given.second))
   claim every i, word in words { word.symbol == (old words)[i].symbol }
-  claim are_in_order(words), if result { are_numbered(words) }
+  claim if result { is_code(words) }
+  claim if result {
+    code_of(words).first == numbered(given.first)
+      and code_of(words).second == numbered(given.second)
+  }
 
   split = first_code_size(words)
-  prefix_code.number_words(edit words[..split]) and prefix_code.number_words(edit words[split..])
+  proof split_gives_code(words, split)
+  fits =
+    prefix_code.number_words(edit words[..split]) and prefix_code.number_words(edit words[split..])
+  proof split_gives_code(words, split)
+  fits
 }
 
 // Each word's length takes four bits. This value instead starts a run of symbols that have no word.
@@ -121,10 +148,14 @@ inline fn describe_gap(size: Int, edit writer: bits.Writer, edit buffer: [u8]) -
 // Reads what `describe` gave, or returns none if it makes no sense.
 pub simd fn read_words(edit reader: bits.Reader) -> List<Word>? {
   proved require reader.position <= 1 << 32
+  spec whole = format.read_lengths((old reader).bytes, (old reader).position, 0, [])
   claim never panics
   claim terminates
   claim reader.position <= (old reader).position + 11 * count
   claim if result is some(words) { have_lengths(words) and are_in_order(words) }
+  claim if whole is some(read) {
+    result is some(words) and words == read.words and reader.position == read.position
+  }
 
   var words = List.filled(count, Word { symbol: 0, length: 0 }), word_count = 0, symbol = 0
   while symbol < count {
@@ -132,17 +163,28 @@ pub simd fn read_words(edit reader: bits.Reader) -> List<Word>? {
     invariant have_lengths(words[..word_count]), are_in_order(words[..word_count])
     invariant every i in 0..word_count { words[i].symbol < symbol }
     invariant reader.position <= (old reader).position + 11 * min(symbol, count)
+    invariant reader.bytes == (old reader).bytes,
+      format.read_lengths(reader.bytes, reader.position, symbol, words[..word_count]) == whole
 
     ahead = reader.peek()
+    proof {
+      stream.field_is_number(ahead, reader.bytes, reader.position, 0, 4)
+      stream.field_is_number(ahead, reader.bytes, reader.position, 4, gap_bits)
+      unfold format.read_lengths(reader.bytes, reader.position, symbol, words[..word_count])
+    }
+
+    spec before = words[..word_count]
     field = bits.low_bits(ahead, 4)
     is_gap = field == gap_mark
     reader.skip(if is_gap { 4 + gap_bits } else { 4 })
     length = try Length.of(if is_gap { 0 } else { field })
     words[word_count] = Word { symbol: u16(symbol), length }
+    prove words[..word_count] == before, words[..word_count + 1] == before + [words[word_count]]
     word_count += Int(length > 0)
     symbol += if is_gap { min_gap + bits.low_bits(ahead >> 4, gap_bits) } else { 1 }
   }
 
+  proof unfold format.read_lengths(reader.bytes, reader.position, symbol, words[..word_count])
   if symbol > count { return none }
   words.truncate(word_count)
   words

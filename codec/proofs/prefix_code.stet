@@ -68,8 +68,8 @@ proof fn aligned_word_fits(slot: Int, length: Int) {
 }
 
 proof fn shorter_words_add_up(words: [Word], length: Int) {
-  claim words.count(word => word.length < length + 1)
-    == words.count(word => word.length < length) + count_of_length(words, length)
+  claim count_shorter(words, length + 1)
+    == count_shorter(words, length) + count_of_length(words, length)
 }
 
 spec fn is_key(key: Int) -> Bool { 0 <= key < table_size << 32 }
