@@ -8,13 +8,14 @@
 
 pub module
 
-part proofs/isolation
+part proofs/format, proofs/isolation
 
 import leb128
 import system
 import ./codec/blocks
 import ./codec/chains { Chains, no_dictionary }
 import ./codec/input { Input }
+import ./codec/proofs/format { read_number, read_text }
 import ./codec/varint
 
 const format_version: u8 = 1
@@ -58,7 +59,12 @@ pub fn unpack(packed: [u8], max_size: Size = system.default_decode_limit) -> Lis
   claim never panics
   claim terminates
   claim if succeeds { result.size <= max_size }
+  claim if page_in(packed) is some(whole) and whole.size <= max_size {
+    succeeds and result == whole
+  }
 
+  spec is_valid = page_in(packed) is some(whole) and whole.size <= max_size
+  proof unfold page_in(packed)
   var source = Input(packed)
   version = source.bytes(1)[0]
   if version != format_version { fail :unknown_version(version) }
@@ -90,13 +96,34 @@ pub fn unpack(packed: [u8], max_size: Size = system.default_decode_limit) -> Lis
     min(template_size + section_size + 3 * source.rest.size, max_size) + spare_bytes
   )
 
+  spec template = history[..template_size]
   var holes = Input(layout), template_at = 0, written = 0, room = max_size - template_size
   while not holes.is_empty() {
     // Each byte of the limit has been written, is still in the template, or is room for the holes.
     invariant room >= 0, written + (template_size - template_at) + room == max_size
     invariant 0 <= template_at <= template_size <= history.size, 0 <= written <= page.size
+    invariant history[..template_size] == template
+    invariant if is_valid {
+      filled(
+        page[..written],
+        holes.rest,
+        template[template_at..],
+        secrets.rest,
+        source.rest,
+        template,
+      ) == page_in(packed)
+    }
+
     decreases holes.rest.size
 
+    proof unfold filled(
+      page[..written],
+      holes.rest,
+      template[template_at..],
+      secrets.rest,
+      source.rest,
+      template,
+    )
     hole = holes.number() catch _ { fail :corrupt }
     gap = hole / 2
     if gap > template_size - template_at { fail :corrupt }
@@ -117,6 +144,14 @@ pub fn unpack(packed: [u8], max_size: Size = system.default_decode_limit) -> Lis
     }
   }
 
+  proof unfold filled(
+    page[..written],
+    holes.rest,
+    template[template_at..],
+    secrets.rest,
+    source.rest,
+    template,
+  )
   if not source.is_empty() or not secrets.is_empty() { fail :corrupt }
   page.truncate(written)
   page.extend(history[template_at..template_size])
@@ -129,6 +164,9 @@ const spare_bytes = 1024
 // Writes the first `size` bytes at `at`, and returns where they end. Copying a fixed number is much
 // faster, so a short piece brings up to `n` bytes with it, which the next piece writes over.
 inline fn add_piece<n>(bytes: [u8], size: Size, edit page: List<u8>, at: Size) -> Size {
+  proved require size <= bytes.size, at <= page.size
+  claim result == at + size, result <= page.size, page[..result] == (old page)[..at] + bytes[..size]
+
   if size <= n and n <= bytes.size and at + n <= page.size {
     page[at..at + n].copy_from(bytes[..n])
   } else {

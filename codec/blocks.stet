@@ -6,6 +6,7 @@ import ./decoder
 import ./encoder
 import ./input { Input, UnpackError }
 import ./matcher { Match, Matcher }
+import ./proofs/format
 import ./tokens { Tokens }
 import ./varint
 
@@ -167,9 +168,14 @@ pub inline fn read_text(
   max_size: Int,
 ) -> Size {
   proved require start <= history.size
+  spec whole = format.read_text((old source).rest, (old history)[..start])
   claim never panics
   claim terminates
   claim if succeeds { 0 <= result - start <= max_size and result <= history.size }
+
+  claim if whole is some(text) and text.history.size - start <= max_size {
+    succeeds and history[..result] == text.history and source.rest == text.rest
+  }
 
   // No text can change the template that comes before it.
   claim start <= history.size, history[..start] == (old history)[..start]
@@ -177,8 +183,12 @@ pub inline fn read_text(
   var at = start
   loop {
     invariant start <= at <= history.size, history[..start] == (old history)[..start]
+    invariant whole is none or format.read_text(source.rest, history[..at]) == whole
     decreases source.rest.size
 
+    spec (bytes, before) = (source.rest, history[..at])
+    proof unfold format.read_text(bytes, before)
+    proof unfold format.read_block(bytes, before)
     header = source.number()
     size = header / 2
     if size > block_size { fail UnpackError.corrupt }
@@ -190,11 +200,16 @@ pub inline fn read_text(
       history.grow_to(end + decoder.spare_bytes + min(size, 4096), 0)
     }
 
+    prove history[..at] == before
     if header % 2 == 1 {
       at = decoder.read_block(edit source, size, edit history, at)
     } else {
       history[at..end].copy_from(source.bytes(size))
       at = end
+    }
+
+    prove if format.read_block(bytes, before) is some(block) {
+      history[..at] == block.history and source.rest == block.rest
     }
 
     if size < block_size { return at }

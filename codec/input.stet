@@ -1,6 +1,7 @@
 // A position in packed bytes that nothing has checked yet, and the ways that reading them fails.
 
 import leb128
+import ./proofs/format
 
 pub type UnpackError = truncated | corrupt | unknown_version(u8) | too_large
 
@@ -33,7 +34,11 @@ pub inline fn Input.bytes(edit self, count: Size) -> [u8] {
 // Reads a varint.
 pub inline fn Input.number(edit self) -> Size {
   claim if succeeds { @rest.size < old @rest.size }
+  claim if format.read_number(old @rest) is some(number) {
+    succeeds and result == number.value and @rest == number.rest
+  }
 
+  proof unfold format.read_number(@rest)
   if @rest.size >= 2 {
     (low, high) = (Int(@rest[0]), Int(@rest[1]))
     if low & high < 0x80 {
