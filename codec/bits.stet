@@ -1,5 +1,7 @@
 // Writes and reads fields that cross bytes, lowest bit first.
 
+part proofs/bits
+
 import cursor/low_bits as stream { word_matches }
 
 // A 64-bit word has room for this many bits after those of a byte that's partly used.
@@ -15,8 +17,6 @@ pub fn Writer.new() -> Writer { Writer {} }
 // How many bits have been put.
 pub inline fn Writer.position(self) -> Int { 8 * @at + @pending_bits }
 
-pub spec fn Writer.is_flushed(self) -> Bool { 0 <= @pending_bits < 8 }
-
 // At most `max_bits` may be put between flushes.
 pub inline fn Writer.put(edit self, value: u64, width: Int) {
   @pending |= value << @pending_bits
@@ -31,15 +31,17 @@ pub inline fn Writer.flush(edit self, edit buffer: [u8]) {
 }
 
 pub inline fn Writer.write(edit self, value: u64, width: Int, edit buffer: [u8]) {
-  proved require @is_flushed(),
-    value < 1 << max_bits,
-    0 <= width <= max_bits,
+  proved require @is_in(buffer),
+    fits(value, width),
+    width <= max_bits,
     @position() / 8 + 8 <= buffer.size
   claim never panics
-  claim @is_flushed(), @position() == (old self).position() + width
+  claim @is_in(buffer), @position() == (old self).position() + width
+  claim @bits_in(buffer) == (old self).bits_in(old buffer) + field(value, width)
 
   @put(value, width)
   @flush(edit buffer)
+  proof field_is_stored(old buffer, buffer, old @at, old @pending, old @pending_bits, value, width)
 }
 
 // Puts and flushes each of some fields. The buffer needs eight bytes for each, and eight spare.
@@ -50,9 +52,11 @@ pub inline fn Writer.write_all<n>(
   edit buffer: [u8],
 ) {
   require 0 <= @pending_bits < 8
-  proved require @position() / 8 + 8 * n + 8 <= buffer.size
+  proved require @position() / 8 + 8 * n + 8 <= buffer.size, @is_in(buffer)
+  proved require every k in 0..n { fits(values[k], widths[k]) }
   claim never panics
-  claim @is_flushed(), @position() == (old self).position() + widths.sum()
+  claim @is_in(buffer), @position() == (old self).position() + widths.sum()
+  claim @bits_in(buffer) == (old self).bits_in(old buffer) + fields(values, widths, n)
 
   edit room = buffer[@at..@at + 8 * n + 8]
   var at = 0, pending = @pending, pending_bits = @pending_bits
@@ -60,10 +64,15 @@ pub inline fn Writer.write_all<n>(
     invariant 0 <= at <= 7 * k,
       0 <= pending_bits < 8,
       8 * at + pending_bits == @pending_bits + widths[..k].sum()
+    invariant is_stored(buffer, @at + at, pending, pending_bits)
+    invariant bits_to(buffer, 8 * (@at + at) + pending_bits)
+      == @bits_in(old buffer) + fields(values, widths, k)
 
+    spec (before, waiting) = (buffer, pending)
     pending |= values[k] <<% pending_bits
     total = pending_bits + widths[k]
     room.store_le64(at, pending)
+    proof field_is_stored(before, buffer, @at + at, waiting, pending_bits, values[k], widths[k])
     at += total >> 3
     pending >>= total & ~7
     pending_bits = total & 7

@@ -142,7 +142,8 @@ inline fn write_block(
   proved require size + chains.padding <= bytes.size,
     block.count <= size <= block_size,
     block.has_last_row()
-  proved require at + encoder.most_bytes(block) <= output.size
+  proved require at + encoder.most_bytes(block) <= output.size,
+    every token in block.list() { tokens.is_token(token) }
   claim never panics
   claim terminates
   claim result == at + written_size(bytes[..size], block.list()), result <= output.size

@@ -4,13 +4,18 @@ part proofs/encoder
 
 import leb128
 import masks
+import cursor/low_bits as stream
 import ./bits
 import ./built_in
 import ./prefix_code { Word }
+import ./proofs/format { Rest, Start, code_of, read_code }
 import ./symbols
 import ./tokens { Counts, Spellings, Tokens }
 
-const built_in_spellings: Spellings = tokens.spellings_of(built_in.code.words)
+type BuiltInSpellings { all: Spellings }
+  claim tokens.are_narrow(@all), tokens.are_spellings_of(@all, built_in.code.words)
+
+const built_in_spellings = BuiltInSpellings { all: tokens.spellings_of(built_in.code.words) }
 
 // Room for any block's code and tokens, and for the writer's spare bytes.
 pub fn most_bytes(block: Tokens) -> Int { symbols.count + block.count * tokens.max_width / 8 + 256 }
@@ -20,20 +25,67 @@ pub fn most_bytes(block: Tokens) -> Int { symbols.count + block.count * tokens.m
 pub simd fn write_block(bytes: [u8], size: Size, block: Tokens, edit buffer: [u8]) -> Int {
   proved require size + 64 <= bytes.size, block.count < 1 << 32, block.has_last_row()
   proved require buffer.size >= most_bytes(block) - leb128.max_size
+  proved require every token in block.list() { tokens.is_token(token) }
   claim never panics
   claim terminates
   claim result == coded_size(bytes[..size], block.list()), 0 <= result <= buffer.size
+  claim is_coded(buffer[..result], block.list())
 
   proof unfold coded_size(bytes[..size], block.list())
   if may_gain_from_own_code(bytes, size)
       and own_code(tokens.counts_of(block.list())) is some(code) {
     buffer[..symbols.count].copy_from(code.description)
-    block.write(tokens.spellings_of(code.words), code.writer, edit buffer)
+    proof bits.writer_moves(code.writer, code.description, buffer)
+    write_tokens(
+      block,
+      tokens.spellings_of(code.words),
+      proof_only(code.words),
+      code.writer,
+      edit buffer,
+    )
   } else {
     var writer = bits.Writer()
-    writer.put(0, 1)
-    block.write(built_in_spellings, writer, edit buffer)
+    writer.write(0, 1, edit buffer)
+    proof built_in_code_reads_back()
+    prove every token in block.list() { tokens.has_word(token, built_in.code.words) } by {
+      prove built_in.code.words[token & 511].symbol == token & 511
+    }
+
+    write_tokens(
+      block,
+      built_in_spellings.all,
+      proof_only(built_in.code.words),
+      writer,
+      edit buffer,
+    )
   }
+}
+
+inline fn write_tokens(
+  block: Tokens,
+  spellings: Spellings,
+  words: ProofOnly<List<Word>>,
+  start: bits.Writer,
+  edit buffer: [u8],
+) -> Int {
+  proved require block.has_last_row(), buffer.size >= most_bytes(block) - leb128.max_size
+  proved require start.is_in(buffer),
+    start.position() <= 1 + 4 * symbols.count,
+    names_code(start.bits_in(buffer), words)
+  proved require symbols.is_code(words),
+    tokens.are_narrow(spellings),
+    tokens.are_spellings_of(spellings, words)
+  proved require every token in block.list() {
+    tokens.is_token(token) and tokens.has_word(token, words)
+  }
+
+  claim never panics
+  claim result == (start.position() + tokens.width_in_rows(block.list(), spellings) + 7) / 8
+  claim 0 <= result <= buffer.size, is_coded(buffer[..result], block.list())
+
+  size = block.write(spellings, start, edit buffer)
+  proof block_reads_back(buffer, start.bits_in(old buffer), block.list(), spellings, words)
+  size
 }
 
 // A block with this code begins with its description, and the writer goes on from there.
@@ -44,9 +96,9 @@ simd fn own_code(counts: Counts) -> OwnCode? {
   claim never panics
   claim terminates
   claim if result is some(code) {
-    prefix_code.are_numbered(code.words)
-      and symbols.are_in_order(code.words)
-      and code.writer.is_flushed()
+    symbols.is_code(code.words)
+      and names_code(code.writer.bits_in(code.description), code.words)
+      and code.writer.is_in(code.description)
       and code.writer.position() <= 1 + 4 * symbols.count
   }
 
@@ -65,10 +117,12 @@ simd fn own_code(counts: Counts) -> OwnCode? {
 
   prove words.size == in_use.size, every i, word in words { word.symbol == in_use[i].symbol }
   prove symbols.are_in_order(words), prefix_code.have_lengths(words)
-  prove symbols.first_code_size(words) == split by { symbols.split_is_unique(words, split) }
+  prove symbols.are_unnumbered(words)
+  proof symbols.split_gives_code(words, split)
+  spec unnumbered = words
 
   var description = [u8(0); symbols.count], writer = bits.Writer()
-  writer.put(1, 1)
+  writer.write(1, 1, edit description)
   symbols.describe(words, edit writer, edit description)
 
   // Either code has that first bit.
@@ -81,6 +135,8 @@ simd fn own_code(counts: Counts) -> OwnCode? {
   if own_bits >= built_in_bits { return none }
 
   if not symbols.number_words(edit words) { panic("the lengths aren't a prefix code's") }
+  prove writer.bits_in(description) == bits.field(1, 1) + symbols.description(unnumbered)
+  proof own_code_reads_back(unnumbered, words)
   OwnCode { words, description, writer }
 }
 
@@ -88,20 +144,22 @@ inline fn words_in_use(counts: Counts) -> List<Word> {
   claim never panics
   claim terminates
   claim symbols.are_in_order(result),
-    every word in result { word.length == 0 },
+    every word in result { word.length == 0 and word.bits == 0 },
     result.size <= symbols.count
   claim are_listed(counts, symbols.count, result)
 
   var words = List.filled(symbols.count, Word { symbol: 0, length: 0 }), word_count = 0
   for first in 0..symbols.count by 64 {
-    invariant words.size == symbols.count, every word in words { word.length == 0 }
+    invariant words.size == symbols.count,
+      every word in words { word.length == 0 and word.bits == 0 }
     invariant 0 <= word_count <= first, are_listed(counts, first, words[..word_count])
 
     var in_use = masks.bitmask_x64(k => counts[first + k] > 0)
     while in_use != 0 {
       spec next = first + in_use.trailing_zeros()
 
-      invariant words.size == symbols.count, every word in words { word.length == 0 }
+      invariant words.size == symbols.count,
+        every word in words { word.length == 0 and word.bits == 0 }
       invariant 0 <= word_count <= next, are_listed(counts, next, words[..word_count])
       invariant every k in 0..64 {
         has_bit(in_use, k) == (first + k >= next and counts[first + k] > 0)

@@ -45,7 +45,7 @@ pub simd fn choose_lengths(edit words: [Word], counts: [u32]) {
   claim never panics
   claim terminates
   claim is_prefix_code(words)
-  claim every i, word in words { word.symbol == (old words)[i].symbol }
+  claim every i, word in words { word == Word { ..(old words)[i], length: word.length } }
 
   // Each key has a count above its word's place, so no two are equal.
   var keys = List.filled(words.size.round_up(lanes), 0)
@@ -61,7 +61,7 @@ pub simd fn choose_lengths(edit words: [Word], counts: [u32]) {
 
   var next = 0
   for length in reverse 1..max_length + 1 {
-    invariant every i, word in words { word.symbol == (old words)[i].symbol }
+    invariant every i, word in words { word == Word { ..(old words)[i], length: word.length } }
     invariant next == words.size - word_counts[..length].sum(), 0 <= next
     invariant every i in 0..next { words[rarest_first[i] % table_size].length > 0 }
     invariant used_slots(words) <= all_slots(word_counts) - slots_below(word_counts, length)
@@ -70,7 +70,7 @@ pub simd fn choose_lengths(edit words: [Word], counts: [u32]) {
       word_counts[..length].sum() >= 0
     spec before = used_slots(words)
     for done, key in rarest_first[next..next + word_counts[length]] {
-      invariant every i, word in words { word.symbol == (old words)[i].symbol }
+      invariant every i, word in words { word == Word { ..(old words)[i], length: word.length } }
       invariant every i in 0..next + done { words[rarest_first[i] % table_size].length > 0 }
       invariant used_slots(words) <= before + slots_of_many(done, length)
 

@@ -1,11 +1,13 @@
 // The symbols that a coded block is written in, and how a block gives the lengths of their words.
 
+part proofs/symbols
+
 import cursor/low_bits as stream
-import ./bits
+import ./bits { field, has_bits }
 import ./prefix_code {
   Length, Word, are_numbered, have_lengths, is_prefix_code, is_prefix_free, numbered,
 }
-import ./proofs/format { code_of }
+import ./proofs/format { code_of, read_lengths }
 
 // Literal bytes and copy lengths share one prefix code, and distances have another. Where the two
 // are kept in one list, the distances come last.
@@ -48,19 +50,22 @@ pub spec fn is_split(words: [Word], split: Int) -> Bool {
     and every i, word in words { (i < split) == (word.symbol < first_distance) }
 }
 
-pub proof fn split_is_unique(words: [Word], split: Int) {
-  require are_in_order(words), is_split(words, split)
-  claim first_code_size(words) == split
-
-  spec first = min(first_code_size(words), split)
-  prove first == words.size or (words[first].symbol < first_distance) == (first < split)
-}
-
 pub proof fn split_gives_code(words: [Word], split: Int) {
   require is_split(words, split)
   claim code_of(words).first == words[..split], code_of(words).second == words[split..]
 
   unfold code_of(words)
+}
+
+pub proof fn code_has_word(words: [Word], word: Word) {
+  require are_in_order(words), words.has(word)
+  claim (if word.symbol < first_distance {
+    code_of(words).first
+  } else {
+    code_of(words).second
+  }).has(word)
+
+  split_gives_code(words, words.find_where(other => other.symbol >= first_distance) else words.size)
 }
 
 // Whether the words are those of two numbered prefix codes.
@@ -100,18 +105,22 @@ const max_gap = min_gap + (1 << gap_bits) - 1
 // Writes the fields that describe a code, which take at most four bits for each symbol.
 pub inline fn describe(words: [Word], edit writer: bits.Writer, edit buffer: [u8]) {
   proved require are_in_order(words),
-    writer.is_flushed(),
+    writer.is_in(buffer),
     writer.position() / 8 + count / 2 + 8 <= buffer.size
   claim never panics
   claim terminates
-  claim writer.is_flushed(), writer.position() <= (old writer).position() + 4 * count
+  claim writer.is_in(buffer), writer.position() <= (old writer).position() + 4 * count
+  claim writer.bits_in(buffer) == (old writer).bits_in(old buffer) + description(words)
 
   var next = 0
   for i, word in words {
-    invariant next == if i == 0 { 0 } else { words[i - 1].symbol + 1 }
-    invariant writer.is_flushed(), writer.position() <= (old writer).position() + 4 * next
+    invariant next == next_symbol(words[..i])
+    invariant writer.bits_in(buffer) == (old writer).bits_in(old buffer) + lengths_of(words[..i])
+    invariant writer.is_in(buffer), writer.position() <= (old writer).position() + 4 * next
 
     (value, width) = describe_gap(word.symbol - next, edit writer, edit buffer)
+    proof bits.fields_join(value, width, word.length, 4)
+    prove words[..i + 1][..i] == words[..i]
     writer.write(value | (u64(word.length) << width), width + 4, edit buffer)
     next = word.symbol + 1
   }
@@ -123,23 +132,29 @@ pub inline fn describe(words: [Word], edit writer: bits.Writer, edit buffer: [u8
 // Returns a gap's last field, after writing any others.
 inline fn describe_gap(size: Int, edit writer: bits.Writer, edit buffer: [u8]) -> (u64, Int) {
   proved require size >= 0,
-    writer.is_flushed(),
+    writer.is_in(buffer),
     (writer.position() + 4 * size) / 8 + 8 <= buffer.size
   claim never panics
   claim terminates
-  claim result.0 < 1 << (4 + gap_bits), 0 <= result.1 <= 4 + gap_bits
-  claim writer.is_flushed(), writer.position() + result.1 <= (old writer).position() + 4 * size
+  claim bits.fits(result.0, result.1), result.1 <= 4 + gap_bits
+  claim writer.bits_in(buffer) + field(result.0, result.1)
+    == (old writer).bits_in(old buffer) + gap_of(size)
+  claim writer.is_in(buffer), writer.position() + result.1 <= (old writer).position() + 4 * size
 
   var gap = size
   while gap > max_gap {
     invariant 0 <= gap,
-      writer.is_flushed(),
+      writer.is_in(buffer),
       writer.position() + 4 * gap <= (old writer).position() + 4 * size
+    invariant writer.bits_in(buffer) + gap_of(gap)
+      == (old writer).bits_in(old buffer) + gap_of(size)
 
+    proof unfold gap_of(gap)
     writer.write(gap_mark | ((max_gap - min_gap) << 4), 4 + gap_bits, edit buffer)
     gap -= max_gap
   }
 
+  proof unfold gap_of(gap)
   is_long = gap >= min_gap
   value = if is_long { gap_mark | ((gap - min_gap) << 4) } else { 0 }
   (u64(value), if is_long { 4 + gap_bits } else { 4 * gap })
@@ -148,7 +163,7 @@ inline fn describe_gap(size: Int, edit writer: bits.Writer, edit buffer: [u8]) -
 // Reads what `describe` gave, or returns none if it makes no sense.
 pub simd fn read_words(edit reader: bits.Reader) -> List<Word>? {
   proved require reader.position <= 1 << 32
-  spec whole = format.read_lengths((old reader).bytes, (old reader).position, 0, [])
+  spec whole = read_lengths((old reader).bytes, (old reader).position, 0, [])
   claim never panics
   claim terminates
   claim reader.position <= (old reader).position + 11 * count
@@ -164,27 +179,27 @@ pub simd fn read_words(edit reader: bits.Reader) -> List<Word>? {
     invariant every i in 0..word_count { words[i].symbol < symbol }
     invariant reader.position <= (old reader).position + 11 * min(symbol, count)
     invariant reader.bytes == (old reader).bytes,
-      format.read_lengths(reader.bytes, reader.position, symbol, words[..word_count]) == whole
+      read_lengths(reader.bytes, reader.position, symbol, words[..word_count]) == whole
 
     ahead = reader.peek()
     proof {
       stream.field_is_number(ahead, reader.bytes, reader.position, 0, 4)
       stream.field_is_number(ahead, reader.bytes, reader.position, 4, gap_bits)
-      unfold format.read_lengths(reader.bytes, reader.position, symbol, words[..word_count])
+      unfold read_lengths(reader.bytes, reader.position, symbol, words[..word_count])
     }
 
     spec before = words[..word_count]
-    field = bits.low_bits(ahead, 4)
-    is_gap = field == gap_mark
+    value = bits.low_bits(ahead, 4)
+    is_gap = value == gap_mark
     reader.skip(if is_gap { 4 + gap_bits } else { 4 })
-    length = try Length.of(if is_gap { 0 } else { field })
+    length = try Length.of(if is_gap { 0 } else { value })
     words[word_count] = Word { symbol: u16(symbol), length }
     prove words[..word_count] == before, words[..word_count + 1] == before + [words[word_count]]
     word_count += Int(length > 0)
     symbol += if is_gap { min_gap + bits.low_bits(ahead >> 4, gap_bits) } else { 1 }
   }
 
-  proof unfold format.read_lengths(reader.bytes, reader.position, symbol, words[..word_count])
+  proof unfold read_lengths(reader.bytes, reader.position, symbol, words[..word_count])
   if symbol > count { return none }
   words.truncate(word_count)
   words

@@ -1,13 +1,18 @@
 // A block's literals and copies as one flat list, so that counting and writing them needs no branch
 // on which is next.
 
-part proofs/tokens
+part proofs/tokens, proofs/token_bits
 
 import cpu/simd
-import ./bits { FieldWidth }
+import cursor/low_bits as stream
+import ./bits { FieldWidth, field, has_bits }
 import ./chains { min_length }
 import ./matcher { Match, covered, is_in_range }
-import ./prefix_code { Word }
+import ./prefix_code { Word, mask }
+import ./proofs/format {
+  Code, Start, bucket_start, code_of, number_after, offset_width, read_symbols, width_with_offset,
+  with_copy, word_at,
+}
 import ./symbols { first_distance, first_length }
 
 // A symbol, and above a bucket's symbol the number that's in it.
@@ -39,14 +44,16 @@ inline fn width_of(spelling: u32) -> u32 { (spelling >> 24) & 31 }
 pub fn spellings_of(words: [Word]) -> Spellings {
   proved require symbols.are_in_order(words)
   claim never panics
-  claim are_narrow(result)
+  claim are_narrow(result), are_spellings_of(result, words)
 
   var spellings = [u32(0); symbol_range]
-  for word in words {
-    invariant are_narrow(spellings)
+  for i, word in words {
+    invariant are_narrow(spellings), are_spellings_of(spellings, words[..i])
 
     width = u32(word.length + offset_widths[word.symbol])
     spellings[word.symbol] = (width << 24) | (u32(word.length) << 16) | word.bits
+    prove width == whole_width(word)
+    prove is_spelling_of(spellings[word.symbol], word)
   }
 
   spellings
@@ -69,7 +76,7 @@ pub inline fn Tokens.set(edit self, bytes: [u8], size: Size, matches: [Match]) {
   proved require can_be_tokens(bytes, size, matches)
   claim never panics
   claim terminates
-  claim @count <= size, @has_last_row()
+  claim @count <= size, @has_last_row(), every token in @list() { is_token(token) }
   claim @list() == tokens_of(bytes[..size], matches)
 
   proof copies_save_tokens(matches)
@@ -91,6 +98,7 @@ pub inline fn Tokens.set(edit self, bytes: [u8], size: Size, matches: [Match]) {
 
   prove @all[..@count] == tokens_of(bytes[..size], matches)
 
+  proof all_are_tokens(bytes[..size], matches)
   edit rest = @all[@count..@count + row_size]
   for k in 0..row_size { rest[k] = no_token }
 }
@@ -194,15 +202,23 @@ inline fn symbol_of(token: Token) -> u32 { token & (symbol_range - 1) }
 pub fn counts_of(tokens: [Token]) -> Counts {
   proved require tokens.size < 1 << 32
   claim never panics
+  claim every token in tokens { result[symbol_of(token)] > 0 }
 
   var counts = [u32(0); symbol_range]
   for i, token in tokens {
-    invariant every count in counts { count <= i }
+    invariant every count in counts { count <= i },
+      every other in tokens[..i] { counts[symbol_of(other)] > 0 }
 
     counts[symbol_of(token)] += 1
   }
 
   counts
+}
+
+// A token's word, and above that its number's offset in its bucket, which is its low bits.
+inline fn field_value(token: Token, spelling: u32) -> u32 {
+  whole = (spelling & 0xffff) | ((token >> 16) <<% ((spelling >> 16) & 15))
+  whole & ~(u32.max_value() <<% width_of(spelling))
 }
 
 // Goes on from `start`, and returns how much of the buffer is then used.
@@ -212,31 +228,33 @@ pub inline fn Tokens.write(
   start: bits.Writer,
   edit buffer: [u8],
 ) -> Int {
-  proved require @has_last_row(), are_narrow(spellings), start.is_flushed()
+  proved require @has_last_row(), are_narrow(spellings), start.is_in(buffer)
   proved require (start.position() + @count * max_width) / 8 + 4 * row_size + 8 <= buffer.size
   claim never panics
   claim 0 <= result <= buffer.size
   claim result == (start.position() + width_in_rows(@list(), spellings) + 7).floor_div(8)
+  claim bits.bits_to(buffer, start.position() + width_in_rows(@list(), spellings))
+    == start.bits_in(old buffer) + bits_in_rows(@list(), spellings)
 
   simd.enable_gathers()
   var writer = copy start
   for first in 0..@count by row_size {
-    invariant writer.is_flushed(), writer.position() <= start.position() + first * max_width
+    invariant writer.is_in(buffer), writer.position() <= start.position() + first * max_width
     invariant writer.position() == start.position() + width_to(@list(), spellings, first)
+    invariant writer.bits_in(buffer)
+      == start.bits_in(old buffer) + bits_of(@list(), spellings, first)
 
     row = @all[first..first + row_size]
     var spelled = [u32(0); row_size], values = [u32(0); row_size]
     for k in 0..row_size { spelled[k] = spellings[symbol_of(row[k])] }
+    for k in 0..row_size { values[k] = field_value(row[k], spelled[k]) }
     prove every k in 0..row_size {
-      width_of(spelled[k]) == width_at(@list(), spellings, first + k)
+      has_tokens(values[k], width_of(spelled[k]), @list(), spellings, first + k, 1)
     } by {
+      prove row[k] == (@list().get(first + k) else no_token)
+      token_is_field(@list(), spellings, first + k)
       unfold width_at(@list(), spellings, first + k)
-    }
-
-    for k in 0..row_size {
-      // A number's offset in its bucket is its low bits.
-      whole = (spelled[k] & 0xffff) | ((row[k] >> 16) <<% ((spelled[k] >> 16) & 15))
-      values[k] = whole & ~(u32.max_value() <<% width_of(spelled[k]))
+      unfold value_at(@list(), spellings, first + k)
     }
 
     // Two tokens always fit between flushes. Four nearly always do, and otherwise aren't used.
@@ -247,9 +265,19 @@ pub inline fn Tokens.write(
     }
 
     prove every k in 0..row_size / 2 {
-      pair_widths[k]
-        == width_to(@list(), spellings, first + 2 * (k + 1))
-          - width_to(@list(), spellings, first + 2 * k)
+      has_tokens(pairs[k], pair_widths[k], @list(), spellings, first + 2 * k, 2)
+    } by {
+      spec (low, high) = (2 * k, 2 * k + 1)
+      tokens_join(
+        values[low],
+        width_of(spelled[low]),
+        values[high],
+        width_of(spelled[high]),
+        @list(),
+        spellings,
+        first + low,
+        1,
+      )
     }
 
     var fours = [u64(0); row_size / 4], totals = [0; row_size / 4], widest = 0
@@ -262,14 +290,32 @@ pub inline fn Tokens.write(
     if widest <= bits.max_bits {
       var four_widths: [FieldWidth; row_size / 4] = [0; row_size / 4]
       for k in 0..row_size / 4 { four_widths[k] = totals[k] }
-      proof fields_add_up(@list(), spellings, first, four_widths, 4, row_size / 4)
+      prove every k in 0..row_size / 4 {
+        has_tokens(fours[k], four_widths[k], @list(), spellings, first + 4 * k, 4)
+      } by {
+        spec (low, high) = (2 * k, 2 * k + 1)
+        tokens_join(
+          pairs[low],
+          pair_widths[low],
+          pairs[high],
+          pair_widths[high],
+          @list(),
+          spellings,
+          first + 4 * k,
+          2,
+        )
+      }
+
+      proof fields_are_tokens(@list(), spellings, first, fours, four_widths, 4, row_size / 4)
       writer.write_all(fours, four_widths, edit buffer)
     } else {
-      proof fields_add_up(@list(), spellings, first, pair_widths, 2, row_size / 2)
+      proof fields_are_tokens(@list(), spellings, first, pairs, pair_widths, 2, row_size / 2)
       writer.write_all(pairs, pair_widths, edit buffer)
     }
 
     prove writer.position() == start.position() + width_to(@list(), spellings, first + row_size)
+    prove writer.bits_in(buffer)
+      == start.bits_in(old buffer) + bits_of(@list(), spellings, first + row_size)
     proof width_is_bounded(@list(), spellings, first + row_size)
     prove if first + row_size >= @count {
       first + row_size == (@count + row_size - 1) / row_size * row_size
@@ -277,5 +323,6 @@ pub inline fn Tokens.write(
   }
 
   prove writer.position() == start.position() + width_in_rows(@list(), spellings)
+  prove writer.bits_in(buffer) == start.bits_in(old buffer) + bits_in_rows(@list(), spellings)
   writer.size()
 }

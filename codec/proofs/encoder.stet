@@ -8,7 +8,7 @@ pub spec fn coded_size(text: [u8], all: [u32]) -> Int {
   if may_gain(text) and own_code(tokens.counts_of(all)) is some(code) {
     (code.writer.position() + tokens.width_in_rows(all, tokens.spellings_of(code.words)) + 7) / 8
   } else {
-    (1 + tokens.width_in_rows(all, built_in_spellings) + 7) / 8
+    (1 + tokens.width_in_rows(all, built_in_spellings.all) + 7) / 8
   }
 }
 
@@ -39,4 +39,91 @@ spec fn are_listed(counts: Counts, end: Int, words: [Word]) -> Bool {
     and every symbol in 0..min(end, symbols.count) {
       counts[symbol] == 0 or any word in words { word.symbol == symbol }
     }
+}
+
+// Whether the format's reader finds this code in a block that begins with these bits.
+spec fn names_code(head: [Int], words: [Word]) -> Bool {
+  opaque
+  every block: Rest {
+    if bits.has_bits(block.bytes, 0, head) {
+      read_code(block.bytes) == Start { code: code_of(words), position: head.size }
+    }
+  }
+}
+
+proof fn built_in_code_reads_back() {
+  claim names_code(bits.field(0, 1), built_in.code.words)
+
+  prove every block: Rest {
+    if bits.has_bits(block.bytes, 0, bits.field(0, 1)) { stream.number_at(block.bytes, 0, 1) == 0 }
+  } by {
+    bits.field_reads_back(block.bytes, 0, 0, 1, 0, 1)
+  }
+
+  unfold names_code(bits.field(0, 1), built_in.code.words)
+}
+
+proof fn own_code_reads_back(unnumbered: [Word], words: [Word]) {
+  spec given = code_of(unnumbered)
+  spec head = bits.field(1, 1) + symbols.description(unnumbered)
+
+  require symbols.are_in_order(unnumbered), symbols.are_unnumbered(unnumbered)
+  require prefix_code.is_prefix_code(given.first), prefix_code.is_prefix_code(given.second)
+  require code_of(words).first == prefix_code.numbered(given.first),
+    code_of(words).second == prefix_code.numbered(given.second)
+
+  claim names_code(head, words)
+
+  prove every block: Rest {
+    if bits.has_bits(block.bytes, 0, head) {
+      read_code(block.bytes) == Start { code: code_of(words), position: head.size }
+    }
+  } by {
+    bits.bits_split(block.bytes, 0, bits.field(1, 1), symbols.description(unnumbered))
+    bits.field_reads_back(block.bytes, 0, 1, 1, 0, 1)
+    symbols.description_reads_back(block.bytes, 1, unnumbered)
+  }
+
+  unfold names_code(head, words)
+}
+
+// Whether the format's reader finds just these tokens in a coded block, whatever follows it.
+pub spec fn is_coded(body: [u8], all: [u32]) -> Bool {
+  opaque
+  every rest: Rest { has_tokens(body + rest.bytes, body.size, all) }
+}
+
+pub spec fn has_tokens(bytes: [u8], size: Int, all: [u32]) -> Bool {
+  read_code(bytes) is some(start)
+    and tokens.tokens_end(all, bytes, start) is some(end)
+    and (end + 7) / 8 == size
+}
+
+proof fn block_reads_back(
+  buffer: [u8],
+  head: [Int],
+  all: [u32],
+  spellings: Spellings,
+  words: [Word],
+) {
+  spec end = head.size + tokens.width_in_rows(all, spellings)
+  spec size = (end + 7) / 8
+
+  require names_code(head, words), symbols.is_code(words), tokens.are_spellings_of(spellings, words)
+  require every token in all { tokens.is_token(token) and tokens.has_word(token, words) }
+  require size <= buffer.size,
+    bits.bits_to(buffer, end) == head + tokens.bits_in_rows(all, spellings)
+
+  claim is_coded(buffer[..size], all)
+
+  prove every rest: Rest { has_tokens(buffer[..size] + rest.bytes, size, all) } by {
+    spec block = Rest { bytes: buffer[..size] + rest.bytes }
+    bits.same_bits(buffer, block.bytes, size, end)
+    bits.bits_split(block.bytes, 0, head, tokens.bits_in_rows(all, spellings))
+    unfold names_code(head, words)
+    prove read_code(block.bytes) == Start { code: code_of(words), position: head.size }
+    tokens.tokens_read_back(all, spellings, words, block.bytes, head.size)
+  }
+
+  unfold is_coded(buffer[..size], all)
 }

@@ -9,6 +9,9 @@ import ../prefix_code { Word, is_prefix_code, numbered, word_for }
 // What's been read, and the bytes that are left.
 pub spec data Read { history: List<u8>, rest: List<u8> }
 
+// Any bytes that might come next. Unlike a List, it can be of any size.
+pub spec data Rest { bytes: List<u8> }
+
 // Reads a text, and adds it to the history that its copies can read.
 pub spec fn read_text(bytes: [u8], history: [u8]) -> Read? {
   opaque

@@ -40,34 +40,14 @@ pub spec fn width_to(tokens: [Token], spellings: Spellings, count: Int) -> Int {
 
 spec fn width_at(tokens: [Token], spellings: Spellings, at: Int) -> Int {
   opaque
+
+  claim 0 <= result < 32
+
   width_of(spellings[symbol_of(tokens.get(at) else no_token)])
 }
 
 pub spec fn width_in_rows(tokens: [Token], spellings: Spellings) -> Int {
   width_to(tokens, spellings, (tokens.size + row_size - 1) / row_size * row_size)
-}
-
-proof fn fields_add_up(
-  tokens: [Token],
-  spellings: Spellings,
-  first: Int,
-  widths: [Int],
-  each_has: Int,
-  count: Int,
-) {
-  require first >= 0, 0 <= count <= widths.size, each_has >= 0
-  require every k in 0..widths.size {
-    widths[k]
-      == width_to(tokens, spellings, first + each_has * (k + 1))
-        - width_to(tokens, spellings, first + each_has * k)
-  }
-
-  claim widths[..count].sum()
-    == width_to(tokens, spellings, first + each_has * count) - width_to(tokens, spellings, first)
-
-  if count > 0 {
-    fields_add_up(tokens, spellings, first, widths, each_has, count - 1)
-  }
 }
 
 // The rest is why every index is in range.
