@@ -1,12 +1,14 @@
 // Writes and reads one text as a series of blocks, as FORMAT.md describes.
 
+part proofs/blocks
+
 import leb128
 import ./chains { Chains, joined_size, max_batch_size, min_length }
 import ./decoder
 import ./encoder
 import ./input { Input, UnpackError }
 import ./matcher { Match, Matcher }
-import ./proofs/format
+import ./proofs/format { Read, Rest }
 import ./tokens { Tokens }
 import ./varint
 
@@ -18,17 +20,21 @@ pub simd fn compress(edit text: Chains, dictionary: Chains) -> List<u8> {
   claim never panics
   claim terminates
   claim text.is_dictionary(), text.text() == (old text).text()
+  claim is_text(result, dictionary.text(), text.text())
 
+  proof no_blocks(dictionary.text())
   var finder = Matcher(), block = Tokens(), output = List<u8>(), start = 0, written = 0
   loop {
     invariant text.is_valid(start, dictionary),
       finder.is_for(text, dictionary),
       0 <= written <= output.size
     invariant text.bytes == old text.bytes, text.size == old text.size
+    invariant begins_text(output[..written], dictionary.text(), text.bytes[..start])
     decreases text.size - start
 
     end = min(start + block_size, text.size)
     finder.search(edit text, dictionary, 0, start, end)
+    spec before = output[..written]
     written = add_block(
       text,
       proof_only(0),
@@ -40,6 +46,16 @@ pub simd fn compress(edit text: Chains, dictionary: Chains) -> List<u8> {
       edit output,
       written,
     )
+
+    proof one_more_block(
+      before,
+      output[before.size..written],
+      dictionary.text(),
+      text.bytes[..start],
+      text.bytes[start..end],
+    )
+    prove output[..written] == before + output[before.size..written],
+      text.bytes[..end] == text.bytes[..start] + text.bytes[start..end]
 
     // The last block is always short, even if that makes it empty.
     if end - start < block_size { break }
@@ -59,7 +75,10 @@ pub simd fn compress_batch(texts: [[u8]], dictionary: Chains, edit output: List<
   claim never panics
   claim terminates
   claim output.size == old output.size + texts.sum(text => size_in_batch(text, dictionary))
+  claim (old output).is_prefix_of(output),
+    are_texts(output[old output.size..], dictionary.text(), texts)
 
+  proof no_texts(dictionary.text())
   var batch = Chains.of_batch(texts, dictionary)
   spec linked = batch
   var finder = Matcher(), block = Tokens(), start = 0, written = output.size
@@ -69,11 +88,15 @@ pub simd fn compress_batch(texts: [[u8]], dictionary: Chains, edit output: List<
       batch.is_valid(start, dictionary),
       finder.is_for(batch, dictionary)
     invariant written == old output.size + texts[..i].sum(other => size_in_batch(other, dictionary))
+    invariant (old output).is_prefix_of(output[..written]),
+      are_texts(output[old output.size..written], dictionary.text(), texts[..i])
 
     prove batch.holds(text, start, dictionary)
     proof unfold batch.holds(text, start, dictionary)
     end = start + text.size
     finder.search(edit batch, dictionary, start, start, end)
+    spec at = written
+    spec before = output[old output.size..at]
     written = add_block(
       batch,
       proof_only(start),
@@ -86,6 +109,9 @@ pub simd fn compress_batch(texts: [[u8]], dictionary: Chains, edit output: List<
       written,
     )
     proof unfold size_in_batch(text, dictionary)
+    proof one_more_text(before, output[at..written], dictionary.text(), texts[..i], text)
+    prove output[old output.size..written] == before + output[at..written],
+      texts[..i + 1] == texts[..i] + [text]
     start = end
   }
 
@@ -118,17 +144,23 @@ inline fn add_block(
   // Every copy that's written stays in its block, and repeats its own text or the dictionary.
   proved require matcher.are_copies(matches, text.bytes, origin, start, dictionary.text())
   proved require matcher.covered(matches) <= end - start <= block_size
-  proved require end + chains.padding <= text.bytes.size, at <= output.size
+  proved require origin <= start, end + chains.padding <= text.bytes.size, at <= output.size
   spec own = text.bytes[start..end]
+  spec history = dictionary.text() + text.bytes[origin..start]
   claim never panics
   claim terminates
   claim result == at + written_size(own, tokens.tokens_of(own, matches)), result <= output.size
+  claim output[..at] == (old output)[..at]
+  claim is_block(output[at..result], history, own)
 
   bytes = text.bytes[start..]
   prove bytes[..end - start] == own
   block.set(bytes, end - start, matches)
   output.grow_to(at + encoder.most_bytes(block), 0)
-  write_block(bytes, end - start, block, edit output, at)
+  written = write_block(bytes, end - start, block, edit output, at)
+  proof copies_give_text(matches, text.bytes, origin, start, end, dictionary.text())
+  proof block_reads_back(output[at..written], history, own, matches)
+  written
 }
 
 // Writes a coded block, or a plain one if that's no longer, and returns where it ends.
@@ -147,15 +179,23 @@ inline fn write_block(
   claim never panics
   claim terminates
   claim result == at + written_size(bytes[..size], block.list()), result <= output.size
+  claim output[..at] == (old output)[..at],
+    is_written(output[at..result], bytes[..size], block.list())
 
   body_at = varint.store(edit output, at, 2 * size + 1)
   coded_size = encoder.write_block(bytes, size, block, edit output[body_at..])
-  if coded_size < size { return body_at + coded_size }
+  if coded_size < size {
+    prove output[at..body_at + coded_size][body_at - at..] == output[body_at..][..coded_size]
+    proof unfold is_written(output[at..body_at + coded_size], bytes[..size], block.list())
+    return body_at + coded_size
+  }
 
   // The two headers differ only in their lowest bit.
   output[at] -= 1
   output.grow_to(body_at + size, 0)
   output[body_at..body_at + size].copy_from(bytes[..size])
+  prove output[at..body_at] == leb128.encoding(2 * size)
+  proof unfold is_written(output[at..body_at + size], bytes[..size], block.list())
   body_at + size
 }
 

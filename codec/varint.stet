@@ -8,15 +8,15 @@ pub inline fn store(edit buffer: [u8], start: Size, number: Size) -> Size {
   claim never panics
   claim terminates
   claim result == start + leb128.encoding(number).size, start < result <= start + leb128.max_size
-  claim buffer[start] % 2 == number % 2
+  claim buffer[..result] == (old buffer)[..start] + leb128.encoding(number)
 
   prove leb128.encoding(number).size <= leb128.max_size
   var at = start, rest = number
   while rest >= 0x80 {
-    invariant start <= at,
-      0 <= rest,
-      (if at == start { rest } else { buffer[start] }) % 2 == number % 2
+    invariant start <= at, 0 <= rest
     invariant at + leb128.encoding(rest).size == start + leb128.encoding(number).size
+    invariant buffer[..at] + leb128.encoding(rest)
+      == (old buffer)[..start] + leb128.encoding(number)
 
     buffer[at] = u8(rest & 0x7f) | 0x80
     at += 1

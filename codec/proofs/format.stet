@@ -59,6 +59,14 @@ pub spec fn read_number(bytes: [u8]) -> Number? {
   Number { value: leb128.first(bytes), rest: bytes[size..] }
 }
 
+pub proof fn number_reads_back(value: Int, rest: [u8]) {
+  require 0 <= value <= 1 << 56
+  claim read_number(leb128.encoding(value) + rest) == Number { value, rest }
+
+  leb128.reads_back(leb128.encoding(value) + rest, u64(value))
+  unfold read_number(leb128.encoding(value) + rest)
+}
+
 // What's been read of a coded block, and the bit that's next.
 pub spec data Progress { history: List<u8>, position: Int }
 
