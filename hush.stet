@@ -8,14 +8,14 @@
 
 pub module
 
-part proofs/format, proofs/isolation
+part proofs/format, proofs/isolation, proofs/round_trip
 
 import leb128
 import system
 import ./codec/blocks
 import ./codec/chains { Chains, no_dictionary }
 import ./codec/input { Input }
-import ./codec/proofs/format { read_number, read_text }
+import ./codec/proofs/format { Read, Rest, number_reads_back, read_number, read_text }
 import ./codec/varint
 
 const format_version: u8 = 1
@@ -39,6 +39,7 @@ pub fn pack(spans: [Span]) -> List<u8> {
   claim terminates
   claim result.size == packed_size(spans)
   claim head_of(spans).is_prefix_of(result)
+  claim page_in(result) == page_of(spans)
 
   sizes = sizes_of(spans)
   compressed = compress(without_secrets(spans, sizes))
@@ -49,6 +50,8 @@ pub fn pack(spans: [Span]) -> List<u8> {
   leb128.put(edit packed, u64(sizes.secrets))
   add_secrets(spans, edit packed)
   packed.extend(compressed)
+  proof page_reads_back(spans, compressed)
+  prove packed == head_of(spans) + compressed
   packed
 }
 
@@ -282,17 +285,31 @@ fn compress(take parts: OpenParts) -> List<u8> {
   claim terminates
   claim result.size
     == compressed_size((old parts).layout, (old parts).template, (old parts).visitor_texts)
+  claim has_parts(result, (old parts).layout, (old parts).template, (old parts).visitor_texts)
 
   var output = compress_alone(take parts.layout, no_dictionary)
+  spec layout_blocks = output
   (template_blocks, template) = compress_template(take parts.template)
   output.extend(template_blocks)
 
   var rest = parts.visitor_texts[..]
   spec total = output.size + visitors_size(rest, template)
+  spec head = output
+  spec texts = rest
+  proof blocks.no_texts(template.text())
   while not rest.is_empty() {
     invariant output.size + visitors_size(rest, template) == total
+    invariant rest.size <= texts.size,
+      rest == texts[texts.size - rest.size..],
+      head.is_prefix_of(output)
+    invariant blocks.are_texts(
+      output[head.size..],
+      template.text(),
+      texts[..texts.size - rest.size],
+    )
     decreases rest.size
 
+    spec before = output
     count = batch_count(rest, template)
     if count > 0 {
       blocks.compress_batch(rest[..count], template, edit output)
@@ -300,11 +317,26 @@ fn compress(take parts: OpenParts) -> List<u8> {
         == rest[..count].sum(text => blocks.size_in_batch(text, template))
     } else {
       output.extend(compress_alone(rest[0], template))
+      proof blocks.one_text(output[before.size..], template.text(), rest[0])
+      prove rest[..1] == [rest[0]]
     }
 
+    spec (done, more) = (texts[..texts.size - rest.size], rest[..max(count, 1)])
+    proof blocks.texts_join(before[head.size..], output[before.size..], template.text(), done, more)
     rest = rest[max(count, 1)..]
+    prove output[head.size..] == before[head.size..] + output[before.size..],
+      texts[..texts.size - rest.size] == done + more
   }
 
+  proof parts_read_back(
+    layout_blocks,
+    template_blocks,
+    output[head.size..],
+    (old parts).layout,
+    template.text(),
+    texts,
+  )
+  prove output == layout_blocks + template_blocks + output[head.size..]
   output
 }
 
@@ -313,6 +345,7 @@ fn compress_template(take template: List<u8>) -> (List<u8>, Chains) {
   claim never panics
   claim terminates
   claim result.1.is_dictionary(), result.1.text() == old template
+  claim blocks.is_text(result.0, [], old template)
 
   var chained = Chains.of_text(template)
   output = blocks.compress(edit chained, no_dictionary)
@@ -324,6 +357,7 @@ fn compress_alone(take text: List<u8>, dictionary: Chains) -> List<u8> {
   proved require dictionary.is_dictionary()
   claim never panics
   claim terminates
+  claim blocks.is_text(result, dictionary.text(), old text)
 
   var chained = Chains.of_text(text)
   blocks.compress(edit chained, dictionary)
