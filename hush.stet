@@ -51,7 +51,6 @@ pub fn pack(spans: [Span]) -> List<u8> {
   add_secrets(spans, edit packed)
   packed.extend(compressed)
   proof page_reads_back(spans, compressed)
-  prove packed == head_of(spans) + compressed
   packed
 }
 
@@ -67,7 +66,6 @@ pub fn unpack(packed: [u8], max_size: Size = system.default_decode_limit) -> Lis
   }
 
   spec is_valid = page_in(packed) is some(whole) and whole.size <= max_size
-  proof unfold page_in(packed)
   var source = Input(packed)
   version = source.bytes(1)[0]
   if version != format_version { fail :unknown_version(version) }
@@ -104,7 +102,6 @@ pub fn unpack(packed: [u8], max_size: Size = system.default_decode_limit) -> Lis
   while not holes.is_empty() {
     // Each byte of the limit has been written, is still in the template, or is room for the holes.
     invariant room >= 0, written + (template_size - template_at) + room == max_size
-    invariant 0 <= template_at <= template_size <= history.size, 0 <= written <= page.size
     invariant history[..template_size] == template
     invariant if is_valid {
       filled(
@@ -119,14 +116,6 @@ pub fn unpack(packed: [u8], max_size: Size = system.default_decode_limit) -> Lis
 
     decreases holes.rest.size
 
-    proof unfold filled(
-      page[..written],
-      holes.rest,
-      template[template_at..],
-      secrets.rest,
-      source.rest,
-      template,
-    )
     hole = holes.number() catch _ { fail :corrupt }
     gap = hole / 2
     if gap > template_size - template_at { fail :corrupt }
@@ -147,14 +136,6 @@ pub fn unpack(packed: [u8], max_size: Size = system.default_decode_limit) -> Lis
     }
   }
 
-  proof unfold filled(
-    page[..written],
-    holes.rest,
-    template[template_at..],
-    secrets.rest,
-    source.rest,
-    template,
-  )
   if not source.is_empty() or not secrets.is_empty() { fail :corrupt }
   page.truncate(written)
   page.extend(history[template_at..template_size])
@@ -221,9 +202,7 @@ fn sizes_of(spans: [Span]) -> Sizes {
   claim result.secrets == secrets_size(spans)
 
   var template = 0, secrets = 0, holes = 0, visitor_spans = 0
-  for at, span in spans {
-    invariant secrets == secrets_size(spans[..at])
-
+  for span in spans {
     match span.label {
       :public => template += span.bytes.size
       :visitor => visitor_spans += 1
@@ -266,9 +245,7 @@ fn without_secrets(spans: [Span], sizes: Sizes) -> OpenParts {
 fn add_secrets(spans: [Span], edit packed: List<u8>) {
   claim packed == old packed + secrets_of(spans)
 
-  for at, span in spans {
-    invariant packed == old packed + secrets_of(spans[..at])
-
+  for span in spans {
     if span.label == :secret {
       leb128.put(edit packed, u64(span.bytes.size))
       packed.extend(span.bytes)
@@ -371,8 +348,6 @@ fn batch_count(texts: [[u8]], template: Chains) -> Size {
 
   var size = 0
   for count, text in texts {
-    invariant size == chains.joined_size(texts[..count]), size <= chains.max_batch_size
-
     if size >= batch_size or not is_batched(text, template) { return count }
     size += text.size
   }

@@ -65,8 +65,6 @@ pub inline fn Writer.write_all<n>(
       0 <= pending_bits < 8,
       8 * at + pending_bits == @pending_bits + widths[..k].sum()
     invariant is_stored(buffer, @at + at, pending, pending_bits)
-    invariant bits_to(buffer, 8 * (@at + at) + pending_bits)
-      == @bits_in(old buffer) + fields(values, widths, k)
 
     spec (before, waiting) = (buffer, pending)
     pending |= values[k] <<% pending_bits
@@ -103,7 +101,6 @@ pub inline fn Reader.peek(self) -> u64 {
     }
   }
 
-  proof stream.right_shift_matches(word, @bytes, 8 * at, 64, @position & 7)
   word >> (@position & 7)
 }
 

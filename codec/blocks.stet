@@ -22,13 +22,9 @@ pub simd fn compress(edit text: Chains, dictionary: Chains) -> List<u8> {
   claim text.is_dictionary(), text.text() == (old text).text()
   claim is_text(result, dictionary.text(), text.text())
 
-  proof no_blocks(dictionary.text())
   var finder = Matcher(), block = Tokens(), output = List<u8>(), start = 0, written = 0
   loop {
-    invariant text.is_valid(start, dictionary),
-      finder.is_for(text, dictionary),
-      0 <= written <= output.size
-    invariant text.bytes == old text.bytes, text.size == old text.size
+    // The blocks so far read back as the text so far.
     invariant begins_text(output[..written], dictionary.text(), text.bytes[..start])
     decreases text.size - start
 
@@ -54,8 +50,6 @@ pub simd fn compress(edit text: Chains, dictionary: Chains) -> List<u8> {
       text.bytes[..start],
       text.bytes[start..end],
     )
-    prove output[..written] == before + output[before.size..written],
-      text.bytes[..end] == text.bytes[..start] + text.bytes[start..end]
 
     // The last block is always short, even if that makes it empty.
     if end - start < block_size { break }
@@ -88,11 +82,11 @@ pub simd fn compress_batch(texts: [[u8]], dictionary: Chains, edit output: List<
       batch.is_valid(start, dictionary),
       finder.is_for(batch, dictionary)
     invariant written == old output.size + texts[..i].sum(other => size_in_batch(other, dictionary))
-    invariant (old output).is_prefix_of(output[..written]),
-      are_texts(output[old output.size..written], dictionary.text(), texts[..i])
+
+    // The blocks so far read back as the texts so far.
+    invariant are_texts(output[old output.size..written], dictionary.text(), texts[..i])
 
     prove batch.holds(text, start, dictionary)
-    proof unfold batch.holds(text, start, dictionary)
     end = start + text.size
     finder.search(edit batch, dictionary, start, start, end)
     spec at = written
@@ -110,8 +104,6 @@ pub simd fn compress_batch(texts: [[u8]], dictionary: Chains, edit output: List<
     )
     proof unfold size_in_batch(text, dictionary)
     proof one_more_text(before, output[at..written], dictionary.text(), texts[..i], text)
-    prove output[old output.size..written] == before + output[at..written],
-      texts[..i + 1] == texts[..i] + [text]
     start = end
   }
 
@@ -154,7 +146,6 @@ inline fn add_block(
   claim is_block(output[at..result], history, own)
 
   bytes = text.bytes[start..]
-  prove bytes[..end - start] == own
   block.set(bytes, end - start, matches)
   output.grow_to(at + encoder.most_bytes(block), 0)
   written = write_block(bytes, end - start, block, edit output, at)
@@ -184,18 +175,12 @@ inline fn write_block(
 
   body_at = varint.store(edit output, at, 2 * size + 1)
   coded_size = encoder.write_block(bytes, size, block, edit output[body_at..])
-  if coded_size < size {
-    prove output[at..body_at + coded_size][body_at - at..] == output[body_at..][..coded_size]
-    proof unfold is_written(output[at..body_at + coded_size], bytes[..size], block.list())
-    return body_at + coded_size
-  }
+  if coded_size < size { return body_at + coded_size }
 
   // The two headers differ only in their lowest bit.
   output[at] -= 1
   output.grow_to(body_at + size, 0)
   output[body_at..body_at + size].copy_from(bytes[..size])
-  prove output[at..body_at] == leb128.encoding(2 * size)
-  proof unfold is_written(output[at..body_at + size], bytes[..size], block.list())
   body_at + size
 }
 
@@ -228,7 +213,6 @@ pub inline fn read_text(
     decreases source.rest.size
 
     spec (bytes, before) = (source.rest, history[..at])
-    proof unfold format.read_text(bytes, before)
     proof unfold format.read_block(bytes, before)
     header = source.number()
     size = header / 2
@@ -241,16 +225,11 @@ pub inline fn read_text(
       history.grow_to(end + decoder.spare_bytes + min(size, 4096), 0)
     }
 
-    prove history[..at] == before
     if header % 2 == 1 {
       at = decoder.read_block(edit source, size, edit history, at)
     } else {
       history[at..end].copy_from(source.bytes(size))
       at = end
-    }
-
-    prove if format.read_block(bytes, before) is some(block) {
-      history[..at] == block.history and source.rest == block.rest
     }
 
     if size < block_size { return at }

@@ -151,7 +151,6 @@ pub simd fn Chains.link(edit self, start: Size, end: Size, dictionary: Chains) {
   var slots: Slots = [0; strip_size], marks = [u32(0); strip_size], found = [u32(0); strip_size]
   var run = Run {}
   for strip in from..to by strip_size {
-    invariant @bytes == old @bytes, @size == old @size, @ends == old @ends, @linked == to
     invariant @has_room(), @has_window(start, dictionary), @can_insert_at(min(strip, @size))
     invariant strip % strip_size == 0, run.is_valid(strip, self), run.period <= max_period
     invariant if is_batch { run.end == 0 and @is_inserted_to(min(strip, @size)) }
@@ -164,8 +163,6 @@ pub simd fn Chains.link(edit self, start: Size, end: Size, dictionary: Chains) {
     if strip + strip_size + run.period <= run.end { continue }
 
     hash_strip(@bytes[strip..], strip, edit slots, edit marks)
-    prove every k in 0..strip_size { hash_in(@bytes[strip..], k) == hash_in(@bytes, strip + k) }
-    prove strip < @size
     prove every k in 0..strip_size { position_of(marks[k]) <= strip + k } by {
       mark_points_back(strip + k, hash_in(@bytes, strip + k))
     }
@@ -185,9 +182,6 @@ pub simd fn Chains.link(edit self, start: Size, end: Size, dictionary: Chains) {
 
   prove if is_batch {
     has_candidates(@candidates, @bytes, @ends, dictionary, @size)
-  } by {
-    unfold has_repeats(@repeats, @bytes, @ends, @size)
-    unfold has_dictionary_repeats(in_dictionary, @bytes, @ends, dictionary, @size)
   }
 }
 
@@ -237,19 +231,10 @@ inline fn Chains.record_strip(
   prove if is_ready { has_links(@links, @bytes, @ends, end) }
   if dictionary.is_searchable() {
     dictionary.look_up(slots, edit found)
-    prove if is_ready {
-      every k in 0..end - start { found[k] == dictionary.head_for(hash_in(@bytes, start + k)) }
-    }
 
     note_repeats(marks, found, edit @candidates, start)
-    prove if is_ready {
-      has_dictionary_repeats(@candidates, @bytes, @ends, dictionary, end)
-    }
 
     @dictionary_links.set_row<strip_size>(start, k => position_of(found[k]))
-    prove if is_ready {
-      has_dictionary_links(@dictionary_links, @bytes, dictionary, end)
-    }
   }
 }
 
@@ -336,7 +321,6 @@ inline fn Chains.insert_strip(
       are_heads(before, @bytes, origin, at, @hash_shift)
     }
 
-    prove are_in_range(before, @hash_shift, at) by { unfold table_size(@hash_shift) }
     insert(slots, marks, at - start, hashed_end - start, @hash_shift, edit @heads, edit found)
     prove every slot in 0..@heads.size { position_of(@heads[slot]) <= hashed_end } by {
       head_points_back(
@@ -399,12 +383,6 @@ inline fn Chains.insert_strip(
 
     prove if is_ready {
       every k in hashed_end - start..min(@text_end, end) - start { not is_hashed(@ends, start + k) }
-    } by {
-      prove every k in hashed_end - start..min(@text_end, end) - start {
-        not is_hashed(@ends, start + k)
-      } by {
-        is_in_text(@bytes, @ends, @next_text - 1, start + k)
-      }
     }
 
     at = min(@text_end, end)
@@ -488,13 +466,6 @@ inline fn hash_strip(bytes: [u8], start: Size, edit slots: Slots, edit marks: St
   }
 
   for k in 0..strip_size {
-    invariant if start % strip_size == 0 {
-      every j in 0..k {
-        slots[j] == slot_for(hash_in(bytes, j))
-          and marks[j] == mark_for(start + j, hash_in(bytes, j))
-      }
-    }
-
     hash = hash_at(bytes, k)
     slots[k] = u16(hash >> (32 - max_hash_bits))
     filter_bit = u32(1) << ((hash >> (28 - max_hash_bits)) & 15)
@@ -545,7 +516,6 @@ inline fn insert(
       and found[k] == head_after((old heads)[slot], slots, marks, from, k, shift, slot)
   }
 
-  proof slots_are_in_table(slots, shift)
   if shift == 0 {
     edit all_heads = heads[..1 << max_hash_bits]
     for k in from..to { found[k] = add_mark(edit all_heads[slots[k]], marks[k]) }
@@ -574,7 +544,6 @@ inline fn Chains.look_up(self, slots: Slots, edit found: Strip) {
   }
 
   simd.enable_gathers()
-  proof slots_are_in_table(slots, @hash_shift)
   heads = @heads[..]
   shift = @hash_shift
   for k in 0..strip_size { found[k] = heads[u32(slots[k]) >> shift] }
@@ -591,18 +560,7 @@ inline fn note_repeats(marks: Strip, found: Strip, edit bits: [u8], start: Size)
     }
   }
 
-  spec before = bits
   set_repeats(marks, found, edit bits[start / 8..start / 8 + strip_size / 8])
-  prove if start % 8 == 0 {
-    every at in 0..start + strip_size {
-      bit_at(bits, at)
-        == if at < start {
-          bit_at(before, at)
-        } else {
-          bit_at(bits[start / 8..start / 8 + strip_size / 8], at - start)
-        }
-    }
-  }
 }
 
 inline fn set_repeats(marks: Strip, found: Strip, edit bits: [u8]) {

@@ -210,14 +210,6 @@ inline fn read_number(
   offset_width = symbols.extra_bits(bucket)
   proof {
     low_bits.field_is_number(word, reader.bytes, reader.position, length_of(found), offset_width)
-    low_bits.right_shift_matches(
-      word,
-      reader.bytes,
-      reader.position,
-      known,
-      length_of(found) + offset_width,
-    )
-    unfold format.bucket_start(own)
   }
 
   offset = bits.low_bits(word >> length_of(found), offset_width)
@@ -260,8 +252,6 @@ simd fn read_quickly(
   while at < end and position <= last_position {
     invariant start <= at <= end, buffer[..start] == (old buffer)[..start]
     invariant 0 <= position <= 8 * bytes.size + 128, word_matches(word, bytes, position, 0, width)
-    invariant outcome(bytes, tables, buffer, at, position)
-      == outcome(bytes, tables, old buffer, start, first_bit)
     decreases end - at
 
     // The first lookup uses the bits that were left over, so it needn't wait for this load.
@@ -275,14 +265,12 @@ simd fn read_quickly(
       low_bits.shifted_load_matches(bytes, position)
       low_bits.right_shift_matches(fresh, bytes, position, 57, literals_width(first))
       entry_tells(tables, word, bytes, middle)
-      low_bits.right_shift_matches(word, bytes, middle, 57 - width, width_of(second))
     }
 
     word >>= width_of(second)
 
     // What comes next is hard to predict, so a length is taken as no literals, and literals as an
     // empty copy.
-    spec from = at
     at = put_literals(
       first,
       edit buffer,
@@ -300,7 +288,6 @@ simd fn read_quickly(
       proof_only(bytes),
       proof_only(position),
     )
-    prove bits_between(buffer, from, at, tables) <= literals_width(first) + literals_width(second)
     mask = copy_mask(second)
     bucket = tables.quick_distances[u8.wrap(word)] & u32.wrap(mask)
     length = value_of(second) & mask
@@ -323,14 +310,6 @@ simd fn read_quickly(
       } else {
         quick_copy_is_read(bytes, tables, before, buffer, at, position, second, word)
       }
-
-      low_bits.right_shift_matches(
-        word,
-        bytes,
-        position + width_of(second),
-        57 - 2 * width,
-        distance_width(bucket),
-      )
     }
 
     at += length
@@ -391,7 +370,6 @@ inline fn repeat(edit buffer: [u8], start: Size, length: Size, distance: Size) {
     invariant start <= at <= buffer.size,
       1 <= period <= at - start + distance,
       buffer[..start] == (old buffer)[..start]
-    invariant repeats(buffer, start, at, distance), is_multiple(period, distance)
 
     spec before = buffer
     buffer.copy32(at - period, at)
@@ -400,6 +378,4 @@ inline fn repeat(edit buffer: [u8], start: Size, length: Size, distance: Size) {
     proof multiple_doubles(period, period, distance)
     if period < copy_step { period *= 2 }
   }
-
-  proof format.copy_gives(buffer, start, length, distance)
 }

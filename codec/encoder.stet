@@ -4,7 +4,6 @@ part proofs/encoder
 
 import leb128
 import masks
-import cursor/low_bits as stream
 import ./bits
 import ./built_in
 import ./prefix_code { Word }
@@ -31,7 +30,6 @@ pub simd fn write_block(bytes: [u8], size: Size, block: Tokens, edit buffer: [u8
   claim result == coded_size(bytes[..size], block.list()), 0 <= result <= buffer.size
   claim is_coded(buffer[..result], block.list())
 
-  proof unfold coded_size(bytes[..size], block.list())
   if may_gain_from_own_code(bytes, size)
       and own_code(tokens.counts_of(block.list())) is some(code) {
     buffer[..symbols.count].copy_from(code.description)
@@ -46,7 +44,6 @@ pub simd fn write_block(bytes: [u8], size: Size, block: Tokens, edit buffer: [u8
   } else {
     var writer = bits.Writer()
     writer.write(0, 1, edit buffer)
-    proof built_in_code_reads_back()
     prove every token in block.list() { tokens.has_word(token, built_in.code.words) } by {
       prove built_in.code.words[token & 511].symbol == token & 511
     }
@@ -116,8 +113,6 @@ simd fn own_code(counts: Counts) -> OwnCode? {
   prefix_code.choose_lengths(edit words[split..], counts)
 
   prove words.size == in_use.size, every i, word in words { word.symbol == in_use[i].symbol }
-  prove symbols.are_in_order(words), prefix_code.have_lengths(words)
-  prove symbols.are_unnumbered(words)
   proof symbols.split_gives_code(words, split)
   spec unnumbered = words
 
@@ -135,7 +130,6 @@ simd fn own_code(counts: Counts) -> OwnCode? {
   if own_bits >= built_in_bits { return none }
 
   if not symbols.number_words(edit words) { panic("the lengths aren't a prefix code's") }
-  prove writer.bits_in(description) == bits.field(1, 1) + symbols.description(unnumbered)
   proof own_code_reads_back(unnumbered, words)
   OwnCode { words, description, writer }
 }
@@ -150,16 +144,12 @@ inline fn words_in_use(counts: Counts) -> List<Word> {
 
   var words = List.filled(symbols.count, Word { symbol: 0, length: 0 }), word_count = 0
   for first in 0..symbols.count by 64 {
-    invariant words.size == symbols.count,
-      every word in words { word.length == 0 and word.bits == 0 }
     invariant 0 <= word_count <= first, are_listed(counts, first, words[..word_count])
 
     var in_use = masks.bitmask_x64(k => counts[first + k] > 0)
     while in_use != 0 {
       spec next = first + in_use.trailing_zeros()
 
-      invariant words.size == symbols.count,
-        every word in words { word.length == 0 and word.bits == 0 }
       invariant 0 <= word_count <= next, are_listed(counts, next, words[..word_count])
       invariant every k in 0..64 {
         has_bit(in_use, k) == (first + k >= next and counts[first + k] > 0)
@@ -229,11 +219,7 @@ inline fn built_in_bits(bytes: [u8], size: Size) -> Int {
   }
 
   var total = u32(0)
-  for k in 0..64 {
-    invariant total == literal_bits(text, k), total <= k << 16
-
-    total += totals[k]
-  }
+  for k in 0..64 { total += totals[k] }
 
   total
 }

@@ -87,7 +87,6 @@ pub simd fn Lookahead.move_to(edit self, at: Size, text: Chains, dictionary: Cha
   @start = at & ~63
   @end = min(@start + reach, min(text.linked, text.size))
   size = (@end - @start).round_up(64)
-  prove text.can_search(@start, dictionary), @start + size <= text.linked, @start % 64 == 0
   @notes.clear()
   @notes.grow_by(size, 0)
   @notes.grow_by(max_step, taken_bit)
@@ -98,15 +97,9 @@ pub simd fn Lookahead.move_to(edit self, at: Size, text: Chains, dictionary: Cha
   count = 1 + find_starts(text, @start, size, edit @threads[1..])
   @threads.truncate(count)
   @results.grow_to(count + 32, 0)
-  for thread in @threads {
-    invariant every note in @notes { finding_in(note) is none }
-    invariant @notes.size == size + max_step, has_margin(@notes)
-
-    @notes[thread] = taken_bit
-  }
+  for thread in @threads { @notes[thread] = taken_bit }
 
   while @threads.size >= min_threads {
-    invariant @is_sound(text, dictionary), @notes.size == size + max_step, has_margin(@notes)
     invariant are_below(@threads, size), @threads.size + 32 <= @results.size, @threads.size <= reach
     decreases blank_count(@notes) + @threads.size
 
@@ -124,7 +117,6 @@ pub simd fn Lookahead.move_to(edit self, at: Size, text: Chains, dictionary: Cha
     other = @in_dictionary.size
     @in_text.grow_by(lanes - 1, u32(at - @start))
     @in_dictionary.grow_by(lanes - 1, u32(at - @start))
-    prove are_below(@in_text, size), are_below(@in_dictionary, size)
     search_text(text, @start, dictionary.is_searchable(), @in_text, edit @results)
     @long_ones.clear()
     find_long_ones(@results, own, edit @long_ones)
@@ -137,17 +129,9 @@ pub simd fn Lookahead.move_to(edit self, at: Size, text: Chains, dictionary: Cha
       edit @results,
     )
     search_dictionary(text, @start, dictionary, @in_dictionary, edit @results[own..])
-    prove every i in 0..own {
-      is_sound(finding_in(@results[i]), text, @start + @in_text[i], dictionary)
-    }
-
-    prove every i in 0..other {
-      is_sound(finding_in(@results[own + i]), text, @start + @in_dictionary[i], dictionary)
-    }
 
     @threads.grow_to(own + other, 0)
     var going_on = advance(@in_text[..own], @results[..own], edit @notes, edit @threads)
-    prove @is_sound(text, dictionary)
     going_on += advance(
       @in_dictionary[..other],
       @results[own..own + other],
@@ -189,7 +173,6 @@ simd fn find_starts(text: Chains, start: Size, size: Size, edit threads: [u32]) 
     if at - last_start >= guess_interval and bits != 0 {
       last_start = at
       guess = bits.trailing_zeros()
-      proof lowest_bit_is_cleared(bits)
       starts = u64(not has_long_copy(text, start + at + guess)) << guess
     }
 
@@ -202,7 +185,6 @@ simd fn find_starts(text: Chains, start: Size, size: Size, edit threads: [u32]) 
         are_below(threads[..min(next, count)], size)
       decreases count - next
 
-      proof lowest_bit_is_cleared(starts)
       edit slots = threads[next..next + 4]
       for i in 0..4 {
         invariant starts.count_ones() == max(count - next - i, 0)
@@ -215,8 +197,6 @@ simd fn find_starts(text: Chains, start: Size, size: Size, edit threads: [u32]) 
 
       next += 4
     }
-
-    prove count <= (at + 64) / 4, are_below(threads[..count], size)
   }
 
   count
@@ -225,7 +205,6 @@ simd fn find_starts(text: Chains, start: Size, size: Size, edit threads: [u32]) 
 inline fn has_long_copy(text: Chains, at: Size) -> Bool {
   proved require can_search_at(text, at)
 
-  proof source_is_in_window(text, at, 1)
   same_bytes(text.bytes, at - text.links.distance(at, at), text.bytes, at) >= lane_size
 }
 
@@ -246,12 +225,6 @@ simd fn sort_threads(
   in_dictionary.grow_by(threads.size, 0)
   var own = 0
   for i, at in threads {
-    invariant 0 <= own <= i, in_text.size == threads.size, in_dictionary.size == threads.size
-    invariant every j in 0..own { bit_at(repeats, in_text[j]) and threads.has(in_text[j]) }
-    invariant every j in 0..i - own {
-      not bit_at(repeats, in_dictionary[j]) and threads.has(in_dictionary[j])
-    }
-
     in_text[own] = at
     in_dictionary[i - own] = at
     own += (repeats[at >> 3] >> (at & 7)) & 1
@@ -281,17 +254,9 @@ inline fn bytes_at(bytes: [u8], at: [Int; lanes]) -> LaneBytes {
   }
 
   var low = [u64(0); lanes], high = [u64(0); lanes]
-  for k in 0..lanes {
-    invariant every j in 0..k { is_word(high[j], bytes, at[j] + 8) }
+  for k in 0..lanes { high[k] = bytes.load_le64(at[k] + 8) }
 
-    high[k] = bytes.load_le64(at[k] + 8)
-  }
-
-  for k in 0..lanes {
-    invariant every j in 0..k { is_word(low[j], bytes, at[j]) }
-
-    low[k] = bytes.load_le64(at[k])
-  }
+  for k in 0..lanes { low[k] = bytes.load_le64(at[k]) }
 
   LaneBytes { low, high }
 }
@@ -437,13 +402,9 @@ simd fn find_long_ones(results: [Note], count: Size, edit long_ones: List<u32>) 
   claim are_below(long_ones, count)
 
   for first in 0..count by 32 {
-    invariant are_below(long_ones, count)
-
     row = results[first..first + 32]
     var is_long = masks.bitmask_x32(k => length_of(row[k]) == lane_size)
     while is_long != 0 and first + is_long.trailing_zeros() < count {
-      invariant are_below(long_ones, count)
-
       long_ones.push(u32(first + is_long.trailing_zeros()))
       is_long &= is_long - 1
     }
@@ -470,26 +431,18 @@ simd fn search_further(
   bytes = text.bytes[..]
   links = text.links
   for i in long_ones {
-    invariant every j in 0..min(threads.size, results.size) {
-      results[j] == (old results)[j]
-        or is_found_in_text(finding_in(results[j]), text, start + threads[j], has_dictionary)
-    }
-
     at = start + threads[i]
     var source = at, best = 0
     for probe in 0..max_probes {
       invariant source == source_in_batch(text, at, probe)
       invariant best == best_in_batch(text, at, probe, vector_size)
 
-      proof source_is_in_window(text, at, probe)
-      proof source_is_in_window(text, at, probe + 1)
       distance = links.distance(source, at)
       source = at - distance
       best = max(best, key(same_bytes(bytes, source, bytes, at), distance))
     }
 
     results[i] = note_for(best, vector_size, true, at, text.candidates)
-    proof unfold is_found_in_text(finding_in(results[i]), text, at, has_dictionary)
   }
 }
 
@@ -602,12 +555,7 @@ fn advance(threads: [u32], results: [Note], edit notes: [Note], edit going_on: [
 
   var count = 0
   for i, at in threads {
-    invariant 0 <= count <= i, are_below(going_on[..count], notes.size - max_step)
     invariant has_margin(notes), blank_count(notes) + count <= blank_count(old notes)
-    invariant every other in 0..notes.size {
-      finding_in(notes[other]) == finding_in((old notes)[other])
-        or is_noted(finding_in(notes[other]), other, threads, results)
-    }
 
     notes[at] = results[i] | taken_bit
     proof flags_keep_finding(results[i])

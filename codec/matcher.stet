@@ -267,13 +267,7 @@ inline fn skip_to(
 
   while at < next {
     invariant from <= at <= 1 << 49
-    invariant if is_new {
-      from <= at
-        and copies_from(text, at - origin, literal_start - origin, dictionary)
-          == copies_from(text, from - origin, literal_start - origin, dictionary)
-    }
 
-    proof unfold copies_from(text, at - origin, literal_start - origin, dictionary)
     at += 1 + (at - literal_start) / literals_per_skip
   }
 
@@ -334,18 +328,9 @@ inline fn Matcher.follow_notes(
   while count < found.size {
     spec offset = base - start
 
-    invariant 0 <= count <= found.size, from - base <= at < notes.size
-    invariant first_literal <= base + literal_start <= min(base + at, end)
-    invariant reach_to(found[..count], text, start, block_start, base + literal_start, dictionary)
-    invariant if is_batch { bit_at(text.candidates, base + at) }
     decreases notes.size - at
     invariant if is_batch {
       are_new(own, offset + literal_start, offset + at, dictionary)
-    }
-
-    invariant if is_batch {
-      found[..count] + copies_from(own, offset + literal_start, offset + literal_start, dictionary)
-        == all
     }
 
     note = notes[at]
@@ -370,11 +355,8 @@ inline fn Matcher.follow_notes(
         is_from_dictionary: is_from_dictionary(note),
       }
 
-      prove finding_in(note) == finding by { unfold finding_in(note) }
+      prove finding_in(note) == finding
       prove is_sound(finding, text, base + at, dictionary)
-      prove origin is not none or not finding.is_from_dictionary by {
-        unfold lookahead.is_found_in_text(finding, text, base + at, false)
-      }
 
       prove distance == finding.distance + if finding.is_from_dictionary { offset + at } else { 0 }
       note_is_copy(text, start, end, base + at, finding, dictionary)
@@ -383,25 +365,10 @@ inline fn Matcher.follow_notes(
       }
     }
 
-    spec before = found[..count]
     found[count] = Match {
       literal_count: u32(literal_count),
       length: u32(length),
       distance: u32(distance),
-    }
-
-    prove found[count] == match_of(literal_count, length, distance)
-    prove found[..count] == before, found[..count + 1] == before + [found[count]]
-    proof if length > 0 {
-      one_more_copy(
-        before,
-        found[count],
-        text,
-        start,
-        block_start,
-        base + literal_start,
-        dictionary,
-      )
     }
 
     count += Int(length > 0)
@@ -423,8 +390,6 @@ inline fn next_set(bits: [u8], from: Size, end: Size) -> Int {
 
   var at = from
   while at < end {
-    invariant from <= at <= max(from, end + 64), every other in from..at { not bit_at(bits, other) }
-
     word = bits.load_le64(at >> 3) >> (at & 7)
     proof lookahead.word_has_bits(bits, at)
     if word != 0 { return at + word.trailing_zeros() }
@@ -449,11 +414,6 @@ inline fn best_at(
   claim result.is_none_or_copy(text, origin, at, end - at, dictionary)
   claim if is_batch { result.is_rank(best_of(own, at - origin, dictionary)) }
 
-  prove if is_batch { text.holds_at(own, origin, at - origin, dictionary) } by {
-    unfold text.holds(own, origin, dictionary)
-  }
-
-  proof unfold best_of(own, at - origin, dictionary)
   prove if at >> 3 < text.repeats.size {
     bit_at(text.repeats, at) == ((text.repeats[at >> 3] >> (at & 7)) & 1 == 1)
   }
@@ -493,8 +453,6 @@ inline fn search_text(
         and lengths[i] == common(bytes, at - distances[i], bytes, at, vector_size)
     }
 
-    proof lookahead.source_is_in_window(text, at, probe)
-    proof lookahead.source_is_in_window(text, at, probe + 1)
     distances[probe] = text.links.distance(source, at)
     source = at - distances[probe]
     lengths[probe] = same_bytes(bytes, source, bytes, at)
@@ -549,14 +507,6 @@ inline fn search_text(
         distance > 0 and bytes.load_le32(last - distance) == bytes.load_le32(last)
       proof if is_batch and whole > best.length {
         about_common(bytes, at - distance, bytes, at, limit)
-        prove every i in 0..4 { bytes[last - distance + i] == bytes[last + i] } by {
-          prove is_same(
-            bytes,
-            last - distance + i,
-            bytes,
-            (last - distance + i) - (at - distance) + at,
-          )
-        }
 
         prove is_worth_measuring
       }
@@ -570,18 +520,6 @@ inline fn search_text(
 
     prove if is_batch {
       max(min(length, limit), best.length) == max(whole, best.length)
-    }
-
-    proof if length >= min_length {
-      repeat_is_copy(
-        bytes,
-        origin,
-        dictionary.text(),
-        at,
-        min(length, limit),
-        distance,
-        if lengths[probe] == vector_size { limit } else { vector_size },
-      )
     }
 
     best.keep_longer(min(length, limit), distance)
@@ -642,7 +580,6 @@ inline fn search_dictionary(
         at - origin,
         min(limit, depth),
       )
-      prove length == min(common(dictionary.bytes, source, own, at - origin, limit), depth)
     }
 
     proof if length >= min_length {

@@ -49,28 +49,18 @@ pub simd fn choose_lengths(edit words: [Word], counts: [u32]) {
 
   // Each key has a count above its word's place, so no two are equal.
   var keys = List.filled(words.size.round_up(lanes), 0)
-  for i, word in words {
-    invariant keys.size == words.size.round_up(lanes),
-      every j in 0..i { is_key(keys[j]) and keys[j] % table_size == j }
-
-    keys[i] = Int(counts[word.symbol]) * table_size + i
-  }
+  for i, word in words { keys[i] = Int(counts[word.symbol]) * table_size + i }
 
   rarest_first = sorted_keys(keys, words.size)
   word_counts = count_words(rarest_first)
 
   var next = 0
   for length in reverse 1..max_length + 1 {
-    invariant every i, word in words { word == Word { ..(old words)[i], length: word.length } }
     invariant next == words.size - word_counts[..length].sum(), 0 <= next
-    invariant every i in 0..next { words[rarest_first[i] % table_size].length > 0 }
     invariant used_slots(words) <= all_slots(word_counts) - slots_below(word_counts, length)
 
-    prove word_counts[..length + 1].sum() == word_counts[..length].sum() + word_counts[length],
-      word_counts[..length].sum() >= 0
     spec before = used_slots(words)
     for done, key in rarest_first[next..next + word_counts[length]] {
-      invariant every i, word in words { word == Word { ..(old words)[i], length: word.length } }
       invariant every i in 0..next + done { words[rarest_first[i] % table_size].length > 0 }
       invariant used_slots(words) <= before + slots_of_many(done, length)
 
@@ -113,8 +103,6 @@ inline fn sorted_keys(keys: [Int], count: Size) -> List<Int> {
     }
 
     for k in 0..min(lanes, count - first) {
-      invariant are_placed(sorted, real, first + k)
-
       proof key_has_own_place(sorted, real, first + k)
       sorted[ranks[k]] = row[k]
     }
@@ -132,19 +120,15 @@ inline fn count_words(leaves: [Int]) -> [Int; max_length + 1] {
   claim are_counts(result, leaves.size - 1), all_slots(result) <= table_size
 
   var word_counts = [0; max_length + 1]
-  proof no_words_no_slots(word_counts, max_length + 1)
   node_count = leaves.size - 2
   if node_count < 1 {
-    spec blank = word_counts
     word_counts[1] = leaves.size - 1
-    proof count_changes(blank, word_counts, 1, leaves.size - 1, max_length + 1)
     return word_counts
   }
 
   // The inner nodes at each depth are a range, and their other children are leaves.
   inner_used = merge_nodes(leaves)
   var low = node_count - 1, high = node_count, depth = 0, slots = 0
-  proof no_words_no_slots(word_counts, max_length)
   while low < high {
     invariant 0 <= low <= high <= node_count - depth, depth >= 0, low == inner_used[high]
     invariant are_counts(word_counts, leaves.size - 1 - (2 * high - low)),
@@ -173,10 +157,6 @@ inline fn count_words(leaves: [Int]) -> [Int; max_length + 1] {
       slots_below(word_counts, max_length) <= table_size
     invariant all_slots(word_counts) == slots - (pass - table_size)
 
-    proof if every length in 1..max_length { word_counts[length] == 0 } {
-      no_words_no_slots(word_counts, max_length)
-    }
-
     prove word_counts[max_length] <= word_counts.sum()
     shorter = word_counts[..max_length].find_last_where(count => count > 0)
       else panic("there are more symbols than slots")
@@ -204,7 +184,6 @@ inline fn merge_nodes(leaves: [Int]) -> List<Int> {
   var inner_used = List.filled(node_count + 1, 0)
   var next_leaf = 0, next_inner = 0
   for node in 0..node_count {
-    invariant weights.size == node_count, inner_used.size == node_count + 1
     invariant next_leaf + next_inner == 2 * node,
       0 <= next_leaf < leaves.size,
       0 <= next_inner <= max(node - 1, 0)
@@ -212,13 +191,11 @@ inline fn merge_nodes(leaves: [Int]) -> List<Int> {
       if i < node { weights[i] >= 0 } else { weights[i] == Int.max_value() }
     }
 
-    invariant weights[next_inner..node].sum() <= next_leaf << 32
     invariant inner_used[node] == next_inner, is_tree(inner_used, node)
 
     var weight = 0
     for child in 0..2 {
       invariant next_leaf + next_inner == 2 * node + child, 0 <= next_leaf < leaves.size
-      invariant inner_used[node] <= next_inner <= min(node, inner_used[node] + child)
       invariant weight >= 0, weight + weights[next_inner..node].sum() <= next_leaf << 32
 
       prove if next_inner < node {
@@ -233,10 +210,7 @@ inline fn merge_nodes(leaves: [Int]) -> List<Int> {
       next_inner += Int(leaf > inner)
     }
 
-    spec waiting = weights[next_inner..node]
-    prove waiting.sum() >= 0
     weights[node] = weight
-    prove weights[next_inner..node + 1] == waiting + [weight]
     inner_used[node + 1] = next_inner
   }
 
@@ -259,7 +233,6 @@ pub simd fn number_words(edit words: [Word]) -> Bool {
   }
 
   var word_counts = [0; max_length + 1], next = [0; max_length + 1], slots = 0
-  proof no_words_no_slots(word_counts, max_length + 1)
   for i, word in words {
     invariant every length in 0..max_length + 1 {
       word_counts[length] == count_of_length(words[..i], length)
@@ -282,9 +255,6 @@ pub simd fn number_words(edit words: [Word]) -> Bool {
 
     next[length] = slots
     proof stays_aligned(slots, word_counts[length], length)
-    prove slots_of_many(word_counts[length], length)
-      == word_counts[length] * (table_size >> length)
-      <= table_size * words.size
     slots += word_counts[length] * (table_size >> length)
   }
 
@@ -318,8 +288,7 @@ pub simd fn number_words(edit words: [Word]) -> Bool {
       prove count_of_length(old words, word.length)
         == count_of_length((old words)[..i], word.length)
           + count_of_length((old words)[i..], word.length)
-      prove next[word.length] == first_slot(old words, i) by { cases word.length }
-      prove has_slots(old words, i)
+      prove next[word.length] == first_slot(old words, i)
       slot_is_reversed(next[word.length])
       aligned_word_fits(next[word.length], word.length)
       stays_aligned(next[word.length], 1, word.length)
@@ -330,7 +299,6 @@ pub simd fn number_words(edit words: [Word]) -> Bool {
   }
 
   proof numbering_is_prefix_free(old words)
-  proof unfold numbered(old words)
   true
 }
 
@@ -354,19 +322,16 @@ pub simd fn table_for(words: [Word], min_bits: Int) -> List<Found> {
   index_bits = max(min_bits, longest)
   var entries = List.filled(1 << index_bits, u16(0)), width = 0
   for i, word in shortest_first {
-    invariant entries.size == 1 << index_bits,
-      width == if i == 0 { 0 } else { shortest_first[i - 1].length }
     invariant is_table_so_far(entries, 1 << width, words, shortest_first[..i])
 
     widen(edit entries, width, word.length, proof_only(words), proof_only(shortest_first[..i]))
     width = word.length
     entries[word.bits] = (word.symbol << 4) | word.length
     proof table_gains_word(words, shortest_first[..i], word)
-    prove shortest_first[..i + 1] == shortest_first[..i] + [word]
   }
 
   widen(edit entries, width, index_bits, proof_only(words), proof_only(shortest_first))
-  prove index_width(entries.size) == index_bits by { cases index_bits }
+  prove index_width(entries.size) == index_bits
   entries
 }
 
@@ -385,10 +350,7 @@ inline fn widen(
   claim is_table_so_far(entries, 1 << to, words, done)
 
   for width in from..to {
-    invariant is_table_so_far(entries, 1 << width, words, done)
-
     proof table_doubles(words, done, width)
-    prove 2 << width == 2 * (1 << width) == 1 << (width + 1), 2 << width <= 1 << to
     entries.copy_items(0, 1 << width, 1 << width)
   }
 }
@@ -422,7 +384,6 @@ inline fn sorted_by_length(words: [Word]) -> (List<Word>, Int) {
       every word in words { word.length >= length or word.length <= longest }
 
     longest = if ends[length] > 0 { length } else { longest }
-    proof shorter_words_add_up(words, length)
     (ends[length], total) = (total, total + ends[length])
   }
 

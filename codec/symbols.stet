@@ -53,8 +53,6 @@ pub spec fn is_split(words: [Word], split: Int) -> Bool {
 pub proof fn split_gives_code(words: [Word], split: Int) {
   require is_split(words, split)
   claim code_of(words).first == words[..split], code_of(words).second == words[split..]
-
-  unfold code_of(words)
 }
 
 pub proof fn code_has_word(words: [Word], word: Word) {
@@ -64,8 +62,6 @@ pub proof fn code_has_word(words: [Word], word: Word) {
   } else {
     code_of(words).second
   }).has(word)
-
-  split_gives_code(words, words.find_where(other => other.symbol >= first_distance) else words.size)
 }
 
 // Whether the words are those of two numbered prefix codes.
@@ -120,7 +116,6 @@ pub inline fn describe(words: [Word], edit writer: bits.Writer, edit buffer: [u8
 
     (value, width) = describe_gap(word.symbol - next, edit writer, edit buffer)
     proof bits.fields_join(value, width, word.length, 4)
-    prove words[..i + 1][..i] == words[..i]
     writer.write(value | (u64(word.length) << width), width + 4, edit buffer)
     next = word.symbol + 1
   }
@@ -149,12 +144,10 @@ inline fn describe_gap(size: Int, edit writer: bits.Writer, edit buffer: [u8]) -
     invariant writer.bits_in(buffer) + gap_of(gap)
       == (old writer).bits_in(old buffer) + gap_of(size)
 
-    proof unfold gap_of(gap)
     writer.write(gap_mark | ((max_gap - min_gap) << 4), 4 + gap_bits, edit buffer)
     gap -= max_gap
   }
 
-  proof unfold gap_of(gap)
   is_long = gap >= min_gap
   value = if is_long { gap_mark | ((gap - min_gap) << 4) } else { 0 }
   (u64(value), if is_long { 4 + gap_bits } else { 4 * gap })
@@ -174,8 +167,6 @@ pub simd fn read_words(edit reader: bits.Reader) -> List<Word>? {
 
   var words = List.filled(count, Word { symbol: 0, length: 0 }), word_count = 0, symbol = 0
   while symbol < count {
-    invariant words.size == count, 0 <= word_count <= min(symbol, count)
-    invariant have_lengths(words[..word_count]), are_in_order(words[..word_count])
     invariant every i in 0..word_count { words[i].symbol < symbol }
     invariant reader.position <= (old reader).position + 11 * min(symbol, count)
     invariant reader.bytes == (old reader).bytes,
@@ -185,21 +176,17 @@ pub simd fn read_words(edit reader: bits.Reader) -> List<Word>? {
     proof {
       stream.field_is_number(ahead, reader.bytes, reader.position, 0, 4)
       stream.field_is_number(ahead, reader.bytes, reader.position, 4, gap_bits)
-      unfold read_lengths(reader.bytes, reader.position, symbol, words[..word_count])
     }
 
-    spec before = words[..word_count]
     value = bits.low_bits(ahead, 4)
     is_gap = value == gap_mark
     reader.skip(if is_gap { 4 + gap_bits } else { 4 })
     length = try Length.of(if is_gap { 0 } else { value })
     words[word_count] = Word { symbol: u16(symbol), length }
-    prove words[..word_count] == before, words[..word_count + 1] == before + [words[word_count]]
     word_count += Int(length > 0)
     symbol += if is_gap { min_gap + bits.low_bits(ahead >> 4, gap_bits) } else { 1 }
   }
 
-  proof unfold read_lengths(reader.bytes, reader.position, symbol, words[..word_count])
   if symbol > count { return none }
   words.truncate(word_count)
   words

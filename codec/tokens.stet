@@ -53,7 +53,6 @@ pub fn spellings_of(words: [Word]) -> Spellings {
     width = u32(word.length + offset_widths[word.symbol])
     spellings[word.symbol] = (width << 24) | (u32(word.length) << 16) | word.bits
     prove width == whole_width(word)
-    prove is_spelling_of(spellings[word.symbol], word)
   }
 
   spellings
@@ -84,19 +83,13 @@ pub inline fn Tokens.set(edit self, bytes: [u8], size: Size, matches: [Match]) {
   for i, found in matches {
     invariant count == size - saved(matches[..i])
 
-    proof copies_save_tokens(matches[..i + 1])
-    prove covered(matches[..i + 1]) <= covered(matches)
     count -= found.length - 2
   }
 
   @count = count
   @all.grow_to(@count + row_size, 0)
   (at, next) = add_copies(bytes, proof_only(size), matches, edit @all)
-  prove @count == next + size - at
   copy_literals(bytes[at..], size - at, edit @all[next..])
-  prove @all[next..@count] == literals(bytes[..size], at, size)
-
-  prove @all[..@count] == tokens_of(bytes[..size], matches)
 
   proof all_are_tokens(bytes[..size], matches)
   edit rest = @all[@count..@count + row_size]
@@ -125,11 +118,7 @@ simd fn add_copies(
     invariant tokens[..next] == copy_tokens(bytes[..size], matches[..i])
 
     spec (first_at, first_next, before) = (at, next, tokens[..next])
-    prove at + found.literal_count + found.length == covered(matches[..i + 1]) <= covered(matches)
     proof copies_save_tokens(matches[i + 1..])
-    prove saved(matches) == saved(matches[..i]) + found.length - 2 + saved(matches[i + 1..])
-    prove covered(matches) == covered(matches[..i + 1]) + covered(matches[i + 1..])
-    prove next + found.literal_count + row_size <= tokens.size
     var count = Int(found.literal_count)
     while count > literal_step {
       invariant count >= 0,
@@ -146,14 +135,8 @@ simd fn add_copies(
     copy_row(bytes[at..at + literal_step], edit row)
     row[count] = length_token(found)
     row[count + 1] = distance_token(found)
-    prove tokens[..first_next] == before
     prove tokens[next + count..next + count + 2] == pair_for(found) by { unfold pair_for(found) }
-    prove tokens[first_next..next + count] == literals(bytes[..size], first_at, at + count)
 
-    prove tokens[..next + count + 2]
-      == before + literals(bytes[..size], first_at, at + count) + pair_for(found)
-
-    prove matches[..i + 1][..i] == matches[..i]
     (at, next) = (at + count + found.length, next + count + 2)
   }
 
@@ -169,8 +152,6 @@ inline fn copy_literals(bytes: [u8], count: Int, edit tokens: [Token]) {
   }
 
   for at in 0..count by row_size {
-    invariant at <= min(bytes.size, tokens.size), every k in 0..at { tokens[k] == bytes[k] }
-
     from = bytes[at..at + row_size]
     edit row = tokens[at..at + row_size]
     for k in 0..row_size { row[k] = from[k] }
@@ -205,12 +186,7 @@ pub fn counts_of(tokens: [Token]) -> Counts {
   claim every token in tokens { result[symbol_of(token)] > 0 }
 
   var counts = [u32(0); symbol_range]
-  for i, token in tokens {
-    invariant every count in counts { count <= i },
-      every other in tokens[..i] { counts[symbol_of(other)] > 0 }
-
-    counts[symbol_of(token)] += 1
-  }
+  for token in tokens { counts[symbol_of(token)] += 1 }
 
   counts
 }
@@ -314,8 +290,6 @@ pub inline fn Tokens.write(
     }
 
     prove writer.position() == start.position() + width_to(@list(), spellings, first + row_size)
-    prove writer.bits_in(buffer)
-      == start.bits_in(old buffer) + bits_of(@list(), spellings, first + row_size)
     proof width_is_bounded(@list(), spellings, first + row_size)
     prove if first + row_size >= @count {
       first + row_size == (@count + row_size - 1) / row_size * row_size

@@ -10,11 +10,11 @@ pub inline fn store(edit buffer: [u8], start: Size, number: Size) -> Size {
   claim result == start + leb128.encoding(number).size, start < result <= start + leb128.max_size
   claim buffer[..result] == (old buffer)[..start] + leb128.encoding(number)
 
-  prove leb128.encoding(number).size <= leb128.max_size
   var at = start, rest = number
   while rest >= 0x80 {
-    invariant start <= at, 0 <= rest
     invariant at + leb128.encoding(rest).size == start + leb128.encoding(number).size
+
+    // What's been written and what's left make up the whole number.
     invariant buffer[..at] + leb128.encoding(rest)
       == (old buffer)[..start] + leb128.encoding(number)
 

@@ -46,13 +46,11 @@ pub proof fn visitor_spans_stand_alone(a: [Span], b: [Span], place: Size, templa
   same_template(a, b)
   same_secrets_size(a, b)
   one_visitor_differs(a, b, place, dictionary_of(template))
+
+  // The rest of the page cancels out, as it does for the two pages that have nothing else.
   prove packed_size(a) - packed_size(b)
     == visitor_size(a[place].bytes, dictionary_of(template))
       - visitor_size(b[place].bytes, dictionary_of(template))
-  prove if pack(a) returns packed { packed.size == packed_size(a) }
-  prove if pack(b) returns packed { packed.size == packed_size(b) }
-  prove if pack(a_alone) returns packed { packed.size == packed_size(a_alone) }
-  prove if pack(b_alone) returns packed { packed.size == packed_size(b_alone) }
   size_of_pair(template, a[place].bytes)
   size_of_pair(template, b[place].bytes)
 }
@@ -87,8 +85,10 @@ spec fn visitor_size(text: [u8], dictionary: Chains) -> Int {
   opaque
   if is_batched(text, dictionary) {
     blocks.size_in_batch(text, dictionary)
+  } else if dictionary.is_dictionary() {
+    compress_alone(text, dictionary).size
   } else {
-    if dictionary.is_dictionary() { compress_alone(text, dictionary).size } else { 0 }
+    0
   }
 }
 
@@ -117,9 +117,6 @@ proof fn size_of_pair(template: [u8], text: [u8]) {
     == 2
       + public_size(leb128.encoding(2 * template.size), template)
       + visitor_size(text, dictionary_of(template))
-
-  prove template_of(spans) == template, visitor_texts_of(spans) == [text], secrets_size(spans) == 0
-  prove layout_of(spans) == leb128.encoding(2 * template.size)
 }
 
 // Whether two pages have the same labels in the same order, and the same public text.

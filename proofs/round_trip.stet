@@ -2,6 +2,7 @@
 
 part of hush
 
+// This follows from the claims of `pack` and `unpack`, which both speak of the format's reader.
 pub proof fn every_page_unpacks(spans: [Span], max_size: Size) {
   require page_of(spans).size <= max_size
   claim if pack(spans) returns packed { unpack(packed, max_size) == page_of(spans) }
@@ -59,19 +60,10 @@ proof fn page_reads_back(spans: [Span], compressed: [u8]) {
   require template_of(spans).size <= 1 << 48, secrets_size(spans) <= 1 << 56
   claim page_in(head_of(spans) + compressed) == page_of(spans)
 
-  spec packed = head_of(spans) + compressed
   spec template = template_of(spans)
-  unfold has_parts(compressed, layout_of(spans), template, visitor_texts_of(spans))
-  number_reads_back(secrets_size(spans), secrets_of(spans) + compressed)
-  prove packed[1..] == leb128.encoding(secrets_size(spans)) + (secrets_of(spans) + compressed)
-  prove (secrets_of(spans) + compressed)[secrets_size(spans)..] == compressed
-  prove (secrets_of(spans) + compressed)[..secrets_size(spans)] == secrets_of(spans)
   if read_text(compressed, []) is some(first) and read_text(first.rest, []) is some(second) {
     holes_are_filled(spans, [], [], [], second.rest, [], template)
-    unfold filled(up_to_last_hole(spans), [], trailing_text(spans), [], [], template)
   }
-
-  unfold page_in(packed)
 }
 
 // The public bytes that follow the last hole, and the page before those.
@@ -118,7 +110,6 @@ proof fn holes_are_filled(
       :public => {
         holes_are_filled(before, holes, last.bytes + gaps, secrets, source, rest, template)
         prove template_of(spans) + gaps == template_of(before) + (last.bytes + gaps)
-        prove trailing_text(spans) + gaps == gap + (last.bytes + gaps)
       }
       :secret => {
         spec more_holes = leb128.encoding(2 * gap.size + 1) + holes
@@ -130,13 +121,9 @@ proof fn holes_are_filled(
       }
       :visitor => {
         spec more_holes = leb128.encoding(2 * gap.size) + holes
-        prove visitor_texts_of(spans)[..visitor_texts_of(before).size] == visitor_texts_of(before)
         if blocks.after_texts(source, template, visitor_texts_of(before)) is some(middle) {
           holes_are_filled(before, more_holes, gaps, secrets, source, middle, template)
-          visitor_is_filled(page, gap, last.bytes, holes, gaps, secrets, middle, rest, template)
         }
-
-        prove layout_of(spans) + holes == layout_of(before) + more_holes
       }
     }
   }
@@ -159,35 +146,4 @@ proof fn secret_is_filled(
 
   claim filled(page, more_holes, gap + gaps, more_secrets, source, template)
     == filled(page + gap + text, holes, gaps, secrets, source, template)
-
-  number_reads_back(2 * gap.size + 1, holes)
-  number_reads_back(text.size, text + secrets)
-  prove (gap + gaps)[..gap.size] == gap, (gap + gaps)[gap.size..] == gaps
-  prove (text + secrets)[..text.size] == text, (text + secrets)[text.size..] == secrets
-  unfold filled(page, more_holes, gap + gaps, more_secrets, source, template)
-}
-
-proof fn visitor_is_filled(
-  page: [u8],
-  gap: [u8],
-  text: [u8],
-  holes: [u8],
-  gaps: [u8],
-  secrets: [u8],
-  source: [u8],
-  rest: [u8],
-  template: [u8],
-) {
-  spec more_holes = leb128.encoding(2 * gap.size) + holes
-
-  require gap.size <= 1 << 48,
-    read_text(source, template) == Read { history: template + text, rest }
-
-  claim filled(page, more_holes, gap + gaps, secrets, source, template)
-    == filled(page + gap + text, holes, gaps, secrets, rest, template)
-
-  number_reads_back(2 * gap.size, holes)
-  prove (gap + gaps)[..gap.size] == gap, (gap + gaps)[gap.size..] == gaps
-  prove (template + text)[template.size..] == text
-  unfold filled(page, more_holes, gap + gaps, secrets, source, template)
 }

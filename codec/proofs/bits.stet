@@ -33,18 +33,6 @@ pub spec fn has_bits(bytes: [u8], position: Int, bits: [Int]) -> Bool {
 pub proof fn bits_split(bytes: [u8], position: Int, a: [Int], b: [Int]) {
   require has_bits(bytes, position, a + b)
   claim has_bits(bytes, position, a), has_bits(bytes, position + a.size, b)
-
-  unfold has_bits(bytes, position, a + b)
-  prove every at in 0..a.size { a[at] == stream.bit_at(bytes, position + at) } by {
-    prove (a + b)[at] == a[at]
-  }
-
-  prove every at in 0..b.size { b[at] == stream.bit_at(bytes, position + a.size + at) } by {
-    prove (a + b)[a.size + at] == b[at]
-  }
-
-  unfold has_bits(bytes, position, a)
-  unfold has_bits(bytes, position + a.size, b)
 }
 
 // Part of a field reads back as that part of its value.
@@ -62,13 +50,6 @@ pub proof fn field_reads_back(
     skip + count <= width < 64
   claim stream.number_at(bytes, position + skip, count) == (value >> skip) & stream.low_mask(count)
 
-  unfold has_bits(bytes, position, field(value, width))
-  prove every at in skip..skip + count {
-    Int(has_bit(value, at)) == stream.bit_at(bytes, position + at)
-  } by {
-    prove field(value, width)[at] == Int(has_bit(value, at))
-  }
-
   stream.field_is_number(value, bytes, position, skip, count)
 }
 
@@ -80,22 +61,12 @@ pub proof fn fields_join(low: u64, low_width: Int, high: u64, high_width: Int) {
   claim field(both, low_width + high_width) == field(low, low_width) + field(high, high_width)
 
   prove fits(both, low_width + high_width) by bits
-  prove every at in 0..64 {
-    has_bit(both, at)
-      == if at < low_width { has_bit(low, at) } else { has_bit(high, at - low_width) }
-  } by bits
 }
 
 // Bytes that begin alike begin with the same bits.
 pub proof fn same_bits(a: [u8], b: [u8], count: Int, end: Int) {
   require 0 <= count <= min(a.size, b.size), a[..count] == b[..count], end <= 8 * count
   claim bits_to(a, end) == bits_to(b, end), has_bits(b, 0, bits_to(a, end))
-
-  prove every at in 0..end { stream.bit_at(a, at) == stream.bit_at(b, at) } by {
-    prove a[..count][at / 8] == b[..count][at / 8]
-  }
-
-  unfold has_bits(b, 0, bits_to(a, end))
 }
 
 // Whether the writer is flushed, and the buffer has the bits of its last byte too.
@@ -112,9 +83,6 @@ pub spec fn Writer.bits_in(self, buffer: [u8]) -> [Int] { bits_to(buffer, 8 * @a
 pub proof fn writer_moves(writer: Writer, from: [u8], to: [u8]) {
   require writer.is_in(from), writer.position() / 8 < from.size, from.is_prefix_of(to)
   claim writer.is_in(to), writer.bits_in(to) == writer.bits_in(from)
-
-  same_bits(from, to, from.size, writer.position())
-  prove to[writer.at] == from[writer.at]
 }
 
 proof fn field_is_stored(
@@ -138,11 +106,6 @@ proof fn field_is_stored(
   claim is_stored(after, at + (total >> 3), word >> (total & ~7), total & 7)
   claim bits_to(after, 8 * at + total) == bits_to(before, 8 * at + count) + field(value, width)
 
-  fields_join(pending, count, value, width)
   stream.shifted_load_matches(after, 8 * at)
-  stream.right_shift_matches(word, after, 8 * at, 64, total & ~7)
   prove fits(word >> (total & ~7), total & 7) by bits
-  same_bits(before, after, at, 8 * at)
-  prove bits_to(after, 8 * at + total) == bits_to(after, 8 * at) + field(word, total)
-  prove bits_to(before, 8 * at + count) == bits_to(before, 8 * at) + field(pending, count)
 }

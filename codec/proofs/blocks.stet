@@ -53,10 +53,6 @@ proof fn copies_give_text(
     spec at = start + matcher.covered(before) + last.literal_count
     copies_give_text(before, bytes, origin, start, end, dictionary)
     copy_gives_text(bytes, origin, dictionary, at, last.length, last.distance)
-    prove dictionary + bytes[origin..start] + bytes[start..end][..at - start]
-      == dictionary + bytes[origin..at]
-    prove dictionary + bytes[origin..start] + bytes[start..end][..at - start + last.length]
-      == dictionary + bytes[origin..at + last.length]
   }
 }
 
@@ -74,17 +70,6 @@ proof fn copy_gives_text(
   claim origin <= at, distance <= dictionary.size + at - origin
   claim format.with_copy(dictionary + bytes[origin..at], length, distance)
     == dictionary + bytes[origin..at + length]
-
-  unfold matcher.is_copy(bytes, origin, dictionary, at, length, distance)
-  spec all = dictionary + bytes[origin..at + length]
-  spec start = dictionary.size + at - origin
-  prove distance <= start
-  prove every to in start..start + length { all[to] == all[to - distance] } by {
-    prove at <= to - start + at < at + length
-  }
-
-  format.copy_gives(all, start, length, distance)
-  prove all[..start] == dictionary + bytes[origin..at]
 }
 
 proof fn block_reads_back(bytes: [u8], history: [u8], text: [u8], matches: [Match]) {
@@ -96,24 +81,15 @@ proof fn block_reads_back(bytes: [u8], history: [u8], text: [u8], matches: [Matc
 
   claim is_block(bytes, history, text)
 
-  unfold is_written(bytes, text, all)
   prove every rest: Rest {
     format.read_block(bytes + rest.bytes, history)
       == Read { history: history + text, rest: rest.bytes }
   } by {
-    unfold format.read_block(bytes + rest.bytes, history)
-    if bytes == leb128.encoding(2 * text.size) + text {
-      format.number_reads_back(2 * text.size, text + rest.bytes)
-      prove bytes + rest.bytes == leb128.encoding(2 * text.size) + (text + rest.bytes)
-    } else {
+    if bytes != leb128.encoding(2 * text.size) + text {
       spec body = bytes[leb128.encoding(2 * text.size + 1).size..]
-      format.number_reads_back(2 * text.size + 1, body + rest.bytes)
-      prove bytes + rest.bytes == leb128.encoding(2 * text.size + 1) + (body + rest.bytes)
       body_reads_back(body, rest, history, text, matches)
     }
   }
-
-  unfold is_block(bytes, history, text)
 }
 
 proof fn body_reads_back(body: [u8], rest: Rest, history: [u8], text: [u8], matches: [Match]) {
@@ -125,19 +101,9 @@ proof fn body_reads_back(body: [u8], rest: Rest, history: [u8], text: [u8], matc
   claim format.read_coded(bytes, history, text.size)
     == Read { history: history + text, rest: rest.bytes }
 
-  unfold encoder.is_coded(body, all)
-  prove encoder.has_tokens(bytes, body.size, all)
   if format.read_code(bytes) is some(start) and tokens.tokens_end(all, bytes, start) is some(end) {
     tokens.tokens_give_text(matches, bytes, start, history, text, end)
   }
-
-  unfold format.read_coded(bytes, history, text.size)
-}
-
-proof fn no_blocks(history: [u8]) {
-  claim begins_text([], history, [])
-
-  unfold begins_text([], history, [])
 }
 
 // A full block leads on to another, and a short one ends the text.
@@ -186,18 +152,11 @@ pub spec fn are_texts(bytes: [u8], dictionary: [u8], texts: [[u8]]) -> Bool {
   }
 }
 
-pub proof fn no_texts(dictionary: [u8]) {
-  claim are_texts([], dictionary, [])
-
-  unfold are_texts([], dictionary, [])
-}
+pub proof fn no_texts(dictionary: [u8]) { claim are_texts([], dictionary, []) }
 
 pub proof fn one_text(bytes: [u8], dictionary: [u8], text: [u8]) {
   require is_text(bytes, dictionary, text)
   claim are_texts(bytes, dictionary, [text])
-
-  unfold is_text(bytes, dictionary, text)
-  unfold are_texts(bytes, dictionary, [text])
 }
 
 pub proof fn texts_join(a: [u8], b: [u8], dictionary: [u8], first: [[u8]], second: [[u8]]) {
@@ -208,13 +167,8 @@ pub proof fn texts_join(a: [u8], b: [u8], dictionary: [u8], first: [[u8]], secon
     after_texts(a + b + rest.bytes, dictionary, first + second) == rest.bytes
   } by {
     spec after = Rest { bytes: b + rest.bytes }
-    unfold are_texts(a, dictionary, first)
-    unfold are_texts(b, dictionary, second)
-    prove a + b + rest.bytes == a + after.bytes
     texts_follow(a + after.bytes, after.bytes, dictionary, first, second)
   }
-
-  unfold are_texts(a + b, dictionary, first + second)
 }
 
 proof fn texts_follow(bytes: [u8], middle: [u8], dictionary: [u8], first: [[u8]], second: [[u8]]) {
@@ -223,9 +177,6 @@ proof fn texts_follow(bytes: [u8], middle: [u8], dictionary: [u8], first: [[u8]]
 
   if second.size > 0 {
     texts_follow(bytes, middle, dictionary, first, second[..second.size - 1])
-    prove (first + second)[..first.size + second.size - 1] == first + second[..second.size - 1]
-  } else {
-    prove first + second == first
   }
 }
 
@@ -235,8 +186,5 @@ proof fn one_more_text(before: [u8], block: [u8], dictionary: [u8], texts: [[u8]
     text.size < block_size
   claim are_texts(before + block, dictionary, texts + [text])
 
-  no_blocks(dictionary)
-  one_more_block([], block, dictionary, [], text)
-  one_text(block, dictionary, text)
   texts_join(before, block, dictionary, texts, [text])
 }

@@ -93,19 +93,9 @@ spec fn point_back(strip: Strip, start: Int, from: Int, to: Int) -> Bool {
   every k in max(from, 0)..min(to, strip_size) { position_of(strip[k]) <= start + k }
 }
 
-proof fn slots_are_in_table(slots: Slots, shift: HashShift) {
-  claim every k in 0..strip_size { 0 <= Int(slots[k]) >> shift < table_size(shift) }
-  claim if shift == 0 { table_size(shift) == 1 << max_hash_bits }
-
-  unfold table_size(shift)
-  cases shift
-}
-
 proof fn mark_points_back(at: Int, hash: u32) {
   require at >= 0
   claim position_of(mark_for(at, hash)) <= at
-
-  unfold mark_for(at, hash)
 }
 
 proof fn head_points_back(

@@ -216,8 +216,6 @@ proof fn is_in_text(bytes: [u8], ends: [Size], text: Int, at: Int) {
   spec shift = shift_for(ends[text] - origin)
   claim is_hashed(ends, at) == (at + min_length <= ends[text])
   claim found_at(bytes, ends, at) == head_of(bytes, origin, at, shift, slot_at(bytes, at, shift))
-
-  prove text_at(ends, at) == text
 }
 
 // Whether the heads are those of the text that `at` is in, up to there.
@@ -329,8 +327,6 @@ proof fn mark_has_parts(head: u32, at: Int, hash: u32) {
   claim filter_of(filter_of(head) | mark) == filter_of(head) | bit_for(hash)
   claim filter_of(head & mark) == filter_of(head) & bit_for(hash)
   claim filter_of(head & mark) == head & bit_for(hash)
-
-  unfold mark_for(at, hash)
 }
 
 // A head in a batch is the one that its text would have alone, moved on by the text's origin.
@@ -345,7 +341,6 @@ proof fn head_is_own(bytes: [u8], text: [u8], origin: Int, end: Int, slot: Int) 
 
   if end > 0 {
     head_is_own(bytes, text, origin, end - 1, slot)
-    prove hash_in(bytes, origin + end - 1) == hash_in(text, end - 1)
     mark_has_parts(
       head_of(bytes, origin, origin + end - 1, shift_for(text.size), slot),
       origin + end - 1,
@@ -372,10 +367,6 @@ proof fn batch_holds_text(batch: Chains, number: Int, text: [u8], dictionary: Ch
     head_is_own(batch.bytes, text, origin, at, slot_at(text, at, shift_for(text.size)))
     mark_has_parts(found_at(batch.bytes, batch.ends, origin + at), origin + at, hash_in(text, at))
     mark_has_parts(dictionary.head_for(hash_in(text, at)), origin + at, hash_in(text, at))
-    unfold link_of(text, at)
-    unfold is_repeat(text, at)
-    unfold is_candidate(text, at, dictionary)
-    unfold dictionary_link_of(text, at, dictionary)
   }
 }
 
@@ -385,9 +376,6 @@ proof fn mark_in_strip(start: Size, k: Size, hash: u32) {
   require start % strip_size == 0, k < strip_size
   claim mark_for(start + k, hash)
     == (u32.wrap(start) <<% 16) | (u32(k) << 16) | (u32(1) << ((hash >> (28 - max_hash_bits)) & 15))
-
-  unfold mark_for(start + k, hash)
-  unfold bit_for(hash)
 }
 
 // A filter never misses bytes that have come before.
@@ -396,10 +384,7 @@ pub proof fn filter_has_repeats(text: [u8], earlier: Int, at: Int) {
   require every i in 0..min_length { text[earlier + i] == text[at + i] }
   claim is_repeat(text, at)
 
-  prove hash_in(text, earlier) == hash_in(text, at)
-
   filter_keeps_bit(text, earlier, at)
-  unfold is_repeat(text, at)
 }
 
 proof fn filter_keeps_bit(text: [u8], earlier: Int, end: Int) {
@@ -416,8 +401,6 @@ pub proof fn repeat_has_link(text: [u8], at: Int) {
   claim link_of(text, at) < at
 
   unused_slot_is_empty(text, at, slot_at(text, at, shift_for(text.size)))
-  unfold is_repeat(text, at)
-  unfold link_of(text, at)
 }
 
 proof fn unused_slot_is_empty(text: [u8], end: Int, slot: Int) {

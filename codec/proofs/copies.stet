@@ -90,8 +90,6 @@ proof fn one_more_copy(
   require is_copy(text.bytes, origin, dictionary.text(), at, found.length, found.distance)
 
   claim reach_to(matches + [found], text, origin, start, at + found.length, dictionary)
-
-  prove (matches + [found])[..matches.size] == matches
 }
 
 spec fn Candidate.is_none_or_copy(
@@ -119,11 +117,6 @@ proof fn source_is_in_text(
     origin <= at <= end - min_length
   claim source_in_batch(text, at, links) >= origin,
     is_in_window(text, source_in_batch(text, at, links))
-
-  lookahead.source_is_in_window(text, at, links)
-  if origin > 0 {
-    chain_stays_in_text(text, part_of(text, origin, end), origin, at - origin, links, dictionary)
-  }
 }
 
 proof fn repeat_is_copy(
@@ -140,11 +133,6 @@ proof fn repeat_is_copy(
   claim is_copy(bytes, origin, dictionary, at, length, distance)
 
   about_common(bytes, at - distance, bytes, at, limit)
-  prove every to in at..at + length { is_same(bytes, to - distance, bytes, to) } by {
-    prove is_same(bytes, to - distance, bytes, (to - distance) - (at - distance) + at)
-  }
-
-  unfold is_copy(bytes, origin, dictionary, at, length, distance)
 }
 
 proof fn quote_is_copy(
@@ -168,13 +156,6 @@ proof fn quote_is_copy(
   claim is_copy(bytes, origin, dictionary.text(), at, length, distance)
 
   about_common(dictionary.bytes, source, bytes, at, limit)
-  prove every to in at..at + length {
-    is_same(dictionary.text(), dictionary.size + to - distance - origin, bytes, to)
-  } by {
-    prove is_same(dictionary.bytes, source + to - at, bytes, (source + to - at) - source + at)
-  }
-
-  unfold is_copy(bytes, origin, dictionary.text(), at, length, distance)
 }
 
 proof fn copy_stretches_back(
@@ -188,9 +169,6 @@ proof fn copy_stretches_back(
   require is_copy(bytes, origin, dictionary, at, length, distance), at > origin + distance
   require is_same(bytes, at - 1 - distance, bytes, at - 1)
   claim is_copy(bytes, origin, dictionary, at - 1, min(length + 1, max_length), distance)
-
-  unfold is_copy(bytes, origin, dictionary, at, length, distance)
-  unfold is_copy(bytes, origin, dictionary, at - 1, min(length + 1, max_length), distance)
 }
 
 proof fn best_in_batch_is_copy(
@@ -216,7 +194,6 @@ proof fn best_in_batch_is_copy(
     best_in_batch_is_copy(text, origin, end, at, probes - 1, longest, dictionary)
   } else {
     source_is_in_text(text, origin, end, at, probes, dictionary)
-    common_is(text.bytes, at, text.bytes, at, longest, longest)
     repeat_is_copy(text.bytes, origin, dictionary.text(), at, length_in(best), at - source, longest)
   }
 }
@@ -265,8 +242,6 @@ proof fn note_is_copy(
   claim found.length == 0
     or is_copy(text.bytes, origin, dictionary.text(), at, found.length, distance)
 
-  unfold lookahead.is_found_in_text(found, text, at, dictionary.size >= min_length)
-  unfold lookahead.is_found_in_dictionary(found, text, at, dictionary)
   if found.length > 0 and found.is_from_dictionary {
     best_beside_batch_is_copy(text, origin, at, max_dictionary_probes, dictionary)
   } else if found.length > 0 {

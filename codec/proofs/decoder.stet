@@ -29,8 +29,6 @@ proof fn outcome_needs_only_history(
   decreases at
   claim outcome(bytes, tables, a, at, position) == outcome(bytes, tables, b, at, position)
 
-  unfold outcome(bytes, tables, a, at, position)
-  unfold outcome(bytes, tables, b, at, position)
   if at > 0 {
     outcome_needs_only_history(
       bytes,
@@ -75,7 +73,6 @@ proof fn index_gives_word(words: [Word], index: u64, bytes: [u8], position: Int,
   low_bits.number_is_in_word(bytes, position, 0, width)
   low_bits.number_is_in_word(bytes, position, 0, 12)
   prefix_code.masks_nest(low_bits.word_at(bytes, position), width, 12)
-  prove index & prefix_code.mask(width) == next & prefix_code.mask(width)
   prefix_code.same_word(words, index, next, width)
   prefix_code.same_word(words, next, index, width)
 }
@@ -85,8 +82,6 @@ proof fn low_bits_match(word: u64, bytes: [u8], position: Int, width: Int) {
 
   spec index = word & u64((1 << width) - 1)
   claim word_matches(index, bytes, position, 0, width), index < 1 << width
-
-  prove every i in 0..width { has_bit(index, i) == has_bit(word, i) }
 }
 
 proof fn table_gives_word(entries: [Found], words: [Word], word: u64, bytes: [u8], position: Int) {
@@ -153,13 +148,11 @@ proof fn entry_tells(tables: Tables, word: u64, bytes: [u8], position: Int) {
   spec entry = tables.quick_entries[index]
   prove lookup.is_entry(entry, tables.code.first, index, width)
   unfold lookup.is_entry(entry, tables.code.first, index, width)
-  unfold tells(entry, tables, bytes, position)
   if not lookup.is_unknown(entry) and word_for(tables.code.first, index) is some(first) {
     index_gives_word(tables.code.first, index, bytes, position, width)
     if first.symbol >= first_length {
       low_bits.field_is_number(index, bytes, position, first.length, format.offset_width(first))
     } else {
-      low_bits.right_shift_matches(index, bytes, position, width, first.length)
       index_gives_word(
         tables.code.first,
         index >> first.length,
@@ -184,26 +177,11 @@ proof fn literal_is_read(
   claim tables.literal_widths[buffer[at]] == word.length
   claim outcome(bytes, tables, buffer, at + 1, position + word.length)
     == outcome(bytes, tables, buffer, at, position)
-
-  unfold outcome(bytes, tables, buffer, at + 1, position + word.length)
-  if at < buffer.size - spare_bytes {
-    unfold outcome(bytes, tables, buffer, at, position)
-    unfold format.read_symbols(
-      bytes,
-      position,
-      tables.code,
-      buffer[..at],
-      buffer.size - spare_bytes,
-    )
-    prove buffer[..at + 1] == buffer[..at] + [buffer[at]]
-  }
 }
 
 proof fn offset_is_above_word(word: u64, length: Int, extra: Int) {
   require 0 <= length <= 8, 0 <= extra <= 14
   claim bits.low_bits(word, length + extra) >> length == (word >> length) & low_bits.low_mask(extra)
-
-  cases length
 }
 
 proof fn quick_copy_is_read(
@@ -237,8 +215,6 @@ proof fn quick_copy_is_read(
   spec index = u64(u8.wrap(word))
   prove lookup.is_bucket(bucket, tables.code.second, index), bucket != 0
   unfold lookup.is_bucket(bucket, tables.code.second, index)
-  unfold tells(entry, tables, bytes, position)
-  low_bits_match(word, bytes, middle, 8)
   index_gives_word(tables.code.second, index, bytes, middle, 8)
   if word_for(tables.code.second, index) is some(second) {
     low_bits.field_is_number(word, bytes, middle, second.length, format.offset_width(second))
@@ -246,11 +222,7 @@ proof fn quick_copy_is_read(
     prove distance == 1 + number_after(second, bytes, middle)
   }
 
-  prove every to in at..at + length { after[to] == after[to - distance] }
   format.copy_gives(after, at, length, distance)
-  unfold outcome(bytes, tables, before, at, position)
-  unfold outcome(bytes, tables, after, at + length, middle + distance_width(bucket))
-  unfold format.read_symbols(bytes, position, tables.code, before[..at], before.size - spare_bytes)
 }
 
 spec fn repeats(buffer: [u8], start: Int, end: Int, distance: Int) -> Bool {

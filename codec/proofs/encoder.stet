@@ -51,18 +51,6 @@ spec fn names_code(head: [Int], words: [Word]) -> Bool {
   }
 }
 
-proof fn built_in_code_reads_back() {
-  claim names_code(bits.field(0, 1), built_in.code.words)
-
-  prove every block: Rest {
-    if bits.has_bits(block.bytes, 0, bits.field(0, 1)) { stream.number_at(block.bytes, 0, 1) == 0 }
-  } by {
-    bits.field_reads_back(block.bytes, 0, 0, 1, 0, 1)
-  }
-
-  unfold names_code(bits.field(0, 1), built_in.code.words)
-}
-
 proof fn own_code_reads_back(unnumbered: [Word], words: [Word]) {
   spec given = code_of(unnumbered)
   spec head = bits.field(1, 1) + symbols.description(unnumbered)
@@ -79,12 +67,8 @@ proof fn own_code_reads_back(unnumbered: [Word], words: [Word]) {
       read_code(block.bytes) == Start { code: code_of(words), position: head.size }
     }
   } by {
-    bits.bits_split(block.bytes, 0, bits.field(1, 1), symbols.description(unnumbered))
-    bits.field_reads_back(block.bytes, 0, 1, 1, 0, 1)
     symbols.description_reads_back(block.bytes, 1, unnumbered)
   }
-
-  unfold names_code(head, words)
 }
 
 // Whether the format's reader finds just these tokens in a coded block, whatever follows it.
@@ -119,11 +103,6 @@ proof fn block_reads_back(
   prove every rest: Rest { has_tokens(buffer[..size] + rest.bytes, size, all) } by {
     spec block = Rest { bytes: buffer[..size] + rest.bytes }
     bits.same_bits(buffer, block.bytes, size, end)
-    bits.bits_split(block.bytes, 0, head, tokens.bits_in_rows(all, spellings))
-    unfold names_code(head, words)
-    prove read_code(block.bytes) == Start { code: code_of(words), position: head.size }
     tokens.tokens_read_back(all, spellings, words, block.bytes, head.size)
   }
-
-  unfold is_coded(buffer[..size], all)
 }

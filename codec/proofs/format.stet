@@ -62,9 +62,6 @@ pub spec fn read_number(bytes: [u8]) -> Number? {
 pub proof fn number_reads_back(value: Int, rest: [u8]) {
   require 0 <= value <= 1 << 56
   claim read_number(leb128.encoding(value) + rest) == Number { value, rest }
-
-  leb128.reads_back(leb128.encoding(value) + rest, u64(value))
-  unfold read_number(leb128.encoding(value) + rest)
 }
 
 // What's been read of a coded block, and the bit that's next.
@@ -210,6 +207,5 @@ pub proof fn copy_gives(bytes: [u8], start: Int, length: Int, distance: Int) {
   decreases length
   claim with_copy(bytes[..start], length, distance) == bytes[..start + length]
 
-  unfold with_copy(bytes[..start], length, distance)
   if length > 0 { copy_gives(bytes, start, length - 1, distance) }
 }

@@ -150,13 +150,6 @@ proof fn word_has_common(a: [u8], i: Int, b: [u8], j: Int) {
   first_change(a.load_le64(i), b.load_le64(j))
   loaded_word_has_bytes(a, i)
   loaded_word_has_bytes(b, j)
-  prove every k in 0..8 {
-    if k <= length { (a[i + k] == b[j + k]) == (k < length) }
-  } by {
-    prove byte_of(a.load_le64(i), k) == a[i + k], byte_of(b.load_le64(j), k) == b[j + k]
-  }
-
-  common_is(a, i, b, j, 8, length)
 }
 
 proof fn lane_has_common(a: [u8], i: Int, b: [u8], j: Int) {

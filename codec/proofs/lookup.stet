@@ -110,7 +110,4 @@ proof fn bucket_has_parts(word: Word) {
     u32(((1 + ((bucket - 2 * extra) << extra)) << 16) | (length << 8) | (length + extra)),
     word,
   )
-
-  unfold bucket_start(word)
-  cases bucket
 }

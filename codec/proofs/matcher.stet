@@ -79,15 +79,6 @@ proof fn unset_bits_are_new(
   require batch.holds(text, origin, dictionary), origin <= from
   require every at in from..min(to, origin + text.size) { not bit_at(batch.candidates, at) }
   claim are_new(text, from - origin, to - origin, dictionary)
-
-  unfold batch.holds(text, origin, dictionary)
-  prove every at in from - origin..min(to - origin, text.size - min_length + 1) {
-    best_of(text, at, dictionary) == 0 and not is_repeat(text, at)
-  } by {
-    prove batch.holds_at(text, origin, at, dictionary)
-    unfold best_of(text, at, dictionary)
-    unfold is_candidate(text, at, dictionary)
-  }
 }
 
 proof fn new_bytes_are_passed(
@@ -103,8 +94,6 @@ proof fn new_bytes_are_passed(
   claim copies_from(text, from, literal_start, dictionary)
     == copies_from(text, to, literal_start, dictionary)
 
-  unfold copies_from(text, from, literal_start, dictionary)
-  unfold copies_from(text, to, literal_start, dictionary)
   if from < to {
     new_bytes_are_passed(text, from + 1, to, literal_start, dictionary)
   }
@@ -121,7 +110,6 @@ proof fn new_bytes_end_text(
   decreases text.size - from
   claim copies_from(text, from, literal_start, dictionary).size == 0
 
-  unfold copies_from(text, from, literal_start, dictionary)
   if literal_start <= from <= text.size - min_length {
     new_bytes_end_text(
       text,
@@ -145,10 +133,8 @@ proof fn chain_stays_in_text(
   require batch.holds(text, origin, dictionary), 0 <= at <= text.size - min_length
   claim source_in_batch(batch, origin + at, links) == origin + source_of(text, at, links)
 
-  unfold batch.holds(text, origin, dictionary)
   if links > 0 {
     chain_stays_in_text(batch, text, origin, at, links - 1, dictionary)
-    prove batch.holds_at(text, origin, source_of(text, at, links - 1), dictionary)
   }
 }
 
@@ -170,11 +156,6 @@ proof fn comparison_stays_in_text(
   require part.size == earlier.size or 0 <= source <= part.size - (text.size - at)
   claim min(common(earlier, start + source, bytes, origin + at, longest), text.size - at)
     == min(common(part, source, text, at, text.size - at), longest)
-
-  spec both = min(longest, text.size - at)
-  common_splits(earlier, start + source, bytes, origin + at, both, longest)
-  common_splits(part, source, text, at, both, text.size - at)
-  common_in_part(earlier, start, part, source, bytes, origin, text, at, both)
 }
 
 proof fn note_from_text(
@@ -194,7 +175,6 @@ proof fn note_from_text(
 
   claim best_in_text(text, at, probes) == best
 
-  unfold batch.holds(text, origin, dictionary)
   if probes > 0 {
     note_from_text(batch, text, origin, at, probes - 1, longest, dictionary)
     chain_stays_in_text(batch, text, origin, at, probes, dictionary)
@@ -231,8 +211,6 @@ proof fn note_from_dictionary(
     best_in_dictionary(text, at, dictionary, probes) == best
   }
 
-  unfold batch.holds(text, origin, dictionary)
-  prove batch.holds_at(text, origin, at, dictionary)
   if probes > 0 {
     note_from_dictionary(batch, text, origin, at, probes - 1, dictionary)
     spec depth = depth_of(dictionary, dictionary_link_of(text, at, dictionary), probes - 1)
@@ -265,9 +243,6 @@ proof fn copy_starts_here(text: [u8], at: Int, literal_start: Int, distance: Int
 
   best_in_text_repeats(text, at, probes)
   if at > literal_start and is_same(text, at - 1, text, at - 1 - distance) {
-    prove is_same(text, at - distance, text, at), is_same(text, at + 1 - distance, text, at + 1)
-    prove is_same(text, at + 2 - distance, text, at + 2),
-      is_same(text, at + 3 - distance, text, at + 3)
     chains.filter_has_repeats(text, at - 1 - distance, at - 1)
   }
 }
@@ -285,11 +260,6 @@ proof fn best_in_text_repeats(text: [u8], at: Int, probes: Int) {
     best_in_text_repeats(text, at, probes - 1)
     chains.repeat_has_link(text, at)
     about_common(text, source_of(text, at, probes), text, at, text.size - at)
-    spec source = source_of(text, at, probes)
-    spec length = common(text, source, text, at, text.size - at)
-    prove every other in at..at + length { is_same(text, other - (at - source), text, other) } by {
-      prove is_same(text, other - at + source, text, (other - at + source) - source + at)
-    }
   }
 }
 
@@ -341,21 +311,16 @@ proof fn note_is_search(
   )
   if at + min_length <= text.size {
     prove batch.holds_at(text, origin, at, dictionary)
-    unfold best_of(text, at, dictionary)
     if found.is_from_dictionary {
       note_from_dictionary(batch, text, origin, at, max_dictionary_probes, dictionary)
-      prove best_of(text, at, dictionary)
-        == if found.length > 0 { rank(found.length, distance) } else { 0 }
       prove copy_start(text, at, literal_start, distance) == at
     } else {
       spec longest = compared_for(found, batch, origin + at)
       note_from_text(batch, text, origin, at, max_probes, longest, dictionary)
-      prove best_of(text, at, dictionary) == rank(found.length, distance)
       copy_starts_here(text, at, literal_start, distance, max_probes)
     }
 
     new_bytes_are_passed(text, literal_start, at, literal_start, dictionary)
-    unfold copies_from(text, at, literal_start, dictionary)
   }
 }
 

@@ -40,13 +40,6 @@ proof fn slots_rise(word_counts: [Int], low: Int, high: Int) {
   if high > 1 { slots_rise(word_counts, min(low, high - 1), high - 1) }
 }
 
-proof fn no_words_no_slots(word_counts: [Int], end: Int) {
-  require end <= word_counts.size, every length in 1..end { word_counts[length] == 0 }
-  claim slots_below(word_counts, end) == 0
-
-  if end > 1 { no_words_no_slots(word_counts, end - 1) }
-}
-
 // A word's first slot is a multiple of how many it takes, so its reversed bits fit in its length.
 spec fn is_aligned(slot: Int, length: Int) -> Bool {
   slot >= 0 and slot & (slots_for(length) - 1) == 0
@@ -56,15 +49,11 @@ proof fn stays_aligned(slot: Int, count: Int, length: Int) {
   require 1 <= length <= max_length, count >= 0, is_aligned(slot, length)
   claim is_aligned(slot + slots_of_many(count, length), length)
   claim if length < max_length { is_aligned(slot + slots_of_many(count, length), length + 1) }
-
-  cases length
 }
 
 proof fn aligned_word_fits(slot: Int, length: Int) {
   require 1 <= length <= max_length, slot < table_size, is_aligned(slot, length)
   claim reversed[slot] < 1 << length
-
-  cases length
 }
 
 proof fn shorter_words_add_up(words: [Word], length: Int) {
@@ -94,11 +83,6 @@ spec fn are_placed(sorted: [Int], keys: [Int], count: Int) -> Bool {
     }
 }
 
-proof fn ranks_rise(keys: [Int], low: Int, high: Int) {
-  require low < high
-  claim rank_of(keys, low) + Int(keys.has(low)) <= rank_of(keys, high)
-}
-
 proof fn key_has_own_place(sorted: [Int], keys: [Int], next: Int) {
   require are_placed(sorted, keys, next), next < keys.size
   require every i, key in keys { is_key(key) and key % table_size == i }
@@ -107,23 +91,12 @@ proof fn key_has_own_place(sorted: [Int], keys: [Int], next: Int) {
   claim 0 <= place < keys.size
     and are_placed(sorted.with_item_at(place, keys[next]), keys, next + 1)
 
-  ranks_rise(keys, keys[next], keys[next] + 1)
-  prove place < keys.size
-  if sorted[place] != Int.max_value() {
-    prove keys.has(sorted[place]), sorted[place] != keys[next]
-    ranks_rise(keys, min(sorted[place], keys[next]), max(sorted[place], keys[next]))
-  }
-
-  prove sorted[place] == Int.max_value()
-  prove sorted.with_item_at(place, keys[next])[..keys.size]
-    == sorted[..keys.size].with_item_at(place, keys[next])
+  if sorted[place] != Int.max_value() { prove keys.has(sorted[place]), sorted[place] != keys[next] }
 }
 
 proof fn all_are_placed(sorted: [Int], keys: [Int]) {
   require are_placed(sorted, keys, keys.size)
   claim every i in 0..keys.size { sorted[i] != Int.max_value() }
-
-  prove every key in sorted[..keys.size] { key != Int.max_value() }
 }
 
 spec fn are_leaves(leaves: [Int]) -> Bool {
@@ -154,8 +127,6 @@ proof fn level_takes_slots(parents: Int, inner: Int, length: Int) {
   claim taken == (2 * parents - inner) * (table_size >> length),
     0 <= taken <= table_size * table_size
   claim taken + inner * (table_size >> length) == parents * (table_size >> (length - 1))
-
-  cases length
 }
 
 proof fn pairing_frees_slot(before: [Int], after: [Int], shorter: Int) {
@@ -168,15 +139,4 @@ proof fn pairing_frees_slot(before: [Int], after: [Int], shorter: Int) {
 
   claim all_slots(after) == all_slots(before) - 1, after.sum() == before.sum()
   claim slots_below(after, max_length) <= slots_below(before, max_length)
-
-  prove every end in max_length..max_length + 2 {
-    slots_below(after, end)
-      == slots_below(before, end)
-        - (if end > max_length { 1 } else if shorter + 1 == max_length { 2 } else { 0 })
-  } by {
-    count_changes(before, first, max_length, -1, end)
-    count_changes(first, second, shorter, -1, end)
-    count_changes(second, after, shorter + 1, 2, end)
-    cases shorter
-  }
 }

@@ -58,8 +58,6 @@ pub proof fn word_is_found(words: [Word], word: Word, bits: u64) {
   require is_prefix_free(words), words.has(word), begins(bits, word)
   claim word_for(words, bits) == word
 
-  unfold is_prefix_free(words)
-  unfold word_for(words, bits)
   if word_for(words, bits) is some(other) {
     masks_nest(bits, word.length, other.length)
     masks_nest(bits, other.length, word.length)
@@ -75,11 +73,7 @@ pub proof fn same_word(words: [Word], a: u64, b: u64, width: Int) {
   require is_prefix_free(words), 0 <= width < 64, a & mask(width) == b & mask(width)
   claim if word_for(words, a) is some(word) and word.length <= width { word_for(words, b) == word }
 
-  if word_for(words, a) is some(word) and word.length <= width {
-    masks_nest(a, word.length, width)
-    masks_nest(b, word.length, width)
-    word_is_found(words, word, b)
-  }
+  if word_for(words, a) is some(word) and word.length <= width { word_is_found(words, word, b) }
 }
 
 proof fn word_has_its_slots(slot: Int, other: Int, length: Int) {
@@ -89,8 +83,6 @@ proof fn word_has_its_slots(slot: Int, other: Int, length: Int) {
     0 <= other < table_size
   require u64(bits_for(other)) & mask(length) == bits_for(slot)
   claim slot <= other < slot + slots_for(length)
-
-  cases length
 }
 
 proof fn slots_are_own(words: [Word], i: Int, j: Int) {
@@ -99,16 +91,11 @@ proof fn slots_are_own(words: [Word], i: Int, j: Int) {
   claim first_slot(words, i) + slots_for(words[i].length) <= first_slot(words, j)
 
   spec length = words[i].length
-  prove count_of_length(words[..i + 1], length) == count_of_length(words[..i], length) + 1
   if length == words[j].length {
     prove count_of_length(words[..i + 1], length) <= count_of_length(words[..j], length)
-    cases length
   } else {
-    prove count_of_length(words[..i + 1], length) <= count_of_length(words, length)
     prove first_slot(words, i) + slots_for(length)
-        <= slots_below(counts_by_length(words), length + 1) by {
-      cases length
-    }
+      <= slots_below(counts_by_length(words), length + 1)
 
     slots_rise(counts_by_length(words), length + 1, words[j].length)
   }
@@ -132,7 +119,6 @@ proof fn numbering_is_prefix_free(words: [Word]) {
       i == j or all[i].length > all[j].length or not begins(all[j].bits, all[i])
     }
   } by {
-    prove has_slots(words, i), has_slots(words, j)
     word_has_its_slots(first_slot(words, i), first_slot(words, j), words[i].length)
     if words[i].length < words[j].length or i < j {
       slots_are_own(words, i, j)
@@ -140,8 +126,6 @@ proof fn numbering_is_prefix_free(words: [Word]) {
       slots_are_own(words, j, i)
     }
   }
-
-  unfold is_prefix_free(all)
 }
 
 // Whether a table gives the word that each index begins with, and is wide enough for them all.
@@ -176,7 +160,6 @@ proof fn table_doubles(words: [Word], done: [Word], width: Int) {
   claim every i in 1 << width..2 << width {
     entry_so_far(words, done, u64(i)) == entry_so_far(words, done, u64(i - (1 << width)))
   } by {
-    prove u64(i) & mask(width) == u64(i - (1 << width)) & mask(width) by { cases width }
     same_word(words, u64(i), u64(i - (1 << width)), width)
     same_word(words, u64(i - (1 << width)), u64(i), width)
   }
@@ -240,10 +223,8 @@ proof fn word_gets_place(sorted: [Word], words: [Word], next: Int) {
       <= count_shorter(words, length + 1)
   } by {
     shorter_words_add_up(words, length)
-    prove count_of_length(words[..next + 1], length) <= count_of_length(words, length)
   }
 
-  prove count_shorter(words, own) <= place < count_shorter(words, own + 1) <= words.size
   prove every length in 1..max_length + 1 {
     place < count_shorter(words, length)
       or place >= count_shorter(words, length) + count_of_length(words[..next], length)
@@ -253,8 +234,6 @@ proof fn word_gets_place(sorted: [Word], words: [Word], next: Int) {
   }
 
   prove every i in 0..next { place_of(words, i) != place } by {
-    prove count_of_length(words[..i + 1], words[i].length)
-      == count_of_length(words[..i], words[i].length) + 1
     prove count_of_length(words[..i + 1], words[i].length)
       <= count_of_length(words[..next], words[i].length)
   }
@@ -276,9 +255,6 @@ proof fn place_has_length(sorted: [Word], words: [Word], place: Int, end: Int) {
       <= place
       < count_shorter(words, sorted[place].length + 1)
 
-  prove end > 1
-
-  shorter_words_add_up(words, end - 1)
   if place < count_shorter(words, end - 1) { place_has_length(sorted, words, place, end - 1) }
 }
 
@@ -286,18 +262,12 @@ proof fn all_are_sorted(sorted: [Word], words: [Word]) {
   require have_lengths(words), are_sorted_to(sorted, words, words.size)
   claim is_sorted_from(sorted, words)
 
-  prove count_shorter(words, max_length + 1) == words.size
-  prove every i in 0..words.size { sorted.has(words[i]) } by {
-    prove sorted.get(place_of(words, i)) == words[i]
-  }
-
   prove every j in 0..sorted.size {
     words.has(sorted[j]) and every i in 0..j { sorted[i].length <= sorted[j].length }
   } by {
     place_has_length(sorted, words, j, max_length + 1)
     prove every i in 0..j { sorted[i].length <= sorted[j].length } by {
       place_has_length(sorted, words, i, max_length + 1)
-      shorter_words_rise(words, sorted[j].length + 1, sorted[i].length)
     }
   }
 }

@@ -32,7 +32,6 @@ pub proof fn about_common(a: [u8], i: Int, b: [u8], j: Int, limit: Int) {
   decreases limit
   claim is_common(a, i, b, j, limit, common(a, i, b, j, limit))
 
-  unfold common(a, i, b, j, limit)
   if limit > 0 { about_common(a, i + 1, b, j + 1, limit - 1) }
 }
 
@@ -41,7 +40,6 @@ pub proof fn common_is(a: [u8], i: Int, b: [u8], j: Int, limit: Int, length: Int
   decreases limit
   claim common(a, i, b, j, limit) == length
 
-  unfold common(a, i, b, j, limit)
   if length > 0 { common_is(a, i + 1, b, j + 1, limit - 1, length - 1) }
 }
 
@@ -53,8 +51,6 @@ pub proof fn common_splits(a: [u8], i: Int, b: [u8], j: Int, first: Int, limit: 
     common(a, i, b, j, limit) == first + common(a, i + first, b, j + first, limit - first)
   }
 
-  unfold common(a, i, b, j, first)
-  unfold common(a, i, b, j, limit)
   if first > 0 { common_splits(a, i + 1, b, j + 1, first - 1, limit - 1) }
 }
 
@@ -77,8 +73,6 @@ pub proof fn common_in_part(
   decreases limit
   claim common(a, a_start + i, b, b_start + j, limit) == common(a_part, i, b_part, j, limit)
 
-  unfold common(a, a_start + i, b, b_start + j, limit)
-  unfold common(a_part, i, b_part, j, limit)
   if limit > 0 {
     common_in_part(a, a_start, a_part, i + 1, b, b_start, b_part, j + 1, limit - 1)
   }

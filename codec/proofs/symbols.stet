@@ -35,23 +35,18 @@ proof fn gap_reads_back(bytes: [u8], position: Int, symbol: Int, words: [Word], 
   claim read_lengths(bytes, position, symbol, words)
     == read_lengths(bytes, position + gap_of(size).size, symbol + size, words)
 
-  unfold gap_of(size)
-  unfold read_lengths(bytes, position, symbol, words)
   if size >= min_gap {
     spec first = min(size, max_gap)
     if size > max_gap {
-      bits.bits_split(bytes, position, gap_field(max_gap), gap_of(size - max_gap))
       gap_reads_back(bytes, position + 11, symbol + max_gap, words, size - max_gap)
     }
 
-    bits.field_reads_back(bytes, position, u64(gap_mark + 16 * (first - min_gap)), 11, 0, 4)
     bits.field_reads_back(bytes, position, u64(gap_mark + 16 * (first - min_gap)), 11, 4, 7)
     prove stream.number_at(bytes, position, 4) == 15,
       stream.number_at(bytes, position + 4, 7) == first - min_gap
   } else if size > 0 {
     bits.field_reads_back(bytes, position, 0, 4 * size, 0, 4)
     bits.field_reads_back(bytes, position, 0, 4 * size, 4 * size - 4, 4)
-    unfold read_lengths(bytes, position + 4, symbol + 1, words)
   }
 }
 
@@ -69,13 +64,10 @@ proof fn lengths_read_back(bytes: [u8], position: Int, words: [Word]) {
     spec gap = last.symbol - next_symbol(before)
     spec at = position + lengths_of(before).size + gap_of(gap).size
     bits.bits_split(bytes, position, lengths_of(before) + gap_of(gap), field(last.length, 4))
-    bits.bits_split(bytes, position, lengths_of(before), gap_of(gap))
     lengths_read_back(bytes, position, before)
     gap_reads_back(bytes, position + lengths_of(before).size, next_symbol(before), before, gap)
-    bits.field_reads_back(bytes, at, last.length, 4, 0, 4)
     prove stream.number_at(bytes, at, 4) == last.length,
       before + [Word { symbol: last.symbol, length: last.length }] == words
-    unfold read_lengths(bytes, at, last.symbol, before)
   }
 }
 
@@ -85,7 +77,6 @@ pub proof fn description_reads_back(bytes: [u8], position: Int, words: [Word]) {
   spec end = position + description(words).size
   claim read_lengths(bytes, position, 0, []) == format.Lengths { words, position: end }
 
-  bits.bits_split(bytes, position, lengths_of(words), gap_of(count - next_symbol(words)))
   lengths_read_back(bytes, position, words)
   gap_reads_back(
     bytes,
@@ -94,5 +85,4 @@ pub proof fn description_reads_back(bytes: [u8], position: Int, words: [Word]) {
     words,
     count - next_symbol(words),
   )
-  unfold read_lengths(bytes, end, count, words)
 }

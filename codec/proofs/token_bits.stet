@@ -43,14 +43,6 @@ proof fn fields_are_tokens(
 
   if count > 0 {
     fields_are_tokens(tokens, spellings, first, values, widths, each_has, count - 1)
-    unfold has_tokens(
-      values[count - 1],
-      widths[count - 1],
-      tokens,
-      spellings,
-      first + each_has * (count - 1),
-      each_has,
-    )
   }
 }
 
@@ -75,15 +67,6 @@ spec fn has_tokens(
 proof fn token_is_field(tokens: [Token], spellings: Spellings, at: Int) {
   require at >= 0
   claim has_tokens(
-    value_at(tokens, spellings, at),
-    width_at(tokens, spellings, at),
-    tokens,
-    spellings,
-    at,
-    1,
-  )
-
-  unfold has_tokens(
     value_at(tokens, spellings, at),
     width_at(tokens, spellings, at),
     tokens,
@@ -116,16 +99,6 @@ proof fn tokens_join(
   )
 
   bits.fields_join(low, low_width, high, high_width)
-  unfold has_tokens(low, low_width, tokens, spellings, first, count)
-  unfold has_tokens(high, high_width, tokens, spellings, first + count, count)
-  unfold has_tokens(
-    low | (high <<% low_width),
-    low_width + high_width,
-    tokens,
-    spellings,
-    first,
-    2 * count,
-  )
 }
 
 pub spec fn bits_in_rows(tokens: [Token], spellings: Spellings) -> [Int] {
@@ -136,10 +109,7 @@ proof fn filler_has_no_bits(tokens: [Token], spellings: Spellings, count: Int) {
   require count >= tokens.size, spellings[no_token] == 0
   claim bits_of(tokens, spellings, count) == bits_of(tokens, spellings, tokens.size)
 
-  if count > tokens.size {
-    filler_has_no_bits(tokens, spellings, count - 1)
-    unfold width_at(tokens, spellings, count - 1)
-  }
+  if count > tokens.size { filler_has_no_bits(tokens, spellings, count - 1) }
 }
 
 // Whether each word is spelled with its bits and the width of its offset.
@@ -229,7 +199,6 @@ proof fn token_reads_back(
   claim token_end(token, bytes, position, code_of(words)) == position + width_of(spelling)
 
   spec own = if word.symbol < first_distance { code_of(words).first } else { code_of(words).second }
-  symbols.code_has_word(words, word)
   field_has_parts(token, spelling, word)
   bits.field_reads_back(bytes, position, value, width_of(spelling), 0, word.length)
   stream.number_is_in_word(bytes, position, 0, word.length)
@@ -246,12 +215,8 @@ proof fn token_reads_back(
       offset_width(word),
     )
     unfold is_token(token)
-    unfold bucket_start(word)
-    unfold bucket_start(Word { symbol: word.symbol, length: 0 })
     prove number_after(word, bytes, position) == token >> 16
   }
-
-  unfold token_end(token, bytes, position, code_of(words))
 }
 
 proof fn first_tokens_read_back(
@@ -271,16 +236,7 @@ proof fn first_tokens_read_back(
 
   if count > 0 {
     spec token = tokens[count - 1]
-    unfold value_at(tokens, spellings, count - 1)
-    unfold width_at(tokens, spellings, count - 1)
-    bits.bits_split(
-      bytes,
-      position,
-      bits_of(tokens, spellings, count - 1),
-      field(value_at(tokens, spellings, count - 1), width_at(tokens, spellings, count - 1)),
-    )
     first_tokens_read_back(tokens, spellings, words, bytes, position, count - 1)
-    prove tokens[..count][..count - 1] == tokens[..count - 1], has_word(token, words)
     if words.first_where(other => other.symbol == symbol_of(token)) is some(word) {
       token_reads_back(
         token,
@@ -310,7 +266,6 @@ pub proof fn tokens_read_back(
 
   filler_has_no_bits(tokens, spellings, (tokens.size + row_size - 1) / row_size * row_size)
   first_tokens_read_back(tokens, spellings, words, bytes, position, tokens.size)
-  prove tokens[..tokens.size] == tokens
 }
 
 spec fn is_number(token: Token, first_symbol: Int, number: Int) -> Bool {
@@ -322,11 +277,6 @@ proof fn number_has_token(first_symbol: Int, number: u32) {
 
   spec token = number_token(first_symbol, number)
   claim is_number(token, first_symbol, number)
-
-  spec extra = u64(number | 2).bit_width() - 2
-  unfold is_token(token)
-  unfold bucket_start(Word { symbol: u16(symbol_of(token)), length: 0 })
-  cases extra
 }
 
 proof fn short_length_is_listed(length: Int) {
@@ -342,12 +292,6 @@ proof fn copy_has_tokens(found: Match) {
   number_has_token(first_length, u32(found.length - min_length))
   number_has_token(first_distance, u32(found.distance - 1))
   if found.length < short_lengths.size { short_length_is_listed(found.length) }
-  prove length_token(found) == number_token(first_length, u32(found.length - min_length))
-  unfold pair_for(found)
-}
-
-proof fn literals_are_tokens(text: [u8], from: Int, to: Int) {
-  claim every token in literals(text, from, to) { is_token(token) } by { unfold is_token(token) }
 }
 
 proof fn copies_are_tokens(text: [u8], matches: [Match]) {
@@ -357,7 +301,6 @@ proof fn copies_are_tokens(text: [u8], matches: [Match]) {
   if matches.last() is some(last) {
     spec before = matches[..matches.size - 1]
     copies_are_tokens(text, before)
-    literals_are_tokens(text, covered(before), covered(before) + last.literal_count)
     copy_has_tokens(last)
   }
 }
@@ -367,7 +310,6 @@ proof fn all_are_tokens(text: [u8], matches: [Match]) {
   claim every token in tokens_of(text, matches) { is_token(token) }
 
   copies_are_tokens(text, matches)
-  literals_are_tokens(text, covered(matches), text.size)
 }
 
 // Whether reading the block from its start comes to the same as reading on from after some tokens.
@@ -399,9 +341,7 @@ proof fn literals_lead_on(
   decreases to - from
   claim leads_to(tokens + literals(text, from, to), bytes, start, history, text, to)
 
-  if from == to {
-    prove tokens + literals(text, from, to) == tokens
-  } else {
+  if from != to {
     spec before = tokens + literals(text, from, to - 1)
     spec token = u32(text[to - 1])
     literals_lead_on(tokens, bytes, start, history, text, from, to - 1)
@@ -410,13 +350,6 @@ proof fn literals_lead_on(
     prove history + text[..to] == history + text[..to - 1] + [text[to - 1]]
     if tokens_end(before, bytes, start) is some(position) {
       unfold token_end(token, bytes, position, start.code)
-      unfold read_symbols(
-        bytes,
-        position,
-        start.code,
-        history + text[..to - 1],
-        history.size + text.size,
-      )
     }
   }
 }
@@ -435,17 +368,7 @@ proof fn copy_leads_on(
     gives(found, history, text, at)
   claim leads_to(tokens + pair_for(found), bytes, start, history, text, at + found.length)
 
-  spec (first, second) = (pair_for(found)[0], pair_for(found)[1])
   copy_has_tokens(found)
-  prove tokens + pair_for(found) == tokens + [first] + [second]
-  prove (tokens + [first] + [second])[..tokens.size + 1] == tokens + [first],
-    (tokens + [first])[..tokens.size] == tokens
-  if tokens_end(tokens, bytes, start) is some(position)
-      and token_end(first, bytes, position, start.code) is some(middle) {
-    unfold token_end(first, bytes, position, start.code)
-    unfold token_end(second, bytes, middle, start.code)
-    unfold read_symbols(bytes, position, start.code, history + text[..at], history.size + text.size)
-  }
 }
 
 // Whether a copy at a place in the block gives the bytes that are there.
@@ -483,8 +406,6 @@ proof fn copies_lead_on(matches: [Match], bytes: [u8], start: Start, history: [u
       at,
       last,
     )
-  } else {
-    prove history + text[..0] == history
   }
 }
 
@@ -514,6 +435,4 @@ pub proof fn tokens_give_text(
     covered(matches),
     text.size,
   )
-  prove text[..text.size] == text
-  unfold read_symbols(bytes, position, start.code, history + text, end)
 }

@@ -75,8 +75,5 @@ proof fn width_is_bounded(tokens: [Token], spellings: Spellings, count: Int) {
   require are_narrow(spellings), count >= 0
   claim 0 <= width_to(tokens, spellings, count) <= count * max_width
 
-  if count > 0 {
-    width_is_bounded(tokens, spellings, count - 1)
-    unfold width_at(tokens, spellings, count - 1)
-  }
+  if count > 0 { width_is_bounded(tokens, spellings, count - 1) }
 }
