@@ -73,21 +73,43 @@ unrestricted. On the same pages Stet's gzip is 1.2 to 1.6 times as fast as unres
 4 to 10% smaller. bench/unusual.stet times tiny pages, noise, runs and huge spans.
 
 ## What's proved
-These hold for every call that returns.
-- Replacing secrets with any others of the same lengths never changes the packed length.
-- The compressor is given exactly the public spans as its template, and exactly the visitor spans as
-  the texts to compress against it.
-- `unpack` never returns a page that's larger than `max_size`.
+All of this is proved of the code that you import, for pages of any size.
+- **Every page unpacks exactly,** if it's within `max_size`.
+- **Secrets leave no trace.** Replacing secrets with any others of the same lengths never changes the
+  packed length, or any packed byte but their own. Those are written as they are, so no copy reads
+  from or runs into a secret.
+- **Visitor text copies only from public text or its own span,** and public text only from public
+  text.
+- **Visitor spans stand alone.** Replacing one changes the packed length by just as much as it would
+  in a page that has only the public text and that span. So the change says nothing about a secret
+  or another visitor span.
+- **`pack` returns,** whatever is in the spans. It can't crash or loop forever.
+- **Damaged input can't crash `unpack`,** make it loop forever, or get a page past `max_size`.
+
+The rules are the claims of `pack` and `unpack` in hush.stet, and the `pub proof` functions in
+proofs/. The codec still checks many indexes and sums at run time, and `stet review --guards` lists
+them, but it's proved that `pack` and `unpack` never fail one, with the exception below.
+
+### Where the proofs stop
+- They assume that memory doesn't run out. Without `max_size`, a small input can ask `unpack` for a
+  huge page.
+- Adding up the spans' sizes is checked at run time. `pack` stops with a panic if a total passes
+  2^56 bytes, which takes many spans that share the same memory.
+- They say nothing of how long a call takes, or of what its timing reveals.
+- They're about the source code, and trust the compiler and Stet's own libraries.
+- The proofs about copies and unpacking use a slow reader, which is in proofs/format.stet and
+  codec/proofs/format.stet. It shares the built-in code's words with the codec, and nothing proves
+  that it's what FORMAT.md describes.
 
 ## What's only tested
 - `pack` and `unpack` give the same bytes, pages and failures as the slower version in tests/plain.
   That's tried on a bank's pages, on generated ones of up to 600 KB, and on damaged copies.
-- Replacing a visitor span changes the packed length by an amount that depends only on the public
-  text and that span's old and new bytes. So it says nothing about a secret or another visitor span.
-  This is proved of the version in tests/plain, but not of the one that you import.
-- Every page unpacks exactly. That's tried on generated pages, and on pages of 8 MB.
-- No copy reads from or runs into a secret, and visitor text copies only from public text or its own
-  span. A plain second reader, written from FORMAT.md, traces each copied byte to its source.
-- Damaged input is refused or gives some page, and never crashes `unpack`. The codec's indexes and
-  sums that aren't proved are checked at run time.
-- Pages shrink, and a report's numbers are right.
+- The packed bytes are as FORMAT.md describes, and an older packed page still unpacks. A second
+  reader, written from FORMAT.md, traces each copied byte to its source. Its pages include some with
+  several blocks, copies from as far back as the format allows, and thousands of spans.
+- Input that breaks the format is refused, and with the right failure.
+- Pages shrink. The proofs would also hold for a `pack` that compressed nothing.
+- `measure` returns, and a report's numbers are right.
+- The optimized builds with AVX-512 and without it both give the slower version's answers, and unpack
+  pages of 8 MB. The test of the first is skipped on a processor that lacks AVX-512. No test runs the
+  version for processors without AVX2.
