@@ -88,6 +88,15 @@ test "parts that don't fit together are refused" {
   expect unpack([1, 1, 0, 2, 3, 0]) fails :corrupt  // A hole is past the template's end.
 }
 
+test "a secret that's longer than the secrets' part is corrupt, and not too large" {
+  var flipped = pack([public("<p>"), secret("Émile")])
+  flipped[2] ^= 0x80  // This is the secret's length.
+  expect unpack(flipped, 1 << 20) fails :corrupt
+
+  // This secret says that it has 2^56 bytes, and the caller has set no limit.
+  expect unpack([1, 9, 128, 128, 128, 128, 128, 128, 128, 128, 1, 2, 1, 2, 'a']) fails :corrupt
+}
+
 test "a report compares the packed page with the same page unlabeled" (pieces: List<Piece>) {
   report = measure(spans_of(pieces))
   expect report.page_size == page_of(pieces).size
