@@ -65,6 +65,9 @@ pub fn unpack(packed: [u8], max_size: Size = system.default_decode_limit) -> Lis
     succeeds and result == whole
   }
 
+  // It never blames a limit that so few bytes couldn't reach, whatever sizes they give.
+  claim if fails :too_large { max_size < blocks.block_size * packed.size }
+
   spec is_valid = page_in(packed) is some(whole) and whole.size <= max_size
   var source = Input(packed)
   version = source.bytes(1)[0]
@@ -102,6 +105,8 @@ pub fn unpack(packed: [u8], max_size: Size = system.default_decode_limit) -> Lis
   while not holes.is_empty() {
     // Each byte of the limit has been written, is still in the template, or is room for the holes.
     invariant room >= 0, written + (template_size - template_at) + room == max_size
+    invariant max_size - room + blocks.block_size * (source.rest.size + secrets.rest.size)
+      <= blocks.block_size * packed.size
     invariant history[..template_size] == template
     invariant if is_valid {
       filled(

@@ -97,6 +97,25 @@ test "a secret that's longer than the secrets' part is corrupt, and not too larg
   expect unpack([1, 9, 128, 128, 128, 128, 128, 128, 128, 128, 1, 2, 1, 2, 'a']) fails :corrupt
 }
 
+test "a secret that runs past the secrets' part is corrupt at any limit that the page is within" (
+  pieces: List<Piece>,
+  last: List<u8>,
+  excess: u32,
+) {
+  spans = spans_of(pieces) + [secret(last)]
+  packed = pack(spans)
+  var source = Input(packed[1..])
+  size = source.number()
+  var secrets = copy source.bytes(size)[..size - varint.size_of(last.size) - last.size]
+  leb128.put(edit secrets, u64(last.size + 1 + excess))
+  secrets.extend(last)
+
+  var forged: List<u8> = [format_version]
+  leb128.put(edit forged, u64(secrets.size))
+  forged.extend(secrets + source.rest)
+  expect unpack(forged, each(page_of(pieces).size + last.size, system.no_limit)) fails :corrupt
+}
+
 test "a report compares the packed page with the same page unlabeled" (pieces: List<Piece>) {
   report = measure(spans_of(pieces))
   expect report.page_size == page_of(pieces).size

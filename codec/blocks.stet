@@ -203,12 +203,20 @@ pub inline fn read_text(
     succeeds and history[..result] == text.history and source.rest == text.rest
   }
 
+  // Each block takes at least a byte of the input.
+  claim if succeeds {
+    result - start <= block_size * ((old source).rest.size - source.rest.size)
+  }
+
+  claim if fails :too_large { max_size < block_size * (old source).rest.size }
+
   // No text can change the template that comes before it.
   claim start <= history.size, history[..start] == (old history)[..start]
 
   var at = start
   loop {
     invariant start <= at <= history.size, history[..start] == (old history)[..start]
+    invariant at - start <= block_size * ((old source).rest.size - source.rest.size)
     invariant whole is none or format.read_text(source.rest, history[..at]) == whole
     decreases source.rest.size
 

@@ -28,6 +28,7 @@ const built_in_tables: Tables = Tables(built_in.code.words, 0, prefix_code.max_l
 pub inline fn read_block(edit source: Input, size: Size, edit history: [u8], start: Size) -> Size {
   proved require start + size + spare_bytes <= history.size
   claim never panics
+  claim never fails :too_large
   claim terminates
   claim if succeeds { result == start + size }
   claim if format.read_coded((old source).rest, (old history)[..start], size) is some(block) {
@@ -52,6 +53,7 @@ pub inline fn read_block(edit source: Input, size: Size, edit history: [u8], sta
 fn read_with_own_code(bytes: [u8], edit buffer: [u8], start: Size) -> (Size, Size) {
   proved require start + spare_bytes <= buffer.size
   claim never panics
+  claim never fails :too_large
   claim terminates
   claim if succeeds { result.0 == buffer.size - spare_bytes }
   claim buffer[..start] == (old buffer)[..start]
@@ -90,6 +92,7 @@ simd fn read_symbols(
   require start + spare_bytes <= buffer.size
   proved require first_bit <= 1 << 32
   claim never panics
+  claim never fails :too_large
   claim terminates
   claim if succeeds { result.0 == buffer.size - spare_bytes }
   claim buffer[..start] == (old buffer)[..start]
@@ -145,6 +148,7 @@ inline fn read_carefully(
   proved require at + spare_bytes < buffer.size, position <= 1 << 55
   spec whole = outcome(bytes, tables, old buffer, at, position)
   claim never panics
+  claim never fails :too_large
   claim terminates
   claim if succeeds {
     at < result.0 <= buffer.size - spare_bytes and result.1 <= position + 64
