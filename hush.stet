@@ -129,9 +129,9 @@ pub fn unpack(packed: [u8], max_size: Size = system.default_decode_limit) -> Lis
 
     if hole % 2 == 1 {
       size = secrets.number() catch _ { fail :corrupt }
-      if size > room { fail :too_large }
       rest = secrets.rest
       _ = secrets.bytes(size) catch _ { fail :corrupt }
+      if size > room { fail :too_large }
       written = add_piece<32>(rest, size, edit page, written)
       room -= size
     } else {

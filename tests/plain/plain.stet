@@ -53,8 +53,9 @@ pub fn unpack(packed: [u8], max_size: Size) -> List<u8> fails UnpackError {
 
     if hole % 2 == 1 {
       size = secrets.number() catch _ { fail :corrupt }
+      secret = secrets.bytes(size) catch _ { fail :corrupt }
       if size > room { fail :too_large }
-      page.extend(secrets.bytes(size) catch _ { fail :corrupt })
+      page.extend(secret)
       room -= size
     } else {
       blocks.read_text(edit source, edit history, room)
