@@ -84,6 +84,8 @@ All of this is proved of the code that you import, for pages of any size.
   in a page that has only the public text and that span. So the change says nothing about a secret
   or another visitor span.
 - **`pack` returns,** whatever is in the spans. It can't crash or loop forever.
+- **`unpack` refuses input that breaks the format.** A damaged page that still fits the format gives
+  a different page, since there's no checksum.
 - **Damaged input can't crash `unpack`,** make it loop forever, or get a page past `max_size`.
 
 The rules are the claims of `pack` and `unpack` in hush.stet, and the `pub proof` functions in
@@ -107,7 +109,7 @@ them, but it's proved that `pack` and `unpack` never fail one, with the exceptio
 - The packed bytes are as FORMAT.md describes, and an older packed page still unpacks. A second
   reader, written from FORMAT.md, traces each copied byte to its source. Its pages include some with
   several blocks, copies from as far back as the format allows, and thousands of spans.
-- Input that breaks the format is refused, and with the right failure.
+- A page that's cut short is refused, and each refusal has the right failure.
 - Pages shrink. The proofs would also hold for a `pack` that compressed nothing.
 - `measure` returns, and a report's numbers are right.
 - The optimized builds with AVX-512 and without it both give the slower version's answers, and unpack

@@ -63,12 +63,13 @@ pub fn unpack(packed: [u8], max_size: Size = system.default_decode_limit) -> Lis
   claim if succeeds { result.size <= max_size }
   claim if page_in(packed) is some(whole) and whole.size <= max_size {
     succeeds and result == whole
+  } else {
+    fails
   }
 
   // It never blames a limit that so few bytes couldn't reach, whatever sizes they give.
   claim if fails :too_large { max_size < blocks.block_size * packed.size }
 
-  spec is_valid = page_in(packed) is some(whole) and whole.size <= max_size
   var source = Input(packed)
   version = source.bytes(1)[0]
   if version != format_version { fail :unknown_version(version) }
@@ -108,16 +109,14 @@ pub fn unpack(packed: [u8], max_size: Size = system.default_decode_limit) -> Lis
     invariant max_size - room + blocks.block_size * (source.rest.size + secrets.rest.size)
       <= blocks.block_size * packed.size
     invariant history[..template_size] == template
-    invariant if is_valid {
-      filled(
-        page[..written],
-        holes.rest,
-        template[template_at..],
-        secrets.rest,
-        source.rest,
-        template,
-      ) == page_in(packed)
-    }
+    invariant filled(
+      page[..written],
+      holes.rest,
+      template[template_at..],
+      secrets.rest,
+      source.rest,
+      template,
+    ) == page_in(packed)
 
     decreases holes.rest.size
 

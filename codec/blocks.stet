@@ -201,6 +201,8 @@ pub inline fn read_text(
 
   claim if whole is some(text) and text.history.size - start <= max_size {
     succeeds and history[..result] == text.history and source.rest == text.rest
+  } else {
+    fails
   }
 
   // Each block takes at least a byte of the input.
@@ -217,7 +219,7 @@ pub inline fn read_text(
   loop {
     invariant start <= at <= history.size, history[..start] == (old history)[..start]
     invariant at - start <= block_size * ((old source).rest.size - source.rest.size)
-    invariant whole is none or format.read_text(source.rest, history[..at]) == whole
+    invariant format.read_text(source.rest, history[..at]) == whole
     decreases source.rest.size
 
     spec (bytes, before) = (source.rest, history[..at])

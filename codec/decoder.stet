@@ -33,6 +33,8 @@ pub inline fn read_block(edit source: Input, size: Size, edit history: [u8], sta
   claim if succeeds { result == start + size }
   claim if format.read_coded((old source).rest, (old history)[..start], size) is some(block) {
     succeeds and history[..start + size] == block.history and source.rest == block.rest
+  } else {
+    fails
   }
 
   claim history[..start] == (old history)[..start], source.rest.size <= (old source).rest.size
@@ -51,14 +53,13 @@ pub inline fn read_block(edit source: Input, size: Size, edit history: [u8], sta
 }
 
 fn read_with_own_code(bytes: [u8], edit buffer: [u8], start: Size) -> (Size, Size) {
-  proved require start + spare_bytes <= buffer.size
+  proved require start + spare_bytes <= buffer.size, number_at(bytes, 0, 1) == 1
   claim never panics
   claim never fails :too_large
   claim terminates
   claim if succeeds { result.0 == buffer.size - spare_bytes }
   claim buffer[..start] == (old buffer)[..start]
-  claim if number_at(bytes, 0, 1) == 1
-      and format.read_code(bytes) is some(begun)
+  claim if format.read_code(bytes) is some(begun)
       and format.read_symbols(
         bytes,
         begun.position,
@@ -67,6 +68,8 @@ fn read_with_own_code(bytes: [u8], edit buffer: [u8], start: Size) -> (Size, Siz
         buffer.size - spare_bytes,
       ) is some(read) {
     succeeds and buffer[..result.0] == read.history and result.1 == (read.position + 7) / 8
+  } else {
+    fails
   }
 
   var reader = bits.Reader(bytes, 1)
@@ -104,6 +107,8 @@ simd fn read_symbols(
     buffer.size - spare_bytes,
   ) is some(read) {
     succeeds and buffer[..result.0] == read.history and result.1 == (read.position + 7) / 8
+  } else {
+    fails
   }
 
   end = buffer.size - spare_bytes

@@ -36,6 +36,8 @@ pub inline fn Input.number(edit self) -> Size {
   claim if succeeds { @rest.size < old @rest.size }
   claim if format.read_number(old @rest) is some(number) {
     succeeds and result == number.value and @rest == number.rest
+  } else {
+    fails
   }
 
   proof unfold format.read_number(@rest)

@@ -163,6 +163,8 @@ pub simd fn read_words(edit reader: bits.Reader) -> List<Word>? {
   claim if result is some(words) { have_lengths(words) and are_in_order(words) }
   claim if whole is some(read) {
     result is some(words) and words == read.words and reader.position == read.position
+  } else {
+    result is none
   }
 
   var words = List.filled(count, Word { symbol: 0, length: 0 }), word_count = 0, symbol = 0

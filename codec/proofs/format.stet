@@ -1,5 +1,5 @@
 // A text, as FORMAT.md describes it, in the form of a slow reader. The decoder is proved to read
-// what this reads, and the encoder to write what this reads back.
+// just what this reads, and the encoder to write what this reads back.
 
 import leb128
 import cursor/low_bits { number_at }
