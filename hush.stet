@@ -41,6 +41,14 @@ pub fn pack(spans: [Span]) -> List<u8> {
   claim head_of(spans).is_prefix_of(result)
   claim page_in(result) == page_of(spans)
 
+  // The public text reads back by itself, and each visitor span with only that before it.
+  claim has_parts(
+    result[head_of(spans).size..],
+    layout_of(spans),
+    template_of(spans),
+    visitor_texts_of(spans),
+  )
+
   sizes = sizes_of(spans)
   compressed = compress(without_secrets(spans, sizes))
 
