@@ -1,6 +1,18 @@
 # Notes
 
 ## Open questions about the spec
+- **Must packing time keep visitor spans apart too?** The spec speaks only of packed size. Short
+  visitor spans lie end to end while they're searched, so a span that guesses how the next one begins
+  costs a few hundred more instructions, and the guess can grow a byte at a time. Secrets aren't
+  searched. Packing each span alone would end that, but takes two to three times as long for spans of
+  8 to 30 bytes.
+- **Must a page of tiny spans pack nearly as fast as an unrestricted one?** Here it doesn't if its
+  visitor spans have only a few bytes each. Joining those that touch would help, but they may be from
+  different visitors, so that's left to the caller.
+- **Should `pack` refuse a page that can't fit in memory?** Here it has no limit and can't fail, so
+  such a page stops the program. A limit would give every caller a failure to handle.
+- **Should `unpack` notice all damage?** Here it leaves that to TLS, so a flipped bit can give another
+  page. A checksum would add a few bytes, and its value would depend on the secrets.
 - **Must a browser be able to unpack a page by itself?** The spec names no format, so this package
   has its own, and the receiver calls `unpack`. DEFLATE would have to end a block at each secret and
   send the template's code again after it.
@@ -21,6 +33,8 @@
 
 ## Other rules
 - Public spans that touch count as one. Visitor spans that touch stay apart.
+- `unpack` stops at the first problem. So a page whose block would pass `max_size` is `:too_large`,
+  even if it's also damaged or cut short from there on.
 - An empty visitor or secret span still takes its place in the packed page.
 - A copy reaches back at most 65,535 bytes. So if a page has more public text than that, its visitor
   spans copy only from the end of it.

@@ -47,6 +47,8 @@ with `stet build demo/main.stet -o tmp/demo`, and run tmp/demo.
 - **A secret's length.** Pad a secret if that matters.
 - **How well a visitor span compresses.** If text is both private and chosen by someone else, label it
   `secret`. Never put a secret in the same visitor span as an attacker's text.
+- **Visitor text, from someone who can time `pack`.** It takes slightly longer when one visitor span
+  guesses how the next begins. Secrets are only copied, and never compared with anything.
 - **The choice of public text.** If a template writes "overdrawn" for some balances, that word is a
   secret too.
 
@@ -72,6 +74,9 @@ as long, and the help page the same. The statement and the inbox are then 73% an
 unrestricted. On the same pages Stet's gzip is 1.2 to 1.6 times as fast as unrestricted packing, and
 4 to 10% smaller. bench/unusual.stet times tiny pages, noise, runs and huge spans.
 
+Each visitor or secret span costs at least a byte, so pass a whole field as one span. Text that's cut
+into one-byte visitor spans doubles in size, and takes 9 to 15 times as long as unrestricted packing.
+
 ## What's proved
 All of this is proved of the code that you import, for pages of any size.
 - **Every page unpacks exactly,** if it's within `max_size`.
@@ -84,8 +89,8 @@ All of this is proved of the code that you import, for pages of any size.
   in a page that has only the public text and that span. So the change says nothing about a secret
   or another visitor span.
 - **`pack` returns,** whatever is in the spans. It can't crash or loop forever.
-- **`unpack` refuses input that breaks the format.** A damaged page that still fits the format gives
-  a different page, since there's no checksum.
+- **`unpack` refuses input that breaks the format.** There's no checksum, so damage that still fits
+  the format can give a different page.
 - **Damaged input can't crash `unpack`,** make it loop forever, or get a page past `max_size`.
 
 The rules are the claims of `pack` and `unpack` in hush.stet, and the `pub proof` functions in
@@ -108,7 +113,7 @@ them, but it's proved that `pack` and `unpack` never fail one, with the exceptio
   That's tried on a bank's pages, on generated ones of up to 600 KB, and on damaged copies.
 - The packed bytes are as FORMAT.md describes, and an older packed page still unpacks. A second
   reader, written from FORMAT.md, traces each copied byte to its source. Its pages include some with
-  several blocks, copies from as far back as the format allows, and thousands of spans.
+  several blocks, copies from as far back as `pack` reaches, and thousands of spans.
 - A page that's cut short is refused, and each refusal has the right failure.
 - Pages shrink. The proofs would also hold for a `pack` that compressed nothing.
 - `measure` returns, and a report's numbers are right.
