@@ -222,8 +222,6 @@ pub inline fn read_text(
     invariant format.read_text(source.rest, history[..at]) == whole
     decreases source.rest.size
 
-    spec (bytes, before) = (source.rest, history[..at])
-    proof unfold format.read_block(bytes, before)
     header = source.number()
     size = header / 2
     if size > block_size { fail UnpackError.corrupt }

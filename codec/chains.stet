@@ -228,7 +228,6 @@ inline fn Chains.record_strip(
     start,
     k => position_of(if found[k] == 0 { marks[k] } else { found[k] }),
   )
-  prove if is_ready { has_links(@links, @bytes, @ends, end) }
   if dictionary.is_searchable() {
     dictionary.look_up(slots, edit found)
 

@@ -33,7 +33,6 @@ pub simd fn write_block(bytes: [u8], size: Size, block: Tokens, edit buffer: [u8
   if may_gain_from_own_code(bytes, size)
       and own_code(tokens.counts_of(block.list())) is some(code) {
     buffer[..symbols.count].copy_from(code.description)
-    proof bits.writer_moves(code.writer, code.description, buffer)
     write_tokens(
       block,
       tokens.spellings_of(code.words),
@@ -212,7 +211,6 @@ inline fn built_in_bits(bytes: [u8], size: Size) -> Int {
 
       length = built_in_length(row[k])
       lengths[k] = if u8(k) < count { length } else { 0 }
-      proof unfold bits_at(text, first + k)
     }
 
     for k in 0..64 { totals[k] += lengths[k] }

@@ -460,6 +460,7 @@ inline fn search_text(
 
   var best = Candidate {}
   for probe in 0..max_probes {
+    // Wherever the chain leads, only a real copy is kept.
     invariant best.is_none_or_copy(text, origin, at, limit, dictionary)
     invariant if is_batch { best.is_rank(best_in_text(own, at - origin, probe)) }
     invariant if is_batch {
@@ -507,8 +508,6 @@ inline fn search_text(
         distance > 0 and bytes.load_le32(last - distance) == bytes.load_le32(last)
       proof if is_batch and whole > best.length {
         about_common(bytes, at - distance, bytes, at, limit)
-
-        prove is_worth_measuring
       }
 
       length = if is_worth_measuring {
@@ -518,6 +517,7 @@ inline fn search_text(
       }
     }
 
+    // A copy that wasn't measured couldn't have beaten the best one.
     prove if is_batch {
       max(min(length, limit), best.length) == max(whole, best.length)
     }

@@ -70,9 +70,7 @@ pub simd fn choose_lengths(edit words: [Word], counts: [u32]) {
     next += word_counts[length]
   }
 
-  prove every i in 0..words.size { words[i].length > 0 } by {
-    prove rarest_first[rank_of(keys[..words.size], keys[i])] == keys[i]
-  }
+  prove every i in 0..words.size { words[i].length > 0 }
 }
 
 // Sorts the first `count` keys by counting the ones below each, which needs no branch. The result
@@ -108,7 +106,6 @@ inline fn sorted_keys(keys: [Int], count: Size) -> List<Int> {
     }
   }
 
-  proof all_are_placed(sorted, real)
   sorted
 }
 
@@ -143,7 +140,6 @@ inline fn count_words(leaves: [Int]) -> [Int; max_length + 1] {
     (low, high) = (inner_used[low], inner_used[high])
     length = min(depth, max_length)
     spec before = word_counts
-    prove 0 <= high - low <= children
     word_counts[length] += children - (high - low)
     proof count_changes(before, word_counts, length, children - (high - low), max_length)
     proof count_changes(before, word_counts, length, children - (high - low), max_length + 1)
@@ -197,11 +193,6 @@ inline fn merge_nodes(leaves: [Int]) -> List<Int> {
     for child in 0..2 {
       invariant next_leaf + next_inner == 2 * node + child, 0 <= next_leaf < leaves.size
       invariant weight >= 0, weight + weights[next_inner..node].sum() <= next_leaf << 32
-
-      prove if next_inner < node {
-        weights[next_inner..node].sum() == weights[next_inner] + weights[next_inner + 1..node].sum()
-          and weights[next_inner + 1..node].sum() >= 0
-      }
 
       leaf = leaves[next_leaf] >> max_length
       inner = weights[next_inner]

@@ -230,7 +230,6 @@ pub inline fn Tokens.write(
       prove row[k] == (@list().get(first + k) else no_token)
       token_is_field(@list(), spellings, first + k)
       unfold width_at(@list(), spellings, first + k)
-      unfold value_at(@list(), spellings, first + k)
     }
 
     // Two tokens always fit between flushes. Four nearly always do, and otherwise aren't used.
@@ -289,7 +288,6 @@ pub inline fn Tokens.write(
       writer.write_all(pairs, pair_widths, edit buffer)
     }
 
-    prove writer.position() == start.position() + width_to(@list(), spellings, first + row_size)
     proof width_is_bounded(@list(), spellings, first + row_size)
     prove if first + row_size >= @count {
       first + row_size == (@count + row_size - 1) / row_size * row_size

@@ -12,8 +12,6 @@ pub inline fn store(edit buffer: [u8], start: Size, number: Size) -> Size {
 
   var at = start, rest = number
   while rest >= 0x80 {
-    invariant at + leb128.encoding(rest).size == start + leb128.encoding(number).size
-
     // What's been written and what's left make up the whole number.
     invariant buffer[..at] + leb128.encoding(rest)
       == (old buffer)[..start] + leb128.encoding(number)

@@ -80,11 +80,6 @@ spec fn is_stored(buffer: [u8], at: Int, pending: u64, count: Int) -> Bool {
 
 pub spec fn Writer.bits_in(self, buffer: [u8]) -> [Int] { bits_to(buffer, 8 * @at + @pending_bits) }
 
-pub proof fn writer_moves(writer: Writer, from: [u8], to: [u8]) {
-  require writer.is_in(from), writer.position() / 8 < from.size, from.is_prefix_of(to)
-  claim writer.is_in(to), writer.bits_in(to) == writer.bits_in(from)
-}
-
 proof fn field_is_stored(
   before: [u8],
   after: [u8],

@@ -94,11 +94,6 @@ proof fn key_has_own_place(sorted: [Int], keys: [Int], next: Int) {
   if sorted[place] != Int.max_value() { prove keys.has(sorted[place]), sorted[place] != keys[next] }
 }
 
-proof fn all_are_placed(sorted: [Int], keys: [Int]) {
-  require are_placed(sorted, keys, keys.size)
-  claim every i in 0..keys.size { sorted[i] != Int.max_value() }
-}
-
 spec fn are_leaves(leaves: [Int]) -> Bool {
   1 <= leaves.size <= table_size + 1
     and leaves[leaves.size - 1] == Int.max_value()

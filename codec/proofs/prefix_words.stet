@@ -94,9 +94,6 @@ proof fn slots_are_own(words: [Word], i: Int, j: Int) {
   if length == words[j].length {
     prove count_of_length(words[..i + 1], length) <= count_of_length(words[..j], length)
   } else {
-    prove first_slot(words, i) + slots_for(length)
-      <= slots_below(counts_by_length(words), length + 1)
-
     slots_rise(counts_by_length(words), length + 1, words[j].length)
   }
 }
