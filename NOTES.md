@@ -1,40 +1,36 @@
 # Notes
 
 ## Open questions about the spec
-- **Must packing time keep visitor spans apart too?** The spec speaks only of packed size. Short
-  visitor spans lie end to end while they're searched, so a span that guesses how the next one begins
-  costs a few hundred more instructions, and the guess can grow a byte at a time. Secrets aren't
-  searched. Packing each span alone would end that, but takes two to three times as long for spans of
-  8 to 30 bytes.
-- **Must a page of tiny spans pack nearly as fast as an unrestricted one?** Here it doesn't if its
-  visitor spans have only a few bytes each. Joining those that touch would help, but they may be from
-  different visitors, so that's left to the caller.
-- **Should `pack` refuse a page that can't fit in memory?** Here it has no limit and can't fail, so
-  such a page stops the program. A limit would give every caller a failure to handle.
-- **Should `unpack` notice all damage?** Here it leaves that to TLS, so a flipped bit can give another
-  page. A checksum would add a few bytes, and its value would depend on the secrets.
-- **Must a browser be able to unpack a page by itself?** The spec names no format, so this package
-  has its own, and the receiver calls `unpack`. DEFLATE would have to end a block at each secret and
-  send the template's code again after it.
-- **May public text copy from visitor text?** The spec doesn't say. Here it may not, since a visitor
-  could then change the template's packed size.
-- **Are prefix code statistics kept for each label, or for each span?** Here each visitor span has
-  its own. With one code for all of them, one visitor could probe another's text.
-- **May the report of the space given up depend on a secret?** It has to, since it measures the
-  compression that leaks. So it's a separate call, `measure`, and `pack` never works it out.
+None.
 
 ## Rules that must always hold
-1. Replacing a secret with any other of the same length never changes the packed length.
+These are for both formats, unless they name one.
+1. Replacing a secret with any other of the same length never changes the packed length. It changes
+   no byte but the secret's own, and in gzip the checksum's four.
 2. No copy reads from or runs into a secret.
 3. Visitor text copies only from public text or its own span, and public text only from public text.
-4. What one visitor span adds to the packed length depends only on that span and the public text.
-5. Every page unpacks exactly.
+4. In hush's own format, what one visitor span adds to the packed length depends only on that span
+   and the public text. In gzip it may also depend on the other spans' lengths, but never on what a
+   secret or another visitor span says.
+5. Every page unpacks exactly. Any standard gzip reader, however strict, gets back exactly the page.
 6. Damaged input never crashes `unpack`, or gets a page past the caller's size limit.
+7. No gzip is larger than its page by more than 25 bytes, plus 8 for each span, plus 1 for each 1,000
+   bytes of the page.
 
 ## Other rules
 - Public spans that touch count as one. Visitor spans that touch stay apart.
+- Each visitor span has its own prefix code statistics.
+- Packing time needn't keep visitor spans apart, and a page of tiny spans may be slow.
+- A page that's too large for memory isn't refused, and stops the program.
+- A report is a separate call, and may depend on a secret. Packing never works one out.
+- hush's own format has no checksum, and `unpack` doesn't read gzip.
 - `unpack` stops at the first problem. So a page whose block would pass `max_size` is `:too_large`,
   even if it's also damaged or cut short from there on.
 - An empty visitor or secret span still takes its place in the packed page.
-- A copy reaches back at most 65,535 bytes. So if a page has more public text than that, its visitor
-  spans copy only from the end of it.
+- In hush's own format, a copy reaches back at most 65,535 bytes. So if a page has more public text
+  than that, its visitor spans copy only from the end of it.
+- A gzip is one member, with no name, comment or time, so the same spans always give the same bytes.
+- In gzip, a copy reaches back at most 32,768 bytes of the whole page, counting every label.
+- In gzip, visitor text copies only from its own span, and a span of under 100 bytes is written as
+  plain bytes.
+- In gzip, a secret of over 65,535 bytes is written in pieces of that size, with five bytes between.
