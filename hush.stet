@@ -10,10 +10,12 @@ pub module
 
 part proofs/format, proofs/isolation, proofs/round_trip
 
+import crc
 import leb128
 import system
 import ./codec/blocks
 import ./codec/chains { Chains, no_dictionary }
+import ./codec/deflate/stored
 import ./codec/input { Input }
 import ./codec/proofs/format { Read, Rest, number_reads_back, read_number, read_text }
 import ./codec/varint
@@ -176,6 +178,34 @@ fn add_long_piece(bytes: [u8], edit page: List<u8>, at: Size) {
   page.truncate(at)
   page.extend(bytes)
   page.grow_by(spare_bytes, 0)
+}
+
+// It has no name, comment or time, and names no operating system.
+const gzip_header: [u8; 10] = [0x1f, 0x8b, 8, 0, 0, 0, 0, 0, 0, 0xff]
+
+// Packs the same page as standard gzip, which a browser can open. Send it with `Content-Encoding:
+// gzip`, and with `Cache-Control: no-transform` so that no proxy compresses it afresh.
+pub fn pack_gzip(spans: [Span]) -> List<u8> {
+  var gzip = copy gzip_header[..]
+  for span in spans {
+    gzip.push(0)
+    stored.add(span.bytes, edit gzip)
+  }
+
+  gzip.extend([3, 0])  // The last block is empty.
+  gzip.extend(gzip_trailer(spans))
+  gzip
+}
+
+// The page's checksum, and its size modulo 2^32.
+fn gzip_trailer(spans: [Span]) -> List<u8> {
+  var checksum = u32(0), size = u32(0)
+  for span in spans {
+    checksum = crc.crc32(checksum, span.bytes)
+    size = size +% u32.wrap(span.bytes.size)
+  }
+
+  concat([checksum.le_bytes(), size.le_bytes()])
 }
 
 pub data Report { page_size: Size, packed_size: Size, unrestricted_size: Size }

@@ -1,0 +1,64 @@
+// Checks the rules in NOTES.md on one page's gzip, of any size, from outside the package.
+
+import gzip
+import hush { Span }
+import ./gzip_reader
+
+pub type Broken =
+  | unreadable
+  | other_page
+  | too_large
+  | coded_secret
+  | forbidden_source
+  | secret_shows
+
+// Returns the gzip, once two readers have got the page back and each byte has been traced.
+pub fn checked(spans: [Span]) -> List<u8> fails Broken {
+  gzipped = hush.pack_gzip(spans)
+  page = gzip_reader.read(gzipped) else fail :unreadable
+  if page.bytes != spans.flat_map(span => copy span.bytes) { fail :other_page }
+  if (gzip.decompress(gzipped) catch _ { fail :unreadable }) != page.bytes { fail :other_page }
+  if gzipped.size > max_size(spans) { fail :too_large }
+
+  var owners = List<Int>(), secret_places = List<Int>()
+  for number, span in spans { owners.grow_by(span.bytes.size, number) }
+  for at, origin in page.origins {
+    if spans[owners[at]].label == :secret {
+      :plain(place) = origin else fail :coded_secret
+      secret_places.push(place)
+    } else if origin is :copied(source) {
+      if spans[owners[source]].label != :public and owners[source] != owners[at] {
+        fail :forbidden_source
+      }
+    }
+  }
+
+  check_other_secrets(spans, page.bytes, gzipped, secret_places)
+  gzipped
+}
+
+pub fn max_size(spans: [Span]) -> Int {
+  page_size = spans.sum(span => span.bytes.size)
+  page_size + 25 + 8 * spans.size + page_size / 1000
+}
+
+// Each secret is replaced with the page's first bytes, which would compress well if anything could
+// copy them. Only its own bytes and the checksum may change.
+fn check_other_secrets(spans: [Span], page: [u8], gzipped: [u8], secret_places: [Int])
+    fails Broken {
+  other = spans.map(span => {
+    if span.label == :secret { hush.secret(page[..span.bytes.size]) } else { span }
+  })
+
+  var expected = copy gzipped
+  secrets = other.filter(span => span.label == :secret).flat_map(span => copy span.bytes)
+  for i, place in secret_places { expected[place] = secrets[i] }
+
+  found = hush.pack_gzip(other)
+  checksum_at = expected.size - 8
+  if found.size != expected.size
+      or found[..checksum_at] != expected[..checksum_at]
+      or found[checksum_at + 4..] != expected[checksum_at + 4..] {
+    fail :secret_shows
+  }
+}
