@@ -15,7 +15,9 @@ import leb128
 import system
 import ./codec/blocks
 import ./codec/chains { Chains, no_dictionary }
+import ./codec/deflate/outline
 import ./codec/deflate/stored
+import ./codec/deflate/stream { Stream }
 import ./codec/input { Input }
 import ./codec/proofs/format { Read, Rest, number_reads_back, read_number, read_text }
 import ./codec/varint
@@ -186,15 +188,23 @@ const gzip_header: [u8; 10] = [0x1f, 0x8b, 8, 0, 0, 0, 0, 0, 0, 0xff]
 // Packs the same page as standard gzip, which a browser can open. Send it with `Content-Encoding:
 // gzip`, and with `Cache-Control: no-transform` so that no proxy compresses it afresh.
 pub fn pack_gzip(spans: [Span]) -> List<u8> {
-  var gzip = copy gzip_header[..]
-  for span in spans {
-    gzip.push(0)
-    stored.add(span.bytes, edit gzip)
+  template = stream.compress(outline_of(spans))
+
+  var gzip = copy gzip_header[..], template_at = 0
+  for i, span in spans {
+    gzip.extend(template.bytes[template_at..template.ends[i]])
+    template_at = template.ends[i]
+    if span.label != :public { stored.add(span.bytes, edit gzip) }
   }
 
-  gzip.extend([3, 0])  // The last block is empty.
+  gzip.extend(template.bytes[template_at..])
   gzip.extend(gzip_trailer(spans))
   gzip
+}
+
+// All that gzip's compressor is told about a page: its public text, and the other spans' lengths.
+fn outline_of(spans: [Span]) -> List<outline.Piece> {
+  spans.map(span => if span.label == :public { :text(span.bytes) } else { :hole(span.bytes.size) })
 }
 
 // The page's checksum, and its size modulo 2^32.

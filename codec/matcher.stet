@@ -600,7 +600,7 @@ inline fn Candidate.keep_longer(edit self, length: Int, distance: Int) {
   @length = max(length, @length)
 }
 
-inline fn common_length(earlier: [u8], source: Int, text: [u8], at: Int, limit: Int) -> Int {
+pub inline fn common_length(earlier: [u8], source: Int, text: [u8], at: Int, limit: Int) -> Int {
   proved require limit >= 0,
     0 <= source <= earlier.size - limit - vector_size,
     0 <= at <= text.size - limit - vector_size

@@ -2,6 +2,7 @@
 
 import hush { Label, Span, public, secret, visitor }
 import random
+import ./gzip_reader
 import ./gzip_rules { checked }
 
 fn noise(size: Size) -> List<u8> {
@@ -51,6 +52,58 @@ test "a long secret is as long whether it's zeros or noise" {
 test "noise of any label reads back at the edges of a block" {
   size = each(32_768, 65_535) + each(-1, 0, 1)
   expect checked([Span { label: each(Label.all), bytes: noise(size) }]) succeeds
+}
+
+// Each row is a public cell, a visitor's memo, another cell, a secret amount and the row's end.
+fn statement(rows: [(Text, Text)]) -> List<Span> {
+  rows.flat_map(row => [
+    public(`<tr class="transaction"><td class="transaction-memo">`),
+    visitor(row.0),
+    public(`</td><td class="transaction-amount">`),
+    secret(row.1),
+    public("</td></tr>\n"),
+  ])
+}
+
+fn invoices() -> List<(Text, Text)> { List.filled_by(1000, i => ("Invoice {i}", "{i}.00")) }
+
+test "a statement's rows shrink between their secrets" {
+  rows = invoices()
+  spans = statement(rows)
+  expect spans.sum(span => span.bytes.size) == 116_780
+  expect checked(spans).size <= 45_000
+}
+
+test "a run of one letter shrinks a hundredfold" {
+  expect checked([public("a".repeat(1_000_000))]).size <= 10_000
+}
+
+test "noise that repeats further back than gzip can copy hardly grows" {
+  expect checked([public(noise(40_000) + noise(40_000))]).size <= 80_113
+}
+
+test "a copy reaches back 32,768 bytes and no further, through spans of any label" {
+  phrase = "Your monthly statement is ready to download"
+  distance = each(32_767, 32_768, 32_769, 65_536, 70_000)
+  between = Span { label: each(Label.all), bytes: "-".repeat(distance - phrase.size) }
+  page =
+    gzip_reader.read(checked([public(phrase), between, public(phrase)])) else panic("it's read")
+  expect (page.origins[distance + 20] == :copied(20)) == (distance <= 32_768)
+}
+
+test "a copy of each length reads back" {
+  bytes = noise(300)
+  for size in 0..bytes.size {
+    expect checked([public(bytes), secret("42"), public(bytes[..size])]).size
+      <= checked([public(bytes), secret("42")]).size + 10
+  }
+}
+
+test "public text never copies a hole, even if it has the bytes that stand for one" {
+  filler = List.filled(each(1, 4, 20, 300), each(u8(0), u8(0xff)))
+  hole = Span { label: each(Label.secret, Label.visitor), bytes: filler }
+  spans = [public("<td class=a>"), hole, public("</td></tr>")]
+  expect checked(spans + [public(spans.flat_map(span => copy span.bytes))]) succeeds
 }
 
 data Piece { label: Label, bytes: List<u8> }

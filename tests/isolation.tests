@@ -1,6 +1,7 @@
 // Checks the rules in NOTES.md from outside the package, on the bytes that it writes.
 
 import hush { Label, Span }
+import ./gzip_rules
 import ./plain_reader
 import ./rules
 
@@ -54,6 +55,11 @@ test "other secrets of the same lengths change no byte but their own" (pieces: P
 test "copies never touch a secret, and read only public text or their own span" (pieces: Pieces) {
   page = spelled(pieces)
   expect rules.check_copies(spans_of(page)) succeeds
+}
+
+test "a gzip keeps those rules too" (pieces: Pieces) {
+  page = spelled(pieces)
+  expect gzip_rules.checked(spans_of(page)) succeeds
 }
 
 test "what a visitor span costs doesn't depend on the secrets or the other visitor spans" (

@@ -3,7 +3,10 @@
 // A stored block opens with three zero bits, and then pads to a whole byte. Those share a byte with
 // the block before, so the caller writes the first block's opening.
 
-pub const max_size = 65_535
+const max_size = 65_535
+
+// What a block takes besides its bytes: the opening, and its size twice.
+pub const overhead = 5
 
 // Appends the rest of a block that's been opened, and as many more as the bytes need.
 pub fn add(bytes: [u8], edit output: List<u8>) {

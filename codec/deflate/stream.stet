@@ -1,0 +1,64 @@
+// Writes a DEFLATE stream (RFC 1951) with a gap for each hole, which the caller fills.
+//
+// At each gap a stored block has just been opened, and after it the next block starts on a whole
+// byte. So what's put in one gap moves no bit of the rest.
+
+import cursor/low_bits { Writer }
+import ./codes { Field, Token }
+import ./outline { Outline, Piece }
+import ./stored
+
+// Each block has its own code, and fits in one stored block if that's shorter.
+const block_size = 1 << 15
+
+// `ends` has a place in the bytes for each piece, and a hole's is its gap.
+pub data Stream { bytes: List<u8>, ends: List<Size> }
+
+// An empty block in the fixed code, which is marked as the last.
+const last_block = Field { value: 0b011, width: 10 }
+
+// Texts that touch count as one, and any text may copy from those before it.
+pub fn compress(pieces: [Piece]) -> Stream {
+  var page = Outline(pieces), blocks = Blocks {}, ends = List<Size>(), start = 0, end = 0
+  ends.reserve_exact(pieces.size)
+  for piece in pieces {
+    if piece is :hole(_) {
+      blocks.add_text(edit page, start, end)
+      blocks.open_stored()
+      start = end + piece.room()
+    }
+
+    end += piece.room()
+    ends.push(blocks.writer.out.size)
+  }
+
+  blocks.add_text(edit page, start, end)
+  blocks.writer.put(last_block.value, last_block.width)
+  Stream { bytes: blocks.writer.finish(), ends }
+}
+
+// The blocks so far, and room for the work on the next.
+type Blocks { writer: Writer = Writer(), tokens: List<Token> = [], fields: List<Field> = [] }
+
+fn Blocks.add_text(edit self, edit page: Outline, start: Size, end: Size) {
+  for at in start..end by block_size { @add_block(edit page, at, min(at + block_size, end)) }
+}
+
+// Writes a coded block, or a stored one if that's shorter.
+fn Blocks.add_block(edit self, edit page: Outline, start: Size, end: Size) {
+  page.search(start, end, edit @tokens)
+  codes.spell_block(@tokens, edit @fields)
+  if @fields.sum(field => Int(field.width)) <= 8 * (end - start + stored.overhead) {
+    for field in @fields { @writer.put(field.value, field.width) }
+  } else {
+    @open_stored()
+    var bytes = replace(edit @writer, Writer()).finish()
+    stored.add(page.bytes(start, end), edit bytes)
+    @writer = Writer.append_to(bytes)
+  }
+}
+
+fn Blocks.open_stored(edit self) {
+  @writer.put(0, 3)
+  @writer.align()
+}
