@@ -133,7 +133,7 @@ simd fn own_code(counts: Counts) -> OwnCode? {
   OwnCode { words, description, writer }
 }
 
-inline fn words_in_use(counts: Counts) -> List<Word> {
+pub inline fn words_in_use(counts: Counts) -> List<Word> {
   claim never panics
   claim terminates
   claim symbols.are_in_order(result),

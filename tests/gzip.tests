@@ -1,7 +1,9 @@
 // Checks `pack_gzip` from outside the package.
 
+import gzip
 import hush { Label, Span, public, secret, visitor }
 import random
+import ../bench/pages
 import ./gzip_reader
 import ./gzip_rules { checked }
 
@@ -104,6 +106,16 @@ test "public text never copies a hole, even if it has the bytes that stand for o
   hole = Span { label: each(Label.secret, Label.visitor), bytes: filler }
   spans = [public("<td class=a>"), hole, public("</td></tr>")]
   expect checked(spans + [public(spans.flat_map(span => copy span.bytes))]) succeeds
+}
+
+test "a help page comes within 15% of ordinary gzip" {
+  page = pages.make(:help, each(2000, 20_000, 100_000), 1)
+  expect 100 * checked(page.spans()).size <= 115 * gzip.compress(page.bytes).size
+}
+
+test "a long text that comes again out of reach still comes within 15% of ordinary gzip" {
+  text = pages.make(:help, 40_000, 1).bytes
+  expect 100 * checked([public(text + text)]).size <= 115 * gzip.compress(text + text).size
 }
 
 data Piece { label: Label, bytes: List<u8> }

@@ -3,8 +3,10 @@
 // Its symbols are laid out as those of hush's own format are, and its distances have the same
 // buckets.
 
+import ../encoder
 import ../prefix_code { Length, Word }
 import ../symbols { first_distance }
+import ../tokens { Counts }
 
 pub const max_length = 258
 pub const max_distance = 1 << 15
@@ -82,23 +84,123 @@ fn code_of(take words: List<Word>) -> Code {
 
 // A block opens with a bit that says whether it's the last, and two that say how it's written.
 const fixed_opening = Field { value: 0b010, width: 3 }
+const own_opening = Field { value: 0b100, width: 3 }
 
-// Replaces the fields with those of a whole block, which isn't the last.
-pub fn spell_block(tokens: [Token], edit fields: List<Field>) {
+// Describing a code takes some 30 bytes, which fewer tokens than this don't win back.
+const min_own_tokens = 64
+
+// Replaces the fields with those of a whole block, which isn't the last. It gets a code that's made
+// from its own statistics alone, if that beats the fixed one.
+pub fn spell_block(block: [Token], edit fields: List<Field>) {
   fields.clear()
-  fields.push(fixed_opening)
-  spell_tokens(tokens, fixed_code, edit fields)
-}
-
-fn spell_tokens(tokens: [Token], code: Code, edit fields: List<Field>) {
-  for token in tokens { fields.push(spelled(token, code)) }
-  fields.push(spelled(Token { symbol: end_of_block }, code))
-}
-
-inline fn spelled(token: Token, code: Code) -> Field {
-  word = code[token.symbol]
-  Field {
-    value: word.bits | (u32(token.offset) << word.length),
-    width: word.length + offset_widths[token.symbol],
+  if block.size >= min_own_tokens {
+    counts = counts_of(block)
+    words = words_for(counts)
+    describe(words, edit fields)
+    saved = words.sum(
+      word => Int(counts[word.symbol]) * (Int(fixed_code[word.symbol].length) - word.length)
+    )
+    if saved > width_of(fields) { return spell_tokens(block, code_of(words), edit fields) }
+    fields.clear()
   }
+
+  fields.push(fixed_opening)
+  spell_tokens(block, fixed_code, edit fields)
+}
+
+pub fn width_of(fields: [Field]) -> Int { fields.sum(field => Int(field.width)) }
+
+fn counts_of(block: [Token]) -> Counts {
+  var counts: Counts = [0; 512]
+  for token in block { counts[token.symbol] += 1 }
+  counts[end_of_block] = 1
+
+  // Some readers refuse a code that leaves a word unused, so the distances need two words at least.
+  if counts[first_distance..symbols.count].count(count => count > 0) < 2 {
+    counts[first_distance] += 1
+    counts[first_distance + 1] += 1
+  }
+
+  counts
+}
+
+simd fn words_for(counts: Counts) -> List<Word> {
+  var words = encoder.words_in_use(counts)
+  split = symbols.first_code_size(words)
+  prefix_code.choose_lengths(edit words[..split], counts)
+  prefix_code.choose_lengths(edit words[split..], counts)
+  words
+}
+
+// The words' lengths are written in a third code. Making one for each block would save only a few
+// bytes, so this one suits text, and leaves no word unused.
+const short_gap = 17
+const long_gap = 18
+
+table length_word_length(symbol: Int) -> Length {
+  0 or 5..=8         => 3
+  3 or 4 or 9 or 17  => 4
+  10 or 18           => 5
+  1 or 2 or 11 or 12 => 6
+  else               => 0
+}
+
+const length_code = code_of(
+  List
+    .filled_by(long_gap + 1, symbol => Word {
+      symbol: u16(symbol),
+      length: length_word_length(symbol),
+    })
+    .filter(word => word.length > 0)
+)
+
+// The order in which a block gives that code's own lengths.
+const length_order: [u8; 18] = [16, 17, 18, 0, 8, 7, 9, 6, 10, 5, 11, 4, 12, 3, 13, 2, 14, 1]
+
+// Adds the fields that open a block with its own code.
+fn describe(words: [Word], edit fields: List<Field>) {
+  split = symbols.first_code_size(words)
+  fields.push(own_opening)
+  fields.push(Field { value: words[split - 1].symbol - end_of_block, width: 5 })
+  fields.push(Field { value: words[words.size - 1].symbol - first_distance, width: 5 })
+  fields.push(Field { value: length_order.size - 4, width: 4 })
+  for symbol in length_order {
+    fields.push(Field { value: length_code[symbol].length, width: 3 })
+  }
+
+  var next = 0
+  for i, word in words {
+    if i == split { next = first_distance }
+    describe_gap(word.symbol - next, edit fields)
+    fields.push(field_for(length_code[word.length], 0, 0))
+    next = word.symbol + 1
+  }
+}
+
+// Adds the fields for a run of symbols that have no word.
+inline fn describe_gap(size: Int, edit fields: List<Field>) {
+  var gap = size
+  while gap >= 11 {
+    count = min(gap, 138)
+    fields.push(field_for(length_code[long_gap], u16(count - 11), 7))
+    gap -= count
+  }
+
+  if gap >= 3 {
+    fields.push(field_for(length_code[short_gap], u16(gap - 3), 3))
+  } else {
+    for _ in 0..gap { fields.push(field_for(length_code[0], 0, 0)) }
+  }
+}
+
+fn spell_tokens(block: [Token], code: Code, edit fields: List<Field>) {
+  for token in block {
+    fields.push(field_for(code[token.symbol], token.offset, offset_widths[token.symbol]))
+  }
+
+  fields.push(field_for(code[end_of_block], 0, 0))
+}
+
+inline fn field_for(word: Word, offset: u16, offset_width: OffsetWidth) -> Field {
+  Field { value: word.bits | (u32(offset) << word.length), width: word.length + offset_width }
 }

@@ -48,7 +48,7 @@ fn Blocks.add_text(edit self, edit page: Outline, start: Size, end: Size) {
 fn Blocks.add_block(edit self, edit page: Outline, start: Size, end: Size) {
   page.search(start, end, edit @tokens)
   codes.spell_block(@tokens, edit @fields)
-  if @fields.sum(field => Int(field.width)) <= 8 * (end - start + stored.overhead) {
+  if codes.width_of(@fields) <= 8 * (end - start + stored.overhead) {
     for field in @fields { @writer.put(field.value, field.width) }
   } else {
     @open_stored()
