@@ -194,7 +194,11 @@ pub fn pack_gzip(spans: [Span]) -> List<u8> {
   for i, span in spans {
     gzip.extend(template.bytes[template_at..template.ends[i]])
     template_at = template.ends[i]
-    if span.label != :public { stored.add(span.bytes, edit gzip) }
+    match span.label {
+      :public => {}
+      :visitor => gzip.extend(stream.compress_alone(span.bytes))
+      :secret => stored.add(span.bytes, edit gzip)
+    }
   }
 
   gzip.extend(template.bytes[template_at..])

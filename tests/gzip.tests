@@ -1,5 +1,6 @@
 // Checks `pack_gzip` from outside the package.
 
+import codec
 import gzip
 import hush { Label, Span, public, secret, visitor }
 import random
@@ -77,7 +78,32 @@ test "a statement's rows shrink between their secrets" {
 }
 
 test "a run of one letter shrinks a hundredfold" {
-  expect checked([public("a".repeat(1_000_000))]).size <= 10_000
+  label = each(Label.public, Label.visitor)
+  expect checked([Span { label, bytes: "a".repeat(1_000_000) }]).size <= 10_000
+}
+
+test "a visitor's hex digits shrink by their own statistics" {
+  expect checked([visitor(codec.hex(noise(1000)))]).size <= 1300
+}
+
+const notice = "Your card ending in the digits below was used abroad. "
+
+// How many bytes the second visitor saves by quoting the public text.
+fn saved_by_quoting(quote: Str, letters: Size) -> Int {
+  first = "x".repeat(letters)
+  before: List<Span> = [public(quote), visitor(first), public("<hr>")]
+  checked(before + [visitor(noise(quote.size))]).size - checked(before + [visitor(quote)]).size
+}
+
+test "one visitor's length doesn't show whether another quotes the public text" {
+  quote = each(notice, notice.repeat(3))
+  letters = each(1, 2, 3, 100, 1000, 32_000, 33_000, 70_000)
+  expect saved_by_quoting(quote, letters) == saved_by_quoting(quote, 0)
+}
+
+test "visitor spans that touch stay apart" {
+  text = noise(500)
+  expect checked([visitor(text), visitor(text)]).size > 2 * text.size
 }
 
 test "noise that repeats further back than gzip can copy hardly grows" {

@@ -87,6 +87,33 @@ fn visitor_cost(pieces: [Piece], place: Int, phrases: Phrases) -> Int {
   packed(spelled(page)).size - empty_size
 }
 
+test "what a visitor span costs in a gzip depends on only the lengths of the other holes" (
+  pieces: Pieces,
+  place: u8,
+  guess: Phrases,
+  others: Phrase,
+) {
+  page = spelled(pieces)
+  var changed = copy page
+  for edit span in changed {
+    if span.label == :public { continue }
+    for i, edit byte in span.bytes { byte = others.text[i % others.text.size] }
+  }
+
+  at = Int(place) % (page.size + 1)
+  expect gzip_cost(changed, at, guess) == gzip_cost(page, at, guess)
+}
+
+// How much longer the gzip is with these phrases at `place` than with an empty span there.
+fn gzip_cost(page: [OwnedSpan], place: Int, phrases: Phrases) -> Int {
+  text = concat(phrases.map(phrase => phrase.text.bytes))
+  var spans = spans_of(page)
+  spans.insert(place, hush.visitor(""))
+  empty_size = hush.pack_gzip(spans).size
+  spans[place] = hush.visitor(text)
+  hush.pack_gzip(spans).size - empty_size
+}
+
 test "unpack and the plain reader agree on damaged pages" (pieces: Pieces, place: u16, flip: u8) {
   var bytes = packed(spelled(pieces))
   bytes[place % bytes.size] ^= flip

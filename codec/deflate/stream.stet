@@ -37,6 +37,27 @@ pub fn compress(pieces: [Piece]) -> Stream {
   Stream { bytes: blocks.writer.finish(), ends }
 }
 
+// A shorter text than this seldom wins back its code and the stored blocks on either side.
+const min_alone_size = 100
+
+// Returns what fills a gap with a text, compressed if that's shorter. This can see nothing else of
+// the page. A copy from the template would cost more or less as other holes moved it further away,
+// which would show whether the text has one.
+pub fn compress_alone(text: [u8]) -> List<u8> {
+  var filling = List<u8>()
+  if text.size >= min_alone_size {
+    alone = compress([:text(text), :hole(0)])
+    stored.add([], edit filling)
+    filling.extend(alone.bytes[..alone.ends[1]])
+    stored.add([], edit filling)
+    if filling.size < text.size { return filling }
+    filling.clear()
+  }
+
+  stored.add(text, edit filling)
+  filling
+}
+
 // The blocks so far, and room for the work on the next.
 type Blocks { writer: Writer = Writer(), tokens: List<Token> = [], fields: List<Field> = [] }
 
