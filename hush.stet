@@ -232,13 +232,18 @@ pub fn Report.given_up(self) -> Int { @packed_size - @unrestricted_size }
 //
 // The unrestricted size depends on the secrets' contents, and is just what an attacker wants to
 // see. So measure sample pages, or guard a report as you would the page's secrets.
-pub fn measure(spans: [Span]) -> Report {
+pub fn measure(spans: [Span]) -> Report { report_for(spans, pack) }
+
+// The same report about `pack_gzip`, which is just as private.
+pub fn measure_gzip(spans: [Span]) -> Report { report_for(spans, pack_gzip) }
+
+fn report_for(spans: [Span], packed: fn([Span]) -> List<u8>) -> Report {
   var page = List<u8>()
   for span in spans { page.extend(span.bytes) }
   Report {
     page_size: page.size,
-    packed_size: pack(spans).size,
-    unrestricted_size: pack([public(page)]).size,
+    packed_size: packed(spans).size,
+    unrestricted_size: packed([public(page)]).size,
   }
 }
 

@@ -77,6 +77,18 @@ test "a statement's rows shrink between their secrets" {
   expect checked(spans).size <= 45_000
 }
 
+test "a report compares the gzip with that of the same bytes as one public span" {
+  rows = invoices()
+  spans = statement(rows)
+  labeled = checked(spans).size
+  unrestricted = checked([public(spans.flat_map(span => copy span.bytes))]).size
+
+  report = hush.measure_gzip(spans)
+  expect report
+    == hush.Report { page_size: 116_780, packed_size: labeled, unrestricted_size: unrestricted }
+  expect report.given_up() == labeled - unrestricted
+}
+
 test "a run of one letter shrinks a hundredfold" {
   label = each(Label.public, Label.visitor)
   expect checked([Span { label, bytes: "a".repeat(1_000_000) }]).size <= 10_000
