@@ -1,13 +1,19 @@
 // Runs pages far larger than a bank's through a built program.
 
+import gzip
 import hush { Label, Span }
 import random
 import ../bench/pages { Kind }
+import ../tests/gzip_rules
 
 fn check_round_trip(name: Str, spans: [Span], page: [u8]) {
   packed = hush.pack(spans)
   if hush.unpack(packed, page.size) != page { panic("{name} didn't unpack exactly") }
   Console.print("{name}: {page.size} bytes in {spans.size} spans packed into {packed.size}")
+
+  gzipped = hush.pack_gzip(spans)
+  if gzip.decompress(gzipped) != page { panic("{name}'s gzip didn't read back exactly") }
+  if gzipped.size > gzip_rules.max_size(spans) { panic("{name}'s gzip is too large") }
 }
 
 fn check_other_secrets(spans: [Span], noise: [u8]) {
@@ -16,6 +22,9 @@ fn check_other_secrets(spans: [Span], noise: [u8]) {
   })
 
   if hush.pack(other).size != hush.pack(spans).size { panic("a secret changed the packed length") }
+  if hush.pack_gzip(other).size != hush.pack_gzip(spans).size {
+    panic("a secret changed the gzip's length")
+  }
 }
 
 fn main() {

@@ -11,6 +11,7 @@ pub type Broken =
   | coded_secret
   | forbidden_source
   | secret_shows
+  | shared_cost
 
 // Returns the gzip, once two readers have got the page back and each byte has been traced.
 pub fn checked(spans: [Span]) -> List<u8> fails Broken {
@@ -61,4 +62,22 @@ fn check_other_secrets(spans: [Span], page: [u8], gzipped: [u8], secret_places: 
       or found[checksum_at + 4..] != expected[checksum_at + 4..] {
     fail :secret_shows
   }
+}
+
+// What emptying a visitor span saves has to stay the same when every other hole says something
+// else.
+pub fn check_cost(spans: [Span], place: Size) fails Broken {
+  page = spans.flat_map(span => copy span.bytes)
+  var other = spans.map(span => {
+    if span.label == :public { span } else { Span { ..span, bytes: page[..span.bytes.size] } }
+  })
+
+  other[place] = spans[place]
+  if cost_of(spans, place) != cost_of(other, place) { fail :shared_cost }
+}
+
+fn cost_of(spans: [Span], place: Size) -> Int {
+  var emptied = copy spans
+  emptied[place] = hush.visitor("")
+  hush.pack_gzip(spans).size - hush.pack_gzip(emptied).size
 }

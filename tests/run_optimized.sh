@@ -6,7 +6,7 @@ set -eu
 builds=$(mktemp -d)
 trap 'rm -r "$builds"' EXIT
 
-for name in many_pages large_pages; do
+for name in many_pages large_pages gzip_at_scale; do
   stet build "test/$name.stet" "$@" -o "$builds/$name"
   "$builds/$name"
 done
