@@ -188,6 +188,10 @@ const gzip_header: [u8; 10] = [0x1f, 0x8b, 8, 0, 0, 0, 0, 0, 0, 0xff]
 // Packs the same page as standard gzip, which a browser can open. Send it with `Content-Encoding:
 // gzip`, and with `Cache-Control: no-transform` so that no proxy compresses it afresh.
 pub fn pack_gzip(spans: [Span]) -> List<u8> {
+  claim never panics except [page_size_of]
+  claim terminates
+
+  page_size = page_size_of(spans)
   template = stream.compress(outline_of(spans))
 
   var gzip = copy gzip_header[..], template_at = 0
@@ -202,24 +206,30 @@ pub fn pack_gzip(spans: [Span]) -> List<u8> {
   }
 
   gzip.extend(template.bytes[template_at..])
-  gzip.extend(gzip_trailer(spans))
+  gzip.extend(gzip_trailer(spans, page_size))
   gzip
+}
+
+fn page_size_of(spans: [Span]) -> Size {
+  claim result == spans.sum(span => span.bytes.size)
+
+  var size = 0
+  for span in spans { size += span.bytes.size }
+  size
 }
 
 // All that gzip's compressor is told about a page: its public text, and the other spans' lengths.
 fn outline_of(spans: [Span]) -> List<outline.Piece> {
+  claim result.size == spans.size, outline.room_for(result) <= spans.sum(span => span.bytes.size)
+
   spans.map(span => if span.label == :public { :text(span.bytes) } else { :hole(span.bytes.size) })
 }
 
 // The page's checksum, and its size modulo 2^32.
-fn gzip_trailer(spans: [Span]) -> List<u8> {
-  var checksum = u32(0), size = u32(0)
-  for span in spans {
-    checksum = crc.crc32(checksum, span.bytes)
-    size = size +% u32.wrap(span.bytes.size)
-  }
-
-  concat([checksum.le_bytes(), size.le_bytes()])
+fn gzip_trailer(spans: [Span], page_size: Size) -> List<u8> {
+  var checksum = u32(0)
+  for span in spans { checksum = crc.crc32(checksum, span.bytes) }
+  concat([checksum.le_bytes(), u32.wrap(page_size).le_bytes()])
 }
 
 pub data Report { page_size: Size, packed_size: Size, unrestricted_size: Size }

@@ -5,6 +5,7 @@
 
 import ../encoder
 import ../prefix_code { Length, Word }
+import ../proofs/format
 import ../symbols { first_distance }
 import ../tokens { Counts }
 
@@ -65,7 +66,7 @@ type Code = [Word; symbols.count]
 const fixed_code = code_of(List.filled_by(symbols.count, symbol => Word {
   symbol: u16(symbol),
   length: fixed_length(symbol),
-}))
+})) else panic("the fixed code isn't a prefix code")
 
 table fixed_length(symbol: Int) -> Length {
   0..=143   => 8
@@ -75,8 +76,20 @@ table fixed_length(symbol: Int) -> Length {
   else      => 5
 }
 
-fn code_of(take words: List<Word>) -> Code {
-  if not symbols.number_words(edit words) { panic("the lengths aren't a prefix code's") }
+spec fn can_be_numbered(words: [Word]) -> Bool {
+  symbols.are_in_order(words)
+    and prefix_code.have_lengths(words)
+    and prefix_code.is_prefix_code(format.code_of(words).first)
+    and prefix_code.is_prefix_code(format.code_of(words).second)
+}
+
+fn code_of(take words: List<Word>) -> Code? {
+  proved require prefix_code.have_lengths(words), symbols.are_in_order(words)
+  claim never panics
+  claim terminates
+  claim if can_be_numbered(old words) { result is not none }
+
+  if not symbols.number_words(edit words) { return none }
   var code = [Word { symbol: 0, length: 0 }; symbols.count]
   for word in words { code[word.symbol] = word }
   code
@@ -92,6 +105,10 @@ const min_own_tokens = 64
 // Replaces the fields with those of a whole block, which isn't the last. It gets a code that's made
 // from its own statistics alone, if that beats the fixed one.
 pub fn spell_block(block: [Token], edit fields: List<Field>) {
+  proved require block.size < 1 << 20
+  claim never panics
+  claim terminates
+
   fields.clear()
   if block.size >= min_own_tokens {
     counts = counts_of(block)
@@ -100,7 +117,11 @@ pub fn spell_block(block: [Token], edit fields: List<Field>) {
     saved = words.sum(
       word => Int(counts[word.symbol]) * (Int(fixed_code[word.symbol].length) - word.length)
     )
-    if saved > width_of(fields) { return spell_tokens(block, code_of(words), edit fields) }
+    if saved > width_of(fields) {
+      code = code_of(words) else panic("the lengths aren't a prefix code's")
+      return spell_tokens(block, code, edit fields)
+    }
+
     fields.clear()
   }
 
@@ -111,6 +132,10 @@ pub fn spell_block(block: [Token], edit fields: List<Field>) {
 pub fn width_of(fields: [Field]) -> Int { fields.sum(field => Int(field.width)) }
 
 fn counts_of(block: [Token]) -> Counts {
+  proved require block.size < 1 << 20
+  claim never panics
+  claim result[end_of_block] > 0, any symbol in first_distance..symbols.count { result[symbol] > 0 }
+
   var counts: Counts = [0; 512]
   for token in block { counts[token.symbol] += 1 }
   counts[end_of_block] = 1
@@ -125,10 +150,20 @@ fn counts_of(block: [Token]) -> Counts {
 }
 
 simd fn words_for(counts: Counts) -> List<Word> {
+  claim never panics
+  claim terminates
+  claim can_be_numbered(result), result.size <= symbols.count
+  claim every symbol in 0..symbols.count {
+    counts[symbol] == 0 or any word in result { word.symbol == symbol }
+  }
+
   var words = encoder.words_in_use(counts)
+  spec in_use = words
   split = symbols.first_code_size(words)
   prefix_code.choose_lengths(edit words[..split], counts)
   prefix_code.choose_lengths(edit words[split..], counts)
+  prove words.size == in_use.size, every i, word in words { word.symbol == in_use[i].symbol }
+  proof symbols.split_gives_code(words, split)
   words
 }
 
@@ -152,13 +187,19 @@ const length_code = code_of(
       length: length_word_length(symbol),
     })
     .filter(word => word.length > 0)
-)
+) else panic("the lengths' code isn't a prefix code")
 
 // The order in which a block gives that code's own lengths.
 const length_order: [u8; 18] = [16, 17, 18, 0, 8, 7, 9, 6, 10, 5, 11, 4, 12, 3, 13, 2, 14, 1]
 
 // Adds the fields that open a block with its own code.
 fn describe(words: [Word], edit fields: List<Field>) {
+  proved require symbols.are_in_order(words)
+  proved require any word in words { word.symbol == end_of_block }
+  proved require any word in words { word.symbol >= first_distance }
+  claim never panics
+  claim terminates
+
   split = symbols.first_code_size(words)
   fields.push(own_opening)
   fields.push(Field { value: words[split - 1].symbol - end_of_block, width: 5 })

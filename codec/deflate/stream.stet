@@ -14,14 +14,27 @@ const block_size = 1 << 15
 // `ends` has a place in the bytes for each piece, and a hole's is its gap.
 pub data Stream { bytes: List<u8>, ends: List<Size> }
 
+pub spec fn are_places(ends: [Size], size: Int) -> Bool {
+  every i, end in ends { end <= size and (i == 0 or ends[i - 1] <= end) }
+}
+
 // An empty block in the fixed code, which is marked as the last.
 const last_block = Field { value: 0b011, width: 10 }
 
 // Texts that touch count as one, and any text may copy from those before it.
 pub fn compress(pieces: [Piece]) -> Stream {
+  proved require outline.room_for(pieces) <= outline.max_size
+  claim never panics
+  claim terminates
+  claim result.ends.size == pieces.size, are_places(result.ends, result.bytes.size)
+
   var page = Outline(pieces), blocks = Blocks {}, ends = List<Size>(), start = 0, end = 0
   ends.reserve_exact(pieces.size)
-  for piece in pieces {
+  for i, piece in pieces {
+    invariant 0 <= start <= end, end == outline.room_for(pieces[..i])
+    invariant page.is_valid(start), page.size() == outline.room_for(pieces)
+    invariant ends.size == i, are_places(ends, blocks.writer.out.size)
+
     if piece is :hole(_) {
       blocks.add_text(edit page, start, end)
       blocks.open_stored()
@@ -44,6 +57,10 @@ const min_alone_size = 100
 // the page. A copy from the template would cost more or less as other holes moved it further away,
 // which would show whether the text has one.
 pub fn compress_alone(text: [u8]) -> List<u8> {
+  claim never panics
+  claim terminates
+  claim result.size <= stored.encoding(text).size
+
   var filling = List<u8>()
   if text.size >= min_alone_size {
     alone = compress([:text(text), :hole(0)])
@@ -62,11 +79,31 @@ pub fn compress_alone(text: [u8]) -> List<u8> {
 type Blocks { writer: Writer = Writer(), tokens: List<Token> = [], fields: List<Field> = [] }
 
 fn Blocks.add_text(edit self, edit page: Outline, start: Size, end: Size) {
-  for at in start..end by block_size { @add_block(edit page, at, min(at + block_size, end)) }
+  proved require page.is_valid(start), start <= end <= page.size()
+  claim never panics
+  claim terminates
+  claim page.is_valid(end), page.size() == (old page).size()
+  claim @writer.out.size >= old @writer.out.size
+
+  var at = start
+  while at < end {
+    invariant start <= at <= end, page.is_valid(at), page.size() == (old page).size()
+    invariant @writer.out.size >= old @writer.out.size
+
+    next = min(at + block_size, end)
+    @add_block(edit page, at, next)
+    at = next
+  }
 }
 
 // Writes a coded block, or a stored one if that's shorter.
 fn Blocks.add_block(edit self, edit page: Outline, start: Size, end: Size) {
+  proved require page.is_valid(start), start < end <= min(start + block_size, page.size())
+  claim never panics
+  claim terminates
+  claim page.is_valid(end), page.size() == (old page).size()
+  claim @writer.out.size >= old @writer.out.size
+
   page.search(start, end, edit @tokens)
   codes.spell_block(@tokens, edit @fields)
   if codes.width_of(@fields) <= 8 * (end - start + stored.overhead) {
