@@ -8,7 +8,7 @@
 
 pub module
 
-part proofs/format, proofs/isolation, proofs/round_trip
+part proofs/format, proofs/gzip, proofs/isolation, proofs/round_trip
 
 import crc
 import leb128
@@ -190,12 +190,23 @@ const gzip_header: [u8; 10] = [0x1f, 0x8b, 8, 0, 0, 0, 0, 0, 0, 0xff]
 pub fn pack_gzip(spans: [Span]) -> List<u8> {
   claim never panics except [page_size_of]
   claim terminates
+  claim result.size == 18 + template_for(spans).bytes.size + fillings_size(spans)
+  claim result
+    == gzip_header[..]
+      + filled_to(spans, template_for(spans), spans.size)
+      + trailer_of(page_of(spans))
 
   page_size = page_size_of(spans)
   template = stream.compress(outline_of(spans))
+  proof unfold template_for(spans)
 
   var gzip = copy gzip_header[..], template_at = 0
   for i, span in spans {
+    invariant template_at == (template.ends.get(i - 1) else 0)
+    invariant gzip.size == 10 + template_at + fillings_size(spans[..i])
+    invariant gzip + between(template, i) == gzip_header[..] + filled_to(spans, template, i)
+
+    proof unfold filling_of(span)
     gzip.extend(template.bytes[template_at..template.ends[i]])
     template_at = template.ends[i]
     match span.label {
@@ -211,7 +222,7 @@ pub fn pack_gzip(spans: [Span]) -> List<u8> {
 }
 
 fn page_size_of(spans: [Span]) -> Size {
-  claim result == spans.sum(span => span.bytes.size)
+  claim result == page_size_in(spans)
 
   var size = 0
   for span in spans { size += span.bytes.size }
@@ -220,15 +231,26 @@ fn page_size_of(spans: [Span]) -> Size {
 
 // All that gzip's compressor is told about a page: its public text, and the other spans' lengths.
 fn outline_of(spans: [Span]) -> List<outline.Piece> {
-  claim result.size == spans.size, outline.room_for(result) <= spans.sum(span => span.bytes.size)
+  claim result.size == spans.size, outline.room_for(result) <= page_size_in(spans)
 
   spans.map(span => if span.label == :public { :text(span.bytes) } else { :hole(span.bytes.size) })
 }
 
 // The page's checksum, and its size modulo 2^32.
 fn gzip_trailer(spans: [Span], page_size: Size) -> List<u8> {
+  proved require page_size == page_size_in(spans)
+  claim result == trailer_of(page_of(spans))
+
   var checksum = u32(0)
-  for span in spans { checksum = crc.crc32(checksum, span.bytes) }
+  proof crc.crc32_of_concatenation(0, [], [])
+  for i, span in spans {
+    invariant checksum == crc.crc32_of(0, page_of(spans[..i])),
+      page_of(spans[..i]).size == page_size_in(spans[..i])
+
+    proof crc.crc32_of_concatenation(0, page_of(spans[..i]), span.bytes)
+    checksum = crc.crc32(checksum, span.bytes)
+  }
+
   concat([checksum.le_bytes(), u32.wrap(page_size).le_bytes()])
 }
 
