@@ -190,6 +190,7 @@ const gzip_header: [u8; 10] = [0x1f, 0x8b, 8, 0, 0, 0, 0, 0, 0, 0xff]
 pub fn pack_gzip(spans: [Span]) -> List<u8> {
   claim never panics except [page_size_of]
   claim terminates
+  claim result.size <= page_size_in(spans) + 25 + 8 * spans.size + page_size_in(spans) / 1000
   claim result.size == 18 + template_for(spans).bytes.size + fillings_size(spans)
   claim result
     == gzip_header[..]
@@ -199,6 +200,7 @@ pub fn pack_gzip(spans: [Span]) -> List<u8> {
   page_size = page_size_of(spans)
   template = stream.compress(outline_of(spans))
   proof unfold template_for(spans)
+  proof little_is_added(spans, outline_of(spans))
 
   var gzip = copy gzip_header[..], template_at = 0
   for i, span in spans {
@@ -231,7 +233,7 @@ fn page_size_of(spans: [Span]) -> Size {
 
 // All that gzip's compressor is told about a page: its public text, and the other spans' lengths.
 fn outline_of(spans: [Span]) -> List<outline.Piece> {
-  claim result.size == spans.size, outline.room_for(result) <= page_size_in(spans)
+  claim is_outline_of(result, spans), outline.room_for(result) <= page_size_in(spans)
 
   spans.map(span => if span.label == :public { :text(span.bytes) } else { :hole(span.bytes.size) })
 }

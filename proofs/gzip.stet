@@ -111,6 +111,26 @@ spec fn between(template: Stream, number: Int) -> [u8] {
   if start <= end <= template.bytes.size { template.bytes[start..end] } else { [] }
 }
 
+spec fn is_outline_of(pieces: [outline.Piece], spans: [Span]) -> Bool {
+  pieces.size == spans.size and every i, piece in pieces {
+    match piece {
+      :text(bytes) => spans[i].label == :public and bytes == spans[i].bytes
+      :hole(size) => spans[i].label != :public and size == spans[i].bytes.size
+    }
+  }
+}
+
+proof fn little_is_added(spans: [Span], pieces: [outline.Piece]) {
+  require is_outline_of(pieces, spans)
+  claim stream.most_for(pieces) + 1000 * fillings_size(spans)
+    <= 1001 * page_size_in(spans) + 5000 * spans.size
+
+  if spans.last() is some(last) {
+    unfold filling_of(last)
+    little_is_added(spans[..spans.size - 1], pieces[..spans.size - 1])
+  }
+}
+
 proof fn page_has_size(spans: [Span]) { claim page_of(spans).size == page_size_in(spans) }
 
 proof fn same_outline(a: [Span], b: [Span]) {

@@ -18,6 +18,15 @@ pub spec fn are_places(ends: [Size], size: Int) -> Bool {
   every i, end in ends { end <= size and (i == 0 or ends[i - 1] <= end) }
 }
 
+// The most that some pieces add to a stream, in thousandths of a byte.
+pub spec fn most_for(pieces: [Piece]) -> Int {
+  pieces.sum(piece => if piece is :text(bytes) { most_for_text(bytes.size) } else { 1000 })
+}
+
+pub spec fn most_for_text(size: Int) -> Int {
+  if size > 0 { 1001 * size + 1000 * stored.overhead } else { 0 }
+}
+
 // An empty block in the fixed code, which is marked as the last.
 const last_block = Field { value: 0b011, width: 10 }
 
@@ -27,6 +36,7 @@ pub fn compress(pieces: [Piece]) -> Stream {
   claim never panics
   claim terminates
   claim result.ends.size == pieces.size, are_places(result.ends, result.bytes.size)
+  claim 1000 * result.bytes.size <= 2000 + most_for(pieces)
 
   var page = Outline(pieces), blocks = Blocks {}, ends = List<Size>(), start = 0, end = 0
   ends.reserve_exact(pieces.size)
@@ -34,6 +44,7 @@ pub fn compress(pieces: [Piece]) -> Stream {
     invariant 0 <= start <= end, end == outline.room_for(pieces[..i])
     invariant page.is_valid(start), page.size() == outline.room_for(pieces)
     invariant ends.size == i, are_places(ends, blocks.writer.out.size)
+    invariant 1000 * blocks.size() + most_for_text(end - start) <= most_for(pieces[..i])
 
     if piece is :hole(_) {
       blocks.add_text(edit page, start, end)
@@ -78,17 +89,22 @@ pub fn compress_alone(text: [u8]) -> List<u8> {
 // The blocks so far, and room for the work on the next.
 type Blocks { writer: Writer = Writer(), tokens: List<Token> = [], fields: List<Field> = [] }
 
+spec fn Blocks.size(self) -> Int { (@writer.position() + 7) / 8 }
+
 fn Blocks.add_text(edit self, edit page: Outline, start: Size, end: Size) {
   proved require page.is_valid(start), start <= end <= page.size()
   claim never panics
   claim terminates
   claim page.is_valid(end), page.size() == (old page).size()
   claim @writer.out.size >= old @writer.out.size
+  claim 1000 * (@size() - (old self).size()) <= most_for_text(end - start)
 
   var at = start
   while at < end {
     invariant start <= at <= end, page.is_valid(at), page.size() == (old page).size()
     invariant @writer.out.size >= old @writer.out.size
+    invariant 1000 * (@size() - (old self).size())
+      <= if at < end { 1001 * (at - start) } else { most_for_text(end - start) }
 
     next = min(at + block_size, end)
     @add_block(edit page, at, next)
@@ -103,11 +119,17 @@ fn Blocks.add_block(edit self, edit page: Outline, start: Size, end: Size) {
   claim terminates
   claim page.is_valid(end), page.size() == (old page).size()
   claim @writer.out.size >= old @writer.out.size
+  claim @size() - (old self).size() <= end - start + stored.overhead
 
   page.search(start, end, edit @tokens)
   codes.spell_block(@tokens, edit @fields)
   if codes.width_of(@fields) <= 8 * (end - start + stored.overhead) {
-    for field in @fields { @writer.put(field.value, field.width) }
+    for i, field in @fields {
+      invariant @writer.position()
+        == (old @writer).position() + @fields[..i].sum(done => Int(done.width))
+
+      @writer.put(field.value, field.width)
+    }
   } else {
     @open_stored()
     var bytes = replace(edit @writer, Writer()).finish()
