@@ -244,12 +244,10 @@ fn gzip_trailer(spans: [Span], page_size: Size) -> List<u8> {
   claim result == trailer_of(page_of(spans))
 
   var checksum = u32(0)
-  proof crc.crc32_of_concatenation(0, [], [])
   for i, span in spans {
     invariant checksum == crc.crc32_of(0, page_of(spans[..i])),
       page_of(spans[..i]).size == page_size_in(spans[..i])
 
-    proof crc.crc32_of_concatenation(0, page_of(spans[..i]), span.bytes)
     checksum = crc.crc32(checksum, span.bytes)
   }
 

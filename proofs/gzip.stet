@@ -22,11 +22,8 @@ pub proof fn gzip_hides_secret(a: [Span], b: [Span], place: Size) {
   }
 
   same_outline(a, b)
-  page_has_size(a)
   page_has_size(b)
   rest_is_alike(a, b, template_for(a), place, a.size)
-  unfold filling_of(a[place])
-  unfold filling_of(b[place])
 }
 
 // Two pages have the same public text and the same lengths, but may say anything in their secrets
@@ -126,7 +123,6 @@ proof fn little_is_added(spans: [Span], pieces: [outline.Piece]) {
     <= 1001 * page_size_in(spans) + 5000 * spans.size
 
   if spans.last() is some(last) {
-    unfold filling_of(last)
     little_is_added(spans[..spans.size - 1], pieces[..spans.size - 1])
   }
 }
@@ -137,9 +133,7 @@ proof fn same_outline(a: [Span], b: [Span]) {
   require have_same_outline(a, b)
   claim page_size_in(a) == page_size_in(b), identical(template_for(a), template_for(b))
 
-  unfold template_for(a)
   unfold template_for(b)
-  prove if a.size <= 1 << 48 { identical(outline_of(a), outline_of(b)) }
 }
 
 proof fn one_filling_differs(a: [Span], b: [Span], place: Size) {

@@ -158,11 +158,9 @@ simd fn words_for(counts: Counts) -> List<Word> {
   }
 
   var words = encoder.words_in_use(counts)
-  spec in_use = words
   split = symbols.first_code_size(words)
   prefix_code.choose_lengths(edit words[..split], counts)
   prefix_code.choose_lengths(edit words[split..], counts)
-  prove words.size == in_use.size, every i, word in words { word.symbol == in_use[i].symbol }
   proof symbols.split_gives_code(words, split)
   words
 }

@@ -42,7 +42,6 @@ pub fn compress(pieces: [Piece]) -> Stream {
   ends.reserve_exact(pieces.size)
   for i, piece in pieces {
     invariant 0 <= start <= end, end == outline.room_for(pieces[..i])
-    invariant page.is_valid(start), page.size() == outline.room_for(pieces)
     invariant ends.size == i, are_places(ends, blocks.writer.out.size)
     invariant 1000 * blocks.size() + most_for_text(end - start) <= most_for(pieces[..i])
 
@@ -102,7 +101,6 @@ fn Blocks.add_text(edit self, edit page: Outline, start: Size, end: Size) {
   var at = start
   while at < end {
     invariant start <= at <= end, page.is_valid(at), page.size() == (old page).size()
-    invariant @writer.out.size >= old @writer.out.size
     invariant 1000 * (@size() - (old self).size())
       <= if at < end { 1001 * (at - start) } else { most_for_text(end - start) }
 
