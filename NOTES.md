@@ -1,7 +1,10 @@
 # Notes
 
 ## Open questions about the spec
-None.
+- **How many holes may a page that's "nearly all public" have?** Gzip has to end a block at each
+  secret or visitor span, and describe the template's code again after it. Here a help page with one
+  every 2 KB comes within 15% of ordinary gzip, but with one every 1 KB it's 10 to 22% larger. In a
+  trial, a search that did about six times the work won back at most 4 of those points.
 
 ## Rules that must always hold
 These are for both formats, unless they name one.

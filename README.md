@@ -26,7 +26,7 @@ fn main() {
 }
 ```
 
-| Label | Use it for | How it's packed |
+| Label | Use it for | How `pack` packs it |
 |-|-|-|
 | `public` | The template, and anything else that the whole world may know | All of it is joined and compressed as one text |
 | `visitor` | What an attacker could have chosen, such as a query or a payment's memo | Each span copies from public text and itself, and shares no statistics with another |
@@ -37,23 +37,70 @@ fn main() {
 | `pack(spans)` | Returns the packed page. |
 | `unpack(packed, max_size)` | Returns the page, or fails with `:truncated`, `:corrupt`, `:unknown_version` or `:too_large`. Without `max_size` there's no limit. |
 | `measure(spans)` | Returns a report with `page_size`, `packed_size`, `unrestricted_size` and `given_up()`, the bytes that the labels cost. |
+| `pack_gzip(spans)` | Returns the page as standard gzip, for a browser. |
+| `measure_gzip(spans)` | Returns the same report about that gzip. |
 
 demo/main.stet packs a bank's search page, and then runs the attack with labels and without. Build it
 with `stet build demo/main.stet -o tmp/demo`, and run tmp/demo.
 
+## Gzip for a browser
+`pack` writes hush's own format, which only `unpack` reads. `pack_gzip` takes the same spans, and
+returns one gzip member (RFC 1952) with no name, comment or time, so the same spans always give the
+same bytes. `unpack` doesn't read it.
+
+```stet
+import bank/hush
+
+fn main() {
+  spans = [
+    hush.public(`<a href="/sign-out?token=`),
+    hush.secret("9f3a61c2e07b"),
+    hush.public(`">Sign out</a><p>No payments match `),
+    hush.visitor("token=9f3a"),
+    hush.public("</p>"),
+  ]
+
+  // Send this as the response's body, with these headers.
+  body = hush.pack_gzip(spans)
+  Console.print("Content-Type: text/html; charset=utf-8")
+  Console.print("Content-Encoding: gzip")
+  Console.print("Content-Length: {body.size}")
+  Console.print("Cache-Control: no-transform")
+  Console.print("Vary: Accept-Encoding")
+}
+```
+
+Send it over TLS, and only if the request's `Accept-Encoding` allows gzip. Add `no-transform` to
+whatever else your `Cache-Control` says, such as `no-store`.
+
+The labels mean what they do for `pack`. Public text copies from the public text before it, up to
+32,768 bytes back in the page. A visitor span copies only from itself, and is written as plain bytes
+if it has fewer than 100. A secret is always plain bytes.
+
+- **A proxy that compresses the page afresh undoes the protection,** since it knows nothing of the
+  labels. That's why the response needs `Cache-Control: no-transform`. Check that your own server
+  and any CDN obey it.
+- **The checksum depends on the secrets.** Someone who has it and the rest of the page can test
+  guesses at a secret, or work out a short one. So don't log it, or use it as an ETag.
+- **Each span's length may show.** Gzip counts distances through the whole page, so what one span
+  adds to the length can depend on how long the others are, though never on what a secret or another
+  visitor span says.
+
 ## What it doesn't hide
+These are true of both formats.
 - **A report.** Its unrestricted size is just the length that leaks. Measure sample pages, or guard a
   report as you would the page's secrets.
 - **A secret's length.** Pad a secret if that matters.
 - **How well a visitor span compresses.** If text is both private and chosen by someone else, label it
   `secret`. Never put a secret in the same visitor span as an attacker's text.
 - **Visitor text, from someone who can time `pack`.** It takes slightly longer when one visitor span
-  guesses how the next begins. Secrets are only copied, and never compared with anything.
+  guesses how the next begins. Secrets are only copied, and never compared with anything. Gzip's
+  checksum also reads them, and isn't promised to take the same time whatever they say.
 - **The choice of public text.** If a template writes "overdrawn" for some balances, that word is a
   secret too.
 
-The format is hush's own (FORMAT.md), so the receiver has to call `unpack`. It has no encryption and
-no checksum: send it over TLS, and don't compress it again, since the secrets are in it as they were.
+hush's own format (FORMAT.md) has no checksum, and neither format has encryption. Send them over TLS,
+and don't compress them again, since the secrets are in them as they were.
 
 ## Speed and size
 hush runs on one core, and keeps nothing between calls. bench/load.stet packs and unpacks a bank's
@@ -77,8 +124,30 @@ unrestricted. On the same pages Stet's gzip is 1.2 to 1.6 times as fast as unres
 Each visitor or secret span costs at least a byte, so pass a whole field as one span. Text that's cut
 into one-byte visitor spans doubles in size, and takes 9 to 15 times as long as unrestricted packing.
 
+### Choosing a format
+These are from bench/gzip_pages.stet, timed on a busier machine than those above. "All public" is
+`pack_gzip` with the whole page labeled public. "Ordinary gzip" is Stet's, at its default level.
+Neither of those keeps a secret.
+
+| Page | `pack_gzip` | All public | `pack` | Ordinary gzip |
+|-|-:|-:|-:|-:|
+| A statement of 20,122 B | 7,066 B, 99 µs | 2,697 B, 103 µs | 3,780 B, 66 µs | 2,519 B, 77 µs |
+| An inbox of 20,286 B | 8,445 B, 313 µs | 6,022 B, 272 µs | 7,877 B, 116 µs | 5,902 B, 104 µs |
+| A help page of 21,200 B | 6,622 B, 331 µs | 6,416 B, 315 µs | 6,543 B, 130 µs | 6,268 B, 117 µs |
+| A statement of 500,178 B | 168,743 B, 2.6 ms | 48,721 B, 3.3 ms | 85,773 B, 2.0 ms | 44,972 B, 1.9 ms |
+| An inbox of 500,122 B | 207,189 B, 8.5 ms | 126,865 B, 9.0 ms | 205,131 B, 4.7 ms | 124,608 B, 3.1 ms |
+| A help page of 500,399 B | 142,214 B, 10.2 ms | 133,470 B, 9.8 ms | 138,057 B, 3.9 ms | 130,913 B, 3.2 ms |
+
+If the receiver can call `unpack`, `pack` is faster, and about half the size for a page of many short
+secrets. In gzip, each secret or visitor span costs about five bytes, and the public text after it
+starts a new block. So a help page with one such span every 2 KB comes within 15% of the `gzip`
+command, but with one every 1 KB it's 10 to 22% larger. Text that's cut into one-byte visitor spans
+grows sixfold, and a page of nothing but 100-byte ones takes 1.6 times as long as all public.
+
 ## What's proved
 All of this is proved of the code that you import, for pages of any size.
+
+### Of hush's own format
 - **Every page unpacks exactly,** if it's within `max_size`.
 - **Secrets leave no trace.** Replacing secrets with any others of the same lengths never changes the
   packed length, or any packed byte but their own. Those are written as they are, so no copy reads
@@ -97,11 +166,26 @@ The rules are the claims of `pack` and `unpack` in hush.stet, and the `pub proof
 proofs/. The codec still checks many indexes and sums at run time, and `stet review --guards` lists
 them, but it's proved that `pack` and `unpack` never fail one, with the exception below.
 
+### Of gzip
+- **Secrets leave no trace but the checksum.** A secret is written as it is. Replacing it with any
+  other of the same length never changes the gzip's length, or any byte but its own and the
+  checksum's four.
+- **Visitor spans stand alone.** Replacing one, with text of any length, changes the gzip's length by
+  the same amount whatever the secrets and the other visitor spans say, so long as they keep their
+  lengths.
+- **No gzip is larger than its page** by more than 25 bytes, plus 8 for each span, plus 1 for each
+  1,000 bytes of the page.
+- **It starts with the same header every time, and ends with the page's checksum and size.**
+- **`pack_gzip` returns,** whatever is in the spans. It can't crash or loop forever.
+
+Those are the claims of `pack_gzip`, and the `pub proof` functions in proofs/gzip.stet. That a reader
+gets the page back is only tested.
+
 ### Where the proofs stop
 - They assume that memory doesn't run out. Without `max_size`, a small input can ask `unpack` for a
   huge page.
-- Adding up the spans' sizes is checked at run time. `pack` stops with a panic if a total passes
-  2^56 bytes, which takes many spans that share the same memory.
+- Adding up the spans' sizes is checked at run time. `pack` and `pack_gzip` stop with a panic if a
+  total passes 2^56 bytes, which takes many spans that share the same memory.
 - They say nothing of how long a call takes, or of what its timing reveals.
 - They're about the source code, and trust the compiler and Stet's own libraries.
 - The proofs about copies and unpacking use a slow reader, which is in proofs/format.stet and
@@ -116,7 +200,13 @@ them, but it's proved that `pack` and `unpack` never fail one, with the exceptio
   several blocks, copies from as far back as `pack` reaches, and thousands of spans.
 - A page that's cut short is refused, and each refusal has the right failure.
 - Pages shrink. The proofs would also hold for a `pack` that compressed nothing.
-- `measure` returns, and a report's numbers are right.
+- `measure` and `measure_gzip` return, and a report's numbers are right.
+- A gzip reader gets back exactly the page. That's tried with zlib, the `gzip` command, Stet's gzip
+  and a strict reader of the tests' own, on a bank's pages and generated ones of up to 600 KB, and
+  with Stet's gzip on pages of 8 MB. No test runs a browser.
+- In a gzip, no copy reads from or runs into a secret, public text copies only from public text, and
+  visitor text only from its own span. The strict reader traces each byte to its source.
+- Gzips shrink, and a help page comes within 15% of ordinary gzip. Their speed is only measured.
 - The optimized builds with AVX-512 and without it both give the slower version's answers, and unpack
   pages of 8 MB. The test of the first is skipped on a processor that lacks AVX-512. No test runs the
   version for processors without AVX2.

@@ -8,7 +8,7 @@ import ./codes { Field, Token }
 import ./outline { Outline, Piece }
 import ./stored
 
-// Each block has its own code, and fits in one stored block if that's shorter.
+// A block's code is chosen afresh at least this often. So many bytes also fit in one stored block.
 const block_size = 1 << 15
 
 // `ends` has a place in the bytes for each piece, and a hole's is its gap.
