@@ -1,13 +1,15 @@
 # Notes
 
 ## Open questions about the spec
-- **How many holes may a page that's "nearly all public" have?** Gzip has to end a block at each
-  secret or visitor span, and describe the template's code again after it. Here a help page with one
-  every 2 KB comes within 15% of ordinary gzip, but with one every 1 KB it's 10 to 22% larger. In a
-  trial, a search that did about six times the work won back at most 4 of those points.
+- **Is a page with several visitor spans, one of them 100 bytes or more, "unusual" enough to miss the
+  saving?** It always goes as gzip, even when that's longer, because rule 4 outranks the saving. If
+  the shorter body were sent, what one visitor adds to its length would depend on how well another's
+  text compresses. So one 100-byte memo among 10,000 short ones keeps the list nearly half as long
+  again as it would be plain. Labeling that memo `secret` gets the saving back.
 
 ## Rules that must always hold
-These are for both formats, unless they name one.
+These are for both formats, unless they name one. Rules 1 and 4 also hold of the body that `body_for`
+returns, as they do of gzip, counting the choice between gzip and plain.
 1. Replacing a secret with any other of the same length never changes the packed length. It changes
    no byte but the secret's own, and in gzip the checksum's four.
 2. No copy reads from or runs into a secret.
@@ -19,6 +21,8 @@ These are for both formats, unless they name one.
 6. Damaged input never crashes `unpack`, or gets a page past the caller's size limit.
 7. No gzip is larger than its page by more than 25 bytes, plus 8 for each span, plus 1 for each 1,000
    bytes of the page.
+8. Read as gzip or as plain, whichever `body_for` says, its body is exactly the page.
+9. A browser that accepts gzip is never sent a longer body than `pack_gzip`'s.
 
 ## Other rules
 - Public spans that touch count as one. Visitor spans that touch stay apart.
@@ -37,3 +41,5 @@ These are for both formats, unless they name one.
 - In gzip, visitor text copies only from its own span, and a span of under 100 bytes is written as
   plain bytes.
 - In gzip, a secret of over 65,535 bytes is written in pieces of that size, with five bytes between.
+- Gzip's target of 15% over ordinary gzip is for a help page with at most one short secret or visitor
+  span in each 2 KB. None is set for a page with more.
