@@ -254,6 +254,23 @@ fn gzip_trailer(spans: [Span], page_size: Size) -> List<u8> {
   concat([checksum.le_bytes(), u32.wrap(page_size).le_bytes()])
 }
 
+// A response's body. Send `Content-Encoding: gzip` just when `is_gzip` is true, and `Cache-Control:
+// no-transform` either way.
+pub data Body { bytes: List<u8>, is_gzip: Bool }
+
+// The page's gzip if the browser accepts that, and otherwise the spans, joined.
+pub fn body_for(spans: [Span], accepts_gzip: Bool) -> Body {
+  if not accepts_gzip { return Body { bytes: joined(spans), is_gzip: false } }
+  Body { bytes: pack_gzip(spans), is_gzip: true }
+}
+
+fn joined(spans: [Span]) -> List<u8> {
+  var page = List<u8>()
+  page.reserve_exact(page_size_of(spans))
+  for span in spans { page.extend(span.bytes) }
+  page
+}
+
 pub data Report { page_size: Size, packed_size: Size, unrestricted_size: Size }
 
 // The bytes that the labels cost. It can be negative, since a template repeats in longer runs once
@@ -270,8 +287,7 @@ pub fn measure(spans: [Span]) -> Report { report_for(spans, pack) }
 pub fn measure_gzip(spans: [Span]) -> Report { report_for(spans, pack_gzip) }
 
 fn report_for(spans: [Span], packed: fn([Span]) -> List<u8>) -> Report {
-  var page = List<u8>()
-  for span in spans { page.extend(span.bytes) }
+  page = joined(spans)
   Report {
     page_size: page.size,
     packed_size: packed(spans).size,

@@ -1,8 +1,8 @@
-// Checks `pack_gzip` from outside the package.
+// Checks `pack_gzip` and `body_for` from outside the package.
 
 import codec
 import gzip
-import hush { Label, Span, public, secret, visitor }
+import hush { Body, Label, Span, body_for, public, secret, visitor }
 import random
 import ../bench/pages
 import ./gzip_reader
@@ -158,6 +158,30 @@ test "a long text that comes again out of reach still comes within 15% of ordina
 
 data Piece { label: Label, bytes: List<u8> }
 
+fn spans_of(pieces: [Piece]) -> List<Span> {
+  pieces.map(piece => Span { label: piece.label, bytes: piece.bytes })
+}
+
 test "every page's gzip keeps the rules" (pieces: List<Piece>) {
-  expect checked(pieces.map(piece => Span { label: piece.label, bytes: piece.bytes })) succeeds
+  expect checked(spans_of(pieces)) succeeds
+}
+
+fn plain_body(spans: [Span]) -> Body {
+  Body { bytes: spans.flat_map(span => copy span.bytes), is_gzip: false }
+}
+
+fn gzip_body(spans: [Span]) -> Body { Body { bytes: hush.pack_gzip(spans), is_gzip: true } }
+
+test "a statement goes as gzip, if the browser accepts that" {
+  rows = invoices()
+  spans = statement(rows)
+  expect body_for(spans, accepts_gzip: true) == gzip_body(spans)
+  expect gzip_body(spans).bytes.size == 34_854
+  expect body_for(spans, accepts_gzip: false) == plain_body(spans)
+  expect plain_body(spans).bytes.size == 116_780
+}
+
+test "every page goes plain to a browser that doesn't accept gzip" (pieces: List<Piece>) {
+  spans = spans_of(pieces)
+  expect body_for(spans, accepts_gzip: false) == plain_body(spans)
 }
