@@ -258,10 +258,26 @@ fn gzip_trailer(spans: [Span], page_size: Size) -> List<u8> {
 // no-transform` either way.
 pub data Body { bytes: List<u8>, is_gzip: Bool }
 
-// The page's gzip if the browser accepts that, and otherwise the spans, joined.
+// The page's gzip, or the spans joined if the browser doesn't accept gzip or gzip is no shorter. A
+// page with several visitor spans, one of them 100 bytes or more, goes as gzip even if that's
+// longer.
 pub fn body_for(spans: [Span], accepts_gzip: Bool) -> Body {
-  if not accepts_gzip { return Body { bytes: joined(spans), is_gzip: false } }
-  Body { bytes: pack_gzip(spans), is_gzip: true }
+  if accepts_gzip {
+    gzip = pack_gzip(spans)
+    if gzip.size < page_size_of(spans) or choice_could_leak(spans) {
+      return Body { bytes: gzip, is_gzip: true }
+    }
+  }
+
+  Body { bytes: joined(spans), is_gzip: false }
+}
+
+// A long visitor span's text shows in the gzip's length, and not in the plain page's. If another
+// visitor could tip the page from one to the other, what theirs adds would depend on that text.
+// It makes no difference whether this text did compress, since that would show too.
+fn choice_could_leak(spans: [Span]) -> Bool {
+  spans.any(span => span.label == :visitor and span.bytes.size >= stream.min_alone_size)
+    and spans.count(span => span.label == :visitor) > 1
 }
 
 fn joined(spans: [Span]) -> List<u8> {

@@ -9,6 +9,7 @@ import ../tests/odd_pages
 
 fn check(name: Str, spans: [Span], edit rng: Rng) {
   _ = gzip_rules.checked(spans) catch broken { panic("{name}: {broken}") }
+  gzip_rules.check_body(spans) catch broken { panic("{name}: {broken}") }
 
   places = List.filled_by(spans.size, i => i).filter(i => spans[i].label == :visitor)
   place = rng.choice(places) else return

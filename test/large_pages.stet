@@ -14,6 +14,7 @@ fn check_round_trip(name: Str, spans: [Span], page: [u8]) {
   gzipped = hush.pack_gzip(spans)
   if gzip.decompress(gzipped) != page { panic("{name}'s gzip didn't read back exactly") }
   if gzipped.size > gzip_rules.max_size(spans) { panic("{name}'s gzip is too large") }
+  gzip_rules.check_body(spans) catch broken { panic("{name}: {broken}") }
 }
 
 fn check_other_secrets(spans: [Span], noise: [u8]) {

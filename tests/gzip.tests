@@ -185,3 +185,65 @@ test "every page goes plain to a browser that doesn't accept gzip" (pieces: List
   spans = spans_of(pieces)
   expect body_for(spans, accepts_gzip: false) == plain_body(spans)
 }
+
+fn expect_plain(spans: [Span], page_size: Size, gzip_size: Size) {
+  expect body_for(spans, accepts_gzip: true) == plain_body(spans)
+  expect plain_body(spans).bytes.size == page_size and gzip_body(spans).bytes.size == gzip_size
+}
+
+test "a page that gzip makes longer goes plain" {
+  expect_plain(search_page("9f3a61c2e07b"), page_size: 86, gzip_size: 119)
+  expect_plain([], page_size: 0, gzip_size: 20)
+
+  memos = List.filled_by(10_000, i => "Invoice {i}")
+  list = memos.flat_map(memo => [visitor(memo), public("\n")])
+  expect_plain(list, page_size: 128_890, gzip_size: 188_910)
+
+  zeros = List.filled(200_000, u8(0))
+  expect_plain(
+    [public("<p>"), secret(zeros), public("</p>")],
+    page_size: 200_007,
+    gzip_size: 200_049,
+  )
+}
+
+test "a tie goes plain, and a page that gzip makes one byte shorter goes as gzip" {
+  letters = "a".repeat(25)
+  expect_plain([public(letters[..24])], page_size: 24, gzip_size: 24)
+  expect body_for([public(letters)], accepts_gzip: true) == gzip_body([public(letters)])
+  expect gzip_body([public(letters)]).bytes.size == 24
+}
+
+test "a page's only visitor span goes whichever way is shorter, however long it is" {
+  (random_bytes, letters) = (noise(500), "a".repeat(500))
+  loose = [secret("42"), visitor(random_bytes)]
+  tight = [secret("42"), visitor(letters)]
+  expect body_for(loose, accepts_gzip: true) == plain_body(loose)
+  expect body_for(tight, accepts_gzip: true) == gzip_body(tight)
+}
+
+test "a page with two visitor spans never goes plain once either has 100 bytes" {
+  size = each(99, 100)
+  bytes = noise(size)
+  var spans: List<Span> = [visitor(each("", "rent"))]
+  spans.insert(each(0, 1), visitor(bytes))
+  expect gzip_body(spans).bytes.size > plain_body(spans).bytes.size
+  expect body_for(spans, accepts_gzip: true)
+    == if size < 100 { plain_body(spans) } else { gzip_body(spans) }
+}
+
+// What an attacker's text adds to the body of a page that also has someone else's memo.
+fn added_beside(memo: [u8], attack: [u8]) -> Int {
+  body_for([visitor(memo), visitor(attack)], accepts_gzip: true).bytes.size
+    - body_for([visitor(memo), visitor("")], accepts_gzip: true).bytes.size
+}
+
+test "tipping a page from plain to gzip shows nothing of another visitor's text" {
+  size = each(20, 99, 100, 101, 500)
+  attack = each(noise(50), noise(500), copy "x".repeat(100).bytes, copy "x".repeat(5000).bytes)
+  expect added_beside("a".repeat(size), attack) == added_beside(noise(size), attack)
+}
+
+test "every page's body keeps the rules" (pieces: List<Piece>) {
+  expect gzip_rules.check_body(spans_of(pieces)) succeeds
+}

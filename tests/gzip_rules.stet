@@ -1,7 +1,7 @@
-// Checks the rules in NOTES.md on one page's gzip, of any size, from outside the package.
+// Checks the rules in NOTES.md on one page's gzip and body, of any size, from outside the package.
 
 import gzip
-import hush { Span }
+import hush { Body, Span }
 import ./gzip_reader
 
 pub type Broken =
@@ -12,6 +12,7 @@ pub type Broken =
   | forbidden_source
   | secret_shows
   | shared_cost
+  | wrong_body
 
 // Returns the gzip, once two readers have got the page back and each byte has been traced.
 pub fn checked(spans: [Span]) -> List<u8> fails Broken {
@@ -64,8 +65,22 @@ fn check_other_secrets(spans: [Span], page: [u8], gzipped: [u8], secret_places: 
   }
 }
 
-// What emptying a visitor span saves has to stay the same when every other hole says something
-// else.
+// The body has to be the page or its gzip, whichever README.md says.
+pub fn check_body(spans: [Span]) fails Broken {
+  plain = Body { bytes: spans.flat_map(span => copy span.bytes), is_gzip: false }
+  gzipped = Body { bytes: hush.pack_gzip(spans), is_gzip: true }
+  visitor_sizes = spans.filter(span => span.label == :visitor).map(span => span.bytes.size)
+  goes_plain = gzipped.bytes.size >= plain.bytes.size
+    and (visitor_sizes.size == 1 or visitor_sizes.all(size => size < 100))
+
+  if hush.body_for(spans, accepts_gzip: false) != plain { fail :wrong_body }
+  if hush.body_for(spans, accepts_gzip: true) != if goes_plain { plain } else { gzipped } {
+    fail :wrong_body
+  }
+}
+
+// What emptying a visitor span saves, in the gzip and in the body, has to stay the same when every
+// other hole says something else.
 pub fn check_cost(spans: [Span], place: Size) fails Broken {
   page = spans.flat_map(span => copy span.bytes)
   var other = spans.map(span => {
@@ -76,8 +91,12 @@ pub fn check_cost(spans: [Span], place: Size) fails Broken {
   if cost_of(spans, place) != cost_of(other, place) { fail :shared_cost }
 }
 
-fn cost_of(spans: [Span], place: Size) -> Int {
+fn cost_of(spans: [Span], place: Size) -> (Int, Int) {
   var emptied = copy spans
   emptied[place] = hush.visitor("")
-  hush.pack_gzip(spans).size - hush.pack_gzip(emptied).size
+  (
+    hush.pack_gzip(spans).size - hush.pack_gzip(emptied).size,
+    hush.body_for(spans, accepts_gzip: true).bytes.size
+      - hush.body_for(emptied, accepts_gzip: true).bytes.size,
+  )
 }

@@ -61,7 +61,7 @@ pub fn compress(pieces: [Piece]) -> Stream {
 }
 
 // A shorter text than this seldom wins back its code and the stored blocks on either side.
-const min_alone_size = 100
+pub const min_alone_size = 100
 
 // Returns what fills a gap with a text, compressed if that's shorter. This can see nothing else of
 // the page. A copy from the template would cost more or less as other holes moved it further away,
