@@ -197,12 +197,40 @@ pub fn pack_gzip(spans: [Span]) -> List<u8> {
       + filled_to(spans, template_for(spans), spans.size)
       + trailer_of(page_of(spans))
 
+  gzip_from(spans, gzip_parts(spans))
+}
+
+// A gzip that's been compressed but not put together. `size` is how long it will be.
+type GzipParts { template: Stream, long_fillings: List<List<u8>>, page_size: Size, size: Int }
+
+// Any other visitor span is written as plain bytes, like a secret.
+fn is_long_visitor(span: Span) -> Bool {
+  span.label == :visitor and span.bytes.size >= stream.min_alone_size
+}
+
+fn gzip_parts(spans: [Span]) -> GzipParts {
   page_size = page_size_of(spans)
   template = stream.compress(outline_of(spans))
   proof unfold template_for(spans)
   proof little_is_added(spans, outline_of(spans))
 
-  var gzip = copy gzip_header[..], template_at = 0
+  var long_fillings = List<List<u8>>(), size = 18 + template.bytes.size
+  for span in spans {
+    if is_long_visitor(span) {
+      filling = stream.compress_alone(span.bytes)
+      size += filling.size
+      long_fillings.push(filling)
+    } else if span.label != :public {
+      size += stored.size_of(span.bytes.size)
+    }
+  }
+
+  GzipParts { template, long_fillings, page_size, size }
+}
+
+fn gzip_from(spans: [Span], parts: GzipParts) -> List<u8> {
+  template = parts.template
+  var gzip = copy gzip_header[..], template_at = 0, long_count = 0
   for i, span in spans {
     invariant template_at == (template.ends.get(i - 1) else 0)
     invariant gzip.size == 10 + template_at + fillings_size(spans[..i])
@@ -211,15 +239,16 @@ pub fn pack_gzip(spans: [Span]) -> List<u8> {
     proof unfold filling_of(span)
     gzip.extend(template.bytes[template_at..template.ends[i]])
     template_at = template.ends[i]
-    match span.label {
-      :public => {}
-      :visitor => gzip.extend(stream.compress_alone(span.bytes))
-      :secret => stored.add(span.bytes, edit gzip)
+    if is_long_visitor(span) {
+      gzip.extend(parts.long_fillings[long_count])
+      long_count += 1
+    } else if span.label != :public {
+      stored.add(span.bytes, edit gzip)
     }
   }
 
   gzip.extend(template.bytes[template_at..])
-  gzip.extend(gzip_trailer(spans, page_size))
+  gzip.extend(gzip_trailer(spans, parts.page_size))
   gzip
 }
 
@@ -258,14 +287,13 @@ fn gzip_trailer(spans: [Span], page_size: Size) -> List<u8> {
 // no-transform` either way.
 pub data Body { bytes: List<u8>, is_gzip: Bool }
 
-// The page's gzip, or the spans joined if the browser doesn't accept gzip or gzip is no shorter. A
-// page with several visitor spans, one of them 100 bytes or more, goes as gzip even if that's
-// longer.
+// The page's gzip, or the spans joined if the browser doesn't accept gzip or gzip is no shorter.
+// But the lengths aren't compared if there are several visitor spans and one has 100 bytes or more.
 pub fn body_for(spans: [Span], accepts_gzip: Bool) -> Body {
   if accepts_gzip {
-    gzip = pack_gzip(spans)
-    if gzip.size < page_size_of(spans) or choice_could_leak(spans) {
-      return Body { bytes: gzip, is_gzip: true }
+    parts = gzip_parts(spans)
+    if parts.size < parts.page_size or choice_could_leak(spans) {
+      return Body { bytes: gzip_from(spans, parts), is_gzip: true }
     }
   }
 
@@ -276,8 +304,7 @@ pub fn body_for(spans: [Span], accepts_gzip: Bool) -> Body {
 // visitor could tip the page from one to the other, what theirs adds would depend on that text.
 // It makes no difference whether this text did compress, since that would show too.
 fn choice_could_leak(spans: [Span]) -> Bool {
-  spans.any(span => span.label == :visitor and span.bytes.size >= stream.min_alone_size)
-    and spans.count(span => span.label == :visitor) > 1
+  spans.any(is_long_visitor) and spans.count(span => span.label == :visitor) > 1
 }
 
 fn joined(spans: [Span]) -> List<u8> {

@@ -214,6 +214,19 @@ test "a tie goes plain, and a page that gzip makes one byte shorter goes as gzip
   expect gzip_body([public(letters)]).bytes.size == 24
 }
 
+test "the choice turns at the tie beside a secret that's written in pieces" {
+  zeros = List.filled(each(65_535, 65_536, 131_071), u8(0))
+  letters = "a".repeat(60)
+  var ties = 0
+  for size in 0..letters.size {
+    spans = [public(letters[..size]), secret(zeros)]
+    expect gzip_rules.check_body(spans) succeeds
+    if hush.pack_gzip(spans).size == size + zeros.size { ties += 1 }
+  }
+
+  expect ties > 0
+}
+
 test "a page's only visitor span goes whichever way is shorter, however long it is" {
   (random_bytes, letters) = (noise(500), "a".repeat(500))
   loose = [secret("42"), visitor(random_bytes)]

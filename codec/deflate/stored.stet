@@ -22,6 +22,9 @@ spec fn sizes(size: Int) -> [u8] {
   [u8.wrap(word), u8.wrap(word >> 8), u8.wrap(~word), u8.wrap(~word >> 8)]
 }
 
+// The size of what `add` writes for so many bytes.
+pub fn size_of(size: Size) -> Int { size + 4 + overhead * (max(size - 1, 0) / max_size) }
+
 pub fn add(bytes: [u8], edit output: List<u8>) {
   claim never panics
   claim terminates
