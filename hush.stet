@@ -200,8 +200,8 @@ pub fn pack_gzip(spans: [Span]) -> List<u8> {
   gzip_from(spans, gzip_parts(spans))
 }
 
-// A gzip that's been compressed but not put together. `size` is how long it will be.
-type GzipParts { template: Stream, long_fillings: List<List<u8>>, page_size: Size, size: Int }
+// A gzip that's been compressed but not put together.
+type GzipParts { template: Stream, long_fillings: List<List<u8>>, page_size: Size }
 
 // Any other visitor span is written as plain bytes, like a secret.
 fn is_long_visitor(span: Span) -> Bool {
@@ -214,18 +214,27 @@ fn gzip_parts(spans: [Span]) -> GzipParts {
   proof unfold template_for(spans)
   proof little_is_added(spans, outline_of(spans))
 
-  var long_fillings = List<List<u8>>(), size = 18 + template.bytes.size
+  var long_fillings = List<List<u8>>()
+  for span in spans {
+    if is_long_visitor(span) { long_fillings.push(stream.compress_alone(span.bytes)) }
+  }
+
+  GzipParts { template, long_fillings, page_size }
+}
+
+// How long the gzip will be. Its header and trailer take 18 bytes.
+fn gzip_size(spans: [Span], parts: GzipParts) -> Int {
+  var size = 18 + parts.template.bytes.size, long_count = 0
   for span in spans {
     if is_long_visitor(span) {
-      filling = stream.compress_alone(span.bytes)
-      size += filling.size
-      long_fillings.push(filling)
+      size += parts.long_fillings[long_count].size
+      long_count += 1
     } else if span.label != :public {
       size += stored.size_of(span.bytes.size)
     }
   }
 
-  GzipParts { template, long_fillings, page_size, size }
+  size
 }
 
 fn gzip_from(spans: [Span], parts: GzipParts) -> List<u8> {
@@ -292,7 +301,7 @@ pub data Body { bytes: List<u8>, is_gzip: Bool }
 pub fn body_for(spans: [Span], accepts_gzip: Bool) -> Body {
   if accepts_gzip {
     parts = gzip_parts(spans)
-    if parts.size < parts.page_size or choice_could_leak(spans) {
+    if gzip_size(spans, parts) < parts.page_size or choice_could_leak(spans) {
       return Body { bytes: gzip_from(spans, parts), is_gzip: true }
     }
   }
