@@ -8,7 +8,7 @@
 
 pub module
 
-part proofs/format, proofs/gzip, proofs/isolation, proofs/round_trip
+part proofs/body, proofs/format, proofs/gzip, proofs/isolation, proofs/round_trip
 
 import crc
 import leb128
@@ -209,13 +209,20 @@ fn is_long_visitor(span: Span) -> Bool {
 }
 
 fn gzip_parts(spans: [Span]) -> GzipParts {
+  claim are_parts_of(result, spans)
+  claim gzip_size_in(spans)
+    <= page_size_in(spans) + 25 + 8 * spans.size + page_size_in(spans) / 1000
+
   page_size = page_size_of(spans)
   template = stream.compress(outline_of(spans))
   proof unfold template_for(spans)
   proof little_is_added(spans, outline_of(spans))
 
   var long_fillings = List<List<u8>>()
-  for span in spans {
+  for i, span in spans {
+    invariant are_long_fillings(long_fillings, spans[..i])
+
+    proof unfold filling_of(span)
     if is_long_visitor(span) { long_fillings.push(stream.compress_alone(span.bytes)) }
   }
 
@@ -224,8 +231,16 @@ fn gzip_parts(spans: [Span]) -> GzipParts {
 
 // How long the gzip will be. Its header and trailer take 18 bytes.
 fn gzip_size(spans: [Span], parts: GzipParts) -> Int {
+  proved require are_parts_of(parts, spans), gzip_size_in(spans) <= 1 << 60
+  claim result == gzip_size_in(spans)
+
   var size = 18 + parts.template.bytes.size, long_count = 0
-  for span in spans {
+  for i, span in spans {
+    invariant size == 18 + parts.template.bytes.size + fillings_size(spans[..i])
+    invariant long_count == long_count_in(spans[..i])
+
+    proof unfold filling_of(span)
+    prove fillings_size(spans[..i + 1]) <= fillings_size(spans)
     if is_long_visitor(span) {
       size += parts.long_fillings[long_count].size
       long_count += 1
@@ -238,10 +253,14 @@ fn gzip_size(spans: [Span], parts: GzipParts) -> Int {
 }
 
 fn gzip_from(spans: [Span], parts: GzipParts) -> List<u8> {
+  proved require are_parts_of(parts, spans)
+  claim result.size == gzip_size_in(spans), result == gzip_of(spans)
+
   template = parts.template
   var gzip = copy gzip_header[..], template_at = 0, long_count = 0
   for i, span in spans {
     invariant template_at == (template.ends.get(i - 1) else 0)
+    invariant long_count == long_count_in(spans[..i])
     invariant gzip.size == 10 + template_at + fillings_size(spans[..i])
     invariant gzip + between(template, i) == gzip_header[..] + filled_to(spans, template, i)
 
@@ -299,6 +318,14 @@ pub data Body { bytes: List<u8>, is_gzip: Bool }
 // The page's gzip, or the spans joined if the browser doesn't accept gzip or gzip is no shorter.
 // But the lengths aren't compared if there are several visitor spans and one has 100 bytes or more.
 pub fn body_for(spans: [Span], accepts_gzip: Bool) -> Body {
+  claim never panics except [page_size_of]
+  claim terminates
+  claim result.bytes == if result.is_gzip { gzip_of(spans) } else { page_of(spans) }
+  claim result.bytes.size == if result.is_gzip { gzip_size_in(spans) } else { page_size_in(spans) }
+  claim result.is_gzip
+    == (accepts_gzip and (gzip_size_in(spans) < page_size_in(spans) or must_be_gzip(spans)))
+  claim if not accepts_gzip { stream.compress never called }
+
   if accepts_gzip {
     parts = gzip_parts(spans)
     if gzip_size(spans, parts) < parts.page_size or choice_could_leak(spans) {
@@ -313,10 +340,14 @@ pub fn body_for(spans: [Span], accepts_gzip: Bool) -> Body {
 // visitor could tip the page from one to the other, what theirs adds would depend on that text.
 // It makes no difference whether this text did compress, since that would show too.
 fn choice_could_leak(spans: [Span]) -> Bool {
+  claim result == must_be_gzip(spans)
+
   spans.any(is_long_visitor) and spans.count(span => span.label == :visitor) > 1
 }
 
 fn joined(spans: [Span]) -> List<u8> {
+  claim result == page_of(spans), result.size == page_size_in(spans)
+
   var page = List<u8>()
   page.reserve_exact(page_size_of(spans))
   for span in spans { page.extend(span.bytes) }

@@ -73,6 +73,33 @@ spec fn trailer_of(page: [u8]) -> [u8] {
   crc.crc32_of(0, page).le_bytes()[..] + u32.wrap(page.size).le_bytes()[..]
 }
 
+spec fn gzip_of(spans: [Span]) -> [u8] {
+  gzip_header[..] + filled_to(spans, template_for(spans), spans.size) + trailer_of(page_of(spans))
+}
+
+spec fn gzip_size_in(spans: [Span]) -> Int {
+  18 + template_for(spans).bytes.size + fillings_size(spans)
+}
+
+spec fn are_parts_of(parts: GzipParts, spans: [Span]) -> Bool {
+  parts.page_size == page_size_in(spans)
+    and identical(parts.template, template_for(spans))
+    and parts.template.ends.size == spans.size
+    and stream.are_places(parts.template.ends, parts.template.bytes.size)
+    and are_long_fillings(parts.long_fillings, spans)
+}
+
+spec fn are_long_fillings(fillings: [List<u8>], spans: [Span]) -> Bool {
+  fillings.size == long_count_in(spans) and every i, span in spans {
+    if is_long_visitor(span) {
+      0 <= long_count_in(spans[..i]) < fillings.size
+        and fillings[long_count_in(spans[..i])] == filling_of(span)
+    }
+  }
+}
+
+spec fn long_count_in(spans: [Span]) -> Int { spans.count(span => is_long_visitor(span)) }
+
 // The compressor is given nothing but the outline.
 spec fn template_for(spans: [Span]) -> Stream {
   opaque
@@ -88,8 +115,8 @@ spec fn filling_of(span: Span) -> [u8] {
   opaque
   match span.label {
     :public => []
-    :visitor => stream.compress_alone(span.bytes)
-    :secret => stored.encoding(span.bytes)
+    :visitor if span.bytes.size >= stream.min_alone_size => stream.compress_alone(span.bytes)
+    :visitor | :secret => stored.encoding(span.bytes)
   }
 }
 
