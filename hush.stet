@@ -219,9 +219,7 @@ fn gzip_parts(spans: [Span]) -> GzipParts {
   proof little_is_added(spans, outline_of(spans))
 
   var long_fillings = List<List<u8>>()
-  for i, span in spans {
-    invariant are_long_fillings(long_fillings, spans[..i])
-
+  for span in spans {
     proof unfold filling_of(span)
     if is_long_visitor(span) { long_fillings.push(stream.compress_alone(span.bytes)) }
   }
@@ -240,7 +238,6 @@ fn gzip_size(spans: [Span], parts: GzipParts) -> Int {
     invariant long_count == long_count_in(spans[..i])
 
     proof unfold filling_of(span)
-    prove fillings_size(spans[..i + 1]) <= fillings_size(spans)
     if is_long_visitor(span) {
       size += parts.long_fillings[long_count].size
       long_count += 1

@@ -27,8 +27,6 @@ pub proof fn body_hides_secret(a: [Span], b: [Span], place: Size, accepts_gzip: 
   same_outline(a, b)
   same_exception(a, b)
   one_filling_differs(a, b, place)
-  unfold filling_of(a[place])
-  unfold filling_of(b[place])
 }
 
 // Two pages have the same public text and the same lengths, but may say anything in their secrets
@@ -97,9 +95,5 @@ proof fn same_fillings_size(a: [Span], b: [Span]) {
 
   claim fillings_size(a) == fillings_size(b)
 
-  if a.size > 0 {
-    unfold filling_of(a[a.size - 1])
-    unfold filling_of(b[a.size - 1])
-    same_fillings_size(a[..a.size - 1], b[..a.size - 1])
-  }
+  if a.size > 0 { same_fillings_size(a[..a.size - 1], b[..a.size - 1]) }
 }
