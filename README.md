@@ -37,16 +37,18 @@ fn main() {
 | `pack(spans)` | Returns the packed page. |
 | `unpack(packed, max_size)` | Returns the page, or fails with `:truncated`, `:corrupt`, `:unknown_version` or `:too_large`. Without `max_size` there's no limit. |
 | `measure(spans)` | Returns a report with `page_size`, `packed_size`, `unrestricted_size` and `given_up()`, the bytes that the labels cost. |
-| `pack_gzip(spans)` | Returns the page as standard gzip, for a browser. |
+| `body_for(spans, accepts_gzip)` | Returns what to send a browser: `bytes`, and `is_gzip`, which is false if they're the plain page. |
+| `pack_gzip(spans)` | Returns the page as standard gzip, even if that's longer. |
 | `measure_gzip(spans)` | Returns the same report about that gzip. |
 
 demo/main.stet packs a bank's search page, and then runs the attack with labels and without. Build it
 with `stet build demo/main.stet -o tmp/demo`, and run tmp/demo.
 
-## Gzip for a browser
-`pack` writes hush's own format, which only `unpack` reads. `pack_gzip` takes the same spans, and
-returns one gzip member (RFC 1952) with no name, comment or time, so the same spans always give the
-same bytes. `unpack` doesn't read it.
+## Sending a page to a browser
+`pack` writes hush's own format, which only `unpack` reads. For a browser, call `body_for` on every
+page. It takes the same spans, and whether the request's `Accept-Encoding` allows gzip. Its body is
+either just what `pack_gzip` returns, or plain, which is the spans joined. The same arguments always
+give the same answer.
 
 ```stet
 import bank/hush
@@ -60,18 +62,42 @@ fn main() {
     hush.public("</p>"),
   ]
 
-  // Send this as the response's body, with these headers.
-  body = hush.pack_gzip(spans)
+  // Send `body.bytes` as the response's body, with these headers.
+  body = hush.body_for(spans, accepts_gzip: true)
   Console.print("Content-Type: text/html; charset=utf-8")
-  Console.print("Content-Encoding: gzip")
-  Console.print("Content-Length: {body.size}")
+  if body.is_gzip { Console.print("Content-Encoding: gzip") }
+  Console.print("Content-Length: {body.bytes.size}")
   Console.print("Cache-Control: no-transform")
   Console.print("Vary: Accept-Encoding")
 }
 ```
 
-Send it over TLS, and only if the request's `Accept-Encoding` allows gzip. Add `no-transform` to
-whatever else your `Cache-Control` says, such as `no-store`.
+That page has 86 bytes and its gzip has 119, so it goes plain.
+
+| Header | With a gzip body | With a plain body |
+|-|-|-|
+| `Content-Encoding` | `gzip` | Leave it out |
+| `Content-Length` | `body.bytes.size` | `body.bytes.size` |
+| `Cache-Control` | `no-transform` | `no-transform`, or a proxy may compress it |
+| `Vary` | `Accept-Encoding` | `Accept-Encoding` |
+
+Send either over TLS, with the page's own `Content-Type`. Add `no-transform` to whatever else your
+`Cache-Control` says, such as `no-store`.
+
+### When a page goes plain
+A page goes plain in just these two cases.
+1. The browser doesn't accept gzip. Nothing is compressed then.
+2. The gzip is as long as the page or longer, not counting headers, and the page has either just one
+   visitor span or none of 100 bytes or more.
+
+So a page with several visitor spans, even empty ones, goes as gzip whenever the browser accepts it
+and one of them has 100 bytes or more. How well that span compresses shows in the gzip's length, and
+not in the plain page's. If the shorter were sent, an attacker could pad a span of their own until
+the page tipped from one to the other, and what their span added would depend on the other's text.
+
+### The gzip
+It's one gzip member (RFC 1952) with no name, comment or time, so the same spans always give the same
+bytes. `unpack` doesn't read it.
 
 The labels mean what they do for `pack`. Public text copies from the public text before it, up to
 32,768 bytes back in the page. A visitor span copies only from itself, and is written as plain bytes
@@ -87,7 +113,7 @@ if it has fewer than 100. A secret is always plain bytes.
   visitor span says.
 
 ## What it doesn't hide
-These are true of both formats.
+These are true of both formats, and of what `body_for` returns.
 - **A report.** Its unrestricted size is just the length that leaks. Measure sample pages, or guard a
   report as you would the page's secrets.
 - **A secret's length.** Pad a secret if that matters.
@@ -140,9 +166,13 @@ Neither of those keeps a secret.
 
 If the receiver can call `unpack`, `pack` is faster, and about half the size for a page of many short
 secrets. In gzip, each secret or visitor span costs about five bytes, and the public text after it
-starts a new block. So a help page with one such span every 2 KB comes within 15% of the `gzip`
-command, but with one every 1 KB it's 10 to 22% larger. Text that's cut into one-byte visitor spans
-grows sixfold, and a page of nothing but 100-byte ones takes 1.6 times as long as all public.
+starts a new block. So the target of 15% over the `gzip` command is for a help page with at most one
+short such span in each 2 KB. None is set for a page with more, and with one every 1 KB it's 10 to
+22% larger. Text that's cut into one-byte visitor spans grows sixfold, and a page of nothing but
+100-byte ones takes 1.6 times as long as all public.
+
+bench/bodies.stet times `body_for`. It takes about as long as `pack_gzip`, or less if the page goes
+plain. For a browser that doesn't accept gzip, a page of 20 KB takes a few µs at most.
 
 ## What's proved
 All of this is proved of the code that you import, for pages of any size.
@@ -181,11 +211,25 @@ them, but it's proved that `pack` and `unpack` never fail one, with the exceptio
 Those are the claims of `pack_gzip`, and the `pub proof` functions in proofs/gzip.stet. That a reader
 gets the page back is only tested.
 
+### Of `body_for`
+- **A plain body is exactly the page, and a gzip body is exactly `pack_gzip`'s.** That the gzip reads
+  back as the page is only tested, as above.
+- **A page goes plain in just the two cases above,** so a browser that accepts gzip is never sent a
+  longer body than the gzip. Nothing is compressed for one that doesn't.
+- **Replacing a secret** with any other of the same length changes neither the kind of body nor its
+  length.
+- **Visitor spans stand alone.** Whatever one says, the kind of body and what that span adds to its
+  length don't depend on what the secrets and the other visitor spans say, so long as they keep their
+  lengths.
+- **`body_for` returns,** whatever is in the spans. It can't crash or loop forever.
+
+Those are the claims of `body_for`, and the `pub proof` functions in proofs/body.stet.
+
 ### Where the proofs stop
 - They assume that memory doesn't run out. Without `max_size`, a small input can ask `unpack` for a
   huge page.
-- Adding up the spans' sizes is checked at run time. `pack` and `pack_gzip` stop with a panic if a
-  total passes 2^56 bytes, which takes many spans that share the same memory.
+- Adding up the spans' sizes is checked at run time. `pack`, `pack_gzip` and `body_for` stop with a
+  panic if a total passes 2^56 bytes, which takes many spans that share the same memory.
 - They say nothing of how long a call takes, or of what its timing reveals.
 - They're about the source code, and trust the compiler and Stet's own libraries.
 - The proofs about copies and unpacking use a slow reader, which is in proofs/format.stet and
@@ -206,7 +250,8 @@ gets the page back is only tested.
   with Stet's gzip on pages of 8 MB. No test runs a browser.
 - In a gzip, no copy reads from or runs into a secret, public text copies only from public text, and
   visitor text only from its own span. The strict reader traces each byte to its source.
-- Gzips shrink, and a help page comes within 15% of ordinary gzip. Their speed is only measured.
+- Gzips shrink, and a help page comes within 15% of ordinary gzip. Their speed is only measured,
+  as is `body_for`'s.
 - The optimized builds with AVX-512 and without it both give the slower version's answers, and unpack
   pages of 8 MB. The test of the first is skipped on a processor that lacks AVX-512. No test runs the
   version for processors without AVX2.
