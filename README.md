@@ -175,66 +175,65 @@ bench/bodies.stet times `body_for`. It takes about as long as `pack_gzip`, or le
 plain. For a browser that doesn't accept gzip, a page of 20 KB takes a few µs at most.
 
 ## What's proved
-All of this is proved of the code that you import, for pages of any size.
+All of this is proved of the code that you import, for pages of any size that fits in memory. It
+protects only what's labeled rightly, and [some things still show](#what-it-doesnt-hide), such as a
+secret's length and how well a visitor span compresses.
+
+**`pack`, `pack_gzip` and `body_for` always return,** whatever is in the spans. They can't crash or
+loop forever.
 
 ### Of hush's own format
 - **Every page unpacks exactly,** if it's within `max_size`.
-- **Secrets leave no trace.** Replacing secrets with any others of the same lengths never changes the
-  packed length, or any packed byte but their own. Those are written as they are, so no copy reads
-  from or runs into a secret.
-- **Visitor text copies only from public text or its own span,** and public text only from public
-  text.
-- **Visitor spans stand alone.** Replacing one changes the packed length by just as much as it would
-  in a page that has only the public text and that span. So the change says nothing about a secret
-  or another visitor span.
-- **`pack` returns,** whatever is in the spans. It can't crash or loop forever.
+- **A secret changes only its own bytes.** Secrets are written as they are. Replacing them with any
+  others of the same lengths changes neither the packed length nor any other byte.
+- **No copy reads from or runs into a secret.** Visitor text copies only from public text or its own
+  span, and public text only from public text.
+- **Visitor spans stand alone.** If you replace one, the change in the packed length depends only on
+  its old text, its new text and the public text.
 - **`unpack` refuses input that breaks the format.** There's no checksum, so damage that still fits
   the format can give a different page.
-- **Damaged input can't crash `unpack`,** make it loop forever, or get a page past `max_size`.
+- **Damaged input can't crash `unpack`,** make it loop forever, or get a page past `max_size`. But
+  without `max_size`, a small input can ask for a page that uses up your memory.
 
-The rules are the claims of `pack` and `unpack` in hush.stet, and the `pub proof` functions in
-proofs/. The codec still checks many indexes and sums at run time, and `stet review --guards` lists
-them, but it's proved that `pack` and `unpack` never fail one, with the exception below.
+Those are the claims of `pack` and `unpack` in hush.stet, and the `pub proof` functions in
+proofs/isolation.stet and proofs/round_trip.stet.
 
 ### Of gzip
-- **Secrets leave no trace but the checksum.** A secret is written as it is. Replacing it with any
-  other of the same length never changes the gzip's length, or any byte but its own and the
-  checksum's four.
-- **Visitor spans stand alone.** Replacing one, with text of any length, changes the gzip's length by
-  the same amount whatever the secrets and the other visitor spans say, so long as they keep their
-  lengths.
+It isn't proved that a gzip is valid or reads back as the page, or where its copies read from. That's
+only tested, and the same goes for a gzip that `body_for` returns.
+- **A secret changes only its own bytes and the checksum's four.** It's written as it is, and
+  replacing it with any other of the same length never changes the gzip's length.
+- **Visitor spans stand alone.** If you replace one, with text of any length, the change in the gzip's
+  length doesn't depend on what the secrets or the other visitor spans say. It may depend on how long
+  they are.
 - **No gzip is larger than its page** by more than 25 bytes, plus 8 for each span, plus 1 for each
   1,000 bytes of the page.
-- **It starts with the same header every time, and ends with the page's checksum and size.**
-- **`pack_gzip` returns,** whatever is in the spans. It can't crash or loop forever.
+- **A gzip always starts with the same header, and ends with the page's checksum and size.**
 
-Those are the claims of `pack_gzip`, and the `pub proof` functions in proofs/gzip.stet. That a reader
-gets the page back is only tested.
+Those are the claims of `pack_gzip`, and the `pub proof` functions in proofs/gzip.stet.
 
 ### Of `body_for`
-- **A plain body is exactly the page, and a gzip body is exactly `pack_gzip`'s.** That the gzip reads
-  back as the page is only tested, as above.
-- **A page goes plain in just the two cases above,** so a browser that accepts gzip is never sent a
-  longer body than the gzip. Nothing is compressed for one that doesn't.
+- **A plain body is exactly the page, and a gzip body is exactly `pack_gzip`'s.**
+- **A page goes plain in just [the two cases above](#when-a-page-goes-plain),** so a browser that
+  accepts gzip is never sent a longer body than the gzip.
+- **Nothing is compressed for a browser that doesn't accept gzip.**
 - **Replacing a secret** with any other of the same length changes neither the kind of body nor its
   length.
-- **Visitor spans stand alone.** Whatever one says, the kind of body and what that span adds to its
-  length don't depend on what the secrets and the other visitor spans say, so long as they keep their
-  lengths.
-- **`body_for` returns,** whatever is in the spans. It can't crash or loop forever.
+- **Visitor spans stand alone,** just as they do in a gzip. And on a page with several, their lengths
+  can decide whether it goes plain, but what they say can't.
 
 Those are the claims of `body_for`, and the `pub proof` functions in proofs/body.stet.
 
 ### Where the proofs stop
-- They assume that memory doesn't run out. Without `max_size`, a small input can ask `unpack` for a
-  huge page.
-- Adding up the spans' sizes is checked at run time. `pack`, `pack_gzip` and `body_for` stop with a
-  panic if a total passes 2^56 bytes, which takes many spans that share the same memory.
+- They assume that memory doesn't run out.
+- `pack`, `pack_gzip` and `body_for` stop with a panic if the spans' sizes add up to more than 2^56
+  bytes, which takes many spans that share the same memory. `stet review --guards` lists many other
+  checks that are made at run time, but it's proved that those calls and `unpack` never fail one.
 - They say nothing of how long a call takes, or of what its timing reveals.
 - They're about the source code, and trust the compiler and Stet's own libraries.
-- The proofs about copies and unpacking use a slow reader, which is in proofs/format.stet and
-  codec/proofs/format.stet. It shares the built-in code's words with the codec, and nothing proves
-  that it's what FORMAT.md describes.
+- To the proofs, hush's own format is whatever a slow reader accepts, and nothing proves that this is
+  what FORMAT.md describes. That reader is in proofs/format.stet and codec/proofs/format.stet, and
+  shares the built-in code's words with the codec.
 
 ## What's only tested
 - `pack` and `unpack` give the same bytes, pages and failures as the slower version in tests/plain.
