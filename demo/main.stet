@@ -15,7 +15,7 @@ const payments: List<(Text, Text)> = [
 ]
 
 // Anyone can link to this page with a query of their choice, and the page repeats it.
-fn search_page(query: Str) -> List<Span> {
+fn search_page(query: Str, rows: [(Text, Text)] = payments) -> List<Span> {
   var spans: List<Span> = [
     hush.public("<!doctype html><html><head><title>Search your payments</title></head><body>\n"),
     hush.public(`<a href="/sign-out?token=`),
@@ -25,7 +25,7 @@ fn search_page(query: Str) -> List<Span> {
     hush.public("</h1>\n<table>\n"),
   ]
 
-  for (memo, amount) in payments {
+  for (memo, amount) in rows {
     spans.push(hush.public(`<tr class="payment"><td class="payment-memo">`))
     spans.push(hush.visitor(memo))
     spans.push(hush.public(`</td><td class="payment-amount">`))
