@@ -18,3 +18,11 @@ test "the page's length doesn't tell whether a memo repeats the template" {
   expect packed_size("Search your payments", "-4.80")
     == packed_size("Dinner with Samantha", "-4.80")
 }
+
+// Text of the given size that compresses well, if anything may copy from the template.
+fn quoted(size: Size) -> Text { "Search your payments, ".repeat(size).first_bytes(size) }
+
+test "the page's length doesn't depend on what any payment says" (rows: List<(Text, Text)>) {
+  others = rows.map(row => (quoted(row.0.size), quoted(row.1.size)))
+  expect hush.pack(search_page("rent", rows)).size == hush.pack(search_page("rent", others)).size
+}
