@@ -25,6 +25,8 @@ returns, as they do of gzip, counting the choice between gzip and plain.
 9. A browser that accepts gzip is never sent a longer body than `pack_gzip`'s.
 
 ## Other rules
+- Visitor text isn't kept private, and each place that describes the label has to say so. Text that's
+  private is a secret, whoever wrote it.
 - Public spans that touch count as one. Visitor spans that touch stay apart.
 - Each visitor span has its own prefix code statistics.
 - Packing time needn't keep visitor spans apart, and a page of tiny spans may be slow.

@@ -4,6 +4,9 @@ chose, ordinary compression makes it shorter whenever the two match, so its leng
 away even through TLS (the BREACH attack). With hush you label each span of the page, and the
 template still shrinks while the packed length says nothing about what's in a secret.
 
+There are three labels: public, visitor and secret. **Visitor text isn't kept private. Text that's
+private is a secret, whoever wrote it.**
+
 Add it to a program with `stet add PATH/TO/hush bank/hush`.
 
 ```stet
@@ -29,8 +32,12 @@ fn main() {
 | Label | Use it for | How `pack` packs it |
 |-|-|-|
 | `public` | The template, and anything else that the whole world may know | All of it is joined and compressed as one text |
-| `visitor` | What an attacker could have chosen, such as a query or a payment's memo | Each span copies from public text and itself, and shares no statistics with another |
-| `secret` | Tokens, balances, account numbers and private messages | As plain bytes |
+| `visitor` | What an attacker could have chosen and needn't be private, such as a query from a link. It isn't kept private | Each span copies from public text and itself, and shares no statistics with another |
+| `secret` | Anything private, whoever wrote it: tokens, balances, account numbers, and private memos, messages and searches | As plain bytes |
+
+The packed length can tell what a visitor span says. Beside the public text `Your card was declined`,
+a visitor span with those words packs to 24 bytes, and `Your card was accepted` to 29. As secrets
+they pack to the same length.
 
 | Call | What it does |
 |-|-|
@@ -99,9 +106,10 @@ the page tipped from one to the other, and what their span added would depend on
 It's one gzip member (RFC 1952) with no name, comment or time, so the same spans always give the same
 bytes. `unpack` doesn't read it.
 
-The labels mean what they do for `pack`. Public text copies from the public text before it, up to
-32,768 bytes back in the page. A visitor span copies only from itself, and is written as plain bytes
-if it has fewer than 100. A secret is always plain bytes.
+The labels mean what they do for `pack`, so visitor text isn't kept private here either. Public text
+copies from the public text before it, up to 32,768 bytes back in the page. A visitor span copies
+only from itself, and is written as plain bytes if it has fewer than 100. A secret is always plain
+bytes.
 
 - **A proxy that compresses the page afresh undoes the protection,** since it knows nothing of the
   labels. That's why the response needs `Cache-Control: no-transform`. Check that your own server
@@ -117,8 +125,9 @@ These are true of both formats, and of what `body_for` returns.
 - **A report.** Its unrestricted size is just the length that leaks. Measure sample pages, or guard a
   report as you would the page's secrets.
 - **A secret's length.** Pad a secret if that matters.
-- **How well a visitor span compresses.** If text is both private and chosen by someone else, label it
-  `secret`. Never put a secret in the same visitor span as an attacker's text.
+- **Visitor text.** It isn't kept private, since the length shows how well it compresses. Text that's
+  private is a secret, whoever wrote it. Never put a secret in the same visitor span as an attacker's
+  text.
 - **Visitor text, from someone who can time `pack`.** It takes slightly longer when one visitor span
   guesses how the next begins. Secrets are only copied, and never compared with anything. Gzip's
   checksum also reads them, and isn't promised to take the same time whatever they say.
@@ -134,7 +143,8 @@ day of made-up pages: 20,000 of them, 1.2 GB in all. That takes about 7.5 s to p
 unpack, and the whole program peaks at 3.3 MB. Without AVX-512, packing takes up to a third longer.
 
 These are from bench/main.stet, on made-up pages of 20 KB. "Unrestricted" is the same compressor
-with the whole page labeled public.
+with the whole page labeled public. The made-up memos and messages are visitor text, in order to time
+that label. It wouldn't keep real ones private.
 
 | Page | Packed | Unrestricted | Time to pack | Unrestricted | Time to unpack |
 |-|-:|-:|-:|-:|-:|
@@ -177,7 +187,8 @@ plain. For a browser that doesn't accept gzip, a page of 20 KB takes a few µs a
 ## What's proved
 All of this is proved of the code that you import, for pages of any size that fits in memory. It
 protects only what's labeled rightly, and [some things still show](#what-it-doesnt-hide), such as a
-secret's length and how well a visitor span compresses.
+secret's length. Visitor text isn't kept private: where visitor spans "stand alone" below, each one's
+text can still show in the length.
 
 **`pack`, `pack_gzip` and `body_for` always return,** whatever is in the spans. They can't crash or
 loop forever.

@@ -3,6 +3,8 @@
 //     packed = hush.pack([hush.public("<p>"), hush.visitor(query), hush.secret(token)])
 //     page = hush.unpack(packed, max_size: 1 << 20)
 //
+// Visitor text isn't kept private. Text that's private is a secret, whoever wrote it.
+//
 // A page is taken apart by label before anything is compressed, and the compressor is never given
 // the secrets. FORMAT.md describes the packed bytes.
 
@@ -24,6 +26,7 @@ import ./codec/varint
 
 const format_version: u8 = 1
 
+// Only `secret` keeps text private. `visitor` doesn't.
 pub type Label = public | visitor | secret
 pub data Span { label: Label, bytes: [u8] }
 pub type UnpackError = input.UnpackError
@@ -31,10 +34,12 @@ pub type UnpackError = input.UnpackError
 // Text that anyone may know, such as the template. The packed length can reveal it.
 pub fn public(bytes: [u8]) -> Span { Span { label: :public, bytes } }
 
-// Text that an attacker could have chosen. It's compressed against public text and itself.
+// Text that an attacker could have chosen. It isn't kept private: it's compressed against public
+// text and itself, so the packed length can reveal it. Text that's private is a secret.
 pub fn visitor(bytes: [u8]) -> Span { Span { label: :visitor, bytes } }
 
-// Text that's written as plain bytes. Only its length affects the packed length.
+// Text that's private, whoever wrote it. It's written as plain bytes, and only its length affects
+// the packed length.
 pub fn secret(bytes: [u8]) -> Span { Span { label: :secret, bytes } }
 
 // Packs the page that the spans make when they're joined in order.

@@ -1,4 +1,7 @@
 // A bank's day of pages, as TICKET.md describes it. No two are alike.
+//
+// Memos and messages are visitor text here, to exercise that label. It doesn't keep them private,
+// so a real page's private ones are secrets.
 
 import hush { Span }
 import random { Rng }

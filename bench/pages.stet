@@ -1,4 +1,7 @@
 // Made-up pages of a bank, for timing and for tests at full size.
+//
+// Memos and messages are visitor text here, to exercise that label. It doesn't keep them private,
+// so a real page's private ones are secrets.
 
 import hush { Label, Span }
 import random

@@ -25,9 +25,10 @@ fn search_page(query: Str, rows: [(Text, Text)] = payments) -> List<Span> {
     hush.public("</h1>\n<table>\n"),
   ]
 
+  // Someone else may have written a memo, but it's private, and visitor text isn't kept private.
   for (memo, amount) in rows {
     spans.push(hush.public(`<tr class="payment"><td class="payment-memo">`))
-    spans.push(hush.visitor(memo))
+    spans.push(hush.secret(memo))
     spans.push(hush.public(`</td><td class="payment-amount">`))
     spans.push(hush.secret(amount))
     spans.push(hush.public("</td></tr>\n"))
