@@ -19,6 +19,11 @@ test "the page's length doesn't tell whether a memo repeats the template" {
     == packed_size("Dinner with Samantha", "-4.80")
 }
 
+test "the page's length doesn't tell how large an amount is, or what a memo needs escaped" {
+  expect packed_size("Salary", "+12409.50") == packed_size("Salary", "+9.50")
+  expect packed_size("Smith & Co", "-4.80") == packed_size("Smith + Co", "-4.80")
+}
+
 // Text of the given size that compresses well, if anything may copy from the template.
 fn quoted(size: Size) -> Text { "Search your payments, ".repeat(size).first_bytes(size) }
 
