@@ -1,3 +1,4 @@
+import markup
 import system { FakeLog, FakeStdout }
 
 test "the attack gets the token only without labels" {
@@ -24,10 +25,16 @@ test "the page's length doesn't tell how large an amount is, or what a memo need
   expect packed_size("Smith & Co", "-4.80") == packed_size("Smith + Co", "-4.80")
 }
 
-// Text of the given size that compresses well, if anything may copy from the template.
-fn quoted(size: Size) -> Text { "Search your payments, ".repeat(size).first_bytes(size) }
-
-test "the page's length doesn't depend on what any payment says" (rows: List<(Text, Text)>) {
-  others = rows.map(row => (quoted(row.0.size), quoted(row.1.size)))
+test "the page's length depends on nothing about the payments but their number" (
+  drawn: List<(Text, i32)>,
+) {
+  rows = drawn.filter(row => fits(row.0)).map(row => (row.0, "{row.1}.00"))
+  others = List.filled(rows.size, (Text("Search your payments"), Text("-4.80")))
   expect hush.pack(search_page("rent", rows)).size == hush.pack(search_page("rent", others)).size
+}
+
+// Whether a memo takes at most 32 bytes of the page.
+fn fits(memo: Str) -> Bool {
+  escaped: Html = "{memo}"
+  escaped.text().size <= 32
 }
