@@ -51,6 +51,43 @@ they pack to the same length.
 demo/main.stet packs a bank's search page, and then runs the attack with labels and without. Build it
 with `stet build demo/main.stet -o tmp/demo`, and run tmp/demo.
 
+### Pad each secret
+A secret's length shows, and hush pads nothing. **An unpadded balance tells how large it is.** To hide
+a length, pad each secret by itself, after escaping it, to a number of bytes that every value of that
+field fits in.
+
+```stet
+import markup
+import bank/hush
+
+fn padded(text: Str, size: Size) -> Text {
+  escaped: Html = "{text}"
+  room = Size.of(size - escaped.text().size) else panic("a secret is too long for its cell")
+  escaped.text() + " ".repeat(room)
+}
+
+fn main() {
+  payee = padded("Smith & Co", 64)
+  balance = padded("9.50", 16)
+  spans = [
+    hush.public("<td>"),
+    hush.secret(payee),
+    hush.public("</td><td>"),
+    hush.secret(balance),
+    hush.public("</td>"),
+  ]
+
+  Console.print("{hush.pack(spans).size} bytes, whatever the payee and the balance are")
+}
+```
+
+- **Pad each one, and not the page.** Take a page with the balances `12409.50` and `9.50`, and a
+  visitor span of 32,695 letters between them. Swapping them leaves the page as long as it was, but
+  takes its gzip from 206 bytes to 179.
+- **Escape first.** As HTML, the secret `Smith & Co` packs 4 bytes longer than `Smith + Co`.
+- **Count bytes, and keep the padding inside the secret's span.** Stet's `pad_start` and `pad_end`
+  count characters, so `é` would still be longer than `e`.
+
 ## Sending a page to a browser
 `pack` writes hush's own format, which only `unpack` reads. For a browser, call `body_for` on every
 page. It takes the same spans, and whether the request's `Accept-Encoding` allows gzip. Its body is
@@ -118,13 +155,14 @@ bytes.
   guesses at a secret, or work out a short one. So don't log it, or use it as an ETag.
 - **Each span's length may show.** Gzip counts distances through the whole page, so what one span
   adds to the length can depend on how long the others are, though never on what a secret or another
-  visitor span says.
+  visitor span says. So keeping the page's length fixed doesn't hide a secret's.
 
 ## What it doesn't hide
 These are true of both formats, and of what `body_for` returns.
 - **A report.** Its unrestricted size is just the length that leaks. Measure sample pages, or guard a
   report as you would the page's secrets.
-- **A secret's length.** Pad a secret if that matters.
+- **A secret's length.** An unpadded balance tells how large it is, so
+  [pad each secret](#pad-each-secret) by itself, after escaping it.
 - **Visitor text.** It isn't kept private, since the length shows how well it compresses. Text that's
   private is a secret, whoever wrote it. Never put a secret in the same visitor span as an attacker's
   text.

@@ -39,7 +39,8 @@ pub fn public(bytes: [u8]) -> Span { Span { label: :public, bytes } }
 pub fn visitor(bytes: [u8]) -> Span { Span { label: :visitor, bytes } }
 
 // Text that's private, whoever wrote it. It's written as plain bytes, and only its length affects
-// the packed length.
+// the packed length. To hide that too, pad each secret by itself, after escaping it. Nothing here
+// pads it, and an unpadded balance tells how large it is.
 pub fn secret(bytes: [u8]) -> Span { Span { label: :secret, bytes } }
 
 // Packs the page that the spans make when they're joined in order.

@@ -1,6 +1,7 @@
 // Packs a bank's search page, and then tries to steal its token by watching the packed length.
 
 import hush { Span }
+import markup
 
 const token = "9f3a61c2e07b"
 const hex_digits = "0123456789abcdef"
@@ -14,8 +15,23 @@ const payments: List<(Text, Text)> = [
   ("Rent for February", "-950.00"),
 ]
 
+// A payment as it's written in the page.
+type Row { memo: Text, amount: Text }
+
+fn row_for(payment: (Text, Text)) -> Row {
+  Row { memo: padded(payment.0, 32), amount: padded(payment.1, 16) }
+}
+
+// A secret's length shows, so each is escaped and then padded. `pad_end` would count characters,
+// and it's bytes that show.
+fn padded(text: Str, size: Size) -> Text {
+  escaped: Html = "{text}"
+  room = Size.of(size - escaped.text().size) else panic("a secret is too long for its cell")
+  escaped.text() + " ".repeat(room)
+}
+
 // Anyone can link to this page with a query of their choice, and the page repeats it.
-fn search_page(query: Str, rows: [(Text, Text)] = payments) -> List<Span> {
+fn search_page(query: Str, rows: [Row]) -> List<Span> {
   var spans: List<Span> = [
     hush.public("<!doctype html><html><head><title>Search your payments</title></head><body>\n"),
     hush.public(`<a href="/sign-out?token=`),
@@ -26,11 +42,11 @@ fn search_page(query: Str, rows: [(Text, Text)] = payments) -> List<Span> {
   ]
 
   // Someone else may have written a memo, but it's private, and visitor text isn't kept private.
-  for (memo, amount) in rows {
+  for row in rows {
     spans.push(hush.public(`<tr class="payment"><td class="payment-memo">`))
-    spans.push(hush.secret(memo))
+    spans.push(hush.secret(row.memo))
     spans.push(hush.public(`</td><td class="payment-amount">`))
-    spans.push(hush.secret(amount))
+    spans.push(hush.secret(row.amount))
     spans.push(hush.public("</td></tr>\n"))
   }
 
@@ -41,12 +57,13 @@ fn search_page(query: Str, rows: [(Text, Text)] = payments) -> List<Span> {
 // Guesses the token a digit at a time, and keeps whichever digit makes the page shortest. Several
 // paddings are tried, since a gain of a few bits doesn't always save a byte.
 fn steal_token(observed_size: fn([Span]) -> Int) -> Text {
+  rows = payments.map(row_for)
   var known = ""
   for _ in 0..token.size {
     best = hex_digits.char_list().min_by(digit => {
       var total = 0
       for padding in 0..8 {
-        total += observed_size(search_page("?token={known}{digit}{"~!@#$%^*"[..padding]}"))
+        total += observed_size(search_page("?token={known}{digit}{"~!@#$%^*"[..padding]}", rows))
       }
 
       total
@@ -59,7 +76,8 @@ fn steal_token(observed_size: fn([Span]) -> Int) -> Text {
 }
 
 fn main() {
-  spans = search_page("rent")
+  rows = payments.map(row_for)
+  spans = search_page("rent", rows)
   packed = hush.pack(spans)
   page = hush.unpack(packed, max_size: 1 << 20)
   Console.print("A page of {page.size} bytes was packed into {packed.size}.")

@@ -1,4 +1,3 @@
-import markup
 import system { FakeLog, FakeStdout }
 
 test "the attack gets the token only without labels" {
@@ -12,7 +11,7 @@ test "the attack gets the token only without labels" {
 }
 
 fn packed_size(memo: Str, amount: Str) -> Size {
-  hush.pack(search_page("rent", [(Text(memo), Text(amount))])).size
+  hush.pack(search_page("rent", [row_for((Text(memo), Text(amount)))])).size
 }
 
 test "the page's length doesn't tell whether a memo repeats the template" {
@@ -28,8 +27,8 @@ test "the page's length doesn't tell how large an amount is, or what a memo need
 test "the page's length depends on nothing about the payments but their number" (
   drawn: List<(Text, i32)>,
 ) {
-  rows = drawn.filter(row => fits(row.0)).map(row => (row.0, "{row.1}.00"))
-  others = List.filled(rows.size, (Text("Search your payments"), Text("-4.80")))
+  rows = drawn.filter(row => fits(row.0)).map(row => row_for((row.0, "{row.1}.00")))
+  others = List.filled(rows.size, row_for(("Search your payments", "-4.80")))
   expect hush.pack(search_page("rent", rows)).size == hush.pack(search_page("rent", others)).size
 }
 
