@@ -4,6 +4,7 @@ import codec
 import gzip
 import hush { Body, Label, Span, body_for, public, secret, visitor }
 import random
+import ../bench/statements { english, statement }
 import ../bench/pages
 import ./gzip_reader
 import ./gzip_rules { checked }
@@ -55,17 +56,6 @@ test "a long secret is as long whether it's zeros or noise" {
 test "noise of any label reads back at the edges of a block" {
   size = each(32_768, 65_535) + each(-1, 0, 1)
   expect checked([Span { label: each(Label.all), bytes: noise(size) }]) succeeds
-}
-
-// Each row is a public cell, a visitor's memo, another cell, a secret amount and the row's end.
-fn statement(rows: [(Text, Text)]) -> List<Span> {
-  rows.flat_map(row => [
-    public(`<tr class="transaction"><td class="transaction-memo">`),
-    visitor(row.0),
-    public(`</td><td class="transaction-amount">`),
-    secret(row.1),
-    public("</td></tr>\n"),
-  ])
 }
 
 fn invoices() -> List<(Text, Text)> { List.filled_by(1000, i => ("Invoice {i}", "{i}.00")) }
@@ -259,4 +249,72 @@ test "tipping a page from plain to gzip shows nothing of another visitor's text"
 
 test "every page's body keeps the rules" (pieces: List<Piece>) {
   expect gzip_rules.check_body(spans_of(pieces)) succeeds
+}
+
+// A list of 10,000 memos, all short but for the first.
+fn memo_list(first: Span, memos: [Text]) -> List<Span> {
+  [first, public("\n")] + memos[1..].flat_map(memo => [visitor(memo), public("\n")])
+}
+
+fn short_memos() -> List<Text> { List.filled_by(10_000, i => "Invoice {i}") }
+
+test "one memo of up to 140 bytes doesn't make a list go as a longer gzip" {
+  (size, page_size) = each((100, 128_981), (140, 129_021))
+  (letters, memos) = ("x".repeat(size), short_memos())
+  spans = memo_list(visitor(letters), memos)
+  expect not body_for(spans, accepts_gzip: true).is_gzip
+  expect body_for(spans, accepts_gzip: true) == plain_body(spans)
+  expect plain_body(spans).bytes.size == page_size
+}
+
+test "a span of 141 bytes makes that list go as gzip, unless it's a secret" {
+  (letters, memos) = ("x".repeat(141), short_memos())
+  spans = memo_list(visitor(letters), memos)
+  expect body_for(spans, accepts_gzip: true) == gzip_body(spans)
+  expect gzip_body(spans).bytes.size == 188_910
+
+  relabeled = memo_list(secret(letters), memos)
+  expect body_for(relabeled, accepts_gzip: true) == plain_body(relabeled)
+  expect plain_body(relabeled).bytes.size == 129_022
+}
+
+test "a short page that repeats a long query goes plain" {
+  query = english(10_000)
+  spans = [
+    public("<h1>No results for "),
+    visitor(query),
+    public(`</h1><input value="`),
+    visitor(query),
+    public(`">`),
+  ]
+
+  expect not body_for(spans, accepts_gzip: true).is_gzip
+  expect body_for(spans, accepts_gzip: true) == plain_body(spans)
+  expect plain_body(spans).bytes.size == 268
+}
+
+test "a page of nothing but 100-byte memos goes plain" {
+  texts = List.filled_by(1000, i => english(10_000 + i))
+  spans = texts.map(text => visitor(text[..100]))
+  expect not body_for(spans, accepts_gzip: true).is_gzip
+  expect body_for(spans, accepts_gzip: true) == plain_body(spans)
+  expect plain_body(spans).bytes.size == 100_000
+}
+
+test "a lone visitor span of 141 bytes still shrinks" {
+  letters = "x".repeat(141)
+  expect body_for([visitor(letters)], accepts_gzip: true) == gzip_body([visitor(letters)])
+  expect checked([visitor(letters)]).size == 34
+}
+
+// What 5,000 letters add to the body, after someone else's text.
+fn added_after(first: [u8]) -> Int {
+  before = [visitor(first), public("<hr>")]
+  body_for(before + [visitor("a".repeat(5000))], accepts_gzip: true).bytes.size
+    - body_for(before + [visitor("")], accepts_gzip: true).bytes.size
+}
+
+test "what a long visitor span adds doesn't depend on whether another's text compresses" {
+  size = each(99, 100, 140, 141)
+  expect added_after("x".repeat(size)) == added_after(noise(size))
 }

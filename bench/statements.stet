@@ -1,0 +1,20 @@
+// Long memos that are alike, and a statement to put them in.
+
+import hush { Span, public, secret, visitor }
+
+// This has 114 bytes if the number has five digits.
+pub fn english(number: Int) -> Text {
+  "Payment of invoice {number} for office cleaning services, as agreed in our contract of "
+    + "12 January 2026, including VAT"
+}
+
+// Each row has a memo and a secret amount. The memo is visitor text, so it isn't kept private.
+pub fn statement(rows: [(Text, Text)]) -> List<Span> {
+  rows.flat_map(row => [
+    public(`<tr class="transaction"><td class="transaction-memo">`),
+    visitor(row.0),
+    public(`</td><td class="transaction-amount">`),
+    secret(row.1),
+    public("</td></tr>\n"),
+  ])
+}
