@@ -14,6 +14,18 @@ pub proof fn body_is_page_or_gzip(spans: [Span]) {
   page_has_size(spans)
 }
 
+// A memo has up to 140 bytes. If no visitor span is longer, the body is never longer than the page,
+// and it's gzip only if that's shorter.
+pub proof fn memos_never_lengthen_page(spans: [Span], accepts_gzip: Bool) {
+  require every span in spans { span.label != :visitor or span.bytes.size <= 140 }
+
+  claim if body_for(spans, accepts_gzip) returns body {
+    if body.is_gzip { body.bytes.size < page_of(spans).size } else { body.bytes == page_of(spans) }
+  }
+
+  page_has_size(spans)
+}
+
 // Replacing the secret at `place` with another of its length changes neither which kind of body is
 // sent nor its length.
 pub proof fn body_hides_secret(a: [Span], b: [Span], place: Size, accepts_gzip: Bool) {

@@ -318,3 +318,16 @@ test "what a long visitor span adds doesn't depend on whether another's text com
   size = each(99, 100, 140, 141)
   expect added_after("x".repeat(size)) == added_after(noise(size))
 }
+
+type MemoSize = Int where 0 <= it <= 140
+
+test "a page of memos goes whichever way is shorter" (rows: List<(MemoSize, Bool, Text)>) {
+  (letters, random_bytes) = ("x".repeat(140), noise(140))
+  spans = rows.flat_map(row => [
+    visitor(if row.1 { letters.bytes[..row.0] } else { random_bytes[..row.0] }),
+    public(row.2),
+  ])
+
+  expect body_for(spans, accepts_gzip: true).bytes.size
+    == min(checked(spans).size, plain_body(spans).bytes.size)
+}

@@ -71,7 +71,7 @@ pub fn check_body(spans: [Span]) fails Broken {
   gzipped = Body { bytes: hush.pack_gzip(spans), is_gzip: true }
   visitor_sizes = spans.filter(span => span.label == :visitor).map(span => span.bytes.size)
   goes_plain = gzipped.bytes.size >= plain.bytes.size
-    and (visitor_sizes.size == 1 or visitor_sizes.all(size => size < 100))
+    and (visitor_sizes.size == 1 or visitor_sizes.all(size => size <= 140))
 
   if hush.body_for(spans, accepts_gzip: false) != plain { fail :wrong_body }
   if hush.body_for(spans, accepts_gzip: true) != if goes_plain { plain } else { gzipped } {

@@ -22,7 +22,7 @@ pub fn sample_prose(size: Size) -> List<List<u8>> {
   Script.all.map(script => wording.prose(edit rng, script, size).into_bytes())
 }
 
-const edges: List<Int> = [0, 32, 64, 100, 128, 4096, 8192, 1 << 16, 1 << 17, 3 << 16]
+const edges: List<Int> = [0, 32, 64, 100, 128, 140, 4096, 8192, 1 << 16, 1 << 17, 3 << 16]
 
 // Returns a page of at most `max_size` bytes.
 pub fn make(edit rng: Rng, max_size: Size, prose: [List<u8>]) -> OddPage {
