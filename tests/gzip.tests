@@ -4,7 +4,7 @@ import codec
 import gzip
 import hush { Body, Label, Span, body_for, public, secret, visitor }
 import random
-import ../bench/statements { english, statement }
+import ../bench/statements { english, rows_of, russian, statement }
 import ../bench/pages
 import ./gzip_reader
 import ./gzip_rules { checked }
@@ -330,4 +330,17 @@ test "a page of memos goes whichever way is shorter" (rows: List<(MemoSize, Bool
 
   expect body_for(spans, accepts_gzip: true).bytes.size
     == min(checked(spans).size, plain_body(spans).bytes.size)
+}
+
+test "a statement of long memos still shrinks, in both formats" {
+  (rows, page_size, max_gzip_size, packed_size) = each(
+    (rows_of(english), 219_890, 140_000, 85_963),
+    (rows_of(russian), 227_890, 150_000, 113_829),
+  )
+
+  spans = statement(rows)
+  expect plain_body(spans).bytes.size == page_size
+  expect body_for(spans, accepts_gzip: true) == gzip_body(spans)
+  expect checked(spans).size <= max_gzip_size
+  expect hush.pack(spans).size == packed_size
 }
