@@ -2,8 +2,10 @@
 // The times only mean something in an optimized build, which test/gzip_speed.sh makes.
 
 import hush { Span, public, visitor }
+import random
 import extra/timing
 import ../bench/statements { english, rows_of, russian, statement }
+import ../bench/wording { Script }
 
 // Each time is the best of many short rounds, taken in turn, so a busy machine hardly moves a
 // ratio.
@@ -23,13 +25,36 @@ fn is_fast(name: Str, spans: [Span]) -> Bool {
   ratios.all(ratio => ratio <= 2.0)
 }
 
+const memo_sizes: List<(Int, Int)> = [(0, 140), (20, 20), (100, 100), (100, 140), (140, 140)]
+
+// Memos that are alike differ only in the number that they start with, and in where they stop.
+fn drawn_rows(script: Script, low: Int, high: Int, are_alike: Bool) -> List<(Text, Text)> {
+  var rng = random.new(1)
+  sentences = wording.prose(edit rng, script, 200_000)
+  rows_of(number => {
+    start = if are_alike { 0 } else { rng.below(sentences.size - high) }
+    words = sentences.bytes[start..start + high].utf8_lossy()
+    Text("{number} {words}".first_bytes(rng.between(low, high)))
+  })
+}
+
 fn main() -> u8 {
   (english_rows, russian_rows) = (rows_of(english), rows_of(russian))
-  results = [
+  var results: List<Bool> = [
     is_fast("English memos", statement(english_rows)),
     is_fast("Russian memos", statement(russian_rows)),
     is_fast("only 100-byte spans", english_rows.map(row => visitor(row.0[..100]))),
   ]
+
+  for script in Script.all {
+    for (low, high) in memo_sizes {
+      for are_alike in [true, false] {
+        rows = drawn_rows(script, low, high, are_alike)
+        name = "{script.name}, {low} to {high} bytes{if are_alike { ", alike" } else { "" }}"
+        results.push(is_fast(name, statement(rows)))
+      }
+    }
+  }
 
   if results.has(false) { 1 } else { 0 }
 }
