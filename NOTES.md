@@ -1,11 +1,7 @@
 # Notes
 
 ## Open questions about the spec
-- **Is a page with several visitor spans, one of them 100 bytes or more, "unusual" enough to miss the
-  saving?** It always goes as gzip, even when that's longer, because rule 4 outranks the saving. If
-  the shorter body were sent, what one visitor adds to its length would depend on how well another's
-  text compresses. So one 100-byte memo among 10,000 short ones keeps the list nearly half as long
-  again as it would be plain. Labeling that memo `secret` gets the saving back.
+None.
 
 ## Rules that must always hold
 These are for both formats, unless they name one. Rules 1 and 4 also hold of the body that `body_for`
@@ -23,6 +19,7 @@ returns, as they do of gzip, counting the choice between gzip and plain.
    bytes of the page.
 8. Read as gzip or as plain, whichever `body_for` says, its body is exactly the page.
 9. A browser that accepts gzip is never sent a longer body than `pack_gzip`'s.
+10. A page whose visitor spans all have at most 140 bytes goes plain whenever its gzip is no shorter.
 
 ## Other rules
 - Visitor text isn't kept private, and each place that describes the label has to say so. Text that's
@@ -40,8 +37,13 @@ returns, as they do of gzip, counting the choice between gzip and plain.
   than that, its visitor spans copy only from the end of it.
 - A gzip is one member, with no name, comment or time, so the same spans always give the same bytes.
 - In gzip, a copy reaches back at most 32,768 bytes of the whole page, counting every label.
-- In gzip, visitor text copies only from its own span, and a span of under 100 bytes is written as
+- In gzip, visitor text copies only from its own span, and a span of up to 140 bytes is written as
   plain bytes.
+- Keeping visitors apart outranks sending the shorter body. So a page with several visitor spans, one
+  of them over 140 bytes, goes as gzip even when that's longer.
+- A statement whose memos have up to 140 bytes, in any language, should take at most twice as long as
+  all public, for its gzip and for its body. No target is set for many longer spans that are alike, or
+  for similar memos that aren't English in hush's own format.
 - In gzip, a secret of over 65,535 bytes is written in pieces of that size, with five bytes between.
 - Gzip's target of 15% over ordinary gzip is for a help page with at most one short secret or visitor
   span in each 2 KB. None is set for a page with more.

@@ -132,12 +132,19 @@ Send either over TLS, with the page's own `Content-Type`. Add `no-transform` to 
 A page goes plain in just these two cases.
 1. The browser doesn't accept gzip. Nothing is compressed then.
 2. The gzip is as long as the page or longer, not counting headers, and the page has either just one
-   visitor span or none of 100 bytes or more.
+   visitor span or none of more than 140 bytes.
 
-So a page with several visitor spans, even empty ones, goes as gzip whenever the browser accepts it
-and one of them has 100 bytes or more. How well that span compresses shows in the gzip's length, and
+So if no visitor span has more than 140 bytes, the body is never longer than the page. Those are the
+bytes that you pass, so a memo of 140 that grows when it's escaped is over the limit.
+
+A page with several visitor spans, even empty ones, goes as gzip whenever the browser accepts it and
+one of them has more than 140 bytes. How well that span compresses shows in the gzip's length, and
 not in the plain page's. If the shorter were sent, an attacker could pad a span of their own until
 the page tipped from one to the other, and what their span added would depend on the other's text.
+
+**Labeling that span a secret gets the saving back,** as long as no other is that long. A list of
+10,000 short memos and one of 141 bytes goes as 188,910 bytes of gzip. With that one a secret, it
+goes plain, as 129,022.
 
 ### The gzip
 It's one gzip member (RFC 1952) with no name, comment or time, so the same spans always give the same
@@ -145,8 +152,7 @@ bytes. `unpack` doesn't read it.
 
 The labels mean what they do for `pack`, so visitor text isn't kept private here either. Public text
 copies from the public text before it, up to 32,768 bytes back in the page. A visitor span copies
-only from itself, and is written as plain bytes if it has fewer than 100. A secret is always plain
-bytes.
+only from itself, and is written as plain bytes if it has 140 or fewer. A secret is always plain bytes.
 
 - **A proxy that compresses the page afresh undoes the protection,** since it knows nothing of the
   labels. That's why the response needs `Cache-Control: no-transform`. Check that your own server
@@ -216,8 +222,7 @@ If the receiver can call `unpack`, `pack` is faster, and about half the size for
 secrets. In gzip, each secret or visitor span costs about five bytes, and the public text after it
 starts a new block. So the target of 15% over the `gzip` command is for a help page with at most one
 short such span in each 2 KB. None is set for a page with more, and with one every 1 KB it's 10 to
-22% larger. Text that's cut into one-byte visitor spans grows sixfold, and a page of nothing but
-100-byte ones takes 1.6 times as long as all public.
+22% larger. Text that's cut into one-byte visitor spans grows sixfold.
 
 bench/bodies.stet times `body_for`. It takes about as long as `pack_gzip`, or less if the page goes
 plain. For a browser that doesn't accept gzip, a page of 20 KB takes a few µs at most.
@@ -265,6 +270,8 @@ Those are the claims of `pack_gzip`, and the `pub proof` functions in proofs/gzi
 - **A plain body is exactly the page, and a gzip body is exactly `pack_gzip`'s.**
 - **A page goes plain in just [the two cases above](#when-a-page-goes-plain),** so a browser that
   accepts gzip is never sent a longer body than the gzip.
+- **If no visitor span has more than 140 bytes, the body is never longer than the page.** It's plain
+  whenever the gzip is no shorter.
 - **Nothing is compressed for a browser that doesn't accept gzip.**
 - **Replacing a secret** with any other of the same length changes neither the kind of body nor its
   length.

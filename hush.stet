@@ -319,7 +319,7 @@ fn gzip_trailer(spans: [Span], page_size: Size) -> List<u8> {
 pub data Body { bytes: List<u8>, is_gzip: Bool }
 
 // The page's gzip, or the spans joined if the browser doesn't accept gzip or gzip is no shorter.
-// But the lengths aren't compared if there are several visitor spans and one has 100 bytes or more.
+// But the lengths aren't compared if there are several visitor spans and one has over 140 bytes.
 pub fn body_for(spans: [Span], accepts_gzip: Bool) -> Body {
   claim never panics except [page_size_of]
   claim terminates

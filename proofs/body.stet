@@ -82,10 +82,10 @@ pub proof fn body_keeps_visitors_apart(
   }
 }
 
-// Whether a page has several visitor spans, and one of them has 100 bytes or more.
+// Whether a page has several visitor spans, and one of them has more than 140 bytes.
 pub spec fn must_be_gzip(spans: [Span]) -> Bool {
   spans.count(span => span.label == :visitor) > 1
-    and any span in spans { span.label == :visitor and span.bytes.size >= 100 }
+    and any span in spans { span.label == :visitor and span.bytes.size > 140 }
 }
 
 proof fn same_exception(a: [Span], b: [Span]) {

@@ -225,14 +225,14 @@ test "a page's only visitor span goes whichever way is shorter, however long it 
   expect body_for(tight, accepts_gzip: true) == gzip_body(tight)
 }
 
-test "a page with two visitor spans never goes plain once either has 100 bytes" {
-  size = each(99, 100)
+test "a page with two visitor spans never goes plain once either has more than 140 bytes" {
+  size = each(99, 100, 140, 141)
   bytes = noise(size)
   var spans: List<Span> = [visitor(each("", "rent"))]
   spans.insert(each(0, 1), visitor(bytes))
   expect gzip_body(spans).bytes.size > plain_body(spans).bytes.size
   expect body_for(spans, accepts_gzip: true)
-    == if size < 100 { plain_body(spans) } else { gzip_body(spans) }
+    == if size <= 140 { plain_body(spans) } else { gzip_body(spans) }
 }
 
 // What an attacker's text adds to the body of a page that also has someone else's memo.
@@ -242,8 +242,9 @@ fn added_beside(memo: [u8], attack: [u8]) -> Int {
 }
 
 test "tipping a page from plain to gzip shows nothing of another visitor's text" {
-  size = each(20, 99, 100, 101, 500)
-  attack = each(noise(50), noise(500), copy "x".repeat(100).bytes, copy "x".repeat(5000).bytes)
+  size = each(20, 99, 100, 101, 140, 141, 500)
+  letters = "x".repeat(each(100, 140, 141, 5000))
+  attack = each(noise(50), noise(500), copy letters.bytes)
   expect added_beside("a".repeat(size), attack) == added_beside(noise(size), attack)
 }
 

@@ -60,8 +60,9 @@ pub fn compress(pieces: [Piece]) -> Stream {
   Stream { bytes: blocks.writer.finish(), ends }
 }
 
-// A shorter text than this seldom wins back its code and the stored blocks on either side.
-pub const min_alone_size = 100
+// A memo has up to 140 bytes, and isn't compressed. That would save little and take long, and its
+// text would show in the length, so a page of memos could no longer go plain.
+pub const min_alone_size = 141
 
 // Returns what fills a gap with a text, compressed if that's shorter. This can see nothing else of
 // the page. A copy from the template would cost more or less as other holes moved it further away,
