@@ -1,7 +1,10 @@
 # Notes
 
 ## Open questions about the spec
-None.
+- **Should the size target cover a help page that only repeats itself, with hardly a span?** 40 KB of
+  one line takes 304 bytes where 294 are allowed, and 400 KB takes 1,774 where 1,697 are. Each 32 KB
+  starts a block that describes its own code, where ordinary gzip has one block. Mending that would
+  change gzips that have to stay as they are, so it's left. An allowance for each 32 KB would cover it.
 
 ## Rules that must always hold
 These are for both formats, unless they name one. Rules 1 and 4 also hold of the body that `body_for`
@@ -45,5 +48,6 @@ returns, as they do of gzip, counting the choice between gzip and plain.
   all public, for its gzip and for its body. No target is set for many longer spans that are alike, or
   for similar memos that aren't English in hush's own format.
 - In gzip, a secret of over 65,535 bytes is written in pieces of that size, with five bytes between.
-- Gzip's target of 15% over ordinary gzip is for a help page with at most one short secret or visitor
-  span in each 2 KB. None is set for a page with more.
+- A help page's gzip may be 15% larger than ordinary gzip, plus, for each secret or visitor span, its
+  own length and 50 bytes. Ordinary gzip is the `gzip` command at its default level, with no name.
+  Stet's gzip makes some lists and tables smaller than that, and isn't the measure.

@@ -220,9 +220,12 @@ Neither of those keeps a secret.
 
 If the receiver can call `unpack`, `pack` is faster, and about half the size for a page of many short
 secrets. In gzip, each secret or visitor span costs about five bytes, and the public text after it
-starts a new block. So the target of 15% over the `gzip` command is for a help page with at most one
-short such span in each 2 KB. None is set for a page with more, and with one every 1 KB it's 10 to
-22% larger. Text that's cut into one-byte visitor spans grows sixfold.
+starts a new block. Text that's cut into one-byte visitor spans grows sixfold.
+
+**A help page's size has a tested target,** however close its spans are. Its gzip may be 15% larger
+than the `gzip` command's at the default level, plus, for each secret or visitor span, its own length
+and 50 bytes. A page that only repeats itself, with hardly a span, can miss that: 400 KB of one line
+takes 1,774 bytes, where 1,697 are allowed.
 
 bench/bodies.stet times `body_for`. It takes about as long as `pack_gzip`, or less if the page goes
 plain. For a browser that doesn't accept gzip, a page of 20 KB takes a few µs at most.
@@ -305,8 +308,10 @@ Those are the claims of `body_for`, and the `pub proof` functions in proofs/body
   with Stet's gzip on pages of 8 MB. No test runs a browser.
 - In a gzip, no copy reads from or runs into a secret, public text copies only from public text, and
   visitor text only from its own span. The strict reader traces each byte to its source.
-- Gzips shrink, and a help page comes within 15% of ordinary gzip. Their speed is only measured,
-  as is `body_for`'s.
+- Gzips shrink, and a help page meets [its target](#choosing-a-format). That's tried against the
+  `gzip` command on prose, styles, lists, tables and repeated text of up to 400 KB, with a span as
+  often as every 10 bytes, or none. All meet it but two, which repeat one line and have no span. The
+  benchmarks' help pages also come within a flat 15% of ordinary gzip.
 - The optimized builds with AVX-512 and without it both give the slower version's answers, and unpack
   pages of 8 MB. The test of the first is skipped on a processor that lacks AVX-512. No test runs the
   version for processors without AVX2.

@@ -1,6 +1,7 @@
 #!/bin/sh
 # Has the gzip command and zlib read some gzips, and holds the help pages' sizes against the first's.
 set -eu
+export LC_ALL=C  # So that files are listed in the same order everywhere.
 
 if ! command -v gzip > /dev/null || ! command -v python3 > /dev/null; then
   echo "this needs gzip and python3" > "$SKIP_FILE"
@@ -31,3 +32,17 @@ for gzipped in "$pages"/help-*.gz; do
   echo "${gzipped##*/}: $ours bytes, and $ordinary by ordinary gzip"
   [ $((100 * ours)) -le $((115 * ordinary)) ]
 done
+
+# The target is 15% over ordinary gzip, plus each span's own length and 50 bytes.
+misses=
+for gzipped in "$pages"/*help-*.gz; do
+  ours=$(wc -c < "$gzipped")
+  ordinary=$(gzip < "${gzipped%.gz}" | wc -c)
+  allowed=$((115 * ordinary / 100 + $(cat "${gzipped%.gz}.allowance")))
+  echo "${gzipped##*/}: $ours bytes, of $allowed allowed"
+  [ "$ours" -le "$allowed" ] || misses="$misses ${gzipped##*/}=$((ours))"
+done
+
+# Just these two are known to miss it: one line that's repeated, with no span. NOTES.md says why.
+echo "over the target:$misses"
+[ "$misses" = " varied-help-one_line-40000-40000.gz=304 varied-help-one_line-400000-400000.gz=1774" ]

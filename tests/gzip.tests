@@ -8,6 +8,7 @@ import ../bench/statements { english, rows_of, russian, statement }
 import ../bench/pages
 import ./gzip_reader
 import ./gzip_rules { checked }
+import ./help_pages
 
 fn noise(size: Size) -> List<u8> {
   var rng = random.new(1)
@@ -144,6 +145,20 @@ test "a help page comes within 15% of ordinary gzip" {
 test "a long text that comes again out of reach still comes within 15% of ordinary gzip" {
   text = pages.make(:help, 40_000, 1).bytes
   expect 100 * checked([public(text + text)]).size <= 115 * gzip.compress(text + text).size
+}
+
+test "a list of help links with a token after every 20th meets the target" {
+  links = List.filled_by(400, k => help_pages.link("{k}"))
+  var spans = List<Span>()
+  for k, link in links {
+    spans.push(public(link))
+    if k % 20 == 19 { spans.push(secret(help_pages.token)) }
+  }
+
+  // The gzip command makes 1,258 bytes of it.
+  expect spans.sum(span => span.bytes.size) == 42_130
+  expect 115 * 1258 / 100 + help_pages.allowance(spans) == 2686
+  expect checked(spans).size == 2212
 }
 
 data Piece { label: Label, bytes: List<u8> }

@@ -1,15 +1,18 @@
-// Writes some pages and their gzips into a folder, for readers from outside Stet.
+// Writes some pages and their gzips into a folder, for readers from outside Stet. Beside each
+// goes what the size target allows for its spans.
 
 import hush { Span }
 import io
 import random
 import ../bench/day { Bank }
 import ../bench/pages { Kind }
+import ./help_pages
 import ./odd_pages
 
 fn write(folder: Path, name: Str, spans: [Span]) {
   io.save("{folder}/{name}", spans.flat_map(span => copy span.bytes))
   io.save("{folder}/{name}.gz", hush.pack_gzip(spans))
+  io.save("{folder}/{name}.allowance", "{help_pages.allowance(spans)}")
 }
 
 fn main() {
@@ -19,6 +22,15 @@ fn main() {
   for kind in Kind.all {
     for size in [2000, 20_000, 500_000] {
       write(folder, "{kind.name}-{size}", pages.make(kind, size, 1).spans())
+    }
+  }
+
+  for kind in help_pages.Kind.all {
+    for size in [2000, 40_000, 400_000] {
+      text = help_pages.text(kind, size)
+      for gap in [10, 100, 500, 1000, 2048, 10_000, size].filter(gap => gap <= size) {
+        write(folder, "varied-help-{kind.name}-{size}-{gap}", help_pages.spans(text, gap))
+      }
     }
   }
 
