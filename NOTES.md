@@ -5,6 +5,9 @@
   one line takes 304 bytes where 294 are allowed, and 400 KB takes 1,774 where 1,697 are. Each 32 KB
   starts a block that describes its own code, where ordinary gzip has one block. Mending that would
   change gzips that have to stay as they are, so it's left. An allowance for each 32 KB would cover it.
+- **Should the speed target cover a statement whose few rows repeat exactly, amounts and all?** Its gzip
+  takes 2 to 6 times as long as all public, though only 0.2 to 0.5 ms for 1,000 rows. All public takes
+  the whole page as one run, while the labels need a block between each two spans. It's left as it is.
 
 ## Rules that must always hold
 These are for both formats, unless they name one. Rules 1 and 4 also hold of the body that `body_for`

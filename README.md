@@ -212,10 +212,10 @@ Neither of those keeps a secret.
 | Page | `pack_gzip` | All public | `pack` | Ordinary gzip |
 |-|-:|-:|-:|-:|
 | A statement of 20,122 B | 7,066 B, 99 µs | 2,697 B, 103 µs | 3,780 B, 66 µs | 2,519 B, 77 µs |
-| An inbox of 20,286 B | 8,445 B, 313 µs | 6,022 B, 272 µs | 7,877 B, 116 µs | 5,902 B, 104 µs |
+| An inbox of 20,286 B | 8,467 B, 313 µs | 6,022 B, 272 µs | 7,877 B, 116 µs | 5,902 B, 104 µs |
 | A help page of 21,200 B | 6,622 B, 331 µs | 6,416 B, 315 µs | 6,543 B, 130 µs | 6,268 B, 117 µs |
 | A statement of 500,178 B | 168,743 B, 2.6 ms | 48,721 B, 3.3 ms | 85,773 B, 2.0 ms | 44,972 B, 1.9 ms |
-| An inbox of 500,122 B | 207,189 B, 8.5 ms | 126,865 B, 9.0 ms | 205,131 B, 4.7 ms | 124,608 B, 3.1 ms |
+| An inbox of 500,122 B | 207,599 B, 8.5 ms | 126,865 B, 9.0 ms | 205,131 B, 4.7 ms | 124,608 B, 3.1 ms |
 | A help page of 500,399 B | 142,214 B, 10.2 ms | 133,470 B, 9.8 ms | 138,057 B, 3.9 ms | 130,913 B, 3.2 ms |
 
 If the receiver can call `unpack`, `pack` is faster, and about half the size for a page of many short
@@ -229,6 +229,28 @@ takes 1,774 bytes, where 1,697 are allowed.
 
 bench/bodies.stet times `body_for`. It takes about as long as `pack_gzip`, or less if the page goes
 plain. For a browser that doesn't accept gzip, a page of 20 KB takes a few µs at most.
+
+### Long memos that are alike
+A statement whose memos have up to 140 bytes, in any language, should take at most twice as long as
+all public, for its gzip and for its body. These are from bench/memos.stet. Each page has 1,000 memos
+as visitor text, and each number is how many times as long it takes as all public in the same format.
+
+| Page | `pack_gzip` | `body_for` | `pack` |
+|-|-:|-:|-:|
+| A statement of 114-byte English memos | 0.7 | 0.7 | 1.0 |
+| A statement of 122-byte Russian memos | 0.7 | 0.7 | 3.5 |
+| A statement of 141-byte memos | 5.8 | 5.8 | 1.4 |
+| Nothing but 100-byte spans | 0.3 | 0.2 | 2.8 |
+| Nothing but 141-byte spans | 9.2 | 9.2 | 3.5 |
+
+Two limits have no target.
+- **Many spans of over 140 bytes that are alike** take about six times as long in a statement's gzip,
+  and nine times with nothing between them. Each is compressed by itself.
+- **Similar memos that aren't English** take about four times as long in hush's own format.
+
+One kind of statement misses the target. If the same few rows repeat exactly, amounts and all, its
+gzip takes 2 to 6 times as long as all public. That's still only 0.2 to 0.5 ms for 1,000 rows, like
+other statements, but all public is much faster on it.
 
 ## What's proved
 All of this is proved of the code that you import, for pages of any size that fits in memory. It
@@ -312,6 +334,9 @@ Those are the claims of `body_for`, and the `pub proof` functions in proofs/body
   `gzip` command on prose, styles, lists, tables and repeated text of up to 400 KB, with a span as
   often as every 10 bytes, or none. All meet it but two, which repeat one line and have no span. The
   benchmarks' help pages also come within a flat 15% of ordinary gzip.
+- A statement's gzip and body take at most twice as long as all public. That's timed on over 40
+  statements, with memos of up to 140 bytes in three alphabets and amounts that differ. Other speeds
+  are only measured.
 - The optimized builds with AVX-512 and without it both give the slower version's answers, and unpack
   pages of 8 MB. The test of the first is skipped on a processor that lacks AVX-512. No test runs the
   version for processors without AVX2.
