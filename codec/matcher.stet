@@ -474,8 +474,6 @@ inline fn search_text(
     proof if is_batch {
       chain_stays_in_text(text, own, origin, at - origin, probe + 1, dictionary)
       chains.repeat_has_link(own, at - origin)
-      prove 0 < distance == at - origin - source_of(own, at - origin, probe + 1),
-        best.distance <= distance
       comparison_stays_in_text(
         bytes,
         origin,

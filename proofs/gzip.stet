@@ -159,8 +159,6 @@ proof fn page_has_size(spans: [Span]) { claim page_of(spans).size == page_size_i
 proof fn same_outline(a: [Span], b: [Span]) {
   require have_same_outline(a, b)
   claim page_size_in(a) == page_size_in(b), identical(template_for(a), template_for(b))
-
-  unfold template_for(b)
 }
 
 proof fn one_filling_differs(a: [Span], b: [Span], place: Size) {
