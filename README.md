@@ -54,15 +54,17 @@ with `stet build demo/main.stet -o tmp/demo`, and run tmp/demo.
 ### Pad each secret
 A secret's length shows, and hush pads nothing. **An unpadded balance tells how large it is.** To hide
 a length, pad each secret by itself, after escaping it, to a number of bytes that every value of that
-field fits in.
+field fits in once it's escaped.
 
 ```stet
 import markup
 import bank/hush
 
+data TooLong {}
+
 fn padded(text: Str, size: Size) -> Text {
   escaped: Html = "{text}"
-  room = Size.of(size - escaped.text().size) else panic("a secret is too long for its cell")
+  room = Size.of(size - escaped.text().size) else fail TooLong {}
   escaped.text() + " ".repeat(room)
 }
 

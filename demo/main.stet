@@ -22,11 +22,13 @@ fn row_for(payment: (Text, Text)) -> Row {
   Row { memo: padded(payment.0, 32), amount: padded(payment.1, 16) }
 }
 
+data TooLong {}
+
 // A secret's length shows, so each is escaped and then padded. `pad_end` would count characters,
 // and it's bytes that show.
 fn padded(text: Str, size: Size) -> Text {
   escaped: Html = "{text}"
-  room = Size.of(size - escaped.text().size) else panic("a secret is too long for its cell")
+  room = Size.of(size - escaped.text().size) else fail TooLong {}
   escaped.text() + " ".repeat(room)
 }
 
@@ -56,8 +58,7 @@ fn search_page(query: Str, rows: [Row]) -> List<Span> {
 
 // Guesses the token a digit at a time, and keeps whichever digit makes the page shortest. Several
 // paddings are tried, since a gain of a few bits doesn't always save a byte.
-fn steal_token(observed_size: fn([Span]) -> Int) -> Text {
-  rows = payments.map(row_for)
+fn steal_token(rows: [Row], observed_size: fn([Span]) -> Int) -> Text {
   var known = ""
   for _ in 0..token.size {
     best = hex_digits.char_list().min_by(digit => {
@@ -85,7 +86,7 @@ fn main() {
 
   Console.print("The token is            {token}")
   Console.print(
-    "Without labels, we get  {steal_token(each => hush.measure(each).unrestricted_size)}"
+    "Without labels, we get  {steal_token(rows, each => hush.measure(each).unrestricted_size)}"
   )
-  Console.print("With labels, we get     {steal_token(each => hush.pack(each).size)}")
+  Console.print("With labels, we get     {steal_token(rows, each => hush.pack(each).size)}")
 }

@@ -24,6 +24,11 @@ test "the page's length doesn't tell how large an amount is, or what a memo need
   expect packed_size("Smith & Co", "-4.80") == packed_size("Smith + Co", "-4.80")
 }
 
+test "a memo that doesn't fit its cell once it's escaped is refused" {
+  expect row_for(("&".repeat(6) + "ab", "-4.80")) succeeds
+  expect row_for(("&".repeat(6) + "abc", "-4.80")) fails TooLong {}
+}
+
 test "the page's length depends on nothing about the payments but their number" (
   drawn: List<(Text, i32)>,
 ) {
