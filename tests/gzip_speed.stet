@@ -7,8 +7,7 @@ import extra/timing
 import ../bench/statements { english, rows_of, russian, statement }
 import ../bench/wording { Script }
 
-// Each time is the best of many short rounds, taken in turn, so a busy machine hardly moves a
-// ratio.
+// The calls take turns, in many short rounds, so a busy machine slows them alike.
 fn is_fast(name: Str, spans: [Span]) -> Bool {
   page = spans.flat_map(span => copy span.bytes)
   (span_count, page_size) = (timing.inputs([spans.size]), timing.inputs([page.size]))
@@ -18,11 +17,19 @@ fn is_fast(name: Str, spans: [Span]) -> Bool {
     bench.time("body", span_count, count => hush.body_for(spans[..count], true).bytes)
   })
 
-  ratios = times.cases[1..].map(case => case.best() / times.cases[0].best())
+  ratios = times.cases[1..].map(case => ratio_of(case, times.cases[0]))
   Console.print(
     "{name}: the gzip takes {ratios[0].to_fixed(2)} times as long, and the body {ratios[1].to_fixed(2)}"
   )
   ratios.all(ratio => ratio <= 2.0)
+}
+
+// On a busy machine, one lucky round can skew the best times, and a wait that keeps falling on one
+// call can skew the median. Code that's really slow is slow by both.
+fn ratio_of(case: timing.Case, baseline: timing.Case) -> F64 {
+  rounds = min(case.samples_ns.size, baseline.samples_ns.size)
+  ratios = List.filled_by(rounds, i => case.samples_ns[i] / baseline.samples_ns[i])
+  min(case.best() / baseline.best(), ratios.sorted_by(ratio => ratio)[rounds / 2])
 }
 
 const memo_sizes: List<(Int, Int)> = [(0, 140), (20, 20), (100, 100), (100, 140), (140, 140)]
