@@ -153,7 +153,7 @@ It's one gzip member (RFC 1952) with no name, comment or time, so the same spans
 bytes. `unpack` doesn't read it.
 
 The labels mean what they do for `pack`, so visitor text isn't kept private here either. Public text
-copies from the public text before it, up to 32,768 bytes back in the page. A visitor span copies
+copies from the public text before it, up to 32,768 bytes back, counting every label. A visitor span copies
 only from itself, and is written as plain bytes if it has 140 or fewer. A secret is always plain bytes.
 
 - **A proxy that compresses the page afresh undoes the protection,** since it knows nothing of the
@@ -225,9 +225,13 @@ secrets. In gzip, each secret or visitor span costs about five bytes, and the pu
 starts a new block. Text that's cut into one-byte visitor spans grows sixfold.
 
 **A help page's size has a tested target,** however close its spans are. Its gzip may be 15% larger
-than the `gzip` command's at the default level, plus, for each secret or visitor span, its own length
-and 50 bytes. A page that only repeats itself, with hardly a span, can miss that: 400 KB of one line
-takes 1,774 bytes, where 1,697 are allowed.
+than the `gzip` command's, at the default level and with no name, plus, for each secret or visitor
+span, its own length and 50 bytes. Stet's gzip makes some lists and tables smaller than that command
+does, and isn't the measure.
+
+The target doesn't cover a page that only repeats itself, with hardly a span. Each 32 KB starts a
+block that describes its own code, so 400 KB of one line takes 1,774 bytes, where the target would
+allow 1,697.
 
 bench/bodies.stet times `body_for`. It takes about as long as `pack_gzip`, or less if the page goes
 plain. For a browser that doesn't accept gzip, a page of 20 KB takes a few µs at most.
@@ -250,7 +254,7 @@ Two limits have no target.
   and nine times with nothing between them. Each is compressed by itself.
 - **Similar memos that aren't English** take about four times as long in hush's own format.
 
-One kind of statement misses the target. If the same few rows repeat exactly, amounts and all, its
+The target doesn't cover a statement whose few rows repeat exactly, amounts and all. Its
 gzip takes 2 to 6 times as long as all public. That's still only 0.2 to 0.5 ms for 1,000 rows, like
 other statements, but all public is much faster on it.
 
@@ -274,7 +278,8 @@ loop forever.
 - **`unpack` refuses input that breaks the format.** There's no checksum, so damage that still fits
   the format can give a different page.
 - **Damaged input can't crash `unpack`,** make it loop forever, or get a page past `max_size`. But
-  without `max_size`, a small input can ask for a page that uses up your memory.
+  without `max_size`, a small input can ask for a page that uses up your memory. Forged input is
+  slow to unpack even within `max_size`, at 0.3 to 0.5 s for 1 MB, so limit the input's size too.
 
 Those are the claims of `pack` and `unpack` in hush.stet, and the `pub proof` functions in
 proofs/isolation.stet and proofs/round_trip.stet.

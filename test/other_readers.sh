@@ -43,6 +43,6 @@ for gzipped in "$pages"/*help-*.gz; do
   [ "$ours" -le "$allowed" ] || misses="$misses ${gzipped##*/}=$((ours))"
 done
 
-# Just these two are known to miss it: one line that's repeated, with no span. NOTES.md says why.
+# It doesn't cover these two, which repeat one line and have no span. README.md says why.
 echo "over the target:$misses"
 [ "$misses" = " varied-help-one_line-40000-40000.gz=304 varied-help-one_line-400000-400000.gz=1774" ]
