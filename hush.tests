@@ -16,6 +16,19 @@ test "the format, worked by hand" {
   expect pack([]) == [1, 0, 0, 0]
 }
 
+test "empty spans keep their places" {
+  packed = pack([public("a"), secret(""), visitor(""), public("b")])
+  expect packed == [1, 1, 0, 4, 3, 0, 4, 'a', 'b', 0]
+  expect unpack(packed) == "ab".bytes
+}
+
+test "public spans that touch count as one, in both formats" {
+  cells = "<td>0</td>".repeat(100)
+  single_bytes = List.filled_by(1000, i => public(cells.bytes[i..=i]))
+  expect pack(single_bytes) == pack([public(cells)])
+  expect pack_gzip(single_bytes) == pack_gzip([public(cells)])
+}
+
 // The template has its own code, and the visitor span has the built-in one. A change to either
 // would still make a round trip, but would garble the pages that were packed before it.
 test "a page that was packed by version 1 still unpacks" {
@@ -88,6 +101,17 @@ test "parts that don't fit together are refused" {
   expect unpack([1, 1, 0, 2, 3, 0]) fails :corrupt  // A hole is past the template's end.
 }
 
+test "unpack stops at the first problem" {
+  // This promises a template of three bytes, and has two.
+  cut_short: List<u8> = [1, 0, 0, 6, 'a', 'b']
+  expect unpack(cut_short, max_size: 2) fails :too_large
+  expect unpack(cut_short, max_size: 3) fails :truncated
+}
+
+test "a number may be written with more bytes than it needs" {
+  expect unpack([1, 128, 0, 0, 0]).is_empty()
+}
+
 test "a secret that's longer than the secrets' part is corrupt, and not too large" {
   var flipped = pack([public("<p>"), secret("Émile")])
   flipped[2] ^= 0x80  // This is the secret's length.
@@ -129,7 +153,18 @@ test "a secret that repeats gives up about its length, and a public page nothing
   expect 16 <= measure([public(token), secret(token)]).given_up() <= 24
 }
 
+test "the labels can save space" {
+  letters = "abcdefghijklmnopqrstuvwxyz"
+  report = measure(letters.bytes.chunks(1)
+    .list()
+    .flat_map(letter => [public(`<tr><td class="code">`), secret(letter), public("</td></tr>\n")]))
+
+  expect report == Report { page_size: 858, packed_size: 94, unrestricted_size: 110 }
+  expect report.given_up() == -16
+}
+
 test "a failure says what's wrong" {
   expect "{UnpackError.truncated}" == "the packed page is cut short"
+  expect "{UnpackError.too_large}" == "the page is larger than max_size"
   expect "{UnpackError.unknown_version(7)}" == "the packed page has an unknown format version, 7"
 }

@@ -25,6 +25,13 @@ fn search_page(token: [u8]) -> List<Span> {
   ]
 }
 
+test "a secret's gzip, byte for byte, which unpack doesn't read" {
+  gzipped = checked([secret("42")])
+  expect codec.hex(gzipped)
+    == "1f8b08000000000000ff" + "000200fdff3432" + "0300" + "88b0243202000000"
+  expect hush.unpack(gzipped) fails :unknown_version(31)
+}
+
 test "another secret changes only its own bytes and the checksum" {
   gzipped = checked(search_page("9f3a61c2e07b"))
   expect gzipped.starts_with([0x1f, 0x8b, 8, 0, 0, 0, 0, 0]) and gzipped.ends_with([0x56, 0, 0, 0])
@@ -52,6 +59,11 @@ test "a long secret is as long whether it's zeros or noise" {
   size = checked([public("<p>"), secret(List.filled(200_000, u8(0))), public("</p>")]).size
   expect 200_000 < size <= 200_256
   expect checked([public("<p>"), secret(noise(200_000)), public("</p>")]).size == size
+}
+
+test "a secret of over 65,535 bytes is written in pieces" {
+  expect checked([secret(noise(65_535))]).size == 65_560
+  expect checked([secret(noise(65_536))]).size == 65_566
 }
 
 test "noise of any label reads back at the edges of a block" {
@@ -315,6 +327,10 @@ test "a page of nothing but 100-byte memos goes plain" {
   expect not body_for(spans, accepts_gzip: true).is_gzip
   expect body_for(spans, accepts_gzip: true) == plain_body(spans)
   expect plain_body(spans).bytes.size == 100_000
+}
+
+test "a lone visitor span of 140 bytes isn't compressed, and goes plain" {
+  expect_plain([visitor("x".repeat(140))], page_size: 140, gzip_size: 165)
 }
 
 test "a lone visitor span of 141 bytes still shrinks" {
