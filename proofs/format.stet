@@ -2,6 +2,8 @@
 
 part of hush
 
+import ../codec/proofs/format { Read, Rest, number_reads_back, read_number, read_text }
+
 pub spec fn page_in(packed: [u8]) -> [u8]? {
   opaque
   if packed.first() != 1 { return none }

@@ -72,7 +72,7 @@ spec fn compressed_size(layout: [u8], template: [u8], visitor_texts: [[u8]]) -> 
 spec fn public_size(layout: [u8], template: [u8]) -> Int {
   opaque
   if max(layout.size, template.size) > 1 << 48 { return 0 }
-  compress_alone(layout, no_dictionary).size + compress_template(template).0.size
+  compress_text(layout, no_dictionary).size + compress_template(template).0.size
 }
 
 spec fn dictionary_of(template: [u8]) -> Chains {
@@ -86,7 +86,7 @@ spec fn visitor_size(text: [u8], dictionary: Chains) -> Int {
   if is_batched(text, dictionary) {
     blocks.size_in_batch(text, dictionary)
   } else if dictionary.is_dictionary() {
-    compress_alone(text, dictionary).size
+    compress_text(text, dictionary).size
   } else {
     0
   }
