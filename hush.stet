@@ -57,11 +57,7 @@ pub fn pack_gzip(spans: [Span]) -> List<u8> {
   claim never panics except [page_size_of]
   claim terminates
   claim result.size <= page_size_in(spans) + 25 + 8 * spans.size + page_size_in(spans) / 1000
-  claim result.size == 18 + template_for(spans).bytes.size + fillings_size(spans)
-  claim result
-    == gzip_header[..]
-      + filled_to(spans, template_for(spans), spans.size)
-      + trailer_of(page_of(spans))
+  claim result.size == gzip_size_in(spans), result == gzip_of(spans)
 
   gzip_from(spans, gzip_parts(spans))
 }
@@ -122,7 +118,7 @@ pub fn measure(spans: [Span]) -> Report { report_for(spans, pack) }
 pub fn measure_gzip(spans: [Span]) -> Report { report_for(spans, pack_gzip) }
 
 fn report_for(spans: [Span], packed: fn([Span]) -> List<u8>) -> Report {
-  page = joined(spans)
+  page = joined(spans, page_size_of(spans))
   Report {
     page_size: page.size,
     packed_size: packed(spans).size,
@@ -130,11 +126,12 @@ fn report_for(spans: [Span], packed: fn([Span]) -> List<u8>) -> Report {
   }
 }
 
-fn joined(spans: [Span]) -> List<u8> {
+fn joined(spans: [Span], page_size: Size) -> List<u8> {
+  proved require page_size == page_size_in(spans)
   claim result == page_of(spans), result.size == page_size_in(spans)
 
   var page = List<u8>()
-  page.reserve_exact(page_size_of(spans))
+  page.reserve_exact(page_size)
   for span in spans { page.extend(span.bytes) }
   page
 }

@@ -3,14 +3,16 @@
 part of hush
 
 inline fn choose_body(spans: [Span], accepts_gzip: Bool) -> Body {
-  if accepts_gzip {
-    parts = gzip_parts(spans)
-    if gzip_size(spans, parts) < parts.page_size or choice_could_leak(spans) {
-      return Body { bytes: gzip_from(spans, parts), is_gzip: true }
-    }
+  if not accepts_gzip {
+    return Body { bytes: joined(spans, page_size_of(spans)), is_gzip: false }
   }
 
-  Body { bytes: joined(spans), is_gzip: false }
+  parts = gzip_parts(spans)
+  if parts.gzip_size < parts.page_size or choice_could_leak(spans) {
+    Body { bytes: gzip_from(spans, parts), is_gzip: true }
+  } else {
+    Body { bytes: joined(spans, parts.page_size), is_gzip: false }
+  }
 }
 
 // A long visitor span's text shows in the gzip's length, and not in the plain page's. If another

@@ -12,14 +12,50 @@ import ../codec/deflate/stream { Stream }
 
 // It has no name, comment or time, and names no operating system.
 const gzip_header: [u8; 10] = [0x1f, 0x8b, 8, 0, 0, 0, 0, 0, 0, 0xff]
+const gzip_trailer_size = 8
 
-// A gzip that's been compressed but not put together.
-type GzipParts { template: Stream, long_fillings: List<List<u8>>, page_size: Size }
+// A memo has up to this many bytes, and isn't compressed. That would save little and take long, and
+// its text would show in the length, so a page of memos could no longer go plain.
+const max_memo_size = 140
 
-// Any other visitor span is written as plain bytes, like a secret.
 fn is_long_visitor(span: Span) -> Bool {
-  span.label == :visitor and span.bytes.size >= stream.min_alone_size
+  span.label == :visitor and span.bytes.size > max_memo_size
 }
+
+// What goes in a span's gap.
+type Filling = stored([u8]) | compressed(List<u8>)
+
+// Public text is in the template, and has no gap.
+inline fn filling_for(span: Span) -> Filling? {
+  claim bytes_of(result) == filling_of(span)
+
+  proof unfold filling_of(span)
+  if span.label == :public { return none }
+  if is_long_visitor(span) { return :compressed(stream.compress_alone(span.bytes)) }
+  :stored(span.bytes)
+}
+
+inline fn Filling.size(self) -> Int {
+  claim result == bytes_of(self).size
+
+  match self {
+    :stored(bytes) => stored.size_of(bytes.size)
+    :compressed(bytes) => bytes.size
+  }
+}
+
+inline fn Filling.add_to(self, edit gzip: List<u8>) {
+  claim gzip == old gzip + bytes_of(self)
+
+  match self {
+    :stored(bytes) => stored.add(bytes, edit gzip)
+    :compressed(bytes) => gzip.extend(bytes)
+  }
+}
+
+// A gzip that's been compressed but not put together, so that `body_for` can learn its length
+// without copying the secrets. The fillings go in the spans' order.
+type GzipParts { template: Stream, fillings: List<Filling?>, page_size: Size, gzip_size: Int }
 
 fn gzip_parts(spans: [Span]) -> GzipParts {
   claim are_parts_of(result, spans)
@@ -31,35 +67,18 @@ fn gzip_parts(spans: [Span]) -> GzipParts {
   proof unfold template_for(spans)
   proof little_is_added(spans, outline_of(spans))
 
-  var long_fillings = List<List<u8>>()
-  for span in spans {
-    proof unfold filling_of(span)
-    if is_long_visitor(span) { long_fillings.push(stream.compress_alone(span.bytes)) }
-  }
-
-  GzipParts { template, long_fillings, page_size }
-}
-
-// How long the gzip will be. Its header and trailer take 18 bytes.
-fn gzip_size(spans: [Span], parts: GzipParts) -> Int {
-  proved require are_parts_of(parts, spans), gzip_size_in(spans) <= 1 << 60
-  claim result == gzip_size_in(spans)
-
-  var size = 18 + parts.template.bytes.size, long_count = 0
+  var fillings = List<Filling?>(), size = gzip_header.size + template.bytes.size + gzip_trailer_size
+  fillings.reserve_exact(spans.size)
   for i, span in spans {
-    invariant size == 18 + parts.template.bytes.size + fillings_size(spans[..i])
-    invariant long_count == long_count_in(spans[..i])
+    invariant are_fillings_of(fillings, spans[..i])
+    invariant size + fillings_size(spans) == gzip_size_in(spans) + fillings_size(spans[..i])
 
-    proof unfold filling_of(span)
-    if is_long_visitor(span) {
-      size += parts.long_fillings[long_count].size
-      long_count += 1
-    } else if span.label != :public {
-      size += stored.size_of(span.bytes.size)
-    }
+    filling = filling_for(span)
+    size += filling?.size() else 0
+    fillings.push(filling)
   }
 
-  size
+  GzipParts { template, fillings, page_size, gzip_size: size }
 }
 
 fn gzip_from(spans: [Span], parts: GzipParts) -> List<u8> {
@@ -67,22 +86,20 @@ fn gzip_from(spans: [Span], parts: GzipParts) -> List<u8> {
   claim result.size == gzip_size_in(spans), result == gzip_of(spans)
 
   template = parts.template
-  var gzip = copy gzip_header[..], template_at = 0, long_count = 0
-  for i, span in spans {
-    invariant template_at == (template.ends.get(i - 1) else 0)
-    invariant long_count == long_count_in(spans[..i])
-    invariant gzip.size == 10 + template_at + fillings_size(spans[..i])
-    invariant gzip + between(template, i) == gzip_header[..] + filled_to(spans, template, i)
+  var gzip = copy gzip_header[..], template_at = 0
+  gzip.reserve_exact(parts.gzip_size - gzip.size)
+  for i in 0..spans.size {
+    spec last_end = template.ends.get(i - 1) else 0
 
-    proof unfold filling_of(span)
+    invariant 0 <= template_at <= last_end <= template.bytes.size
+    invariant gzip.size == gzip_header.size + template_at + fillings_size(spans[..i])
+    invariant gzip + template.bytes[template_at..last_end] + between(template, i)
+      == gzip_header[..] + filled_to(spans, template, i)
+
+    filling = parts.fillings[i] else continue
     gzip.extend(template.bytes[template_at..template.ends[i]])
     template_at = template.ends[i]
-    if is_long_visitor(span) {
-      gzip.extend(parts.long_fillings[long_count])
-      long_count += 1
-    } else if span.label != :public {
-      stored.add(span.bytes, edit gzip)
-    }
+    filling.add_to(edit gzip)
   }
 
   gzip.extend(template.bytes[template_at..])

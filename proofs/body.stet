@@ -73,7 +73,7 @@ pub proof fn body_keeps_visitors_apart(
   one_filling_differs(b, new_b, place)
 
   // Another long visitor span makes all four go as gzip. Without one, only lengths decide the rest.
-  if any i in 0..a.size { i != place and is_long_visitor(a[i]) } {
+  if any i in 0..a.size { i != place and is_over_memo_limit(a[i]) } {
     another_long_visitor(a, place)
     another_long_visitor(new_a, place)
   } else {
@@ -95,14 +95,14 @@ proof fn same_exception(a: [Span], b: [Span]) {
 
 proof fn another_long_visitor(spans: [Span], place: Size) {
   require place < spans.size, spans[place].label == :visitor
-  require any i in 0..spans.size { i != place and is_long_visitor(spans[i]) }
+  require any i in 0..spans.size { i != place and is_over_memo_limit(spans[i]) }
   claim must_be_gzip(spans)
 }
 
 proof fn same_fillings_size(a: [Span], b: [Span]) {
   require have_same_outline(a, b)
   require every i in 0..a.size {
-    if is_long_visitor(a[i]) { a[i].bytes == b[i].bytes }
+    if is_over_memo_limit(a[i]) { a[i].bytes == b[i].bytes }
   }
 
   claim fillings_size(a) == fillings_size(b)

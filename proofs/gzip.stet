@@ -78,27 +78,30 @@ spec fn gzip_of(spans: [Span]) -> [u8] {
 }
 
 spec fn gzip_size_in(spans: [Span]) -> Int {
-  18 + template_for(spans).bytes.size + fillings_size(spans)
+  gzip_header.size + template_for(spans).bytes.size + fillings_size(spans) + gzip_trailer_size
 }
 
 spec fn are_parts_of(parts: GzipParts, spans: [Span]) -> Bool {
   parts.page_size == page_size_in(spans)
+    and parts.gzip_size == gzip_size_in(spans)
     and identical(parts.template, template_for(spans))
     and parts.template.ends.size == spans.size
     and stream.are_places(parts.template.ends, parts.template.bytes.size)
-    and are_long_fillings(parts.long_fillings, spans)
+    and are_fillings_of(parts.fillings, spans)
 }
 
-spec fn are_long_fillings(fillings: [List<u8>], spans: [Span]) -> Bool {
-  fillings.size == long_count_in(spans) and every i, span in spans {
-    if is_long_visitor(span) {
-      0 <= long_count_in(spans[..i]) < fillings.size
-        and fillings[long_count_in(spans[..i])] == filling_of(span)
-    }
+spec fn are_fillings_of(fillings: [Filling?], spans: [Span]) -> Bool {
+  fillings.size == spans.size
+    and every i, filling in fillings { bytes_of(filling) == filling_of(spans[i]) }
+}
+
+spec fn bytes_of(filling: Filling?) -> [u8] {
+  given = filling else return []
+  match given {
+    :stored(bytes) => stored.encoding(bytes)
+    :compressed(bytes) => bytes
   }
 }
-
-spec fn long_count_in(spans: [Span]) -> Int { spans.count(span => is_long_visitor(span)) }
 
 // The compressor is given nothing but the outline.
 spec fn template_for(spans: [Span]) -> Stream {
@@ -110,12 +113,15 @@ spec fn template_for(spans: [Span]) -> Stream {
   stream.compress(outline_of(spans))
 }
 
+// The proofs keep their own limit, so that they refuse a change to the code's.
+spec fn is_over_memo_limit(span: Span) -> Bool { span.label == :visitor and span.bytes.size > 140 }
+
 // What fills a span's gap depends on that span alone.
 spec fn filling_of(span: Span) -> [u8] {
   opaque
   match span.label {
     :public => []
-    :visitor if span.bytes.size >= stream.min_alone_size => stream.compress_alone(span.bytes)
+    :visitor if is_over_memo_limit(span) => stream.compress_alone(span.bytes)
     :visitor | :secret => stored.encoding(span.bytes)
   }
 }

@@ -25,7 +25,8 @@ spec fn sizes(size: Int) -> [u8] {
 // The size of what `add` writes for so many bytes.
 pub fn size_of(size: Size) -> Int { size + 4 + overhead * (max(size - 1, 0) / max_size) }
 
-pub fn add(bytes: [u8], edit output: List<u8>) {
+// Most secrets are a few bytes long, so this is inline for speed.
+pub inline fn add(bytes: [u8], edit output: List<u8>) {
   claim never panics
   claim terminates
   claim output == old output + encoding(bytes)

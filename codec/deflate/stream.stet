@@ -60,10 +60,6 @@ pub fn compress(pieces: [Piece]) -> Stream {
   Stream { bytes: blocks.writer.finish(), ends }
 }
 
-// A memo has up to 140 bytes, and isn't compressed. That would save little and take long, and its
-// text would show in the length, so a page of memos could no longer go plain.
-pub const min_alone_size = 141
-
 // Returns what fills a gap with a text, compressed if that's shorter. This can see nothing else of
 // the page. A copy from the template would cost more or less as other holes moved it further away,
 // which would show whether the text has one.
@@ -72,16 +68,14 @@ pub fn compress_alone(text: [u8]) -> List<u8> {
   claim terminates
   claim result.size <= stored.encoding(text).size
 
+  alone = compress([:text(text), :hole(0)])
   var filling = List<u8>()
-  if text.size >= min_alone_size {
-    alone = compress([:text(text), :hole(0)])
-    stored.add([], edit filling)
-    filling.extend(alone.bytes[..alone.ends[1]])
-    stored.add([], edit filling)
-    if filling.size < text.size { return filling }
-    filling.clear()
-  }
+  stored.add([], edit filling)
+  filling.extend(alone.bytes[..alone.ends[1]])
+  stored.add([], edit filling)
+  if filling.size < text.size { return filling }
 
+  filling.clear()
   stored.add(text, edit filling)
   filling
 }
@@ -91,7 +85,8 @@ type Blocks { writer: Writer = Writer(), tokens: List<Token> = [], fields: List<
 
 spec fn Blocks.size(self) -> Int { (@writer.position() + 7) / 8 }
 
-fn Blocks.add_text(edit self, edit page: Outline, start: Size, end: Size) {
+// This is called at every hole, often with no text, so it's inline for speed.
+inline fn Blocks.add_text(edit self, edit page: Outline, start: Size, end: Size) {
   proved require page.is_valid(start), start <= end <= page.size()
   claim never panics
   claim terminates
