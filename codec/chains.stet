@@ -515,6 +515,8 @@ inline fn insert(
       and found[k] == head_after((old heads)[slot], slots, marks, from, k, shift, slot)
   }
 
+  // The second loop would do for both. But a long text has the whole table, which every slot fits,
+  // so its loop needs no shift or bounds check. That saves packing a tenth of its instructions.
   if shift == 0 {
     edit all_heads = heads[..1 << max_hash_bits]
     for k in from..to { found[k] = add_mark(edit all_heads[slots[k]], marks[k]) }

@@ -16,13 +16,25 @@ type BuiltInSpellings { all: Spellings }
 
 const built_in_spellings = BuiltInSpellings { all: tokens.spellings_of(built_in.code.words) }
 
-// Room for any block's code and tokens, and for the writer's spare bytes.
-pub fn most_bytes(block: Tokens) -> Int { symbols.count + block.count * tokens.max_width / 8 + 256 }
+// `built_in_bits` reads a block in whole rows, a vector at a time, so it needs a row of spare bytes
+// after the block. The chains' padding provides them. The size affects no packed byte, but the
+// proof's `literal_bits` has to add up the same rows.
+const row_size = 64
+
+// Besides its code and tokens, a block's buffer needs 10 bytes for its header, and 136 since
+// `Tokens.write` stores a whole row of tokens at a time. This rounds those up. It changes no packed
+// byte, and the proofs refuse a number that's too small.
+const spare_bytes = 256
+
+// Room to write any block that has these tokens.
+pub fn most_bytes(block: Tokens) -> Int {
+  symbols.count + block.count * tokens.max_width / 8 + spare_bytes
+}
 
 // Writes a block's code, and then its literals and copies, and returns their size. The block is the
 // first `size` bytes.
 pub simd fn write_block(bytes: [u8], size: Size, block: Tokens, edit buffer: [u8]) -> Int {
-  proved require size + 64 <= bytes.size, block.count < 1 << 32, block.has_last_row()
+  proved require size + row_size <= bytes.size, block.count < 1 << 32, block.has_last_row()
   proved require buffer.size >= most_bytes(block) - leb128.max_size
   proved require every token in block.list() { tokens.is_token(token) }
   claim never panics
@@ -167,7 +179,7 @@ pub inline fn words_in_use(counts: Counts) -> List<Word> {
 // Building a code takes a microsecond, and describing it takes some 40 bytes. A short block only
 // wins that back if the built-in code suits it badly, as with digits or another alphabet.
 inline fn may_gain_from_own_code(bytes: [u8], size: Size) -> Bool {
-  proved require size + 64 <= bytes.size
+  proved require size + row_size <= bytes.size
   claim result == may_gain(bytes[..size])
 
   if size < 100 { return false }
@@ -192,32 +204,32 @@ inline fn built_in_length(byte: u8) -> u8 {
 // What the first `size` bytes would cost as literals. They're followed by padding.
 inline fn built_in_bits(bytes: [u8], size: Size) -> Int {
   require size < 4096
-  proved require size + 64 <= bytes.size
+  proved require size + row_size <= bytes.size
   claim never panics
   spec text = bytes.first_items(size)
-  claim result == literal_bits(text, 64)
+  claim result == literal_bits(text, row_size)
 
-  var totals = [u16(0); 64]
-  for first in 0..size by 64 {
-    invariant every k in 0..64 {
-      totals[k] == column_bits(text, k, first / 64) and totals[k] <= 4 * first
+  var totals = [u16(0); row_size]
+  for first in 0..size by row_size {
+    invariant every k in 0..row_size {
+      totals[k] == column_bits(text, k, first / row_size) and totals[k] <= 4 * first
     }
 
-    row = bytes[first..first + 64]
-    count = u8(min(size - first, 64))
-    var lengths = [u8(0); 64]
-    for k in 0..64 {
+    row = bytes[first..first + row_size]
+    count = u8(min(size - first, row_size))
+    var lengths = [u8(0); row_size]
+    for k in 0..row_size {
       invariant every j in 0..k { lengths[j] == bits_at(text, first + j) }
 
       length = built_in_length(row[k])
       lengths[k] = if u8(k) < count { length } else { 0 }
     }
 
-    for k in 0..64 { totals[k] += lengths[k] }
+    for k in 0..row_size { totals[k] += lengths[k] }
   }
 
   var total = u32(0)
-  for k in 0..64 { total += totals[k] }
+  for k in 0..row_size { total += totals[k] }
 
   total
 }

@@ -41,9 +41,15 @@ pub inline fn Input.number(edit self) -> Size {
   }
 
   proof unfold format.read_number(@rest)
+
+  // Nearly every number has one byte or two, and which is hard to predict, so those are read with
+  // no branch between them. This is only for speed: `long_number` would give the same answer.
   if @rest.size >= 2 {
     (low, high) = (Int(@rest[0]), Int(@rest[1]))
+
+    // A byte's top bit says that another follows, so the number ends here unless both have it.
     if low & high < 0x80 {
+      // `-is_long` is all ones if the second byte is part of the number, and otherwise 0.
       is_long = low >> 7
       @rest = @rest[1 + is_long..]
       return (low & 0x7f) | ((high << 7) & -is_long)

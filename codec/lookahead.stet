@@ -161,6 +161,11 @@ simd fn find_starts(text: Chains, start: Size, size: Size, edit threads: [u32]) 
 
     prove at + 64 <= size
     bits = candidates.load_le64((start + at) / 8)
+
+    // A position is covered if any of the four before it is a candidate. The two shifts of `pairs`
+    // move each bit on by 1 to 4, and the last term does so for the top four of the word before.
+    // Four is `min_length - 1`. Another number would change only the speed, but `threads` has room
+    // for just one start in four positions, which `starts_are_apart` proves of these shifts.
     pairs = bits | (bits <<% 1)
     covered = (pairs <<% 1) | (pairs <<% 3) | ((u64(1) << (earlier >> 60).bit_width()) - 1)
     earlier = bits

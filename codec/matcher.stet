@@ -115,6 +115,10 @@ pub simd fn Matcher.search(
     prove text.can_search(start, dictionary)
     if at == literal_start {
       if not (@ahead.start <= next < @ahead.end) { @ahead.move_to(next, text, dictionary) }
+
+      // `follow_notes` is inline, so each call gets its own loop, with no test of whether there's a
+      // dictionary. That's only for speed, and one call with an optional would find the same
+      // copies.
       (next, literal_start) = if dictionary.is_searchable() {
         @follow_notes(
           next,

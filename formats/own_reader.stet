@@ -60,7 +60,7 @@ inline fn read_page(packed: [u8], max_size: Size) -> List<u8> fails UnpackError 
     hole = holes.number() catch _ { fail :corrupt }
     gap = hole / 2
     if gap > template_size - template_at { fail :corrupt }
-    written = add_piece<64>(history[template_at..], gap, edit page, written)
+    written = add_piece<gap_copy_size>(history[template_at..], gap, edit page, written)
     template_at += gap
 
     if hole % 2 == 1 {
@@ -68,11 +68,11 @@ inline fn read_page(packed: [u8], max_size: Size) -> List<u8> fails UnpackError 
       rest = secrets.rest
       _ = secrets.bytes(size) catch _ { fail :corrupt }
       if size > room { fail :too_large }
-      written = add_piece<32>(rest, size, edit page, written)
+      written = add_piece<secret_copy_size>(rest, size, edit page, written)
       room -= size
     } else {
       size = blocks.read_text(edit source, edit history, template_size, room) - template_size
-      written = add_piece<160>(history[template_size..], size, edit page, written)
+      written = add_piece<visitor_copy_size>(history[template_size..], size, edit page, written)
       room -= size
     }
   }
@@ -82,6 +82,13 @@ inline fn read_page(packed: [u8], max_size: Size) -> List<u8> fails UnpackError 
   page.extend(history[template_at..template_size])
   page
 }
+
+// How many bytes `add_piece` copies at once for each kind of piece. Each is a whole number of
+// vectors that covers the usual piece: the markup between two holes, a token or an amount, and a
+// memo. They only affect speed, and any others would give the same page.
+const gap_copy_size = 64
+const secret_copy_size = 32
+const visitor_copy_size = 160
 
 // A page that's being put together is kept up to this much longer than what's been written.
 const spare_bytes = 1024
