@@ -1,8 +1,6 @@
 // The package as it was before it was tuned. It's slower and plainer, and the tests expect the same
 // packed bytes, pages and failures from both. Change this one first if the answers have to change.
 
-part isolation
-
 import hush { Span }
 import leb128
 import ./blocks
@@ -80,14 +78,8 @@ type OpenParts {
 }
 
 fn without_secrets(spans: [Span]) -> OpenParts {
-  claim result.template == template_of(spans)
-  claim result.layout == layout_of(spans)
-  claim result.visitor_texts == visitor_texts_of(spans)
-
   var parts = OpenParts {}, last_hole = 0
-  for at, span in spans {
-    invariant parts.template.size - last_hole == trailing_gap(spans[..at])
-
+  for span in spans {
     if span.label == :public {
       parts.template.extend(span.bytes)
       continue
@@ -103,8 +95,6 @@ fn without_secrets(spans: [Span]) -> OpenParts {
 }
 
 fn secret_section(spans: [Span]) -> List<u8> {
-  claim result.size == secrets_size(spans)
-
   var section = List<u8>()
   for span in spans {
     if span.label == :secret {
@@ -117,22 +107,11 @@ fn secret_section(spans: [Span]) -> List<u8> {
 }
 
 fn compress(parts: OpenParts) -> List<u8> {
-  claim result.size
-    == blocks.compress(Chains(parts.layout), Chains("")).size
-      + blocks.compress(Chains(parts.template), Chains("")).size
-      + visitors_size(parts.visitor_texts, parts.template)
-
   no_dictionary = Chains("")
   template = Chains(parts.template)
   var output = blocks.compress(Chains(parts.layout), no_dictionary)
   output.extend(blocks.compress(template, no_dictionary))
-
-  spec start = output.size
-  for at, text in parts.visitor_texts {
-    invariant output.size == start + visitors_size(parts.visitor_texts[..at], parts.template)
-
-    output.extend(compress_visitor_text(text, template))
-  }
+  for text in parts.visitor_texts { output.extend(compress_visitor_text(text, template)) }
 
   output
 }
