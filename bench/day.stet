@@ -1,4 +1,7 @@
-// A bank's day of pages, as TICKET.md describes it. No two are alike.
+// A bank's day of pages, of which no two are alike. Four in ten are statements, and two in ten each
+// are inboxes, help pages and bare JSON lists. All but the lists sit in some 30 KB of public
+// markup, with a secret token. On one page in four, the visitor text is Russian, Greek or mostly
+// capitals.
 //
 // Memos and messages are visitor text here, to exercise that label. It doesn't keep them private,
 // so a real page's private ones are secrets.

@@ -13,7 +13,6 @@ import ./lookup {
 import ./prefix_code { Found, length_of, symbol_of, Word, index_width, word_for }
 import ./proofs/format { Progress, number_after, width_with_offset, with_copy, word_at }
 import ./symbols { first_length }
-import ./symbols
 
 // A copy moves this many bytes at a time.
 const copy_step = 32

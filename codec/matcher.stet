@@ -214,7 +214,7 @@ pub simd fn Matcher.search(
       at - origin == copy_start(own, next - origin, literal_start - origin, best.distance)
     }
 
-    @make_room(1)
+    @make_room()
     @found[@count] = Match {
       literal_count: u32(at - literal_start),
       length: u32(best.length),
@@ -278,13 +278,14 @@ inline fn skip_to(
   at
 }
 
-inline fn Matcher.make_room(edit self, more: Int) {
-  claim @count < @found.size or more != 1
+// Makes room for at least one more copy.
+inline fn Matcher.make_room(edit self) {
+  claim @count < @found.size
   claim @count == old @count,
     @found[..@count] == (old @found)[..@count],
     identical(@ahead, old @ahead)
 
-  if @count + more > @found.size {
+  if @count >= @found.size {
     @found.grow_by(max(@count, 64), Match { literal_count: 0, length: 0, distance: 0 })
   }
 }
@@ -324,7 +325,7 @@ inline fn Matcher.follow_notes(
     @found[..@count] + copies_from(own, result.1 - start, result.1 - start, dictionary) == all
   }
 
-  @make_room(1)
+  @make_room()
   notes = @ahead.notes[..]
   base = @ahead.start
   var at = from - base, literal_start = first_literal - base, count = @count
