@@ -324,7 +324,7 @@ Those are the claims of `body_for`, and the `pub proof` functions in proofs/body
   shares the built-in code's words with the codec.
 
 ## What's only tested
-- `pack` and `unpack` give the same bytes, pages and failures as the slower version in tests/plain.
+- `pack` and `unpack` give the same bytes, pages and failures as the slower version in checks/untuned.
   That's tried on a bank's pages, on generated ones of up to 600 KB, and on damaged copies.
 - The packed bytes are as FORMAT.md describes, and an older packed page still unpacks. A second
   reader, written from FORMAT.md, traces each copied byte to its source. Its pages include some with

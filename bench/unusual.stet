@@ -3,16 +3,16 @@
 import hush { Span }
 import random
 import extra/timing
-import ../tests/plain/plain
+import ../checks/untuned/untuned
 
 fn compare(name: Str, spans: [Span]) {
   packed = hush.pack(spans)
   no_limit = timing.inputs([1 << 40])
   whole = timing.inputs([spans.size])
   times = timing.run(timing.Options { time_per_case: 200ms, rounds: 20 }, (edit bench) => {
-    bench.time("plain pack", whole, count => plain.pack(spans[..count]).size)
+    bench.time("untuned pack", whole, count => untuned.pack(spans[..count]).size)
     bench.time("pack", whole, count => hush.pack(spans[..count]).size)
-    bench.time("plain unpack", no_limit, limit => plain.unpack(packed, limit).size)
+    bench.time("untuned unpack", no_limit, limit => untuned.unpack(packed, limit).size)
     bench.time("unpack", no_limit, limit => hush.unpack(packed, limit).size)
   })
 

@@ -4,8 +4,8 @@
 import hush { Span }
 import random { Rng }
 import ../bench/day { Bank }
-import ../tests/gzip_rules
-import ../tests/odd_pages
+import ../checks/support/gzip_rules
+import ../checks/support/odd_pages
 
 fn check(name: Str, spans: [Span], edit rng: Rng) {
   _ = gzip_rules.checked(spans) catch broken { panic("{name}: {broken}") }

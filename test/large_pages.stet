@@ -4,7 +4,7 @@ import gzip
 import hush { Label, Span }
 import random
 import ../bench/pages { Kind }
-import ../tests/gzip_rules
+import ../checks/support/gzip_rules
 
 fn check_round_trip(name: Str, spans: [Span], page: [u8]) {
   packed = hush.pack(spans)

@@ -1,10 +1,10 @@
-// Compares the package with its plain version, on a bank's pages, crowded ones and odd ones of up
+// Compares the package with its untuned version, on a bank's pages, crowded ones and odd ones of up
 // to 600 KB. For a longer search, build this and give it the first and last seeds.
 
 import random
 import ../bench/day { Bank }
-import ../tests/compare
-import ../tests/odd_pages
+import ../checks/support/compare
+import ../checks/support/odd_pages
 
 fn main() {
   seeds = Env.args().filter_map(arg => arg.to_int())

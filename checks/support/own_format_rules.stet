@@ -1,8 +1,8 @@
-// Checks the rules in NOTES.md on one page of any size, from outside the package. It doesn't use
-// the plain version, so it would catch a mistake that was made in both.
+// Checks the rules of hush's own format on one page of any size, from outside the package. It
+// doesn't use the untuned version, so it would catch a mistake that was made in both.
 
 import hush { Span }
-import ./plain_reader
+import ./own_format_reader
 
 pub type Broken = unreadable | other_page | copy_into_secret | forbidden_source | shared_cost
 
@@ -18,7 +18,7 @@ const max_distance = 65_535
 
 // Reads the packed page with the slow reader, and traces each copied byte to its source.
 pub fn check_copies(spans: [Span]) -> Reached fails Broken {
-  cells = plain_reader.read_page(hush.pack(spans), Int.max_value()) else fail :unreadable
+  cells = own_format_reader.read_page(hush.pack(spans), Int.max_value()) else fail :unreadable
   if cells.map(cell => cell.byte) != spans.flat_map(span => copy span.bytes) { fail :other_page }
 
   // For each cell, its span and how far it is into the template or that span.

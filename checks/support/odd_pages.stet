@@ -3,7 +3,7 @@
 
 import hush { Label, Span }
 import random { Rng }
-import ../bench/wording { Script, log_uniform }
+import ../../bench/wording { Script, log_uniform }
 
 pub type OddPage { bytes: List<u8> = [], ends: List<(Label, Size)> = [] }
 

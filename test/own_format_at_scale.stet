@@ -1,15 +1,15 @@
-// Checks the rules on pages that have several blocks, distant copies or thousands of spans. For a
-// longer search, build this and give it the first and last seeds.
+// Checks the rules of hush's own format on pages that have several blocks, distant copies or
+// thousands of spans. For a longer search, build this and give it the first and last seeds.
 
 import hush { Span }
 import random
 import ../bench/day { Bank }
-import ../tests/odd_pages
-import ../tests/rules { Reached }
+import ../checks/support/odd_pages
+import ../checks/support/own_format_rules { Reached }
 
 fn check(name: Str, spans: [Span]) -> Reached {
-  rules.check_costs(spans) catch broken { panic("{name}: {broken}") }
-  rules.check_copies(spans) catch broken { panic("{name}: {broken}") }
+  own_format_rules.check_costs(spans) catch broken { panic("{name}: {broken}") }
+  own_format_rules.check_copies(spans) catch broken { panic("{name}: {broken}") }
 }
 
 // A secret, another visitor span and the template all have the phrase. Only the template's may be

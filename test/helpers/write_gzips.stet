@@ -4,10 +4,10 @@
 import hush { Span }
 import io
 import random
-import ../bench/day { Bank }
-import ../bench/pages { Kind }
-import ./help_pages
-import ./odd_pages
+import ../../bench/day { Bank }
+import ../../bench/pages { Kind }
+import ../../checks/support/help_pages
+import ../../checks/support/odd_pages
 
 fn write(folder: Path, name: Str, spans: [Span]) {
   io.save("{folder}/{name}", spans.flat_map(span => copy span.bytes))

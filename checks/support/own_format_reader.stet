@@ -1,7 +1,7 @@
 // A slow reader that follows FORMAT.md one bit at a time, and records where each copy reads. It
 // shares only the built-in code's lengths with the package.
 
-import ../codec/built_in
+import ../../codec/built_in
 
 // Each byte that's read gets a new id. A copied byte also has its source's, and how far back that
 // is.

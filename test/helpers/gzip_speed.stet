@@ -4,8 +4,8 @@
 import hush { Span, public, visitor }
 import random
 import extra/timing
-import ../bench/statements { english, rows_of, russian, statement }
-import ../bench/wording { Script }
+import ../../bench/statements { english, rows_of, russian, statement }
+import ../../bench/wording { Script }
 
 // The calls take turns, in many short rounds, so a busy machine slows them alike.
 fn is_fast(name: Str, spans: [Span]) -> Bool {

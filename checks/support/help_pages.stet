@@ -2,7 +2,7 @@
 
 import hush { Span, public, secret, visitor }
 import random
-import ../bench/wording
+import ../../bench/wording
 
 pub type Kind = english | russian | styles | links | fees | one_paragraph | one_line
 

@@ -1,9 +1,9 @@
 // Checks the rules in NOTES.md from outside the package, on the bytes that it writes.
 
 import hush { Label, Span }
-import ./gzip_rules
-import ./plain_reader
-import ./rules
+import ./support/gzip_rules
+import ./support/own_format_reader
+import ./support/own_format_rules
 
 // Pages are made of a few phrases, so that spans of every label have much in common.
 table Phrase | text: Str {
@@ -54,7 +54,7 @@ test "other secrets of the same lengths change no byte but their own" (pieces: P
 
 test "copies never touch a secret, and read only public text or their own span" (pieces: Pieces) {
   page = spelled(pieces)
-  expect rules.check_copies(spans_of(page)) succeeds
+  expect own_format_rules.check_copies(spans_of(page)) succeeds
 }
 
 test "a gzip keeps those rules too" (pieces: Pieces) {
@@ -114,12 +114,12 @@ fn gzip_cost(page: [OwnedSpan], place: Int, phrases: Phrases) -> Int {
   hush.pack_gzip(spans).size - empty_size
 }
 
-test "unpack and the plain reader agree on damaged pages" (pieces: Pieces, place: u16, flip: u8) {
+test "unpack and the slow reader agree on damaged pages" (pieces: Pieces, place: u16, flip: u8) {
   var bytes = packed(spelled(pieces))
   bytes[place % bytes.size] ^= flip
 
   limit = 20_000
-  cells = plain_reader.read_page(bytes, limit)
+  cells = own_format_reader.read_page(bytes, limit)
   if cells is some(page) and page.size <= limit {
     expect hush.unpack(bytes, limit) == page.map(cell => cell.byte)
   } else {

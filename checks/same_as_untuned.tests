@@ -1,19 +1,19 @@
-// Small pages give the plain version's answers. test/many_pages.stet tries large ones.
+// Small pages give the untuned version's answers. test/many_pages.stet tries large ones.
 
 import hush { Label, Span }
 import random
-import ./compare
-import ./odd_pages
+import ./support/compare
+import ./support/odd_pages
 
 const prose: List<List<u8>> = odd_pages.sample_prose(2000)
 
-test "any spans give the plain version's answers" (pieces: List<(Label, List<u8>)>, seed: u64) {
+test "any spans give the untuned version's answers" (pieces: List<(Label, List<u8>)>, seed: u64) {
   var rng = random.new(seed)
   spans = pieces.map(((label, bytes)) => Span { label, bytes })
   expect compare.difference(spans, 4, edit rng) is none
 }
 
-test "odd pages give the plain version's answers" (seed: u64) {
+test "odd pages give the untuned version's answers" (seed: u64) {
   var rng = random.new(seed)
   page = odd_pages.make(edit rng, 10_000, prose)
   expect compare.difference(page.spans(), 4, edit rng) is none

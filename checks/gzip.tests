@@ -6,9 +6,9 @@ import hush { Body, Label, Span, body_for, public, secret, visitor }
 import random
 import ../bench/statements { english, rows_of, russian, statement }
 import ../bench/pages
-import ./gzip_reader
-import ./gzip_rules { checked }
-import ./help_pages
+import ./support/gzip_reader
+import ./support/gzip_rules { checked }
+import ./support/help_pages
 
 fn noise(size: Size) -> List<u8> {
   var rng = random.new(1)

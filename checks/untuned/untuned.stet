@@ -1,4 +1,4 @@
-// The package as it was before it was tuned. It's slower and plainer, and the tests expect the same
+// The package as it was before it was tuned. It's slower and simpler, and the tests expect the same
 // packed bytes, pages and failures from both. Change this one first if the answers have to change.
 
 import hush { Span }
