@@ -1,13 +1,5 @@
 import codec
-
-// A span that owns its bytes, so that a test can generate it.
-data Piece { label: Label, bytes: List<u8> }
-
-fn spans_of(pieces: [Piece]) -> List<Span> {
-  pieces.map(piece => Span { label: piece.label, bytes: piece.bytes })
-}
-
-fn page_of(pieces: [Piece]) -> List<u8> { pieces.flat_map(piece => copy piece.bytes) }
+import ./bench/span_lists { OwnedSpan, spans_of }
 
 test "the format, worked by hand" {
   packed = pack([public("<"), public("p>"), secret("42"), public("!"), visitor("?")])
@@ -43,8 +35,9 @@ test "a page that was packed by version 1 still unpacks" {
   expect unpack(codec.from_hex(hex) else panic("it's hex")) == page.bytes
 }
 
-test "every page unpacks exactly" (pieces: List<Piece>) {
-  expect unpack(pack(spans_of(pieces))) == page_of(pieces)
+test "every page unpacks exactly" (drawn: List<OwnedSpan>) {
+  spans = spans_of(drawn)
+  expect unpack(pack(spans)) == span_lists.joined(spans)
 }
 
 test "a span of any label unpacks at the edges of a block" {
@@ -58,7 +51,7 @@ test "a long visitor span unpacks between short ones" {
   size = each(batch_size - 1, batch_size, blocks.block_size + 20)
   long = List.filled_by(size, i => u8(i % 251)) + each("", phrase).bytes
   spans = [public(each("", phrase)), visitor(phrase), visitor(long), visitor(phrase)]
-  expect unpack(pack(spans)) == spans.flat_map(span => copy span.bytes)
+  expect unpack(pack(spans)) == span_lists.joined(spans)
 }
 
 test "visitor text copies from public text on either side of it" {
@@ -86,9 +79,9 @@ test "a page that's cut short anywhere is refused" {
   for size in 0..packed.size { expect unpack(packed[..size]) fails :truncated }
 }
 
-test "a page is refused exactly when it's over max_size" (pieces: List<Piece>) {
-  packed = pack(spans_of(pieces))
-  page = page_of(pieces)
+test "a page is refused exactly when it's over max_size" (drawn: List<OwnedSpan>) {
+  spans = spans_of(drawn)
+  (packed, page) = (pack(spans), span_lists.joined(spans))
   expect unpack(packed, page.size) == page
   if not page.is_empty() { expect unpack(packed, page.size - 1) fails :too_large }
 }
@@ -122,11 +115,11 @@ test "a secret that's longer than the secrets' part is corrupt, and not too larg
 }
 
 test "a secret that runs past the secrets' part is corrupt at any limit that the page is within" (
-  pieces: List<Piece>,
+  drawn: List<OwnedSpan>,
   last: List<u8>,
   excess: u32,
 ) {
-  spans = spans_of(pieces) + [secret(last)]
+  spans = spans_of(drawn) + [secret(last)]
   packed = pack(spans)
   var source = Input(packed[1..])
   size = source.number()
@@ -137,14 +130,15 @@ test "a secret that runs past the secrets' part is corrupt at any limit that the
   var forged: List<u8> = [format_version]
   leb128.put(edit forged, u64(secrets.size))
   forged.extend(secrets + source.rest)
-  expect unpack(forged, each(page_of(pieces).size + last.size, system.no_limit)) fails :corrupt
+  expect unpack(forged, each(span_lists.joined(spans).size, system.no_limit)) fails :corrupt
 }
 
-test "a report compares the packed page with the same page unlabeled" (pieces: List<Piece>) {
-  report = measure(spans_of(pieces))
-  expect report.page_size == page_of(pieces).size
-  expect report.packed_size == pack(spans_of(pieces)).size
-  expect report.unrestricted_size == pack([public(page_of(pieces))]).size
+test "a report compares the packed page with the same page unlabeled" (drawn: List<OwnedSpan>) {
+  spans = spans_of(drawn)
+  (report, page) = (measure(spans), span_lists.joined(spans))
+  expect report.page_size == page.size
+  expect report.packed_size == pack(spans).size
+  expect report.unrestricted_size == pack([public(page)]).size
 }
 
 test "a secret that repeats gives up about its length, and a public page nothing" {

@@ -5,11 +5,12 @@ import hush { Span }
 import extra/timing
 import ./day { Bank }
 import ./pages
+import ./span_lists { joined }
 
 const pages_per_case = 8
 
 fn compare(name: Str, labeled: [List<Span>]) {
-  whole = labeled.map(spans => spans.flat_map(span => copy span.bytes))
+  whole = labeled.map(spans => joined(spans))
   numbers = timing.inputs(List.filled_by(labeled.size, i => i))
   times = timing.run(timing.Options { time_per_case: 300ms, rounds: 30 }, (edit bench) => {
     bench.time("unrestricted", numbers, i => hush.pack_gzip([hush.public(whole[i])]).size)

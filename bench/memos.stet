@@ -2,10 +2,11 @@
 
 import hush { Span, public, visitor }
 import extra/timing
+import ./span_lists { joined }
 import ./statements { english, rows_of, russian, statement }
 
 fn compare(name: Str, spans: [Span]) {
-  page = spans.flat_map(span => copy span.bytes)
+  page = joined(spans)
   (span_count, page_size) = (timing.inputs([spans.size]), timing.inputs([page.size]))
   times = timing.run(timing.Options { time_per_case: 300ms, rounds: 100 }, (edit bench) => {
     bench.time("pack_gzip", span_count, count => hush.pack_gzip(spans[..count]))

@@ -3,31 +3,13 @@
 // Memos and messages are visitor text here, to exercise that label. It doesn't keep them private,
 // so a real page's private ones are secrets.
 
-import hush { Label, Span }
 import random
+import ./span_lists { Page }
 
 pub table Kind | description: Str {
   statement    | "a short memo and three secrets in each row"
   inbox        | "messages of up to 2 KB"
   help         | "public prose, with a few holes"
-}
-
-// Owns the bytes that its spans borrow.
-pub type Page { pub readonly bytes: List<u8> = [], ends: List<(Label, Size)> = [] }
-
-pub fn Page.spans(self) -> List<Span> {
-  var spans = List<Span>(), start = 0
-  for (label, end) in @ends {
-    spans.push(Span { label, bytes: @bytes[start..end] })
-    start = end
-  }
-
-  spans
-}
-
-fn Page.add(edit self, label: Label, text: Str) {
-  @bytes.extend(text)
-  @ends.push((label, @bytes.size))
 }
 
 // Returns a page of a little over `size` bytes.

@@ -4,6 +4,7 @@ import codec
 import gzip
 import hush { Body, Label, Span, body_for, public, secret, visitor }
 import random
+import ../bench/span_lists { OwnedSpan, joined, spans_of }
 import ../bench/statements { english, rows_of, russian, statement }
 import ../bench/pages
 import ./support/gzip_reader
@@ -84,7 +85,7 @@ test "a report compares the gzip with that of the same bytes as one public span"
   rows = invoices()
   spans = statement(rows)
   labeled = checked(spans).size
-  unrestricted = checked([public(spans.flat_map(span => copy span.bytes))]).size
+  unrestricted = checked([public(joined(spans))]).size
 
   report = hush.measure_gzip(spans)
   expect report
@@ -146,7 +147,7 @@ test "public text never copies a hole, even if it has the bytes that stand for o
   filler = List.filled(each(1, 4, 20, 300), each(u8(0), u8(0xff)))
   hole = Span { label: each(Label.secret, Label.visitor), bytes: filler }
   spans = [public("<td class=a>"), hole, public("</td></tr>")]
-  expect checked(spans + [public(spans.flat_map(span => copy span.bytes))]) succeeds
+  expect checked(spans + [public(joined(spans))]) succeeds
 }
 
 test "a help page comes within 15% of ordinary gzip" {
@@ -173,19 +174,11 @@ test "a list of help links with a token after every 20th meets the target" {
   expect checked(spans).size == 2212
 }
 
-data Piece { label: Label, bytes: List<u8> }
-
-fn spans_of(pieces: [Piece]) -> List<Span> {
-  pieces.map(piece => Span { label: piece.label, bytes: piece.bytes })
+test "every page's gzip keeps the rules" (drawn: List<OwnedSpan>) {
+  expect checked(spans_of(drawn)) succeeds
 }
 
-test "every page's gzip keeps the rules" (pieces: List<Piece>) {
-  expect checked(spans_of(pieces)) succeeds
-}
-
-fn plain_body(spans: [Span]) -> Body {
-  Body { bytes: spans.flat_map(span => copy span.bytes), is_gzip: false }
-}
+fn plain_body(spans: [Span]) -> Body { Body { bytes: joined(spans), is_gzip: false } }
 
 fn gzip_body(spans: [Span]) -> Body { Body { bytes: hush.pack_gzip(spans), is_gzip: true } }
 
@@ -198,8 +191,8 @@ test "a statement goes as gzip, if the browser accepts that" {
   expect plain_body(spans).bytes.size == 116_780
 }
 
-test "every page goes plain to a browser that doesn't accept gzip" (pieces: List<Piece>) {
-  spans = spans_of(pieces)
+test "every page goes plain to a browser that doesn't accept gzip" (drawn: List<OwnedSpan>) {
+  spans = spans_of(drawn)
   expect body_for(spans, accepts_gzip: false) == plain_body(spans)
 }
 
@@ -275,8 +268,8 @@ test "tipping a page from plain to gzip shows nothing of another visitor's text"
   expect added_beside("a".repeat(size), attack) == added_beside(noise(size), attack)
 }
 
-test "every page's body keeps the rules" (pieces: List<Piece>) {
-  expect gzip_rules.check_body(spans_of(pieces)) succeeds
+test "every page's body keeps the rules" (drawn: List<OwnedSpan>) {
+  expect gzip_rules.check_body(spans_of(drawn)) succeeds
 }
 
 // A list of 10,000 memos, all short but for the first.

@@ -1,6 +1,7 @@
 // Checks the rules in NOTES.md from outside the package, on the bytes that it writes.
 
 import hush { Label, Span }
+import ../bench/span_lists { OwnedSpan, spans_of }
 import ./support/gzip_rules
 import ./support/own_format_reader
 import ./support/own_format_rules
@@ -16,25 +17,20 @@ table Phrase | text: Str {
 }
 
 type Phrases = List<Phrase> where it.size <= 12
-data Piece { label: Label, phrases: Phrases }
-type Pieces = List<Piece> where it.size <= 16
-data OwnedSpan { label: Label, bytes: List<u8> }
+data PhraseSpan { label: Label, phrases: Phrases }
+type PhrasePage = List<PhraseSpan> where it.size <= 16
 
-fn spelled(pieces: [Piece]) -> List<OwnedSpan> {
-  pieces.map(piece => OwnedSpan {
-    label: piece.label,
-    bytes: concat(piece.phrases.map(phrase => phrase.text.bytes)),
+fn spelled(drawn: [PhraseSpan]) -> List<OwnedSpan> {
+  drawn.map(span => OwnedSpan {
+    label: span.label,
+    bytes: concat(span.phrases.map(phrase => phrase.text.bytes)),
   })
-}
-
-fn spans_of(page: [OwnedSpan]) -> List<Span> {
-  page.map(span => Span { label: span.label, bytes: span.bytes })
 }
 
 fn packed(page: [OwnedSpan]) -> List<u8> { hush.pack(spans_of(page)) }
 
-test "other secrets of the same lengths change no byte but their own" (pieces: Pieces, key: u8) {
-  page = spelled(pieces)
+test "other secrets of the same lengths change no byte but their own" (drawn: PhrasePage, key: u8) {
+  page = spelled(drawn)
   var other = copy page, changed = 0
   for edit span in other {
     if span.label != :secret { continue }
@@ -52,48 +48,50 @@ test "other secrets of the same lengths change no byte but their own" (pieces: P
     == changed
 }
 
-test "copies never touch a secret, and read only public text or their own span" (pieces: Pieces) {
-  page = spelled(pieces)
+test "copies never touch a secret, and read only public text or their own span" (
+  drawn: PhrasePage,
+) {
+  page = spelled(drawn)
   expect own_format_rules.check_copies(spans_of(page)) succeeds
 }
 
-test "a gzip keeps those rules too" (pieces: Pieces) {
-  page = spelled(pieces)
+test "a gzip keeps those rules too" (drawn: PhrasePage) {
+  page = spelled(drawn)
   expect gzip_rules.checked(spans_of(page)) succeeds
 }
 
 test "what a visitor span costs doesn't depend on the secrets or the other visitor spans" (
-  pieces: Pieces,
+  drawn: PhrasePage,
   place: u8,
   guess: Phrases,
   others: Phrases,
 ) {
-  cost = visitor_cost(pieces, Int(place) % (pieces.size + 1), guess)
-  changed = pieces.map(piece => if piece.label == :public {
-    piece
+  cost = visitor_cost(drawn, Int(place) % (drawn.size + 1), guess)
+  changed = drawn.map(span => if span.label == :public {
+    span
   } else {
-    Piece { label: piece.label, phrases: others }
+    PhraseSpan { label: span.label, phrases: others }
   })
 
-  expect visitor_cost(changed, Int(place) % (pieces.size + 1), guess) == cost
+  expect visitor_cost(changed, Int(place) % (drawn.size + 1), guess) == cost
 }
 
 // How much longer the packed page is with these phrases at `place` than with an empty span there.
-fn visitor_cost(pieces: [Piece], place: Int, phrases: Phrases) -> Int {
-  var page = copy pieces
-  page.insert(place, Piece { label: :visitor, phrases: [] })
+fn visitor_cost(drawn: [PhraseSpan], place: Int, phrases: Phrases) -> Int {
+  var page = copy drawn
+  page.insert(place, PhraseSpan { label: :visitor, phrases: [] })
   empty_size = packed(spelled(page)).size
   page[place].phrases = phrases
   packed(spelled(page)).size - empty_size
 }
 
 test "what a visitor span costs in a gzip depends on only the lengths of the other holes" (
-  pieces: Pieces,
+  drawn: PhrasePage,
   place: u8,
   guess: Phrases,
   others: Phrase,
 ) {
-  page = spelled(pieces)
+  page = spelled(drawn)
   var changed = copy page
   for edit span in changed {
     if span.label == :public { continue }
@@ -114,8 +112,8 @@ fn gzip_cost(page: [OwnedSpan], place: Int, phrases: Phrases) -> Int {
   hush.pack_gzip(spans).size - empty_size
 }
 
-test "unpack and the slow reader agree on damaged pages" (pieces: Pieces, place: u16, flip: u8) {
-  var bytes = packed(spelled(pieces))
+test "unpack and the slow reader agree on damaged pages" (drawn: PhrasePage, place: u16, flip: u8) {
+  var bytes = packed(spelled(drawn))
   bytes[place % bytes.size] ^= flip
 
   limit = 20_000

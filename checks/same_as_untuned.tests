@@ -1,15 +1,15 @@
 // Small pages give the untuned version's answers. test/many_pages.stet tries large ones.
 
-import hush { Label, Span }
 import random
+import ../bench/span_lists { OwnedSpan, spans_of }
 import ./support/compare
 import ./support/odd_pages
 
 const prose: List<List<u8>> = odd_pages.sample_prose(2000)
 
-test "any spans give the untuned version's answers" (pieces: List<(Label, List<u8>)>, seed: u64) {
+test "any spans give the untuned version's answers" (drawn: List<OwnedSpan>, seed: u64) {
   var rng = random.new(seed)
-  spans = pieces.map(((label, bytes)) => Span { label, bytes })
+  spans = spans_of(drawn)
   expect compare.difference(spans, 4, edit rng) is none
 }
 

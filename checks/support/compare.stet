@@ -2,6 +2,7 @@
 
 import hush { Span, UnpackError }
 import random { Rng }
+import ../../bench/span_lists { joined }
 import ./odd_pages
 import ../untuned/untuned
 
@@ -12,7 +13,7 @@ pub fn difference(spans: [Span], damaged_copies: Size, edit rng: Rng) -> Text? {
   packed = hush.pack(spans)
   if packed != untuned.pack(spans) { return "the packed bytes" }
 
-  page = spans.flat_map(span => copy span.bytes)
+  page = joined(spans)
   if outcome(packed, page.size) != :page(page) { return "the unpacked page" }
 
   for _ in 0..damaged_copies {

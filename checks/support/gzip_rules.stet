@@ -2,6 +2,7 @@
 
 import gzip
 import hush { Body, Span }
+import ../../bench/span_lists { joined }
 import ./gzip_reader
 
 pub type Broken =
@@ -18,7 +19,7 @@ pub type Broken =
 pub fn checked(spans: [Span]) -> List<u8> fails Broken {
   gzipped = hush.pack_gzip(spans)
   page = gzip_reader.read(gzipped) else fail :unreadable
-  if page.bytes != spans.flat_map(span => copy span.bytes) { fail :other_page }
+  if page.bytes != joined(spans) { fail :other_page }
   if (gzip.decompress(gzipped) catch _ { fail :unreadable }) != page.bytes { fail :other_page }
   if gzipped.size > max_size(spans) { fail :too_large }
 
@@ -53,7 +54,7 @@ fn check_other_secrets(spans: [Span], page: [u8], gzipped: [u8], secret_places: 
   })
 
   var expected = copy gzipped
-  secrets = other.filter(span => span.label == :secret).flat_map(span => copy span.bytes)
+  secrets = joined(other.filter(span => span.label == :secret))
   for i, place in secret_places { expected[place] = secrets[i] }
 
   found = hush.pack_gzip(other)
@@ -67,7 +68,7 @@ fn check_other_secrets(spans: [Span], page: [u8], gzipped: [u8], secret_places: 
 
 // The body has to be the page or its gzip, whichever README.md says.
 pub fn check_body(spans: [Span]) fails Broken {
-  plain = Body { bytes: spans.flat_map(span => copy span.bytes), is_gzip: false }
+  plain = Body { bytes: joined(spans), is_gzip: false }
   gzipped = Body { bytes: hush.pack_gzip(spans), is_gzip: true }
   visitor_sizes = spans.filter(span => span.label == :visitor).map(span => span.bytes.size)
   goes_plain = gzipped.bytes.size >= plain.bytes.size
@@ -82,7 +83,7 @@ pub fn check_body(spans: [Span]) fails Broken {
 // What emptying a visitor span saves, in the gzip and in the body, has to stay the same when every
 // other hole says something else.
 pub fn check_cost(spans: [Span], place: Size) fails Broken {
-  page = spans.flat_map(span => copy span.bytes)
+  page = joined(spans)
   var other = spans.map(span => {
     if span.label == :public { span } else { Span { ..span, bytes: page[..span.bytes.size] } }
   })

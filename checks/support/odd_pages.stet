@@ -1,21 +1,10 @@
 // Generates pages that favor what real ones lack: runs, noise, tiny alphabets, distant repeats, and
 // sizes at the edges of a block or of a copy's reach.
 
-import hush { Label, Span }
+import hush { Label }
 import random { Rng }
+import ../../bench/span_lists { Page }
 import ../../bench/wording { Script, log_uniform }
-
-pub type OddPage { bytes: List<u8> = [], ends: List<(Label, Size)> = [] }
-
-pub fn OddPage.spans(self) -> List<Span> {
-  var spans = List<Span>(), start = 0
-  for (label, end) in @ends {
-    spans.push(Span { label, bytes: @bytes[start..end] })
-    start = end
-  }
-
-  spans
-}
 
 pub fn sample_prose(size: Size) -> List<List<u8>> {
   var rng = random.new(1)
@@ -25,8 +14,8 @@ pub fn sample_prose(size: Size) -> List<List<u8>> {
 const edges: List<Int> = [0, 32, 64, 100, 128, 140, 4096, 8192, 1 << 16, 1 << 17, 3 << 16]
 
 // Returns a page of at most `max_size` bytes.
-pub fn make(edit rng: Rng, max_size: Size, prose: [List<u8>]) -> OddPage {
-  var page = OddPage {}
+pub fn make(edit rng: Rng, max_size: Size, prose: [List<u8>]) -> Page {
+  var page = Page {}
   longest_span = log_uniform(edit rng, 1, max_size)
   for _ in 0..log_uniform(edit rng, 1, 60) {
     size = if rng.below(4) == 0 {
@@ -54,8 +43,8 @@ pub fn make(edit rng: Rng, max_size: Size, prose: [List<u8>]) -> OddPage {
 
 // Returns a page with up to 2,000 short spans, and now and then a long one, so that its visitor
 // spans fill several batches.
-pub fn crowded(edit rng: Rng, prose: [List<u8>]) -> OddPage {
-  var page = OddPage {}
+pub fn crowded(edit rng: Rng, prose: [List<u8>]) -> Page {
+  var page = Page {}
   longest_span = log_uniform(edit rng, 4, 600)
   styles = [rng.below(6), rng.below(6), 5]
   for _ in 0..log_uniform(edit rng, 50, 2000) {

@@ -2,6 +2,7 @@
 // doesn't use the untuned version, so it would catch a mistake that was made in both.
 
 import hush { Span }
+import ../../bench/span_lists { joined }
 import ./own_format_reader
 
 pub type Broken = unreadable | other_page | copy_into_secret | forbidden_source | shared_cost
@@ -19,7 +20,7 @@ const max_distance = 65_535
 // Reads the packed page with the slow reader, and traces each copied byte to its source.
 pub fn check_copies(spans: [Span]) -> Reached fails Broken {
   cells = own_format_reader.read_page(hush.pack(spans), Int.max_value()) else fail :unreadable
-  if cells.map(cell => cell.byte) != spans.flat_map(span => copy span.bytes) { fail :other_page }
+  if cells.map(cell => cell.byte) != joined(spans) { fail :other_page }
 
   // For each cell, its span and how far it is into the template or that span.
   var places = Map<Int, (Int, Int)>(), template_size = 0
@@ -54,7 +55,7 @@ pub fn check_copies(spans: [Span]) -> Reached fails Broken {
 
 // Together, the visitor spans have to cost just what each costs alone with the public text.
 pub fn check_costs(spans: [Span]) fails Broken {
-  template = spans.filter(span => span.label == :public).flat_map(span => copy span.bytes)
+  template = joined(spans.filter(span => span.label == :public))
   emptied = spans.map(span => if span.label == :visitor { hush.visitor("") } else { span })
   empty_size = hush.pack([hush.public(template), hush.visitor("")]).size
 

@@ -4,12 +4,13 @@
 import hush { Span, public, visitor }
 import random
 import extra/timing
+import ../../bench/span_lists { joined }
 import ../../bench/statements { english, rows_of, russian, statement }
 import ../../bench/wording { Script }
 
 // The calls take turns, in many short rounds, so a busy machine slows them alike.
 fn is_fast(name: Str, spans: [Span]) -> Bool {
-  page = spans.flat_map(span => copy span.bytes)
+  page = joined(spans)
   (span_count, page_size) = (timing.inputs([spans.size]), timing.inputs([page.size]))
   times = timing.run(timing.Options { time_per_case: 100ms, rounds: 100 }, (edit bench) => {
     bench.time("all public", page_size, size => hush.pack_gzip([public(page[..size])]))

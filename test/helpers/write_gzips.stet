@@ -6,11 +6,12 @@ import io
 import random
 import ../../bench/day { Bank }
 import ../../bench/pages { Kind }
+import ../../bench/span_lists { joined }
 import ../../checks/support/help_pages
 import ../../checks/support/odd_pages
 
 fn write(folder: Path, name: Str, spans: [Span]) {
-  io.save("{folder}/{name}", spans.flat_map(span => copy span.bytes))
+  io.save("{folder}/{name}", joined(spans))
   io.save("{folder}/{name}.gz", hush.pack_gzip(spans))
   io.save("{folder}/{name}.allowance", "{help_pages.allowance(spans)}")
 }
