@@ -2,6 +2,7 @@
 
 import hush { Span, public, secret, visitor }
 import markup
+import ./support/costs { body_size }
 
 test "visitor text shows in the length, and the same text as a secret doesn't" {
   (declined, accepted) = ("Your card was declined", "Your card was accepted")
@@ -21,8 +22,6 @@ fn accounts(first: Str, between: Str, second: Str) -> List<Span> {
     public("</td></tr>"),
   ]
 }
-
-fn body_size(spans: [Span]) -> Size { hush.body_for(spans, accepts_gzip: true).bytes.size }
 
 test "a page of a fixed length shows which balance is the larger, unless each is padded" {
   letters = "x".repeat(32_695)

@@ -7,6 +7,7 @@ import random
 import ../bench/span_lists { OwnedSpan, joined, spans_of }
 import ../bench/statements { english, rows_of, russian, statement }
 import ../bench/pages
+import ./support/costs { added_by, body_size }
 import ./support/gzip_reader
 import ./support/gzip_rules { checked }
 import ./support/help_pages
@@ -255,17 +256,12 @@ test "a page with two visitor spans never goes plain once either has more than 1
     == if size <= 140 { plain_body(spans) } else { gzip_body(spans) }
 }
 
-// What an attacker's text adds to the body of a page that also has someone else's memo.
-fn added_beside(memo: [u8], attack: [u8]) -> Int {
-  body_for([visitor(memo), visitor(attack)], accepts_gzip: true).bytes.size
-    - body_for([visitor(memo), visitor("")], accepts_gzip: true).bytes.size
-}
-
 test "tipping a page from plain to gzip shows nothing of another visitor's text" {
   size = each(20, 99, 100, 101, 140, 141, 500)
   letters = "x".repeat(each(100, 140, 141, 5000))
   attack = each(noise(50), noise(500), copy letters.bytes)
-  expect added_beside("a".repeat(size), attack) == added_beside(noise(size), attack)
+  expect added_by([visitor("a".repeat(size)), visitor(attack)], 1, body_size)
+    == added_by([visitor(noise(size)), visitor(attack)], 1, body_size)
 }
 
 test "every page's body keeps the rules" (drawn: List<OwnedSpan>) {
@@ -332,16 +328,11 @@ test "a lone visitor span of 141 bytes still shrinks" {
   expect checked([visitor(letters)]).size == 34
 }
 
-// What 5,000 letters add to the body, after someone else's text.
-fn added_after(first: [u8]) -> Int {
-  before = [visitor(first), public("<hr>")]
-  body_for(before + [visitor("a".repeat(5000))], accepts_gzip: true).bytes.size
-    - body_for(before + [visitor("")], accepts_gzip: true).bytes.size
-}
-
 test "what a long visitor span adds doesn't depend on whether another's text compresses" {
   size = each(99, 100, 140, 141)
-  expect added_after("x".repeat(size)) == added_after(noise(size))
+  letters = "a".repeat(5000)
+  expect added_by([visitor("x".repeat(size)), public("<hr>"), visitor(letters)], 2, body_size)
+    == added_by([visitor(noise(size)), public("<hr>"), visitor(letters)], 2, body_size)
 }
 
 type MemoSize = Int where 0 <= it <= 140

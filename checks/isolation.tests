@@ -2,6 +2,7 @@
 
 import hush { Label, Span }
 import ../bench/span_lists { OwnedSpan, spans_of }
+import ./support/costs { added_by, gzip_size, packed_size }
 import ./support/gzip_rules
 import ./support/own_format_reader
 import ./support/own_format_rules
@@ -60,29 +61,26 @@ test "a gzip keeps those rules too" (drawn: PhrasePage) {
   expect gzip_rules.checked(spans_of(page)) succeeds
 }
 
+// The page, with these phrases put in as a visitor span at `place`.
+fn with_guess(page: [OwnedSpan], place: Int, guess: Phrases) -> List<OwnedSpan> {
+  page[..place] + spelled([PhraseSpan { label: :visitor, phrases: guess }]) + page[place..]
+}
+
 test "what a visitor span costs doesn't depend on the secrets or the other visitor spans" (
   drawn: PhrasePage,
   place: u8,
   guess: Phrases,
   others: Phrases,
 ) {
-  cost = visitor_cost(drawn, Int(place) % (drawn.size + 1), guess)
   changed = drawn.map(span => if span.label == :public {
     span
   } else {
     PhraseSpan { label: span.label, phrases: others }
   })
 
-  expect visitor_cost(changed, Int(place) % (drawn.size + 1), guess) == cost
-}
-
-// How much longer the packed page is with these phrases at `place` than with an empty span there.
-fn visitor_cost(drawn: [PhraseSpan], place: Int, phrases: Phrases) -> Int {
-  var page = copy drawn
-  page.insert(place, PhraseSpan { label: :visitor, phrases: [] })
-  empty_size = packed(spelled(page)).size
-  page[place].phrases = phrases
-  packed(spelled(page)).size - empty_size
+  at = Int(place) % (drawn.size + 1)
+  expect added_by(spans_of(with_guess(spelled(changed), at, guess)), at, packed_size)
+    == added_by(spans_of(with_guess(spelled(drawn), at, guess)), at, packed_size)
 }
 
 test "what a visitor span costs in a gzip depends on only the lengths of the other holes" (
@@ -99,17 +97,8 @@ test "what a visitor span costs in a gzip depends on only the lengths of the oth
   }
 
   at = Int(place) % (page.size + 1)
-  expect gzip_cost(changed, at, guess) == gzip_cost(page, at, guess)
-}
-
-// How much longer the gzip is with these phrases at `place` than with an empty span there.
-fn gzip_cost(page: [OwnedSpan], place: Int, phrases: Phrases) -> Int {
-  text = concat(phrases.map(phrase => phrase.text.bytes))
-  var spans = spans_of(page)
-  spans.insert(place, hush.visitor(""))
-  empty_size = hush.pack_gzip(spans).size
-  spans[place] = hush.visitor(text)
-  hush.pack_gzip(spans).size - empty_size
+  expect added_by(spans_of(with_guess(changed, at, guess)), at, gzip_size)
+    == added_by(spans_of(with_guess(page, at, guess)), at, gzip_size)
 }
 
 test "unpack and the slow reader agree on damaged pages" (drawn: PhrasePage, place: u16, flip: u8) {

@@ -3,6 +3,7 @@
 import gzip
 import hush { Body, Span }
 import ../../bench/span_lists { joined }
+import ./costs { added_by, body_size, gzip_size }
 import ./gzip_reader
 
 pub type Broken =
@@ -89,15 +90,6 @@ pub fn check_cost(spans: [Span], place: Size) fails Broken {
   })
 
   other[place] = spans[place]
-  if cost_of(spans, place) != cost_of(other, place) { fail :shared_cost }
-}
-
-fn cost_of(spans: [Span], place: Size) -> (Int, Int) {
-  var emptied = copy spans
-  emptied[place] = hush.visitor("")
-  (
-    hush.pack_gzip(spans).size - hush.pack_gzip(emptied).size,
-    hush.body_for(spans, accepts_gzip: true).bytes.size
-      - hush.body_for(emptied, accepts_gzip: true).bytes.size,
-  )
+  if added_by(spans, place, gzip_size) != added_by(other, place, gzip_size) { fail :shared_cost }
+  if added_by(spans, place, body_size) != added_by(other, place, body_size) { fail :shared_cost }
 }
