@@ -29,7 +29,6 @@ type Filling = stored([u8]) | compressed(List<u8>)
 inline fn filling_for(span: Span) -> Filling? {
   claim bytes_of(result) == filling_of(span)
 
-  proof unfold filling_of(span)
   if span.label == :public { return none }
   if is_long_visitor(span) { return :compressed(stream.compress_alone(span.bytes)) }
   :stored(span.bytes)
