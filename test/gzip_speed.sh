@@ -5,5 +5,5 @@ set -eu
 builds=$(mktemp -d)
 trap 'rm -r "$builds"' EXIT
 
-stet build test/helpers/gzip_speed.stet -o "$builds/gzip_speed"
+stet build script_helpers/gzip_speed.stet -o "$builds/gzip_speed"
 "$builds/gzip_speed"

@@ -10,7 +10,7 @@ fi
 
 pages=$(mktemp -d)
 trap 'rm -r "$pages"' EXIT
-stet run test/helpers/write_gzips.stet -- "$pages"
+stet run script_helpers/write_gzips.stet -- "$pages"
 
 for gzipped in "$pages"/*.gz; do
   gzip --test "$gzipped"

@@ -6,4 +6,4 @@ if ! grep -qs avx512_vbmi2 /proc/cpuinfo; then
   exit 0
 fi
 
-exec sh test/helpers/run_optimized.sh
+exec sh script_helpers/run_optimized.sh

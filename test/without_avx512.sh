@@ -1,4 +1,4 @@
 #!/bin/sh
 # Runs the version that a processor without AVX-512 picks, even if this one has it.
 
-exec sh test/helpers/run_optimized.sh --no-avx512
+exec sh script_helpers/run_optimized.sh --no-avx512

@@ -4,11 +4,11 @@
 import hush { Span }
 import io
 import random
-import ../../bench/day { Bank }
-import ../../bench/pages { Kind }
-import ../../bench/span_lists { joined }
-import ../../checks/support/help_pages
-import ../../checks/support/odd_pages
+import ../bench/day { Bank }
+import ../bench/pages { Kind }
+import ../bench/span_lists { joined }
+import ../checks/support/help_pages
+import ../checks/support/odd_pages
 
 fn write(folder: Path, name: Str, spans: [Span]) {
   io.save("{folder}/{name}", joined(spans))

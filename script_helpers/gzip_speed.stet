@@ -4,9 +4,9 @@
 import hush { Span, public, visitor }
 import random
 import extra/timing
-import ../../bench/span_lists { joined }
-import ../../bench/statements { english, rows_of, russian, statement }
-import ../../bench/wording { Script }
+import ../bench/span_lists { joined }
+import ../bench/statements { english, rows_of, russian, statement }
+import ../bench/wording { Script }
 
 // The calls take turns, in many short rounds, so a busy machine slows them alike.
 fn is_fast(name: Str, spans: [Span]) -> Bool {
